@@ -1,0 +1,113 @@
+// The staff roster, and where each person on it stands on a given day.
+import csv
+import time { Date }
+
+// An id stays with one person for life, which is how a rehire is recognized.
+pub type EmployeeId = Text
+
+// One row of the roster, which is one period of employment. `end` is the last working day.
+data Stint {
+  id: EmployeeId,
+  given_name: Text,
+  family_name: Text,
+  manager: EmployeeId?,
+  start: Date,
+  end: Date?,
+}
+
+Stint is csv.Csv
+
+pub type Standing =
+  | staying                  // works here, and has no end date
+  | leaving(last_day: Date)  // works here until that day is over
+  | expected(start: Date)    // doesn't work here today, but will
+  | left(last_day: Date)     // has left, and isn't expected back
+
+pub type Person {
+  pub readonly id: EmployeeId,
+  pub readonly given_name: Text,
+  pub readonly family_name: Text,
+  pub readonly manager: EmployeeId?,
+  pub readonly start: Date,
+  pub readonly standing: Standing,
+  pub readonly has_worked_here_before: Bool,
+}
+
+pub fn Person.name(self) -> Text { "{@given_name} {@family_name}".trim() }
+
+pub fn Person.is_employed(self) -> Bool { @standing is :staying | :leaving(_) }
+
+pub type Roster { pub readonly people: Map<EmployeeId, Person> }
+
+pub type Invalid { pub readonly message: Text }
+
+// Reads a roster in CSV. One bad row refuses all of it, since that row may be someone's end date.
+pub fn parse(text: Str, today: Date) -> Roster {
+  stints = csv.decode<Stint>(text, ',', csv.RecordOptions { trim_cells: true }) catch e {
+    fail Invalid { message: "{e}" }
+  }
+
+  var histories = Map<EmployeeId, List<Stint>>()
+  for stint in take stints {
+    check_row(stint)
+    histories.get_or_insert(stint.id, []).push(stint)
+  }
+
+  var people = Map<EmployeeId, Person>()
+  for id, history in histories {
+    in_order = history.sorted_by(stint => stint.start)
+    if has_overlap(in_order) {
+      fail Invalid { message: "{id} has rows whose dates overlap" }
+    }
+
+    people[id] = person_on(in_order, today)
+  }
+
+  Roster { people }
+}
+
+fn check_row(stint: Stint) {
+  if stint.id.is_empty() {
+    fail Invalid { message: "the row for {stint.given_name} {stint.family_name} has no id" }
+  }
+
+  if stint.given_name.is_empty() and stint.family_name.is_empty() {
+    fail Invalid { message: "{stint.id} has no name" }
+  }
+
+  if stint.end is some(end) and end < stint.start {
+    fail Invalid { message: "{stint.id} ends on {end}, before starting on {stint.start}" }
+  }
+}
+
+fn has_overlap(in_order: [Stint]) -> Bool {
+  for at in 1..in_order.size {
+    end = in_order[at - 1].end else return true
+    if in_order[at].start <= end { return true }
+  }
+
+  false
+}
+
+// Describes someone by their current row, or else their next one, or else their last.
+fn person_on(history: [Stint], today: Date) -> Person {
+  require history.size > 0
+
+  at = history.find_where(stint => stint.standing(today) is not :left(_)) else (history.size - 1)
+  stint = history[at]
+  Person {
+    id: stint.id,
+    given_name: stint.given_name,
+    family_name: stint.family_name,
+    manager: if stint.manager == stint.id { none } else { stint.manager },
+    start: stint.start,
+    standing: stint.standing(today),
+    has_worked_here_before: at > 0,
+  }
+}
+
+fn Stint.standing(self, today: Date) -> Standing {
+  if today < @start { return :expected(@start) }
+  last_day = @end else return :staying
+  if today <= last_day { :leaving(last_day) } else { :left(last_day) }
+}

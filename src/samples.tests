@@ -1,0 +1,14 @@
+// Sample data that the tests share.
+import time { Date }
+import ./roster { Roster }
+
+pub fn date(text: Str) -> Date { Date.read(text) else panic("{text} isn't a date") }
+
+// The day on which every simulated machine starts.
+pub fn today() -> Date { date("2027-03-01") }
+
+pub fn roster_csv(rows: [Str]) -> Text {
+  "id,given_name,family_name,manager,start,end\n{rows.join("\n")}\n"
+}
+
+pub fn roster_of(rows: [Str]) -> Roster { roster.parse(roster_csv(rows), today()) }
