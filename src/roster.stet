@@ -39,6 +39,36 @@ pub fn Person.is_employed(self) -> Bool { @standing is :staying | :leaving(_) }
 
 pub type Roster { pub readonly people: Map<EmployeeId, Person> }
 
+// Returns the nearest manager above this person who is staying. There's none if the line of
+// managers ends, goes off the roster or runs in a circle before it reaches one.
+pub fn Roster.successor(self, person: Person) -> read Person? {
+  claim if result is some(successor) { successor.standing is :staying }
+
+  var next = person.manager, passed = Set<EmployeeId>()
+  while next is some(id) and passed.add(id) {
+    manager = try @people.get(id)
+    if manager.standing is :staying { return manager }
+    next = manager.manager
+  }
+
+  none
+}
+
+// Who someone should report to in the directory.
+pub type Manager = nobody | person(Person) | not_on_roster(EmployeeId) | no_successor(Person)
+
+// Returns the manager whom the roster names if they work here today, and otherwise their successor.
+pub fn Roster.manager_for(self, report: Person) -> Manager {
+  id = report.manager else return :nobody
+  named = @people.get(id) else return :not_on_roster(id)
+  if named.is_employed() { return :person(named) }
+
+  successor = @successor(named) else return :no_successor(named)
+
+  // Someone who succeeds their own manager is now at the top.
+  if successor.id == report.id { :nobody } else { :person(successor) }
+}
+
 pub type Invalid { pub readonly message: Text }
 
 // Reads a roster in CSV. One bad row refuses all of it, since that row may be someone's end date.

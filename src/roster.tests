@@ -56,3 +56,55 @@ test "a roster without the end column is refused, and not read as everyone stayi
     today(),
   ) fails Invalid { .. }
 }
+
+// ## Successors
+
+table Kind | dates: Str {
+  stays    | "2020-01-01,"
+  resigned | "2020-01-01,2030-01-01"
+  gone     | "2020-01-01,2027-02-28"
+  future   | "2027-03-02,"
+}
+
+fn row(id: Str, manager: Str, kind: Kind) -> Text { "{id},{id},,{manager},{kind.dates}" }
+
+fn successor_of_a(rows: [Text]) -> Text? {
+  staff = roster_of(rows.map(line => line[..]))
+  staff.successor(staff.people["A"])?.id
+}
+
+fn manager_for_a(rows: [Text]) -> Text {
+  staff = roster_of(rows.map(line => line[..]))
+  match staff.manager_for(staff.people["A"]) {
+    :nobody => "nobody"
+    :person(person) => person.id
+    :not_on_roster(id) => "unknown {id}"
+    :no_successor(person) => "nobody after {person.id}"
+  }
+}
+
+test "the successor is the nearest manager who is staying" {
+  (b, c, d) = (each(Kind.all), each(Kind.all), each(Kind.all))
+  rows = [row("A", "B", :gone), row("B", "C", b), row("C", "D", c), row("D", "", d)]
+  line = [("B", b), ("C", c), ("D", d)]
+  expect successor_of_a(rows) == line.first_where(((_, kind)) => kind is :stays)?.0
+}
+
+test "there's no successor past a circle or an unknown manager" {
+  expect successor_of_a([row("A", "B", :gone), row("B", "A", :gone), row("C", "", :stays)]) is none
+  expect successor_of_a([row("A", "X", :gone), row("C", "", :stays)]) is none
+}
+
+test "a report stays with their manager through the manager's last day" {
+  rows = [row("A", "B", :stays), row("B", "C", each(:stays, :resigned)), row("C", "", :stays)]
+  expect manager_for_a(rows) == "B"
+}
+
+test "a report goes to the successor of a manager who isn't here" {
+  away = row("B", "C", each(:gone, :future))
+  report = row("A", "B", :stays)
+  expect manager_for_a([report, away, row("C", "D", :resigned), row("D", "", :stays)]) == "D"
+  expect manager_for_a([report, away, row("C", "", :resigned)]) == "nobody after B"
+  expect manager_for_a([report, away, row("C", "A", :gone)]) == "nobody"
+  expect manager_for_a([report]) == "unknown B"
+}
