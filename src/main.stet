@@ -1,10 +1,14 @@
 // handover plan ROSTER
 //
-// Creates, updates and closes workplace accounts from a staff roster.
+// Creates, updates and closes workplace accounts from a staff roster. DIRECTORY_URL says where the
+// account directory is, and DIRECTORY_TOKEN is its token.
 import cli
+import error
 import io
 import system
 import zone
+import ./accounts { Accounts }
+import ./directory { Directory }
 import ./roster { Roster }
 
 // Creates, updates and closes workplace accounts from a staff roster.
@@ -26,8 +30,21 @@ fn read_roster(file: cli.File) -> Roster {
   }
 }
 
+fn connect() -> Directory {
+  directory.from_settings() catch e { fail CannotStart { message: "{e}" } }
+}
+
 fn show_plan(roster_file: cli.File) -> u8 {
-  for id, person in read_roster(roster_file).people { Console.print("{id} {person.standing}") }
+  staff = read_roster(roster_file)
+  listed = connect().list_accounts() catch error.Error(e) {
+    return io.report(1, "handover: can't read the directory: {e}")
+  }
+
+  known = Accounts(listed)
+  for id, person in staff.people {
+    Console.print("{id} {person.standing} {known.of_employee(id).map(account => account.username)}")
+  }
+
   0
 }
 

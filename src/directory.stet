@@ -1,0 +1,48 @@
+// The account directory's HTTP API, which README.md describes.
+import error
+import json { Json }
+import web
+import ./roster { EmployeeId }
+
+pub type Username = Text
+
+// This command sets and lifts `blocked`. Only an administrator sets or lifts `suspended`.
+pub type SignIn = allowed | blocked | suspended
+
+// No count or state has a default, so that a reply that lacks one is refused and not guessed at.
+pub data Account is Json {
+  username: Username,
+  employee_id: EmployeeId?,
+  name: Text,
+  manager: Username?,
+  sign_in: SignIn,
+  documents: Size,
+  version: Int,
+}
+
+data Page is Json { accounts: List<Account> }
+
+pub type Directory { api: web.Client }
+
+// The token goes only to the directory's host, and no other code can read it.
+pub fn from_settings() -> Directory {
+  api = web.from_env(url: "DIRECTORY_URL", bearer: "DIRECTORY_TOKEN")
+  retry = web.Retry { statuses: [429, 500, 502, 503, 504] }
+  Directory { api: web.Client { ..api, retry } }
+}
+
+pub fn Directory.list_accounts(self) -> Map<Username, Account> {
+  var accounts = Map<Username, Account>()
+  var page = @api.get_json<Page>("/accounts")
+  while page.accounts.last()?.username is some(last) {
+    for account in page.accounts {
+      // Without this, a directory that ignores `after` would be read forever.
+      if accounts.has(account.username) { fail error.other("it listed {account.username} twice") }
+      accounts[account.username] = account
+    }
+
+    page = @api.get_json<Page>("/accounts?after={last}")
+  }
+
+  accounts
+}
