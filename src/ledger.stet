@@ -1,0 +1,69 @@
+// What has to be remembered after the directory has forgotten it: whose each username is.
+import json { Json }
+import ./directory { Account, Username }
+import ./roster { EmployeeId, Person }
+import ./usernames
+
+// A username is `retired` if it was seen with no employee, or with two. Nobody is given it again.
+pub type Owner = employee(EmployeeId) | retired
+
+pub type Ledger {
+  // Every username that was ever seen or reserved, in lower case.
+  owners: Map<Username, Owner>,
+  // The username that each person had most recently.
+  latest: Map<EmployeeId, Username>,
+}
+  // No username is forgotten, or passes to someone else.
+  claim every method {
+    every username, owner in old @owners {
+      @owners.get(username) == owner or @owners.get(username) == Owner.retired
+    }
+  }
+
+pub Ledger is Json { is_saved = true }
+
+pub fn Ledger.empty() -> Ledger { Ledger { owners: Map(), latest: Map() } }
+
+pub fn Ledger.belongs_to(self, username: Str, id: EmployeeId) -> Bool {
+  @owners.get(username) is some(:employee(owner)) and owner == id
+}
+
+// Returns the username to give this person, if there's one that has only ever been theirs.
+pub fn Ledger.username_for(self, id: EmployeeId) -> Username? {
+  username = try @latest.get(id)
+  if @belongs_to(username, id) { username } else { none }
+}
+
+// Records an account that the directory has, whoever made it.
+pub fn Ledger.observe(edit self, account: Account) {
+  // From now on, only the person who has this account could be given its username.
+  claim @owners.get(account.username.lower_ascii()) is some(owner)
+    and (owner is :retired or (owner is :employee(id) and account.employee_id == id))
+
+  username = account.username.lower_ascii()
+  if account.employee_id is some(id) and (not @owners.has(username) or @belongs_to(username, id)) {
+    @owners[username] = :employee(id)
+    @latest[id] = username
+  } else {
+    @owners[username] = :retired
+  }
+}
+
+// Invents a username for each of these people who has none: ada.king, then ada.king2, and so on.
+pub fn Ledger.reserve_usernames(edit self, people: [Person]) {
+  // Remembering where each search stopped keeps many people with one stem from being slow.
+  var numbers = Map<Text, Int>()
+  for person in people {
+    if @username_for(person.id) is not none { continue }
+
+    stem = usernames.stem(person.given_name, person.family_name)
+    edit number = numbers.get_or_insert(stem, 1)
+    while @owners.has(numbered(stem, number)) { number += 1 }
+    @owners[numbered(stem, number)] = :employee(person.id)
+    @latest[person.id] = numbered(stem, number)
+  }
+}
+
+fn numbered(stem: Str, number: Int) -> Username {
+  if number == 1 { stem } else { "{stem}{number}" }
+}

@@ -1,0 +1,69 @@
+import ./samples { roster_of }
+
+fn account(username: Str, employee_id: Text?) -> Account {
+  Account {
+    username,
+    employee_id,
+    name: "",
+    manager: none,
+    sign_in: :allowed,
+    documents: 0,
+    version: 1,
+  }
+}
+
+// Returns the username that an Ada King with this id gets.
+fn Ledger.hire(edit self, id: Str) -> Username {
+  @reserve_usernames(roster_of(["{id},Ada,King,,2020-01-01,"]).people.values())
+  @username_for(id) else panic("a username was just reserved")
+}
+
+test "namesakes are numbered, and each gets their own username back" {
+  var ledger = Ledger.empty()
+  expect ["E1", "E2", "E3", "E2", "E1"].map(id => ledger.hire(id))
+    == ["ada.king", "ada.king2", "ada.king3", "ada.king2", "ada.king"]
+}
+
+test "a username that someone else's account has is skipped, whatever its case" {
+  var ledger = Ledger.empty()
+  ledger.observe(account("Ada.King", none))
+  ledger.observe(account("ada.king2", "E9"))
+  expect ledger.hire("E1") == "ada.king3"
+}
+
+test "a rehire gets the username that an administrator last gave them" {
+  var ledger = Ledger.empty()
+  ledger.observe(account("ada.byron", "E1"))
+  ledger.observe(account("countess", "E1"))
+  expect ledger.hire("E1") == "countess"
+}
+
+test "a username that was given to a second person by hand goes to neither again" {
+  var ledger = Ledger.empty()
+  expect ledger.hire("E1") == "ada.king"
+  ledger.observe(account("ada.king", "E2"))
+  expect ledger.hire("E1") == "ada.king2" and ledger.hire("E2") == "ada.king3"
+}
+
+type Someone = a | b | c
+type Number = Int where 1 <= it <= 4
+type Event = hired(Someone) | made_by_hand(Number, Someone?) | restarted
+
+test "nobody is given a username that anyone else has had" (events: List<Event>) {
+  var ledger = Ledger.empty(), history = List<(Text, Someone?)>()
+  for event in events {
+    match event {
+      :hired(who) => {
+        username = ledger.hire(who.name)
+        expect history.all(((used, holder)) => used != username or holder == who)
+        history.push((username, who))
+      }
+      :made_by_hand(number, who) => {
+        username = ["ada.king", "ada.king2", "ada.king3", "ada.king4"][number - 1]
+        ledger.observe(account(username, who.map(someone => "{someone.name}")))
+        history.push((username, who))
+      }
+      :restarted => ledger = json.decode_saved<Ledger>(json.encode(ledger))
+    }
+  }
+}

@@ -1,0 +1,43 @@
+// Turns a person's name into the username that they'd get if nobody had ever had it.
+import unicode
+
+// Letters that have no accent to remove, but do have a usual spelling in ASCII.
+table spelling(letter: Char) -> Str {
+  'ß'        => "ss"
+  'æ'        => "ae"
+  'œ'        => "oe"
+  'ø'        => "o"
+  'đ' or 'ð' => "d"
+  'þ'        => "th"
+  'ł'        => "l"
+  'ı'        => "i"
+  else       => ""
+}
+
+fn ascii_letters(name: Str) -> Text {
+  var letters = ""
+  for letter in unicode.nfkd(unicode.lower(name)).chars {
+    if letter is 'a'..='z' { letters.push_char(letter) } else { letters.add(spelling(letter)) }
+  }
+
+  letters
+}
+
+// Returns a name such as "ada.king", or "user" for someone whose name has no Latin letters.
+pub fn stem(given_name: Str, family_name: Str) -> Text {
+  parts = [ascii_letters(given_name), ascii_letters(family_name)].filter(part => part != "")
+  if parts.is_empty() { "user" } else { parts.join(".") }
+}
+
+expect stem("Ada", "King") == "ada.king"
+expect stem("Zoë Anne", "O'Brien-Núñez") == "zoeanne.obriennunez"
+expect stem("Łukasz", "Sørensen-Weiß") == "lukasz.sorensenweiss"
+expect stem("İpek", "IŞIK") == "ipek.isik"
+expect stem("", "Sukarno") == "sukarno"
+expect stem("明", "李") == "user"
+expect stem("..", "/") == "user"
+
+test "a stem is safe in a path and in an address" (given_name: Text, family_name: Text) {
+  parts = stem(given_name, family_name).split('.').map(part => "{part}")
+  expect parts.all(part => part != "" and part.bytes.all(byte => byte is 'a'..='z'))
+}
