@@ -1,4 +1,5 @@
-// handover plan ROSTER
+// handover init --state FOLDER
+// handover plan ROSTER --state FOLDER
 //
 // Creates, updates and closes workplace accounts from a staff roster. DIRECTORY_URL says where the
 // account directory is, and DIRECTORY_TOKEN is its token.
@@ -9,15 +10,21 @@ import system
 import zone
 import ./accounts { Accounts }
 import ./directory { Directory }
+import ./ledger { Ledger }
 import ./roster { Roster }
+import ./state { StateFolder }
 
 // Creates, updates and closes workplace accounts from a staff roster.
-data Options { command: Command }
+data Options {
+  state: cli.File,  // the folder that remembers whose each username is
+  command: Command,
+}
 
 type Command =
+  | init                    // start an empty ledger of usernames, on first use
   | plan(roster: cli.File)  // list each person's steps, and change nothing
 
-Options is cli.Cli { command as "COMMAND" }
+Options is cli.Cli { state as "--state FOLDER", command as "COMMAND" }
 
 // A run that ends with this has changed nothing.
 type CannotStart { message: Text }
@@ -34,8 +41,20 @@ fn connect() -> Directory {
   directory.from_settings() catch e { fail CannotStart { message: "{e}" } }
 }
 
-fn show_plan(roster_file: cli.File) -> u8 {
+fn load_ledger(folder: StateFolder) -> Ledger {
+  folder.load() catch e {
+    fail CannotStart { message: "can't use the state folder: {e}" }
+  }
+}
+
+fn initialize(folder: StateFolder) -> u8 {
+  folder.create() catch e { fail CannotStart { message: "can't start a ledger: {e}" } }
+  0
+}
+
+fn show_plan(roster_file: cli.File, folder: StateFolder) -> u8 {
   staff = read_roster(roster_file)
+  _ = load_ledger(folder)
   listed = connect().list_accounts() catch error.Error(e) {
     return io.report(1, "handover: can't read the directory: {e}")
   }
@@ -50,8 +69,10 @@ fn show_plan(roster_file: cli.File) -> u8 {
 
 fn main() -> u8 {
   options = cli.read<Options>("handover") catch e { return cli.report(e) }
+  folder = StateFolder(options.state.path())
   match options.command {
-    :plan(roster_file) => show_plan(roster_file)
+    :init => initialize(folder)
+    :plan(roster_file) => show_plan(roster_file, folder)
   } catch e {
     io.report(2, "handover: {system.unquoted_line(e.message)}")
   }
