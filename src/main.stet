@@ -8,11 +8,13 @@ import error
 import io
 import system
 import zone
-import ./accounts { Accounts }
 import ./directory { Directory }
 import ./ledger { Ledger }
+import ./plan
+import ./report
 import ./roster { Roster }
 import ./state { StateFolder }
+import ./steps { Checklist }
 
 // Creates, updates and closes workplace accounts from a staff roster.
 data Options {
@@ -54,17 +56,20 @@ fn initialize(folder: StateFolder) -> u8 {
 
 fn show_plan(roster_file: cli.File, folder: StateFolder) -> u8 {
   staff = read_roster(roster_file)
-  _ = load_ledger(folder)
+  var usernames = load_ledger(folder)
   listed = connect().list_accounts() catch error.Error(e) {
     return io.report(1, "handover: can't read the directory: {e}")
   }
 
-  known = Accounts(listed)
-  for id, person in staff.people {
-    Console.print("{id} {person.standing} {known.of_employee(id).map(account => account.username)}")
+  print_report(plan.checklists(staff, listed, edit usernames))
+}
+
+fn print_report(checklists: [Checklist]) -> u8 {
+  io.write_stdout(report.text(checklists)) catch e {
+    return io.report(1, "handover: can't print the report: {e}")
   }
 
-  0
+  report.exit_code(checklists)
 }
 
 fn main() -> u8 {

@@ -1,7 +1,7 @@
 // These tests run the real main on a simulated machine, starting on 2027-03-01 at 09:00 UTC.
 import server/scenarios {
-  Behavior, CommandResult, Peers, peer_address, read_file, run_command, set_peer, set_peer_behavior,
-  write_file,
+  Behavior, CommandResult, Peers, checkpoint, peer_address, read_file, run_command, set_peer,
+  set_peer_behavior, write_file,
 }
 import ./fake_directory { FakeDirectory }
 import ./samples { roster_csv }
@@ -30,7 +30,7 @@ test "plan finds each person's account, on whichever page it is" {
     write_roster(["E1,Ada,King,,2020-01-01,"])
     for number in 0..7 { Peers.add("printer{number}", none, "Printer") }
     Peers.add("queen.ada", "E1", "Ada King")
-    expect plan().stdout.contains("queen.ada")
+    expect plan().stdout.contains("Ada King (E1, queen.ada) is staying")
   })
 }
 
@@ -79,5 +79,37 @@ test "a ledger is never started by accident, or over another one" {
     expect plan().exit_code == 2 and plan().stderr.contains("its ledger is damaged")
     expect run_command("init --state state").exit_code == 2
     expect read_file("state/ledger.json") == damaged
+  })
+}
+
+test "plan lists each person's steps, and changes nothing" {
+  with_office(() => {
+    write_roster([
+      "E1,Ada,King,,2020-01-01,",
+      "E2,Bo,Li,,2027-04-01,",
+      "E3,Cy,Young,,2020-01-01,2021-01-01",
+    ])
+    Peers.add("ada.king", none, "Someone Else")
+    (ledger_before, since) = (read_file("state/ledger.json"), checkpoint())
+    expected = """
+      Ada King (E1, ada.king2) is staying
+        pending  create the account
+      Bo Li (E2, no account) starts on 2027-04-01
+        later    create the account: on 2027-04-01
+      Cy Young (E3, no account) left on 2021-01-01
+      ada.king isn't on the roster
+      Steps: 0 done, 1 pending, 1 later
+
+      """
+    expect plan() == CommandResult { exit_code: 3, stdout: expected }
+    expect read_file("state/ledger.json") == ledger_before
+    expect since.outgoing_calls("").size == since.outgoing_calls("GET").size
+  })
+}
+
+test "a name can't forge a line of the report" {
+  with_office(() => {
+    write_roster(["E1,\"Ada\n  done\u{1b}\",King,,2028-01-01,"])
+    expect plan().stdout.starts_with("Ada\u{fffd}  done\u{fffd} King")
   })
 }

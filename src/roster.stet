@@ -39,6 +39,8 @@ pub fn Person.is_employed(self) -> Bool { @standing is :staying | :leaving(_) }
 
 pub type Roster { pub readonly people: Map<EmployeeId, Person> }
 
+pub fn Roster.find(self, id: EmployeeId?) -> read Person? { @people.get(try id) }
+
 // Returns the nearest manager above this person who is staying. There's none if the line of
 // managers ends, goes off the roster or runs in a circle before it reaches one.
 pub fn Roster.successor(self, person: Person) -> read Person? {
