@@ -2,7 +2,7 @@
 import error
 import json { Json }
 import web
-import ./roster { EmployeeId }
+import ./roster { EmployeeId, Person }
 
 pub type Username = Text
 
@@ -45,4 +45,32 @@ pub fn Directory.list_accounts(self) -> Map<Username, Account> {
   }
 
   accounts
+}
+
+pub fn Directory.check_is_up(self) { _ = @api.get("/accounts") }
+
+// Returns none if there's no such account.
+pub fn Directory.account(self, username: Username) -> Account? {
+  response = @api.get("/accounts/{username}") catch error.Error { cause: :missing, .. } {
+    return none
+  }
+
+  account_in(response, username)
+}
+
+data NewAccount is Json { username: Username, employee_id: EmployeeId, name: Text }
+
+// This is safe to repeat, since the directory refuses a username that's in use.
+pub fn Directory.create(self, username: Username, person: Person) -> Account {
+  body = json.encode(NewAccount { username, employee_id: person.id, name: person.name() })
+  account_in(@api.post("/accounts", :json(body), effect: :repeatable), username)
+}
+
+fn account_in(response: web.Response, username: Username) -> Account {
+  account = response.parse_json<Account>()
+  if account.username != username {
+    fail error.other("the directory replied with another account")
+  }
+
+  account
 }

@@ -1,20 +1,20 @@
 // handover init --state FOLDER
 // handover plan ROSTER --state FOLDER
+// handover sync ROSTER --state FOLDER
 //
 // Creates, updates and closes workplace accounts from a staff roster. DIRECTORY_URL says where the
 // account directory is, and DIRECTORY_TOKEN is its token.
 import cli
-import error
 import io
 import system
 import zone
-import ./directory { Directory }
+import ./directory { Account, Directory, Username }
 import ./ledger { Ledger }
-import ./plan
 import ./report
 import ./roster { Roster }
 import ./state { StateFolder }
 import ./steps { Checklist }
+import ./sync { Run }
 
 // Creates, updates and closes workplace accounts from a staff roster.
 data Options {
@@ -25,6 +25,7 @@ data Options {
 type Command =
   | init                    // start an empty ledger of usernames, on first use
   | plan(roster: cli.File)  // list each person's steps, and change nothing
+  | sync(roster: cli.File)  // carry out the steps that are due, and list them all
 
 Options is cli.Cli { state as "--state FOLDER", command as "COMMAND" }
 
@@ -54,14 +55,32 @@ fn initialize(folder: StateFolder) -> u8 {
   0
 }
 
+fn list_accounts(api: Directory) -> Map<Username, Account> {
+  api.list_accounts() catch e {
+    fail CannotStart { message: "can't read the directory: {e}" }
+  }
+}
+
 fn show_plan(roster_file: cli.File, folder: StateFolder) -> u8 {
   staff = read_roster(roster_file)
-  var usernames = load_ledger(folder)
-  listed = connect().list_accounts() catch error.Error(e) {
-    return io.report(1, "handover: can't read the directory: {e}")
+  var run = Run(load_ledger(folder), list_accounts(connect()))
+  print_report(run.checklists(staff))
+}
+
+fn synchronize(roster_file: cli.File, folder: StateFolder) -> u8 {
+  _lock = folder.lock() catch e {
+    fail CannotStart { message: "can't use the state folder: {e}" }
   }
 
-  print_report(plan.checklists(staff, listed, edit usernames))
+  staff = read_roster(roster_file)
+  api = connect()
+  var run = Run(load_ledger(folder), list_accounts(api))
+  run.work(staff, api, folder) catch e {
+    _ = print_report(run.checklists(staff))
+    return io.report(1, "handover: stopped early: {e}")
+  }
+
+  print_report(run.checklists(staff))
 }
 
 fn print_report(checklists: [Checklist]) -> u8 {
@@ -78,6 +97,7 @@ fn main() -> u8 {
   match options.command {
     :init => initialize(folder)
     :plan(roster_file) => show_plan(roster_file, folder)
+    :sync(roster_file) => synchronize(roster_file, folder)
   } catch e {
     io.report(2, "handover: {system.unquoted_line(e.message)}")
   }

@@ -1,7 +1,8 @@
 // These tests run the real main on a simulated machine, starting on 2027-03-01 at 09:00 UTC.
+import tasks
 import server/scenarios {
-  Behavior, CommandResult, Peers, checkpoint, peer_address, read_file, run_command, set_peer,
-  set_peer_behavior, write_file,
+  Behavior, CommandResult, Peers, checkpoint, peer_address, read_file, run_command, set_disk_fault,
+  wait, set_peer, set_peer_behavior, write_file,
 }
 import ./fake_directory { FakeDirectory }
 import ./samples { roster_csv }
@@ -23,7 +24,11 @@ fn with_office(story: fn()) {
 
 fn plan() -> CommandResult { run_command("plan roster.csv --state state") }
 
+fn sync() -> CommandResult { run_command("sync roster.csv --state state") }
+
 fn write_roster(rows: [Str]) { write_file("roster.csv", roster_csv(rows)) }
+
+// ## Reading and planning
 
 test "plan finds each person's account, on whichever page it is" {
   with_office(() => {
@@ -52,7 +57,7 @@ test "a directory that can't be read is reported" {
     write_roster(["E1,Ada,King,,2020-01-01,"])
     set_peer("directory", each(:down, :stall, :status(401), :status(404), :status(500)))
     run = plan()
-    expect run.exit_code == 1 and run.stdout == ""
+    expect run.exit_code == 2 and run.stdout == ""
     expect run.stderr.contains("can't read the directory")
   })
 }
@@ -64,7 +69,7 @@ test "a list that never ends, or lacks a count of documents, is refused" {
     fields = `"username":"ada","name":"Ada","sign_in":"allowed","version":1`
     set_peer_behavior("directory", Behavior { body: "\{\"accounts\":[\{{documents}{fields}\}]\}" })
     run = plan()
-    expect run.exit_code == 1 and run.stderr.contains(complaint)
+    expect run.exit_code == 2 and run.stderr.contains(complaint)
   })
 }
 
@@ -98,7 +103,7 @@ test "plan lists each person's steps, and changes nothing" {
         later    create the account: on 2027-04-01
       Cy Young (E3, no account) left on 2021-01-01
       ada.king isn't on the roster
-      Steps: 0 done, 1 pending, 1 later
+      Steps: 0 done, 1 pending, 1 later, 0 stuck
 
       """
     expect plan() == CommandResult { exit_code: 3, stdout: expected }
@@ -111,5 +116,65 @@ test "a name can't forge a line of the report" {
   with_office(() => {
     write_roster(["E1,\"Ada\n  done\u{1b}\",King,,2028-01-01,"])
     expect plan().stdout.starts_with("Ada\u{fffd}  done\u{fffd} King")
+  })
+}
+
+// ## Newcomers
+
+fn write_namesakes() {
+  write_roster(["E1,Ada,King,,2020-01-01,", "E2,Ada,King,,2027-03-01,"])
+}
+
+test "a newcomer gets an account on their first day, and a second run changes nothing" {
+  with_office(() => {
+    write_roster(["E1,Ada,King,,2027-03-02,"])
+    expect sync().exit_code == 0 and Peers.accounts.is_empty()
+
+    wait(24h)
+    first = sync()
+    expect first.exit_code == 0 and first.stderr == "ada.king: create the account\n"
+    expect Peers.accounts["ada.king"].name == "Ada King"
+    expect sync() == CommandResult { stdout: first.stdout }
+  })
+}
+
+test "a username stays taken after an administrator deletes its account" {
+  with_office(() => {
+    Peers.add("ada.king", each(none, "E0"), "Ada King")
+    write_roster([])
+    expect sync().exit_code == 0
+
+    Peers.accounts.clear()
+    write_namesakes()
+    expect sync().exit_code == 0 and Peers.accounts.keys() == ["ada.king2", "ada.king3"]
+  })
+}
+
+test "no account is created until the ledger is saved" {
+  with_office(() => {
+    write_namesakes()
+    set_disk_fault(:full)
+    run = sync()
+    expect run.exit_code == 1 and run.stderr.contains("stopped early") and Peers.accounts.is_empty()
+    expect run.stdout.ends_with("Steps: 0 done, 2 pending, 0 later, 0 stuck\n")
+    set_disk_fault(:ok)
+  })
+}
+
+test "whatever fails, each newcomer gets one account" {
+  with_office(() => {
+    write_namesakes()
+    _ = simulate(() => sync())
+    expect sync().exit_code == 0 and Peers.accounts.size == 2
+  })
+}
+
+test "of two runs at once, one is turned away" {
+  with_office(() => {
+    write_namesakes()
+    set_peer("directory", :slow(1s))
+    runs = simulate(only: [], () => tasks.map_index(2, _ => sync()))
+    expect runs.map(run => run.exit_code).sorted() == [0, 2] and Peers.accounts.size == 2
+    expect runs.any(run => run.stderr.contains("another run is using it"))
   })
 }

@@ -3,12 +3,13 @@ import printf
 import ./roster { Person }
 import ./steps { Checklist, Progress, Step }
 
-type Status = done | pending | later
+type Status = done | pending | later | stuck
 
 table status(progress: Progress) -> Status {
   :done     => :done
   :due(_)   => :pending
   :later(_) => :later
+  :stuck(_) => :stuck
 }
 
 fn count(checklists: [Checklist], wanted: Status) -> Int {
@@ -16,7 +17,7 @@ fn count(checklists: [Checklist], wanted: Status) -> Int {
 }
 
 pub fn exit_code(checklists: [Checklist]) -> u8 {
-  if count(checklists, :pending) > 0 { 3 } else { 0 }
+  if count(checklists, :stuck) > 0 { 1 } else if count(checklists, :pending) > 0 { 3 } else { 0 }
 }
 
 pub fn text(checklists: [Checklist]) -> Text {
@@ -52,6 +53,7 @@ fn step_line(step: Step) -> Text {
   detail = match step.progress {
     :done | :due(_) => ""
     :later(day) => ": on {day}"
+    :stuck(reason) => ": {reason}"
   }
 
   "  {status(step.progress).name.pad_end(7)}  {step.title}{detail}"

@@ -24,3 +24,12 @@ pub fn StateFolder.load(self) -> Ledger {
 
   json.decode_saved<Ledger>(saved) catch e { fail error.other("its ledger is damaged: {e}") }
 }
+
+pub fn StateFolder.save(self, ledger: Ledger) { io.save(@ledger_file(), json.encode(ledger)) }
+
+// Keeps other runs out until the result is dropped.
+pub fn StateFolder.lock(self) -> io.Lock {
+  io.lock("{@path}/", 0s) catch io.Error { reason: :busy, .. } {
+    fail error.other("another run is using it")
+  }
+}

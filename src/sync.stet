@@ -1,0 +1,89 @@
+// Carries out the steps that are due, a round at a time, until none is left.
+import system
+import ./directory { Account, Directory, Username }
+import ./ledger { Ledger }
+import ./plan
+import ./roster { Roster }
+import ./state { StateFolder }
+import ./steps { Action, Checklist }
+
+// A step that's still due after this many tries is left for the next run. Tries that seemed to
+// succeed count too, or a directory that ignores a change would keep a run going forever.
+const max_tries = 3
+
+data Tries { count: Int = 0, last_failure: Text? = none }
+
+// What a run knows. It outlives a failure, so that what was done can still be reported.
+pub type Run {
+  ledger: Ledger,
+  accounts: Map<Username, Account>,
+  tries: Map<(Text, Text), Tries> = Map(),
+}
+
+pub fn Run.new(take ledger: Ledger, take accounts: Map<Username, Account>) -> Run {
+  Run { ledger, accounts }
+}
+
+// Returns the plan, with the steps that this run has given up on marked as stuck.
+pub fn Run.checklists(edit self, staff: Roster) -> List<Checklist> {
+  var checklists = plan.checklists(staff, @accounts, edit @ledger)
+  for edit checklist in checklists {
+    for edit step in checklist.steps {
+      :due(action) = step.progress else continue
+      tries = @tries.get(action.key()) else continue
+      if tries.count < max_tries { continue }
+
+      reason = tries.last_failure else "the directory accepted it, but it didn't take effect"
+      step.progress = :stuck("tried {max_tries} times, and {reason}")
+    }
+  }
+
+  checklists
+}
+
+// A step that fails doesn't hold up anyone else. This only fails if the ledger can't be saved, or
+// the directory has stopped answering.
+pub fn Run.work(edit self, staff: Roster, api: Directory, folder: StateFolder) {
+  loop {
+    due = steps.next_round(@checklists(staff))
+
+    // A username is on disk before the directory hears of it.
+    folder.save(@ledger)
+    if due.is_empty() { return }
+
+    for task in due {
+      edit tries = @tries.get_or_insert(task.action.key(), Tries {})
+      tries = Tries { count: tries.count + 1 }
+      perform(task.action, api, @ledger, edit @accounts) catch e {
+        tries.last_failure = e.operator_message()
+
+        // The change may have been made even so, or the account may not be as it was last seen.
+        refresh(task.username, api, edit @accounts)
+        continue
+      }
+
+      Log.line(system.unquoted_line("{task.username}: {task.title}"))
+    }
+  }
+}
+
+fn perform(action: Action, api: Directory, ledger: Ledger, edit accounts: Map<Username, Account>) {
+  changed = match action {
+    :create(person) => {
+      username = ledger.username_for(person.id) else panic("the plan reserved a username")
+      api.create(username, person)
+    }
+  }
+
+  accounts[changed.username] = changed
+}
+
+// Reads an account again. If only this one can't be read, it's left as it was last seen.
+fn refresh(username: Username, api: Directory, edit accounts: Map<Username, Account>) {
+  found = api.account(username) catch _ { return api.check_is_up() }
+  if found is some(account) {
+    accounts[username] = account
+  } else {
+    _ = accounts.swap_remove(username)
+  }
+}
