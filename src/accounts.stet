@@ -1,6 +1,10 @@
 // The directory's accounts as they were last seen, arranged for looking things up.
 import ./directory { Account, Username }
-import ./roster { EmployeeId }
+import ./roster { EmployeeId, Person }
+
+// A person on the roster, with an account of theirs.
+pub type Member { pub readonly person: Person, pub readonly account: Account }
+  claim @account.employee_id == @person.id
 
 pub type Accounts {
   by_username: read Map<Username, Account>,
@@ -18,9 +22,9 @@ pub fn Accounts.new(by_username: Map<Username, Account>) -> Accounts {
 
 // Returns a person's accounts, in order of username. This command only ever makes one for a
 // person, but an administrator may have made more.
-pub fn Accounts.of_employee(self, id: EmployeeId) -> List<Account> {
-  claim every account in result { account.employee_id == id }
+pub fn Accounts.of(self, person: Person) -> List<Member> {
+  claim every member in result { member.person == person }
 
-  usernames = @by_employee.get(id) else return []
-  usernames.sorted().map(username => @by_username[username])
+  usernames = @by_employee.get(person.id) else return []
+  usernames.sorted().map(username => Member { person, account: @by_username[username] })
 }

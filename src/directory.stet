@@ -2,7 +2,9 @@
 import error
 import json { Json }
 import web
+import ./accounts { Member }
 import ./roster { EmployeeId, Person }
+import ./rules
 
 pub type Username = Text
 
@@ -64,6 +66,43 @@ data NewAccount is Json { username: Username, employee_id: EmployeeId, name: Tex
 pub fn Directory.create(self, username: Username, person: Person) -> Account {
   body = json.encode(NewAccount { username, employee_id: person.id, name: person.name() })
   account_in(@api.post("/accounts", :json(body), effect: :repeatable), username)
+}
+
+pub fn Directory.rename(self, member: Member) -> Account {
+  @patch(member.account, json.object().put("name", member.person.name()).finish())
+}
+
+// This is the one change that doesn't depend on the account's version, so that nobody can put it
+// off by staying busy.
+pub fn Directory.block(self, member: Member) -> Account {
+  proved require rules.may_block(member)
+
+  username = member.account.username
+  call = web.Request { method: "PATCH", body: :json(`{"sign_in":"blocked"}`), effect: :repeatable }
+  account_in(@api.request("/accounts/{username}", call), username)
+}
+
+pub fn Directory.unblock(self, member: Member) -> Account {
+  proved require rules.may_unblock(member)
+
+  @patch(member.account, `{"sign_in":"allowed"}`)
+}
+
+fn Directory.patch(self, account: Account, body: Str) -> Account {
+  response = @write(account, "PATCH", "/accounts/{account.username}", :json(body))
+  account_in(response, account.username)
+}
+
+// The directory only acts if the account is still as it was seen. So a call that's repeated, or
+// that arrives late, does nothing.
+fn Directory.write(self, seen: Account, method: Str, path: Url, body: web.Body) -> web.Response {
+  version = "\"{seen.version}\""
+  @api.request(path, web.Request {
+    method,
+    headers: [("if-match", version)],
+    body,
+    effect: :repeatable,
+  })
 }
 
 fn account_in(response: web.Response, username: Username) -> Account {

@@ -1,12 +1,15 @@
 // A directory that behaves as README.md says, for the tests that run main. It checks the rules in
 // NOTES.md at every call, and does nothing to help keep them.
-import json
+import json { Json }
+import time
 import server/scenarios { FakeResponse, PeerRequest, Peers }
-import ./directory { Account, Username }
+import ./directory { Account, SignIn, Username }
 
 pub shared type FakeDirectory {
   pub accounts: Map<Username, Account> = Map(),
   pub first_holders: Map<Username, Text?> = Map(),
+  pub rows: List<List<Text>> = [],  // the roster's cells
+  pub ignores_changes: Bool = false,
   pub last_version: Int = 0,
 }
 
@@ -20,6 +23,7 @@ pub FakeDirectory is Peers {
       ["GET", "accounts"] => @page_after(request.query.get("after") else "")
       ["GET", "accounts", username] => @show(username)
       ["POST", "accounts"] => @create(request)
+      [_, "accounts", username, ..] => @change(username, request)
       else => FakeResponse { status: 404 }
     }
   }
@@ -35,6 +39,11 @@ pub fn FakeDirectory.add(
   documents: Size = 0,
 ) {
   @store(Account { username, employee_id, name, manager, sign_in: :allowed, documents, version: 0 })
+}
+
+// Changes an account as an administrator or its owner would.
+pub fn FakeDirectory.set_sign_in(edit self, username: Str, sign_in: SignIn) {
+  @store(Account { ..@accounts[username], sign_in })
 }
 
 fn FakeDirectory.store(edit self, account: Account) {
@@ -64,6 +73,39 @@ fn FakeDirectory.create(edit self, request: PeerRequest) -> FakeResponse {
 
   @add(username, id, request.text_at("name"))
   @show(username)
+}
+
+fn FakeDirectory.change(edit self, username: Str, request: PeerRequest) -> FakeResponse {
+  var account = copy @accounts.get(username) else return FakeResponse { status: 404 }
+  if request.header("if-match") is some(version) and version != "\"{account.version}\"" {
+    return FakeResponse { status: 412 }
+  }
+
+  match request.route {
+    ["PATCH", _, _] => @patch(edit account, request)
+    else => return FakeResponse { status: 405 }
+  }
+
+  if not @ignores_changes { @store(account) }
+  @show(username)
+}
+
+data Patch is Json { name: Text?, sign_in: SignIn? }
+
+fn FakeDirectory.patch(self, edit account: Account, request: PeerRequest) {
+  patch = json.try_decode<Patch>(request.body) else panic("the body isn't a patch")
+  if patch.name is some(name) { account.name = name }
+  if patch.sign_in is some(sign_in) {
+    // Nobody who works here is locked out, and nobody else is let in.
+    expect (sign_in is :allowed) == @works_here(account.employee_id, request.at)
+    account.sign_in = sign_in
+  }
+}
+
+// This reads the roster in its own way, so that it can't share a mistake with the program.
+fn FakeDirectory.works_here(self, id: Text?, now: Moment) -> Bool {
+  today = "{time.date(now)}"
+  @rows.any(row => row[0] == id and row[4] <= today and (row[5] == "" or today <= row[5]))
 }
 
 pub fn FakeDirectory.username_of(self, id: Str) -> Username? {

@@ -4,6 +4,7 @@ import server/scenarios {
   Behavior, CommandResult, Peers, checkpoint, peer_address, read_file, run_command, set_disk_fault,
   wait, set_peer, set_peer_behavior, write_file,
 }
+import ./directory { SignIn }
 import ./fake_directory { FakeDirectory }
 import ./samples { roster_csv }
 
@@ -11,10 +12,11 @@ with scenarios
 
 with Peers = FakeDirectory {}
 
-fn with_office(story: fn()) {
+fn with_office(time_zone: Str = "UTC0", story: fn()) {
   settings: [Str] = [
     "DIRECTORY_URL={peer_address("directory")}",
     "DIRECTORY_TOKEN=placeholder-token",
+    "TZ={time_zone}",
   ]
   scenarios.run(main, autostart: false, settings: settings, () => {
     expect run_command("init --state state") == CommandResult {}
@@ -26,7 +28,10 @@ fn plan() -> CommandResult { run_command("plan roster.csv --state state") }
 
 fn sync() -> CommandResult { run_command("sync roster.csv --state state") }
 
-fn write_roster(rows: [Str]) { write_file("roster.csv", roster_csv(rows)) }
+fn write_roster(rows: [Str]) {
+  write_file("roster.csv", roster_csv(rows))
+  Peers.rows = rows.map(row => row.split(',').map(cell => "{cell}"))
+}
 
 // ## Reading and planning
 
@@ -176,5 +181,88 @@ test "of two runs at once, one is turned away" {
     runs = simulate(only: [], () => tasks.map_index(2, _ => sync()))
     expect runs.map(run => run.exit_code).sorted() == [0, 2] and Peers.accounts.size == 2
     expect runs.any(run => run.stderr.contains("another run is using it"))
+  })
+}
+
+// ## Names and sign-in
+
+test "a new name is copied to the account, which keeps its username" {
+  with_office(() => {
+    Peers.add("ada.byron", "E1", "Ada Byron")
+    write_roster(["E1,Ada,King,,2020-01-01,"])
+    expect sync().exit_code == 0
+    expect Peers.accounts.size == 1 and Peers.accounts["ada.byron"].name == "Ada King"
+  })
+}
+
+test "between two contracts an account is blocked and kept" {
+  with_office(() => {
+    Peers.add("ada", "E1", "Ada King", documents: 5)
+    write_roster(["E1,Ada,King,,2020-01-01,2027-03-01", "E1,Ada,King,,2027-03-03,"])
+    for expected in [SignIn.allowed, :blocked, :allowed] {
+      expect sync().exit_code == 0
+      expect Peers.accounts["ada"].sign_in == expected and Peers.accounts["ada"].documents == 5
+      wait(24h)
+    }
+  })
+}
+
+test "the day ends at midnight where the command runs" {
+  with_office(time_zone: "HST10", () => {
+    Peers.add("ada", "E1", "Ada King")
+    write_roster(["E1,Ada,King,,2020-01-01,2027-02-28"])
+    _ = sync()
+    expect Peers.accounts["ada"].sign_in is :allowed
+
+    wait(1h)
+    _ = sync()
+    expect Peers.accounts["ada"].sign_in is :blocked
+  })
+}
+
+test "an administrator's suspension is never lifted" {
+  with_office(() => {
+    Peers.add("ada", "E1", "Ada King")
+    Peers.set_sign_in("ada", :suspended)
+    write_roster(["E1,Ada,King,,2020-01-01,2027-02-01", "E1,Ada,King,,2027-03-02,"])
+    expect sync().exit_code == 0
+
+    wait(24h)
+    expect sync().stdout.contains("pending  allow sign-in: waiting for an administrator")
+    expect Peers.accounts["ada"].sign_in is :suspended
+  })
+}
+
+test "leavers are blocked before anything else is done" {
+  with_office(() => {
+    Peers.add("bo", "E2", "Bo Li")
+    write_roster(["E1,Ada,King,,2020-01-01,", "E2,Bo,Li,,2020-01-01,2027-02-28"])
+    expect sync().stderr.starts_with("bo: block sign-in\n")
+  })
+}
+
+test "an account that can't be changed holds up nobody else" {
+  with_office(() => {
+    Peers.add("ada", "E1", "Ada Byron")
+    Peers.add("bo", "E2", "Bo")
+    write_roster(["E1,Ada,King,,2020-01-01,", "E2,Bo,Li,,2020-01-01,"])
+    set_peer_behavior("directory", Behavior {
+      path: "/accounts/ada",
+      response: :status(each(403, 500)),
+    })
+
+    run = sync()
+    expect run.exit_code == 1 and run.stdout.contains("stuck    set the name: tried 3 times, and ")
+    expect Peers.accounts["bo"].name == "Bo Li"
+  })
+}
+
+test "a change that's accepted and ignored isn't listed as done" {
+  with_office(() => {
+    Peers.add("ada", "E1", "Ada Byron")
+    write_roster(["E1,Ada,King,,2020-01-01,"])
+    Peers.ignores_changes = true
+    run = sync()
+    expect run.exit_code == 1 and run.stdout.contains("accepted it, but it didn't take effect")
   })
 }

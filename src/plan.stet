@@ -1,10 +1,10 @@
 // Compares the roster with the directory. Every step's progress is worked out afresh from what the
 // directory shows, so a run that was cut short leaves nothing to recover.
-import ./accounts { Accounts }
+import ./accounts { Accounts, Member }
 import ./directory { Account, Username }
 import ./ledger { Ledger }
 import ./roster { Person, Roster }
-import ./steps { Checklist, Step, step }
+import ./steps { Checklist, Step, due, step }
 
 // Brings the ledger up to date, and returns a checklist for each person on the roster, followed by
 // one for each account that is nobody's there.
@@ -15,18 +15,18 @@ pub fn checklists(
 ) -> List<Checklist> {
   known = Accounts(listed)
   for _, account in listed { ledger.observe(account) }
-  newcomers = staff.people.filter_map((id, person) => {
-    if person.is_employed() and known.of_employee(id).is_empty() { person } else { none }
+  newcomers = staff.people.filter_map((_, person) => {
+    if person.is_employed() and known.of(person).is_empty() { person } else { none }
   })
 
   ledger.reserve_usernames(newcomers)
 
   var all = List<Checklist>()
-  for id, person in staff.people {
-    owned = known.of_employee(id)
+  for _, person in staff.people {
+    owned = known.of(person)
     if owned.is_empty() { all.push(without_account(person, ledger)) }
-    for account in owned {
-      all.push(Checklist { person, username: account.username, steps: account_steps() })
+    for member in owned {
+      all.push(Checklist { person, username: member.account.username, steps: member_steps(member) })
     }
   }
 
@@ -41,7 +41,7 @@ pub fn checklists(
 
 fn without_account(person: Person, ledger: Ledger) -> Checklist {
   steps: List<Step> = match person.standing {
-    :staying | :leaving(_) => [step("create the account", :due(:create(person)))]
+    :staying | :leaving(_) => [step("create the account", due(:create(person)))]
     :expected(start) => [step("create the account", :later(start))]
     :left(_) => []
   }
@@ -49,4 +49,35 @@ fn without_account(person: Person, ledger: Ledger) -> Checklist {
   Checklist { person, username: ledger.username_for(person.id), steps }
 }
 
-fn account_steps() -> List<Step> { [step("create the account", :done)] }
+fn member_steps(member: Member) -> List<Step> {
+  created = step("create the account", :done)
+  match member.person.standing {
+    :staying | :leaving(_) => [created, sign_in_step(member), name_step(member)]
+    :expected(start) => [created, block_step(member), step("allow sign-in", :later(start))]
+    :left(_) => [block_step(member)]
+  }
+}
+
+fn sign_in_step(member: Member) -> Step {
+  proved require member.person.is_employed()
+
+  step("allow sign-in", match member.account.sign_in {
+    :allowed => :done
+    :blocked => due(:unblock(member))
+    :suspended => :waiting("an administrator to lift the suspension")
+  })
+}
+
+fn block_step(member: Member) -> Step {
+  proved require not member.person.is_employed()
+
+  step(
+    "block sign-in",
+    if member.account.sign_in is :allowed { due(:block(member)) } else { :done },
+  )
+}
+
+fn name_step(member: Member) -> Step {
+  is_right = member.account.name == member.person.name()
+  step("set the name", if is_right { :done } else { due(:rename(member)) })
+}

@@ -6,10 +6,11 @@ import ./steps { Checklist, Progress, Step }
 type Status = done | pending | later | stuck
 
 table status(progress: Progress) -> Status {
-  :done     => :done
-  :due(_)   => :pending
-  :later(_) => :later
-  :stuck(_) => :stuck
+  :done       => :done
+  :due(_)     => :pending
+  :waiting(_) => :pending
+  :later(_)   => :later
+  :stuck(_)   => :stuck
 }
 
 fn count(checklists: [Checklist], wanted: Status) -> Int {
@@ -53,6 +54,7 @@ fn step_line(step: Step) -> Text {
   detail = match step.progress {
     :done | :due(_) => ""
     :later(day) => ": on {day}"
+    :waiting(event) => ": waiting for {event}"
     :stuck(reason) => ": {reason}"
   }
 

@@ -1,22 +1,38 @@
 // The steps that are listed for each person, and the changes to the directory that they call for.
 import time { Date }
+import ./accounts { Member }
 import ./directory { Username }
 import ./roster { Person }
+import ./rules
 
-pub type Action = | create(Person)
+pub type Action = create(Person) | rename(Member) | block(Member) | unblock(Member)
 
 // Tells one step from another across the rounds of a run.
 pub fn Action.key(self) -> (Text, Text) {
   match self {
     :create(person) => ("create", person.id)
+    :rename(member) => ("rename", member.account.username)
+    :block(member) => ("block", member.account.username)
+    :unblock(member) => ("unblock", member.account.username)
   }
 }
 
+// An action that's known to keep the rules.
+pub type Change { pub readonly action: Action }
+  claim rules.allow(@action)
+
 pub type Progress =
   | done
-  | due(Action)
-  | later(Date)  // not due until this day
-  | stuck(Text)  // needs someone's attention, for this reason
+  | due(Change)
+  | waiting(Text)  // will be due once this has happened
+  | later(Date)    // not due until this day
+  | stuck(Text)    // needs someone's attention, for this reason
+
+pub fn due(take action: Action) -> Progress {
+  proved require rules.allow(action)
+
+  :due(Change { action })
+}
 
 pub data Step { title: Text, progress: Progress }
 
@@ -25,17 +41,20 @@ pub data Checklist { person: Person?, username: Username?, steps: List<Step> }
 
 pub fn step(take title: Text, take progress: Progress) -> Step { Step { title, progress } }
 
-pub data Task { username: Username, title: Text, action: Action }
+pub data Task { username: Username, title: Text, change: Change }
 
 // Returns the first step that's due for each account. Its next step has to wait for another round,
 // since it depends on how this one leaves the account.
-pub fn next_round(checklists: [Checklist]) -> List<Task> { checklists.filter_map(first_due) }
+pub fn next_round(checklists: [Checklist]) -> List<Task> {
+  // Locking people out can't wait behind everything else.
+  checklists.filter_map(first_due).sorted_by(task => task.change.action is not :block(_))
+}
 
 fn first_due(checklist: Checklist) -> Task? {
   for each_step in checklist.steps {
-    :due(action) = each_step.progress else continue
+    :due(change) = each_step.progress else continue
     username = checklist.username else panic("a step is only due once there's a username")
-    return Task { username, title: each_step.title, action }
+    return Task { username, title: each_step.title, change }
   }
 
   none

@@ -5,7 +5,7 @@ import ./ledger { Ledger }
 import ./plan
 import ./roster { Roster }
 import ./state { StateFolder }
-import ./steps { Action, Checklist }
+import ./steps { Change, Checklist }
 
 // A step that's still due after this many tries is left for the next run. Tries that seemed to
 // succeed count too, or a directory that ignores a change would keep a run going forever.
@@ -29,8 +29,8 @@ pub fn Run.checklists(edit self, staff: Roster) -> List<Checklist> {
   var checklists = plan.checklists(staff, @accounts, edit @ledger)
   for edit checklist in checklists {
     for edit step in checklist.steps {
-      :due(action) = step.progress else continue
-      tries = @tries.get(action.key()) else continue
+      :due(change) = step.progress else continue
+      tries = @tries.get(change.action.key()) else continue
       if tries.count < max_tries { continue }
 
       reason = tries.last_failure else "the directory accepted it, but it didn't take effect"
@@ -52,9 +52,9 @@ pub fn Run.work(edit self, staff: Roster, api: Directory, folder: StateFolder) {
     if due.is_empty() { return }
 
     for task in due {
-      edit tries = @tries.get_or_insert(task.action.key(), Tries {})
+      edit tries = @tries.get_or_insert(task.change.action.key(), Tries {})
       tries = Tries { count: tries.count + 1 }
-      perform(task.action, api, @ledger, edit @accounts) catch e {
+      perform(task.change, api, @ledger, edit @accounts) catch e {
         tries.last_failure = e.operator_message()
 
         // The change may have been made even so, or the account may not be as it was last seen.
@@ -67,12 +67,15 @@ pub fn Run.work(edit self, staff: Roster, api: Directory, folder: StateFolder) {
   }
 }
 
-fn perform(action: Action, api: Directory, ledger: Ledger, edit accounts: Map<Username, Account>) {
-  changed = match action {
+fn perform(change: Change, api: Directory, ledger: Ledger, edit accounts: Map<Username, Account>) {
+  changed = match change.action {
     :create(person) => {
       username = ledger.username_for(person.id) else panic("the plan reserved a username")
       api.create(username, person)
     }
+    :rename(member) => api.rename(member)
+    :block(member) => api.block(member)
+    :unblock(member) => api.unblock(member)
   }
 
   accounts[changed.username] = changed
