@@ -9,15 +9,28 @@ pub type Member { pub readonly person: Person, pub readonly account: Account }
 pub type Accounts {
   by_username: read Map<Username, Account>,
   by_employee: Map<EmployeeId, List<Username>>,
+  report_counts: Map<Username, Int>,
 }
-
-pub fn Accounts.new(by_username: Map<Username, Account>) -> Accounts {
-  var by_employee = Map<EmployeeId, List<Username>>()
-  for username, account in by_username {
-    if account.employee_id is some(id) { by_employee.get_or_insert(id, []).push(username) }
+  claim every id, usernames in @by_employee {
+    every username in usernames {
+      @by_username.get(username) is some(account) and account.employee_id == id
+    }
   }
 
-  Accounts { by_username, by_employee }
+pub fn Accounts.new(by_username: Map<Username, Account>) -> Accounts {
+  var by_employee = Map<EmployeeId, List<Username>>(), report_counts = Map<Username, Int>()
+  for username, account in by_username {
+    if account.employee_id is some(id) { by_employee.get_or_insert(id, []).push(username) }
+    if account.manager is some(manager) { report_counts.increment(manager) }
+  }
+
+  Accounts { by_username, by_employee, report_counts }
+}
+
+pub fn Accounts.get(self, username: Username) -> read Account? { @by_username.get(username) }
+
+pub fn Accounts.report_count(self, username: Username) -> Int {
+  @report_counts.get(username) else 0
 }
 
 // Returns a person's accounts, in order of username. This command only ever makes one for a

@@ -88,6 +88,21 @@ pub fn Directory.unblock(self, member: Member) -> Account {
   @patch(member.account, `{"sign_in":"allowed"}`)
 }
 
+data NewManager { manager: Username? }
+NewManager is Json { writes_null = true }
+
+pub fn Directory.set_manager(self, report: Member, manager: Member?) -> Account {
+  proved require if manager is some(chosen) { rules.may_manage(chosen, report) }
+
+  @patch(report.account, json.encode(NewManager { manager: manager?.account.username }))
+}
+
+pub fn Directory.hand_over(self, report: Account, successor: Member) -> Account {
+  proved require rules.may_receive(successor)
+
+  @patch(report, json.encode(NewManager { manager: successor.account.username }))
+}
+
 fn Directory.patch(self, account: Account, body: Str) -> Account {
   response = @write(account, "PATCH", "/accounts/{account.username}", :json(body))
   account_in(response, account.username)
@@ -112,4 +127,9 @@ fn account_in(response: web.Response, username: Username) -> Account {
   }
 
   account
+}
+
+// Says why a call failed, in words for the report.
+pub fn explain(failure: error.Error) -> Text {
+  failure.operator_message().replace("the peer", "the directory")
 }

@@ -90,7 +90,7 @@ fn FakeDirectory.change(edit self, username: Str, request: PeerRequest) -> FakeR
   @show(username)
 }
 
-data Patch is Json { name: Text?, sign_in: SignIn? }
+data Patch is Json { name: Text?, sign_in: SignIn?, manager: Username?? }
 
 fn FakeDirectory.patch(self, edit account: Account, request: PeerRequest) {
   patch = json.try_decode<Patch>(request.body) else panic("the body isn't a patch")
@@ -100,12 +100,27 @@ fn FakeDirectory.patch(self, edit account: Account, request: PeerRequest) {
     expect (sign_in is :allowed) == @works_here(account.employee_id, request.at)
     account.sign_in = sign_in
   }
+
+  if patch.manager is some(manager) {
+    if manager is some(username) {
+      // No report is handed to someone who is leaving, unless the roster names them.
+      id = @accounts[username].employee_id
+      is_named = @rows.any(row => row[0] == account.employee_id and row[3] == id)
+      expect @is_staying(id, request.at) or (is_named and @works_here(id, request.at))
+    }
+
+    account.manager = manager
+  }
 }
 
 // This reads the roster in its own way, so that it can't share a mistake with the program.
 fn FakeDirectory.works_here(self, id: Text?, now: Moment) -> Bool {
   today = "{time.date(now)}"
   @rows.any(row => row[0] == id and row[4] <= today and (row[5] == "" or today <= row[5]))
+}
+
+fn FakeDirectory.is_staying(self, id: Text?, now: Moment) -> Bool {
+  @rows.any(row => row[0] == id and row[4] <= "{time.date(now)}" and row[5] == "")
 }
 
 pub fn FakeDirectory.username_of(self, id: Str) -> Username? {

@@ -266,3 +266,76 @@ test "a change that's accepted and ignored isn't listed as done" {
     expect run.exit_code == 1 and run.stdout.contains("accepted it, but it didn't take effect")
   })
 }
+
+// ## Managers
+
+test "newcomers get their managers, in whatever order they're listed" {
+  with_office(() => {
+    write_roster([
+      "E1,Ada,King,E2,2020-01-01,", "E2,Bo,Li,E3,2020-01-01,2028-01-01", "E3,Cy,Young,,2020-01-01,",
+    ])
+    expect sync().exit_code == 0
+    expect Peers.accounts.map((_, account) => account.manager) == ["bo.li", "cy.young", none]
+  })
+}
+
+test "a manager is removed when the roster names none" {
+  with_office(() => {
+    Peers.add("ada", "E1", "Ada King", manager: "bo")
+    write_roster(["E1,Ada,King,,2020-01-01,"])
+    expect sync().exit_code == 0 and Peers.accounts["ada"].manager is none
+  })
+}
+
+// Ada has left. Her manager Bo has resigned, and Bo's manager Cy is staying. Di reports to Ada.
+const team: [Str] = [
+  "E1,Ada,King,E2,2020-01-01,2027-02-28",
+  "E2,Bo,Li,E3,2020-01-01,2027-06-30",
+  "E3,Cy,Young,,2020-01-01,",
+  "E4,Di,Ross,E1,2020-01-01,",
+]
+
+fn set_up_team() {
+  Peers.add("ada", "E1", "Ada King", manager: "bo", documents: 12)
+  Peers.add("bo", "E2", "Bo Li", manager: "cy")
+  Peers.add("cy", "E3", "Cy Young")
+  Peers.add("di", "E4", "Di Ross", manager: "ada")
+  write_roster(team)
+}
+
+// Writes the team's roster with one person's row replaced.
+fn change_row(changed: Str) {
+  write_roster(team.map(row => if row.cut(',').0 == changed.cut(',').0 { changed } else { row }))
+}
+
+test "a leaver's reports go past a manager who has resigned, even those not on the roster" {
+  with_office(() => {
+    set_up_team()
+    Peers.add("contractor", none, "Ed Contractor", manager: "ada")
+    expect plan().stdout.contains("hand over reports: waiting for 2 accounts to get a new manager")
+    expect sync().stdout.contains("done     hand over reports")
+    expect Peers.accounts["di"].manager == "cy" and Peers.accounts["contractor"].manager == "cy"
+  })
+}
+
+test "with no successor, a leaver is blocked and keeps everything" {
+  with_office(() => {
+    set_up_team()
+    change_row("E3,Cy,Young,,2020-01-01,2030-01-01")
+    run = sync()
+    expect run.exit_code == 1
+    expect run.stdout.contains(
+      "stuck    set the manager: no manager above Ada King (E1) is staying"
+    )
+    expect Peers.accounts["ada"].sign_in is :blocked and Peers.accounts["ada"].documents == 12
+    expect Peers.accounts["di"].manager == "ada"
+  })
+}
+
+test "a manager who isn't on the roster is reported" {
+  with_office(() => {
+    write_roster(["E1,Ada,King,E9,2020-01-01,"])
+    run = sync()
+    expect run.exit_code == 1 and run.stdout.contains("set the manager: E9 isn't on the roster")
+  })
+}

@@ -2,6 +2,7 @@
 // directory shows, so a run that was cut short leaves nothing to recover.
 import ./accounts { Accounts, Member }
 import ./directory { Account, Username }
+import ./leavers
 import ./ledger { Ledger }
 import ./roster { Person, Roster }
 import ./steps { Checklist, Step, due, step }
@@ -26,13 +27,21 @@ pub fn checklists(
     owned = known.of(person)
     if owned.is_empty() { all.push(without_account(person, ledger)) }
     for member in owned {
-      all.push(Checklist { person, username: member.account.username, steps: member_steps(member) })
+      all.push(Checklist {
+        person,
+        username: member.account.username,
+        steps: member_steps(member, staff, known),
+      })
     }
   }
 
   for username, account in listed {
     if staff.find(account.employee_id) is none {
-      all.push(Checklist { person: none, username, steps: [] })
+      all.push(Checklist {
+        person: none,
+        username,
+        steps: optional(leavers.new_manager_step(account, staff, known)),
+      })
     }
   }
 
@@ -49,13 +58,24 @@ fn without_account(person: Person, ledger: Ledger) -> Checklist {
   Checklist { person, username: ledger.username_for(person.id), steps }
 }
 
-fn member_steps(member: Member) -> List<Step> {
+fn member_steps(member: Member, staff: Roster, known: Accounts) -> List<Step> {
   created = step("create the account", :done)
+  new_manager = optional(leavers.new_manager_step(member.account, staff, known))
   match member.person.standing {
-    :staying | :leaving(_) => [created, sign_in_step(member), name_step(member)]
-    :expected(start) => [created, block_step(member), step("allow sign-in", :later(start))]
-    :left(_) => [block_step(member)]
+    :staying | :leaving(_) => [
+      created,
+      sign_in_step(member),
+      name_step(member),
+      manager_step(member, staff, known),
+    ]
+    :expected(start) =>
+      [created, block_step(member), step("allow sign-in", :later(start))] + new_manager
+    :left(_) => [block_step(member)] + new_manager + leavers.closing_steps(member, known)
   }
+}
+
+fn optional(take maybe: Step?) -> List<Step> {
+  if maybe is some(present) { [present] } else { [] }
 }
 
 fn sign_in_step(member: Member) -> Step {
@@ -80,4 +100,23 @@ fn block_step(member: Member) -> Step {
 fn name_step(member: Member) -> Step {
   is_right = member.account.name == member.person.name()
   step("set the name", if is_right { :done } else { due(:rename(member)) })
+}
+
+fn manager_step(report: Member, staff: Roster, known: Accounts) -> Step {
+  manager: Member? = match staff.manager_for(report.person) {
+    :nobody => none
+    :person(person) => known.of(person).first()
+      else return step("set the manager", :waiting("{person.name()} to have an account"))
+    :not_on_roster(id) => return step("set the manager", :stuck("{id} isn't on the roster"))
+    :no_successor(absent) => return step("set the manager", steps.no_successor(absent))
+  }
+
+  username = manager?.account.username
+  progress = if report.account.manager == username {
+    :done
+  } else {
+    due(:set_manager(report, manager))
+  }
+
+  step("set the manager to {username else "nobody"}", progress)
 }

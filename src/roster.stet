@@ -38,6 +38,7 @@ pub fn Person.name(self) -> Text { "{@given_name} {@family_name}".trim() }
 pub fn Person.is_employed(self) -> Bool { @standing is :staying | :leaving(_) }
 
 pub type Roster { pub readonly people: Map<EmployeeId, Person> }
+  claim every id, person in @people { person.id == id }
 
 pub fn Roster.find(self, id: EmployeeId?) -> read Person? { @people.get(try id) }
 
@@ -61,6 +62,11 @@ pub type Manager = nobody | person(Person) | not_on_roster(EmployeeId) | no_succ
 
 // Returns the manager whom the roster names if they work here today, and otherwise their successor.
 pub fn Roster.manager_for(self, report: Person) -> Manager {
+  claim if result is :person(manager) {
+    manager.standing is :staying
+      or (manager.standing is :leaving(_) and report.manager == manager.id)
+  }
+
   id = report.manager else return :nobody
   named = @people.get(id) else return :not_on_roster(id)
   if named.is_employed() { return :person(named) }
@@ -92,7 +98,7 @@ pub fn parse(text: Str, today: Date) -> Roster {
       fail Invalid { message: "{id} has rows whose dates overlap" }
     }
 
-    people[id] = person_on(in_order, today)
+    people[id] = person_on(id, in_order, today)
   }
 
   Roster { people }
@@ -122,16 +128,16 @@ fn has_overlap(in_order: [Stint]) -> Bool {
 }
 
 // Describes someone by their current row, or else their next one, or else their last.
-fn person_on(history: [Stint], today: Date) -> Person {
+fn person_on(id: EmployeeId, history: [Stint], today: Date) -> Person {
   require history.size > 0
 
   at = history.find_where(stint => stint.standing(today) is not :left(_)) else (history.size - 1)
   stint = history[at]
   Person {
-    id: stint.id,
+    id,
     given_name: stint.given_name,
     family_name: stint.family_name,
-    manager: if stint.manager == stint.id { none } else { stint.manager },
+    manager: if stint.manager == id { none } else { stint.manager },
     start: stint.start,
     standing: stint.standing(today),
     has_worked_here_before: at > 0,

@@ -1,11 +1,17 @@
 // The steps that are listed for each person, and the changes to the directory that they call for.
 import time { Date }
 import ./accounts { Member }
-import ./directory { Username }
+import ./directory { Account, Username }
 import ./roster { Person }
 import ./rules
 
-pub type Action = create(Person) | rename(Member) | block(Member) | unblock(Member)
+pub type Action =
+  | create(Person)
+  | rename(Member)
+  | block(Member)
+  | unblock(Member)
+  | set_manager(report: Member, manager: Member?)
+  | hand_over(report: Account, successor: Member)
 
 // Tells one step from another across the rounds of a run.
 pub fn Action.key(self) -> (Text, Text) {
@@ -14,6 +20,8 @@ pub fn Action.key(self) -> (Text, Text) {
     :rename(member) => ("rename", member.account.username)
     :block(member) => ("block", member.account.username)
     :unblock(member) => ("unblock", member.account.username)
+    :set_manager(report, _) => ("set_manager", report.account.username)
+    :hand_over(report, _) => ("hand_over", report.username)
   }
 }
 
@@ -32,6 +40,10 @@ pub fn due(take action: Action) -> Progress {
   proved require rules.allow(action)
 
   :due(Change { action })
+}
+
+pub fn no_successor(absent: Person) -> Progress {
+  :stuck("no manager above {absent.name()} ({absent.id}) is staying")
 }
 
 pub data Step { title: Text, progress: Progress }

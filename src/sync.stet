@@ -55,7 +55,7 @@ pub fn Run.work(edit self, staff: Roster, api: Directory, folder: StateFolder) {
       edit tries = @tries.get_or_insert(task.change.action.key(), Tries {})
       tries = Tries { count: tries.count + 1 }
       perform(task.change, api, @ledger, edit @accounts) catch e {
-        tries.last_failure = e.operator_message()
+        tries.last_failure = directory.explain(e)
 
         // The change may have been made even so, or the account may not be as it was last seen.
         refresh(task.username, api, edit @accounts)
@@ -76,6 +76,8 @@ fn perform(change: Change, api: Directory, ledger: Ledger, edit accounts: Map<Us
     :rename(member) => api.rename(member)
     :block(member) => api.block(member)
     :unblock(member) => api.unblock(member)
+    :set_manager(report, manager) => api.set_manager(report, manager)
+    :hand_over(report, successor) => api.hand_over(report, successor)
   }
 
   accounts[changed.username] = changed
