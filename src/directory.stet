@@ -1,6 +1,7 @@
 // The account directory's HTTP API, which README.md describes.
 import error
 import json { Json }
+import time { Date }
 import web
 import ./accounts { Member }
 import ./roster { EmployeeId, Person }
@@ -11,6 +12,12 @@ pub type Username = Text
 // This command sets and lifts `blocked`. Only an administrator sets or lifts `suspended`.
 pub type SignIn = allowed | blocked | suspended
 
+pub type TransferState = running | confirmed | failed | canceled
+
+// This command marks its transfers with the leaver's last day, which tells them from an
+// administrator's, and from one that was made when the same person left before.
+pub data Transfer is Json { id: Text, to: Username, state: TransferState, last_day: Date? }
+
 // No count or state has a default, so that a reply that lacks one is refused and not guessed at.
 pub data Account is Json {
   username: Username,
@@ -19,7 +26,13 @@ pub data Account is Json {
   manager: Username?,
   sign_in: SignIn,
   documents: Size,
+  transfer: Transfer?,  // the latest one from this account
   version: Int,
+}
+
+pub fn Account.running_transfer(self) -> read Transfer? {
+  transfer = try @transfer
+  if transfer.state is :running { transfer } else { none }
 }
 
 data Page is Json { accounts: List<Account> }
@@ -72,8 +85,7 @@ pub fn Directory.rename(self, member: Member) -> Account {
   @patch(member.account, json.object().put("name", member.person.name()).finish())
 }
 
-// This is the one change that doesn't depend on the account's version, so that nobody can put it
-// off by staying busy.
+// This doesn't depend on the account's version, so that nobody can put it off by staying busy.
 pub fn Directory.block(self, member: Member) -> Account {
   proved require rules.may_block(member)
 
@@ -101,6 +113,31 @@ pub fn Directory.hand_over(self, report: Account, successor: Member) -> Account 
   proved require rules.may_receive(successor)
 
   @patch(report, json.encode(NewManager { manager: successor.account.username }))
+}
+
+data NewTransfer is Json { to: Username, last_day: Date }
+
+pub fn Directory.start_transfer(
+  self,
+  leaver: Member,
+  last_day: Date,
+  successor: Member,
+) -> Account {
+  proved require rules.may_transfer(leaver, last_day, successor)
+
+  username = leaver.account.username
+  body = json.encode(NewTransfer { to: successor.account.username, last_day })
+  account_in(
+    @write(leaver.account, "POST", "/accounts/{username}/transfers", :json(body)),
+    username,
+  )
+}
+
+// This names the transfer and not the account's version, which changes as each document moves.
+pub fn Directory.cancel_transfer(self, from: Username, transfer: Transfer) -> Account {
+  response =
+    @api.post("/accounts/{from}/transfers/{transfer.id}/cancel", :empty, effect: :repeatable)
+  account_in(response, from)
 }
 
 fn Directory.patch(self, account: Account, body: Str) -> Account {

@@ -1,15 +1,20 @@
 // A directory that behaves as README.md says, for the tests that run main. It checks the rules in
 // NOTES.md at every call, and does nothing to help keep them.
 import json { Json }
-import time
+import time { Date }
 import server/scenarios { FakeResponse, PeerRequest, Peers }
-import ./directory { Account, SignIn, Username }
+import ./directory { Account, SignIn, Transfer, Username }
 
 pub shared type FakeDirectory {
   pub accounts: Map<Username, Account> = Map(),
   pub first_holders: Map<Username, Text?> = Map(),
   pub rows: List<List<Text>> = [],  // the roster's cells
   pub ignores_changes: Bool = false,
+  pub transfer_time: Duration = 1m,
+  pub failures_to_come: Int = 0,  // this many transfers will fail
+  pub immovable: Size = 0,        // each transfer leaves this many documents behind
+  pub transfers_started: Int = 0,
+  pub ends_at: Map<Username, Moment> = Map(),  // when each running transfer will end
   pub last_version: Int = 0,
 }
 
@@ -19,6 +24,7 @@ pub FakeDirectory is Peers {
       return FakeResponse { status: 401 }
     }
 
+    @end_transfers(request.at)
     match request.route {
       ["GET", "accounts"] => @page_after(request.query.get("after") else "")
       ["GET", "accounts", username] => @show(username)
@@ -38,12 +44,25 @@ pub fn FakeDirectory.add(
   manager: Text? = none,
   documents: Size = 0,
 ) {
-  @store(Account { username, employee_id, name, manager, sign_in: :allowed, documents, version: 0 })
+  @store(Account {
+    username,
+    employee_id,
+    name,
+    manager,
+    sign_in: :allowed,
+    documents,
+    transfer: none,
+    version: 0,
+  })
 }
 
 // Changes an account as an administrator or its owner would.
 pub fn FakeDirectory.set_sign_in(edit self, username: Str, sign_in: SignIn) {
   @store(Account { ..@accounts[username], sign_in })
+}
+
+pub fn FakeDirectory.add_documents(edit self, username: Str, count: Int) {
+  @store(Account { ..@accounts[username], documents: @accounts[username].documents + count })
 }
 
 fn FakeDirectory.store(edit self, account: Account) {
@@ -83,6 +102,16 @@ fn FakeDirectory.change(edit self, username: Str, request: PeerRequest) -> FakeR
 
   match request.route {
     ["PATCH", _, _] => @patch(edit account, request)
+    ["POST", _, _, "transfers"] if account.running_transfer() is not none => return FakeResponse {
+      status: 409,
+    }
+    ["POST", _, _, "transfers"] => @start_transfer(edit account, request)
+    ["POST", _, _, "transfers", id, "cancel"] => {
+      if account.running_transfer() is some(transfer) and transfer.id == id {
+        account.transfer = Transfer { ..transfer, state: :canceled }
+        _ = @ends_at.swap_remove(username)
+      }
+    }
     else => return FakeResponse { status: 405 }
   }
 
@@ -110,6 +139,38 @@ fn FakeDirectory.patch(self, edit account: Account, request: PeerRequest) {
     }
 
     account.manager = manager
+  }
+}
+
+fn FakeDirectory.start_transfer(edit self, edit account: Account, request: PeerRequest) {
+  to = request.text_at("to")
+
+  // Documents only go from someone who has left, to someone who is staying.
+  expect not @works_here(account.employee_id, request.at) and account.sign_in is not :allowed
+  expect @is_staying(@accounts[to].employee_id, request.at)
+
+  @transfers_started += 1
+  last_day = Date.read(request.text_at("last_day"))
+  account.transfer = Transfer { id: "t{@transfers_started}", to, state: :running, last_day }
+  @ends_at[account.username] = request.at + @transfer_time
+}
+
+fn FakeDirectory.end_transfers(edit self, now: Moment) {
+  for username in @ends_at.keys().filter(from => @ends_at[from] <= now) {
+    _ = @ends_at.swap_remove(username)
+    account = @accounts[username]
+    transfer = account.transfer else panic("it has a running transfer")
+    is_failure = @failures_to_come > 0
+    if is_failure { @failures_to_come -= 1 }
+
+    moved = if is_failure { account.documents / 2 } else { max(account.documents - @immovable, 0) }
+    @store(Account {
+      ..account,
+      transfer: Transfer { ..transfer, state: if is_failure { :failed } else { :confirmed } },
+    })
+
+    @add_documents(username, -moved)
+    @add_documents(transfer.to, moved)
   }
 }
 

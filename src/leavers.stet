@@ -1,4 +1,5 @@
 // The steps that close a leaver's account.
+import time { Date }
 import ./accounts { Accounts, Member }
 import ./directory { Account }
 import ./roster { Person, Roster }
@@ -33,8 +34,26 @@ pub fn new_manager_step(account: Account, staff: Roster, known: Accounts) -> Ste
   }
 }
 
-pub fn closing_steps(leaver: Member, known: Accounts) -> List<Step> {
-  [reports_step(leaver, known)]
+// Returns the step that cancels one of this command's transfers, if the roster has changed since it
+// began: the leaver may be back, or the successor may have resigned.
+pub fn cancel_step(account: Account, staff: Roster, known: Accounts) -> Step? {
+  transfer = try account.running_transfer()
+  if transfer.last_day is none { return none }
+
+  if staff.find(account.employee_id) is some(owner)
+      and owner.standing is :left(_)
+      and staff.successor(owner) is some(successor)
+      and known.get(transfer.to)?.employee_id == successor.id {
+    return none
+  }
+
+  step("cancel the transfer to {transfer.to}", due(:cancel_transfer(account.username, transfer)))
+}
+
+pub fn closing_steps(leaver: Member, last_day: Date, staff: Roster, known: Accounts) -> List<Step> {
+  proved require leaver.person.standing == :left(last_day)
+
+  [reports_step(leaver, known), transfer_step(leaver, last_day, staff, known)]
 }
 
 // The changes themselves are among each report's own steps.
@@ -49,3 +68,33 @@ fn reports_step(leaver: Member, known: Accounts) -> Step {
     },
   )
 }
+
+// A transfer that failed, or that left documents behind, is simply due again.
+fn transfer_step(leaver: Member, last_day: Date, staff: Roster, known: Accounts) -> Step {
+  proved require leaver.person.standing == :left(last_day)
+
+  account = leaver.account
+  if account.running_transfer() is some(transfer) {
+    remaining = account.documents.with_noun("document", "documents")
+    return step(transfer_title(transfer.to), :waiting("the directory, with {remaining} left"))
+  }
+
+  if account.transfer is some(transfer)
+      and transfer.state is :confirmed
+      and transfer.last_day == last_day
+      and account.documents == 0 {
+    return step(transfer_title(transfer.to), :done)
+  }
+
+  match succession(leaver.person, staff, known) {
+    :to(successor) if account.sign_in is :allowed =>
+      step(transfer_title(successor.account.username), :waiting("sign-in to be blocked"))
+    :to(successor) => step(
+      transfer_title(successor.account.username),
+      due(:start_transfer(leaver, last_day, successor)),
+    )
+    :held_up(progress) => step("transfer documents", progress)
+  }
+}
+
+fn transfer_title(to: Str) -> Text { "transfer documents to {to}" }

@@ -8,6 +8,7 @@ fn account(username: Str, employee_id: Text?) -> Account {
     manager: none,
     sign_in: :allowed,
     documents: 0,
+    transfer: none,
     version: 1,
   }
 }

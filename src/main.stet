@@ -1,6 +1,6 @@
 // handover init --state FOLDER
 // handover plan ROSTER --state FOLDER
-// handover sync ROSTER --state FOLDER
+// handover sync ROSTER --state FOLDER [--wait 10m]
 //
 // Creates, updates and closes workplace accounts from a staff roster. DIRECTORY_URL says where the
 // account directory is, and DIRECTORY_TOKEN is its token.
@@ -23,9 +23,13 @@ data Options {
 }
 
 type Command =
-  | init                    // start an empty ledger of usernames, on first use
-  | plan(roster: cli.File)  // list each person's steps, and change nothing
-  | sync(roster: cli.File)  // carry out the steps that are due, and list them all
+  | init                                 // start an empty ledger of usernames, on first use
+  | plan(roster: cli.File)               // list each person's steps, and change nothing
+  | sync(roster: cli.File, SyncOptions)  // carry out the steps that are due, and list them all
+
+data SyncOptions is cli.Cli {
+  wait: Duration = 10m,  // how long to poll transfers before leaving them to a later run
+}
 
 Options is cli.Cli { state as "--state FOLDER", command as "COMMAND" }
 
@@ -67,7 +71,7 @@ fn show_plan(roster_file: cli.File, folder: StateFolder) -> u8 {
   print_report(run.checklists(staff))
 }
 
-fn synchronize(roster_file: cli.File, folder: StateFolder) -> u8 {
+fn synchronize(roster_file: cli.File, folder: StateFolder, max_wait: Duration) -> u8 {
   _lock = folder.lock() catch e {
     fail CannotStart { message: "can't use the state folder: {e}" }
   }
@@ -75,7 +79,7 @@ fn synchronize(roster_file: cli.File, folder: StateFolder) -> u8 {
   staff = read_roster(roster_file)
   api = connect()
   var run = Run(load_ledger(folder), list_accounts(api))
-  run.work(staff, api, folder) catch e {
+  run.work(staff, api, folder, max_wait) catch e {
     _ = print_report(run.checklists(staff))
     return io.report(1, "handover: stopped early: {e}")
   }
@@ -97,7 +101,7 @@ fn main() -> u8 {
   match options.command {
     :init => initialize(folder)
     :plan(roster_file) => show_plan(roster_file, folder)
-    :sync(roster_file) => synchronize(roster_file, folder)
+    :sync(roster_file, chosen) => synchronize(roster_file, folder, chosen.wait)
   } catch e {
     io.report(2, "handover: {system.unquoted_line(e.message)}")
   }

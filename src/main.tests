@@ -26,7 +26,9 @@ fn with_office(time_zone: Str = "UTC0", story: fn()) {
 
 fn plan() -> CommandResult { run_command("plan roster.csv --state state") }
 
-fn sync() -> CommandResult { run_command("sync roster.csv --state state") }
+fn sync(max_wait: Str = "10m") -> CommandResult {
+  run_command("sync roster.csv --state state --wait {max_wait}")
+}
 
 fn write_roster(rows: [Str]) {
   write_file("roster.csv", roster_csv(rows))
@@ -337,5 +339,88 @@ test "a manager who isn't on the roster is reported" {
     write_roster(["E1,Ada,King,E9,2020-01-01,"])
     run = sync()
     expect run.exit_code == 1 and run.stdout.contains("set the manager: E9 isn't on the roster")
+  })
+}
+
+// ## Transfers
+
+test "a slow transfer is left running, and a later run picks it up" {
+  with_office(() => {
+    set_up_team()
+    Peers.transfer_time = 1h
+    since = checkpoint()
+    first = sync()
+    expect first.exit_code == 3
+    expect first.stdout.contains(
+      "pending  transfer documents to cy: waiting for the directory, with 12 documents left"
+    )
+    expect since.outgoing_calls("GET /accounts/ada").size == 24
+
+    expect sync("2h").stdout.contains("done     transfer documents to cy")
+    expect Peers.accounts["cy"].documents == 12 and Peers.transfers_started == 1
+  })
+}
+
+test "a transfer that fails is started again" {
+  with_office(() => {
+    set_up_team()
+    Peers.failures_to_come = 2
+    expect sync().exit_code == 0 and Peers.accounts["cy"].documents == 12
+  })
+}
+
+test "a transfer is canceled when its recipient resigns" {
+  with_office(() => {
+    set_up_team()
+    expect sync("0s").exit_code == 3
+
+    write_roster([
+      team[0],
+      team[1],
+      "E3,Cy,Young,E5,2020-01-01,2028-01-01",
+      team[3],
+      "E5,Eve,Top,,2020-01-01,",
+    ])
+    expect sync().exit_code == 0
+    expect Peers.accounts["cy"].documents == 0 and Peers.accounts["eve.top"].documents == 12
+  })
+}
+
+test "a transfer is canceled when the leaver is rehired" {
+  with_office(() => {
+    set_up_team()
+    expect sync("0s").exit_code == 3
+
+    write_roster(team + ["E1,Ada,King,E2,2027-03-01,"])
+    expect sync().exit_code == 0
+    wait(1h)
+    expect sync().exit_code == 0
+    expect Peers.accounts["ada"].documents == 12 and Peers.accounts["ada"].sign_in is :allowed
+    expect Peers.accounts["di"].manager == "ada"
+  })
+}
+
+test "a successor who can't sign in is waited for" {
+  with_office(() => {
+    set_up_team()
+    Peers.set_sign_in("cy", :suspended)
+    expect sync().stdout.contains("transfer documents: waiting for Cy Young to be able to sign in")
+    expect Peers.transfers_started == 0
+  })
+}
+
+test "if the directory goes down during a transfer, what was done is still listed" {
+  with_office(() => {
+    set_up_team()
+    (run, _) = tasks.all(
+      () => sync(),
+      () => {
+        wait(20s)
+        set_peer("directory", :down)
+      },
+    )
+    expect run.exit_code == 1 and run.stderr.contains("stopped early")
+    expect run.stdout.contains("done     block sign-in")
+      and run.stdout.contains("pending  transfer")
   })
 }

@@ -27,22 +27,18 @@ pub fn checklists(
     owned = known.of(person)
     if owned.is_empty() { all.push(without_account(person, ledger)) }
     for member in owned {
-      all.push(Checklist {
-        person,
-        username: member.account.username,
-        steps: member_steps(member, staff, known),
-      })
+      cancellation = optional(leavers.cancel_step(member.account, staff, known))
+      own_steps = cancellation + member_steps(member, staff, known)
+      all.push(Checklist { person, username: member.account.username, steps: own_steps })
     }
   }
 
   for username, account in listed {
-    if staff.find(account.employee_id) is none {
-      all.push(Checklist {
-        person: none,
-        username,
-        steps: optional(leavers.new_manager_step(account, staff, known)),
-      })
-    }
+    if staff.find(account.employee_id) is not none { continue }
+
+    cancellation = optional(leavers.cancel_step(account, staff, known))
+    new_manager = optional(leavers.new_manager_step(account, staff, known))
+    all.push(Checklist { person: none, username, steps: cancellation + new_manager })
   }
 
   all
@@ -70,7 +66,8 @@ fn member_steps(member: Member, staff: Roster, known: Accounts) -> List<Step> {
     ]
     :expected(start) =>
       [created, block_step(member), step("allow sign-in", :later(start))] + new_manager
-    :left(_) => [block_step(member)] + new_manager + leavers.closing_steps(member, known)
+    :left(last_day) =>
+      [block_step(member)] + new_manager + leavers.closing_steps(member, last_day, staff, known)
   }
 }
 

@@ -1,5 +1,6 @@
 // What has to be true of each change to the directory. These never run. Each is a `proved require`
 // of the function that sends that change, so they're kept apart from the code that plans changes.
+import time { Date }
 import ./accounts { Member }
 import ./steps { Action }
 
@@ -21,13 +22,21 @@ pub spec fn may_manage(manager: Member, report: Member) -> Bool {
     or (manager.person.standing is :leaving(_) and report.person.manager == manager.person.id)
 }
 
+// Documents are only taken from someone who has left, and who can't sign in to make more.
+pub spec fn may_transfer(leaver: Member, last_day: Date, successor: Member) -> Bool {
+  leaver.person.standing == :left(last_day)
+    and leaver.account.sign_in is not :allowed
+    and may_receive(successor)
+}
+
 pub spec fn allow(action: Action) -> Bool {
   match action {
-    :create(_) | :rename(_) => true
+    :create(_) | :rename(_) | :cancel_transfer(_, _) => true
     :block(member) => may_block(member)
     :unblock(member) => may_unblock(member)
     :set_manager(_, none) => true
     :set_manager(report, some(manager)) => may_manage(manager, report)
     :hand_over(_, successor) => may_receive(successor)
+    :start_transfer(leaver, last_day, successor) => may_transfer(leaver, last_day, successor)
   }
 }

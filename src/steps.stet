@@ -1,7 +1,7 @@
 // The steps that are listed for each person, and the changes to the directory that they call for.
 import time { Date }
 import ./accounts { Member }
-import ./directory { Account, Username }
+import ./directory { Account, Transfer, Username }
 import ./roster { Person }
 import ./rules
 
@@ -12,6 +12,8 @@ pub type Action =
   | unblock(Member)
   | set_manager(report: Member, manager: Member?)
   | hand_over(report: Account, successor: Member)
+  | start_transfer(leaver: Member, last_day: Date, successor: Member)
+  | cancel_transfer(from: Username, transfer: Transfer)
 
 // Tells one step from another across the rounds of a run.
 pub fn Action.key(self) -> (Text, Text) {
@@ -22,7 +24,19 @@ pub fn Action.key(self) -> (Text, Text) {
     :unblock(member) => ("unblock", member.account.username)
     :set_manager(report, _) => ("set_manager", report.account.username)
     :hand_over(report, _) => ("hand_over", report.username)
+    :start_transfer(leaver, _, _) => ("start_transfer", leaver.account.username)
+    :cancel_transfer(from, _) => ("cancel_transfer", from)
   }
+}
+
+// Says why this is due again, although the directory accepted it.
+pub fn Action.reason_to_repeat(self) -> Text {
+  if self is :start_transfer(leaver, _, _) and leaver.account.transfer is some(transfer) {
+    remaining = leaver.account.documents.with_noun("document", "documents")
+    return "the last transfer ended as {transfer.state.name}, with {remaining} left"
+  }
+
+  "the directory accepted it, but it didn't take effect"
 }
 
 // An action that's known to keep the rules.
@@ -58,9 +72,11 @@ pub data Task { username: Username, title: Text, change: Change }
 // Returns the first step that's due for each account. Its next step has to wait for another round,
 // since it depends on how this one leaves the account.
 pub fn next_round(checklists: [Checklist]) -> List<Task> {
-  // Locking people out can't wait behind everything else.
-  checklists.filter_map(first_due).sorted_by(task => task.change.action is not :block(_))
+  checklists.filter_map(first_due).sorted_by(task => not task.change.action.is_urgent())
 }
+
+// Until one of these is done, someone has access or is getting documents that they shouldn't.
+fn Action.is_urgent(self) -> Bool { self is :block(_) | :cancel_transfer(_, _) }
 
 fn first_due(checklist: Checklist) -> Task? {
   for each_step in checklist.steps {

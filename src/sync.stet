@@ -1,5 +1,6 @@
-// Carries out the steps that are due, a round at a time, until none is left.
+// Carries out the steps that are due, a round at a time, and polls the transfers that they start.
 import system
+import tasks
 import ./directory { Account, Directory, Username }
 import ./ledger { Ledger }
 import ./plan
@@ -10,6 +11,10 @@ import ./steps { Change, Checklist }
 // A step that's still due after this many tries is left for the next run. Tries that seemed to
 // succeed count too, or a directory that ignores a change would keep a run going forever.
 const max_tries = 3
+
+// The pause between polls starts short, and doubles.
+const first_pause = 1s
+const longest_pause = 30s
 
 data Tries { count: Int = 0, last_failure: Text? = none }
 
@@ -33,7 +38,7 @@ pub fn Run.checklists(edit self, staff: Roster) -> List<Checklist> {
       tries = @tries.get(change.action.key()) else continue
       if tries.count < max_tries { continue }
 
-      reason = tries.last_failure else "the directory accepted it, but it didn't take effect"
+      reason = tries.last_failure else change.action.reason_to_repeat()
       step.progress = :stuck("tried {max_tries} times, and {reason}")
     }
   }
@@ -43,7 +48,37 @@ pub fn Run.checklists(edit self, staff: Roster) -> List<Checklist> {
 
 // A step that fails doesn't hold up anyone else. This only fails if the ledger can't be saved, or
 // the directory has stopped answering.
-pub fn Run.work(edit self, staff: Roster, api: Directory, folder: StateFolder) {
+pub fn Run.work(edit self, staff: Roster, api: Directory, folder: StateFolder, max_wait: Duration) {
+  @do_due_steps(staff, api, folder)
+  deadline = Clock.monotonic() + max_wait
+  while @wait_for_a_transfer(staff, api, deadline) { @do_due_steps(staff, api, folder) }
+}
+
+// Polls the leavers' transfers until one ends. Returns false if there are none, or time is up.
+fn Run.wait_for_a_transfer(
+  edit self,
+  staff: Roster,
+  api: Directory,
+  deadline: MonotonicTime,
+) -> Bool {
+  running = @accounts.keys().filter(username => {
+    account = @accounts[username]
+    account.running_transfer() is not none
+      and staff.find(account.employee_id)?.standing is some(:left(_))
+  })
+
+  var pause = first_pause
+  while not running.is_empty() and Clock.monotonic() < deadline {
+    if tasks.sleep(min(pause, deadline - Clock.monotonic())) is not :woke { break }
+    for username in running { refresh(username, api, edit @accounts) }
+    if running.any(username => @accounts.get(username)?.running_transfer() is none) { return true }
+    pause = min(pause * 2, longest_pause)
+  }
+
+  false
+}
+
+fn Run.do_due_steps(edit self, staff: Roster, api: Directory, folder: StateFolder) {
   loop {
     due = steps.next_round(@checklists(staff))
 
@@ -78,6 +113,8 @@ fn perform(change: Change, api: Directory, ledger: Ledger, edit accounts: Map<Us
     :unblock(member) => api.unblock(member)
     :set_manager(report, manager) => api.set_manager(report, manager)
     :hand_over(report, successor) => api.hand_over(report, successor)
+    :start_transfer(leaver, last_day, successor) => api.start_transfer(leaver, last_day, successor)
+    :cancel_transfer(from, transfer) => api.cancel_transfer(from, transfer)
   }
 
   accounts[changed.username] = changed
