@@ -10,6 +10,7 @@ pub type Accounts {
   by_username: read Map<Username, Account>,
   by_employee: Map<EmployeeId, List<Username>>,
   report_counts: Map<Username, Int>,
+  recipients: Set<Username>,  // of running transfers
 }
   claim every id, usernames in @by_employee {
     every username in usernames {
@@ -19,12 +20,14 @@ pub type Accounts {
 
 pub fn Accounts.new(by_username: Map<Username, Account>) -> Accounts {
   var by_employee = Map<EmployeeId, List<Username>>(), report_counts = Map<Username, Int>()
+  var recipients = Set<Username>()
   for username, account in by_username {
     if account.employee_id is some(id) { by_employee.get_or_insert(id, []).push(username) }
     if account.manager is some(manager) { report_counts.increment(manager) }
+    if account.running_transfer() is some(transfer) { recipients.add(transfer.to) }
   }
 
-  Accounts { by_username, by_employee, report_counts }
+  Accounts { by_username, by_employee, report_counts, recipients }
 }
 
 pub fn Accounts.get(self, username: Username) -> read Account? { @by_username.get(username) }
@@ -32,6 +35,8 @@ pub fn Accounts.get(self, username: Username) -> read Account? { @by_username.ge
 pub fn Accounts.report_count(self, username: Username) -> Int {
   @report_counts.get(username) else 0
 }
+
+pub fn Accounts.is_receiving(self, username: Username) -> Bool { @recipients.has(username) }
 
 // Returns a person's accounts, in order of username. This command only ever makes one for a
 // person, but an administrator may have made more.

@@ -140,6 +140,12 @@ pub fn Directory.cancel_transfer(self, from: Username, transfer: Transfer) -> Ac
   account_in(response, from)
 }
 
+pub fn Directory.delete(self, leaver: Member) {
+  proved require rules.may_delete(leaver)
+
+  _ = @write(leaver.account, "DELETE", "/accounts/{leaver.account.username}", :empty)
+}
+
 fn Directory.patch(self, account: Account, body: Str) -> Account {
   response = @write(account, "PATCH", "/accounts/{account.username}", :json(body))
   account_in(response, account.username)

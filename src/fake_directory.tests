@@ -3,7 +3,7 @@
 import json { Json }
 import time { Date }
 import server/scenarios { FakeResponse, PeerRequest, Peers }
-import ./directory { Account, SignIn, Transfer, Username }
+import ./directory { Account, SignIn, Transfer, TransferState, Username }
 
 pub shared type FakeDirectory {
   pub accounts: Map<Username, Account> = Map(),
@@ -14,7 +14,8 @@ pub shared type FakeDirectory {
   pub failures_to_come: Int = 0,  // this many transfers will fail
   pub immovable: Size = 0,        // each transfer leaves this many documents behind
   pub transfers_started: Int = 0,
-  pub ends_at: Map<Username, Moment> = Map(),  // when each running transfer will end
+  pub ends_at: Map<Username, Moment> = Map(),       // when each running transfer will end
+  pub calls_until_upload: (Username, Int)? = none,  // this account then gains a document
   pub last_version: Int = 0,
 }
 
@@ -25,6 +26,14 @@ pub FakeDirectory is Peers {
     }
 
     @end_transfers(request.at)
+    if @calls_until_upload.take() is some((username, calls)) {
+      if calls == 0 {
+        @add_documents(username, 1)
+      } else {
+        @calls_until_upload = (username, calls - 1)
+      }
+    }
+
     match request.route {
       ["GET", "accounts"] => @page_after(request.query.get("after") else "")
       ["GET", "accounts", username] => @show(username)
@@ -63,6 +72,12 @@ pub fn FakeDirectory.set_sign_in(edit self, username: Str, sign_in: SignIn) {
 
 pub fn FakeDirectory.add_documents(edit self, username: Str, count: Int) {
   @store(Account { ..@accounts[username], documents: @accounts[username].documents + count })
+}
+
+pub fn FakeDirectory.start_by_hand(edit self, from: Str, to: Str, end: Moment) {
+  transfer = Transfer { id: "by-hand", to, state: :running, last_day: none }
+  @store(Account { ..@accounts[from], transfer })
+  @ends_at[from] = end
 }
 
 fn FakeDirectory.store(edit self, account: Account) {
@@ -112,6 +127,7 @@ fn FakeDirectory.change(edit self, username: Str, request: PeerRequest) -> FakeR
         _ = @ends_at.swap_remove(username)
       }
     }
+    ["DELETE", _, _] => return @delete(account, request.at)
     else => return FakeResponse { status: 405 }
   }
 
@@ -172,6 +188,17 @@ fn FakeDirectory.end_transfers(edit self, now: Moment) {
     @add_documents(username, -moved)
     @add_documents(transfer.to, moved)
   }
+}
+
+fn FakeDirectory.delete(edit self, account: Account, now: Moment) -> FakeResponse {
+  // Only a leaver's account is deleted, once it's confirmed empty and nothing depends on it.
+  expect not @works_here(account.employee_id, now)
+  expect account.transfer?.state == TransferState.confirmed and account.documents == 0
+  expect @accounts.all((_, other) => other.manager != account.username)
+  expect @ends_at.all((from, _) => @accounts[from].transfer?.to != account.username)
+
+  _ = @accounts.swap_remove(account.username)
+  FakeResponse { status: 204 }
 }
 
 // This reads the roster in its own way, so that it can't share a mistake with the program.

@@ -1,7 +1,8 @@
 // The steps that close a leaver's account.
 import time { Date }
 import ./accounts { Accounts, Member }
-import ./directory { Account }
+import ./directory { Account, Transfer, Username }
+import ./ledger { Ledger }
 import ./roster { Person, Roster }
 import ./steps { Progress, Step, due, step }
 
@@ -53,12 +54,30 @@ pub fn cancel_step(account: Account, staff: Roster, known: Accounts) -> Step? {
 pub fn closing_steps(leaver: Member, last_day: Date, staff: Roster, known: Accounts) -> List<Step> {
   proved require leaver.person.standing == :left(last_day)
 
-  [reports_step(leaver, known), transfer_step(leaver, last_day, staff, known)]
+  [
+    reports_step(leaver.account.username, known),
+    transfer_step(leaver, last_day, staff, known),
+    delete_step(leaver, last_day, known),
+  ]
+}
+
+// Returns the steps of a leaver whose account is gone. There are none if no run saw it handed over.
+pub fn closed_steps(leaver: Person, last_day: Date, ledger: Ledger, known: Accounts) -> List<Step> {
+  handover = ledger.last_handover(leaver.id) else return []
+  username = ledger.username_for(leaver.id) else return []
+  if handover.last_day != last_day { return [] }
+
+  [
+    step("block sign-in", :done),
+    reports_step(username, known),
+    step(transfer_title(handover.to), :done),
+    step("delete the account", :done),
+  ]
 }
 
 // The changes themselves are among each report's own steps.
-fn reports_step(leaver: Member, known: Accounts) -> Step {
-  count = known.report_count(leaver.account.username)
+fn reports_step(username: Username, known: Accounts) -> Step {
+  count = known.report_count(username)
   step(
     "hand over reports",
     if count == 0 {
@@ -79,10 +98,7 @@ fn transfer_step(leaver: Member, last_day: Date, staff: Roster, known: Accounts)
     return step(transfer_title(transfer.to), :waiting("the directory, with {remaining} left"))
   }
 
-  if account.transfer is some(transfer)
-      and transfer.state is :confirmed
-      and transfer.last_day == last_day
-      and account.documents == 0 {
+  if final_transfer(account, last_day) is some(transfer) {
     return step(transfer_title(transfer.to), :done)
   }
 
@@ -98,3 +114,27 @@ fn transfer_step(leaver: Member, last_day: Date, staff: Roster, known: Accounts)
 }
 
 fn transfer_title(to: Str) -> Text { "transfer documents to {to}" }
+
+// Returns the transfer that has emptied this account, if there's one for this departure.
+fn final_transfer(account: Account, last_day: Date) -> read Transfer? {
+  transfer = try account.transfer
+  is_final =
+    transfer.state is :confirmed and transfer.last_day == last_day and account.documents == 0
+  if is_final { transfer } else { none }
+}
+
+fn delete_step(leaver: Member, last_day: Date, known: Accounts) -> Step {
+  proved require leaver.person.standing == :left(last_day)
+
+  username = leaver.account.username
+  progress: Progress = if final_transfer(leaver.account, last_day) is none
+      or known.report_count(username) > 0 {
+    :waiting("the handover")
+  } else if known.is_receiving(username) {
+    :waiting("a transfer into the account")
+  } else {
+    due(:delete(leaver))
+  }
+
+  step("delete the account", progress)
+}

@@ -1,17 +1,23 @@
-// What has to be remembered after the directory has forgotten it: whose each username is.
+// What has to be remembered after the directory has forgotten it: whose each username is, and
+// who got each leaver's documents.
 import json { Json }
-import ./directory { Account, Username }
+import time { Date }
+import ./directory { Account, Transfer, Username }
 import ./roster { EmployeeId, Person }
 import ./usernames
 
 // A username is `retired` if it was seen with no employee, or with two. Nobody is given it again.
 pub type Owner = employee(EmployeeId) | retired
 
+pub data Handover { last_day: Date, to: Username }
+
 pub type Ledger {
   // Every username that was ever seen or reserved, in lower case.
   owners: Map<Username, Owner>,
   // The username that each person had most recently.
   latest: Map<EmployeeId, Username>,
+  // Each person's last confirmed transfer. This is only for the report, and decides nothing.
+  handovers: Map<EmployeeId, Handover>,
 }
   // No username is forgotten, or passes to someone else.
   claim every method {
@@ -22,7 +28,7 @@ pub type Ledger {
 
 pub Ledger is Json { is_saved = true }
 
-pub fn Ledger.empty() -> Ledger { Ledger { owners: Map(), latest: Map() } }
+pub fn Ledger.empty() -> Ledger { Ledger { owners: Map(), latest: Map(), handovers: Map() } }
 
 pub fn Ledger.belongs_to(self, username: Str, id: EmployeeId) -> Bool {
   @owners.get(username) is some(:employee(owner)) and owner == id
@@ -33,6 +39,8 @@ pub fn Ledger.username_for(self, id: EmployeeId) -> Username? {
   username = try @latest.get(id)
   if @belongs_to(username, id) { username } else { none }
 }
+
+pub fn Ledger.last_handover(self, id: EmployeeId) -> read Handover? { @handovers.get(id) }
 
 // Records an account that the directory has, whoever made it.
 pub fn Ledger.observe(edit self, account: Account) {
@@ -46,6 +54,12 @@ pub fn Ledger.observe(edit self, account: Account) {
     @latest[id] = username
   } else {
     @owners[username] = :retired
+  }
+
+  if account.employee_id is some(id)
+      and account.transfer is some(Transfer { state: :confirmed, last_day: some(last_day), to, .. })
+      and account.documents == 0 {
+    @handovers[id] = Handover { last_day, to }
   }
 }
 

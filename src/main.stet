@@ -16,6 +16,16 @@ import ./state { StateFolder }
 import ./steps { Checklist }
 import ./sync { Run }
 
+// An account is only deleted just after it was read again, and found as the plan had seen it.
+claim before Directory.delete(_, leaver) {
+  last Directory.account(_, _) returned some(fresh) and fresh == leaver.account
+}
+
+// A new account's username is first saved in the ledger as that person's alone.
+claim before Directory.create(_, username, person) {
+  last StateFolder.save(_, saved) returned _ and saved.belongs_to(username, person.id)
+}
+
 // Creates, updates and closes workplace accounts from a staff roster.
 data Options {
   state: cli.File,  // the folder that remembers whose each username is

@@ -424,3 +424,83 @@ test "if the directory goes down during a transfer, what was done is still liste
       and run.stdout.contains("pending  transfer")
   })
 }
+
+// ## Deletion
+
+// The calls that a run makes to close Ada's account, of which the last deletes it.
+const calls_to_close = 14
+
+test "a leaver is blocked, handed over and deleted, in that order" {
+  with_office(() => {
+    set_up_team()
+    since = checkpoint()
+    run = sync()
+    expect run.exit_code == 0 and not Peers.accounts.has("ada")
+    expect since.outgoing_calls("").size == calls_to_close
+    expect run.stderr.lines() == [
+      "ada: block sign-in",
+      "di: set the manager to cy",
+      "ada: transfer documents to cy",
+      "ada: delete the account",
+    ]
+    expect run.stdout.starts_with("""
+      Ada King (E1, ada) left on 2027-02-28
+        done     block sign-in
+        done     hand over reports
+        done     transfer documents to cy
+        done     delete the account
+      Bo Li (E2, bo) leaves on 2027-06-30
+      """)
+    expect sync() == CommandResult { stdout: run.stdout }
+  })
+}
+
+test "an account with no documents still waits for its transfer" {
+  with_office(() => {
+    set_up_team()
+    Peers.add_documents("ada", -12)
+    expect sync("30s").exit_code == 3 and Peers.accounts.has("ada")
+    expect sync().exit_code == 0 and not Peers.accounts.has("ada")
+  })
+}
+
+test "a confirmed transfer that leaves one document behind keeps the account" {
+  with_office(() => {
+    set_up_team()
+    Peers.immovable = 1
+    run = sync()
+    expect run.exit_code == 1 and Peers.accounts["ada"].documents == 1
+    expect run.stdout.contains("the last transfer ended as confirmed, with 1 document left")
+  })
+}
+
+test "a document that arrives at any moment before the deletion is handed over too" {
+  with_office(() => {
+    set_up_team()
+    Peers.calls_until_upload = ("ada", each(0..calls_to_close))
+    expect sync().exit_code == 0
+    expect Peers.accounts["cy"].documents == 13 and not Peers.accounts.has("ada")
+  })
+}
+
+test "an administrator's transfer into a leaver's account is waited for, and passed on" {
+  with_office(() => {
+    set_up_team()
+    Peers.add("archive", none, "Archive", documents: 5)
+    Peers.start_by_hand("archive", "ada", samples.today().start_of_day() + 10h)
+    expect sync().stdout.contains("delete the account: waiting for a transfer into the account")
+
+    wait(1h)
+    expect sync().exit_code == 0
+    expect Peers.accounts["cy"].documents == 17 and not Peers.accounts.has("ada")
+  })
+}
+
+test "someone who vanishes from the roster keeps their account" {
+  with_office(() => {
+    set_up_team()
+    write_roster([])
+    untouched = copy Peers.accounts
+    expect sync().stdout.contains("ada isn't on the roster") and Peers.accounts == untouched
+  })
+}

@@ -25,7 +25,7 @@ pub fn checklists(
   var all = List<Checklist>()
   for _, person in staff.people {
     owned = known.of(person)
-    if owned.is_empty() { all.push(without_account(person, ledger)) }
+    if owned.is_empty() { all.push(without_account(person, ledger, known)) }
     for member in owned {
       cancellation = optional(leavers.cancel_step(member.account, staff, known))
       own_steps = cancellation + member_steps(member, staff, known)
@@ -44,11 +44,11 @@ pub fn checklists(
   all
 }
 
-fn without_account(person: Person, ledger: Ledger) -> Checklist {
+fn without_account(person: Person, ledger: Ledger, known: Accounts) -> Checklist {
   steps: List<Step> = match person.standing {
     :staying | :leaving(_) => [step("create the account", due(:create(person)))]
     :expected(start) => [step("create the account", :later(start))]
-    :left(_) => []
+    :left(last_day) => leavers.closed_steps(person, last_day, ledger, known)
   }
 
   Checklist { person, username: ledger.username_for(person.id), steps }

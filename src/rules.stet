@@ -29,6 +29,16 @@ pub spec fn may_transfer(leaver: Member, last_day: Date, successor: Member) -> B
     and may_receive(successor)
 }
 
+// An account is never deleted until its transfer is confirmed and it owns exactly zero documents.
+// A transfer from an earlier time that the same person left doesn't count.
+pub spec fn may_delete(leaver: Member) -> Bool {
+  leaver.person.standing is :left(last_day)
+    and leaver.account.transfer is some(transfer)
+    and transfer.state is :confirmed
+    and transfer.last_day == last_day
+    and leaver.account.documents == 0
+}
+
 pub spec fn allow(action: Action) -> Bool {
   match action {
     :create(_) | :rename(_) | :cancel_transfer(_, _) => true
@@ -38,5 +48,6 @@ pub spec fn allow(action: Action) -> Bool {
     :set_manager(report, some(manager)) => may_manage(manager, report)
     :hand_over(_, successor) => may_receive(successor)
     :start_transfer(leaver, last_day, successor) => may_transfer(leaver, last_day, successor)
+    :delete(leaver) => may_delete(leaver)
   }
 }

@@ -14,6 +14,7 @@ pub type Action =
   | hand_over(report: Account, successor: Member)
   | start_transfer(leaver: Member, last_day: Date, successor: Member)
   | cancel_transfer(from: Username, transfer: Transfer)
+  | delete(Member)
 
 // Tells one step from another across the rounds of a run.
 pub fn Action.key(self) -> (Text, Text) {
@@ -26,6 +27,7 @@ pub fn Action.key(self) -> (Text, Text) {
     :hand_over(report, _) => ("hand_over", report.username)
     :start_transfer(leaver, _, _) => ("start_transfer", leaver.account.username)
     :cancel_transfer(from, _) => ("cancel_transfer", from)
+    :delete(leaver) => ("delete", leaver.account.username)
   }
 }
 

@@ -1,4 +1,5 @@
 // Carries out the steps that are due, a round at a time, and polls the transfers that they start.
+import error
 import system
 import tasks
 import ./directory { Account, Directory, Username }
@@ -115,6 +116,14 @@ fn perform(change: Change, api: Directory, ledger: Ledger, edit accounts: Map<Us
     :hand_over(report, successor) => api.hand_over(report, successor)
     :start_transfer(leaver, last_day, successor) => api.start_transfer(leaver, last_day, successor)
     :cancel_transfer(from, transfer) => api.cancel_transfer(from, transfer)
+    :delete(leaver) => {
+      // The directory should refuse a stale version, but a deletion is too final to rely on that.
+      username = leaver.account.username
+      if api.account(username) != leaver.account { fail error.other("the account kept changing") }
+      api.delete(leaver)
+      _ = accounts.swap_remove(username)
+      return
+    }
   }
 
   accounts[changed.username] = changed
