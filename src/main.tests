@@ -4,7 +4,7 @@ import server/scenarios {
   Behavior, CommandResult, Peers, checkpoint, peer_address, read_file, run_command, set_disk_fault,
   wait, set_peer, set_peer_behavior, write_file,
 }
-import ./directory { SignIn }
+import ./directory { SignIn, TransferState }
 import ./fake_directory { FakeDirectory }
 import ./samples { roster_csv }
 
@@ -450,6 +450,11 @@ test "a leaver is blocked, handed over and deleted, in that order" {
         done     transfer documents to cy
         done     delete the account
       Bo Li (E2, bo) leaves on 2027-06-30
+        done     create the account
+        done     allow sign-in
+        done     set the name
+        done     set the manager to cy
+        later    close the account: after 2027-06-30
       """)
     expect sync() == CommandResult { stdout: run.stdout }
   })
@@ -502,5 +507,38 @@ test "someone who vanishes from the roster keeps their account" {
     write_roster([])
     untouched = copy Peers.accounts
     expect sync().stdout.contains("ada isn't on the roster") and Peers.accounts == untouched
+  })
+}
+
+// ## Rehires
+
+test "a rehire gets their username back under a new name, and a namesake never does" {
+  with_office(() => {
+    write_roster(["E1,Ada,King,E3,2020-01-01,2027-03-01", team[2]])
+    expect sync().exit_code == 0
+    wait(24h)
+    expect sync().exit_code == 0 and not Peers.accounts.has("ada.king")
+
+    write_roster([team[2], "E9,Ada,King,E3,2027-03-02,"])
+    expect sync().stdout.contains("Ada King (E9, ada.king2) is staying\n")
+
+    write_roster([team[2], "E1,Ada,Lovelace,E3,2027-03-02,"])
+    expect sync().stdout.contains("Ada Lovelace (E1, ada.king) is staying (rehired)\n")
+    expect Peers.accounts["ada.king"].employee_id == "E1"
+  })
+}
+
+test "the transfer from when someone left before doesn't count when they leave again" {
+  with_office(() => {
+    set_up_team()
+    expect sync("0s").exit_code == 3
+    wait(1h)
+
+    write_roster(team + ["E1,Ada,King,E2,2027-03-01,2027-03-01"])
+    expect sync().stdout.contains("Ada King (E1, ada) leaves on 2027-03-01 (rehired)\n")
+    expect Peers.accounts["ada"].transfer?.state == TransferState.confirmed
+
+    wait(24h)
+    expect sync("0s").exit_code == 3 and Peers.accounts.has("ada") and Peers.transfers_started == 2
   })
 }

@@ -29,7 +29,12 @@ pub fn checklists(
     for member in owned {
       cancellation = optional(leavers.cancel_step(member.account, staff, known))
       own_steps = cancellation + member_steps(member, staff, known)
-      all.push(Checklist { person, username: member.account.username, steps: own_steps })
+      all.push(Checklist {
+        person,
+        username: member.account.username,
+        steps: own_steps,
+        is_rehire: is_rehire(person, ledger),
+      })
     }
   }
 
@@ -47,25 +52,34 @@ pub fn checklists(
 fn without_account(person: Person, ledger: Ledger, known: Accounts) -> Checklist {
   steps: List<Step> = match person.standing {
     :staying | :leaving(_) => [step("create the account", due(:create(person)))]
-    :expected(start) => [step("create the account", :later(start))]
+    :expected(start) => [step("create the account", :later("on {start}"))]
     :left(last_day) => leavers.closed_steps(person, last_day, ledger, known)
   }
 
-  Checklist { person, username: ledger.username_for(person.id), steps }
+  Checklist {
+    person,
+    username: ledger.username_for(person.id),
+    steps,
+    is_rehire: is_rehire(person, ledger),
+  }
+}
+
+// The ledger still knows of an earlier departure when the roster has only the new row.
+fn is_rehire(person: Person, ledger: Ledger) -> Bool {
+  person.has_worked_here_before
+    or (ledger.last_handover(person.id) is some(handover) and handover.last_day < person.start)
 }
 
 fn member_steps(member: Member, staff: Roster, known: Accounts) -> List<Step> {
   created = step("create the account", :done)
   new_manager = optional(leavers.new_manager_step(member.account, staff, known))
   match member.person.standing {
-    :staying | :leaving(_) => [
-      created,
-      sign_in_step(member),
-      name_step(member),
-      manager_step(member, staff, known),
-    ]
+    :staying => [created] + upkeep_steps(member, staff, known)
+    :leaving(last_day) => [created]
+      + upkeep_steps(member, staff, known)
+      + [step("close the account", :later("after {last_day}"))]
     :expected(start) =>
-      [created, block_step(member), step("allow sign-in", :later(start))] + new_manager
+      [created, block_step(member), step("allow sign-in", :later("on {start}"))] + new_manager
     :left(last_day) =>
       [block_step(member)] + new_manager + leavers.closing_steps(member, last_day, staff, known)
   }
@@ -73,6 +87,12 @@ fn member_steps(member: Member, staff: Roster, known: Accounts) -> List<Step> {
 
 fn optional(take maybe: Step?) -> List<Step> {
   if maybe is some(present) { [present] } else { [] }
+}
+
+fn upkeep_steps(member: Member, staff: Roster, known: Accounts) -> List<Step> {
+  proved require member.person.is_employed()
+
+  [sign_in_step(member), name_step(member), manager_step(member, staff, known)]
 }
 
 fn sign_in_step(member: Member) -> Step {

@@ -38,7 +38,8 @@ pub fn text(checklists: [Checklist]) -> Text {
 fn heading(checklist: Checklist) -> Text {
   username = checklist.username else "no account"
   person = checklist.person else return "{username} isn't on the roster"
-  "{person.name()} ({person.id}, {username}) {standing(person)}"
+  rehire = if checklist.is_rehire { " (rehired)" } else { "" }
+  "{person.name()} ({person.id}, {username}) {standing(person)}{rehire}"
 }
 
 fn standing(person: Person) -> Text {
@@ -53,7 +54,7 @@ fn standing(person: Person) -> Text {
 fn step_line(step: Step) -> Text {
   detail = match step.progress {
     :done | :due(_) => ""
-    :later(day) => ": on {day}"
+    :later(when) => ": {when}"
     :waiting(event) => ": waiting for {event}"
     :stuck(reason) => ": {reason}"
   }

@@ -49,7 +49,7 @@ pub type Progress =
   | done
   | due(Change)
   | waiting(Text)  // will be due once this has happened
-  | later(Date)    // not due until this day
+  | later(Text)    // not due until then, as in "on 2027-03-01"
   | stuck(Text)    // needs someone's attention, for this reason
 
 pub fn due(take action: Action) -> Progress {
@@ -65,7 +65,12 @@ pub fn no_successor(absent: Person) -> Progress {
 pub data Step { title: Text, progress: Progress }
 
 // The steps for one account, or for a person who has none.
-pub data Checklist { person: Person?, username: Username?, steps: List<Step> }
+pub data Checklist {
+  person: Person?,
+  username: Username?,
+  steps: List<Step>,
+  is_rehire: Bool = false,
+}
 
 pub fn step(take title: Text, take progress: Progress) -> Step { Step { title, progress } }
 
