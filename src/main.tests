@@ -2,7 +2,7 @@
 import tasks
 import server/scenarios {
   Behavior, CommandResult, Peers, checkpoint, peer_address, read_file, run_command, set_disk_fault,
-  wait, set_peer, set_peer_behavior, write_file,
+  wait, set_peer, set_peer_behavior, start_command, write_file,
 }
 import ./directory { SignIn, TransferState }
 import ./fake_directory { FakeDirectory }
@@ -180,9 +180,11 @@ test "of two runs at once, one is turned away" {
   with_office(() => {
     write_namesakes()
     set_peer("directory", :slow(1s))
-    runs = simulate(only: [], () => tasks.map_index(2, _ => sync()))
-    expect runs.map(run => run.exit_code).sorted() == [0, 2] and Peers.accounts.size == 2
-    expect runs.any(run => run.stderr.contains("another run is using it"))
+    first = start_command("sync roster.csv --state state")
+    wait(500ms)
+    second = sync()
+    expect second.exit_code == 2 and second.stderr.contains("another run is using it")
+    expect first.wait_for_exit(1m) == 0 and Peers.accounts.size == 2
   })
 }
 
@@ -540,5 +542,146 @@ test "the transfer from when someone left before doesn't count when they leave a
 
     wait(24h)
     expect sync("0s").exit_code == 3 and Peers.accounts.has("ada") and Peers.transfers_started == 2
+  })
+}
+
+// ## Whatever happens
+
+test "whatever fails, a leaver is closed with no document lost" {
+  with_office(() => {
+    set_up_team()
+    Peers.transfer_time = 2s
+    _ = simulate(() => sync())
+    expect sync().exit_code == 0 and not Peers.accounts.has("ada")
+    expect Peers.accounts["cy"].documents == 12 and Peers.accounts["di"].manager == "cy"
+  })
+}
+
+test "whatever fails, a deleted account's username isn't given to a namesake" {
+  with_office(() => {
+    Peers.transfer_time = 1s
+    Peers.add("ada.king", "E1", "Ada King")
+    Peers.add("cy", "E3", "Cy Young")
+    write_roster(["E1,Ada,King,E3,2020-01-01,2027-02-28", team[2]])
+    _ = simulate(() => sync())
+    wait(1m)
+
+    write_roster([team[2], "E9,Ada,King,E3,2027-03-01,"])
+    expect sync().exit_code == 0 and Peers.username_of("E9") == "ada.king2"
+  })
+}
+
+test "two runs at once against a flaky directory lose nothing" {
+  with_office(() => {
+    set_up_team()
+    Peers.transfer_time = 2s
+    write_roster(team + ["E5,Eve,Top,E1,2027-03-01,"])
+    set_peer("directory", :flaky(30))
+    _ = simulate(only: [], () => tasks.map_index(2, _ => sync()))
+
+    set_peer("directory", :ok)
+    expect sync().exit_code == 0 and Peers.accounts.keys().sorted() == ["bo", "cy", "di", "eve.top"]
+    expect Peers.accounts["cy"].documents == 12 and Peers.accounts["eve.top"].manager == "cy"
+  })
+}
+
+test "two runs that start together, in any order, give each newcomer one account" {
+  with_office(() => {
+    write_namesakes()
+    set_peer("directory", :slow(1s))
+    _ = simulate(only: [], () => tasks.map_index(2, _ => sync()))
+    expect Peers.accounts.keys() == ["ada.king", "ada.king2"]
+  })
+}
+
+// A model of an office of five namesakes. E0 is at the top and always stays, and everyone else's
+// manager has a lower number.
+
+table Situation | dates: Str              | works_here: Bool {
+  stays         | "2020-01-01,"           | true
+  on_last_day   | "2020-01-01,2027-03-01" | true
+  has_left      | "2020-01-01,2027-02-28" | false
+  starts_later  | "2027-03-02,"           | false
+}
+
+type Choice = Int where 0 <= it < 12
+data Place { situation: Situation, manager_choice: Choice }
+data Office { places: [Place; 4] }
+type History = List<Office> where it.size <= 3
+
+fn Office.situation(self, number: Int) -> Situation {
+  if number == 0 { :stays } else { @places[number - 1].situation }
+}
+
+fn Office.manager(self, number: Int) -> Int { @places[number - 1].manager_choice % number }
+
+fn Office.first_staying_above(self, number: Int) -> Int {
+  manager = @manager(number)
+  if @situation(manager) is :stays { manager } else { @first_staying_above(manager) }
+}
+
+fn Office.write(self) {
+  var rows: List<Text> = ["E0,Sam,Lee,,2020-01-01,"]
+  for number in 1..5 {
+    rows.push("E{number},Sam,Lee,E{@manager(number)},{@situation(number).dates}")
+  }
+
+  write_roster(rows.map(row => row[..]))
+}
+
+test "through any changes to the roster, the directory matches a simple model" (history: History) {
+  with_office(() => {
+    Peers.transfer_time = 1s
+    var documents = List<Int?>.filled(5, none)  // This is none for someone with no account.
+    for office in history {
+      office.write()
+      expect sync().exit_code == 0
+
+      for number in 0..5 {
+        if office.situation(number).works_here { documents[number] = documents[number] else 0 }
+        if office.situation(number) is :has_left and documents[number].take() is some(count) {
+          heir = office.first_staying_above(number)
+          documents[heir] = (documents[heir] else panic("managers come first")) + count
+        }
+      }
+
+      for number in 0..5 {
+        account = Peers.username_of("E{number}").map(username => Peers.accounts[username])
+        expect account?.documents == documents[number]
+        found = account else continue
+        expect (found.sign_in is :allowed) == office.situation(number).works_here
+        if number > 0 and office.situation(number).works_here {
+          named = office.manager(number)
+          manager = if office.situation(named).works_here {
+            named
+          } else {
+            office.first_staying_above(number)
+          }
+
+          expect found.manager == Peers.username_of("E{manager}")
+        }
+
+        // Each person writes a different number of documents, so that a wrong heir shows.
+        Peers.add_documents(found.username, 1 << (4 * number))
+        documents[number] = found.documents + (1 << (4 * number))
+      }
+    }
+  })
+}
+
+test "a roster that changes during transfers never loses a document" (history: History) {
+  with_office(() => {
+    for number in 0..5 {
+      Peers.add("sam{number}", "E{number}", "Sam Lee", documents: 10)
+    }
+
+    for office in history {
+      office.write()
+      expect sync("0s").exit_code is 0 | 3
+      wait(40s)
+    }
+
+    if not history.is_empty() { expect sync().exit_code == 0 }
+    expect Peers.accounts.values().sum(account => account.documents) == 50
   })
 }
