@@ -26,6 +26,22 @@ claim before Directory.create(_, username, person) {
   last StateFolder.save(_, saved) returned _ and saved.belongs_to(username, person.id)
 }
 
+// The directory is only reached by these functions, so nothing can go around their rules.
+claim never uses network except [
+  Directory.list_accounts,
+  Directory.account,
+  Directory.check_is_up,
+  Directory.create,
+  Directory.rename,
+  Directory.block,
+  Directory.unblock,
+  Directory.set_manager,
+  Directory.hand_over,
+  Directory.start_transfer,
+  Directory.cancel_transfer,
+  Directory.delete,
+]
+
 // Creates, updates and closes workplace accounts from a staff roster.
 data Options {
   state: cli.File,  // the folder that remembers whose each username is
@@ -76,6 +92,9 @@ fn list_accounts(api: Directory) -> Map<Username, Account> {
 }
 
 fn show_plan(roster_file: cli.File, folder: StateFolder) -> u8 {
+  claim never uses network except [Directory.list_accounts]
+  claim never uses files except [files.read]
+
   staff = read_roster(roster_file)
   var run = Run(load_ledger(folder), list_accounts(connect()))
   print_report(run.checklists(staff))

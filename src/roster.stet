@@ -46,15 +46,34 @@ pub fn Roster.find(self, id: EmployeeId?) -> read Person? { @people.get(try id) 
 // managers ends, goes off the roster or runs in a circle before it reaches one.
 pub fn Roster.successor(self, person: Person) -> read Person? {
   claim if result is some(successor) { successor.standing is :staying }
+  claim if result is some(successor) {
+    any levels: Int {
+      @above(person, levels) == successor
+        and every lower in 1..levels { @above(person, lower)?.standing != Standing.staying }
+    }
+  }
 
   var next = person.manager, passed = Set<EmployeeId>()
-  while next is some(id) and passed.add(id) {
+  while next is some(id) and not passed.has(id) {
+    invariant @above(person, passed.size) is some(reached) and reached.manager == next
+    invariant every lower in 1..=passed.size { @above(person, lower)?.standing != Standing.staying }
+
     manager = try @people.get(id)
+    prove @above(person, passed.size + 1) == manager
     if manager.standing is :staying { return manager }
+
+    passed.add(id)
     next = manager.manager
   }
 
   none
+}
+
+// The person who is this many levels up the line of managers.
+spec fn Roster.above(self, person: Person, levels: Int) -> Person? {
+  if levels <= 0 { return person }
+  below = try @above(person, levels - 1)
+  @people.get(try below.manager)
 }
 
 // Who someone should report to in the directory.
@@ -130,6 +149,16 @@ fn has_overlap(in_order: [Stint]) -> Bool {
 // Describes someone by their current row, or else their next one, or else their last.
 fn person_on(id: EmployeeId, history: [Stint], today: Date) -> Person {
   require history.size > 0
+
+  // Nobody counts as having left while any row of theirs has a working day to come.
+  claim (result.standing is :left(_)) == every stint in history {
+    stint.start <= today and stint.end is some(end) and end < today
+  }
+
+  // Nobody counts as staying without a row that has begun and has no end.
+  claim if result.standing is :staying {
+    any stint in history { stint.start <= today and stint.end is none }
+  }
 
   at = history.find_where(stint => stint.standing(today) is not :left(_)) else (history.size - 1)
   stint = history[at]
