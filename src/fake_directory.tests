@@ -143,7 +143,7 @@ fn FakeDirectory.patch(self, edit account: Account, request: PeerRequest) {
   if patch.sign_in is some(sign_in) {
     // Nobody who works here is locked out, and nobody else is let in.
     expect (sign_in is :allowed) == @works_here(account.employee_id, request.at)
-    account.sign_in = sign_in
+    if sign_in is :allowed or account.sign_in is :allowed { account.sign_in = sign_in }
   }
 
   if patch.manager is some(manager) {

@@ -55,6 +55,7 @@ pub fn Roster.successor(self, person: Person) -> read Person? {
 
   var next = person.manager, passed = Set<EmployeeId>()
   while next is some(id) and not passed.has(id) {
+    // The walk has gone up one level for each manager passed, and none of them is staying.
     invariant @above(person, passed.size) is some(reached) and reached.manager == next
     invariant every lower in 1..=passed.size { @above(person, lower)?.standing != Standing.staying }
 
