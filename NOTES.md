@@ -16,3 +16,19 @@ SPEC.md is a brief, so these were decided without the owner.
 5. Nobody who still works here is locked out or loses their account, and nobody who has left can sign in after a run.
 6. A run that fails or is killed can be run again, and gives nobody a second account.
 7. A step is listed as done only if the directory showed it done.
+
+## Other rules
+- An account is created on its owner's first day. One that exists earlier is blocked until then.
+- A username is `given.family` in lower-case ASCII letters, followed by 2, 3 and so on if it has ever been used, in any case. A name with no Latin letters gives `user`. It doesn't change when the name does.
+- A username that was seen with no employee id, or with two, is never given to anyone.
+- One invalid row refuses the whole roster: no id, no name, an end before the start, or one person's rows overlapping. A manager who isn't on the roster only makes the steps that need them stuck.
+- Someone with no manager on the roster, or who is their own, has none in the directory.
+- Reports stay with a manager through that manager's last day. While a manager is yet to start or return, their reports on the roster go to the nearest one above who is staying.
+- A leaver with no successor is blocked and kept. To name a successor, give the leaver a manager on the roster.
+- A successor who can't sign in is waited for, and not passed over.
+- An account that isn't on the roster is only changed to move it from a manager who has left, or to cancel this command's transfer from it.
+- A running transfer is canceled if its owner is no longer a leaver, or its recipient is no longer their successor. Documents that have already moved stay moved. An administrator's transfer is never canceled.
+- An account with no documents still needs a confirmed transfer. A transfer that fails or leaves documents behind is started again.
+- Each step is tried up to three times in a run, and is then stuck until the next run. Blocking and canceling come first.
+- If one person has several accounts, all are kept up and closed, and the first by username gets whatever is handed to them.
+- A run reads the roster and the date once, as it starts. To act on a newer roster, stop it and run it again. A second `sync` on the same state folder is turned away meanwhile.
