@@ -31,6 +31,9 @@ pub Ledger is Json { is_saved = true }
 pub fn Ledger.empty() -> Ledger { Ledger { owners: Map(), latest: Map(), handovers: Map() } }
 
 pub fn Ledger.belongs_to(self, username: Str, id: EmployeeId) -> Bool {
+  // The claim on creating accounts relies on this.
+  claim result == (@owners.get(username) == Owner.employee(id))
+
   @owners.get(username) is some(:employee(owner)) and owner == id
 }
 
