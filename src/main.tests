@@ -545,6 +545,96 @@ test "the transfer from when someone left before doesn't count when they leave a
   })
 }
 
+// ## Renewed contracts
+
+// Ada has left. Her manager is Bo, who has these rows, and his is Cy, who is staying.
+fn write_roster_with_bo(rows: [Str]) {
+  write_roster(["E1,Cy,Young,,2015-04-01,"] + rows + ["E3,Ada,King,E2,2019-01-01,2026-12-31"])
+}
+
+fn set_up_with_bo(rows: [Str]) {
+  Peers.add("cy", "E1", "Cy Young")
+  Peers.add("bo", "E2", "Bo Lee", manager: "cy", documents: 5)
+  Peers.add("ada", "E3", "Ada King", manager: "bo", documents: 12)
+  Peers.add("temp", none, "Temp", manager: "ada")
+  write_roster_with_bo(rows)
+}
+
+// Returns Bo's heading, followed by his steps.
+fn lines_for_bo(run: CommandResult) -> List<Text> {
+  lines = run.stdout.lines().map(line => "{line}")
+  first = lines.find_where(line => line.starts_with("Bo ")) else panic("Bo isn't listed")
+  count = lines[first + 1..].find_where(line => not line.starts_with(" ")) else panic("no totals")
+  copy lines[first..first + 1 + count]
+}
+
+const bo_made_permanent: [Str] = ["E2,Bo,Lee,E1,2016-01-01,2028-06-30", "E2,Bo,Lee,E1,2028-07-01,"]
+
+test "a manager who is made permanent is staying, and is still described by today's row" {
+  with_office(() => {
+    set_up_with_bo([bo_made_permanent[0], each(bo_made_permanent[1], "E2,Bo,Grant,,2028-07-01,")])
+    run = sync()
+    expect run.exit_code == 0 and not Peers.accounts.has("ada")
+    expect Peers.accounts["bo"].documents == 17 and Peers.accounts["cy"].documents == 0
+    expect Peers.accounts["temp"].manager == "bo"
+    expect Peers.accounts["bo"].name == "Bo Lee" and Peers.accounts["bo"].manager == "cy"
+    expect lines_for_bo(run) == [
+      "Bo Lee (E2, bo) is staying",
+      "  done     create the account",
+      "  done     allow sign-in",
+      "  done     set the name",
+      "  done     set the manager to cy",
+    ]
+  })
+}
+
+const bo_renewed_twice: [Str] = [
+  "E2,Bo,Lee,E1,2028-07-01,2029-06-30",
+  "E2,Bo,Lee,E1,2016-01-01,2024-02-29",
+  "E2,Bo,Lee,E1,2024-03-01,2028-06-30",
+]
+
+test "a manager who is renewed to a fixed end leaves then, and is no successor" {
+  with_office(() => {
+    set_up_with_bo(bo_renewed_twice)
+    run = sync()
+    expect run.exit_code == 0 and Peers.accounts["temp"].manager == "cy"
+    expect Peers.accounts["cy"].documents == 12 and Peers.accounts["bo"].documents == 5
+    expect lines_for_bo(run)[0].starts_with("Bo Lee (E2, bo) leaves on 2029-06-30")
+    expect lines_for_bo(run).last() == "  later    close the account: after 2029-06-30"
+  })
+}
+
+test "a transfer carries on when its recipient's row is split" {
+  with_office(() => {
+    set_up_with_bo(["E2,Bo,Lee,E1,2016-01-01,"])
+    expect sync("0s").exit_code == 3 and Peers.accounts["ada"].running_transfer()?.to == "bo"
+
+    write_roster_with_bo(bo_made_permanent)
+    untouched = copy Peers.accounts
+    expect sync("0s").exit_code == 3 and Peers.accounts == untouched
+
+    wait(Peers.transfer_time)
+    expect sync().exit_code == 0 and not Peers.accounts.has("ada")
+    expect Peers.accounts["bo"].documents == 17
+  })
+}
+
+test "a renewal that overlaps another row, or ends before it starts, is refused" {
+  with_office(() => {
+    (periods, complaint) = each(
+      ("2016-01-01,2028-06-30 2028-06-30,", "overlap"),
+      ("2029-07-01,2030-06-30 2016-01-01,2028-06-30 2028-07-01,", "overlap"),
+      ("2016-01-01,2028-06-30 2028-07-01,2028-06-30", "before"),
+    )
+    rows = periods.words().map(period => "E2,Bo,Lee,E1,{period}")
+    write_roster_with_bo(rows.map(row => row[..]))
+    for run in [plan(), sync()] {
+      expect run.exit_code == 2 and run.stdout == "" and run.stderr.contains(complaint)
+    }
+  })
+}
+
 // ## Whatever happens
 
 test "whatever fails, a leaver is closed with no document lost" {
