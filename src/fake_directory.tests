@@ -207,8 +207,11 @@ fn FakeDirectory.works_here(self, id: Text?, now: Moment) -> Bool {
   @rows.any(row => row[0] == id and row[4] <= today and (row[5] == "" or today <= row[5]))
 }
 
+// Someone is staying if they work here, and still will on the day after each end that's to come.
 fn FakeDirectory.is_staying(self, id: Text?, now: Moment) -> Bool {
-  @rows.any(row => row[0] == id and row[4] <= "{time.date(now)}" and row[5] == "")
+  ends = @rows.filter(row => row[0] == id).filter_map(row => Date.read(row[5]))
+  @works_here(id, now)
+    and ends.all(end => end < time.date(now) or @works_here(id, end.start_of_day() + 24h))
 }
 
 pub fn FakeDirectory.username_of(self, id: Str) -> Username? {

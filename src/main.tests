@@ -685,7 +685,8 @@ test "two runs that start together, in any order, give each newcomer one account
 }
 
 // A model of an office of five namesakes. E0 is at the top and always stays, and everyone else's
-// manager has a lower number.
+// manager has a lower number. Anyone's dates may be split into several rows, which the model
+// ignores.
 
 table Situation | dates: Str              | works_here: Bool {
   stays         | "2020-01-01,"           | true
@@ -695,7 +696,7 @@ table Situation | dates: Str              | works_here: Bool {
 }
 
 type Choice = Int where 0 <= it < 12
-data Place { situation: Situation, manager_choice: Choice }
+data Place { situation: Situation, manager_choice: Choice, is_renewed: [Bool; 4] }
 data Office { places: [Place; 4] }
 type History = List<Office> where it.size <= 3
 
@@ -710,10 +711,35 @@ fn Office.first_staying_above(self, number: Int) -> Int {
   if @situation(manager) is :stays { manager } else { @first_staying_above(manager) }
 }
 
+// The days on which a row may end, each with the day after it.
+const renewals: [(Str, Str)] = [
+  ("2024-02-29", "2024-03-01"),
+  ("2027-02-28", "2027-03-01"),
+  ("2027-03-01", "2027-03-02"),
+  ("2029-12-31", "2030-01-01"),
+]
+
+// Returns the dates of each row, with the latest first.
+fn Place.periods(self) -> List<Text> {
+  (first, some(last)) = @situation.dates.cut(',') else panic("dates have a comma")
+  var start = first, periods = List<Text>()
+  for at, (end, next_day) in renewals {
+    if @is_renewed[at] and start <= end and (last == "" or end < last) {
+      periods.push("{start},{end}")
+      start = next_day
+    }
+  }
+
+  periods.push("{start},{last}")
+  periods.reversed()
+}
+
 fn Office.write(self) {
   var rows: List<Text> = ["E0,Sam,Lee,,2020-01-01,"]
   for number in 1..5 {
-    rows.push("E{number},Sam,Lee,E{@manager(number)},{@situation(number).dates}")
+    for period in @places[number - 1].periods() {
+      rows.push("E{number},Sam,Lee,E{@manager(number)},{period}")
+    }
   }
 
   write_roster(rows.map(row => row[..]))

@@ -107,6 +107,10 @@ pub fn parse(text: Str, today: Date) -> Roster {
 
   var histories = Map<EmployeeId, List<Stint>>()
   for stint in take stints {
+    invariant every _, history in histories {
+      every row in history { row.runs_forward() }
+    }
+
     check_row(stint)
     histories.get_or_insert(stint.id, []).push(stint)
   }
@@ -125,6 +129,8 @@ pub fn parse(text: Str, today: Date) -> Roster {
 }
 
 fn check_row(stint: Stint) {
+  claim if succeeds { stint.runs_forward() }
+
   if stint.id.is_empty() {
     fail Invalid { message: "the row for {stint.given_name} {stint.family_name} has no id" }
   }
@@ -139,7 +145,12 @@ fn check_row(stint: Stint) {
 }
 
 fn has_overlap(in_order: [Stint]) -> Bool {
+  proved require every stint in in_order { stint.runs_forward() }
+  claim result or is_in_sequence(in_order)
+
   for at in 1..in_order.size {
+    invariant is_in_sequence(in_order.first_items(at))
+
     end = in_order[at - 1].end else return true
     if in_order[at].start <= end { return true }
   }
@@ -147,18 +158,48 @@ fn has_overlap(in_order: [Stint]) -> Bool {
   false
 }
 
+spec fn Stint.runs_forward(self) -> Bool {
+  if @end is some(end) { @start <= end }
+}
+
+// Each row is over before any later one starts.
+spec fn is_in_sequence(history: [Stint]) -> Bool {
+  every at, stint in history {
+    stint.runs_forward()
+      and every earlier in 0..at { history[earlier].end is some(end) and end < stint.start }
+  }
+}
+
+// Whether some row covers the day with this number. A claim that only speaks of such days holds
+// however they're split into rows.
+spec fn works_on(history: [Stint], day: Int) -> Bool {
+  any stint in history {
+    stint.start.day_number() <= day and if stint.end is some(end) { day <= end.day_number() }
+  }
+}
+
 // Describes someone by their current row, or else their next one, or else their last.
 fn person_on(id: EmployeeId, history: [Stint], today: Date) -> Person {
   require history.size > 0
+  proved require is_in_sequence(history)
 
   // Nobody counts as having left while any row of theirs has a working day to come.
   claim (result.standing is :left(_)) == every stint in history {
     stint.start <= today and stint.end is some(end) and end < today
   }
 
-  // Nobody counts as staying without a row that has begun and has no end.
-  claim if result.standing is :staying {
-    any stint in history { stint.start <= today and stint.end is none }
+  claim result.is_employed() == works_on(history, today.day_number())
+
+  // Someone is staying just if they work here on every day from today on.
+  claim (result.standing is :staying) == every day: Int {
+    if day >= today.day_number() { works_on(history, day) }
+  }
+
+  // Otherwise they leave on the eve of the first day that they don't.
+  claim if result.standing is :leaving(last_day) {
+    today <= last_day
+      and (every day in today.day_number()..=last_day.day_number() { works_on(history, day) })
+      and not works_on(history, last_day.day_number() + 1)
   }
 
   at = history.find_where(stint => stint.standing(today) is not :left(_)) else (history.size - 1)
