@@ -5,7 +5,8 @@ import time { Date }
 // An id stays with one person for life, which is how a rehire is recognized.
 pub type EmployeeId = Text
 
-// One row of the roster, which is one period of employment. `end` is the last working day.
+// One row of the roster. `end` is the last working day that it covers, and the person's next row
+// may carry on from there.
 data Stint {
   id: EmployeeId,
   given_name: Text,
@@ -17,8 +18,9 @@ data Stint {
 
 Stint is csv.Csv
 
+// Rows with no day between them count as one unbroken employment.
 pub type Standing =
-  | staying                  // works here, and has no end date
+  | staying                  // works here, and that employment has no end
   | leaving(last_day: Date)  // works here until that day is over
   | expected(start: Date)    // doesn't work here today, but will
   | left(last_day: Date)     // has left, and isn't expected back
@@ -173,9 +175,11 @@ spec fn is_in_sequence(history: [Stint]) -> Bool {
 // Whether some row covers the day with this number. A claim that only speaks of such days holds
 // however they're split into rows.
 spec fn works_on(history: [Stint], day: Int) -> Bool {
-  any stint in history {
-    stint.start.day_number() <= day and if stint.end is some(end) { day <= end.day_number() }
-  }
+  any stint in history { is_within(day, stint.start, stint.end) }
+}
+
+spec fn is_within(day: Int, start: Date, end: Date?) -> Bool {
+  start.day_number() <= day and if end is some(last_day) { day <= last_day.day_number() }
 }
 
 // Describes someone by their current row, or else their next one, or else their last.
@@ -202,21 +206,53 @@ fn person_on(id: EmployeeId, history: [Stint], today: Date) -> Person {
       and not works_on(history, last_day.day_number() + 1)
   }
 
-  at = history.find_where(stint => stint.standing(today) is not :left(_)) else (history.size - 1)
+  at = history.find_where(stint => not stint.is_over(today)) else (history.size - 1)
   stint = history[at]
+  last = last_renewal(history, at)
   Person {
     id,
     given_name: stint.given_name,
     family_name: stint.family_name,
     manager: if stint.manager == id { none } else { stint.manager },
     start: stint.start,
-    standing: stint.standing(today),
+    standing: standing_on(today, stint.start, history[last].end),
     has_worked_here_before: at > 0,
   }
 }
 
-fn Stint.standing(self, today: Date) -> Standing {
-  if today < @start { return :expected(@start) }
-  last_day = @end else return :staying
+// Returns the position of the last row that carries on from this one with no day between, or of
+// this one if it isn't renewed.
+fn last_renewal(history: [Stint], from: Int) -> Int {
+  require 0 <= from < history.size
+  proved require is_in_sequence(history)
+  claim from <= result < history.size and is_unbroken(history, history[from], history[result])
+  claim if history[result].end is some(end) { not works_on(history, end.day_number() + 1) }
+
+  var at = from
+  while at + 1 < history.size and history[at + 1].renews(history[at]) {
+    invariant is_unbroken(history, history[from], history[at])
+
+    at += 1
+  }
+
+  at
+}
+
+// No day is left out, from the start of one row to the end of another.
+spec fn is_unbroken(history: [Stint], first: Stint, last: Stint) -> Bool {
+  every day: Int {
+    if is_within(day, first.start, last.end) { works_on(history, day) }
+  }
+}
+
+fn Stint.renews(self, earlier: Stint) -> Bool {
+  earlier.end is some(end) and @start.day_number() == end.day_number() + 1
+}
+
+fn Stint.is_over(self, today: Date) -> Bool { @end is some(end) and end < today }
+
+fn standing_on(today: Date, start: Date, end: Date?) -> Standing {
+  if today < start { return :expected(start) }
+  last_day = end else return :staying
   if today <= last_day { :leaving(last_day) } else { :left(last_day) }
 }

@@ -28,6 +28,27 @@ test "someone with several rows is judged by all of them, in any order" {
     == :left(date("2023-01-01"))
 }
 
+test "rows with no day between them are one employment, and any day between them is a break" {
+  expect standing_of(["2027-03-02,", "2020-01-01,2027-03-01"]) == :staying
+  expect standing_of(["2020-01-01,2027-12-31", "2028-01-01,9999-12-31"])
+    == :leaving(date("9999-12-31"))
+
+  // From a Friday to a Monday.
+  expect standing_of(["2020-01-01,2027-03-05", "2027-03-08,"]) == :leaving(date("2027-03-05"))
+
+  // A renewal doesn't make someone a successor before they've started.
+  expect standing_of(["2027-03-02,2027-03-02", "2027-03-03,"]) == :expected(date("2027-03-02"))
+}
+
+test "a name and a manager come from the row that covers today" {
+  person = roster_of([
+    "E1,Ada,Lovelace,E4,2027-03-02,",
+    "E1,Ada,King,E3,2027-03-01,2027-03-01",
+    "E1,Ada,Byron,E2,2020-01-01,2027-02-28",
+  ]).people["E1"]
+  expect person.name() == "Ada King" and person.manager == "E3"
+}
+
 test "someone who is named as their own manager has none" {
   expect roster_of(["E1,Ada,King,E1,2020-01-01,"]).people["E1"].manager is none
 }
