@@ -605,6 +605,18 @@ test "a manager who is renewed to a fixed end leaves then, and is no successor" 
   })
 }
 
+test "a break of one day makes a manager no successor, but won't close their account" {
+  with_office(() => {
+    set_up_with_bo(["E2,Bo,Lee,E1,2016-01-01,2028-02-28", "E2,Bo,Lee,E1,2028-03-01,"])
+    run = sync()
+    expect run.exit_code == 0
+    expect Peers.accounts["cy"].documents == 12 and Peers.accounts["bo"].documents == 5
+    expect lines_for_bo(run)[0] == "Bo Lee (E2, bo) leaves on 2028-02-28"
+    expect lines_for_bo(run).last() == "  later    block sign-in: after 2028-02-28"
+    expect not run.stdout.contains("close the account")
+  })
+}
+
 test "a transfer carries on when its recipient's row is split" {
   with_office(() => {
     set_up_with_bo(["E2,Bo,Lee,E1,2016-01-01,"])
