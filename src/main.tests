@@ -1,5 +1,6 @@
 // These tests run the real main on a simulated machine, starting on 2027-03-01 at 09:00 UTC.
 import tasks
+import time { Date }
 import server/scenarios {
   Behavior, CommandResult, Peers, checkpoint, peer_address, read_file, run_command, set_disk_fault,
   wait, set_peer, set_peer_behavior, start_command, write_file,
@@ -644,6 +645,60 @@ test "a renewal that overlaps another row, or ends before it starts, is refused"
     for run in [plan(), sync()] {
       expect run.exit_code == 2 and run.stdout == "" and run.stderr.contains(complaint)
     }
+  })
+}
+
+// Bo works here today. This says what his rows make of each day after that, and whether one that
+// covers the last of those days ends there.
+type Day = same_row | new_row | away
+data Calendar { days: [Day; 4], has_end: Bool }
+
+fn day_after(days: Int) -> Date {
+  samples.today().plus_days(days) else panic("it's a near date")
+}
+
+fn Calendar.set_up(self) {
+  var rows = List<Text>(), start: Date? = samples.date("2016-01-01")
+  for at, day in @days {
+    if day is not :same_row and start.take() is some(first) {
+      rows.push("E2,Bo,Lee,E1,{first},{day_after(at)}")
+    }
+
+    if day is not :away and start is none { start = day_after(at + 1) }
+  }
+
+  if start is some(first) {
+    rows.push("E2,Bo,Lee,E1,{first},{if @has_end { "{day_after(@days.size)}" } else { "" }}")
+  }
+
+  Peers.transfer_time = 1s
+  set_up_with_bo(rows.reversed().map(row => row[..]))
+}
+
+test "whatever is listed for after someone's last day is what then happens" (calendar: Calendar) {
+  with_office(() => {
+    calendar.set_up()
+
+    // These are the later steps that were listed on each day until Bo was locked out.
+    var listed = List<List<Text>>()
+    for _ in 0..calendar.days.size + 2 {
+      run = sync()
+      expect run.exit_code == 0
+      if Peers.accounts.get("bo")?.sign_in != SignIn.allowed { break }
+
+      listed.push(lines_for_bo(run).filter(line => line.starts_with("  later")))
+      wait(24h)
+    }
+
+    last_day = day_after(listed.size - 1)
+    happened: List<Text> = match Peers.accounts.get("bo")?.sign_in {
+      none => ["  later    close the account: after {last_day}"]
+      some(:allowed) => []
+      some(_) => ["  later    block sign-in: after {last_day}"]
+    }
+
+    expect not listed.is_empty()
+    for later_steps in listed { expect later_steps == happened }
   })
 }
 
