@@ -11,12 +11,13 @@ None.
 5. Nobody who still works here is locked out or loses their account, and nobody who has left can sign in after a run.
 6. A run that fails or is killed can be run again, and gives nobody a second account.
 7. A step is listed as done only if the directory showed it done.
+8. No closing is listed for an account that the roster says will be kept.
 
 ## Other rules
 - Someone who works here today is staying if their unbroken employment has no end. Otherwise they leave on its last day, however far off, and are never a successor. They do get the reports that the roster itself gives them, since that is HR's choice and not a handover.
 - A person's name and manager come from the row that covers today, or else their next row, or else their last.
 - A rehire is known by the roster's id alone, and never by name. Someone who comes back under a new id is a newcomer.
-- Nobody's account is closed if their return is on the roster. It's blocked during the break, and kept with its documents.
+- Nobody's account is closed if their return is on the roster. It's blocked during the break, and kept with its documents. Until then, its `later` step is "block sign-in".
 - Nobody's account is closed if they only vanish from the roster, so that a partial export can't close any.
 - An account is created on its owner's first day. One that exists earlier is blocked until then.
 - A username is `given.family` in lower-case ASCII letters, followed by 2, 3 and so on if it has ever been used, in any case. A name with no Latin letters gives `user`. It doesn't change when the name does.

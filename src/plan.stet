@@ -75,9 +75,10 @@ fn member_steps(member: Member, staff: Roster, known: Accounts) -> List<Step> {
   new_manager = optional(leavers.new_manager_step(member.account, staff, known))
   match member.person.standing {
     :staying => [created] + upkeep_steps(member, staff, known)
-    :leaving(last_day) => [created]
-      + upkeep_steps(member, staff, known)
-      + [step("close the account", :later("after {last_day}"))]
+    :leaving(last_day) => {
+      title = if member.person.will_return { "block sign-in" } else { "close the account" }
+      [created] + upkeep_steps(member, staff, known) + [step(title, :later("after {last_day}"))]
+    }
     :expected(start) =>
       [created, block_step(member), step("allow sign-in", :later("on {start}"))] + new_manager
     :left(last_day) =>

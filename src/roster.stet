@@ -33,6 +33,7 @@ pub type Person {
   pub readonly start: Date,
   pub readonly standing: Standing,
   pub readonly has_worked_here_before: Bool,
+  pub readonly will_return: Bool,  // after a break that follows this employment
 }
 
 pub fn Person.name(self) -> Text { "{@given_name} {@family_name}".trim() }
@@ -206,9 +207,14 @@ fn person_on(id: EmployeeId, history: [Stint], today: Date) -> Person {
       and not works_on(history, last_day.day_number() + 1)
   }
 
+  claim if result.standing is :leaving(last_day) {
+    result.will_return == any day: Int { day > last_day.day_number() and works_on(history, day) }
+  }
+
   at = history.find_where(stint => not stint.is_over(today)) else (history.size - 1)
   stint = history[at]
   last = last_renewal(history, at)
+  prove if history.get(last + 1) is some(next) { works_on(history, next.start.day_number()) }
   Person {
     id,
     given_name: stint.given_name,
@@ -217,6 +223,7 @@ fn person_on(id: EmployeeId, history: [Stint], today: Date) -> Person {
     start: stint.start,
     standing: standing_on(today, stint.start, history[last].end),
     has_worked_here_before: at > 0,
+    will_return: last < history.size - 1,
   }
 }
 
