@@ -601,7 +601,7 @@ test "a manager who is renewed to a fixed end leaves then, and is no successor" 
     run = sync()
     expect run.exit_code == 0 and Peers.accounts["temp"].manager == "cy"
     expect Peers.accounts["cy"].documents == 12 and Peers.accounts["bo"].documents == 5
-    expect lines_for_bo(run)[0].starts_with("Bo Lee (E2, bo) leaves on 2029-06-30")
+    expect lines_for_bo(run)[0] == "Bo Lee (E2, bo) leaves on 2029-06-30"
     expect lines_for_bo(run).last() == "  later    close the account: after 2029-06-30"
   })
 }
@@ -615,6 +615,18 @@ test "a break of one day makes a manager no successor, but won't close their acc
     expect lines_for_bo(run)[0] == "Bo Lee (E2, bo) leaves on 2028-02-28"
     expect lines_for_bo(run).last() == "  later    block sign-in: after 2028-02-28"
     expect not run.stdout.contains("close the account")
+  })
+}
+
+test "a renewal that has begun marks nobody as rehired, but an earlier break does" {
+  with_office(() => {
+    (first_end, mark) = each(("2019-12-31", ""), ("2019-12-30", " (rehired)"))
+    set_up_with_bo([
+      "E2,Bo,Lee,E1,2016-01-01,{first_end}",
+      "E2,Bo,Lee,E1,2020-01-01,2027-02-28",
+      "E2,Bo,Lee,E1,2027-03-01,",
+    ])
+    expect lines_for_bo(sync())[0] == "Bo Lee (E2, bo) is staying{mark}"
   })
 }
 
