@@ -211,6 +211,11 @@ fn person_on(id: EmployeeId, history: [Stint], today: Date) -> Person {
     result.will_return == any day: Int { day > last_day.day_number() and works_on(history, day) }
   }
 
+  // The roster only shows a rehire if they had stopped working here before this row began.
+  claim result.has_worked_here_before == any day: Int {
+    day < result.start.day_number() and works_on(history, day) and not works_on(history, day + 1)
+  }
+
   at = history.find_where(stint => not stint.is_over(today)) else (history.size - 1)
   stint = history[at]
   last = last_renewal(history, at)
