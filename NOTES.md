@@ -17,6 +17,7 @@ None.
 - Someone who works here today is staying if their unbroken employment has no end. Otherwise they leave on its last day, however far off, and are never a successor. They do get the reports that the roster itself gives them, since that is HR's choice and not a handover.
 - A person's name and manager come from the row that covers today, or else their next row, or else their last.
 - A rehire is known by the roster's id alone, and never by name. Someone who comes back under a new id is a newcomer.
+- Someone is marked "(rehired)" after a break on the roster, or if their last confirmed handover was for a day before their row starts. A renewal alone marks nobody.
 - Nobody's account is closed if their return is on the roster. It's blocked during the break, and kept with its documents. Until then, its `later` step is "block sign-in".
 - Nobody's account is closed if they only vanish from the roster, so that a partial export can't close any.
 - An account is created on its owner's first day. One that exists earlier is blocked until then.

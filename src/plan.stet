@@ -64,7 +64,8 @@ fn without_account(person: Person, ledger: Ledger, known: Accounts) -> Checklist
   }
 }
 
-// The ledger still knows of an earlier departure when the roster has only the new row.
+// The ledger still knows of an earlier departure when the roster has only the new row, or
+// has since had a renewal added that leaves no break.
 fn is_rehire(person: Person, ledger: Ledger) -> Bool {
   person.has_worked_here_before
     or (ledger.last_handover(person.id) is some(handover) and handover.last_day < person.start)

@@ -30,10 +30,10 @@ pub type Person {
   pub readonly given_name: Text,
   pub readonly family_name: Text,
   pub readonly manager: EmployeeId?,
-  pub readonly start: Date,
+  pub readonly start: Date,  // of the row that describes them, which may be a renewal
   pub readonly standing: Standing,
-  pub readonly has_worked_here_before: Bool,
-  pub readonly will_return: Bool,  // after a break that follows this employment
+  pub readonly has_worked_here_before: Bool,  // with a break between then and this employment
+  pub readonly will_return: Bool,             // after a break that follows this employment
 }
 
 pub fn Person.name(self) -> Text { "{@given_name} {@family_name}".trim() }
@@ -211,7 +211,7 @@ fn person_on(id: EmployeeId, history: [Stint], today: Date) -> Person {
     result.will_return == any day: Int { day > last_day.day_number() and works_on(history, day) }
   }
 
-  // The roster only shows a rehire if they had stopped working here before this row began.
+  // The roster shows a rehire just if they had stopped working here before this row began.
   claim result.has_worked_here_before == any day: Int {
     day < result.start.day_number() and works_on(history, day) and not works_on(history, day + 1)
   }
@@ -227,7 +227,7 @@ fn person_on(id: EmployeeId, history: [Stint], today: Date) -> Person {
     manager: if stint.manager == id { none } else { stint.manager },
     start: stint.start,
     standing: standing_on(today, stint.start, history[last].end),
-    has_worked_here_before: at > 0,
+    has_worked_here_before: last_renewal(history, 0) < at,
     will_return: last < history.size - 1,
   }
 }
