@@ -152,8 +152,6 @@ fn has_overlap(in_order: [Stint]) -> Bool {
   claim result or is_in_sequence(in_order)
 
   for at in 1..in_order.size {
-    invariant is_in_sequence(in_order.first_items(at))
-
     end = in_order[at - 1].end else return true
     if in_order[at].start <= end { return true }
   }
@@ -193,6 +191,7 @@ fn person_on(id: EmployeeId, history: [Stint], today: Date) -> Person {
     stint.start <= today and stint.end is some(end) and end < today
   }
 
+  // Someone works here just if a row covers today.
   claim result.is_employed() == works_on(history, today.day_number())
 
   // Someone is staying just if they work here on every day from today on.
@@ -207,6 +206,7 @@ fn person_on(id: EmployeeId, history: [Stint], today: Date) -> Person {
       and not works_on(history, last_day.day_number() + 1)
   }
 
+  // Their account is to be kept just if they work here again after that.
   claim if result.standing is :leaving(last_day) {
     result.will_return == any day: Int { day > last_day.day_number() and works_on(history, day) }
   }
@@ -237,24 +237,17 @@ fn person_on(id: EmployeeId, history: [Stint], today: Date) -> Person {
 fn last_renewal(history: [Stint], from: Int) -> Int {
   require 0 <= from < history.size
   proved require is_in_sequence(history)
-  claim from <= result < history.size and is_unbroken(history, history[from], history[result])
+  claim from <= result < history.size
+  claim every day: Int {
+    if is_within(day, history[from].start, history[result].end) { works_on(history, day) }
+  }
+
   claim if history[result].end is some(end) { not works_on(history, end.day_number() + 1) }
 
   var at = from
-  while at + 1 < history.size and history[at + 1].renews(history[at]) {
-    invariant is_unbroken(history, history[from], history[at])
-
-    at += 1
-  }
+  while at + 1 < history.size and history[at + 1].renews(history[at]) { at += 1 }
 
   at
-}
-
-// No day is left out, from the start of one row to the end of another.
-spec fn is_unbroken(history: [Stint], first: Stint, last: Stint) -> Bool {
-  every day: Int {
-    if is_within(day, first.start, last.end) { works_on(history, day) }
-  }
 }
 
 fn Stint.renews(self, earlier: Stint) -> Bool {
