@@ -7,7 +7,7 @@ pub type EmployeeId = Text
 
 // One row of the roster. `end` is the last working day that it covers, and the person's next row
 // may carry on from there.
-data Stint {
+pub data Stint {
   id: EmployeeId,
   given_name: Text,
   family_name: Text,
@@ -104,14 +104,38 @@ pub type Invalid { pub readonly message: Text }
 
 // Reads a roster in CSV. One bad row refuses all of it, since that row may be someone's end date.
 pub fn parse(text: Str, today: Date) -> Roster {
-  stints = csv.decode<Stint>(text, ',', csv.RecordOptions { trim_cells: true }) catch e {
+  claim if succeeds {
+    last csv.decode<Stint>(read_from, _, _) returned rows
+      and read_from == text
+      and result.matches(rows, today)
+  }
+
+  rows = csv.decode<Stint>(text, ',', csv.RecordOptions { trim_cells: true }) catch e {
     fail Invalid { message: "{e}" }
   }
 
+  from_rows(rows, today)
+}
+
+// The people are just those who have a row, and each is judged by all their own rows and no others.
+pub spec fn Roster.matches(self, rows: [Stint], today: Date) -> Bool {
+  (every row in rows { @people.has(row.id) }) and every id, person in @people {
+    own_rows = rows.filter(row => row.id == id)
+    own_rows.size > 0 and person.matches(own_rows, today)
+  }
+}
+
+fn from_rows(take rows: List<Stint>, today: Date) -> Roster {
+  claim if succeeds { result.matches(old rows, today) }
+
   var histories = Map<EmployeeId, List<Stint>>()
-  for stint in take stints {
+  for at, stint in take rows {
     invariant every _, history in histories {
-      every row in history { row.runs_forward() }
+      history.size > 0 and every row in history { row.runs_forward() }
+    }
+
+    invariant every id: EmployeeId {
+      (histories.get(id) else []) == (old rows)[..at].filter(row => row.id == id)
     }
 
     check_row(stint)
@@ -120,12 +144,19 @@ pub fn parse(text: Str, today: Date) -> Roster {
 
   var people = Map<EmployeeId, Person>()
   for id, history in histories {
+    invariant every done, _ in histories { _rest.has(done) or people.has(done) }
+    invariant every done, person in people {
+      person.id == done and histories.get(done) is some(own) and person.matches(own, today)
+    }
+
     in_order = history.sorted_by(stint => stint.start)
     if has_overlap(in_order) {
       fail Invalid { message: "{id} has rows whose dates overlap" }
     }
 
-    people[id] = person_on(id, in_order, today)
+    person = person_on(id, in_order, today)
+    proof order_is_ignored(person, in_order, history, today)
+    people[id] = person
   }
 
   Roster { people }
@@ -181,40 +212,57 @@ spec fn is_within(day: Int, start: Date, end: Date?) -> Bool {
   start.day_number() <= day and if end is some(last_day) { day <= last_day.day_number() }
 }
 
-// Describes someone by their current row, or else their next one, or else their last.
-fn person_on(id: EmployeeId, history: [Stint], today: Date) -> Person {
-  require history.size > 0
-  proved require is_in_sequence(history)
+// What these rows make of a person. It doesn't depend on their order.
+spec fn Person.matches(self, history: [Stint], today: Date) -> Bool {
+  opaque
 
   // Nobody counts as having left while any row of theirs has a working day to come.
-  claim (result.standing is :left(_)) == every stint in history {
+  has_left = (@standing is :left(_)) == every stint in history {
     stint.start <= today and stint.end is some(end) and end < today
   }
 
   // Someone works here just if a row covers today.
-  claim result.is_employed() == works_on(history, today.day_number())
+  works_here = (@standing is :staying | :leaving(_)) == works_on(history, today.day_number())
 
   // Someone is staying just if they work here on every day from today on.
-  claim (result.standing is :staying) == every day: Int {
+  stays = (@standing is :staying) == every day: Int {
     if day >= today.day_number() { works_on(history, day) }
   }
 
   // Otherwise they leave on the eve of the first day that they don't.
-  claim if result.standing is :leaving(last_day) {
+  leaves = if @standing is :leaving(last_day) {
     today <= last_day
       and (every day in today.day_number()..=last_day.day_number() { works_on(history, day) })
       and not works_on(history, last_day.day_number() + 1)
   }
 
   // Their account is to be kept just if they work here again after that.
-  claim if result.standing is :leaving(last_day) {
-    result.will_return == any day: Int { day > last_day.day_number() and works_on(history, day) }
+  comes_back = if @standing is :leaving(last_day) {
+    @will_return == any day: Int { day > last_day.day_number() and works_on(history, day) }
   }
 
   // The roster shows a rehire just if they had stopped working here before this row began.
-  claim result.has_worked_here_before == any day: Int {
-    day < result.start.day_number() and works_on(history, day) and not works_on(history, day + 1)
+  is_rehire = @has_worked_here_before == any day: Int {
+    day < @start.day_number() and works_on(history, day) and not works_on(history, day + 1)
   }
+
+  has_left and works_here and stays and leaves and comes_back and is_rehire
+}
+
+proof fn order_is_ignored(person: Person, a: [Stint], b: [Stint], today: Date) {
+  require is_permutation(a, b), person.matches(a, today)
+  claim person.matches(b, today)
+
+  permutation_has_same_items(a, b)
+  prove every day: Int { works_on(a, day) == works_on(b, day) }
+}
+
+// Describes someone by their current row, or else their next one, or else their last.
+fn person_on(id: EmployeeId, history: [Stint], today: Date) -> Person {
+  require history.size > 0
+  proved require is_in_sequence(history)
+  claim result.id == id
+  claim result.matches(history, today) by { unfold result.matches(history, today) }
 
   at = history.find_where(stint => not stint.is_over(today)) else (history.size - 1)
   stint = history[at]

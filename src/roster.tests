@@ -28,6 +28,17 @@ test "someone with several rows is judged by all of them, in any order" {
     == :left(date("2023-01-01"))
 }
 
+test "a person's rows are all found among other people's, and nobody else's count" {
+  staff = roster_of([
+    "E1,Ada,King,,2020-01-01,2021-01-01",
+    "E10,Ada,King,,2021-01-02,2022-01-01",
+    "e1,Ada,King,,2028-01-01,",
+    " E1 ,Ada,King,,2021-01-02,",
+  ])
+  expect staff.people.map((id, person) => (id, person.standing))
+    == [("E1", :staying), ("E10", :left(date("2022-01-01"))), ("e1", :expected(date("2028-01-01")))]
+}
+
 test "rows with no day between them are one employment, and any day between them is a break" {
   expect standing_of(["2027-03-02,", "2020-01-01,2027-03-01"]) == :staying
   expect standing_of(["2020-01-01,2027-12-31", "2028-01-01,9999-12-31"])
