@@ -130,8 +130,8 @@ fn from_rows(take rows: List<Stint>, today: Date) -> Roster {
 
   var histories = Map<EmployeeId, List<Stint>>()
   for at, stint in take rows {
-    invariant every _, history in histories {
-      history.size > 0 and every row in history { row.runs_forward() }
+    invariant every id, history in histories {
+      history.size > 0 and every row in history { row.id == id and row.runs_forward() }
     }
 
     invariant every id: EmployeeId {
@@ -216,29 +216,45 @@ spec fn is_within(day: Int, start: Date, end: Date?) -> Bool {
 spec fn Person.matches(self, history: [Stint], today: Date) -> Bool {
   opaque
 
+  follows_from(@standing, history, today)
+    and @has_breaks_of(history)
+    and any stint in history { stint.describes(self) and stint.is_chosen(history, today) }
+}
+
+spec fn follows_from(standing: Standing, history: [Stint], today: Date) -> Bool {
   // Nobody counts as having left while any row of theirs has a working day to come.
-  has_left = (@standing is :left(_)) == every stint in history {
+  has_left = (standing is :left(_)) == every stint in history {
     stint.start <= today and stint.end is some(end) and end < today
   }
 
   // Someone works here just if a row covers today.
-  works_here = (@standing is :staying | :leaving(_)) == works_on(history, today.day_number())
+  works_here = (standing is :staying | :leaving(_)) == works_on(history, today.day_number())
 
   // Someone is staying just if they work here on every day from today on.
-  stays = (@standing is :staying) == every day: Int {
+  stays = (standing is :staying) == every day: Int {
     if day >= today.day_number() { works_on(history, day) }
   }
 
   // Otherwise they leave on the eve of the first day that they don't.
-  leaves = if @standing is :leaving(last_day) {
+  leaves = if standing is :leaving(last_day) {
     today <= last_day
       and (every day in today.day_number()..=last_day.day_number() { works_on(history, day) })
       and not works_on(history, last_day.day_number() + 1)
   }
 
-  // Their account is to be kept just if they work here again after that.
+  has_left and works_here and stays and leaves
+}
+
+spec fn Person.has_breaks_of(self, history: [Stint]) -> Bool {
+  // Their account is to be kept just if they work here again after their last day.
   comes_back = if @standing is :leaving(last_day) {
     @will_return == any day: Int { day > last_day.day_number() and works_on(history, day) }
+  }
+
+  // Someone who has left did so when their last row ended. Their transfer is marked with that day.
+  left_on = if @standing is :left(last_day) {
+    (any stint in history { stint.end == last_day })
+      and every stint in history { stint.end is some(end) and end <= last_day }
   }
 
   // The roster shows a rehire just if they had stopped working here before this row began.
@@ -246,7 +262,26 @@ spec fn Person.matches(self, history: [Stint], today: Date) -> Bool {
     day < @start.day_number() and works_on(history, day) and not works_on(history, day + 1)
   }
 
-  has_left and works_here and stays and leaves and comes_back and is_rehire
+  comes_back and left_on and is_rehire
+}
+
+// The line of managers, and so each successor, comes from the row that describes someone.
+spec fn Stint.describes(self, person: Person) -> Bool {
+  person.given_name == @given_name
+    and person.family_name == @family_name
+    and person.start == @start
+    and person.manager == if @manager == @id { none } else { @manager }
+}
+
+// Whether this is the first row with a working day to come, or else the last row of all.
+spec fn Stint.is_chosen(self, history: [Stint], today: Date) -> Bool {
+  every other in history {
+    if other.end is some(end) and end < today {
+      other.start <= @start
+    } else {
+      @start <= other.start and if @end is some(end) { today <= end }
+    }
+  }
 }
 
 proof fn order_is_ignored(person: Person, a: [Stint], b: [Stint], today: Date) {
@@ -260,15 +295,15 @@ proof fn order_is_ignored(person: Person, a: [Stint], b: [Stint], today: Date) {
 // Describes someone by their current row, or else their next one, or else their last.
 fn person_on(id: EmployeeId, history: [Stint], today: Date) -> Person {
   require history.size > 0
-  proved require is_in_sequence(history)
+  proved require is_in_sequence(history) and every stint in history { stint.id == id }
   claim result.id == id
-  claim result.matches(history, today) by { unfold result.matches(history, today) }
+  claim result.matches(history, today)
 
   at = history.find_where(stint => not stint.is_over(today)) else (history.size - 1)
   stint = history[at]
   last = last_renewal(history, at)
   prove if history.get(last + 1) is some(next) { works_on(history, next.start.day_number()) }
-  Person {
+  person = Person {
     id,
     given_name: stint.given_name,
     family_name: stint.family_name,
@@ -278,6 +313,12 @@ fn person_on(id: EmployeeId, history: [Stint], today: Date) -> Person {
     has_worked_here_before: last_renewal(history, 0) < at,
     will_return: last < history.size - 1,
   }
+
+  // Taking the parts one at a time keeps the proof quick.
+  prove stint.describes(person) and stint.is_chosen(history, today)
+  prove follows_from(person.standing, history, today)
+  prove person.has_breaks_of(history)
+  person
 }
 
 // Returns the position of the last row that carries on from this one with no day between, or of
