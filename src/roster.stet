@@ -48,13 +48,8 @@ pub fn Roster.find(self, id: EmployeeId?) -> read Person? { @people.get(try id) 
 // Returns the nearest manager above this person who is staying. There's none if the line of
 // managers ends, goes off the roster or runs in a circle before it reaches one.
 pub fn Roster.successor(self, person: Person) -> read Person? {
-  claim if result is some(successor) { successor.standing is :staying }
-  claim if result is some(successor) {
-    any levels: Int {
-      @above(person, levels) == successor
-        and every lower in 1..levels { @above(person, lower)?.standing != Standing.staying }
-    }
-  }
+  claim if result is some(successor) { successor.standing is :staying and @lists(successor) }
+  claim every candidate: Person { (result == candidate) == @is_successor(person, candidate) }
 
   var next = person.manager, passed = Set<EmployeeId>()
   while next is some(id) and not passed.has(id) {
@@ -62,15 +57,90 @@ pub fn Roster.successor(self, person: Person) -> read Person? {
     invariant @above(person, passed.size) is some(reached) and reached.manager == next
     invariant every lower in 1..=passed.size { @above(person, lower)?.standing != Standing.staying }
 
-    manager = try @people.get(id)
+    // From the person, or anyone passed, the line only leads to those passed and to the next.
+    invariant @leads_into(person, passed, next)
+
+    manager = @people.get(id) else {
+      proof nobody_stays_above(self, person, passed, next)
+      return none
+    }
+
     prove @above(person, passed.size + 1) == manager
-    if manager.standing is :staying { return manager }
+    if manager.standing is :staying {
+      prove @is_successor(person, manager)
+      return manager
+    }
 
     passed.add(id)
     next = manager.manager
   }
 
+  proof nobody_stays_above(self, person, passed, next)
   none
+}
+
+pub spec fn Roster.lists(self, person: Person) -> Bool { @people.get(person.id) == person }
+
+// Whether this is the nearest manager above that person who is staying.
+pub spec fn Roster.is_successor(self, person: Person, candidate: Person) -> Bool {
+  opaque
+
+  candidate.standing is :staying and any levels: Int {
+    levels >= 1
+      and @above(person, levels) == candidate
+      and every lower in 1..levels { @above(person, lower)?.standing != Standing.staying }
+  }
+}
+
+spec fn Roster.leads_into(
+  self,
+  person: Person,
+  passed: Set<EmployeeId>,
+  next: EmployeeId?,
+) -> Bool {
+  is_among(person.manager, passed, next) and every id in passed {
+    @people.get(id) is some(manager)
+      and manager.standing is not :staying
+      and is_among(manager.manager, passed, next)
+  }
+}
+
+spec fn is_among(manager: EmployeeId?, passed: Set<EmployeeId>, next: EmployeeId?) -> Bool {
+  manager == next or (manager is some(id) and passed.has(id))
+}
+
+// A walk that has run out, or come round again, has met everyone who is above the person.
+proof fn nobody_stays_above(
+  staff: Roster,
+  person: Person,
+  passed: Set<EmployeeId>,
+  next: EmployeeId?,
+) {
+  require staff.leads_into(person, passed, next)
+  require if next is some(id) { passed.has(id) or not staff.people.has(id) }
+  claim every candidate: Person { not staff.is_successor(person, candidate) }
+
+  prove every levels: Int {
+    if levels >= 1 { staff.above(person, levels)?.standing != Standing.staying }
+  } by {
+    stays_among(staff, person, passed, next, levels)
+  }
+}
+
+proof fn stays_among(
+  staff: Roster,
+  person: Person,
+  passed: Set<EmployeeId>,
+  next: EmployeeId?,
+  levels: Int,
+) {
+  require staff.leads_into(person, passed, next)
+  require if next is some(id) { passed.has(id) or not staff.people.has(id) }
+  claim if staff.above(person, levels) is some(reached) {
+    is_among(reached.manager, passed, next) and (levels <= 0 or reached.standing is not :staying)
+  }
+
+  if levels > 0 { stays_among(staff, person, passed, next, levels - 1) }
 }
 
 // The person who is this many levels up the line of managers.

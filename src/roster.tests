@@ -127,6 +127,18 @@ test "there's no successor past a circle or an unknown manager" {
   expect successor_of_a([row("A", "X", :gone), row("C", "", :stays)]) is none
 }
 
+test "the successor is found in every small office, whatever circles its managers form" {
+  ids = ["A", "B", "C", "D"]
+  managers = [each(1..4), each(0..5), each(0..5), each(0..5)]  // 4 is off the roster.
+  kinds = [Kind.gone, each(Kind.stays, :gone), each(Kind.stays, :gone), each(Kind.stays, :gone)]
+  rows = List.filled_by(4, at => row(ids[at], ids.get(managers[at]) else "X", kinds[at]))
+
+  var line: List<Int> = [managers[0]]
+  while line.size < 4 and managers.get(line[line.size - 1]) is some(next) { line.push(next) }
+  nearest = line.first_where(at => kinds.get(at) == Kind.stays)
+  expect successor_of_a(rows) == nearest.map(at => "{ids[at]}")
+}
+
 test "a report stays with their manager through the manager's last day" {
   rows = [row("A", "B", :stays), row("B", "C", each(:stays, :resigned)), row("C", "", :stays)]
   expect manager_for_a(rows) == "B"
