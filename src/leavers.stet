@@ -4,21 +4,21 @@ import ./accounts { Accounts, Member }
 import ./directory { Account, Transfer, Username }
 import ./ledger { Ledger }
 import ./roster { Person, Roster }
+import ./rules
 import ./steps { Progress, Step, due, step }
 
 // The account that takes over from a leaver, or why there isn't one to hand anything to yet.
 type Succession = to(Member) | held_up(Progress)
 
 fn succession(leaver: Person, staff: Roster, known: Accounts) -> Succession {
-  claim if result is :to(successor) { successor.person.standing is :staying }
+  claim if result is :to(successor) { rules.may_receive(successor) }
 
   person = staff.successor(leaver) else return :held_up(steps.no_successor(leaver))
 
-  // A successor whose account isn't ready is waited for, and not passed over.
   if known.of(person).first() is some(successor) and successor.account.sign_in is :allowed {
     :to(successor)
   } else {
-    :held_up(:waiting("{person.name()} to be able to sign in"))
+    :held_up(steps.successor_not_ready(person))
   }
 }
 

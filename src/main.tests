@@ -412,6 +412,30 @@ test "a successor who can't sign in is waited for" {
   })
 }
 
+test "a leaver's reports wait for a successor who can't sign in, on the roster or not" {
+  with_office(() => {
+    set_up_team()
+    Peers.add("contractor", none, "Ed Contractor", manager: "ada")
+    Peers.set_sign_in("cy", :suspended)
+    run = sync()
+    expect Peers.accounts["di"].manager == "ada" and Peers.accounts["contractor"].manager == "ada"
+    expect run.stdout.contains("set the manager to cy: waiting for Cy Young to be able to sign in")
+
+    Peers.set_sign_in("cy", :allowed)
+    expect sync().exit_code == 0
+    expect Peers.accounts["di"].manager == "cy" and Peers.accounts["contractor"].manager == "cy"
+  })
+}
+
+test "a suspended manager still gets the reports that the roster gives them" {
+  with_office(() => {
+    set_up_team()
+    Peers.set_sign_in("cy", :suspended)
+    change_row("E4,Di,Ross,E3,2020-01-01,")
+    expect sync().exit_code == 3 and Peers.accounts["di"].manager == "cy"
+  })
+}
+
 test "if the directory goes down during a transfer, what was done is still listed" {
   with_office(() => {
     set_up_team()

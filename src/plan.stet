@@ -133,6 +133,10 @@ fn manager_step(report: Member, staff: Roster, known: Accounts) -> Step {
   username = manager?.account.username
   progress = if report.account.manager == username {
     :done
+  } else if manager is some(successor)
+      and report.person.manager != successor.person.id
+      and successor.account.sign_in is not :allowed {
+    steps.successor_not_ready(successor.person)
   } else {
     due(:set_manager(report, manager))
   }

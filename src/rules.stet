@@ -12,14 +12,16 @@ pub spec fn may_unblock(member: Member) -> Bool {
   member.person.standing is :staying | :leaving(_) and member.account.sign_in is :blocked
 }
 
-// Nothing is handed to someone who is also leaving.
-pub spec fn may_receive(successor: Member) -> Bool { successor.person.standing is :staying }
+// Nothing is handed to someone who is also leaving, or who can't sign in to see it.
+pub spec fn may_receive(successor: Member) -> Bool {
+  successor.person.standing is :staying and successor.account.sign_in is :allowed
+}
 
-// A manager who is leaving only gets a report if the roster itself says so, and not once they've
-// left.
+// Any other manager only gets a report if the roster itself says so, and not once they've left.
 pub spec fn may_manage(manager: Member, report: Member) -> Bool {
   may_receive(manager)
-    or (manager.person.standing is :leaving(_) and report.person.manager == manager.person.id)
+    or (manager.person.standing is :staying | :leaving(_)
+      and report.person.manager == manager.person.id)
 }
 
 // Documents are only taken from someone who has left, and who can't sign in to make more.

@@ -62,6 +62,11 @@ pub fn no_successor(absent: Person) -> Progress {
   :stuck("no manager above {absent.name()} ({absent.id}) is staying")
 }
 
+// A successor whose account isn't ready is waited for, and not passed over.
+pub fn successor_not_ready(successor: Person) -> Progress {
+  :waiting("{successor.name()} to be able to sign in")
+}
+
 pub data Step { title: Text, progress: Progress }
 
 // The steps for one account, or for a person who has none.
