@@ -7,18 +7,26 @@ pub type Member { pub readonly person: Person, pub readonly account: Account }
   claim @account.employee_id == @person.id
 
 pub type Accounts {
-  by_username: read Map<Username, Account>,
+  pub readonly by_username: read Map<Username, Account>,
   by_employee: Map<EmployeeId, List<Username>>,
   report_counts: Map<Username, Int>,
   recipients: Set<Username>,  // of running transfers
 }
+  claim is_by_username(@by_username)
   claim every id, usernames in @by_employee {
     every username in usernames {
       @by_username.get(username) is some(account) and account.employee_id == id
     }
   }
 
+pub spec fn is_by_username(listed: Map<Username, Account>) -> Bool {
+  every username, account in listed { account.username == username }
+}
+
 pub fn Accounts.new(by_username: Map<Username, Account>) -> Accounts {
+  proved require is_by_username(by_username)
+  claim identical(result.by_username, by_username)
+
   var by_employee = Map<EmployeeId, List<Username>>(), report_counts = Map<Username, Int>()
   var recipients = Set<Username>()
   for username, account in by_username {
@@ -41,7 +49,9 @@ pub fn Accounts.is_receiving(self, username: Username) -> Bool { @recipients.has
 // Returns a person's accounts, in order of username. This command only ever makes one for a
 // person, but an administrator may have made more.
 pub fn Accounts.of(self, person: Person) -> List<Member> {
-  claim every member in result { member.person == person }
+  claim every member in result {
+    member.person == person and @by_username.get(member.account.username) == member.account
+  }
 
   usernames = @by_employee.get(person.id) else return []
   usernames.sorted().map(username => Member { person, account: @by_username[username] })

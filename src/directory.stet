@@ -3,7 +3,7 @@ import error
 import json { Json }
 import time { Date }
 import web
-import ./accounts { Member }
+import ./accounts { Member, is_by_username }
 import ./roster { EmployeeId, Person }
 import ./rules
 
@@ -47,6 +47,8 @@ pub fn from_settings() -> Directory {
 }
 
 pub fn Directory.list_accounts(self) -> Map<Username, Account> {
+  claim if succeeds { is_by_username(result) }
+
   var accounts = Map<Username, Account>()
   var page = @api.get_json<Page>("/accounts")
   while page.accounts.last()?.username is some(last) {
@@ -66,6 +68,8 @@ pub fn Directory.check_is_up(self) { _ = @api.get("/accounts") }
 
 // Returns none if there's no such account.
 pub fn Directory.account(self, username: Username) -> Account? {
+  claim if succeeds and result is some(account) { account.username == username }
+
   response = @api.get("/accounts/{username}") catch error.Error { cause: :missing, .. } {
     return none
   }

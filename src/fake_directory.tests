@@ -152,6 +152,15 @@ fn FakeDirectory.patch(self, edit account: Account, request: PeerRequest) {
       id = @accounts[username].employee_id
       is_named = @rows.any(row => row[0] == account.employee_id and row[3] == id)
       expect @is_staying(id, request.at) or (is_named and @works_here(id, request.at))
+
+      // Otherwise it's the successor of the manager whom they would have had.
+      absent = if @works_here(account.employee_id, request.at) {
+        @manager_of(account.employee_id, request.at)
+      } else {
+        account.manager.map(former => @accounts[former])?.employee_id
+      }
+
+      expect is_named or id == @successor_of(absent, request.at)
     }
 
     account.manager = manager
@@ -164,6 +173,7 @@ fn FakeDirectory.start_transfer(edit self, edit account: Account, request: PeerR
   // Documents only go from someone who has left, to someone who is staying.
   expect not @works_here(account.employee_id, request.at) and account.sign_in is not :allowed
   expect @is_staying(@accounts[to].employee_id, request.at)
+  expect @accounts[to].employee_id == @successor_of(account.employee_id, request.at)
 
   @transfers_started += 1
   last_day = Date.read(request.text_at("last_day"))
@@ -212,6 +222,23 @@ fn FakeDirectory.is_staying(self, id: Text?, now: Moment) -> Bool {
   ends = @rows.filter(row => row[0] == id).filter_map(row => Date.read(row[5]))
   @works_here(id, now)
     and ends.all(end => end < time.date(now) or @works_here(id, end.start_of_day() + 24h))
+}
+
+// This is from their first row that isn't over, or else their last.
+fn FakeDirectory.manager_of(self, id: Text?, now: Moment) -> Text? {
+  own = @rows.filter(row => row[0] == id).sorted_by(row => row[4][..])
+  row = own.first_where(row => row[5] == "" or "{time.date(now)}" <= row[5]) else try own.last()
+  row[3]
+}
+
+fn FakeDirectory.successor_of(self, id: Text?, now: Moment) -> Text? {
+  var above = id
+  for _ in 0..@rows.size {
+    above = @manager_of(above, now)
+    if @is_staying(above, now) { return above }
+  }
+
+  none
 }
 
 pub fn FakeDirectory.username_of(self, id: Str) -> Username? {

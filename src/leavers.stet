@@ -11,7 +11,13 @@ import ./steps { Progress, Step, due, step }
 type Succession = to(Member) | held_up(Progress)
 
 fn succession(leaver: Person, staff: Roster, known: Accounts) -> Succession {
-  claim if result is :to(successor) { rules.may_receive(successor) }
+  claim if result is :to(successor) {
+    rules.may_receive(successor)
+      and rules.is_current(successor, staff, known.by_username)
+      and staff.is_successor(leaver, successor.person)
+  }
+
+  claim not result is :held_up(:due(_))
 
   person = staff.successor(leaver) else return :held_up(steps.no_successor(leaver))
 
@@ -25,6 +31,9 @@ fn succession(leaver: Person, staff: Roster, known: Accounts) -> Succession {
 // Returns the step that moves an account from a manager who has left, if it has one. This is for
 // accounts whose manager the roster doesn't decide, such as a contractor's or another leaver's.
 pub fn new_manager_step(account: Account, staff: Roster, known: Accounts) -> Step? {
+  proved require known.by_username.get(account.username) == account
+  claim if result is some(found) { found.fits(staff, known.by_username) }
+
   manager = try staff.find((try known.get(try account.manager)).employee_id)
   if manager.standing is not :left(_) { return none }
 
@@ -53,6 +62,8 @@ pub fn cancel_step(account: Account, staff: Roster, known: Accounts) -> Step? {
 
 pub fn closing_steps(leaver: Member, last_day: Date, staff: Roster, known: Accounts) -> List<Step> {
   proved require leaver.person.standing == :left(last_day)
+  proved require rules.is_current(leaver, staff, known.by_username)
+  claim steps.all_fit(result, staff, known.by_username)
 
   [
     reports_step(leaver.account.username, known),

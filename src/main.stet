@@ -10,8 +10,10 @@ import system
 import zone
 import ./directory { Account, Directory, Username }
 import ./ledger { Ledger }
+import ./plan
 import ./report
 import ./roster { Roster }
+import ./rules
 import ./state { StateFolder }
 import ./steps { Checklist }
 import ./sync { Run }
@@ -25,6 +27,20 @@ claim before Directory.delete(_, leaver) {
 claim before Directory.create(_, username, person) {
   last StateFolder.save(_, saved) returned _ and saved.belongs_to(username, person.id)
 }
+
+// Each change fits the roster that this run read, and the accounts that the latest plan was given.
+claim before sync.perform(change) {
+  last roster.parse(_, _) returned staff
+    and last plan.checklists(_, listed, _) returned _
+    and rules.fits(change.action, staff, listed)
+}
+
+claim never uses network except [
+  Directory.list_accounts,
+  Directory.account,
+  Directory.check_is_up,
+  sync.perform,
+]
 
 // The directory is only reached by these functions, so nothing can go around their rules.
 claim never uses network except [

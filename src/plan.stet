@@ -5,7 +5,8 @@ import ./directory { Account, Username }
 import ./leavers
 import ./ledger { Ledger }
 import ./roster { Person, Roster }
-import ./steps { Checklist, Step, due, step }
+import ./rules
+import ./steps { Checklist, Step, all_fit, due, step }
 
 // Brings the ledger up to date, and returns a checklist for each person on the roster, followed by
 // one for each account that is nobody's there.
@@ -14,6 +15,9 @@ pub fn checklists(
   listed: Map<Username, Account>,
   edit ledger: Ledger,
 ) -> List<Checklist> {
+  proved require accounts.is_by_username(listed)
+  claim every checklist in result { all_fit(checklist.steps, staff, listed) }
+
   known = Accounts(listed)
   for _, account in listed { ledger.observe(account) }
   newcomers = staff.people.filter_map((_, person) => {
@@ -72,6 +76,9 @@ fn is_rehire(person: Person, ledger: Ledger) -> Bool {
 }
 
 fn member_steps(member: Member, staff: Roster, known: Accounts) -> List<Step> {
+  proved require rules.is_current(member, staff, known.by_username)
+  claim all_fit(result, staff, known.by_username)
+
   created = step("create the account", :done)
   new_manager = optional(leavers.new_manager_step(member.account, staff, known))
   match member.person.standing {
@@ -92,7 +99,7 @@ fn optional(take maybe: Step?) -> List<Step> {
 }
 
 fn upkeep_steps(member: Member, staff: Roster, known: Accounts) -> List<Step> {
-  proved require member.person.is_employed()
+  proved require member.person.is_employed() and rules.is_current(member, staff, known.by_username)
 
   [sign_in_step(member), name_step(member), manager_step(member, staff, known)]
 }
@@ -122,6 +129,9 @@ fn name_step(member: Member) -> Step {
 }
 
 fn manager_step(report: Member, staff: Roster, known: Accounts) -> Step {
+  proved require rules.is_current(report, staff, known.by_username)
+  claim result.fits(staff, known.by_username)
+
   manager: Member? = match staff.manager_for(report.person) {
     :nobody => none
     :person(person) => known.of(person).first()

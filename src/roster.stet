@@ -160,6 +160,12 @@ pub fn Roster.manager_for(self, report: Person) -> Manager {
       or (manager.standing is :leaving(_) and report.manager == manager.id)
   }
 
+  claim if result is :person(manager) { @lists(manager) and @should_manage(manager, report) }
+  claim if result is :nobody { @should_manage(none, report) }
+  claim if result is :not_on_roster(_) | :no_successor(_) {
+    every manager: Person? { not @should_manage(manager, report) }
+  }
+
   id = report.manager else return :nobody
   named = @people.get(id) else return :not_on_roster(id)
   if named.is_employed() { return :person(named) }
@@ -168,6 +174,19 @@ pub fn Roster.manager_for(self, report: Person) -> Manager {
 
   // Someone who succeeds their own manager is now at the top.
   if successor.id == report.id { :nobody } else { :person(successor) }
+}
+
+// A report belongs to the manager whom the roster names, or while they don't work here, to their
+// successor. Nobody manages themselves.
+pub spec fn Roster.should_manage(self, manager: Person?, report: Person) -> Bool {
+  id = report.manager else return manager is none
+  named = @people.get(id) else return false
+  if named.standing is :staying | :leaving(_) { return manager == named }
+
+  match manager {
+    some(successor) => successor.id != report.id and @is_successor(named, successor)
+    none => @people.get(report.id) is some(own) and @is_successor(named, own)
+  }
 }
 
 pub type Invalid { pub readonly message: Text }

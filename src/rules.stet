@@ -2,6 +2,8 @@
 // of the function that sends that change, so they're kept apart from the code that plans changes.
 import time { Date }
 import ./accounts { Member }
+import ./directory { Account, Username }
+import ./roster { Person, Roster }
 import ./steps { Action }
 
 // Nobody who works here today is locked out.
@@ -52,4 +54,40 @@ pub spec fn allow(action: Action) -> Bool {
     :start_transfer(leaver, last_day, successor) => may_transfer(leaver, last_day, successor)
     :delete(leaver) => may_delete(leaver)
   }
+}
+
+// ## Against the roster and the directory
+// The rules above can be told from a change alone. These say that it's the right change for this
+// roster and these accounts, and main.stet claims them of each call that's sent.
+
+pub spec fn fits(action: Action, staff: Roster, listed: Map<Username, Account>) -> Bool {
+  opaque
+
+  match action {
+    :create(_) | :cancel_transfer(_, _) => true
+    :rename(member) | :block(member) | :unblock(member) | :delete(member) =>
+      is_current(member, staff, listed)
+    :set_manager(report, manager) => is_current(report, staff, listed)
+      and (if manager is some(chosen) { is_current(chosen, staff, listed) })
+      and staff.should_manage(manager?.person, report.person)
+    :hand_over(report, successor) => listed.get(report.username) == report
+      and is_current(successor, staff, listed)
+      and manager_of(report, staff, listed) is some(leaver)
+      and leaver.standing is :left(_)
+      and staff.is_successor(leaver, successor.person)
+    :start_transfer(leaver, _, successor) => is_current(leaver, staff, listed)
+      and is_current(successor, staff, listed)
+      and staff.is_successor(leaver.person, successor.person)
+  }
+}
+
+// The person is the roster's and the account is the directory's, and not made-up ones.
+pub spec fn is_current(member: Member, staff: Roster, listed: Map<Username, Account>) -> Bool {
+  staff.lists(member.person) and listed.get(member.account.username) == member.account
+}
+
+// The person on the roster to whose account this one reports.
+spec fn manager_of(report: Account, staff: Roster, listed: Map<Username, Account>) -> Person? {
+  manager = try listed.get(try report.manager)
+  staff.people.get(try manager.employee_id)
 }

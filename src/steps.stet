@@ -2,7 +2,7 @@
 import time { Date }
 import ./accounts { Member }
 import ./directory { Account, Transfer, Username }
-import ./roster { Person }
+import ./roster { Person, Roster }
 import ./rules
 
 pub type Action =
@@ -79,18 +79,37 @@ pub data Checklist {
 
 pub fn step(take title: Text, take progress: Progress) -> Step { Step { title, progress } }
 
+// Each of these steps, if it's due, is the right change for this roster and these accounts.
+pub spec fn all_fit(steps: [Step], staff: Roster, listed: Map<Username, Account>) -> Bool {
+  every each_step in steps { each_step.fits(staff, listed) }
+}
+
+pub spec fn Step.fits(self, staff: Roster, listed: Map<Username, Account>) -> Bool {
+  if @progress is :due(change) { rules.fits(change.action, staff, listed) }
+}
+
 pub data Task { username: Username, title: Text, change: Change }
 
 // Returns the first step that's due for each account. Its next step has to wait for another round,
 // since it depends on how this one leaves the account.
 pub fn next_round(checklists: [Checklist]) -> List<Task> {
+  claim every task in result {
+    any checklist in checklists { checklist.has_due(task.change) }
+  }
+
   checklists.filter_map(first_due).sorted_by(task => not task.change.action.is_urgent())
 }
 
 // Until one of these is done, someone has access or is getting documents that they shouldn't.
 fn Action.is_urgent(self) -> Bool { self is :block(_) | :cancel_transfer(_, _) }
 
+pub spec fn Checklist.has_due(self, change: Change) -> Bool {
+  any each_step in @steps { each_step.progress == :due(change) }
+}
+
 fn first_due(checklist: Checklist) -> Task? {
+  claim if result is some(task) { checklist.has_due(task.change) }
+
   for each_step in checklist.steps {
     :due(change) = each_step.progress else continue
     username = checklist.username else panic("a step is only due once there's a username")

@@ -2,10 +2,12 @@
 import error
 import system
 import tasks
+import ./accounts { is_by_username }
 import ./directory { Account, Directory, Username }
 import ./ledger { Ledger }
 import ./plan
 import ./roster { Roster }
+import ./rules
 import ./state { StateFolder }
 import ./steps { Change, Checklist }
 
@@ -25,13 +27,19 @@ pub type Run {
   accounts: Map<Username, Account>,
   tries: Map<(Text, Text), Tries> = Map(),
 }
+  claim is_by_username(@accounts)
 
 pub fn Run.new(take ledger: Ledger, take accounts: Map<Username, Account>) -> Run {
+  proved require is_by_username(accounts)
+
   Run { ledger, accounts }
 }
 
 // Returns the plan, with the steps that this run has given up on marked as stuck.
 pub fn Run.checklists(edit self, staff: Roster) -> List<Checklist> {
+  claim identical(@accounts, old @accounts)
+  claim every checklist in result { steps.all_fit(checklist.steps, staff, @accounts) }
+
   var checklists = plan.checklists(staff, @accounts, edit @ledger)
   for edit checklist in checklists {
     for edit step in checklist.steps {
@@ -50,6 +58,8 @@ pub fn Run.checklists(edit self, staff: Roster) -> List<Checklist> {
 // A step that fails doesn't hold up anyone else. This only fails if the ledger can't be saved, or
 // the directory has stopped answering.
 pub fn Run.work(edit self, staff: Roster, api: Directory, folder: StateFolder, max_wait: Duration) {
+  claim is_by_username(@accounts)
+
   @do_due_steps(staff, api, folder)
   deadline = Clock.monotonic() + max_wait
   while @wait_for_a_transfer(staff, api, deadline) { @do_due_steps(staff, api, folder) }
@@ -80,6 +90,10 @@ fn Run.wait_for_a_transfer(
 }
 
 fn Run.do_due_steps(edit self, staff: Roster, api: Directory, folder: StateFolder) {
+  claim before perform(change) {
+    last plan.checklists(_, listed, _) returned _ and rules.fits(change.action, staff, listed)
+  }
+
   loop {
     due = steps.next_round(@checklists(staff))
 
@@ -104,6 +118,23 @@ fn Run.do_due_steps(edit self, staff: Roster, api: Directory, folder: StateFolde
 }
 
 fn perform(change: Change, api: Directory, ledger: Ledger, edit accounts: Map<Username, Account>) {
+  // Nothing is sent but the change that was planned.
+  claim before Directory.create(_, _, person) { change.action == :create(person) }
+  claim before Directory.rename(_, member) { change.action == :rename(member) }
+  claim before Directory.block(_, member) { change.action == :block(member) }
+  claim before Directory.unblock(_, member) { change.action == :unblock(member) }
+  claim before Directory.set_manager(_, report, to) { change.action == :set_manager(report, to) }
+  claim before Directory.hand_over(_, report, to) { change.action == :hand_over(report, to) }
+  claim before Directory.start_transfer(_, leaver, last_day, to) {
+    change.action == :start_transfer(leaver, last_day, to)
+  }
+
+  claim before Directory.cancel_transfer(_, from, transfer) {
+    change.action == :cancel_transfer(from, transfer)
+  }
+
+  claim before Directory.delete(_, leaver) { change.action == :delete(leaver) }
+
   changed = match change.action {
     :create(person) => {
       username = ledger.username_for(person.id) else panic("the plan reserved a username")
