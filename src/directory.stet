@@ -138,10 +138,11 @@ pub fn Directory.start_transfer(
 }
 
 // This names the transfer and not the account's version, which changes as each document moves.
-pub fn Directory.cancel_transfer(self, from: Username, transfer: Transfer) -> Account {
-  response =
-    @api.post("/accounts/{from}/transfers/{transfer.id}/cancel", :empty, effect: :repeatable)
-  account_in(response, from)
+pub fn Directory.cancel_transfer(self, from: Account, transfer: Transfer) -> Account {
+  proved require rules.may_cancel(from, transfer)
+
+  path: Url = "/accounts/{from.username}/transfers/{transfer.id}/cancel"
+  account_in(@api.post(path, :empty, effect: :repeatable), from.username)
 }
 
 pub fn Directory.delete(self, leaver: Member) {

@@ -123,6 +123,12 @@ fn FakeDirectory.change(edit self, username: Str, request: PeerRequest) -> FakeR
     ["POST", _, _, "transfers"] => @start_transfer(edit account, request)
     ["POST", _, _, "transfers", id, "cancel"] => {
       if account.running_transfer() is some(transfer) and transfer.id == id {
+        // Neither an administrator's transfer nor a right one is canceled.
+        expect transfer.last_day is not none
+        expect not @has_left(account.employee_id, request.at)
+          or @accounts.get(transfer.to)?.employee_id is none
+          or @accounts[transfer.to].employee_id != @successor_of(account.employee_id, request.at)
+
         account.transfer = Transfer { ..transfer, state: :canceled }
         _ = @ends_at.swap_remove(username)
       }
@@ -215,6 +221,11 @@ fn FakeDirectory.delete(edit self, account: Account, now: Moment) -> FakeRespons
 fn FakeDirectory.works_here(self, id: Text?, now: Moment) -> Bool {
   today = "{time.date(now)}"
   @rows.any(row => row[0] == id and row[4] <= today and (row[5] == "" or today <= row[5]))
+}
+
+fn FakeDirectory.has_left(self, id: Text?, now: Moment) -> Bool {
+  own = @rows.filter(row => row[0] == id)
+  not own.is_empty() and own.all(row => row[5] != "" and row[5] < "{time.date(now)}")
 }
 
 // Someone is staying if they work here, and still will on the day after each end that's to come.

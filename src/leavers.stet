@@ -47,6 +47,16 @@ pub fn new_manager_step(account: Account, staff: Roster, known: Accounts) -> Ste
 // Returns the step that cancels one of this command's transfers, if the roster has changed since it
 // began: the leaver may be back, or the successor may have resigned.
 pub fn cancel_step(account: Account, staff: Roster, known: Accounts) -> Step? {
+  proved require known.by_username.get(account.username) == account
+  claim if result is some(found) { found.fits(staff, known.by_username) }
+
+  // A wrong transfer of this command's is never left to run.
+  claim if account.transfer is some(transfer)
+      and rules.may_cancel(account, transfer)
+      and not rules.is_right(account, transfer, staff, known.by_username) {
+    result is some(found) and found.is_due(:cancel_transfer(account, transfer))
+  }
+
   transfer = try account.running_transfer()
   if transfer.last_day is none { return none }
 
@@ -57,7 +67,7 @@ pub fn cancel_step(account: Account, staff: Roster, known: Accounts) -> Step? {
     return none
   }
 
-  step("cancel the transfer to {transfer.to}", due(:cancel_transfer(account.username, transfer)))
+  step("cancel the transfer to {transfer.to}", due(:cancel_transfer(account, transfer)))
 }
 
 pub fn closing_steps(leaver: Member, last_day: Date, staff: Roster, known: Accounts) -> List<Step> {

@@ -403,6 +403,34 @@ test "a transfer is canceled when the leaver is rehired" {
   })
 }
 
+test "a transfer is canceled when its owner vanishes from the roster, or a nearer manager stays" {
+  with_office(() => {
+    set_up_team()
+    expect sync("0s").exit_code == 3
+
+    (rows, documents) = each(
+      (copy team[1..], [12, 0, 0]),
+      ([team[0], "E2,Bo,Li,E3,2020-01-01,"] + team[2..], [0, 12, 0]),
+    )
+    write_roster(rows)
+    expect sync().stderr.starts_with("ada: cancel the transfer to cy\n")
+    wait(1h)
+    _ = sync()
+    expect ["ada", "bo", "cy"].map(owner => Peers.accounts.get(owner)?.documents else 0)
+      == documents
+  })
+}
+
+test "an administrator's transfer is left to run, whoever it's from and to" {
+  with_office(() => {
+    set_up_team()
+    (from, to) = (each("ada", "bo", "di"), each("bo", "cy"))
+    Peers.start_by_hand(from, to, samples.today().start_of_day() + 12h)
+    expect not sync().stdout.contains("cancel")
+    expect Peers.accounts[from].running_transfer()?.id == "by-hand"
+  })
+}
+
 test "a successor who can't sign in is waited for" {
   with_office(() => {
     set_up_team()

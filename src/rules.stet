@@ -2,7 +2,7 @@
 // of the function that sends that change, so they're kept apart from the code that plans changes.
 import time { Date }
 import ./accounts { Member }
-import ./directory { Account, Username }
+import ./directory { Account, Transfer, Username }
 import ./roster { Person, Roster }
 import ./steps { Action }
 
@@ -33,6 +33,11 @@ pub spec fn may_transfer(leaver: Member, last_day: Date, successor: Member) -> B
     and may_receive(successor)
 }
 
+// An administrator's transfer is never canceled. Only this command's are marked with a last day.
+pub spec fn may_cancel(from: Account, transfer: Transfer) -> Bool {
+  from.transfer == transfer and transfer.state is :running and transfer.last_day is not none
+}
+
 // An account is never deleted until its transfer is confirmed and it owns exactly zero documents.
 // A transfer from an earlier time that the same person left doesn't count.
 pub spec fn may_delete(leaver: Member) -> Bool {
@@ -45,13 +50,14 @@ pub spec fn may_delete(leaver: Member) -> Bool {
 
 pub spec fn allow(action: Action) -> Bool {
   match action {
-    :create(_) | :rename(_) | :cancel_transfer(_, _) => true
+    :create(_) | :rename(_) => true
     :block(member) => may_block(member)
     :unblock(member) => may_unblock(member)
     :set_manager(_, none) => true
     :set_manager(report, some(manager)) => may_manage(manager, report)
     :hand_over(_, successor) => may_receive(successor)
     :start_transfer(leaver, last_day, successor) => may_transfer(leaver, last_day, successor)
+    :cancel_transfer(from, transfer) => may_cancel(from, transfer)
     :delete(leaver) => may_delete(leaver)
   }
 }
@@ -64,7 +70,7 @@ pub spec fn fits(action: Action, staff: Roster, listed: Map<Username, Account>) 
   opaque
 
   match action {
-    :create(_) | :cancel_transfer(_, _) => true
+    :create(_) => true
     :rename(member) | :block(member) | :unblock(member) | :delete(member) =>
       is_current(member, staff, listed)
     :set_manager(report, manager) => is_current(report, staff, listed)
@@ -78,7 +84,23 @@ pub spec fn fits(action: Action, staff: Roster, listed: Map<Username, Account>) 
     :start_transfer(leaver, _, successor) => is_current(leaver, staff, listed)
       and is_current(successor, staff, listed)
       and staff.is_successor(leaver.person, successor.person)
+    :cancel_transfer(from, transfer) =>
+      listed.get(from.username) == from and not is_right(from, transfer, staff, listed)
   }
+}
+
+// Whether a transfer goes from someone who has left to an account of their successor's.
+pub spec fn is_right(
+  from: Account,
+  transfer: Transfer,
+  staff: Roster,
+  listed: Map<Username, Account>,
+) -> Bool {
+  owner_of(from, staff) is some(leaver)
+    and leaver.standing is :left(_)
+    and listed.get(transfer.to) is some(to)
+    and owner_of(to, staff) is some(recipient)
+    and staff.is_successor(leaver, recipient)
 }
 
 // The person is the roster's and the account is the directory's, and not made-up ones.
@@ -88,6 +110,9 @@ pub spec fn is_current(member: Member, staff: Roster, listed: Map<Username, Acco
 
 // The person on the roster to whose account this one reports.
 spec fn manager_of(report: Account, staff: Roster, listed: Map<Username, Account>) -> Person? {
-  manager = try listed.get(try report.manager)
-  staff.people.get(try manager.employee_id)
+  owner_of(try listed.get(try report.manager), staff)
+}
+
+pub spec fn owner_of(account: Account, staff: Roster) -> Person? {
+  staff.people.get(try account.employee_id)
 }

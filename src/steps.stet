@@ -13,7 +13,7 @@ pub type Action =
   | set_manager(report: Member, manager: Member?)
   | hand_over(report: Account, successor: Member)
   | start_transfer(leaver: Member, last_day: Date, successor: Member)
-  | cancel_transfer(from: Username, transfer: Transfer)
+  | cancel_transfer(from: Account, transfer: Transfer)
   | delete(Member)
 
 // Tells one step from another across the rounds of a run.
@@ -26,7 +26,7 @@ pub fn Action.key(self) -> (Text, Text) {
     :set_manager(report, _) => ("set_manager", report.account.username)
     :hand_over(report, _) => ("hand_over", report.username)
     :start_transfer(leaver, _, _) => ("start_transfer", leaver.account.username)
-    :cancel_transfer(from, _) => ("cancel_transfer", from)
+    :cancel_transfer(from, _) => ("cancel_transfer", from.username)
     :delete(leaver) => ("delete", leaver.account.username)
   }
 }
@@ -86,6 +86,10 @@ pub spec fn all_fit(steps: [Step], staff: Roster, listed: Map<Username, Account>
 
 pub spec fn Step.fits(self, staff: Roster, listed: Map<Username, Account>) -> Bool {
   if @progress is :due(change) { rules.fits(change.action, staff, listed) }
+}
+
+pub spec fn Step.is_due(self, action: Action) -> Bool {
+  @progress is :due(change) and change.action == action
 }
 
 pub data Task { username: Username, title: Text, change: Change }

@@ -58,8 +58,6 @@ pub fn Run.checklists(edit self, staff: Roster) -> List<Checklist> {
 // A step that fails doesn't hold up anyone else. This only fails if the ledger can't be saved, or
 // the directory has stopped answering.
 pub fn Run.work(edit self, staff: Roster, api: Directory, folder: StateFolder, max_wait: Duration) {
-  claim is_by_username(@accounts)
-
   @do_due_steps(staff, api, folder)
   deadline = Clock.monotonic() + max_wait
   while @wait_for_a_transfer(staff, api, deadline) { @do_due_steps(staff, api, folder) }
@@ -90,6 +88,7 @@ fn Run.wait_for_a_transfer(
 }
 
 fn Run.do_due_steps(edit self, staff: Roster, api: Directory, folder: StateFolder) {
+  claim is_by_username(@accounts)
   claim before perform(change) {
     last plan.checklists(_, listed, _) returned _ and rules.fits(change.action, staff, listed)
   }
