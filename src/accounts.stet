@@ -18,6 +18,22 @@ pub type Accounts {
       @by_username.get(username) is some(account) and account.employee_id == id
     }
   }
+  claim every manager: Username {
+    (@report_counts.get(manager) else 0) == reports_of(manager, @by_username)
+  }
+  claim every to: Username { @recipients.has(to) == is_recipient(to, @by_username) }
+
+// How many of these accounts have this one as their manager.
+pub spec fn reports_of(manager: Username, listed: Map<Username, Account>) -> Int {
+  listed.entry_list().count(entry => entry.value.manager == manager)
+}
+
+// Whether a transfer into this account is running, whoever started it.
+pub spec fn is_recipient(to: Username, listed: Map<Username, Account>) -> Bool {
+  any _, account in listed {
+    account.transfer is some(transfer) and transfer.state is :running and transfer.to == to
+  }
+}
 
 pub spec fn is_by_username(listed: Map<Username, Account>) -> Bool {
   every username, account in listed { account.username == username }
@@ -30,6 +46,12 @@ pub fn Accounts.new(by_username: Map<Username, Account>) -> Accounts {
   var by_employee = Map<EmployeeId, List<Username>>(), report_counts = Map<Username, Int>()
   var recipients = Set<Username>()
   for username, account in by_username {
+    invariant every manager: Username {
+      (report_counts.get(manager) else 0)
+          + _rest.entry_list().count(entry => entry.value.manager == manager)
+        == reports_of(manager, by_username)
+    }
+
     if account.employee_id is some(id) { by_employee.get_or_insert(id, []).push(username) }
     if account.manager is some(manager) { report_counts.increment(manager) }
     if account.running_transfer() is some(transfer) { recipients.add(transfer.to) }
@@ -41,10 +63,16 @@ pub fn Accounts.new(by_username: Map<Username, Account>) -> Accounts {
 pub fn Accounts.get(self, username: Username) -> read Account? { @by_username.get(username) }
 
 pub fn Accounts.report_count(self, username: Username) -> Int {
+  claim result == reports_of(username, @by_username)
+
   @report_counts.get(username) else 0
 }
 
-pub fn Accounts.is_receiving(self, username: Username) -> Bool { @recipients.has(username) }
+pub fn Accounts.is_receiving(self, username: Username) -> Bool {
+  claim result == is_recipient(username, @by_username)
+
+  @recipients.has(username)
+}
 
 // Returns a person's accounts, in order of username. This command only ever makes one for a
 // person, but an administrator may have made more.

@@ -147,6 +147,11 @@ fn final_transfer(account: Account, last_day: Date) -> read Transfer? {
 fn delete_step(leaver: Member, last_day: Date, known: Accounts) -> Step {
   proved require leaver.person.standing == :left(last_day)
 
+  // An account is kept for as long as it has to be, and no longer.
+  claim result.progress is :due(_) | :waiting(_)
+  claim result.is_due(:delete(leaver))
+    == (rules.may_delete(leaver) and rules.is_unneeded(leaver.account, known.by_username))
+
   username = leaver.account.username
   progress: Progress = if final_transfer(leaver.account, last_day) is none
       or known.report_count(username) > 0 {

@@ -71,8 +71,7 @@ pub spec fn fits(action: Action, staff: Roster, listed: Map<Username, Account>) 
 
   match action {
     :create(_) => true
-    :rename(member) | :block(member) | :unblock(member) | :delete(member) =>
-      is_current(member, staff, listed)
+    :rename(member) | :block(member) | :unblock(member) => is_current(member, staff, listed)
     :set_manager(report, manager) => is_current(report, staff, listed)
       and (if manager is some(chosen) { is_current(chosen, staff, listed) })
       and staff.should_manage(manager?.person, report.person)
@@ -86,7 +85,14 @@ pub spec fn fits(action: Action, staff: Roster, listed: Map<Username, Account>) 
       and staff.is_successor(leaver.person, successor.person)
     :cancel_transfer(from, transfer) =>
       listed.get(from.username) == from and not is_right(from, transfer, staff, listed)
+    :delete(leaver) => is_current(leaver, staff, listed) and is_unneeded(leaver.account, listed)
   }
+}
+
+// No account reports to this one, and no documents are on their way to it.
+pub spec fn is_unneeded(account: Account, listed: Map<Username, Account>) -> Bool {
+  (every _, other in listed { other.manager != account.username })
+    and not accounts.is_recipient(account.username, listed)
 }
 
 // Whether a transfer goes from someone who has left to an account of their successor's.
