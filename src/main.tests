@@ -31,6 +31,19 @@ fn sync(max_wait: Str = "10m") -> CommandResult {
   run_command("sync roster.csv --state state --wait {max_wait}")
 }
 
+// Runs sync, and does this while it's waiting for a transfer.
+fn sync_while(meanwhile: fn()) -> CommandResult {
+  (run, _) = tasks.all(
+    () => sync(),
+    () => {
+      wait(20s)
+      meanwhile()
+    },
+  )
+
+  run
+}
+
 fn write_roster(rows: [Str]) {
   write_file("roster.csv", roster_csv(rows))
   Peers.rows = rows.map(row => row.split(',').map(cell => "{cell}"))
@@ -467,13 +480,7 @@ test "a suspended manager still gets the reports that the roster gives them" {
 test "if the directory goes down during a transfer, what was done is still listed" {
   with_office(() => {
     set_up_team()
-    (run, _) = tasks.all(
-      () => sync(),
-      () => {
-        wait(20s)
-        set_peer("directory", :down)
-      },
-    )
+    run = sync_while(() => set_peer("directory", :down))
     expect run.exit_code == 1 and run.stderr.contains("stopped early")
     expect run.stdout.contains("done     block sign-in")
       and run.stdout.contains("pending  transfer")
@@ -483,7 +490,7 @@ test "if the directory goes down during a transfer, what was done is still liste
 // ## Deletion
 
 // The calls that a run makes to close Ada's account, of which the last deletes it.
-const calls_to_close = 14
+const calls_to_close = 17
 
 test "a leaver is blocked, handed over and deleted, in that order" {
   with_office(() => {
@@ -553,6 +560,31 @@ test "an administrator's transfer into a leaver's account is waited for, and pas
     wait(1h)
     expect sync().exit_code == 0
     expect Peers.accounts["cy"].documents == 17 and not Peers.accounts.has("ada")
+  })
+}
+
+test "a transfer into a leaver's account that starts while the run waits keeps the account" {
+  with_office(() => {
+    set_up_team()
+    Peers.add("archive", none, "Archive", documents: 5)
+    run = sync_while(() => {
+      Peers.start_by_hand("archive", "ada", samples.today().start_of_day() + 10h)
+    })
+
+    expect run.stdout.contains("delete the account: waiting for a transfer into the account")
+
+    wait(1h)
+    expect sync().exit_code == 0
+    expect Peers.accounts["cy"].documents == 17 and not Peers.accounts.has("ada")
+  })
+}
+
+test "a report that a leaver is given while the run waits is handed over too" {
+  with_office(() => {
+    set_up_team()
+    run = sync_while(() => Peers.add("temp", none, "Temp", manager: "ada"))
+    expect run.exit_code == 0 and not Peers.accounts.has("ada")
+    expect Peers.accounts["temp"].manager == "cy"
   })
 }
 

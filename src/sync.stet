@@ -56,11 +56,16 @@ pub fn Run.checklists(edit self, staff: Roster) -> List<Checklist> {
 }
 
 // A step that fails doesn't hold up anyone else. This only fails if the ledger can't be saved, or
-// the directory has stopped answering.
+// the directory can no longer be listed.
 pub fn Run.work(edit self, staff: Roster, api: Directory, folder: StateFolder, max_wait: Duration) {
   @do_due_steps(staff, api, folder)
   deadline = Clock.monotonic() + max_wait
-  while @wait_for_a_transfer(staff, api, deadline) { @do_due_steps(staff, api, folder) }
+  while @wait_for_a_transfer(staff, api, deadline) {
+    // Meanwhile a leaver may have been given a report or a transfer, which only shows on the other
+    // account, so the leaver's version wouldn't stop their deletion.
+    @accounts = api.list_accounts()
+    @do_due_steps(staff, api, folder)
+  }
 }
 
 // Polls the leavers' transfers until one ends. Returns false if there are none, or time is up.
