@@ -29,7 +29,7 @@ claim before Directory.create(_, username, person) {
 }
 
 // Each change fits the roster that this run read, and the accounts that the latest plan was given.
-claim before sync.perform(change) {
+claim before Run.perform(_, change) {
   last roster.parse(_, _) returned staff
     and last plan.checklists(_, listed, _) returned _
     and rules.fits(change.action, staff, listed)
@@ -39,7 +39,7 @@ claim never uses network except [
   Directory.list_accounts,
   Directory.account,
   Directory.check_is_up,
-  sync.perform,
+  Run.perform,
 ]
 
 // The directory is only reached by these functions, so nothing can go around their rules.

@@ -615,6 +615,27 @@ test "a rehire gets their username back under a new name, and a namesake never d
   })
 }
 
+test "a username that a poll showed with someone else is remembered, however the run ends" {
+  with_office(() => {
+    set_up_team()
+    Peers.transfer_time = 1h
+    (is_given_back, goes_down) = (each(false, true), each(false, true))
+    run = sync_while(() => {
+      Peers.accounts["ada"].employee_id = "E9"
+      wait(1m)
+      if is_given_back { Peers.accounts["ada"].employee_id = "E1" }
+      if goes_down { set_peer("directory", :down) }
+    })
+
+    expect run.stderr.contains("stopped early") == goes_down
+
+    set_peer("directory", :ok)
+    _ = Peers.accounts.swap_remove("ada")
+    write_roster(team + ["E1,Ada,King,E2,2027-03-01,"])
+    expect sync().exit_code == 0 and Peers.username_of("E1") == "ada.king"
+  })
+}
+
 test "the transfer from when someone left before doesn't count when they leave again" {
   with_office(() => {
     set_up_team()

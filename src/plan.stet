@@ -8,8 +8,8 @@ import ./roster { Person, Roster }
 import ./rules
 import ./steps { Checklist, Step, all_fit, due, step }
 
-// Brings the ledger up to date, and returns a checklist for each person on the roster, followed by
-// one for each account that is nobody's there.
+// Reserves the newcomers' usernames, and returns a checklist for each person on the roster,
+// followed by one for each account that is nobody's there.
 pub fn checklists(
   staff: Roster,
   listed: Map<Username, Account>,
@@ -19,7 +19,6 @@ pub fn checklists(
   claim every checklist in result { all_fit(checklist.steps, staff, listed) }
 
   known = Accounts(listed)
-  for _, account in listed { ledger.observe(account) }
   newcomers = staff.people.filter_map((_, person) => {
     if person.is_employed() and known.of(person).is_empty() { person } else { none }
   })

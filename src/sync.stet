@@ -32,7 +32,22 @@ pub type Run {
 pub fn Run.new(take ledger: Ledger, take accounts: Map<Username, Account>) -> Run {
   proved require is_by_username(accounts)
 
-  Run { ledger, accounts }
+  var run = Run { ledger, accounts: Map() }
+  run.record_listing(accounts)
+  run
+}
+
+// An account goes in the ledger as soon as it's seen, since the next reply may replace it.
+fn Run.record(edit self, take account: Account) {
+  @ledger.observe(account)
+  @accounts[account.username] = account
+}
+
+fn Run.record_listing(edit self, take listed: Map<Username, Account>) {
+  proved require is_by_username(listed)
+
+  for _, account in listed { @ledger.observe(account) }
+  @accounts = listed
 }
 
 // Returns the plan, with the steps that this run has given up on marked as stuck.
@@ -58,12 +73,28 @@ pub fn Run.checklists(edit self, staff: Roster) -> List<Checklist> {
 // A step that fails doesn't hold up anyone else. This only fails if the ledger can't be saved, or
 // the directory can no longer be listed.
 pub fn Run.work(edit self, staff: Roster, api: Directory, folder: StateFolder, max_wait: Duration) {
+  // What was seen since the last round is saved too, however the work ends.
+  @work_and_wait(staff, api, folder, max_wait) catch e {
+    folder.save(@ledger)
+    fail e
+  }
+
+  folder.save(@ledger)
+}
+
+fn Run.work_and_wait(
+  edit self,
+  staff: Roster,
+  api: Directory,
+  folder: StateFolder,
+  max_wait: Duration,
+) {
   @do_due_steps(staff, api, folder)
   deadline = Clock.monotonic() + max_wait
   while @wait_for_a_transfer(staff, api, deadline) {
     // Meanwhile a leaver may have been given a report or a transfer, which only shows on the other
     // account, so the leaver's version wouldn't stop their deletion.
-    @accounts = api.list_accounts()
+    @record_listing(api.list_accounts())
     @do_due_steps(staff, api, folder)
   }
 }
@@ -84,7 +115,7 @@ fn Run.wait_for_a_transfer(
   var pause = first_pause
   while not running.is_empty() and Clock.monotonic() < deadline {
     if tasks.sleep(min(pause, deadline - Clock.monotonic())) is not :woke { break }
-    for username in running { refresh(username, api, edit @accounts) }
+    for username in running { @refresh(username, api) }
     if running.any(username => @accounts.get(username)?.running_transfer() is none) { return true }
     pause = min(pause * 2, longest_pause)
   }
@@ -94,25 +125,28 @@ fn Run.wait_for_a_transfer(
 
 fn Run.do_due_steps(edit self, staff: Roster, api: Directory, folder: StateFolder) {
   claim is_by_username(@accounts)
-  claim before perform(change) {
+  claim before Run.perform(_, change) {
     last plan.checklists(_, listed, _) returned _ and rules.fits(change.action, staff, listed)
   }
 
   loop {
     due = steps.next_round(@checklists(staff))
 
-    // A username is on disk before the directory hears of it.
-    folder.save(@ledger)
+    // A username is on disk before the directory hears of it, so the round takes its usernames
+    // from the ledger as saved.
+    saved = copy @ledger
+    folder.save(saved)
     if due.is_empty() { return }
 
     for task in due {
-      edit tries = @tries.get_or_insert(task.change.action.key(), Tries {})
-      tries = Tries { count: tries.count + 1 }
-      perform(task.change, api, @ledger, edit @accounts) catch e {
-        tries.last_failure = directory.explain(e)
+      key = task.change.action.key()
+      count = (@tries.get(key)?.count else 0) + 1
+      @tries[key] = Tries { count }
+      @perform(task.change, api, saved) catch e {
+        @tries[key] = Tries { count, last_failure: directory.explain(e) }
 
         // The change may have been made even so, or the account may not be as it was last seen.
-        refresh(task.username, api, edit @accounts)
+        @refresh(task.username, api)
         continue
       }
 
@@ -121,7 +155,7 @@ fn Run.do_due_steps(edit self, staff: Roster, api: Directory, folder: StateFolde
   }
 }
 
-fn perform(change: Change, api: Directory, ledger: Ledger, edit accounts: Map<Username, Account>) {
+fn Run.perform(edit self, change: Change, api: Directory, saved: Ledger) {
   // Nothing is sent but the change that was planned.
   claim before Directory.create(_, _, person) { change.action == :create(person) }
   claim before Directory.rename(_, member) { change.action == :rename(member) }
@@ -141,7 +175,7 @@ fn perform(change: Change, api: Directory, ledger: Ledger, edit accounts: Map<Us
 
   changed = match change.action {
     :create(person) => {
-      username = ledger.username_for(person.id) else panic("the plan reserved a username")
+      username = saved.username_for(person.id) else panic("the plan reserved a username")
       api.create(username, person)
     }
     :rename(member) => api.rename(member)
@@ -154,22 +188,20 @@ fn perform(change: Change, api: Directory, ledger: Ledger, edit accounts: Map<Us
     :delete(leaver) => {
       // The directory should refuse a stale version, but a deletion is too final to rely on that.
       username = leaver.account.username
-      if api.account(username) != leaver.account { fail error.other("the account kept changing") }
+      fresh = api.account(username)
+      if fresh is some(account) { @record(account) }
+      if fresh != leaver.account { fail error.other("the account kept changing") }
       api.delete(leaver)
-      _ = accounts.swap_remove(username)
+      _ = @accounts.swap_remove(username)
       return
     }
   }
 
-  accounts[changed.username] = changed
+  @record(changed)
 }
 
 // Reads an account again. If only this one can't be read, it's left as it was last seen.
-fn refresh(username: Username, api: Directory, edit accounts: Map<Username, Account>) {
+fn Run.refresh(edit self, username: Username, api: Directory) {
   found = api.account(username) catch _ { return api.check_is_up() }
-  if found is some(account) {
-    accounts[username] = account
-  } else {
-    _ = accounts.swap_remove(username)
-  }
+  if found is some(account) { @record(account) } else { _ = @accounts.swap_remove(username) }
 }
