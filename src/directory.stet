@@ -49,10 +49,24 @@ pub fn from_settings() -> Directory {
 pub fn Directory.list_accounts(self) -> Map<Username, Account> {
   claim if succeeds { is_by_username(result) }
 
+  // No account on any page is left out.
+  claim if succeeds {
+    every web.Client.get_json<Page> returned page { has_all(result, page.accounts) }
+  }
+
   var accounts = Map<Username, Account>()
   var page = @api.get_json<Page>("/accounts")
   while page.accounts.last()?.username is some(last) {
-    for account in page.accounts {
+    invariant every web.Client.get_json<Page> returned read_page {
+      read_page == page or has_all(accounts, read_page.accounts)
+    }
+
+    for at, account in page.accounts {
+      invariant has_all(accounts, page.accounts[..at])
+      invariant every web.Client.get_json<Page> returned read_page {
+        read_page == page or has_all(accounts, read_page.accounts)
+      }
+
       // Without this, a directory that ignores `after` would be read forever.
       if accounts.has(account.username) { fail error.other("it listed {account.username} twice") }
       accounts[account.username] = account
@@ -62,6 +76,10 @@ pub fn Directory.list_accounts(self) -> Map<Username, Account> {
   }
 
   accounts
+}
+
+spec fn has_all(listed: Map<Username, Account>, accounts: [Account]) -> Bool {
+  every account in accounts { listed.get(account.username) == account }
 }
 
 pub fn Directory.check_is_up(self) { _ = @api.get("/accounts") }

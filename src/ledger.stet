@@ -19,14 +19,22 @@ pub type Ledger {
   // Each person's last confirmed transfer. This is only for the report, and decides nothing.
   handovers: Map<EmployeeId, Handover>,
 }
-  // No username is forgotten, or passes to someone else.
-  claim every method {
-    every username, owner in old @owners {
-      @owners.get(username) == owner or @owners.get(username) == Owner.retired
-    }
-  }
+  claim every method { @keeps(old self) }
 
 pub Ledger is Json { is_saved = true }
+
+// No username is forgotten, or passes to someone else.
+pub spec fn Ledger.keeps(self, earlier: Ledger) -> Bool {
+  every username, owner in earlier.owners {
+    @owners.get(username) == owner or @owners.get(username) == Owner.retired
+  }
+}
+
+// Only the person who has this account could be given its username.
+pub spec fn Ledger.has_seen(self, account: Account) -> Bool {
+  @owners.get(account.username.lower_ascii()) is some(owner)
+    and (owner is :retired or (owner is :employee(id) and account.employee_id == id))
+}
 
 pub fn Ledger.empty() -> Ledger { Ledger { owners: Map(), latest: Map(), handovers: Map() } }
 
@@ -47,9 +55,7 @@ pub fn Ledger.last_handover(self, id: EmployeeId) -> read Handover? { @handovers
 
 // Records an account that the directory has, whoever made it.
 pub fn Ledger.observe(edit self, account: Account) {
-  // From now on, only the person who has this account could be given its username.
-  claim @owners.get(account.username.lower_ascii()) is some(owner)
-    and (owner is :retired or (owner is :employee(id) and account.employee_id == id))
+  claim @has_seen(account)
 
   username = account.username.lower_ascii()
   if account.employee_id is some(id) and (not @owners.has(username) or @belongs_to(username, id)) {

@@ -28,6 +28,14 @@ claim before Directory.create(_, username, person) {
   last StateFolder.save(_, saved) returned _ and saved.belongs_to(username, person.id)
 }
 
+// Each save keeps all that the ledger held before, and has every account that this run has seen.
+claim before StateFolder.save(_, saved) {
+  last StateFolder.load(_) returned loaded
+    and saved.keeps(loaded)
+    and sync.keeps_all_saved(saved)
+    and sync.has_all_seen(saved)
+}
+
 // Each change fits the roster that this run read, and the accounts that the latest plan was given.
 claim before Run.perform(_, change) {
   last roster.parse(_, _) returned staff

@@ -16,6 +16,7 @@ pub fn checklists(
   edit ledger: Ledger,
 ) -> List<Checklist> {
   proved require accounts.is_by_username(listed)
+  claim ledger.keeps(old ledger)
   claim every checklist in result { all_fit(checklist.steps, staff, listed) }
 
   known = Accounts(listed)

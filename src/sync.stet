@@ -23,14 +23,31 @@ data Tries { count: Int = 0, last_failure: Text? = none }
 
 // What a run knows. It outlives a failure, so that what was done can still be reported.
 pub type Run {
-  ledger: Ledger,
+  pub readonly ledger: Ledger,
   accounts: Map<Username, Account>,
   tries: Map<(Text, Text), Tries> = Map(),
 }
   claim is_by_username(@accounts)
+  claim every method { @ledger.keeps(old @ledger) }
+
+// Whether each account that the directory has shown so far, in a list or a reply, is in the ledger.
+pub spec fn has_all_seen(ledger: Ledger) -> Bool {
+  (every Directory.list_accounts returned listed { has_listing(ledger, listed) })
+    and every directory.account_in returned account { ledger.has_seen(account) }
+}
+
+pub spec fn has_listing(ledger: Ledger, listed: Map<Username, Account>) -> Bool {
+  every _, account in listed { ledger.has_seen(account) }
+}
+
+// Whether the ledger keeps all that was in each one that has been saved so far.
+pub spec fn keeps_all_saved(ledger: Ledger) -> Bool {
+  every StateFolder.save(_, earlier) returned _ { ledger.keeps(earlier) }
+}
 
 pub fn Run.new(take ledger: Ledger, take accounts: Map<Username, Account>) -> Run {
   proved require is_by_username(accounts)
+  claim result.ledger.keeps(old ledger) and has_listing(result.ledger, old accounts)
 
   var run = Run { ledger, accounts: Map() }
   run.record_listing(accounts)
@@ -45,6 +62,7 @@ fn Run.record(edit self, take account: Account) {
 
 fn Run.record_listing(edit self, take listed: Map<Username, Account>) {
   proved require is_by_username(listed)
+  claim has_listing(@ledger, old listed)
 
   for _, account in listed { @ledger.observe(account) }
   @accounts = listed
@@ -89,9 +107,16 @@ fn Run.work_and_wait(
   folder: StateFolder,
   max_wait: Duration,
 ) {
+  claim has_all_seen(@ledger) and keeps_all_saved(@ledger)
+  claim before StateFolder.save(_, saved) {
+    saved.keeps(old @ledger) and has_all_seen(saved) and keeps_all_saved(saved)
+  }
+
   @do_due_steps(staff, api, folder)
   deadline = Clock.monotonic() + max_wait
   while @wait_for_a_transfer(staff, api, deadline) {
+    invariant @ledger.keeps(old @ledger) and has_all_seen(@ledger) and keeps_all_saved(@ledger)
+
     // Meanwhile a leaver may have been given a report or a transfer, which only shows on the other
     // account, so the leaver's version wouldn't stop their deletion.
     @record_listing(api.list_accounts())
@@ -106,6 +131,8 @@ fn Run.wait_for_a_transfer(
   api: Directory,
   deadline: MonotonicTime,
 ) -> Bool {
+  claim has_all_seen(@ledger)
+
   running = @accounts.keys().filter(username => {
     account = @accounts[username]
     account.running_transfer() is not none
@@ -125,11 +152,18 @@ fn Run.wait_for_a_transfer(
 
 fn Run.do_due_steps(edit self, staff: Roster, api: Directory, folder: StateFolder) {
   claim is_by_username(@accounts)
+  claim has_all_seen(@ledger) and keeps_all_saved(@ledger)
+  claim before StateFolder.save(_, saved) {
+    saved.keeps(old @ledger) and has_all_seen(saved) and keeps_all_saved(saved)
+  }
+
   claim before Run.perform(_, change) {
     last plan.checklists(_, listed, _) returned _ and rules.fits(change.action, staff, listed)
   }
 
   loop {
+    invariant @ledger.keeps(old @ledger) and has_all_seen(@ledger) and keeps_all_saved(@ledger)
+
     due = steps.next_round(@checklists(staff))
 
     // A username is on disk before the directory hears of it, so the round takes its usernames
@@ -139,6 +173,8 @@ fn Run.do_due_steps(edit self, staff: Roster, api: Directory, folder: StateFolde
     if due.is_empty() { return }
 
     for task in due {
+      invariant @ledger.keeps(old @ledger) and has_all_seen(@ledger) and keeps_all_saved(@ledger)
+
       key = task.change.action.key()
       count = (@tries.get(key)?.count else 0) + 1
       @tries[key] = Tries { count }
@@ -156,6 +192,8 @@ fn Run.do_due_steps(edit self, staff: Roster, api: Directory, folder: StateFolde
 }
 
 fn Run.perform(edit self, change: Change, api: Directory, saved: Ledger) {
+  claim has_all_seen(@ledger)
+
   // Nothing is sent but the change that was planned.
   claim before Directory.create(_, _, person) { change.action == :create(person) }
   claim before Directory.rename(_, member) { change.action == :rename(member) }
@@ -202,6 +240,8 @@ fn Run.perform(edit self, change: Change, api: Directory, saved: Ledger) {
 
 // Reads an account again. If only this one can't be read, it's left as it was last seen.
 fn Run.refresh(edit self, username: Username, api: Directory) {
+  claim has_all_seen(@ledger)
+
   found = api.account(username) catch _ { return api.check_is_up() }
   if found is some(account) { @record(account) } else { _ = @accounts.swap_remove(username) }
 }
