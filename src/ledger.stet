@@ -36,6 +36,21 @@ pub spec fn Ledger.has_seen(self, account: Account) -> Bool {
     and (owner is :retired or (owner is :employee(id) and account.employee_id == id))
 }
 
+// What those two are for. A username that can be given to someone was never recorded as anyone
+// else's, and no account that was seen with it was anyone else's, whatever its case.
+pub proof fn no_second_holder(ledger: Ledger, username: Username, id: EmployeeId) {
+  require ledger.belongs_to(username, id)
+  claim every earlier: Ledger {
+    if ledger.keeps(earlier) and earlier.owners.has(username) { earlier.belongs_to(username, id) }
+  }
+
+  claim every account: Account {
+    if ledger.has_seen(account) and account.username.lower_ascii() == username {
+      account.employee_id == id
+    }
+  }
+}
+
 pub fn Ledger.empty() -> Ledger { Ledger { owners: Map(), latest: Map(), handovers: Map() } }
 
 pub fn Ledger.belongs_to(self, username: Str, id: EmployeeId) -> Bool {

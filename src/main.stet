@@ -29,12 +29,15 @@ claim before Directory.create(_, username, person) {
 }
 
 // Each save keeps all that the ledger held before, and has every account that this run has seen.
-claim before StateFolder.save(_, saved) {
-  last StateFolder.load(_) returned loaded
+claim before StateFolder.save(folder, saved) {
+  last StateFolder.load(loaded_from) returned loaded
+    and identical(loaded_from, folder)
     and saved.keeps(loaded)
-    and sync.keeps_all_saved(saved)
-    and sync.has_all_seen(saved)
+    and sync.is_complete(saved)
 }
+
+// Nothing else changes the ledger's file.
+claim never uses files except [files.read, StateFolder.create, StateFolder.lock, StateFolder.save]
 
 // Each change fits the roster that this run read, and the accounts that the latest plan was given.
 claim before Run.perform(_, change) {
@@ -125,6 +128,13 @@ fn show_plan(roster_file: cli.File, folder: StateFolder) -> u8 {
 }
 
 fn synchronize(roster_file: cli.File, folder: StateFolder, max_wait: Duration) -> u8 {
+  // The ledger is read under the lock, so that it can't be older than another run's save.
+  claim before StateFolder.load(loaded_from) {
+    last StateFolder.lock(locked) returned _ and identical(locked, loaded_from)
+  }
+
+  claim if succeeds { sync.ends_with_all_saved() }
+
   _lock = folder.lock() catch e {
     fail CannotStart { message: "can't use the state folder: {e}" }
   }

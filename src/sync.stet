@@ -40,9 +40,14 @@ pub spec fn has_listing(ledger: Ledger, listed: Map<Username, Account>) -> Bool 
   every _, account in listed { ledger.has_seen(account) }
 }
 
-// Whether the ledger keeps all that was in each one that has been saved so far.
-pub spec fn keeps_all_saved(ledger: Ledger) -> Bool {
-  every StateFolder.save(_, earlier) returned _ { ledger.keeps(earlier) }
+// Whether it also keeps all that was in each ledger that has been saved so far.
+pub spec fn is_complete(ledger: Ledger) -> Bool {
+  has_all_seen(ledger) and every StateFolder.save(_, earlier) returned _ { ledger.keeps(earlier) }
+}
+
+// Whether all that has been seen is on disk, unless the disk refused it.
+pub spec fn ends_with_all_saved() -> Bool {
+  StateFolder.save failed _ or (last StateFolder.save(_, saved) returned _ and has_all_seen(saved))
 }
 
 pub fn Run.new(take ledger: Ledger, take accounts: Map<Username, Account>) -> Run {
@@ -91,7 +96,8 @@ pub fn Run.checklists(edit self, staff: Roster) -> List<Checklist> {
 // A step that fails doesn't hold up anyone else. This only fails if the ledger can't be saved, or
 // the directory can no longer be listed.
 pub fn Run.work(edit self, staff: Roster, api: Directory, folder: StateFolder, max_wait: Duration) {
-  // What was seen since the last round is saved too, however the work ends.
+  claim ends_with_all_saved()
+
   @work_and_wait(staff, api, folder, max_wait) catch e {
     folder.save(@ledger)
     fail e
@@ -107,15 +113,15 @@ fn Run.work_and_wait(
   folder: StateFolder,
   max_wait: Duration,
 ) {
-  claim has_all_seen(@ledger) and keeps_all_saved(@ledger)
-  claim before StateFolder.save(_, saved) {
-    saved.keeps(old @ledger) and has_all_seen(saved) and keeps_all_saved(saved)
+  claim is_complete(@ledger)
+  claim before StateFolder.save(to, saved) {
+    identical(to, folder) and saved.keeps(old @ledger) and is_complete(saved)
   }
 
   @do_due_steps(staff, api, folder)
   deadline = Clock.monotonic() + max_wait
   while @wait_for_a_transfer(staff, api, deadline) {
-    invariant @ledger.keeps(old @ledger) and has_all_seen(@ledger) and keeps_all_saved(@ledger)
+    invariant @ledger.keeps(old @ledger) and is_complete(@ledger)
 
     // Meanwhile a leaver may have been given a report or a transfer, which only shows on the other
     // account, so the leaver's version wouldn't stop their deletion.
@@ -152,9 +158,9 @@ fn Run.wait_for_a_transfer(
 
 fn Run.do_due_steps(edit self, staff: Roster, api: Directory, folder: StateFolder) {
   claim is_by_username(@accounts)
-  claim has_all_seen(@ledger) and keeps_all_saved(@ledger)
-  claim before StateFolder.save(_, saved) {
-    saved.keeps(old @ledger) and has_all_seen(saved) and keeps_all_saved(saved)
+  claim is_complete(@ledger)
+  claim before StateFolder.save(to, saved) {
+    identical(to, folder) and saved.keeps(old @ledger) and is_complete(saved)
   }
 
   claim before Run.perform(_, change) {
@@ -162,7 +168,7 @@ fn Run.do_due_steps(edit self, staff: Roster, api: Directory, folder: StateFolde
   }
 
   loop {
-    invariant @ledger.keeps(old @ledger) and has_all_seen(@ledger) and keeps_all_saved(@ledger)
+    invariant @ledger.keeps(old @ledger) and is_complete(@ledger)
 
     due = steps.next_round(@checklists(staff))
 
@@ -173,7 +179,7 @@ fn Run.do_due_steps(edit self, staff: Roster, api: Directory, folder: StateFolde
     if due.is_empty() { return }
 
     for task in due {
-      invariant @ledger.keeps(old @ledger) and has_all_seen(@ledger) and keeps_all_saved(@ledger)
+      invariant @ledger.keeps(old @ledger) and is_complete(@ledger)
 
       key = task.change.action.key()
       count = (@tries.get(key)?.count else 0) + 1
