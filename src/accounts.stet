@@ -18,6 +18,11 @@ pub type Accounts {
       @by_username.get(username) is some(account) and account.employee_id == id
     }
   }
+  claim every username, account in @by_username {
+    if account.employee_id is some(id) {
+      @by_employee.get(id) is some(usernames) and usernames.has(username)
+    }
+  }
   claim every manager: Username {
     (@report_counts.get(manager) else 0) == reports_of(manager, @by_username)
   }
@@ -79,6 +84,12 @@ pub fn Accounts.is_receiving(self, username: Username) -> Bool {
 pub fn Accounts.of(self, person: Person) -> List<Member> {
   claim every member in result {
     member.person == person and @by_username.get(member.account.username) == member.account
+  }
+
+  claim every _, account in @by_username {
+    if account.employee_id == person.id {
+      any member in result { member.account == account }
+    }
   }
 
   usernames = @by_employee.get(person.id) else return []

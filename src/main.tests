@@ -597,6 +597,18 @@ test "someone who vanishes from the roster keeps their account" {
   })
 }
 
+test "all of a leaver's accounts are closed, into the first of their successor's" {
+  with_office(() => {
+    set_up_team()
+    Peers.add("ada.admin", "E1", "Ada King", documents: 3)
+    (other, first) = each(("cy.admin", "cy"), ("admin.cy", "admin.cy"))
+    Peers.add(other, "E3", "Cy")
+    expect sync().exit_code == 0 and Peers.username_of("E1") is none
+    expect Peers.accounts[first].documents == 15 and Peers.accounts["di"].manager == first
+    expect Peers.accounts[other].name == "Cy Young"
+  })
+}
+
 // ## Rehires
 
 test "a rehire gets their username back under a new name, and a namesake never does" {

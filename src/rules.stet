@@ -6,6 +6,9 @@ import ./directory { Account, Transfer, Username }
 import ./roster { Person, Roster }
 import ./steps { Action }
 
+// A new account can sign in, so it's only made for someone who works here today.
+pub spec fn may_create(person: Person) -> Bool { person.standing is :staying | :leaving(_) }
+
 // Nobody who works here today is locked out.
 pub spec fn may_block(member: Member) -> Bool { member.person.standing is :expected(_) | :left(_) }
 
@@ -50,7 +53,8 @@ pub spec fn may_delete(leaver: Member) -> Bool {
 
 pub spec fn allow(action: Action) -> Bool {
   match action {
-    :create(_) | :rename(_) => true
+    :create(person) => may_create(person)
+    :rename(_) => true
     :block(member) => may_block(member)
     :unblock(member) => may_unblock(member)
     :set_manager(_, none) => true
@@ -70,7 +74,7 @@ pub spec fn fits(action: Action, staff: Roster, listed: Map<Username, Account>) 
   opaque
 
   match action {
-    :create(_) => true
+    :create(person) => staff.lists(person) and has_no_account(person, listed)
     :rename(member) | :block(member) | :unblock(member) => is_current(member, staff, listed)
     :set_manager(report, manager) => is_current(report, staff, listed)
       and (if manager is some(chosen) { is_current(chosen, staff, listed) })
@@ -93,6 +97,11 @@ pub spec fn fits(action: Action, staff: Roster, listed: Map<Username, Account>) 
 pub spec fn is_unneeded(account: Account, listed: Map<Username, Account>) -> Bool {
   (every _, other in listed { other.manager != account.username })
     and not accounts.is_recipient(account.username, listed)
+}
+
+// Nobody is given a second account.
+pub spec fn has_no_account(person: Person, listed: Map<Username, Account>) -> Bool {
+  every _, account in listed { account.employee_id != person.id }
 }
 
 // Whether a transfer goes from someone who has left to an account of their successor's.
