@@ -1,7 +1,7 @@
 // The steps that close a leaver's account.
 import time { Date }
 import ./accounts { Accounts, Member }
-import ./directory { Account, Transfer, Username }
+import ./directory { Account, Transfer, TransferState, Username }
 import ./ledger { Ledger }
 import ./roster { Person, Roster }
 import ./rules
@@ -18,6 +18,9 @@ fn succession(leaver: Person, staff: Roster, known: Accounts) -> Succession {
   }
 
   claim not result is :held_up(:due(_))
+  claim if has_ready_successor(leaver, staff, known) { result is :to(_) }
+  claim (result is :held_up(:stuck(_)))
+    == every person: Person { not staff.is_successor(leaver, person) }
 
   person = staff.successor(leaver) else return :held_up(steps.no_successor(leaver))
 
@@ -28,11 +31,27 @@ fn succession(leaver: Person, staff: Roster, known: Accounts) -> Succession {
   }
 }
 
+// Whether they have a successor, who has an account, and none that can't sign in.
+spec fn has_ready_successor(leaver: Person, staff: Roster, known: Accounts) -> Bool {
+  any successor: Person {
+    staff.is_successor(leaver, successor)
+      and not rules.has_no_account(successor, known.by_username)
+      and every _, account in known.by_username {
+        if account.employee_id == successor.id { account.sign_in is :allowed }
+      }
+  }
+}
+
 // Returns the step that moves an account from a manager who has left, if it has one. This is for
 // accounts whose manager the roster doesn't decide, such as a contractor's or another leaver's.
 pub fn new_manager_step(account: Account, staff: Roster, known: Accounts) -> Step? {
   proved require known.by_username.get(account.username) == account
   claim if result is some(found) { found.fits(staff, known.by_username) }
+  claim if rules.manager_of(account, staff, known.by_username) is some(leaver)
+      and leaver.standing is :left(_)
+      and has_ready_successor(leaver, staff, known) {
+    result is some(found) and found.progress is :due(change) and change.action is :hand_over(_, _)
+  }
 
   manager = try staff.find((try known.get(try account.manager)).employee_id)
   if manager.standing is not :left(_) { return none }
@@ -112,6 +131,17 @@ fn reports_step(username: Username, known: Accounts) -> Step {
 // A transfer that failed, or that left documents behind, is simply due again.
 fn transfer_step(leaver: Member, last_day: Date, staff: Roster, known: Accounts) -> Step {
   proved require leaver.person.standing == :left(last_day)
+
+  // It's listed as done just if the directory shows it done.
+  claim (result.progress is :done) == rules.may_delete(leaver)
+
+  // Otherwise, once the leaver is blocked and a successor is ready, it's running or due.
+  claim if leaver.account.sign_in is not :allowed
+      and has_ready_successor(leaver.person, staff, known) {
+    rules.may_delete(leaver)
+      or leaver.account.transfer?.state == TransferState.running
+      or (result.progress is :due(change) and change.action is :start_transfer(_, _, _))
+  }
 
   account = leaver.account
   if account.running_transfer() is some(transfer) {

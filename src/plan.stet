@@ -19,6 +19,11 @@ pub fn checklists(
   claim ledger.keeps(old ledger)
   claim every checklist in result { all_fit(checklist.steps, staff, listed) }
 
+  // Every account of everyone on the roster who doesn't work here today is shut, or due to be.
+  claim every _, account in listed {
+    if should_block(account, staff) { has_block(result, account) }
+  }
+
   known = Accounts(listed)
   newcomers = staff.people.filter_map((_, person) => {
     if person.is_employed() and known.of(person).is_empty() { person } else { none }
@@ -28,29 +33,88 @@ pub fn checklists(
 
   var all = List<Checklist>()
   for _, person in staff.people {
-    owned = known.of(person)
-    if owned.is_empty() { all.push(without_account(person, ledger, known)) }
-    for member in owned {
-      cancellation = optional(leavers.cancel_step(member.account, staff, known))
-      own_steps = cancellation + member_steps(member, staff, known)
-      all.push(Checklist {
-        person,
-        username: member.account.username,
-        steps: own_steps,
-        is_rehire: is_rehire(person, ledger),
-      })
+    invariant every checklist in all { all_fit(checklist.steps, staff, listed) }
+    invariant every _, account in listed {
+      if should_block(account, staff) and account.employee_id is some(id) and not _rest.has(id) {
+        has_block(all, account)
+      }
     }
+
+    all.append(person_checklists(person, staff, known, ledger))
   }
 
-  for username, account in listed {
-    if staff.find(account.employee_id) is not none { continue }
+  for _, account in listed {
+    invariant every checklist in all { all_fit(checklist.steps, staff, listed) }
+    invariant every _, other in listed {
+      if should_block(other, staff) { has_block(all, other) }
+    }
 
-    cancellation = optional(leavers.cancel_step(account, staff, known))
-    new_manager = optional(leavers.new_manager_step(account, staff, known))
-    all.push(Checklist { person: none, username, steps: cancellation + new_manager })
+    if staff.find(account.employee_id) is none { all.push(off_roster(account, staff, known)) }
   }
 
   all
+}
+
+fn person_checklists(
+  person: Person,
+  staff: Roster,
+  known: Accounts,
+  ledger: Ledger,
+) -> List<Checklist> {
+  proved require staff.lists(person)
+  claim every checklist in result { all_fit(checklist.steps, staff, known.by_username) }
+  claim every _, account in known.by_username {
+    if account.employee_id == person.id and should_block(account, staff) {
+      has_block(result, account)
+    }
+  }
+
+  owned = known.of(person)
+  if owned.is_empty() { return [without_account(person, ledger, known)] }
+  owned.map(member => with_account(member, staff, known, ledger))
+}
+
+fn with_account(member: Member, staff: Roster, known: Accounts, ledger: Ledger) -> Checklist {
+  proved require rules.is_current(member, staff, known.by_username)
+  claim all_fit(result.steps, staff, known.by_username)
+  claim if should_block(member.account, staff) { blocks(result.steps, member.account) }
+
+  cancellation = optional(leavers.cancel_step(member.account, staff, known))
+  Checklist {
+    person: member.person,
+    username: member.account.username,
+    steps: cancellation + member_steps(member, staff, known),
+    is_rehire: is_rehire(member.person, ledger),
+  }
+}
+
+fn off_roster(account: Account, staff: Roster, known: Accounts) -> Checklist {
+  proved require known.by_username.get(account.username) == account
+  claim all_fit(result.steps, staff, known.by_username)
+
+  cancellation = optional(leavers.cancel_step(account, staff, known))
+  new_manager = optional(leavers.new_manager_step(account, staff, known))
+  Checklist { person: none, username: account.username, steps: cancellation + new_manager }
+}
+
+spec fn has_block(all: [Checklist], account: Account) -> Bool {
+  any checklist in all { blocks(checklist.steps, account) }
+}
+
+spec fn should_block(account: Account, staff: Roster) -> Bool {
+  account.sign_in is :allowed
+    and rules.owner_of(account, staff) is some(owner)
+    and owner.standing is :expected(_) | :left(_)
+}
+
+spec fn blocks(own_steps: [Step], account: Account) -> Bool {
+  opaque
+
+  any each_step in own_steps {
+    each_step.progress is :due(change)
+      and change.action is :block(member)
+      and member.account == account
+  }
 }
 
 fn without_account(person: Person, ledger: Ledger, known: Accounts) -> Checklist {
@@ -78,6 +142,7 @@ fn is_rehire(person: Person, ledger: Ledger) -> Bool {
 fn member_steps(member: Member, staff: Roster, known: Accounts) -> List<Step> {
   proved require rules.is_current(member, staff, known.by_username)
   claim all_fit(result, staff, known.by_username)
+  claim if should_block(member.account, staff) { blocks(result, member.account) }
 
   created = step("create the account", :done)
   new_manager = optional(leavers.new_manager_step(member.account, staff, known))

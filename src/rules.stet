@@ -124,7 +124,7 @@ pub spec fn is_current(member: Member, staff: Roster, listed: Map<Username, Acco
 }
 
 // The person on the roster to whose account this one reports.
-spec fn manager_of(report: Account, staff: Roster, listed: Map<Username, Account>) -> Person? {
+pub spec fn manager_of(report: Account, staff: Roster, listed: Map<Username, Account>) -> Person? {
   owner_of(try listed.get(try report.manager), staff)
 }
 
