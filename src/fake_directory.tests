@@ -115,6 +115,11 @@ fn FakeDirectory.change(edit self, username: Str, request: PeerRequest) -> FakeR
     return FakeResponse { status: 412 }
   }
 
+  // Only blocking and canceling may be done to whichever version is there.
+  if request.header("if-match") is none {
+    expect request.route.last() == "cancel" or request.text_at("sign_in") == "blocked"
+  }
+
   match request.route {
     ["PATCH", _, _] => @patch(edit account, request)
     ["POST", _, _, "transfers"] if account.running_transfer() is not none => return FakeResponse {

@@ -117,6 +117,8 @@ pub fn closed_steps(leaver: Person, last_day: Date, ledger: Ledger, known: Accou
 
 // The changes themselves are among each report's own steps.
 fn reports_step(username: Username, known: Accounts) -> Step {
+  claim (result.progress is :done) == (accounts.reports_of(username, known.by_username) == 0)
+
   count = known.report_count(username)
   step(
     "hand over reports",

@@ -285,6 +285,23 @@ test "a change that's accepted and ignored isn't listed as done" {
   })
 }
 
+test "a reply about another account isn't taken for this one's" {
+  with_office(() => {
+    Peers.add("ada", "E1", "Ada Byron")
+    write_roster(["E1,Ada,King,,2020-01-01,"])
+    Peers.ignores_changes = true  // This keeps the version, so that each try gets the same reply.
+    fields = `"employee_id":"E1","name":"Ada King","sign_in":"allowed","documents":0,"version":9`
+    set_peer_behavior("directory", Behavior {
+      path: "/accounts/ada",
+      body: "\{\"username\":\"bo\",{fields}\}",
+    })
+
+    run = sync()
+    expect run.exit_code == 1 and run.stdout.contains("replied with another account")
+    expect not run.stdout.contains("done     set the name")
+  })
+}
+
 // ## Managers
 
 test "newcomers get their managers, in whatever order they're listed" {
@@ -660,6 +677,23 @@ test "the transfer from when someone left before doesn't count when they leave a
 
     wait(24h)
     expect sync("0s").exit_code == 3 and Peers.accounts.has("ada") and Peers.transfers_started == 2
+  })
+}
+
+test "no handover is listed for an account deleted by hand, even after an earlier one" {
+  with_office(() => {
+    set_up_team()
+    (was_closed, mark) = each((false, ""), (true, " (rehired)"))
+    if was_closed {
+      expect sync().exit_code == 0 and not Peers.accounts.has("ada")
+    }
+
+    write_roster([team[0], team[1], team[2], "E1,Ada,King,E2,2027-03-01,2027-03-01"])
+    expect sync().exit_code == 0 and Peers.accounts.has("ada")
+
+    _ = Peers.accounts.swap_remove("ada")
+    wait(24h)
+    expect sync().stdout.starts_with("Ada King (E1, ada) left on 2027-03-01{mark}\nBo Li")
   })
 }
 

@@ -171,6 +171,7 @@ fn upkeep_steps(member: Member, staff: Roster, known: Accounts) -> List<Step> {
 
 fn sign_in_step(member: Member) -> Step {
   proved require member.person.is_employed()
+  claim (result.progress is :done) == (member.account.sign_in is :allowed)
 
   step("allow sign-in", match member.account.sign_in {
     :allowed => :done
@@ -181,6 +182,7 @@ fn sign_in_step(member: Member) -> Step {
 
 fn block_step(member: Member) -> Step {
   proved require not member.person.is_employed()
+  claim (result.progress is :done) == (member.account.sign_in is not :allowed)
 
   step(
     "block sign-in",
@@ -196,6 +198,15 @@ fn name_step(member: Member) -> Step {
 fn manager_step(report: Member, staff: Roster, known: Accounts) -> Step {
   proved require rules.is_current(report, staff, known.by_username)
   claim result.fits(staff, known.by_username)
+
+  // It's only listed as done if the account has the manager that it should.
+  claim if result.progress is :done {
+    match report.account.manager {
+      none => staff.should_manage(none, report.person)
+      some(_) => rules.manager_of(report.account, staff, known.by_username) is some(manager)
+        and staff.should_manage(manager, report.person)
+    }
+  }
 
   manager: Member? = match staff.manager_for(report.person) {
     :nobody => none
