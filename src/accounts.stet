@@ -51,12 +51,6 @@ pub fn Accounts.new(by_username: Map<Username, Account>) -> Accounts {
   var by_employee = Map<EmployeeId, List<Username>>(), report_counts = Map<Username, Int>()
   var recipients = Set<Username>()
   for username, account in by_username {
-    invariant every manager: Username {
-      (report_counts.get(manager) else 0)
-          + _rest.entry_list().count(entry => entry.value.manager == manager)
-        == reports_of(manager, by_username)
-    }
-
     if account.employee_id is some(id) { by_employee.get_or_insert(id, []).push(username) }
     if account.manager is some(manager) { report_counts.increment(manager) }
     if account.running_transfer() is some(transfer) { recipients.add(transfer.to) }

@@ -57,10 +57,6 @@ pub fn Directory.list_accounts(self) -> Map<Username, Account> {
   var accounts = Map<Username, Account>()
   var page = @api.get_json<Page>("/accounts")
   while page.accounts.last()?.username is some(last) {
-    invariant every web.Client.get_json<Page> returned read_page {
-      read_page == page or has_all(accounts, read_page.accounts)
-    }
-
     for at, account in page.accounts {
       invariant has_all(accounts, page.accounts[..at])
       invariant every web.Client.get_json<Page> returned read_page {

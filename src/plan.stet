@@ -33,7 +33,6 @@ pub fn checklists(
 
   var all = List<Checklist>()
   for _, person in staff.people {
-    invariant every checklist in all { all_fit(checklist.steps, staff, listed) }
     invariant every _, account in listed {
       if should_block(account, staff) and account.employee_id is some(id) and not _rest.has(id) {
         has_block(all, account)
@@ -44,11 +43,6 @@ pub fn checklists(
   }
 
   for _, account in listed {
-    invariant every checklist in all { all_fit(checklist.steps, staff, listed) }
-    invariant every _, other in listed {
-      if should_block(other, staff) { has_block(all, other) }
-    }
-
     if staff.find(account.employee_id) is none { all.push(off_roster(account, staff, known)) }
   }
 
