@@ -36,8 +36,8 @@ pub spec fn Ledger.has_seen(self, account: Account) -> Bool {
     and (owner is :retired or (owner is :employee(id) and account.employee_id == id))
 }
 
-// What those two are for. A username that can be given to someone was never recorded as anyone
-// else's, and no account that was seen with it was anyone else's, whatever its case.
+// A username that can be given to someone was never recorded as anyone else's, and no account
+// that was seen with it was anyone else's, whatever its case.
 pub proof fn no_second_holder(ledger: Ledger, username: Username, id: EmployeeId) {
   require ledger.belongs_to(username, id)
   claim every earlier: Ledger {

@@ -46,6 +46,7 @@ claim before Run.perform(_, change) {
     and rules.fits(change.action, staff, listed)
 }
 
+// No change is sent in any other way.
 claim never uses network except [
   Directory.list_accounts,
   Directory.account,

@@ -1,5 +1,5 @@
-// What has to be true of each change to the directory. These never run. Each is a `proved require`
-// of the function that sends that change, so they're kept apart from the code that plans changes.
+// What has to be true of each change to the directory. These never run, and are kept apart from the
+// code that plans changes. Each `may_` rule is a `proved require` of the function that sends it.
 import time { Date }
 import ./accounts { Member }
 import ./directory { Account, Transfer, Username }
