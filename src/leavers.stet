@@ -46,6 +46,7 @@ spec fn has_ready_successor(leaver: Person, staff: Roster, known: Accounts) -> B
 // accounts whose manager the roster doesn't decide, such as a contractor's or another leaver's.
 pub fn new_manager_step(account: Account, staff: Roster, known: Accounts) -> Step? {
   proved require known.by_username.get(account.username) == account
+  proved require not rules.works_here(account, staff)
   claim if result is some(found) { found.fits(staff, known.by_username) }
   claim if rules.manager_of(account, staff, known.by_username) is some(leaver)
       and leaver.standing is :left(_)

@@ -84,6 +84,7 @@ fn with_account(member: Member, staff: Roster, known: Accounts, ledger: Ledger) 
 
 fn off_roster(account: Account, staff: Roster, known: Accounts) -> Checklist {
   proved require known.by_username.get(account.username) == account
+  proved require rules.owner_of(account, staff) is none
   claim all_fit(result.steps, staff, known.by_username)
 
   cancellation = optional(leavers.cancel_step(account, staff, known))
@@ -139,17 +140,20 @@ fn member_steps(member: Member, staff: Roster, known: Accounts) -> List<Step> {
   claim if should_block(member.account, staff) { blocks(result, member.account) }
 
   created = step("create the account", :done)
-  new_manager = optional(leavers.new_manager_step(member.account, staff, known))
   match member.person.standing {
     :staying => [created] + upkeep_steps(member, staff, known)
     :leaving(last_day) => {
       title = if member.person.will_return { "block sign-in" } else { "close the account" }
       [created] + upkeep_steps(member, staff, known) + [step(title, :later("after {last_day}"))]
     }
-    :expected(start) =>
+    :expected(start) => {
+      new_manager = optional(leavers.new_manager_step(member.account, staff, known))
       [created, block_step(member), step("allow sign-in", :later("on {start}"))] + new_manager
-    :left(last_day) =>
+    }
+    :left(last_day) => {
+      new_manager = optional(leavers.new_manager_step(member.account, staff, known))
       [block_step(member)] + new_manager + leavers.closing_steps(member, last_day, staff, known)
+    }
   }
 }
 
@@ -190,7 +194,7 @@ fn name_step(member: Member) -> Step {
 }
 
 fn manager_step(report: Member, staff: Roster, known: Accounts) -> Step {
-  proved require rules.is_current(report, staff, known.by_username)
+  proved require report.person.is_employed() and rules.is_current(report, staff, known.by_username)
   claim result.fits(staff, known.by_username)
 
   // It's only listed as done if the account has the manager that it should.

@@ -77,9 +77,11 @@ pub spec fn fits(action: Action, staff: Roster, listed: Map<Username, Account>) 
     :create(person) => staff.lists(person) and has_no_account(person, listed)
     :rename(member) | :block(member) | :unblock(member) => is_current(member, staff, listed)
     :set_manager(report, manager) => is_current(report, staff, listed)
+      and report.person.standing is :staying | :leaving(_)
       and (if manager is some(chosen) { is_current(chosen, staff, listed) })
       and staff.should_manage(manager?.person, report.person)
     :hand_over(report, successor) => listed.get(report.username) == report
+      and not works_here(report, staff)
       and is_current(successor, staff, listed)
       and manager_of(report, staff, listed) is some(leaver)
       and leaver.standing is :left(_)
@@ -126,6 +128,10 @@ pub spec fn is_current(member: Member, staff: Roster, listed: Map<Username, Acco
 // The person on the roster to whose account this one reports.
 pub spec fn manager_of(report: Account, staff: Roster, listed: Map<Username, Account>) -> Person? {
   owner_of(try listed.get(try report.manager), staff)
+}
+
+pub spec fn works_here(account: Account, staff: Roster) -> Bool {
+  owner_of(account, staff)?.standing is some(:staying | :leaving(_))
 }
 
 pub spec fn owner_of(account: Account, staff: Roster) -> Person? {
