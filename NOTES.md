@@ -27,9 +27,10 @@ None.
 - Someone with no manager on the roster, or who is their own, has none in the directory.
 - Reports stay with a manager through that manager's last day. While a manager is yet to start or return, their reports on the roster go to the nearest one above who is staying.
 - A leaver with no successor is blocked and kept. To name a successor, give the leaver a manager on the roster.
-- A successor who can't sign in is waited for, and not passed over.
+- A successor who can't sign in is waited for, and not passed over, for reports as well as documents. A manager whom the roster names gets their reports either way.
 - An account that isn't on the roster is only changed to move it from a manager who has left, or to cancel this command's transfer from it.
 - A running transfer is canceled if its owner is no longer a leaver, or its recipient is no longer their successor. Documents that have already moved stay moved. An administrator's transfer is never canceled.
+- An account is kept while another reports to it, or a transfer into it is running. The accounts are listed again after each wait for a transfer, and a run that can't list them stops early.
 - An account with no documents still needs a confirmed transfer. A transfer that fails or leaves documents behind is started again.
 - Each step is tried up to three times in a run, and is then stuck until the next run. Blocking and canceling come first.
 - If one person has several accounts, all are kept up and closed, and the first by username gets whatever is handed to them.
