@@ -5,7 +5,7 @@ import server/scenarios {
   Behavior, CommandResult, Peers, checkpoint, peer_address, read_file, run_command, set_disk_fault,
   wait, set_peer, set_peer_behavior, start_command, write_file,
 }
-import ./directory { SignIn, TransferState }
+import ./directory { SignIn, Transfer, TransferState }
 import ./fake_directory { FakeDirectory }
 import ./samples { roster_csv }
 
@@ -168,6 +168,30 @@ test "a username stays taken after an administrator deletes its account" {
     Peers.accounts.clear()
     write_namesakes()
     expect sync().exit_code == 0 and Peers.accounts.keys() == ["ada.king2", "ada.king3"]
+  })
+}
+
+test "a username stays taken if its account was gone before the first run, but is still named" {
+  with_office(() => {
+    gone = each("ada.king", "Ada.King")
+    Peers.add("bo", "E3", "Bo Li")
+    if each(true, false) {
+      Peers.accounts["bo"].manager = gone
+    } else {
+      Peers.accounts["bo"].transfer = Transfer {
+        id: "t0",
+        to: gone,
+        state: :confirmed,
+        last_day: none,
+      }
+    }
+
+    // This run removes Bo's manager, so the next one can only know of the name from the ledger.
+    write_roster(["E3,Bo,Li,,2020-01-01,", "E1,Ada,King,,2027-03-02,"])
+    expect sync().exit_code == 0
+
+    wait(24h)
+    expect sync().exit_code == 0 and Peers.username_of("E1") == "ada.king2"
   })
 }
 
