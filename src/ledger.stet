@@ -36,6 +36,12 @@ pub spec fn Ledger.has_seen(self, account: Account) -> Bool {
     and (owner is :retired or (owner is :employee(id) and account.employee_id == id))
 }
 
+// The usernames that this account points to are taken, so they can't be invented for anyone.
+pub spec fn Ledger.has_names_in(self, account: Account) -> Bool {
+  (if account.manager is some(manager) { @owners.has(manager.lower_ascii()) })
+    and if account.transfer is some(transfer) { @owners.has(transfer.to.lower_ascii()) }
+}
+
 // A username that can be given to someone was never recorded as anyone else's, and no account
 // that was seen with it was anyone else's, whatever its case.
 pub proof fn no_second_holder(ledger: Ledger, username: Username, id: EmployeeId) {

@@ -37,7 +37,7 @@ pub spec fn has_all_seen(ledger: Ledger) -> Bool {
 }
 
 pub spec fn has_listing(ledger: Ledger, listed: Map<Username, Account>) -> Bool {
-  every _, account in listed { ledger.has_seen(account) }
+  every _, account in listed { ledger.has_seen(account) and ledger.has_names_in(account) }
 }
 
 // Whether it also keeps all that was in each ledger that has been saved so far.
