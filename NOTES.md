@@ -22,7 +22,7 @@ None.
 - Nobody's account is closed if they only vanish from the roster, so that a partial export can't close any.
 - An account is created on its owner's first day. One that exists earlier is blocked until then.
 - A username is `given.family` in lower-case ASCII letters, followed by 2, 3 and so on if it has ever been used, in any case. A name with no Latin letters gives `user`. It doesn't change when the name does.
-- A username that was seen with no employee id, or with two, is never given to anyone.
+- A username that was seen with no employee id, or with two, is never given to anyone. Nor is one whose account was gone when it was first seen, as someone's manager or a transfer's recipient.
 - One invalid row refuses the whole roster: no id, no name, an end before the start, or one person's rows overlapping. A manager who isn't on the roster only makes the steps that need them stuck.
 - Someone with no manager on the roster, or who is their own, has none in the directory.
 - Reports stay with a manager through that manager's last day. While a manager is yet to start or return, their reports on the roster go to the nearest one above who is staying.

@@ -93,6 +93,31 @@ pub fn Ledger.observe(edit self, account: Account) {
   }
 }
 
+// Records all of the directory's accounts. If one points to a username that's new and isn't among
+// them, that was someone's whose account is gone.
+pub fn Ledger.observe_all(edit self, listed: Map<Username, Account>) {
+  claim every _, account in listed { @has_seen(account) and @has_names_in(account) }
+
+  for _, account in listed {
+    invariant every username, done in listed { _rest.has(username) or @has_seen(done) }
+
+    @observe(account)
+  }
+
+  for _, account in listed {
+    invariant every username, done in listed {
+      @has_seen(done) and (_rest.has(username) or @has_names_in(done))
+    }
+
+    if account.manager is some(manager) { @retire_if_new(manager) }
+    if account.transfer is some(transfer) { @retire_if_new(transfer.to) }
+  }
+}
+
+fn Ledger.retire_if_new(edit self, username: Str) {
+  _ = @owners.get_or_insert(username.lower_ascii(), :retired)
+}
+
 // Invents a username for each of these people who has none: ada.king, then ada.king2, and so on.
 pub fn Ledger.reserve_usernames(edit self, people: [Person]) {
   // Remembering where each search stopped keeps many people with one stem from being slow.

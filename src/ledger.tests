@@ -46,6 +46,13 @@ test "a username that was given to a second person by hand goes to neither again
   expect ledger.hire("E1") == "ada.king2" and ledger.hire("E2") == "ada.king3"
 }
 
+test "a manager who is listed after their report keeps their username" {
+  var ledger = Ledger.empty()
+  report = Account { ..account("abe", "E2"), manager: "countess" }
+  ledger.observe_all(Map.of([report, account("countess", "E1")], one => (one.username, one)))
+  expect ledger.hire("E1") == "countess"
+}
+
 type Someone = a | b | c
 type Number = Int where 1 <= it <= 4
 type Event = hired(Someone) | made_by_hand(Number, Someone?) | restarted

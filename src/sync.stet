@@ -69,7 +69,7 @@ fn Run.record_listing(edit self, take listed: Map<Username, Account>) {
   proved require is_by_username(listed)
   claim has_listing(@ledger, old listed)
 
-  for _, account in listed { @ledger.observe(account) }
+  @ledger.observe_all(listed)
   @accounts = listed
 }
 
