@@ -629,6 +629,27 @@ test "a report that a leaver is given while the run waits is handed over too" {
   })
 }
 
+test "an account that still reports to a leaver whose account is gone is handed over" {
+  with_office(() => {
+    username = each("ada", "Ada.King")
+    Peers.add(username, "E1", "Ada King")
+    Peers.add("cy", "E3", "Cy Young")
+    write_roster([team[0], team[1], team[2]])
+    if each(true, false) {
+      expect sync().exit_code == 0 and not Peers.accounts.has(username)
+    } else {
+      // An administrator deletes it before any handover.
+      expect sync("0s").exit_code == 3
+      Peers.ends_at.clear()
+      _ = Peers.accounts.swap_remove(username)
+    }
+
+    Peers.add("temp", none, "Temp", manager: username)
+    expect not plan().stdout.contains("done     hand over reports")
+    expect sync().exit_code == 0 and Peers.accounts["temp"].manager == "cy"
+  })
+}
+
 test "someone who vanishes from the roster keeps their account" {
   with_office(() => {
     set_up_team()
