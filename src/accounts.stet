@@ -1,5 +1,6 @@
 // The directory's accounts as they were last seen, arranged for looking things up.
 import ./directory { Account, Username }
+import ./ledger { Ledger }
 import ./roster { EmployeeId, Person }
 
 // A person on the roster, with an account of theirs.
@@ -8,6 +9,7 @@ pub type Member { pub readonly person: Person, pub readonly account: Account }
 
 pub type Accounts {
   pub readonly by_username: read Map<Username, Account>,
+  pub readonly ledger: read Ledger,
   by_employee: Map<EmployeeId, List<Username>>,
   report_counts: Map<Username, Int>,
   recipients: Set<Username>,  // of running transfers
@@ -44,9 +46,9 @@ pub spec fn is_by_username(listed: Map<Username, Account>) -> Bool {
   every username, account in listed { account.username == username }
 }
 
-pub fn Accounts.new(by_username: Map<Username, Account>) -> Accounts {
+pub fn Accounts.new(by_username: Map<Username, Account>, ledger: Ledger) -> Accounts {
   proved require is_by_username(by_username)
-  claim identical(result.by_username, by_username)
+  claim identical(result.by_username, by_username) and identical(result.ledger, ledger)
 
   var by_employee = Map<EmployeeId, List<Username>>(), report_counts = Map<Username, Int>()
   var recipients = Set<Username>()
@@ -56,7 +58,7 @@ pub fn Accounts.new(by_username: Map<Username, Account>) -> Accounts {
     if account.running_transfer() is some(transfer) { recipients.add(transfer.to) }
   }
 
-  Accounts { by_username, by_employee, report_counts, recipients }
+  Accounts { by_username, ledger, by_employee, report_counts, recipients }
 }
 
 pub fn Accounts.get(self, username: Username) -> read Account? { @by_username.get(username) }

@@ -2,7 +2,6 @@
 import time { Date }
 import ./accounts { Accounts, Member }
 import ./directory { Account, Transfer, TransferState, Username }
-import ./ledger { Ledger }
 import ./roster { Person, Roster }
 import ./rules
 import ./steps { Progress, Step, due, step }
@@ -47,8 +46,8 @@ spec fn has_ready_successor(leaver: Person, staff: Roster, known: Accounts) -> B
 pub fn new_manager_step(account: Account, staff: Roster, known: Accounts) -> Step? {
   proved require known.by_username.get(account.username) == account
   proved require not rules.works_here(account, staff)
-  claim if result is some(found) { found.fits(staff, known.by_username) }
-  claim if rules.manager_of(account, staff, known.by_username) is some(leaver)
+  claim if result is some(found) { found.fits(staff, known.by_username, known.ledger) }
+  claim if rules.last_manager_of(account, staff, known.by_username, known.ledger) is some(leaver)
       and leaver.standing is :left(_)
       and has_ready_successor(leaver, staff, known) {
     result is some(found) and found.progress is :due(change) and change.action is :hand_over(_, _)
@@ -68,7 +67,7 @@ pub fn new_manager_step(account: Account, staff: Roster, known: Accounts) -> Ste
 // began: the leaver may be back, or the successor may have resigned.
 pub fn cancel_step(account: Account, staff: Roster, known: Accounts) -> Step? {
   proved require known.by_username.get(account.username) == account
-  claim if result is some(found) { found.fits(staff, known.by_username) }
+  claim if result is some(found) { found.fits(staff, known.by_username, known.ledger) }
 
   // A wrong transfer of this command's is never left to run.
   claim if account.transfer is some(transfer)
@@ -93,7 +92,7 @@ pub fn cancel_step(account: Account, staff: Roster, known: Accounts) -> Step? {
 pub fn closing_steps(leaver: Member, last_day: Date, staff: Roster, known: Accounts) -> List<Step> {
   proved require leaver.person.standing == :left(last_day)
   proved require rules.is_current(leaver, staff, known.by_username)
-  claim steps.all_fit(result, staff, known.by_username)
+  claim steps.all_fit(result, staff, known.by_username, known.ledger)
 
   [
     reports_step(leaver.account.username, known),
@@ -103,9 +102,9 @@ pub fn closing_steps(leaver: Member, last_day: Date, staff: Roster, known: Accou
 }
 
 // Returns the steps of a leaver whose account is gone. There are none if no run saw it handed over.
-pub fn closed_steps(leaver: Person, last_day: Date, ledger: Ledger, known: Accounts) -> List<Step> {
-  handover = ledger.last_handover(leaver.id) else return []
-  username = ledger.username_for(leaver.id) else return []
+pub fn closed_steps(leaver: Person, last_day: Date, known: Accounts) -> List<Step> {
+  handover = known.ledger.last_handover(leaver.id) else return []
+  username = known.ledger.username_for(leaver.id) else return []
   if handover.last_day != last_day { return [] }
 
   [

@@ -66,6 +66,13 @@ pub fn Ledger.belongs_to(self, username: Str, id: EmployeeId) -> Bool {
   @owners.get(username) is some(:employee(owner)) and owner == id
 }
 
+// Returns whose this username is, whatever its case, unless it's unknown or retired.
+pub fn Ledger.only_holder(self, username: Str) -> EmployeeId? {
+  claim every id: EmployeeId { (result == id) == @belongs_to(username.lower_ascii(), id) }
+
+  if @owners.get(username.lower_ascii()) is some(:employee(id)) { id } else { none }
+}
+
 // Returns the username to give this person, if there's one that has only ever been theirs.
 pub fn Ledger.username_for(self, id: EmployeeId) -> Username? {
   username = try @latest.get(id)

@@ -39,11 +39,13 @@ claim before StateFolder.save(folder, saved) {
 // Nothing else changes the ledger's file.
 claim never uses files except [files.read, StateFolder.create, StateFolder.lock, StateFolder.save]
 
-// Each change fits the roster that this run read, and the accounts that the latest plan was given.
+// Each change fits the roster that this run read, the accounts that the latest plan was given, and
+// the ledger as it's saved.
 claim before Run.perform(_, change) {
   last roster.parse(_, _) returned staff
     and last plan.checklists(_, listed, _) returned _
-    and rules.fits(change.action, staff, listed)
+    and last StateFolder.save(_, saved) returned _
+    and rules.fits(change.action, staff, listed, saved)
 }
 
 // No change is sent in any other way.

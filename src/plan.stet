@@ -17,20 +17,21 @@ pub fn checklists(
 ) -> List<Checklist> {
   proved require accounts.is_by_username(listed)
   claim ledger.keeps(old ledger)
-  claim every checklist in result { all_fit(checklist.steps, staff, listed) }
+  claim every checklist in result { all_fit(checklist.steps, staff, listed, ledger) }
 
   // Every account of everyone on the roster who doesn't work here today is shut, or due to be.
   claim every _, account in listed {
     if should_block(account, staff) { has_block(result, account) }
   }
 
-  known = Accounts(listed)
-  newcomers = staff.people.filter_map((_, person) => {
-    if person.is_employed() and known.of(person).is_empty() { person } else { none }
+  with_accounts = Set.of(listed.filter_map((_, account) => account.employee_id))
+  newcomers = staff.people.filter_map((id, person) => {
+    if person.is_employed() and not with_accounts.has(id) { person } else { none }
   })
 
   ledger.reserve_usernames(newcomers)
 
+  known = Accounts(listed, ledger)
   var all = List<Checklist>()
   for _, person in staff.people {
     invariant every _, account in listed {
@@ -39,7 +40,7 @@ pub fn checklists(
       }
     }
 
-    all.append(person_checklists(person, staff, known, ledger))
+    all.append(person_checklists(person, staff, known))
   }
 
   for _, account in listed {
@@ -49,14 +50,12 @@ pub fn checklists(
   all
 }
 
-fn person_checklists(
-  person: Person,
-  staff: Roster,
-  known: Accounts,
-  ledger: Ledger,
-) -> List<Checklist> {
+fn person_checklists(person: Person, staff: Roster, known: Accounts) -> List<Checklist> {
   proved require staff.lists(person)
-  claim every checklist in result { all_fit(checklist.steps, staff, known.by_username) }
+  claim every checklist in result {
+    all_fit(checklist.steps, staff, known.by_username, known.ledger)
+  }
+
   claim every _, account in known.by_username {
     if account.employee_id == person.id and should_block(account, staff) {
       has_block(result, account)
@@ -64,13 +63,13 @@ fn person_checklists(
   }
 
   owned = known.of(person)
-  if owned.is_empty() { return [without_account(person, ledger, known)] }
-  owned.map(member => with_account(member, staff, known, ledger))
+  if owned.is_empty() { return [without_account(person, known)] }
+  owned.map(member => with_account(member, staff, known))
 }
 
-fn with_account(member: Member, staff: Roster, known: Accounts, ledger: Ledger) -> Checklist {
+fn with_account(member: Member, staff: Roster, known: Accounts) -> Checklist {
   proved require rules.is_current(member, staff, known.by_username)
-  claim all_fit(result.steps, staff, known.by_username)
+  claim all_fit(result.steps, staff, known.by_username, known.ledger)
   claim if should_block(member.account, staff) { blocks(result.steps, member.account) }
 
   cancellation = optional(leavers.cancel_step(member.account, staff, known))
@@ -78,14 +77,14 @@ fn with_account(member: Member, staff: Roster, known: Accounts, ledger: Ledger) 
     person: member.person,
     username: member.account.username,
     steps: cancellation + member_steps(member, staff, known),
-    is_rehire: is_rehire(member.person, ledger),
+    is_rehire: is_rehire(member.person, known.ledger),
   }
 }
 
 fn off_roster(account: Account, staff: Roster, known: Accounts) -> Checklist {
   proved require known.by_username.get(account.username) == account
   proved require rules.owner_of(account, staff) is none
-  claim all_fit(result.steps, staff, known.by_username)
+  claim all_fit(result.steps, staff, known.by_username, known.ledger)
 
   cancellation = optional(leavers.cancel_step(account, staff, known))
   new_manager = optional(leavers.new_manager_step(account, staff, known))
@@ -112,18 +111,18 @@ spec fn blocks(own_steps: [Step], account: Account) -> Bool {
   }
 }
 
-fn without_account(person: Person, ledger: Ledger, known: Accounts) -> Checklist {
+fn without_account(person: Person, known: Accounts) -> Checklist {
   steps: List<Step> = match person.standing {
     :staying | :leaving(_) => [step("create the account", due(:create(person)))]
     :expected(start) => [step("create the account", :later("on {start}"))]
-    :left(last_day) => leavers.closed_steps(person, last_day, ledger, known)
+    :left(last_day) => leavers.closed_steps(person, last_day, known)
   }
 
   Checklist {
     person,
-    username: ledger.username_for(person.id),
+    username: known.ledger.username_for(person.id),
     steps,
-    is_rehire: is_rehire(person, ledger),
+    is_rehire: is_rehire(person, known.ledger),
   }
 }
 
@@ -136,7 +135,7 @@ fn is_rehire(person: Person, ledger: Ledger) -> Bool {
 
 fn member_steps(member: Member, staff: Roster, known: Accounts) -> List<Step> {
   proved require rules.is_current(member, staff, known.by_username)
-  claim all_fit(result, staff, known.by_username)
+  claim all_fit(result, staff, known.by_username, known.ledger)
   claim if should_block(member.account, staff) { blocks(result, member.account) }
 
   created = step("create the account", :done)
@@ -195,7 +194,7 @@ fn name_step(member: Member) -> Step {
 
 fn manager_step(report: Member, staff: Roster, known: Accounts) -> Step {
   proved require report.person.is_employed() and rules.is_current(report, staff, known.by_username)
-  claim result.fits(staff, known.by_username)
+  claim result.fits(staff, known.by_username, known.ledger)
 
   // It's only listed as done if the account has the manager that it should.
   claim if result.progress is :done {

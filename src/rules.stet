@@ -3,6 +3,7 @@
 import time { Date }
 import ./accounts { Member }
 import ./directory { Account, Transfer, Username }
+import ./ledger { Ledger }
 import ./roster { Person, Roster }
 import ./steps { Action }
 
@@ -70,7 +71,12 @@ pub spec fn allow(action: Action) -> Bool {
 // The rules above can be told from a change alone. These say that it's the right change for this
 // roster and these accounts, and main.stet claims them of each call that's sent.
 
-pub spec fn fits(action: Action, staff: Roster, listed: Map<Username, Account>) -> Bool {
+pub spec fn fits(
+  action: Action,
+  staff: Roster,
+  listed: Map<Username, Account>,
+  ledger: Ledger,
+) -> Bool {
   opaque
 
   match action {
@@ -83,7 +89,7 @@ pub spec fn fits(action: Action, staff: Roster, listed: Map<Username, Account>) 
     :hand_over(report, successor) => listed.get(report.username) == report
       and not works_here(report, staff)
       and is_current(successor, staff, listed)
-      and manager_of(report, staff, listed) is some(leaver)
+      and last_manager_of(report, staff, listed, ledger) is some(leaver)
       and leaver.standing is :left(_)
       and staff.is_successor(leaver, successor.person)
     :start_transfer(leaver, _, successor) => is_current(leaver, staff, listed)
@@ -128,6 +134,18 @@ pub spec fn is_current(member: Member, staff: Roster, listed: Map<Username, Acco
 // The person on the roster to whose account this one reports.
 pub spec fn manager_of(report: Account, staff: Roster, listed: Map<Username, Account>) -> Person? {
   owner_of(try listed.get(try report.manager), staff)
+}
+
+// The same, or if that account is gone, the only person who ever had it.
+pub spec fn last_manager_of(
+  report: Account,
+  staff: Roster,
+  listed: Map<Username, Account>,
+  ledger: Ledger,
+) -> Person? {
+  username = try report.manager
+  if listed.has(username) { return manager_of(report, staff, listed) }
+  staff.people.get(try ledger.only_holder(username))
 }
 
 pub spec fn works_here(account: Account, staff: Roster) -> Bool {

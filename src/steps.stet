@@ -2,6 +2,7 @@
 import time { Date }
 import ./accounts { Member }
 import ./directory { Account, Transfer, Username }
+import ./ledger { Ledger }
 import ./roster { Person, Roster }
 import ./rules
 
@@ -80,12 +81,17 @@ pub data Checklist {
 pub fn step(take title: Text, take progress: Progress) -> Step { Step { title, progress } }
 
 // Each of these steps, if it's due, is the right change for this roster and these accounts.
-pub spec fn all_fit(steps: [Step], staff: Roster, listed: Map<Username, Account>) -> Bool {
-  every each_step in steps { each_step.fits(staff, listed) }
+pub spec fn all_fit(
+  steps: [Step],
+  staff: Roster,
+  listed: Map<Username, Account>,
+  ledger: Ledger,
+) -> Bool {
+  every each_step in steps { each_step.fits(staff, listed, ledger) }
 }
 
-pub spec fn Step.fits(self, staff: Roster, listed: Map<Username, Account>) -> Bool {
-  if @progress is :due(change) { rules.fits(change.action, staff, listed) }
+pub spec fn Step.fits(self, staff: Roster, listed: Map<Username, Account>, ledger: Ledger) -> Bool {
+  if @progress is :due(change) { rules.fits(change.action, staff, listed, ledger) }
 }
 
 pub spec fn Step.is_due(self, action: Action) -> Bool {

@@ -76,7 +76,7 @@ fn Run.record_listing(edit self, take listed: Map<Username, Account>) {
 // Returns the plan, with the steps that this run has given up on marked as stuck.
 pub fn Run.checklists(edit self, staff: Roster) -> List<Checklist> {
   claim identical(@accounts, old @accounts)
-  claim every checklist in result { steps.all_fit(checklist.steps, staff, @accounts) }
+  claim every checklist in result { steps.all_fit(checklist.steps, staff, @accounts, @ledger) }
 
   var checklists = plan.checklists(staff, @accounts, edit @ledger)
   for edit checklist in checklists {
@@ -164,7 +164,9 @@ fn Run.do_due_steps(edit self, staff: Roster, api: Directory, folder: StateFolde
   }
 
   claim before Run.perform(_, change) {
-    last plan.checklists(_, listed, _) returned _ and rules.fits(change.action, staff, listed)
+    last plan.checklists(_, listed, _) returned _
+      and last StateFolder.save(_, saved) returned _
+      and rules.fits(change.action, staff, listed, saved)
   }
 
   loop {
