@@ -29,6 +29,7 @@ None.
 - A leaver with no successor is blocked and kept. To name a successor, give the leaver a manager on the roster.
 - A successor who can't sign in is waited for, and not passed over, for reports as well as documents. A manager whom the roster names gets their reports either way.
 - An account that isn't on the roster is only changed to move it from a manager who has left, or to cancel this command's transfer from it.
+- Reports are moved from a leaver even after the leaver's account is gone, if the ledger has its username as theirs alone.
 - A running transfer is canceled if its owner is no longer a leaver, or its recipient is no longer their successor. Documents that have already moved stay moved. An administrator's transfer is never canceled.
 - An account is kept while another reports to it, or a transfer into it is running. The accounts are listed again after each wait for a transfer, and a run that can't list them stops early.
 - An account with no documents still needs a confirmed transfer. A transfer that fails or leaves documents behind is started again.

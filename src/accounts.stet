@@ -12,7 +12,8 @@ pub type Accounts {
   pub readonly ledger: read Ledger,
   by_employee: Map<EmployeeId, List<Username>>,
   report_counts: Map<Username, Int>,
-  recipients: Set<Username>,  // of running transfers
+  stranded_counts: Map<EmployeeId, Int>,  // of reports whose manager's account is gone
+  recipients: Set<Username>,              // of running transfers
 }
   claim is_by_username(@by_username)
   claim every id, usernames in @by_employee {
@@ -51,22 +52,38 @@ pub fn Accounts.new(by_username: Map<Username, Account>, ledger: Ledger) -> Acco
   claim identical(result.by_username, by_username) and identical(result.ledger, ledger)
 
   var by_employee = Map<EmployeeId, List<Username>>(), report_counts = Map<Username, Int>()
-  var recipients = Set<Username>()
+  var stranded_counts = Map<EmployeeId, Int>(), recipients = Set<Username>()
   for username, account in by_username {
     if account.employee_id is some(id) { by_employee.get_or_insert(id, []).push(username) }
-    if account.manager is some(manager) { report_counts.increment(manager) }
+    if account.manager is some(manager) {
+      report_counts.increment(manager)
+      if not by_username.has(manager) and ledger.only_holder(manager) is some(id) {
+        stranded_counts.increment(id)
+      }
+    }
+
     if account.running_transfer() is some(transfer) { recipients.add(transfer.to) }
   }
 
-  Accounts { by_username, ledger, by_employee, report_counts, recipients }
+  Accounts { by_username, ledger, by_employee, report_counts, stranded_counts, recipients }
 }
 
 pub fn Accounts.get(self, username: Username) -> read Account? { @by_username.get(username) }
+
+// Returns whose account this is, or whose it was if it's gone.
+pub fn Accounts.holder(self, username: Username) -> EmployeeId? {
+  if @get(username) is some(account) { account.employee_id } else { @ledger.only_holder(username) }
+}
 
 pub fn Accounts.report_count(self, username: Username) -> Int {
   claim result == reports_of(username, @by_username)
 
   @report_counts.get(username) else 0
+}
+
+// Returns how many accounts still report to one of this person's that's gone.
+pub fn Accounts.stranded_count(self, person: Person) -> Int {
+  @stranded_counts.get(person.id) else 0
 }
 
 pub fn Accounts.is_receiving(self, username: Username) -> Bool {

@@ -168,7 +168,7 @@ fn FakeDirectory.patch(self, edit account: Account, request: PeerRequest) {
       absent = if @works_here(account.employee_id, request.at) {
         @manager_of(account.employee_id, request.at)
       } else {
-        account.manager.map(former => @accounts[former])?.employee_id
+        @holder_of(account.manager)
       }
 
       expect is_named or id == @successor_of(absent, request.at)
@@ -176,6 +176,12 @@ fn FakeDirectory.patch(self, edit account: Account, request: PeerRequest) {
 
     account.manager = manager
   }
+}
+
+// This is whose the account is, or whose it was if it's gone.
+fn FakeDirectory.holder_of(self, username: Username?) -> Text? {
+  name = try username
+  if @accounts.get(name) is some(account) { account.employee_id } else { @first_holders[name] }
 }
 
 fn FakeDirectory.start_transfer(edit self, edit account: Account, request: PeerRequest) {

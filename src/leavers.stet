@@ -53,7 +53,7 @@ pub fn new_manager_step(account: Account, staff: Roster, known: Accounts) -> Ste
     result is some(found) and found.progress is :due(change) and change.action is :hand_over(_, _)
   }
 
-  manager = try staff.find((try known.get(try account.manager)).employee_id)
+  manager = try staff.find(known.holder(try account.manager))
   if manager.standing is not :left(_) { return none }
 
   match succession(manager, staff, known) {
@@ -104,22 +104,24 @@ pub fn closing_steps(leaver: Member, last_day: Date, staff: Roster, known: Accou
 // Returns the steps of a leaver whose account is gone. There are none if no run saw it handed over.
 pub fn closed_steps(leaver: Person, last_day: Date, known: Accounts) -> List<Step> {
   handover = known.ledger.last_handover(leaver.id) else return []
-  username = known.ledger.username_for(leaver.id) else return []
-  if handover.last_day != last_day { return [] }
+  if handover.last_day != last_day or known.ledger.username_for(leaver.id) is none { return [] }
 
   [
     step("block sign-in", :done),
-    reports_step(username, known),
+    step_for_reports(known.stranded_count(leaver)),
     step(transfer_title(handover.to), :done),
     step("delete the account", :done),
   ]
 }
 
-// The changes themselves are among each report's own steps.
 fn reports_step(username: Username, known: Accounts) -> Step {
   claim (result.progress is :done) == (accounts.reports_of(username, known.by_username) == 0)
 
-  count = known.report_count(username)
+  step_for_reports(known.report_count(username))
+}
+
+// The changes themselves are among each report's own steps.
+fn step_for_reports(count: Int) -> Step {
   step(
     "hand over reports",
     if count == 0 {

@@ -650,6 +650,21 @@ test "an account that still reports to a leaver whose account is gone is handed 
   })
 }
 
+test "a report isn't moved from a deleted account that wasn't a leaver's alone" {
+  with_office(() => {
+    set_up_team()
+    Peers.add("desk", each("E1", "E2"), "Front Desk")
+    Peers.transfer_time = 1h
+    expect sync("0s").exit_code == 3
+
+    Peers.accounts["desk"].employee_id = "E2"  // Bo still works here.
+    _ = sync("0s")
+    _ = Peers.accounts.swap_remove("desk")
+    Peers.add("temp", none, "Temp", manager: "desk")
+    expect sync("0s").exit_code == 3 and Peers.accounts["temp"].manager == "desk"
+  })
+}
+
 test "someone who vanishes from the roster keeps their account" {
   with_office(() => {
     set_up_team()
