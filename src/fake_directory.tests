@@ -224,7 +224,7 @@ fn FakeDirectory.delete(edit self, account: Account, now: Moment) -> FakeRespons
   expect @accounts.all((_, other) => other.manager != account.username)
   expect @ends_at.all((from, _) => @accounts[from].transfer?.to != account.username)
 
-  _ = @accounts.swap_remove(account.username)
+  if not @ignores_changes { _ = @accounts.swap_remove(account.username) }
   FakeResponse { status: 204 }
 }
 

@@ -582,6 +582,17 @@ test "a confirmed transfer that leaves one document behind keeps the account" {
   })
 }
 
+test "a deletion that's accepted and ignored isn't listed as done" {
+  with_office(() => {
+    set_up_team()
+    run = sync_while(() => { Peers.ignores_changes = true })
+    expect run.exit_code == 1 and Peers.accounts.has("ada")
+    expect run.stdout.contains(
+      "stuck    delete the account: tried 3 times, and the directory accepted it, but it didn't"
+    )
+  })
+}
+
 test "a document that arrives at any moment before the deletion is handed over too" {
   with_office(() => {
     set_up_team()
