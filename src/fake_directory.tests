@@ -10,6 +10,8 @@ pub shared type FakeDirectory {
   pub first_holders: Map<Username, Text?> = Map(),
   pub rows: List<List<Text>> = [],  // the roster's cells
   pub ignores_changes: Bool = false,
+  pub changes_until_ignoring: Int? = none,
+  pub changes_asked: Int = 0,
   pub transfer_time: Duration = 1m,
   pub failures_to_come: Int = 0,  // this many transfers will fail
   pub immovable: Size = 0,        // each transfer leaves this many documents behind
@@ -32,6 +34,11 @@ pub FakeDirectory is Peers {
       } else {
         @calls_until_upload = (username, calls - 1)
       }
+    }
+
+    if request.route[0] != "GET" {
+      if @changes_until_ignoring == @changes_asked { @ignores_changes = true }
+      @changes_asked += 1
     }
 
     match request.route {
@@ -105,7 +112,7 @@ fn FakeDirectory.create(edit self, request: PeerRequest) -> FakeResponse {
   if @first_holders.get(username) is some(holder) { expect holder == id }
   expect not @accounts.any((_, account) => account.employee_id == id)
 
-  @add(username, id, request.text_at("name"))
+  if not @ignores_changes { @add(username, id, request.text_at("name")) }
   @show(username)
 }
 
@@ -135,7 +142,7 @@ fn FakeDirectory.change(edit self, username: Str, request: PeerRequest) -> FakeR
           or @accounts[transfer.to].employee_id != @successor_of(account.employee_id, request.at)
 
         account.transfer = Transfer { ..transfer, state: :canceled }
-        _ = @ends_at.swap_remove(username)
+        if not @ignores_changes { _ = @ends_at.swap_remove(username) }
       }
     }
     ["DELETE", _, _] => return @delete(account, request.at)
@@ -195,7 +202,7 @@ fn FakeDirectory.start_transfer(edit self, edit account: Account, request: PeerR
   @transfers_started += 1
   last_day = Date.read(request.text_at("last_day"))
   account.transfer = Transfer { id: "t{@transfers_started}", to, state: :running, last_day }
-  @ends_at[account.username] = request.at + @transfer_time
+  if not @ignores_changes { @ends_at[account.username] = request.at + @transfer_time }
 }
 
 fn FakeDirectory.end_transfers(edit self, now: Moment) {

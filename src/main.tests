@@ -938,6 +938,43 @@ test "whatever is listed for after someone's last day is what then happens" (cal
 
 // ## Whatever happens
 
+// The next sync then makes every kind of change, and this many in all.
+const changes_on_a_busy_day = 10
+
+fn set_up_busy_day() {
+  set_up_team()
+  Peers.add("temp", none, "Temp", manager: "ada")
+  Peers.accounts["temp"].transfer = Transfer {
+    id: "t0",
+    to: "bo",
+    state: :running,
+    last_day: samples.today(),
+  }
+
+  Peers.accounts["bo"].name = "Bo"
+  Peers.set_sign_in("di", :blocked)
+  Peers.transfer_time = 1s
+  write_roster(team + ["E5,Eve,Top,E3,2027-03-01,"])
+}
+
+// Returns the report without its totals, or the steps that aren't done.
+fn done_steps(run: CommandResult) -> List<Str> {
+  run.stdout.lines().filter(line => {
+    not ["Steps:", "  pending", "  later", "  stuck"].any(start => line.starts_with(start))
+  })
+}
+
+test "wherever the directory stops taking changes, only what it shows is listed as done" {
+  with_office(() => {
+    set_up_busy_day()
+    taken = each(0..=changes_on_a_busy_day)
+    Peers.changes_until_ignoring = taken
+    run = sync()
+    expect done_steps(run) == done_steps(plan())
+    expect (run.exit_code == 0) == (taken == changes_on_a_busy_day)
+  })
+}
+
 test "whatever fails, a leaver is closed with no document lost" {
   with_office(() => {
     set_up_team()
