@@ -530,7 +530,8 @@ test "if the directory goes down during a transfer, what was done is still liste
 
 // ## Deletion
 
-// The calls that a run makes to close Ada's account, of which the last deletes it.
+// The calls that a run makes to close Ada's account, of which the last deletes it. One more then
+// finds it gone.
 const calls_to_close = 17
 
 test "a leaver is blocked, handed over and deleted, in that order" {
@@ -539,7 +540,7 @@ test "a leaver is blocked, handed over and deleted, in that order" {
     since = checkpoint()
     run = sync()
     expect run.exit_code == 0 and not Peers.accounts.has("ada")
-    expect since.outgoing_calls("").size == calls_to_close
+    expect since.outgoing_calls("").size == calls_to_close + 1
     expect run.stderr.lines() == [
       "ada: block sign-in",
       "di: set the manager to cy",

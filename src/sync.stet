@@ -238,8 +238,9 @@ fn Run.perform(edit self, change: Change, api: Directory, saved: Ledger) {
       if fresh is some(account) { @record(account) }
       if fresh != leaver.account { fail error.other("the account kept changing") }
       api.delete(leaver)
-      _ = @accounts.swap_remove(username)
-      return
+
+      // This reply has no account in it, so it only shows that the deletion was accepted.
+      return @refresh(username, api)
     }
   }
 
