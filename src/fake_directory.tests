@@ -12,6 +12,7 @@ pub shared type FakeDirectory {
   pub ignores_changes: Bool = false,
   pub changes_until_ignoring: Int? = none,
   pub changes_asked: Int = 0,
+  pub spoiled_reply: (Int, FakeResponse)? = none,  // sent for the change after this many
   pub transfer_time: Duration = 1m,
   pub failures_to_come: Int = 0,  // this many transfers will fail
   pub immovable: Size = 0,        // each transfer leaves this many documents behind
@@ -36,19 +37,26 @@ pub FakeDirectory is Peers {
       }
     }
 
-    if request.route[0] != "GET" {
-      if @changes_until_ignoring == @changes_asked { @ignores_changes = true }
-      @changes_asked += 1
-    }
-
     match request.route {
       ["GET", "accounts"] => @page_after(request.query.get("after") else "")
       ["GET", "accounts", username] => @show(username)
-      ["POST", "accounts"] => @create(request)
-      [_, "accounts", username, ..] => @change(username, request)
-      else => FakeResponse { status: 404 }
+      else => @write(request)
     }
   }
+}
+
+fn FakeDirectory.write(edit self, request: PeerRequest) -> FakeResponse {
+  earlier = @changes_asked
+  @changes_asked += 1
+  if @changes_until_ignoring == earlier { @ignores_changes = true }
+
+  reply = match request.route {
+    ["POST", "accounts"] => @create(request)
+    [_, "accounts", username, ..] => @change(username, request)
+    else => FakeResponse { status: 404 }
+  }
+
+  if @spoiled_reply is some((count, spoiled)) and count == earlier { spoiled } else { reply }
 }
 
 // Adds an account as an administrator would.

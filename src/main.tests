@@ -2,8 +2,8 @@
 import tasks
 import time { Date }
 import server/scenarios {
-  Behavior, CommandResult, Peers, checkpoint, peer_address, read_file, run_command, set_disk_fault,
-  wait, set_peer, set_peer_behavior, start_command, write_file,
+  Behavior, CommandResult, FakeResponse, Peers, checkpoint, peer_address, read_file, run_command,
+  set_disk_fault, wait, set_peer, set_peer_behavior, start_command, write_file,
 }
 import ./directory { SignIn, Transfer, TransferState }
 import ./fake_directory { FakeDirectory }
@@ -591,6 +591,16 @@ test "a deletion that's accepted and ignored isn't listed as done" {
     expect run.stdout.contains(
       "stuck    delete the account: tried 3 times, and the directory accepted it, but it didn't"
     )
+  })
+}
+
+test "a deletion is logged even if its reply is lost" {
+  with_office(() => {
+    set_up_team()
+    Peers.spoiled_reply = (3, FakeResponse { status: 0 })
+    run = sync()
+    expect run.exit_code == 0 and not Peers.accounts.has("ada")
+    expect run.stderr.contains("ada: delete the account")
   })
 }
 
