@@ -949,9 +949,20 @@ test "whatever is listed for after someone's last day is what then happens" (cal
 
 // ## Whatever happens
 
-// The next sync then makes every kind of change, and this many in all.
-const changes_on_a_busy_day = 10
+const changes_on_a_busy_day: [Str] = [
+  "ada: block sign-in",
+  "temp: cancel the transfer to bo",
+  "bo: set the name",
+  "di: allow sign-in",
+  "eve.top: create the account",
+  "ada: transfer documents to cy",
+  "di: set the manager to cy",
+  "eve.top: set the manager to cy",
+  "temp: set the manager to cy",
+  "ada: delete the account",
+]
 
+// The next sync then makes those changes, which are of every kind.
 fn set_up_busy_day() {
   set_up_team()
   Peers.add("temp", none, "Temp", manager: "ada")
@@ -978,11 +989,28 @@ fn done_steps(run: CommandResult) -> List<Str> {
 test "wherever the directory stops taking changes, only what it shows is listed as done" {
   with_office(() => {
     set_up_busy_day()
-    taken = each(0..=changes_on_a_busy_day)
+    taken = each(0..=changes_on_a_busy_day.size)
     Peers.changes_until_ignoring = taken
     run = sync()
     expect done_steps(run) == done_steps(plan())
-    expect (run.exit_code == 0) == (taken == changes_on_a_busy_day)
+    expect (run.exit_code == 0) == (taken == changes_on_a_busy_day.size)
+  })
+}
+
+test "every change is logged, whatever becomes of its reply" {
+  with_office(() => {
+    set_up_busy_day()
+    reply = each(
+      FakeResponse { status: 0 },
+      FakeResponse { status: 502 },
+      FakeResponse { body: "<html>" },
+    )
+    Peers.spoiled_reply = (each(0..changes_on_a_busy_day.size), reply)
+    run = sync()
+    expect run.exit_code == 0
+    for change in changes_on_a_busy_day {
+      expect run.stderr.lines().any(line => line.starts_with(change))
+    }
   })
 }
 
