@@ -600,7 +600,7 @@ test "a deletion is logged even if its reply is lost" {
     Peers.spoiled_reply = (3, FakeResponse { status: 0 })
     run = sync()
     expect run.exit_code == 0 and not Peers.accounts.has("ada")
-    expect run.stderr.contains("ada: delete the account")
+    expect run.stderr.contains("ada: delete the account: not confirmed: ")
   })
 }
 

@@ -187,9 +187,11 @@ fn Run.do_due_steps(edit self, staff: Roster, api: Directory, folder: StateFolde
       count = (@tries.get(key)?.count else 0) + 1
       @tries[key] = Tries { count }
       @perform(task.change, api, saved) catch e {
-        @tries[key] = Tries { count, last_failure: directory.explain(e) }
+        reason = directory.explain(e)
+        @tries[key] = Tries { count, last_failure: reason }
 
         // The change may have been made even so, or the account may not be as it was last seen.
+        Log.line(system.unquoted_line("{task.username}: {task.title}: not confirmed: {reason}"))
         @refresh(task.username, api)
         continue
       }
