@@ -283,6 +283,26 @@ test "leavers are blocked before anything else is done" {
   })
 }
 
+test "a block still comes first if it has to be tried again, or follows a cancellation" {
+  with_office(() => {
+    Peers.add("bo", "E2", "Bo Li")
+    write_roster(["E1,Ada,King,,2020-01-01,", "E2,Bo,Li,,2020-01-01,2027-02-28"])
+    if each(true, false) {
+      set_peer_behavior("directory", Behavior { path: "/accounts/bo", response: :status(403) })
+    } else {
+      Peers.accounts["bo"].transfer = Transfer {
+        id: "t0",
+        to: "cy",
+        state: :running,
+        last_day: samples.today(),
+      }
+    }
+
+    log = sync().stderr
+    expect log.contains("bo: block sign-in") and log.ends_with("ada.king: create the account\n")
+  })
+}
+
 test "an account that can't be changed holds up nobody else" {
   with_office(() => {
     Peers.add("ada", "E1", "Ada Byron")
