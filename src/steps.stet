@@ -107,11 +107,33 @@ pub fn next_round(checklists: [Checklist]) -> List<Task> {
     any checklist in checklists { checklist.has_due(task.change) }
   }
 
+  // The run goes on for as long as anything is due.
+  claim every checklist in checklists {
+    every each_step in checklist.steps {
+      if each_step.progress is :due(_) { not result.is_empty() }
+    }
+  }
+
+  // While a block or a cancellation is due, nothing else is done.
+  claim every checklist in checklists {
+    if checklist.has_urgent() {
+      every task in result { cuts_off(task.change.action) }
+    }
+  }
+
   checklists.filter_map(first_due).sorted_by(task => not task.change.action.is_urgent())
 }
 
 // Until one of these is done, someone has access or is getting documents that they shouldn't.
 fn Action.is_urgent(self) -> Bool { self is :block(_) | :cancel_transfer(_, _) }
+
+spec fn cuts_off(action: Action) -> Bool { action is :block(_) | :cancel_transfer(_, _) }
+
+spec fn Checklist.has_urgent(self) -> Bool {
+  any each_step in @steps {
+    each_step.progress is :due(change) and cuts_off(change.action)
+  }
+}
 
 pub spec fn Checklist.has_due(self, change: Change) -> Bool {
   any each_step in @steps { each_step.progress == :due(change) }
