@@ -33,6 +33,6 @@ None.
 - A running transfer is canceled if its owner is no longer a leaver, or its recipient is no longer their successor. Documents that have already moved stay moved. An administrator's transfer is never canceled.
 - An account is kept while another reports to it, or a transfer into it is running. The accounts are listed again after each wait for a transfer, and a run that can't list them stops early.
 - An account with no documents still needs a confirmed transfer. A transfer that fails or leaves documents behind is started again.
-- Each step is tried up to three times in a run, and is then stuck until the next run. Blocking and canceling come first.
+- Each step is tried up to three times in a run, and is then stuck until the next run. Blocking and canceling come first, with all their tries.
 - If one person has several accounts, all are kept up and closed, and the first by username gets whatever is handed to them.
 - A run reads the roster and the date once, as it starts. To act on a newer roster, stop it and run it again. A second `sync` on the same state folder is turned away meanwhile.

@@ -563,8 +563,8 @@ test "a leaver is blocked, handed over and deleted, in that order" {
     expect since.outgoing_calls("").size == calls_to_close + 1
     expect run.stderr.lines() == [
       "ada: block sign-in",
-      "di: set the manager to cy",
       "ada: transfer documents to cy",
+      "di: set the manager to cy",
       "ada: delete the account",
     ]
     expect run.stdout.starts_with("""

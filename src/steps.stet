@@ -100,8 +100,8 @@ pub spec fn Step.is_due(self, action: Action) -> Bool {
 
 pub data Task { username: Username, title: Text, change: Change }
 
-// Returns the first step that's due for each account. Its next step has to wait for another round,
-// since it depends on how this one leaves the account.
+// Returns the first step that's due for each account, or just the urgent ones if there are any. Its
+// next step has to wait for another round, since it depends on how this one leaves the account.
 pub fn next_round(checklists: [Checklist]) -> List<Task> {
   claim every task in result {
     any checklist in checklists { checklist.has_due(task.change) }
@@ -121,7 +121,9 @@ pub fn next_round(checklists: [Checklist]) -> List<Task> {
     }
   }
 
-  checklists.filter_map(first_due).sorted_by(task => not task.change.action.is_urgent())
+  urgent = checklists.filter_map(checklist => first_due(checklist, only_urgent: true))
+  if not urgent.is_empty() { return urgent }
+  checklists.filter_map(checklist => first_due(checklist, only_urgent: false))
 }
 
 // Until one of these is done, someone has access or is getting documents that they shouldn't.
@@ -139,11 +141,19 @@ pub spec fn Checklist.has_due(self, change: Change) -> Bool {
   any each_step in @steps { each_step.progress == :due(change) }
 }
 
-fn first_due(checklist: Checklist) -> Task? {
+fn first_due(checklist: Checklist, only_urgent: Bool) -> Task? {
   claim if result is some(task) { checklist.has_due(task.change) }
+  claim if only_urgent and result is some(task) { cuts_off(task.change.action) }
+  claim if result is none {
+    every each_step in checklist.steps {
+      if each_step.progress is :due(change) { only_urgent and not cuts_off(change.action) }
+    }
+  }
 
   for each_step in checklist.steps {
     :due(change) = each_step.progress else continue
+    if only_urgent and not change.action.is_urgent() { continue }
+
     username = checklist.username else panic("a step is only due once there's a username")
     return Task { username, title: each_step.title, change }
   }
