@@ -538,6 +538,16 @@ test "a suspended manager still gets the reports that the roster gives them" {
   })
 }
 
+test "a leaver whose suspension is lifted during their transfer is blocked" {
+  with_office(() => {
+    set_up_team()
+    Peers.transfer_time = 1h
+    Peers.set_sign_in("ada", :suspended)
+    run = sync_while(() => Peers.set_sign_in("ada", :allowed))
+    expect run.exit_code == 3 and Peers.accounts["ada"].sign_in is :blocked
+  })
+}
+
 test "if the directory goes down during a transfer, what was done is still listed" {
   with_office(() => {
     set_up_team()
