@@ -5,7 +5,7 @@ import server/scenarios {
   Behavior, CommandResult, FakeResponse, Peers, checkpoint, peer_address, read_file, run_command,
   set_disk_fault, wait, set_peer, set_peer_behavior, start_command, write_file,
 }
-import ./directory { SignIn, Transfer, TransferState }
+import ./directory { Account, SignIn, Transfer, TransferState }
 import ./fake_directory { FakeDirectory }
 import ./samples { roster_csv }
 
@@ -545,6 +545,24 @@ test "a leaver whose suspension is lifted during their transfer is blocked" {
     Peers.set_sign_in("ada", :suspended)
     run = sync_while(() => Peers.set_sign_in("ada", :allowed))
     expect run.exit_code == 3 and Peers.accounts["ada"].sign_in is :blocked
+  })
+}
+
+test "whatever a poll shows, a run leaves no step that it could have done" {
+  with_office(() => {
+    set_up_team()
+    Peers.transfer_time = 1h
+    (sign_in, manager) = (each(SignIn.all), each("bo", "ada"))
+    (employee_id, recipient) = (each("E1", "E9"), each("cy", "bo"))
+    _ = sync_while(() => {
+      ada = Peers.accounts["ada"]
+      transfer = ada.transfer.map(running => Transfer { ..running, to: recipient })
+      Peers.accounts["ada"] = Account { ..ada, manager, employee_id, transfer }
+      Peers.set_sign_in("ada", sign_in)
+    })
+
+    // The next run finds nothing to change.
+    expect sync("0s").stderr == ""
   })
 }
 
