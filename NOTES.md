@@ -32,6 +32,7 @@ None.
 - Reports are moved from a leaver even after the leaver's account is gone, if the ledger has its username as theirs alone.
 - A running transfer is canceled if its owner is no longer a leaver, or its recipient is no longer their successor. Documents that have already moved stay moved. An administrator's transfer is never canceled.
 - An account is kept while another reports to it, or a transfer into it is running. The accounts are listed again after each wait for a transfer, and a run that can't list them stops early.
+- A wait ends as soon as a poll shows any change to a leaver's account but its count of documents, and the run then acts on it.
 - An account with no documents still needs a confirmed transfer. A transfer that fails or leaves documents behind is started again.
 - Each step is tried up to three times in a run, and is then stuck until the next run. Blocking and canceling come first, with all their tries.
 - If one person has several accounts, all are kept up and closed, and the first by username gets whatever is handed to them.

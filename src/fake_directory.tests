@@ -9,6 +9,7 @@ pub shared type FakeDirectory {
   pub accounts: Map<Username, Account> = Map(),
   pub first_holders: Map<Username, Text?> = Map(),
   pub rows: List<List<Text>> = [],  // the roster's cells
+  pub refuses_lists: Bool = false,
   pub ignores_changes: Bool = false,
   pub changes_until_ignoring: Int? = none,
   pub changes_asked: Int = 0,
@@ -38,6 +39,7 @@ pub FakeDirectory is Peers {
     }
 
     match request.route {
+      ["GET", "accounts"] if @refuses_lists => FakeResponse { status: 503 }
       ["GET", "accounts"] => @page_after(request.query.get("after") else "")
       ["GET", "accounts", username] => @show(username)
       else => @write(request)

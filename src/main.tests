@@ -1,4 +1,5 @@
 // These tests run the real main on a simulated machine, starting on 2027-03-01 at 09:00 UTC.
+import json
 import tasks
 import time { Date }
 import server/scenarios {
@@ -780,15 +781,22 @@ test "a username that a poll showed with someone else is remembered, however the
     Peers.transfer_time = 1h
     (is_given_back, goes_down) = (each(false, true), each(false, true))
     run = sync_while(() => {
-      Peers.accounts["ada"].employee_id = "E9"
+      lent = Account { ..Peers.accounts["ada"], employee_id: "E9" }
+      if is_given_back {
+        // Only the polls show it, and no listing does.
+        set_peer_behavior("directory", Behavior { path: "/accounts/ada", body: json.encode(lent) })
+      } else {
+        Peers.accounts["ada"] = lent
+      }
+
+      Peers.refuses_lists = goes_down
       wait(1m)
-      if is_given_back { Peers.accounts["ada"].employee_id = "E1" }
-      if goes_down { set_peer("directory", :down) }
+      set_peer("directory", :ok)
     })
 
     expect run.stderr.contains("stopped early") == goes_down
 
-    set_peer("directory", :ok)
+    Peers.refuses_lists = false
     _ = Peers.accounts.swap_remove("ada")
     write_roster(team + ["E1,Ada,King,E2,2027-03-01,"])
     expect sync().exit_code == 0 and Peers.username_of("E1") == "ada.king"

@@ -130,7 +130,8 @@ fn Run.work_and_wait(
   }
 }
 
-// Polls the leavers' transfers until one ends. Returns false if there are none, or time is up.
+// Polls the leavers' transfers until one ends, or something else about its account changes. Returns
+// false if there are none, or time is up.
 fn Run.wait_for_a_transfer(
   edit self,
   staff: Roster,
@@ -139,21 +140,26 @@ fn Run.wait_for_a_transfer(
 ) -> Bool {
   claim has_all_seen(@ledger)
 
-  running = @accounts.keys().filter(username => {
-    account = @accounts[username]
-    account.running_transfer() is not none
-      and staff.find(account.employee_id)?.standing is some(:left(_))
+  running: List<Account> = @accounts.filter_map((_, account) => {
+    has_left = staff.find(account.employee_id)?.standing is some(:left(_))
+    if has_left and account.running_transfer() is not none { account } else { none }
   })
 
   var pause = first_pause
   while not running.is_empty() and Clock.monotonic() < deadline {
     if tasks.sleep(min(pause, deadline - Clock.monotonic())) is not :woke { break }
-    for username in running { @refresh(username, api) }
-    if running.any(username => @accounts.get(username)?.running_transfer() is none) { return true }
+    for account in running { @refresh(account.username, api) }
+    if running.any(account => @has_news_of(account)) { return true }
     pause = min(pause * 2, longest_pause)
   }
 
   false
+}
+
+// Whether more has happened to this account than that its documents are moving.
+fn Run.has_news_of(self, earlier: Account) -> Bool {
+  now = @accounts.get(earlier.username) else return true
+  now != Account { ..earlier, documents: now.documents, version: now.version }
 }
 
 fn Run.do_due_steps(edit self, staff: Roster, api: Directory, folder: StateFolder) {
