@@ -100,8 +100,8 @@ pub spec fn Step.is_due(self, action: Action) -> Bool {
 
 pub data Task { username: Username, title: Text, change: Change }
 
-// Returns the first step that's due for each account, or just the urgent ones if there are any. Its
-// next step has to wait for another round, since it depends on how this one leaves the account.
+// Returns one due step for each account, and only urgent ones if there are any. An account's next
+// step has to wait for another round, since it depends on how this one leaves the account.
 pub fn next_round(checklists: [Checklist]) -> List<Task> {
   claim every task in result {
     any checklist in checklists { checklist.has_due(task.change) }
@@ -129,6 +129,7 @@ pub fn next_round(checklists: [Checklist]) -> List<Task> {
 // Until one of these is done, someone has access or is getting documents that they shouldn't.
 fn Action.is_urgent(self) -> Bool { self is :block(_) | :cancel_transfer(_, _) }
 
+// The claims have their own list, so that a slip in the one above would show.
 spec fn cuts_off(action: Action) -> Bool { action is :block(_) | :cancel_transfer(_, _) }
 
 spec fn Checklist.has_urgent(self) -> Bool {
