@@ -1,7 +1,14 @@
 # Notes
 
 ## Open questions
-None.
+1. **Can an export lose some of a person's rows?** The roster is taken as complete for everyone on it. If a renewal's row is missing, someone who works here counts as having left when their older row ended, and one run blocks them, moves their documents and deletes the account. If the file is cut off just before a leaver's end date, they count as staying, and get their account back. A run can't tell either from a correction by HR. It could instead keep each person's latest row in the ledger, and ask before closing anyone whose row has vanished, or wait some days before any deletion.
+2. **Can the directory refuse to delete an account that a transfer is running into?** One that an administrator starts after a run's last listing isn't seen, and its recipient is deleted. Listing again before each deletion would shorten that time, at the cost of reading every account, but only the directory can close it.
+3. **Should a newcomer wait if an account with no employee id looks like theirs?** They get a second account, even if the ledger knows that the first was theirs until its id was removed. The step could be stuck instead, which would hold up real namesakes too.
+4. **Should someone who vanishes from the roster be blocked?** They can still sign in, and the run exits with 0. If HR drops leavers and doesn't give them an end date, none is ever locked out. They could be blocked, or listed as stuck.
+5. **Should a run notice midnight?** It keeps the date that it started on, so someone whose last day ends during the run can sign in until the next one, and a long `--wait` turns that one away. It could read the roster and the date again after each wait.
+6. **Should leavers be blocked even when a run can't go on?** One invalid row, one account that can't be decoded or a full disk stops it before anyone is blocked, with exit code 1 or 2. It could block those whom it's sure of first.
+7. **Are there usernames that were used before the first `sync`, or that the directory reserves?** The ledger starts empty and `plan` saves nothing, so the name of an account that no `sync` saw or heard of can be given again. One that gets a 409 without being an account is stuck on every run. `init` could take a list of both.
+8. **Which username should a rehire get, if they had several accounts?** They get the one that was seen last, which may be `ada.admin` and not `ada`. It could be the first by username, as for handovers.
 
 ## Rules that must always hold
 1. An account is never deleted until its transfer is confirmed and it owns exactly zero documents.
@@ -19,7 +26,7 @@ None.
 - A rehire is known by the roster's id alone, and never by name. Someone who comes back under a new id is a newcomer.
 - Someone is marked "(rehired)" after a break on the roster, or if their last confirmed handover was for a day before their row starts. A renewal alone marks nobody.
 - Nobody's account is closed if their return is on the roster. It's blocked during the break, and kept with its documents. Until then, its `later` step is "block sign-in".
-- Nobody's account is closed if they only vanish from the roster, so that a partial export can't close any.
+- Nobody's account is closed if all their rows vanish from the roster. Someone who loses only some is judged by the rest.
 - An account is created on its owner's first day. One that exists earlier is blocked until then.
 - A username is `given.family` in lower-case ASCII letters, followed by 2, 3 and so on if it has ever been used, in any case. A name with no Latin letters gives `user`. It doesn't change when the name does.
 - A username that was seen with no employee id, or with two, is never given to anyone. Nor is one whose account was gone when it was first seen, as someone's manager or a transfer's recipient.
