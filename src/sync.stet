@@ -126,6 +126,7 @@ fn Run.work_and_wait(
     // Meanwhile a leaver may have been given a report or a transfer, which only shows on the other
     // account, so the leaver's version wouldn't stop their deletion.
     @record_listing(api.list_accounts())
+    prove is_complete(@ledger)  // This keeps the proof quick.
     @do_due_steps(staff, api, folder)
   }
 }
