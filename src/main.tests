@@ -1003,6 +1003,63 @@ test "whatever is listed for after someone's last day is what then happens" (cal
   })
 }
 
+// ## Exports that lack rows
+
+const whole_export: [Str] = [
+  "E1,Cy,Young,,2015-04-01,",
+  "E2,Bo,Lee,E1,2016-01-01,2025-12-31",
+  "E2,Bo,Lee,E1,2026-01-01,",
+  "E3,Ada,King,E2,2019-01-01,",
+]
+
+fn add_accounts_for_export() {
+  Peers.add("cy", "E1", "Cy Young")
+  Peers.add("bo", "E2", "Bo Lee", manager: "cy", documents: 5)
+  Peers.add("ada", "E3", "Ada King", manager: "bo", documents: 12)
+}
+
+fn sync_whole_export() {
+  add_accounts_for_export()
+  write_roster(whole_export)
+  expect sync().exit_code == 0
+}
+
+fn lose_renewal() {
+  write_roster([whole_export[0], whole_export[1], whole_export[3]])
+}
+
+const lost_renewal = "the row from 2026-01-01 has gone from the roster"
+
+test "someone whose row is lost is blocked, and keeps their account until it comes back" {
+  with_office(() => {
+    sync_whole_export()
+    lose_renewal()
+    for run in [sync(), sync()] {
+      expect run.exit_code == 1
+      expect lines_for_bo(run) == [
+        "Bo Lee (E2, bo) left on 2025-12-31",
+        "  done     block sign-in",
+        "  done     hand over reports",
+        "  stuck    transfer documents: {lost_renewal}",
+        "  pending  delete the account: waiting for the handover",
+      ]
+    }
+
+    expect Peers.accounts["bo"].sign_in is :blocked and Peers.accounts["bo"].documents == 5
+    expect Peers.transfers_started == 0 and Peers.accounts["ada"].manager == "cy"
+
+    write_roster(whole_export)
+    restored = sync()
+    expect restored.exit_code == 0 and not restored.stdout.contains("(rehired)")
+    expect Peers.accounts["bo"].sign_in is :allowed and Peers.accounts["bo"].documents == 5
+    expect Peers.accounts["ada"].manager == "bo"
+
+    // Joining two rows loses none, if the day on which the second began is still covered.
+    write_roster([whole_export[0], "E2,Bo,Lee,E1,2016-01-01,2026-01-01", whole_export[3]])
+    expect sync().exit_code == 0 and not Peers.accounts.has("bo")
+  })
+}
+
 // ## Whatever happens
 
 const changes_on_a_busy_day: [Str] = [
