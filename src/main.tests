@@ -1060,6 +1060,80 @@ test "someone whose row is lost is blocked, and keeps their account until it com
   })
 }
 
+// A model of a series of exports, each of which has only some of Bo's rows, and is given to a run
+// that may fail.
+
+const periods_of_bo: [Str] = ["2016-01-01,2020-12-31", "2021-01-01,2025-12-31", "2026-01-01,"]
+
+type Attempt = whole | no_wait | only_planned | directory_down | killed | changes_ignored
+data Export { has_row: [Bool; 3], attempt: Attempt }
+type Exports = List<Export> where it.size <= 5
+
+// Returns the position of the latest of Bo's rows that it has.
+fn Export.last_row(self) -> Int? { @has_row.find_last_where(is_there => is_there) }
+
+// Returns the run's exit code, unless it was killed.
+fn Export.run(self) -> Int? {
+  rows = List
+    .filled_by(3, at => at)
+    .filter(at => @has_row[at])
+    .map(at => "E2,Bo,Lee,E1,{periods_of_bo[at]}")
+  write_roster([whole_export[0]] + rows.map(row => row[..]))
+
+  command = if @attempt is :only_planned { "plan" } else { "sync" }
+  max_wait = if @attempt is :no_wait { " --wait 0s" } else { "" }
+  if @attempt is :directory_down { set_peer("directory", :down) }
+  if @attempt is :killed { set_peer("directory", :stall) }
+  Peers.ignores_changes = @attempt is :changes_ignored
+
+  process = start_command("{command} roster.csv --state state{max_wait}")
+  if @attempt is :killed {
+    wait(1s)
+    process.signal(:kill)
+  }
+
+  exit_code = process.wait_for_exit(1h)
+  set_peer("directory", :ok)
+  if @attempt is :killed { none } else { exit_code }
+}
+
+test "through any exports and failures, an account is closed just if no row is lost" (
+  exports: Exports,
+) {
+  with_office(() => {
+    Peers.transfer_time = 1s
+    Peers.add("cy", "E1", "Cy Young")
+    Peers.add("bo", "E2", "Bo Lee", manager: "cy", documents: 5)
+    var latest_seen: Int? = none
+    for export in exports {
+      (had_account, transfers) = (Peers.accounts.has("bo"), Peers.transfers_started)
+      _ = export.run()
+      last_row = export.last_row() else continue
+      is_lost = latest_seen is some(seen) and seen > last_row
+      if is_lost {
+        expect Peers.accounts.has("bo") == had_account and Peers.transfers_started == transfers
+      } else {
+        if export.attempt is :whole {
+          expect Peers.accounts.has("bo") == periods_of_bo[last_row].ends_with(",")
+        }
+
+        if export.attempt is not :only_planned { latest_seen = last_row }
+      }
+    }
+  })
+}
+
+test "whatever fails, someone whose row is lost keeps their account and documents" {
+  with_office(() => {
+    Peers.transfer_time = 1s
+    sync_whole_export()
+    lose_renewal()
+    _ = simulate(() => sync())
+    expect sync().exit_code == 1
+    expect Peers.accounts["bo"].documents == 5 and Peers.transfers_started == 0
+  })
+}
+
 // ## Whatever happens
 
 const changes_on_a_busy_day: [Str] = [
