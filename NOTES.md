@@ -1,7 +1,7 @@
 # Notes
 
 ## Open questions
-1. **Can an export lose some of a person's rows?** The roster is taken as complete for everyone on it. If a renewal's row is missing, someone who works here counts as having left when their older row ended, and one run blocks them, moves their documents and deletes the account. If the file is cut off just before a leaver's end date, they count as staying, and get their account back. A run can't tell either from a correction by HR. It could instead keep each person's latest row in the ledger, and ask before closing anyone whose row has vanished, or wait some days before any deletion.
+1. **Should a `sync` that can't read the directory still remember the roster's dates?** It does, since it has seen them, and the next export may lack a row. So a run that exits with 2 may have added dates to the ledger, though it changed nothing else. They could be saved only once the directory answers, and a row that only such a run saw could then be lost unnoticed.
 2. **Can the directory refuse to delete an account that a transfer is running into?** One that an administrator starts after a run's last listing isn't seen, and its recipient is deleted. Listing again before each deletion would shorten that time, at the cost of reading every account, but only the directory can close it.
 3. **Should a newcomer wait if an account with no employee id looks like theirs?** They get a second account, even if the ledger knows that the first was theirs until its id was removed. The step could be stuck instead, which would hold up real namesakes too.
 4. **Should someone who vanishes from the roster be blocked?** They can still sign in, and the run exits with 0. If HR drops leavers and doesn't give them an end date, none is ever locked out. They could be blocked, or listed as stuck.
@@ -19,6 +19,7 @@
 6. A run that fails or is killed can be run again, and gives nobody a second account.
 7. A step is listed as done only if the directory showed it done.
 8. No closing is listed for an account that the roster says will be kept.
+9. While someone's row is lost, no transfer is started from their account and it isn't deleted, however many runs there are, and whichever of them fail.
 
 ## Other rules
 - Someone who works here today is staying if their unbroken employment has no end. Otherwise they leave on its last day, however far off, and are never a successor. They do get the reports that the roster itself gives them, since that is HR's choice and not a handover.
@@ -27,6 +28,7 @@
 - Someone is marked "(rehired)" after a break on the roster, or if their last confirmed handover was for a day before their row starts. A renewal alone marks nobody.
 - Nobody's account is closed if their return is on the roster. It's blocked during the break, and kept with its documents. Until then, its `later` step is "block sign-in".
 - Nobody's account is closed if all their rows vanish from the roster. Someone who loses only some is judged by the rest.
+- A row is lost if someone has left by today's roster, and a `sync` has seen a row of theirs that starts after their last day. They're blocked, their reports move and they're no successor. Their transfer is stuck, ahead of any other reason, or their deletion if a transfer is already running or done. A lost row cancels no transfer.
 - An account is created on its owner's first day. One that exists earlier is blocked until then.
 - A username is `given.family` in lower-case ASCII letters, followed by 2, 3 and so on if it has ever been used, in any case. A name with no Latin letters gives `user`. It doesn't change when the name does.
 - A username that was seen with no employee id, or with two, is never given to anyone. Nor is one whose account was gone when it was first seen, as someone's manager or a transfer's recipient.

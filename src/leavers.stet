@@ -140,8 +140,10 @@ fn transfer_step(leaver: Member, last_day: Date, staff: Roster, known: Accounts)
   // It's listed as done just if the directory shows it done.
   claim (result.progress is :done) == rules.may_delete(leaver)
 
-  // Otherwise, once the leaver is blocked and a successor is ready, it's running or due.
+  // Otherwise, once the leaver is blocked and a successor is ready, it's running or due, unless a
+  // row of theirs is lost.
   claim if leaver.account.sign_in is not :allowed
+      and rules.has_no_lost_row(leaver.person, known.ledger)
       and has_ready_successor(leaver.person, staff, known) {
     rules.may_delete(leaver)
       or leaver.account.transfer?.state == TransferState.running
@@ -158,6 +160,10 @@ fn transfer_step(leaver: Member, last_day: Date, staff: Roster, known: Accounts)
     return step(transfer_title(transfer.to), :done)
   }
 
+  if known.ledger.lost_row(leaver.person.id, last_day) is some(start) {
+    return step("transfer documents", row_is_lost(start))
+  }
+
   match succession(leaver.person, staff, known) {
     :to(successor) if account.sign_in is :allowed =>
       step(transfer_title(successor.account.username), :waiting("sign-in to be blocked"))
@@ -170,6 +176,8 @@ fn transfer_step(leaver: Member, last_day: Date, staff: Roster, known: Accounts)
 }
 
 fn transfer_title(to: Str) -> Text { "transfer documents to {to}" }
+
+fn row_is_lost(start: Date) -> Progress { :stuck("the row from {start} has gone from the roster") }
 
 // Returns the transfer that has emptied this account, if there's one for this departure.
 fn final_transfer(account: Account, last_day: Date) -> read Transfer? {
@@ -184,12 +192,20 @@ fn delete_step(leaver: Member, last_day: Date, known: Accounts) -> Step {
 
   // An account is kept for as long as it has to be, and no longer.
   claim result.progress is :due(_) | :waiting(_)
+    or (result.progress is :stuck(_) and not rules.has_no_lost_row(leaver.person, known.ledger))
   claim result.is_due(:delete(leaver))
-    == (rules.may_delete(leaver) and rules.is_unneeded(leaver.account, known.by_username))
+    == (rules.may_delete(leaver)
+      and rules.is_unneeded(leaver.account, known.by_username)
+      and rules.has_no_lost_row(leaver.person, known.ledger))
 
   username = leaver.account.username
-  progress: Progress = if final_transfer(leaver.account, last_day) is none
-      or known.report_count(username) > 0 {
+  is_emptied = final_transfer(leaver.account, last_day) is not none
+
+  // Until there's a transfer, it's that step which a lost row holds up.
+  progress: Progress = if (is_emptied or leaver.account.running_transfer() is not none)
+      and known.ledger.lost_row(leaver.person.id, last_day) is some(start) {
+    row_is_lost(start)
+  } else if not is_emptied or known.report_count(username) > 0 {
     :waiting("the handover")
   } else if known.is_receiving(username) {
     :waiting("a transfer into the account")

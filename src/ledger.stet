@@ -1,9 +1,9 @@
-// What has to be remembered after the directory has forgotten it: whose each username is, and
-// who got each leaver's documents.
+// What has to be remembered after the directory or the roster has forgotten it: whose each username
+// is, who got each leaver's documents, and when each person's latest row starts.
 import json { Json }
 import time { Date }
 import ./directory { Account, Transfer, Username }
-import ./roster { EmployeeId, Person }
+import ./roster { EmployeeId, Person, Roster }
 import ./usernames
 
 // A username is `retired` if it was seen with no employee, or with two. Nobody is given it again.
@@ -18,6 +18,8 @@ pub type Ledger {
   latest: Map<EmployeeId, Username>,
   // Each person's last confirmed transfer. This is only for the report, and decides nothing.
   handovers: Map<EmployeeId, Handover>,
+  // The latest start date that any sync has seen on each person's rows.
+  pub readonly latest_starts: Map<EmployeeId, Date> = Map(),
 }
   claim every method { @keeps(old self) }
 
@@ -28,6 +30,20 @@ pub spec fn Ledger.keeps(self, earlier: Ledger) -> Bool {
   every username, owner in earlier.owners {
     @owners.get(username) == owner or @owners.get(username) == Owner.retired
   }
+}
+
+// Each person's date is the later of the earlier ledger's and this roster's.
+pub spec fn Ledger.has_starts(self, earlier: Ledger, staff: Roster) -> Bool {
+  every id: EmployeeId {
+    @latest_starts.get(id)
+      == later_of(earlier.latest_starts.get(id), staff.people.get(id)?.latest_start)
+  }
+}
+
+spec fn later_of(first: Date?, second: Date?) -> Date? {
+  a = first else return second
+  b = second else return first
+  if a < b { b } else { a }
 }
 
 // Only the person who has this account could be given its username.
@@ -80,6 +96,21 @@ pub fn Ledger.username_for(self, id: EmployeeId) -> Username? {
 }
 
 pub fn Ledger.last_handover(self, id: EmployeeId) -> read Handover? { @handovers.get(id) }
+
+pub fn Ledger.remember_starts(edit self, staff: Roster) {
+  claim @has_starts(old self, staff)
+
+  for id, person in staff.people {
+    if @latest_starts.get(id) is some(seen) and seen >= person.latest_start { continue }
+    @latest_starts[id] = person.latest_start
+  }
+}
+
+// Returns when a row began that a sync has seen, and that a leaver's rows no longer reach.
+pub fn Ledger.lost_row(self, id: EmployeeId, last_day: Date) -> Date? {
+  start = try @latest_starts.get(id)
+  if start > last_day { start } else { none }
+}
 
 // Records an account that the directory has, whoever made it.
 pub fn Ledger.observe(edit self, account: Account) {

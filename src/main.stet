@@ -36,6 +36,13 @@ claim before StateFolder.save(folder, saved) {
     and sync.is_complete(saved)
 }
 
+// It also has the latest start date of each person, from this run's roster or an earlier one's.
+claim before StateFolder.save(_, saved) {
+  last StateFolder.load(_) returned loaded
+    and last roster.parse(_, _) returned staff
+    and saved.has_starts(loaded, staff)
+}
+
 // Nothing else changes the ledger's file.
 claim never uses files except [files.read, StateFolder.create, StateFolder.lock, StateFolder.save]
 
@@ -89,7 +96,7 @@ data SyncOptions is cli.Cli {
 
 Options is cli.Cli { state as "--state FOLDER", command as "COMMAND" }
 
-// A run that ends with this has changed nothing.
+// A run that ends with this has changed nothing in the directory.
 type CannotStart { message: Text }
 
 fn read_roster(file: cli.File) -> Roster {
@@ -144,7 +151,14 @@ fn synchronize(roster_file: cli.File, folder: StateFolder, max_wait: Duration) -
 
   staff = read_roster(roster_file)
   api = connect()
-  var run = Run(load_ledger(folder), list_accounts(api))
+  var remembered = load_ledger(folder)
+  remembered.remember_starts(staff)
+
+  // The next export may lack a row that this one has, so its dates are saved even if the directory
+  // never answers. If the disk refuses, the run saves again before it changes anything.
+  folder.save(remembered) catch e { Log.line("handover: can't save the roster's dates yet: {e}") }
+
+  var run = Run(remembered, list_accounts(api))
   run.work(staff, api, folder, max_wait) catch e {
     _ = print_report(run.checklists(staff))
     return io.report(1, "handover: stopped early: {e}")

@@ -1060,6 +1060,70 @@ test "someone whose row is lost is blocked, and keeps their account until it com
   })
 }
 
+test "a lost row is the reason that's given, whatever else holds up the transfer" {
+  with_office(() => {
+    sync_whole_export()
+    top = each(whole_export[0], "E1,Cy,Young,,2015-04-01,2030-01-01")
+    write_roster([top, whole_export[1], whole_export[3]])
+    Peers.set_sign_in("cy", each(SignIn.all))
+    for run in [plan(), sync()] {
+      expect run.exit_code == 1
+      expect lines_for_bo(run).has("  stuck    transfer documents: {lost_renewal}")
+    }
+  })
+}
+
+test "a lost row keeps an account whose transfer is already running or done" {
+  with_office(() => {
+    add_accounts_for_export()
+    lose_renewal()
+    expect sync("0s").exit_code == 3
+
+    // One run sees the renewal, but can't act on it.
+    write_roster(whole_export)
+    Peers.refuses_lists = true
+    expect sync().exit_code == 2
+
+    Peers.refuses_lists = false
+    lose_renewal()
+    for (max_wait, transfer) in [
+      ("0s", "pending  transfer documents to cy: waiting for the directory, with 5 documents left"),
+      ("10m", "done     transfer documents to cy"),
+    ] {
+      run = sync(max_wait)
+      expect run.exit_code == 1 and Peers.accounts.has("bo")
+      expect lines_for_bo(run)[3..]
+        == ["  {transfer}", "  stuck    delete the account: {lost_renewal}"]
+    }
+  })
+}
+
+test "a lost row changes nothing for an account that's already gone" {
+  with_office(() => {
+    add_accounts_for_export()
+    lose_renewal()
+    closed = sync()
+    write_roster([whole_export[0], whole_export[1], "E2,Bo,Lee,E1,2028-01-01,", whole_export[3]])
+    expect closed.exit_code == 0 and sync().exit_code == 0
+
+    lose_renewal()
+    expect sync() == CommandResult { stdout: closed.stdout }
+  })
+}
+
+test "a ledger from before dates were kept opens with its usernames, and no dates" {
+  with_office(() => {
+    write_file(
+      "state/ledger.json",
+      `{"owners":{"di.old":{"employee":"E4"}},"latest":{"E4":"di.old"},"handovers":{}}`,
+    )
+    add_accounts_for_export()
+    write_roster([whole_export[0], whole_export[1], "E4,Di,New,E1,2026-02-01,"])
+    expect sync().exit_code == 0 and not Peers.accounts.has("bo")
+    expect Peers.username_of("E4") == "di.old"
+  })
+}
+
 // A model of a series of exports, each of which has only some of Bo's rows, and is given to a run
 // that may fail.
 
@@ -1249,8 +1313,8 @@ test "two runs that start together, in any order, give each newcomer one account
 }
 
 // A model of an office of five namesakes. E0 is at the top and always stays, and everyone else's
-// manager has a lower number. Anyone's dates may be split into several rows, which the model
-// ignores.
+// manager has a lower number. Anyone's dates may be split into several rows, which only matters
+// once one of them is lost.
 
 table Situation | dates: Str              | works_here: Bool {
   stays         | "2020-01-01,"           | true
@@ -1309,17 +1373,34 @@ fn Office.write(self) {
   write_roster(rows.map(row => row[..]))
 }
 
+// Whether they've left by the last of these rosters, and any had a row that starts after that.
+fn has_lost_row(offices: [Office], number: Int) -> Bool {
+  offices[offices.size - 1].situation(number) is :has_left and offices.any(office => {
+    office.places[number - 1].periods().any(period => period.cut(',').0 > "2027-02-28")
+  })
+}
+
+fn has_stuck_account(offices: [Office]) -> Bool {
+  [1, 2, 3, 4].any(number => {
+    has_lost_row(offices, number) and Peers.username_of("E{number}") is not none
+  })
+}
+
 test "through any changes to the roster, the directory matches a simple model" (history: History) {
   with_office(() => {
     Peers.transfer_time = 1s
     var documents = List<Int?>.filled(5, none)  // This is none for someone with no account.
-    for office in history {
+    for at, office in history {
       office.write()
-      expect sync().exit_code == 0
+      so_far = history[..at + 1]
+      expected_code = if has_stuck_account(so_far) { 1 } else { 0 }
+      expect sync().exit_code == expected_code
 
       for number in 0..5 {
         if office.situation(number).works_here { documents[number] = documents[number] else 0 }
-        if office.situation(number) is :has_left and documents[number].take() is some(count) {
+        if office.situation(number) is :has_left
+            and not has_lost_row(so_far, number)
+            and documents[number].take() is some(count) {
           heir = office.first_staying_above(number)
           documents[heir] = (documents[heir] else panic("managers come first")) + count
         }
@@ -1355,13 +1436,18 @@ test "a roster that changes during transfers never loses a document" (history: H
       Peers.add("sam{number}", "E{number}", "Sam Lee", documents: 10)
     }
 
-    for office in history {
+    for at, office in history {
       office.write()
-      expect sync("0s").exit_code is 0 | 3
+      exit_code = sync("0s").exit_code
+      expect if has_stuck_account(history[..at + 1]) { exit_code == 1 } else { exit_code is 0 | 3 }
       wait(40s)
     }
 
-    if not history.is_empty() { expect sync().exit_code == 0 }
+    if not history.is_empty() {
+      expected_code = if has_stuck_account(history) { 1 } else { 0 }
+      expect sync().exit_code == expected_code
+    }
+
     expect Peers.accounts.values().sum(account => account.documents) == 50
   })
 }

@@ -32,7 +32,8 @@ pub type Person {
   pub readonly given_name: Text,
   pub readonly family_name: Text,
   pub readonly manager: EmployeeId?,
-  pub readonly start: Date,  // of the row that describes them, which may be a renewal
+  pub readonly start: Date,         // of the row that describes them, which may be a renewal
+  pub readonly latest_start: Date,  // of any of their rows
   pub readonly standing: Standing,
   pub readonly has_worked_here_before: Bool,  // with a break between then and this employment
   pub readonly will_return: Bool,             // after a break that follows this employment
@@ -258,6 +259,7 @@ spec fn Person.matches(self, history: [Stint], today: Date) -> Bool {
 
   follows_from(@standing, history, today)
     and @has_breaks_of(history)
+    and is_latest_start(@latest_start, history)
     and any stint in history { stint.describes(self) and stint.is_chosen(history, today) }
 }
 
@@ -305,6 +307,10 @@ spec fn Person.has_breaks_of(self, history: [Stint]) -> Bool {
   comes_back and left_on and is_rehire
 }
 
+spec fn is_latest_start(day: Date, history: [Stint]) -> Bool {
+  (any stint in history { stint.start == day }) and every stint in history { stint.start <= day }
+}
+
 // The line of managers, and so each successor, comes from the row that describes someone.
 spec fn Stint.describes(self, person: Person) -> Bool {
   person.given_name == @given_name
@@ -341,6 +347,7 @@ fn person_on(id: EmployeeId, history: [Stint], today: Date) -> Person {
     family_name: stint.family_name,
     manager: if stint.manager == id { none } else { stint.manager },
     start: stint.start,
+    latest_start: history[history.size - 1].start,
     standing: standing_on(today, stint.start, history[last].end),
     has_worked_here_before: last_renewal(history, 0) < at,
     will_return: last < history.size - 1,

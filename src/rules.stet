@@ -95,9 +95,19 @@ pub spec fn fits(
     :start_transfer(leaver, _, successor) => is_current(leaver, staff, listed)
       and is_current(successor, staff, listed)
       and staff.is_successor(leaver.person, successor.person)
+      and has_no_lost_row(leaver.person, ledger)
     :cancel_transfer(from, transfer) =>
       listed.get(from.username) == from and not is_right(from, transfer, staff, listed)
-    :delete(leaver) => is_current(leaver, staff, listed) and is_unneeded(leaver.account, listed)
+    :delete(leaver) => is_current(leaver, staff, listed)
+      and is_unneeded(leaver.account, listed)
+      and has_no_lost_row(leaver.person, ledger)
+  }
+}
+
+// No sync has seen a row of theirs that starts after the day on which they now seem to have left.
+pub spec fn has_no_lost_row(person: Person, ledger: Ledger) -> Bool {
+  if person.standing is :left(last_day) and ledger.latest_starts.get(person.id) is some(start) {
+    start <= last_day
   }
 }
 
