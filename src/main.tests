@@ -1124,6 +1124,33 @@ test "a ledger from before dates were kept opens with its usernames, and no date
   })
 }
 
+test "someone who vanishes from the roster is stuck for as long as they can sign in" {
+  with_office(() => {
+    sync_whole_export()
+    Peers.add("temp", "C7", "Temp")
+    write_roster(whole_export[..3])
+    untouched = copy Peers.accounts
+    for run in [plan(), sync()] {
+      expect run.exit_code == 1 and Peers.accounts == untouched
+      expect run.stdout.ends_with("""
+        ada isn't on the roster
+          stuck    block sign-in: E3 has gone from the roster
+        temp isn't on the roster
+        Steps: 8 done, 0 pending, 0 later, 1 stuck
+
+        """)
+    }
+
+    Peers.set_sign_in("ada", each(:suspended, :blocked))
+    expect sync().exit_code == 0
+
+    Peers.set_sign_in("ada", :allowed)
+    Peers.add("ada.admin", "E3", "Ada King")
+    run = sync()
+    expect run.exit_code == 1 and run.stdout.ends_with("0 later, 2 stuck\n")
+  })
+}
+
 // A model of a series of exports, each of which has only some of Bo's rows, and is given to a run
 // that may fail.
 
