@@ -1214,6 +1214,32 @@ test "through any exports and failures, an account is closed just if no row is l
   })
 }
 
+test "through any exports and failures, no run succeeds while someone who vanished can sign in" (
+  exports: Exports,
+) {
+  with_office(() => {
+    Peers.transfer_time = 1s
+    Peers.add("cy", "E1", "Cy Young")
+    Peers.add("bo", "E2", "Bo Lee", manager: "cy")
+    var was_seen = false
+    for export in exports {
+      sign_in = Peers.accounts.get("bo")?.sign_in
+      exit_code = export.run()
+      if export.last_row() is none {
+        is_at_large = was_seen and sign_in == SignIn.allowed
+        if is_at_large { expect exit_code != 0 }
+        if export.attempt is :whole {
+          expect exit_code == if is_at_large { 1 } else { 0 }
+        }
+
+        expect Peers.accounts.get("bo")?.sign_in == sign_in
+      } else if export.attempt is not :only_planned {
+        was_seen = true
+      }
+    }
+  })
+}
+
 test "whatever fails, someone whose row is lost keeps their account and documents" {
   with_office(() => {
     Peers.transfer_time = 1s
