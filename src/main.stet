@@ -145,6 +145,14 @@ fn synchronize(roster_file: cli.File, folder: StateFolder, max_wait: Duration) -
 
   claim if succeeds { sync.ends_with_all_saved() }
 
+  // No run exits with 0 while someone who has vanished from the roster can sign in.
+  claim if succeeds and result == 0 {
+    last roster.parse(_, _) returned staff
+      and last plan.checklists(_, listed, _) returned _
+      and last StateFolder.save(_, saved) returned _
+      and not rules.has_any_at_large(staff, listed, saved)
+  }
+
   _lock = folder.lock() catch e {
     fail CannotStart { message: "can't use the state folder: {e}" }
   }

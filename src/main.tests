@@ -826,7 +826,7 @@ test "no handover is listed for an account deleted by hand, even after an earlie
       expect sync().exit_code == 0 and not Peers.accounts.has("ada")
     }
 
-    write_roster([team[0], team[1], team[2], "E1,Ada,King,E2,2027-03-01,2027-03-01"])
+    write_roster(team + ["E1,Ada,King,E2,2027-03-01,2027-03-01"])
     expect sync().exit_code == 0 and Peers.accounts.has("ada")
 
     _ = Peers.accounts.swap_remove("ada")
@@ -1337,8 +1337,13 @@ test "whatever fails, a deleted account's username isn't given to a namesake" {
     _ = simulate(() => sync())
     wait(1m)
 
+    // This roster lacks E1, which is stuck if that run saved her date and then didn't block her.
+    saved = json.decode_saved<Ledger>(read_file("state/ledger.json") else panic("init made it"))
+    is_stuck =
+      saved.latest_starts.has("E1") and Peers.accounts.get("ada.king")?.sign_in == SignIn.allowed
     write_roster([team[2], "E9,Ada,King,E3,2027-03-01,"])
-    expect sync().exit_code == 0 and Peers.username_of("E9") == "ada.king2"
+    expect sync().exit_code == if is_stuck { 1 } else { 0 }
+    expect Peers.username_of("E9") == "ada.king2"
   })
 }
 

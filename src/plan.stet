@@ -24,6 +24,8 @@ pub fn checklists(
     if should_block(account, staff) { has_block(result, account) }
   }
 
+  claim if rules.has_any_at_large(staff, listed, ledger) { steps.has_stuck(result) }
+
   with_accounts = Set.of(listed.filter_map((_, account) => account.employee_id))
   newcomers = staff.people.filter_map((id, person) => {
     if person.is_employed() and not with_accounts.has(id) { person } else { none }
@@ -85,10 +87,20 @@ fn off_roster(account: Account, staff: Roster, known: Accounts) -> Checklist {
   proved require known.by_username.get(account.username) == account
   proved require rules.owner_of(account, staff) is none
   claim all_fit(result.steps, staff, known.by_username, known.ledger)
+  claim if rules.is_at_large(account, staff, known.ledger) { result.has_stuck() }
 
   cancellation = optional(leavers.cancel_step(account, staff, known))
+  block = optional(vanished_step(account, known.ledger))
   new_manager = optional(leavers.new_manager_step(account, staff, known))
-  Checklist { person: none, username: account.username, steps: cancellation + new_manager }
+  Checklist { person: none, username: account.username, steps: cancellation + block + new_manager }
+}
+
+// Someone who is no longer on the roster isn't blocked, since an export that's cut off would then
+// lock out half the staff.
+fn vanished_step(account: Account, ledger: Ledger) -> Step? {
+  id = try account.employee_id
+  if account.sign_in is not :allowed or not ledger.latest_starts.has(id) { return none }
+  step("block sign-in", :stuck("{id} has gone from the roster"))
 }
 
 spec fn has_block(all: [Checklist], account: Account) -> Bool {

@@ -18,6 +18,8 @@ fn count(checklists: [Checklist], wanted: Status) -> Int {
 }
 
 pub fn exit_code(checklists: [Checklist]) -> u8 {
+  claim (result == 1) == steps.has_stuck(checklists)
+
   if count(checklists, :stuck) > 0 { 1 } else if count(checklists, :pending) > 0 { 3 } else { 0 }
 }
 

@@ -111,6 +111,22 @@ pub spec fn has_no_lost_row(person: Person, ledger: Ledger) -> Bool {
   }
 }
 
+// Whether this account can sign in, although its owner was on an earlier roster and isn't on this.
+pub spec fn is_at_large(account: Account, staff: Roster, ledger: Ledger) -> Bool {
+  account.sign_in is :allowed
+    and account.employee_id is some(id)
+    and ledger.latest_starts.has(id)
+    and not staff.people.has(id)
+}
+
+pub spec fn has_any_at_large(
+  staff: Roster,
+  listed: Map<Username, Account>,
+  ledger: Ledger,
+) -> Bool {
+  any _, account in listed { is_at_large(account, staff, ledger) }
+}
+
 // No account reports to this one, and no documents are on their way to it.
 pub spec fn is_unneeded(account: Account, listed: Map<Username, Account>) -> Bool {
   (every _, other in listed { other.manager != account.username })

@@ -98,6 +98,14 @@ pub spec fn Step.is_due(self, action: Action) -> Bool {
   @progress is :due(change) and change.action == action
 }
 
+pub spec fn has_stuck(checklists: [Checklist]) -> Bool {
+  any checklist in checklists { checklist.has_stuck() }
+}
+
+pub spec fn Checklist.has_stuck(self) -> Bool {
+  any each_step in @steps { each_step.progress is :stuck(_) }
+}
+
 pub data Task { username: Username, title: Text, change: Change }
 
 // Returns one due step for each account, and only urgent ones if there are any. An account's next

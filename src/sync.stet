@@ -77,6 +77,7 @@ fn Run.record_listing(edit self, take listed: Map<Username, Account>) {
 pub fn Run.checklists(edit self, staff: Roster) -> List<Checklist> {
   claim identical(@accounts, old @accounts)
   claim every checklist in result { steps.all_fit(checklist.steps, staff, @accounts, @ledger) }
+  claim if rules.has_any_at_large(staff, @accounts, @ledger) { steps.has_stuck(result) }
 
   var checklists = plan.checklists(staff, @accounts, edit @ledger)
   for edit checklist in checklists {
