@@ -1251,6 +1251,29 @@ test "whatever fails, someone whose row is lost keeps their account and document
   })
 }
 
+// ## Accounts with no employee id
+
+const newcomers: [Str] = ["E4,Di,New,E1,2026-02-01,", "E5,Ed,Ray,E1,2026-02-01,"]
+
+test "a newcomer is stuck while an account with no employee id looks like theirs" {
+  with_office(() => {
+    sync_whole_export()
+    Peers.add("Di.New", none, "D. New")
+    Peers.add("eray", none, "ED RAY")
+    write_roster(whole_export + newcomers + ["E6,Flo,Top,E1,2026-02-01,"])
+    run = sync()
+    expect run.exit_code == 1
+    expect Peers.accounts.keys() == ["cy", "bo", "ada", "Di.New", "eray", "flo.top"]
+    expect run.stdout.contains("""
+      Di New (E4, no account) is staying
+        stuck    create the account: Di.New has no employee id, and may be theirs
+      Ed Ray (E5, no account) is staying
+        stuck    create the account: eray has no employee id, and may be theirs
+      Flo Top
+      """)
+  })
+}
+
 // ## Whatever happens
 
 const changes_on_a_busy_day: [Str] = [
