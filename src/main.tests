@@ -1274,6 +1274,29 @@ test "a newcomer is stuck while an account with no employee id looks like theirs
   })
 }
 
+test "an account is created just if none with no employee id has that name or username" {
+  with_office(() => {
+    (username, is_theirs) =
+      each(("zoe.isik", true), ("ZOE.Isik", true), ("zoe.isik2", false), ("zoe", false))
+    (name, is_their_name) = each(
+      ("Zoë Işık", true),
+      ("ZOË IŞIK", true),
+      ("zoe\u{308} ışık", true),
+      ("Zoe Isik", false),
+      ("Zoë", false),
+      ("", false),
+    )
+    (employee_id, has_no_id) = each<(Text?, Bool)>((none, true), ("", true), ("C7", false))
+    Peers.add(username, employee_id, name)
+    write_roster(["E1,Zoë,Işık,,2020-01-01,"])
+
+    is_stuck = has_no_id and (is_theirs or is_their_name)
+    expect plan().exit_code == if is_stuck { 1 } else { 3 }
+    expect sync().exit_code == if is_stuck { 1 } else { 0 }
+    expect (Peers.username_of("E1") is none) == is_stuck
+  })
+}
+
 // ## Whatever happens
 
 const changes_on_a_busy_day: [Str] = [
