@@ -3,7 +3,6 @@
 ## Open questions
 1. **Should a `sync` that can't read the directory still remember the roster's dates?** It does, since it has seen them, and the next export may lack a row. So a run that exits with 2 may have added dates to the ledger, though it changed nothing else. They could be saved only once the directory answers, and a row that only such a run saw could then be lost unnoticed.
 2. **Can the directory refuse to delete an account that a transfer is running into?** One that an administrator starts after a run's last listing isn't seen, and its recipient is deleted. Listing again before each deletion would shorten that time, at the cost of reading every account, but only the directory can close it.
-3. **Should a newcomer wait if an account with no employee id looks like theirs?** They get a second account, even if the ledger knows that the first was theirs until its id was removed. The step could be stuck instead, which would hold up real namesakes too.
 5. **Should a run notice midnight?** It keeps the date that it started on, so someone whose last day ends during the run can sign in until the next one, and a long `--wait` turns that one away. It could read the roster and the date again after each wait.
 6. **Should leavers be blocked even when a run can't go on?** One invalid row, one account that can't be decoded or a full disk stops it before anyone is blocked, with exit code 1 or 2. It could block those whom it's sure of first.
 7. **Are there usernames that were used before the first `sync`, or that the directory reserves?** The ledger starts empty and `plan` saves nothing, so the name of an account that no `sync` saw or heard of can be given again. One that gets a 409 without being an account is stuck on every run. `init` could take a list of both.
@@ -20,6 +19,7 @@
 8. No closing is listed for an account that the roster says will be kept.
 9. While someone's row is lost, no transfer is started from their account and it isn't deleted, however many runs there are, and whichever of them fail.
 10. No `sync` exits 0 while someone who has vanished from the roster can sign in.
+11. Nobody is given an account while one with no employee id looks like theirs.
 
 ## Other rules
 - Someone who works here today is staying if their unbroken employment has no end. Otherwise they leave on its last day, however far off, and are never a successor. They do get the reports that the roster itself gives them, since that is HR's choice and not a handover.
@@ -30,6 +30,7 @@
 - Someone has vanished if a `sync` has seen a row of theirs, and today's roster has none. They aren't blocked or closed, and "block sign-in" is stuck for each account with their employee id that can sign in. Someone who loses only some rows is judged by the rest.
 - A row is lost if someone has left by today's roster, and a `sync` has seen a row of theirs that starts after their last day. They're blocked, their reports move and they're no successor. Their transfer is stuck, ahead of any other reason, or their deletion if a transfer is already running or done. A lost row cancels no transfer.
 - An account is created on its owner's first day. One that exists earlier is blocked until then.
+- An account with no employee id, or an empty one, looks like someone's if it has their full name, or the username that their name gives before any number. So `cy.young` looks like Cy Young's, and `cy.young2` only does by its name. Case is ignored, even between Turkish İ and i or I and ı, and so are spaces around a name, but accents count. While there's one, creating their account is stuck, naming the first by username, and no username is invented for them.
 - A username is `given.family` in lower-case ASCII letters, followed by 2, 3 and so on if it has ever been used, in any case. A name with no Latin letters gives `user`. It doesn't change when the name does.
 - A username that was seen with no employee id, or with two, is never given to anyone. Nor is one whose account was gone when it was first seen, as someone's manager or a transfer's recipient.
 - One invalid row refuses the whole roster: no id, no name, an end before the start, or one person's rows overlapping. A manager who isn't on the roster only makes the steps that need them stuck.

@@ -116,7 +116,7 @@ test "plan lists each person's steps, and changes nothing" {
       "E2,Bo,Li,,2027-04-01,",
       "E3,Cy,Young,,2020-01-01,2021-01-01",
     ])
-    Peers.add("ada.king", none, "Someone Else")
+    Peers.add("ada.king", "C7", "Someone Else")
     (ledger_before, since) = (read_file("state/ledger.json"), checkpoint())
     expected = """
       Ada King (E1, ada.king2) is staying
@@ -1294,6 +1294,32 @@ test "an account is created just if none with no employee id has that name or us
     expect plan().exit_code == if is_stuck { 1 } else { 3 }
     expect sync().exit_code == if is_stuck { 1 } else { 0 }
     expect (Peers.username_of("E1") is none) == is_stuck
+  })
+}
+
+test "of several accounts that look like someone's, the first by username is named" {
+  with_office(() => {
+    (other, first) = each(("a.new", "a.new"), ("new", "di.new"))
+    Peers.add("zz", none, "Di New")
+    Peers.add("di.new", none, "Desk")
+    Peers.add(other, none, "di new")
+    write_roster(["E4,Di,New,,2026-02-01,"])
+    expect sync().stdout.contains("create the account: {first} has no employee id")
+  })
+}
+
+test "no username is invented for someone who is stuck, and a later start isn't stuck" {
+  with_office(() => {
+    Peers.add("dnew", none, "Di New")
+    write_roster(["E4,Di,New,,2027-03-02,"])
+    expect sync().exit_code == 0
+
+    wait(24h)
+    expect sync().exit_code == 1
+
+    Peers.accounts["dnew"].employee_id = "E4"
+    write_roster(["E4,Di,New,,2027-03-02,", "E5,Di,New,,2027-03-02,"])
+    expect sync().exit_code == 0 and Peers.username_of("E5") == "di.new"
   })
 }
 

@@ -4,6 +4,7 @@ import ./accounts { Accounts, Member }
 import ./directory { Account, Username }
 import ./leavers
 import ./ledger { Ledger }
+import ./lookalikes { Lookalikes }
 import ./roster { Person, Roster }
 import ./rules
 import ./steps { Checklist, Step, all_fit, due, step }
@@ -27,8 +28,10 @@ pub fn checklists(
   claim if rules.has_any_at_large(staff, listed, ledger) { steps.has_stuck(result) }
 
   with_accounts = Set.of(listed.filter_map((_, account) => account.employee_id))
+  unmatched = Lookalikes(listed)
   newcomers = staff.people.filter_map((id, person) => {
-    if person.is_employed() and not with_accounts.has(id) { person } else { none }
+    is_new = person.is_employed() and not with_accounts.has(id)
+    if is_new and unmatched.first_for(person) is none { person } else { none }
   })
 
   ledger.reserve_usernames(newcomers)
@@ -42,7 +45,7 @@ pub fn checklists(
       }
     }
 
-    all.append(person_checklists(person, staff, known))
+    all.append(person_checklists(person, staff, known, unmatched))
   }
 
   for _, account in listed {
@@ -52,8 +55,13 @@ pub fn checklists(
   all
 }
 
-fn person_checklists(person: Person, staff: Roster, known: Accounts) -> List<Checklist> {
-  proved require staff.lists(person)
+fn person_checklists(
+  person: Person,
+  staff: Roster,
+  known: Accounts,
+  unmatched: Lookalikes,
+) -> List<Checklist> {
+  proved require staff.lists(person) and identical(unmatched.listed, known.by_username)
   claim every checklist in result {
     all_fit(checklist.steps, staff, known.by_username, known.ledger)
   }
@@ -65,7 +73,7 @@ fn person_checklists(person: Person, staff: Roster, known: Accounts) -> List<Che
   }
 
   owned = known.of(person)
-  if owned.is_empty() { return [without_account(person, known)] }
+  if owned.is_empty() { return [without_account(person, known, unmatched)] }
   owned.map(member => with_account(member, staff, known))
 }
 
@@ -123,9 +131,9 @@ spec fn blocks(own_steps: [Step], account: Account) -> Bool {
   }
 }
 
-fn without_account(person: Person, known: Accounts) -> Checklist {
+fn without_account(person: Person, known: Accounts, unmatched: Lookalikes) -> Checklist {
   steps: List<Step> = match person.standing {
-    :staying | :leaving(_) => [step("create the account", due(:create(person)))]
+    :staying | :leaving(_) => [create_step(person, unmatched)]
     :expected(start) => [step("create the account", :later("on {start}"))]
     :left(last_day) => leavers.closed_steps(person, last_day, known)
   }
@@ -136,6 +144,15 @@ fn without_account(person: Person, known: Accounts) -> Checklist {
     steps,
     is_rehire: is_rehire(person, known.ledger),
   }
+}
+
+fn create_step(person: Person, unmatched: Lookalikes) -> Step {
+  proved require person.is_employed()
+
+  step("create the account", match unmatched.first_for(person) {
+    some(username) => :stuck("{username} has no employee id, and may be theirs")
+    none => due(:create(person))
+  })
 }
 
 // The ledger still knows of an earlier departure when the roster has only the new row, or

@@ -4,8 +4,10 @@ import time { Date }
 import ./accounts { Member }
 import ./directory { Account, Transfer, Username }
 import ./ledger { Ledger }
+import ./lookalikes { name_key }
 import ./roster { Person, Roster }
 import ./steps { Action }
+import ./usernames
 
 // A new account can sign in, so it's only made for someone who works here today.
 pub spec fn may_create(person: Person) -> Bool { person.standing is :staying | :leaving(_) }
@@ -80,7 +82,8 @@ pub spec fn fits(
   opaque
 
   match action {
-    :create(person) => staff.lists(person) and has_no_account(person, listed)
+    :create(person) =>
+      staff.lists(person) and has_no_account(person, listed) and has_no_lookalike(person, listed)
     :rename(member) | :block(member) | :unblock(member) => is_current(member, staff, listed)
     :set_manager(report, manager) => is_current(report, staff, listed)
       and report.person.standing is :staying | :leaving(_)
@@ -137,6 +140,18 @@ pub spec fn is_unneeded(account: Account, listed: Map<Username, Account>) -> Boo
 pub spec fn has_no_account(person: Person, listed: Map<Username, Account>) -> Bool {
   every _, account in listed { account.employee_id != person.id }
 }
+
+// No account without an id has their name, or the username that it gives before any number.
+pub spec fn has_no_lookalike(person: Person, listed: Map<Username, Account>) -> Bool {
+  every _, account in listed {
+    if has_no_id(account) {
+      name_key(account.name) != name_key(person.name())
+        and account.username.lower_ascii() != usernames.stem(person.given_name, person.family_name)
+    }
+  }
+}
+
+pub spec fn has_no_id(account: Account) -> Bool { account.employee_id is none | some("") }
 
 // Whether a transfer goes from someone who has left to an account of their successor's.
 pub spec fn is_right(

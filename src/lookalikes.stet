@@ -1,0 +1,55 @@
+// Finds the accounts that have no employee id, and may be those of people who seem to have none.
+import unicode
+import ./directory { Account, Username }
+import ./roster { Person }
+import ./rules
+import ./usernames
+
+// Each map gives the first account by username that has that key.
+pub type Lookalikes {
+  pub readonly listed: read Map<Username, Account>,
+  by_name: Map<Text, Username>,
+  by_username: Map<Text, Username>,
+}
+  claim every _, account in @listed {
+    if rules.has_no_id(account) {
+      @by_name.has(name_key(account.name)) and @by_username.has(account.username.lower_ascii())
+    }
+  }
+
+pub fn Lookalikes.new(listed: Map<Username, Account>) -> Lookalikes {
+  claim identical(result.listed, listed)
+
+  var by_name = Map<Text, Username>(), by_username = Map<Text, Username>()
+  for _, account in listed {
+    if account.employee_id is some(id) and not id.is_empty() { continue }
+    keep_first(edit by_name, name_key(account.name), account.username)
+    keep_first(edit by_username, account.username.lower_ascii(), account.username)
+  }
+
+  Lookalikes { listed, by_name, by_username }
+}
+
+fn keep_first(edit firsts: Map<Text, Username>, key: Str, username: Username) {
+  edit first = firsts.get_or_insert(key, username)
+  if username < first { first = username }
+}
+
+// Returns the first account by username that looks like this person's.
+pub fn Lookalikes.first_for(self, person: Person) -> Username? {
+  claim if result is none { rules.has_no_lookalike(person, @listed) }
+
+  with_name = @by_name.get(name_key(person.name()))
+  with_username = @by_username.get(usernames.stem(person.given_name, person.family_name))
+  if with_name is some(a) and with_username is some(b) and b < a { return b }
+  with_name else with_username
+}
+
+// Names that differ only in case have the same key. Unicode's own key leaves out Turkish and
+// Azerbaijani, where the capital of i is İ and that of ı is I.
+pub fn name_key(name: Str) -> Text {
+  unicode.name_key(name).replace("i\u{307}", "i").replace("ı", "i")
+}
+
+expect name_key("ƏLİ IŞIK") == name_key("Əli Işık")
+expect name_key("STRAUSS") == name_key("Strauß")
