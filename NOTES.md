@@ -18,8 +18,8 @@
 7. A step is listed as done only if the directory showed it done.
 8. No closing is listed for an account that the roster says will be kept.
 9. While someone's row is lost, no transfer is started from their account and it isn't deleted, however many runs there are, and whichever of them fail.
-10. No `sync` exits 0 while someone who has vanished from the roster can sign in.
-11. Nobody is given an account while one with no employee id looks like theirs.
+10. No `sync` exits 0 while someone who has vanished from the roster, and isn't confirmed, can sign in.
+11. Unless they're confirmed, nobody is given an account while one with no employee id looks like theirs.
 
 ## Other rules
 - Someone who works here today is staying if their unbroken employment has no end. Otherwise they leave on its last day, however far off, and are never a successor. They do get the reports that the roster itself gives them, since that is HR's choice and not a handover.
@@ -29,6 +29,7 @@
 - Nobody's account is closed if their return is on the roster. It's blocked during the break, and kept with its documents. Until then, its `later` step is "block sign-in".
 - Someone has vanished if a `sync` has seen a row of theirs, and today's roster has none. They aren't blocked or closed, and "block sign-in" is stuck for each account with their employee id that can sign in. Someone who loses only some rows is judged by the rest.
 - A row is lost if someone has left by today's roster, and a `sync` has seen a row of theirs that starts after their last day. They're blocked, their reports move and they're no successor. Their transfer is stuck, ahead of any other reason, or their deletion if a transfer is already running or done. A lost row cancels no transfer.
+- `--confirm` forgets the date that earlier rosters gave someone, and today's is remembered in its place. `plan`, or a `sync` that exits with 2, forgets nothing for later runs. That no account looks like theirs holds for one run only. An unknown id changes nothing.
 - An account is created on its owner's first day. One that exists earlier is blocked until then.
 - An account with no employee id, or an empty one, looks like someone's if it has their full name, or the username that their name gives before any number. So `cy.young` looks like Cy Young's, and `cy.young2` only does by its name. Case is ignored, even between Turkish İ and i or I and ı, and so are spaces around a name, but accents count. While there's one, creating their account is stuck, naming the first by username, and no username is invented for them.
 - A username is `given.family` in lower-case ASCII letters, followed by 2, 3 and so on if it has ever been used, in any case. A name with no Latin letters gives `user`. It doesn't change when the name does.

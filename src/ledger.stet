@@ -32,11 +32,12 @@ pub spec fn Ledger.keeps(self, earlier: Ledger) -> Bool {
   }
 }
 
-// Each person's date is the later of the earlier ledger's and this roster's.
+// Each person's date is the later of the earlier ledger's and this roster's, unless it's confirmed.
 pub spec fn Ledger.has_starts(self, earlier: Ledger, staff: Roster) -> Bool {
   every id: EmployeeId {
-    @latest_starts.get(id)
-      == later_of(earlier.latest_starts.get(id), staff.people.get(id)?.latest_start)
+    on_roster = staff.people.get(id)?.latest_start
+    @latest_starts.get(id) == later_of(earlier.latest_starts.get(id), on_roster)
+      or (staff.confirmed.has(id) and @latest_starts.get(id) == on_roster)
   }
 }
 
@@ -103,6 +104,26 @@ pub fn Ledger.remember_starts(edit self, staff: Roster) {
   for id, person in staff.people {
     if @latest_starts.get(id) is some(seen) and seen >= person.latest_start { continue }
     @latest_starts[id] = person.latest_start
+  }
+}
+
+// Forgets the dates that earlier rosters gave the people who are confirmed.
+pub fn Ledger.forget_confirmed(edit self, staff: Roster) {
+  claim every id: EmployeeId {
+    @latest_starts.get(id)
+      == if staff.confirmed.has(id) {
+        staff.people.get(id)?.latest_start
+      } else {
+        (old @latest_starts).get(id)
+      }
+  }
+
+  for id in staff.confirmed {
+    if staff.people.get(id) is some(person) {
+      @latest_starts[id] = person.latest_start
+    } else {
+      _ = @latest_starts.swap_remove(id)
+    }
   }
 }
 

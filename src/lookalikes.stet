@@ -1,7 +1,7 @@
 // Finds the accounts that have no employee id, and may be those of people who seem to have none.
 import unicode
 import ./directory { Account, Username }
-import ./roster { Person }
+import ./roster { Person, Roster }
 import ./rules
 import ./usernames
 
@@ -35,9 +35,13 @@ fn keep_first(edit firsts: Map<Text, Username>, key: Str, username: Username) {
   if username < first { first = username }
 }
 
-// Returns the first account by username that looks like this person's.
-pub fn Lookalikes.first_for(self, person: Person) -> Username? {
-  claim if result is none { rules.has_no_lookalike(person, @listed) }
+// Returns the first account by username that looks like this person's, unless they're confirmed.
+pub fn Lookalikes.first_for(self, person: Person, staff: Roster) -> Username? {
+  claim if result is none {
+    staff.confirmed.has(person.id) or rules.has_no_lookalike(person, @listed)
+  }
+
+  if staff.confirmed.has(person.id) { return none }
 
   with_name = @by_name.get(name_key(person.name()))
   with_username = @by_username.get(usernames.stem(person.given_name, person.family_name))

@@ -1,6 +1,6 @@
 // handover init --state FOLDER
-// handover plan ROSTER --state FOLDER
-// handover sync ROSTER --state FOLDER [--wait 10m]
+// handover plan ROSTER --state FOLDER [--confirm ID]...
+// handover sync ROSTER --state FOLDER [--confirm ID]... [--wait 10m]
 //
 // Creates, updates and closes workplace accounts from a staff roster. DIRECTORY_URL says where the
 // account directory is, and DIRECTORY_TOKEN is its token.
@@ -12,7 +12,7 @@ import ./directory { Account, Directory, Username }
 import ./ledger { Ledger }
 import ./plan
 import ./report
-import ./roster { Roster }
+import ./roster { EmployeeId, Roster }
 import ./rules
 import ./state { StateFolder }
 import ./steps { Checklist }
@@ -39,7 +39,7 @@ claim before StateFolder.save(folder, saved) {
 // It also has the latest start date of each person, from this run's roster or an earlier one's.
 claim before StateFolder.save(_, saved) {
   last StateFolder.load(_) returned loaded
-    and last roster.parse(_, _) returned staff
+    and last roster.parse(_, _, _) returned staff
     and saved.has_starts(loaded, staff)
 }
 
@@ -49,7 +49,7 @@ claim never uses files except [files.read, StateFolder.create, StateFolder.lock,
 // Each change fits the roster that this run read, the accounts that the latest plan was given, and
 // the ledger as it's saved.
 claim before Run.perform(_, change) {
-  last roster.parse(_, _) returned staff
+  last roster.parse(_, _, _) returned staff
     and last plan.checklists(_, listed, _) returned _
     and last StateFolder.save(_, saved) returned _
     and rules.fits(change.action, staff, listed, saved)
@@ -87,22 +87,29 @@ data Options {
 
 type Command =
   | init                                 // start an empty ledger of usernames, on first use
-  | plan(roster: cli.File)               // list each person's steps, and change nothing
+  | plan(roster: cli.File, PlanOptions)  // list each person's steps, and change nothing
   | sync(roster: cli.File, SyncOptions)  // carry out the steps that are due, and list them all
 
-data SyncOptions is cli.Cli {
-  wait: Duration = 10m,  // how long to poll transfers before leaving them to a later run
+data PlanOptions {
+  confirm: List<EmployeeId> = [],  // take today's roster as right about this person
+}
+
+data SyncOptions {
+  confirm: List<EmployeeId> = [],  // take today's roster as right about this person
+  wait: Duration = 10m,            // how long to poll transfers before leaving them to a later run
 }
 
 Options is cli.Cli { state as "--state FOLDER", command as "COMMAND" }
+PlanOptions is cli.Cli { confirm as "--confirm ID" }
+SyncOptions is cli.Cli { confirm as "--confirm ID" }
 
 // A run that ends with this has changed nothing in the directory.
 type CannotStart { message: Text }
 
-fn read_roster(file: cli.File) -> Roster {
+fn read_roster(file: cli.File, confirmed: [EmployeeId]) -> Roster {
   local = zone.local(system.time_zone()) catch e { fail CannotStart { message: "{e}" } }
   text = io.read_text(file.path()) catch e { fail CannotStart { message: "{e}" } }
-  roster.parse(text, local.to_local(Clock.now()).date) catch e {
+  roster.parse(text, local.to_local(Clock.now()).date, confirmed) catch e {
     fail CannotStart { message: "the roster is invalid: {e.message}" }
   }
 }
@@ -128,16 +135,18 @@ fn list_accounts(api: Directory) -> Map<Username, Account> {
   }
 }
 
-fn show_plan(roster_file: cli.File, folder: StateFolder) -> u8 {
+fn show_plan(roster_file: cli.File, folder: StateFolder, chosen: PlanOptions) -> u8 {
   claim never uses network except [Directory.list_accounts]
   claim never uses files except [files.read]
 
-  staff = read_roster(roster_file)
-  var run = Run(load_ledger(folder), list_accounts(connect()))
+  staff = read_roster(roster_file, chosen.confirm)
+  var remembered = load_ledger(folder)
+  remembered.forget_confirmed(staff)
+  var run = Run(remembered, list_accounts(connect()))
   print_report(run.checklists(staff))
 }
 
-fn synchronize(roster_file: cli.File, folder: StateFolder, max_wait: Duration) -> u8 {
+fn synchronize(roster_file: cli.File, folder: StateFolder, chosen: SyncOptions) -> u8 {
   // The ledger is read under the lock, so that it can't be older than another run's save.
   claim before StateFolder.load(loaded_from) {
     last StateFolder.lock(locked) returned _ and identical(locked, loaded_from)
@@ -145,9 +154,9 @@ fn synchronize(roster_file: cli.File, folder: StateFolder, max_wait: Duration) -
 
   claim if succeeds { sync.ends_with_all_saved() }
 
-  // No run exits with 0 while someone who has vanished from the roster can sign in.
+  // No run exits with 0 while someone who has vanished, and isn't confirmed, can sign in.
   claim if succeeds and result == 0 {
-    last roster.parse(_, _) returned staff
+    last roster.parse(_, _, _) returned staff
       and last plan.checklists(_, listed, _) returned _
       and last StateFolder.save(_, saved) returned _
       and not rules.has_any_at_large(staff, listed, saved)
@@ -157,7 +166,7 @@ fn synchronize(roster_file: cli.File, folder: StateFolder, max_wait: Duration) -
     fail CannotStart { message: "can't use the state folder: {e}" }
   }
 
-  staff = read_roster(roster_file)
+  staff = read_roster(roster_file, chosen.confirm)
   api = connect()
   var remembered = load_ledger(folder)
   remembered.remember_starts(staff)
@@ -166,8 +175,9 @@ fn synchronize(roster_file: cli.File, folder: StateFolder, max_wait: Duration) -
   // never answers. If the disk refuses, the run saves again before it changes anything.
   folder.save(remembered) catch e { Log.line("handover: can't save the roster's dates yet: {e}") }
 
+  remembered.forget_confirmed(staff)
   var run = Run(remembered, list_accounts(api))
-  run.work(staff, api, folder, max_wait) catch e {
+  run.work(staff, api, folder, chosen.wait) catch e {
     _ = print_report(run.checklists(staff))
     return io.report(1, "handover: stopped early: {e}")
   }
@@ -188,8 +198,8 @@ fn main() -> u8 {
   folder = StateFolder(options.state.path())
   match options.command {
     :init => initialize(folder)
-    :plan(roster_file) => show_plan(roster_file, folder)
-    :sync(roster_file, chosen) => synchronize(roster_file, folder, chosen.wait)
+    :plan(roster_file, chosen) => show_plan(roster_file, folder, chosen)
+    :sync(roster_file, chosen) => synchronize(roster_file, folder, chosen)
   } catch e {
     io.report(2, "handover: {system.unquoted_line(e.message)}")
   }

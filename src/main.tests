@@ -1156,12 +1156,23 @@ test "someone who vanishes from the roster is stuck for as long as they can sign
 
 const periods_of_bo: [Str] = ["2016-01-01,2020-12-31", "2021-01-01,2025-12-31", "2026-01-01,"]
 
+table Someone | id: Str {
+  cy          | "E1"
+  bo          | "E2"
+  unknown     | "E99"
+}
+
 type Attempt = whole | no_wait | only_planned | directory_down | killed | changes_ignored
-data Export { has_row: [Bool; 3], attempt: Attempt }
+data Export { has_row: [Bool; 3], attempt: Attempt, confirms: Someone }
 type Exports = List<Export> where it.size <= 5
 
 // Returns the position of the latest of Bo's rows that it has.
 fn Export.last_row(self) -> Int? { @has_row.find_last_where(is_there => is_there) }
+
+// Whether its run makes the ledger forget Bo's earlier rows.
+fn Export.forgets(self) -> Bool {
+  @confirms is :bo and @attempt is :whole | :no_wait | :changes_ignored
+}
 
 // Returns the run's exit code, unless it was killed.
 fn Export.run(self) -> Int? {
@@ -1177,7 +1188,7 @@ fn Export.run(self) -> Int? {
   if @attempt is :killed { set_peer("directory", :stall) }
   Peers.ignores_changes = @attempt is :changes_ignored
 
-  process = start_command("{command} roster.csv --state state{max_wait}")
+  process = start_command("{command} roster.csv --state state --confirm {@confirms.id}{max_wait}")
   if @attempt is :killed {
     wait(1s)
     process.signal(:kill)
@@ -1199,6 +1210,7 @@ test "through any exports and failures, an account is closed just if no row is l
     for export in exports {
       (had_account, transfers) = (Peers.accounts.has("bo"), Peers.transfers_started)
       _ = export.run()
+      if export.forgets() { latest_seen = none }
       last_row = export.last_row() else continue
       is_lost = latest_seen is some(seen) and seen > last_row
       if is_lost {
@@ -1225,8 +1237,9 @@ test "through any exports and failures, no run succeeds while someone who vanish
     for export in exports {
       sign_in = Peers.accounts.get("bo")?.sign_in
       exit_code = export.run()
+      if export.forgets() { was_seen = false }
       if export.last_row() is none {
-        is_at_large = was_seen and sign_in == SignIn.allowed
+        is_at_large = was_seen and export.confirms is not :bo and sign_in == SignIn.allowed
         if is_at_large { expect exit_code != 0 }
         if export.attempt is :whole {
           expect exit_code == if is_at_large { 1 } else { 0 }
@@ -1320,6 +1333,90 @@ test "no username is invented for someone who is stuck, and a later start isn't 
     Peers.accounts["dnew"].employee_id = "E4"
     write_roster(["E4,Di,New,,2027-03-02,", "E5,Di,New,,2027-03-02,"])
     expect sync().exit_code == 0 and Peers.username_of("E5") == "di.new"
+  })
+}
+
+// ## Going ahead anyway
+
+fn run_with(command: Str, options: Str) -> CommandResult {
+  run_command("{command} roster.csv --state state {options}")
+}
+
+test "a lost row that's confirmed is forgotten for good by sync, and not by plan" {
+  with_office(() => {
+    sync_whole_export()
+    lose_renewal()
+    expect run_with("plan", "--confirm E2").exit_code == 3
+    expect sync().exit_code == 1
+
+    expect run_with("sync", "--confirm E2 --confirm E99 --wait 0s").exit_code == 3
+    expect Peers.accounts["bo"].running_transfer()?.to == "cy"
+
+    wait(Peers.transfer_time)
+    expect sync().exit_code == 0 and not Peers.accounts.has("bo")
+    expect Peers.accounts["cy"].documents == 5
+  })
+}
+
+test "someone whose vanishing is confirmed is left alone from then on" {
+  with_office(() => {
+    sync_whole_export()
+    write_roster(whole_export[..3])
+    expect run_with("sync", "--confirm E2").exit_code == 1
+    expect run_with("sync", "--confirm E3").exit_code == 0 and sync().exit_code == 0
+    expect Peers.accounts["ada"].sign_in is :allowed
+  })
+}
+
+test "the rows of someone who is confirmed are still remembered" {
+  with_office(() => {
+    sync_whole_export()
+    expect run_with("sync", "--confirm E2").exit_code == 0
+    lose_renewal()
+    expect sync().exit_code == 1 and Peers.transfers_started == 0
+  })
+}
+
+test "a sync that can't start confirms nobody" {
+  with_office(() => {
+    sync_whole_export()
+    lose_renewal()
+    Peers.refuses_lists = true
+    expect run_with("sync", "--confirm E2").exit_code == 2
+
+    Peers.refuses_lists = false
+    expect sync().exit_code == 1 and Peers.transfers_started == 0
+  })
+}
+
+test "a newcomer who is confirmed gets an account, and one whose id is filled in keeps theirs" {
+  with_office(() => {
+    sync_whole_export()
+    Peers.add("Di.New", none, "D. New")
+    Peers.add("eray", none, "ED RAY")
+    write_roster(whole_export + newcomers)
+    planned = run_with("plan", "--confirm E4").stdout
+    expect planned.contains("Di New (E4, di.new2)") and planned.contains("Ed Ray (E5, no account)")
+    expect sync().exit_code == 1
+
+    Peers.accounts["eray"].employee_id = "E5"
+    expect run_with("sync", "--confirm E4").exit_code == 0
+    expect Peers.accounts.keys() == ["cy", "bo", "ada", "Di.New", "eray", "di.new2"]
+    expect Peers.accounts["eray"].name == "Ed Ray" and Peers.accounts["eray"].manager == "cy"
+
+    // That was only for one run.
+    _ = Peers.accounts.swap_remove("di.new2")
+    expect sync().exit_code == 1 and Peers.username_of("E4") is none
+  })
+}
+
+test "confirming people doesn't get an invalid roster accepted" {
+  with_office(() => {
+    write_roster([whole_export[0], "E2,Bo,Lee,E1,2016-01-01,2026-01-01", whole_export[2]])
+    ledger_before = read_file("state/ledger.json")
+    run = run_with("sync", "--confirm E2 --confirm E1")
+    expect run.exit_code == 2 and run.stdout == "" and run.stderr.contains("overlap")
+    expect read_file("state/ledger.json") == ledger_before
   })
 }
 

@@ -31,7 +31,7 @@ pub fn checklists(
   unmatched = Lookalikes(listed)
   newcomers = staff.people.filter_map((id, person) => {
     is_new = person.is_employed() and not with_accounts.has(id)
-    if is_new and unmatched.first_for(person) is none { person } else { none }
+    if is_new and unmatched.first_for(person, staff) is none { person } else { none }
   })
 
   ledger.reserve_usernames(newcomers)
@@ -73,7 +73,7 @@ fn person_checklists(
   }
 
   owned = known.of(person)
-  if owned.is_empty() { return [without_account(person, known, unmatched)] }
+  if owned.is_empty() { return [without_account(person, staff, known, unmatched)] }
   owned.map(member => with_account(member, staff, known))
 }
 
@@ -131,9 +131,14 @@ spec fn blocks(own_steps: [Step], account: Account) -> Bool {
   }
 }
 
-fn without_account(person: Person, known: Accounts, unmatched: Lookalikes) -> Checklist {
+fn without_account(
+  person: Person,
+  staff: Roster,
+  known: Accounts,
+  unmatched: Lookalikes,
+) -> Checklist {
   steps: List<Step> = match person.standing {
-    :staying | :leaving(_) => [create_step(person, unmatched)]
+    :staying | :leaving(_) => [create_step(person, staff, unmatched)]
     :expected(start) => [step("create the account", :later("on {start}"))]
     :left(last_day) => leavers.closed_steps(person, last_day, known)
   }
@@ -146,10 +151,10 @@ fn without_account(person: Person, known: Accounts, unmatched: Lookalikes) -> Ch
   }
 }
 
-fn create_step(person: Person, unmatched: Lookalikes) -> Step {
+fn create_step(person: Person, staff: Roster, unmatched: Lookalikes) -> Step {
   proved require person.is_employed()
 
-  step("create the account", match unmatched.first_for(person) {
+  step("create the account", match unmatched.first_for(person, staff) {
     some(username) => :stuck("{username} has no employee id, and may be theirs")
     none => due(:create(person))
   })

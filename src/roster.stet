@@ -43,7 +43,11 @@ pub fn Person.name(self) -> Text { "{@given_name} {@family_name}".trim() }
 
 pub fn Person.is_employed(self) -> Bool { @standing is :staying | :leaving(_) }
 
-pub type Roster { pub readonly people: Map<EmployeeId, Person> }
+pub type Roster {
+  pub readonly people: Map<EmployeeId, Person>,
+  // Whoever runs the command says that this roster is right about these, even if they aren't on it.
+  pub readonly confirmed: Set<EmployeeId> = Set(),
+}
   claim every id, person in @people { person.id == id }
 
 pub fn Roster.find(self, id: EmployeeId?) -> read Person? { @people.get(try id) }
@@ -144,7 +148,11 @@ pub spec fn Roster.should_manage(self, manager: Person?, report: Person) -> Bool
 pub type Invalid { pub readonly message: Text }
 
 // Reads a roster in CSV. One bad row refuses all of it, since that row may be someone's end date.
-pub fn parse(text: Str, today: Date) -> Roster {
+pub fn parse(text: Str, today: Date, confirmed: [EmployeeId] = []) -> Roster {
+  claim if succeeds {
+    every id: EmployeeId { result.confirmed.has(id) == confirmed.has(id) }
+  }
+
   claim if succeeds {
     last csv.decode<Stint>(read_from, _, _) returned rows
       and read_from == text
@@ -155,7 +163,7 @@ pub fn parse(text: Str, today: Date) -> Roster {
     fail Invalid { message: "{e}" }
   }
 
-  from_rows(rows, today)
+  Roster { ..from_rows(rows, today), confirmed: Set.of(confirmed) }
 }
 
 // The people are just those who have a row, and each is judged by all their own rows and no others.

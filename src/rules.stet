@@ -82,8 +82,9 @@ pub spec fn fits(
   opaque
 
   match action {
-    :create(person) =>
-      staff.lists(person) and has_no_account(person, listed) and has_no_lookalike(person, listed)
+    :create(person) => staff.lists(person)
+      and has_no_account(person, listed)
+      and (staff.confirmed.has(person.id) or has_no_lookalike(person, listed))
     :rename(member) | :block(member) | :unblock(member) => is_current(member, staff, listed)
     :set_manager(report, manager) => is_current(report, staff, listed)
       and report.person.standing is :staying | :leaving(_)
