@@ -74,6 +74,28 @@ test "a missing or invalid roster is refused" {
   })
 }
 
+test "a no-break space after an id makes no new person" {
+  with_office(() => {
+    Peers.add("cy", "E1", "Cy Young")
+    write_roster(["E1\u{a0},Cy,Young,,2015-04-01,"])
+    expect sync().exit_code == 0 and Peers.accounts.keys() == ["cy"]
+  })
+}
+
+test "a no-break space is no name, and hides no overlap" {
+  with_office(() => {
+    (rows, complaint) = each(
+      ("E2,\u{a0},,E1,2016-01-01,", "no name"),
+      ("E2,Bo,Lee,E1,2016-01-01,\u{a0}\nE2\u{a0},Bo,Lee,E1,\u{a0}2026-01-01,", "overlap"),
+    )
+    write_roster(["E1,Cy,Young,,2015-04-01,", rows])
+    ledger_before = read_file("state/ledger.json")
+    run = sync()
+    expect run.exit_code == 2 and run.stdout == "" and run.stderr.contains(complaint)
+    expect read_file("state/ledger.json") == ledger_before
+  })
+}
+
 test "a directory that can't be read is reported" {
   with_office(() => {
     write_roster(["E1,Ada,King,,2020-01-01,"])
