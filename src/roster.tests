@@ -71,6 +71,35 @@ test "columns are found by name, and spaces and other columns are ignored" {
   expect person.name() == "Sukarno" and person.manager == "E2"
 }
 
+// Returns the people, or why the roster is refused.
+fn outcome(text: Str) -> (List<Person>, Text) {
+  staff = parse(text, today()) catch e { return ([], e.message) }
+  (staff.people.values(), "")
+}
+
+test "around any field, a no-break space does just what a space does" {
+  // A mark stands at each end of every field, in and outside quotes, and on a line of its own.
+  pieces = """
+    |id|,|given_name|,|family_name|,|manager|,|start|,|end|
+
+    |E1|,|"|Ada\nAnne|"|,"|King,\u{a0}Jr|",|E2|,|2020-01-01|,|2030-01-01|
+    |,|,|,|,|,|
+    |
+    |E2|,|,|Li|,|,|2020-01-01|,|
+    """.replace("\n", each("\n", "\r\n"))
+    .split('|')
+    .list()
+  at = each(1..pieces.size)
+  (start, rest) = (pieces[..at].join(""), pieces[at..].join(""))
+  padding = each("\u{a0}", " \u{a0}\t\u{a0} ")
+  expect outcome(start + padding + rest) == outcome(start + padding.replace("\u{a0}", " ") + rest)
+}
+
+test "a no-break space inside a field is kept" {
+  person = roster_of(["E1,Ada\u{a0}Anne\u{a0},\"King,\u{a0}Jr\",,2020-01-01,"]).people["E1"]
+  expect person.name() == "Ada\u{a0}Anne King,\u{a0}Jr"
+}
+
 test "a roster that makes no sense is refused" {
   expect refusal([",Ada,King,,2020-01-01,"]) == "the row for Ada King has no id"
   expect refusal(["E1,,,,2020-01-01,"]) == "E1 has no name"
