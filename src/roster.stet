@@ -3,6 +3,7 @@ part proofs/roster
 
 import csv
 import time { Date }
+import unicode
 
 // An id stays with one person for life, which is how a rehire is recognized.
 pub type EmployeeId = Text
@@ -154,16 +155,34 @@ pub fn parse(text: Str, today: Date, confirmed: [EmployeeId] = []) -> Roster {
   }
 
   claim if succeeds {
-    last csv.decode<Stint>(read_from, _, _) returned rows
-      and read_from == text
+    last with_plain_padding(given) returned plain
+      and given == text
+      and last csv.decode<Stint>(read_from, _, _) returned rows
+      and read_from == plain
       and result.matches(rows, today)
   }
 
-  rows = csv.decode<Stint>(text, ',', csv.RecordOptions { trim_cells: true }) catch e {
+  options = csv.RecordOptions { trim_cells: true }
+  rows = csv.decode<Stint>(with_plain_padding(text), ',', options) catch e {
     fail Invalid { message: "{e}" }
   }
 
   Roster { ..from_rows(rows, today), confirmed: Set.of(confirmed) }
+}
+
+// The decoder only trims spaces and tabs, so this puts a space in place of the no-break spaces
+// around a cell. The rest of the text is left as it is, so that a refusal gives the right line.
+fn with_plain_padding(text: Str) -> Text {
+  var reader = csv.reader(text, ','), changes = List<csv.Change>()
+  while reader.next() {
+    for column, cell in reader.row {
+      if not cell.contains("\u{a0}") { continue }
+      trimmed = unicode.trim_where(cell, letter => letter is ' ' | '\t' | '\u{a0}')
+      changes.push(:set(reader.row_number, column, " {trimmed}"))
+    }
+  }
+
+  csv.with_changes(text, csv.Writer.for_programs(','), changes)
 }
 
 // The people are just those who have a row, and each is judged by all their own rows and no others.
