@@ -33,6 +33,8 @@ expect stem("Ada", "King") == "ada.king"
 expect stem("Zoë Anne", "O'Brien-Núñez") == "zoeanne.obriennunez"
 expect stem("Łukasz", "Sørensen-Weiß") == "lukasz.sorensenweiss"
 expect stem("İpek", "IŞIK") == "ipek.isik"
+expect stem("Əli", "Məmmədov") == "ali.mammadov"
+expect stem("Ħanna", "Ħili") == "hanna.hili"
 expect stem("", "Sukarno") == "sukarno"
 expect stem("明", "李") == "user"
 expect stem("..", "/") == "user"
