@@ -43,3 +43,22 @@ test "a stem is safe in a path and in an address" (given_name: Text, family_name
   parts = stem(given_name, family_name).split('.').map(part => "{part}")
   expect parts.all(part => part != "" and part.bytes.all(byte => byte is 'a'..='z'))
 }
+
+// The letters beyond ASCII of some languages that need the spellings above.
+table Alphabet | letters: Str {
+  azerbaijani  | "çəğıöşü"
+  croatian     | "čćđšž"
+  danish       | "æøå"
+  french       | "àâæçéèêëîïôœùûüÿ"
+  german       | "äöüß"
+  icelandic    | "áðéíóúýþæö"
+  maltese      | "ċġħż"
+  polish       | "ąćęłńóśźż"
+}
+
+test "no letter of these alphabets is dropped, and its capital is spelled the same" {
+  for letter in each(Alphabet.all).letters.chars {
+    small = ascii_letters("{letter}")
+    expect small != "" and ascii_letters(unicode.upper("{letter}")) == small
+  }
+}
