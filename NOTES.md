@@ -32,7 +32,7 @@
 - `--confirm` forgets the date that earlier rosters gave someone, and today's is remembered in its place. `plan`, or a `sync` that exits with 2, forgets nothing for later runs. That no account looks like theirs holds for one run only. An unknown id changes nothing.
 - An account is created on its owner's first day. One that exists earlier is blocked until then.
 - An account with no employee id, or an empty one, looks like someone's if it has their full name, or the username that their name gives before any number. So `cy.young` looks like Cy Young's, and `cy.young2` only does by its name. Case is ignored, even between Turkish İ and i or I and ı, and so are spaces around a name, but accents count. While there's one, creating their account is stuck, naming the first by username, and no username is invented for them.
-- A username is `given.family` in lower-case ASCII letters, followed by 2, 3 and so on if it has ever been used, in any case. A name with no Latin letters gives `user`. It doesn't change when the name does.
+- A username is `given.family` in lower-case ASCII letters, followed by 2, 3 and so on if it has ever been used, in any case. Accents are dropped, and some letters are spelled out, such as ß as `ss`, Ə as `a` and Ħ as `h`. A name with no Latin letters gives `user`. It doesn't change when the name does.
 - A username that was seen with no employee id, or with two, is never given to anyone. Nor is one whose account was gone when it was first seen, as someone's manager or a transfer's recipient.
 - Spaces, tabs and no-break spaces (U+00A0) are dropped around each field of the roster, and each column's name. Those inside a field are kept.
 - One invalid row refuses the whole roster: no id, no name, an end before the start, or one person's rows overlapping. A manager who isn't on the roster only makes the steps that need them stuck.

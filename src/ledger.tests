@@ -39,6 +39,13 @@ test "a rehire gets the username that an administrator last gave them" {
   expect ledger.hire("E1") == "countess"
 }
 
+test "a username that was given under an older spelling stays" {
+  var ledger = Ledger.empty()
+  ledger.observe(account("li.mmmdov", "E6"))
+  ledger.reserve_usernames(roster_of(["E6,Əli,Məmmədov,,2020-01-01,"]).people.values())
+  expect ledger.username_for("E6") == "li.mmmdov"
+}
+
 test "a username that was given to a second person by hand goes to neither again" {
   var ledger = Ledger.empty()
   expect ledger.hire("E1") == "ada.king"

@@ -1295,16 +1295,18 @@ test "a newcomer is stuck while an account with no employee id looks like theirs
     sync_whole_export()
     Peers.add("Di.New", none, "D. New")
     Peers.add("eray", none, "ED RAY")
-    write_roster(whole_export + newcomers + ["E6,Flo,Top,E1,2026-02-01,"])
+    others: [Str] = ["E6,Əli,Məmmədov,E1,2026-02-01,", "E7,Ħanna,Ħili,E1,2026-02-01,"]
+    write_roster(whole_export + newcomers + others)
     run = sync()
     expect run.exit_code == 1
-    expect Peers.accounts.keys() == ["cy", "bo", "ada", "Di.New", "eray", "flo.top"]
+    expect Peers.accounts.keys()
+      == ["cy", "bo", "ada", "Di.New", "eray", "ali.mammadov", "hanna.hili"]
     expect run.stdout.contains("""
       Di New (E4, no account) is staying
         stuck    create the account: Di.New has no employee id, and may be theirs
       Ed Ray (E5, no account) is staying
         stuck    create the account: eray has no employee id, and may be theirs
-      Flo Top
+      Əli Məmmədov
       """)
   })
 }

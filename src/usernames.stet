@@ -11,6 +11,8 @@ table spelling(letter: Char) -> Str {
   'þ'        => "th"
   'ł'        => "l"
   'ı'        => "i"
+  'ə'        => "a"
+  'ħ'        => "h"
   else       => ""
 }
 
