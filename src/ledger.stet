@@ -102,6 +102,11 @@ pub fn Ledger.remember_starts(edit self, staff: Roster) {
   claim @has_starts(old self, staff)
 
   for id, person in staff.people {
+    invariant every other: EmployeeId {
+      done = if _rest.has(other) { none } else { staff.people.get(other) }
+      @latest_starts.get(other) == later_of((old @latest_starts).get(other), done?.latest_start)
+    }
+
     if @latest_starts.get(id) is some(seen) and seen >= person.latest_start { continue }
     @latest_starts[id] = person.latest_start
   }

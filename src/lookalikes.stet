@@ -22,6 +22,12 @@ pub fn Lookalikes.new(listed: Map<Username, Account>) -> Lookalikes {
 
   var by_name = Map<Text, Username>(), by_username = Map<Text, Username>()
   for _, account in listed {
+    invariant every username, done in listed {
+      if rules.has_no_id(done) and not _rest.has(username) {
+        by_name.has(name_key(done.name)) and by_username.has(done.username.lower_ascii())
+      }
+    }
+
     if account.employee_id is some(id) and not id.is_empty() { continue }
     keep_first(edit by_name, name_key(account.name), account.username)
     keep_first(edit by_username, account.username.lower_ascii(), account.username)

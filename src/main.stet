@@ -168,15 +168,7 @@ fn synchronize(roster_file: cli.File, folder: StateFolder, chosen: SyncOptions) 
 
   staff = read_roster(roster_file, chosen.confirm)
   api = connect()
-  var remembered = load_ledger(folder)
-  remembered.remember_starts(staff)
-
-  // The next export may lack a row that this one has, so its dates are saved even if the directory
-  // never answers. If the disk refuses, the run saves again before it changes anything.
-  folder.save(remembered) catch e { Log.line("handover: can't save the roster's dates yet: {e}") }
-
-  remembered.forget_confirmed(staff)
-  var run = Run(remembered, list_accounts(api))
+  var run = start_run(staff, api, folder)
   run.work(staff, api, folder, chosen.wait) catch e {
     _ = print_report(run.checklists(staff))
     return io.report(1, "handover: stopped early: {e}")
@@ -185,7 +177,29 @@ fn synchronize(roster_file: cli.File, folder: StateFolder, chosen: SyncOptions) 
   print_report(run.checklists(staff))
 }
 
+fn start_run(staff: Roster, api: Directory, folder: StateFolder) -> Run {
+  claim if succeeds {
+    last StateFolder.load(loaded_from) returned loaded
+      and identical(loaded_from, folder)
+      and result.ledger.keeps(loaded)
+      and result.ledger.has_starts(loaded, staff)
+      and sync.is_complete(result.ledger)
+  }
+
+  var remembered = load_ledger(folder)
+  remembered.remember_starts(staff)
+
+  // The next export may lack a row that this one has, so its dates are saved even if the directory
+  // never answers. If the disk refuses, the run saves again before it changes anything.
+  folder.save(remembered) catch e { Log.line("handover: can't save the roster's dates yet: {e}") }
+
+  remembered.forget_confirmed(staff)
+  Run(remembered, list_accounts(api))
+}
+
 fn print_report(checklists: [Checklist]) -> u8 {
+  claim if steps.has_stuck(checklists) { result == 1 }
+
   io.write_stdout(report.text(checklists)) catch e {
     return io.report(1, "handover: can't print the report: {e}")
   }

@@ -45,9 +45,17 @@ pub spec fn is_complete(ledger: Ledger) -> Bool {
   has_all_seen(ledger) and every StateFolder.save(_, earlier) returned _ { ledger.keeps(earlier) }
 }
 
+// Whether a later ledger is complete, and has all the usernames and just the dates of this one.
+spec fn carries_on(later: Ledger, earlier: Ledger) -> Bool {
+  later.keeps(earlier)
+    and is_complete(later)
+    and identical(later.latest_starts, earlier.latest_starts)
+}
+
 // Whether all that has been seen is on disk, unless the disk refused it.
 pub spec fn ends_with_all_saved() -> Bool {
-  StateFolder.save failed _ or (last StateFolder.save(_, saved) returned _ and has_all_seen(saved))
+  (StateFolder.save failed _ and not last StateFolder.save(_, _) returned _)
+    or (last StateFolder.save(_, saved) returned _ and has_all_seen(saved))
 }
 
 pub fn Run.new(take ledger: Ledger, take accounts: Map<Username, Account>) -> Run {
@@ -76,6 +84,8 @@ fn Run.record_listing(edit self, take listed: Map<Username, Account>) {
 // Returns the plan, with the steps that this run has given up on marked as stuck.
 pub fn Run.checklists(edit self, staff: Roster) -> List<Checklist> {
   claim identical(@accounts, old @accounts)
+  claim identical(@ledger.latest_starts, old @ledger.latest_starts)
+  claim last plan.checklists(_, listed, _) returned _ and identical(listed, @accounts)
   claim every checklist in result { steps.all_fit(checklist.steps, staff, @accounts, @ledger) }
   claim if rules.has_any_at_large(staff, @accounts, @ledger) { steps.has_stuck(result) }
 
@@ -98,6 +108,14 @@ pub fn Run.checklists(edit self, staff: Roster) -> List<Checklist> {
 // the directory can no longer be listed.
 pub fn Run.work(edit self, staff: Roster, api: Directory, folder: StateFolder, max_wait: Duration) {
   claim ends_with_all_saved()
+  claim @ledger.keeps(old @ledger)
+  claim if last StateFolder.save(_, saved) returned _ { identical(saved, @ledger) }
+  claim if succeeds { last StateFolder.save(_, _) returned _ }
+  claim identical(@ledger.latest_starts, old @ledger.latest_starts)
+
+  claim before StateFolder.save(to, saved) {
+    identical(to, folder) and carries_on(saved, old @ledger)
+  }
 
   @work_and_wait(staff, api, folder, max_wait) catch e {
     folder.save(@ledger)
@@ -116,7 +134,7 @@ fn Run.work_and_wait(
 ) {
   claim is_complete(@ledger)
   claim before StateFolder.save(to, saved) {
-    identical(to, folder) and saved.keeps(old @ledger) and is_complete(saved)
+    identical(to, folder) and carries_on(saved, old @ledger)
   }
 
   @do_due_steps(staff, api, folder)
@@ -168,7 +186,7 @@ fn Run.do_due_steps(edit self, staff: Roster, api: Directory, folder: StateFolde
   claim is_by_username(@accounts)
   claim is_complete(@ledger)
   claim before StateFolder.save(to, saved) {
-    identical(to, folder) and saved.keeps(old @ledger) and is_complete(saved)
+    identical(to, folder) and carries_on(saved, old @ledger)
   }
 
   claim before Run.perform(_, change) {
