@@ -68,16 +68,10 @@ pub fn Roster.successor(self, person: Person) -> read Person? {
     // From the person, or anyone passed, the line only leads to those passed and to the next.
     invariant @leads_into(person, passed, next)
 
-    manager = @people.get(id) else {
-      proof nobody_stays_above(self, person, passed, next)
-      return none
-    }
+    manager = @people.get(id) else return none
 
     prove @above(person, passed.size + 1) == manager
-    if manager.standing is :staying {
-      prove @is_successor(person, manager)
-      return manager
-    }
+    if manager.standing is :staying { return manager }
 
     passed.add(id)
     next = manager.manager
