@@ -1,5 +1,6 @@
 #!/usr/bin/env python3
 # Hires a large company in which everyone has the same name, and then closes a third of its accounts.
+# Last comes an export with other ids, for which nothing may change.
 import os
 import time
 
@@ -43,3 +44,18 @@ for number in range(PEOPLE):
         number = manager(number)
     expected[f"E{number}"] = expected.get(f"E{number}", 0) + 1
 assert {account["employee_id"]: account["documents"] for account in directory.accounts.values()} == expected
+
+# Everyone who is left has vanished, and every newcomer has many accounts that may be theirs.
+vanished = len(directory.accounts)
+for number in range(PEOPLE):
+    directory.add(f"old{number}", None, "SAM LEE")
+with open("roster.csv", "w", encoding="utf-8") as roster:
+    roster.write("id,given_name,family_name,manager,start,end\n")
+    for number in range(PEOPLE):
+        roster.write(f"N{number}\u00a0,Sam,Lee\u00a0,,2020-01-01,\u00a0\n")
+version, started = directory.version, time.monotonic()
+report = run("sync roster.csv --state state", exit_code=1)
+print(f"held up {PEOPLE} people in {time.monotonic() - started:.1f}s")
+assert directory.version == version
+assert report.count("has gone from the roster") == vanished
+assert report.count("old0 has no employee id") == PEOPLE
