@@ -2,18 +2,14 @@
 
 ## Open questions
 1. **Should a `sync` that can't read the directory still remember the roster's dates?** It does, since it has seen them, and the next export may lack a row. So a run that exits with 2 may have added dates to the ledger, though it changed nothing else. They could be saved only once the directory answers, and a row that only such a run saw could then be lost unnoticed.
-2. **Can the directory refuse to delete an account that a transfer is running into?** One that an administrator starts after a run's last listing isn't seen, and its recipient is deleted. Listing again before each deletion would shorten that time, at the cost of reading every account, but only the directory can close it.
-5. **Should a run notice midnight?** It keeps the date that it started on, so someone whose last day ends during the run can sign in until the next one, and a long `--wait` turns that one away. It could read the roster and the date again after each wait.
-6. **Should leavers be blocked even when a run can't go on?** One invalid row, one account that can't be decoded or a full disk stops it before anyone is blocked, with exit code 1 or 2. It could block those whom it's sure of first.
-7. **Are there usernames that were used before the first `sync`, or that the directory reserves?** The ledger starts empty and `plan` saves nothing, so the name of an account that no `sync` saw or heard of can be given again. One that gets a 409 without being an account is stuck on every run. `init` could take a list of both.
-8. **Which username should a rehire get, if they had several accounts?** They get the one that was seen last, which may be `ada.admin` and not `ada`. It could be the first by username, as for handovers.
+2. **Does the directory have employee ids with a no-break space around them?** An earlier version copied such an id from the roster to the account that it made. The roster's is now trimmed and the directory's isn't, so that account is nobody's, and its owner gets another if they have no other. It has an id, so it doesn't look like theirs. An administrator can correct the id first, or the directory's ids could be trimmed too.
 
 ## Rules that must always hold
 1. An account is never deleted until its transfer is confirmed and it owns exactly zero documents.
 2. Nothing is handed to someone who is also leaving.
 3. A username is never given to a second person, even after its account is gone.
 4. A leaver's documents and reports go to the nearest manager who is staying, however that manager's employment is split into rows.
-5. Nobody who still works here is locked out or loses their account, and nobody who has left can sign in after a run.
+5. By today's roster, nobody who still works here is locked out or loses their account, and nobody who has left can sign in after a run.
 6. A run that fails or is killed can be run again, and gives nobody a second account.
 7. A step is listed as done only if the directory showed it done.
 8. No closing is listed for an account that the roster says will be kept.
@@ -24,7 +20,7 @@
 ## Other rules
 - Someone who works here today is staying if their unbroken employment has no end. Otherwise they leave on its last day, however far off, and are never a successor. They do get the reports that the roster itself gives them, since that is HR's choice and not a handover.
 - A person's name and manager come from the row that covers today, or else their next row, or else their last.
-- A rehire is known by the roster's id alone, and never by name. Someone who comes back under a new id is a newcomer.
+- A rehire is known by the roster's id alone, and never by name. Someone who comes back under a new id is a newcomer. One who had several accounts gets the username that was seen last.
 - Someone is marked "(rehired)" after a break on the roster, or if their last confirmed handover was for a day before their row starts. A renewal alone marks nobody.
 - Nobody's account is closed if their return is on the roster. It's blocked during the break, and kept with its documents. Until then, its `later` step is "block sign-in".
 - Someone has vanished if a `sync` has seen a row of theirs, and today's roster has none. They aren't blocked or closed, and "block sign-in" is stuck for each account with their employee id that can sign in. Someone who loses only some rows is judged by the rest.
@@ -36,6 +32,7 @@
 - A username that was seen with no employee id, or with two, is never given to anyone. Nor is one whose account was gone when it was first seen, as someone's manager or a transfer's recipient.
 - Spaces, tabs and no-break spaces (U+00A0) are dropped around each field of the roster, and each column's name. Those inside a field are kept.
 - One invalid row refuses the whole roster: no id, no name, an end before the start, or one person's rows overlapping. A manager who isn't on the roster only makes the steps that need them stuck.
+- A run that can't go on blocks nobody first, whether that's for an invalid row, an account that can't be decoded or a full disk.
 - Someone with no manager on the roster, or who is their own, has none in the directory.
 - Reports stay with a manager through that manager's last day. While a manager is yet to start or return, their reports on the roster go to the nearest one above who is staying.
 - A leaver with no successor is blocked and kept. To name a successor, give the leaver a manager on the roster.
