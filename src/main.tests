@@ -8,7 +8,7 @@ import server/scenarios {
 }
 import ./directory { Account, SignIn, Transfer, TransferState }
 import ./fake_directory { FakeDirectory }
-import ./samples { roster_csv }
+import ./samples { named_csv, roster_csv }
 
 with scenarios
 
@@ -1440,6 +1440,27 @@ test "confirming people doesn't get an invalid roster accepted" {
     ledger_before = read_file("state/ledger.json")
     run = run_with("sync", "--confirm E2 --confirm E1")
     expect run.exit_code == 2 and run.stdout == "" and run.stderr.contains("overlap")
+    expect read_file("state/ledger.json") == ledger_before
+  })
+}
+
+// ## Named successors
+
+test "a successor column in another case is refused, and naming someone hides no overlap" {
+  with_office(() => {
+    (header, cy) = ("id,given_name,family_name,manager,start,end", "E1,Cy,Young,,2015-04-01,,")
+    bo = "E2,Bo,Lee,E1,2016-01-01,2026-12-31"
+    (text, complaint) = each(
+      ("{header},Successor\n{cy}\n{bo},E1\n", "successor"),
+      ("{header}, SUCCESSOR\u{a0}\n{cy}\n", "successor"),
+      (named_csv(["{cy}E77", "{bo},E1", "{bo},E3", "E3,Ada,King,E2,2019-01-01,,E3"]), "overlap"),
+    )
+    write_file("roster.csv", text)
+    ledger_before = read_file("state/ledger.json")
+    for run in [plan(), sync()] {
+      expect run.exit_code == 2 and run.stdout == "" and run.stderr.contains(complaint)
+    }
+
     expect read_file("state/ledger.json") == ledger_before
   })
 }

@@ -17,6 +17,7 @@ pub data Stint {
   manager: EmployeeId?,
   start: Date,
   end: Date?,
+  successor: EmployeeId?,
 }
 
 Stint is csv.Csv
@@ -33,6 +34,7 @@ pub type Person {
   pub readonly given_name: Text,
   pub readonly family_name: Text,
   pub readonly manager: EmployeeId?,
+  pub readonly named_successor: EmployeeId?,
   pub readonly start: Date,         // of the row that describes them, which may be a renewal
   pub readonly latest_start: Date,  // of any of their rows
   pub readonly standing: Standing,
@@ -156,7 +158,9 @@ pub fn parse(text: Str, today: Date, confirmed: [EmployeeId] = []) -> Roster {
       and result.matches(rows, today)
   }
 
-  options = csv.RecordOptions { trim_cells: true }
+  check_headings(text)
+
+  options = csv.RecordOptions { trim_cells: true, allow_missing: ["successor"] }
   rows = csv.decode<Stint>(with_plain_padding(text), ',', options) catch e {
     fail Invalid { message: "{e}" }
   }
@@ -171,12 +175,28 @@ fn with_plain_padding(text: Str) -> Text {
   while reader.next() {
     for column, cell in reader.row {
       if not cell.contains("\u{a0}") { continue }
-      trimmed = unicode.trim_where(cell, letter => letter is ' ' | '\t' | '\u{a0}')
-      changes.push(:set(reader.row_number, column, " {trimmed}"))
+      changes.push(:set(reader.row_number, column, " {without_padding(cell)}"))
     }
   }
 
   csv.with_changes(text, csv.Writer.for_programs(','), changes)
+}
+
+fn without_padding(cell: Str) -> Str {
+  unicode.trim_where(cell, letter => letter is ' ' | '\t' | '\u{a0}')
+}
+
+// The successor column is optional, so under a heading in another case it would quietly name
+// nobody.
+fn check_headings(text: Str) {
+  var reader = csv.reader(text, ',')
+  _ = reader.next() catch e { fail Invalid { message: "{e}" } }
+  for cell in reader.row {
+    heading = without_padding(cell)
+    if heading != "successor" and heading.equals_no_case_ascii("successor") {
+      fail Invalid { message: "the heading {heading} has to be successor, in lower case" }
+    }
+  }
 }
 
 // The people are just those who have a row, and each is judged by all their own rows and no others.
@@ -332,12 +352,13 @@ spec fn is_latest_start(day: Date, history: [Stint]) -> Bool {
   (any stint in history { stint.start == day }) and every stint in history { stint.start <= day }
 }
 
-// The line of managers, and so each successor, comes from the row that describes someone.
+// Who is next in line, and so each successor, comes from the row that describes someone.
 spec fn Stint.describes(self, person: Person) -> Bool {
   person.given_name == @given_name
     and person.family_name == @family_name
     and person.start == @start
     and person.manager == if @manager == @id { none } else { @manager }
+    and person.named_successor == if @successor == @id { none } else { @successor }
 }
 
 // Whether this is the first row with a working day to come, or else the last row of all.
@@ -367,6 +388,7 @@ fn person_on(id: EmployeeId, history: [Stint], today: Date) -> Person {
     given_name: stint.given_name,
     family_name: stint.family_name,
     manager: if stint.manager == id { none } else { stint.manager },
+    named_successor: if stint.successor == id { none } else { stint.successor },
     start: stint.start,
     latest_start: history[history.size - 1].start,
     standing: standing_on(today, stint.start, history[last].end),

@@ -1,4 +1,4 @@
-import ./samples { date, roster_of, today }
+import ./samples { date, named_roster_of, roster_of, today }
 
 fn standing_of(periods: [Str]) -> Standing {
   rows = periods.map(period => "E1,Ada,King,,{period}")
@@ -62,6 +62,38 @@ test "a name and a manager come from the row that covers today" {
 
 test "someone who is named as their own manager has none" {
   expect roster_of(["E1,Ada,King,E1,2020-01-01,"]).people["E1"].manager is none
+}
+
+test "a successor is named by the row that gives the manager" {
+  rows: [Str] = [
+    "E1,Ada,King,M1,2020-01-01,2021-01-01,S1",
+    "E1,Ada,King,M2,2027-03-01,2027-03-01,",
+    "E1,Ada,King,M3,2028-01-01,,S3",
+  ]
+  (kept, manager, named) =
+    each<(List<Int>, Text, Text?)>(([0, 1, 2], "M2", none), ([2, 0], "M3", "S3"), ([0], "M1", "S1"))
+  person = named_roster_of(kept.map(at => rows[at])).people["E1"]
+  expect person.manager == manager and person.named_successor == named
+}
+
+test "a named successor is trimmed, and a blank, their own id or no column names nobody" {
+  (cell, named) =
+    each<(Str, Text?)>(("\u{a0} E2\t", "E2"), ("", none), (" \u{a0}", none), ("E1\u{a0}", none))
+  expect named_roster_of(["E1,Ada,King,,2020-01-01,,{cell}"]).people["E1"].named_successor == named
+  expect roster_of(["E1,Ada,King,E2,2020-01-01,"]).people["E1"].named_successor is none
+}
+
+test "a heading that differs from successor only in case is refused, wherever it is" {
+  heading = each("Successor", "\u{a0}successoR\t", "\"SUCCESSOR\"", "successor,Successor")
+  others = "id,given_name,family_name,manager,start,end"
+  header = each("{others},{heading}", "{heading},{others}")
+  expect outcome("{each("", "\u{feff}", "\r\n")}{header}\n").1.contains("has to be successor")
+}
+
+test "the successor's heading is trimmed, and other headings and cells may look like it" {
+  text = "id,given_name,family_name,manager,start,end,Successors, successor\u{a0}\n"
+    + "E1,Ada,Successor,,2020-01-01,,E3,E2\n"
+  expect parse(text, today()).people["E1"].named_successor == "E2"
 }
 
 test "columns are found by name, and spaces and other columns are ignored" {

@@ -12,3 +12,10 @@ pub fn roster_csv(rows: [Str]) -> Text {
 }
 
 pub fn roster_of(rows: [Str]) -> Roster { roster.parse(roster_csv(rows), today()) }
+
+// These rows end with a successor.
+pub fn named_csv(rows: [Str]) -> Text {
+  "id,given_name,family_name,manager,start,end,successor\n{rows.join("\n")}\n"
+}
+
+pub fn named_roster_of(rows: [Str]) -> Roster { roster.parse(named_csv(rows), today()) }
