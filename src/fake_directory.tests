@@ -263,18 +263,24 @@ fn FakeDirectory.is_staying(self, id: Text?, now: Moment) -> Bool {
     and ends.all(end => end < time.date(now) or @works_here(id, end.start_of_day() + 24h))
 }
 
-// This is from their first row that isn't over, or else their last.
-fn FakeDirectory.manager_of(self, id: Text?, now: Moment) -> Text? {
+// This is their first row that isn't over, or else their last.
+fn FakeDirectory.row_of(self, id: Text?, now: Moment) -> List<Text>? {
   own = @rows.filter(row => row[0] == id).sorted_by(row => row[4][..])
-  row = own.first_where(row => row[5] == "" or "{time.date(now)}" <= row[5]) else try own.last()
-  row[3]
+  own.first_where(row => row[5] == "" or "{time.date(now)}" <= row[5]) else own.last()
+}
+
+fn FakeDirectory.manager_of(self, id: Text?, now: Moment) -> Text? { (try @row_of(id, now))[3] }
+
+fn FakeDirectory.named_by(self, id: Text?, now: Moment) -> Text? {
+  named = try (try @row_of(id, now)).get(6)
+  if named == "" or named == id { none } else { named }
 }
 
 fn FakeDirectory.successor_of(self, id: Text?, now: Moment) -> Text? {
-  var above = id
+  var next = id
   for _ in 0..@rows.size {
-    above = @manager_of(above, now)
-    if @is_staying(above, now) { return above }
+    next = @named_by(next, now) else @manager_of(next, now)
+    if @is_staying(next, now) { return next }
   }
 
   none

@@ -21,7 +21,10 @@ fn succession(leaver: Person, staff: Roster, known: Accounts) -> Succession {
   claim (result is :held_up(:stuck(_)))
     == every person: Person { not staff.is_successor(leaver, person) }
 
-  person = staff.successor(leaver) else return :held_up(steps.no_successor(leaver))
+  person = match staff.successor(leaver) {
+    :staying(successor) => successor
+    :missing(vacancy) => return :held_up(:stuck(steps.explain(vacancy)))
+  }
 
   if known.of(person).first() is some(successor) and successor.account.sign_in is :allowed {
     :to(successor)
@@ -81,7 +84,7 @@ pub fn cancel_step(account: Account, staff: Roster, known: Accounts) -> Step? {
 
   if staff.find(account.employee_id) is some(owner)
       and owner.standing is :left(_)
-      and staff.successor(owner) is some(successor)
+      and staff.successor(owner) is :staying(successor)
       and known.get(transfer.to)?.employee_id == successor.id {
     return none
   }

@@ -50,6 +50,12 @@ fn write_roster(rows: [Str]) {
   Peers.rows = rows.map(row => row.split(',').map(cell => "{cell}"))
 }
 
+// These rows end with a successor.
+fn write_named_roster(rows: [Str]) {
+  write_roster(rows)
+  write_file("roster.csv", named_csv(rows))
+}
+
 // ## Reading and planning
 
 test "plan finds each person's account, on whichever page it is" {
@@ -1462,6 +1468,82 @@ test "a successor column in another case is refused, and naming someone hides no
     }
 
     expect read_file("state/ledger.json") == ledger_before
+  })
+}
+
+// Bo has left, and names Ada, who is one of his reports.
+const department: [Str] = [
+  "E1,Cy,Young,,2015-04-01,,",
+  "E2,Bo,Lee,E1,2016-01-01,2026-12-31,E3",
+  "E3,Ada,King,E2,2019-01-01,,",
+  "E5,Ed,Ray,E2,2020-01-01,,",
+]
+
+fn set_up_department() {
+  Peers.add("cy", "E1", "Cy Young", documents: 2)
+  Peers.add("bo", "E2", "Bo Lee", manager: "cy", documents: 5)
+  Peers.add("ada", "E3", "Ada King", manager: "bo", documents: 12)
+  Peers.add("ed", "E5", "Ed Ray", manager: "bo")
+  Peers.add("temp", "C7", "Temp", manager: "bo")
+  write_named_roster(department)
+}
+
+// Writes the department's roster with these rows in place of those people's, or added.
+fn change_department(changed: [Str]) {
+  kept = department.filter(row => changed.all(other => other.cut(',').0 != row.cut(',').0))
+  write_named_roster((kept + changed).sorted())
+}
+
+fn bo_names(id: Str) -> Text { "E2,Bo,Lee,E1,2016-01-01,2026-12-31,{id}" }
+
+fn managers_of(usernames: [Str]) -> List<Text> {
+  usernames.map(username => Peers.accounts[username].manager else "nobody")
+}
+
+test "documents and reports go to the person whom a leaver names" {
+  with_office(() => {
+    set_up_department()
+    change_department([bo_names("E4"), "E4,Di,New,E1,2027-01-01,,"])
+    expect sync().exit_code == 0 and not Peers.accounts.has("bo")
+    expect Peers.accounts["di.new"].documents == 5
+    expect managers_of(["di.new", "ada", "ed", "temp"]) == ["cy", "di.new", "di.new", "di.new"]
+  })
+}
+
+test "a leaver who names an id that isn't on the roster is only blocked" {
+  with_office(() => {
+    set_up_department()
+    change_department([bo_names("E77")])
+    run = sync()
+    expect run.exit_code == 1 and run.stderr == "bo: block sign-in\n"
+    expect lines_for_bo(run).has("  stuck    transfer documents: E77 isn't on the roster")
+    expect run.stdout.count("  stuck    set the manager: E77 isn't on the roster\n") == 3
+  })
+}
+
+test "a running transfer follows a change of name, and a confirmed one stands" {
+  with_office(() => {
+    set_up_department()
+    change_department([bo_names("")])
+    expect sync("0s").exit_code == 3 and Peers.accounts["bo"].running_transfer()?.to == "cy"
+
+    (delay, documents) = each((0s, [2, 5]), (Peers.transfer_time, [7, 0]))
+    wait(delay)
+    change_department([bo_names("E5"), "E5,Ed,Ray,E1,2020-01-01,,"])
+    expect sync().exit_code == 0 and not Peers.accounts.has("bo")
+    expect ["cy", "ed"].map(owner => Peers.accounts[owner].documents) == documents
+  })
+}
+
+test "a named person who can't sign in is waited for, and not passed over" {
+  with_office(() => {
+    set_up_department()
+    change_department([bo_names("E5"), "E5,Ed,Ray,E1,2020-01-01,,"])
+    Peers.set_sign_in("ed", :suspended)
+    run = sync()
+    expect run.exit_code == 3 and Peers.transfers_started == 0
+    expect run.stdout.contains("transfer documents: waiting for Ed Ray to be able to sign in")
+    expect managers_of(["ada", "temp"]) == ["bo", "bo"]
   })
 }
 

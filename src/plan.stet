@@ -243,8 +243,7 @@ fn manager_step(report: Member, staff: Roster, known: Accounts) -> Step {
     :nobody => none
     :person(person) => known.of(person).first()
       else return step("set the manager", :waiting("{person.name()} to have an account"))
-    :not_on_roster(id) => return step("set the manager", :stuck("{id} isn't on the roster"))
-    :no_successor(absent) => return step("set the manager", steps.no_successor(absent))
+    :missing(vacancy) => return step("set the manager", :stuck(steps.explain(vacancy)))
   }
 
   username = manager?.account.username

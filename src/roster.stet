@@ -44,6 +44,8 @@ pub type Person {
 
 pub fn Person.name(self) -> Text { "{@given_name} {@family_name}".trim() }
 
+pub fn Person.name_and_id(self) -> Text { "{@name()} ({@id})" }
+
 pub fn Person.is_employed(self) -> Bool { @standing is :staying | :leaving(_) }
 
 pub type Roster {
@@ -55,56 +57,78 @@ pub type Roster {
 
 pub fn Roster.find(self, id: EmployeeId?) -> read Person? { @people.get(try id) }
 
-// Returns the nearest manager above this person who is staying. There's none if the line of
-// managers ends, goes off the roster or runs in a circle before it reaches one.
-pub fn Roster.successor(self, person: Person) -> read Person? {
-  claim if result is some(successor) { successor.standing is :staying and @lists(successor) }
-  claim every candidate: Person { (result == candidate) == @is_successor(person, candidate) }
-
-  var next = person.manager, passed = Set<EmployeeId>()
-  while next is some(id) and not passed.has(id) {
-    // The walk has gone up one level for each manager passed, and none of them is staying.
-    invariant @above(person, passed.size) is some(reached) and reached.manager == next
-    invariant every lower in 1..=passed.size { @above(person, lower)?.standing != Standing.staying }
-
-    // From the person, or anyone passed, the line only leads to those passed and to the next.
-    invariant @leads_into(person, passed, next)
-
-    manager = @people.get(id) else return none
-
-    prove @above(person, passed.size + 1) == manager
-    if manager.standing is :staying { return manager }
-
-    passed.add(id)
-    next = manager.manager
-  }
-
-  proof nobody_stays_above(self, person, passed, next)
-  none
-}
-
 pub spec fn Roster.lists(self, person: Person) -> Bool { @people.get(person.id) == person }
 
-// Whether this is the nearest manager above that person who is staying.
+// Who takes over from someone.
+pub type Successor = staying(Person) | missing(Vacancy)
+
+// Why there's nobody to take over, or to report to.
+pub type Vacancy =
+  | not_on_roster(EmployeeId)
+  | no_manager_above(Person)  // their line followed no name
+  | nobody_in_line(Person)    // it followed at least one
+
+// Next in line after someone is the person they name, or else their manager.
+data Link { id: EmployeeId, is_named: Bool }
+
+fn Person.next_in_line(self) -> Link? {
+  if @named_successor is some(id) { return Link { id, is_named: true } }
+  Link { id: try @manager, is_named: false }
+}
+
+// Returns the first in line after this person who is staying. There's none if the line ends, goes
+// off the roster or runs in a circle before it reaches one.
+pub fn Roster.successor(self, person: Person) -> Successor {
+  claim if result is :staying(successor) { successor.standing is :staying and @lists(successor) }
+  claim every candidate: Person {
+    (result == :staying(candidate)) == @is_successor(person, candidate)
+  }
+
+  var next = person.next_in_line(), passed = Set<EmployeeId>(), has_followed_name = false
+  while next is some(link) {
+    if link.is_named { has_followed_name = true }
+    reached = @people.get(link.id) else {
+      if link.is_named { return :missing(:not_on_roster(link.id)) }
+      break
+    }
+
+    if reached.standing is :staying { return :staying(reached) }
+    if not passed.add(link.id) { break }
+    next = reached.next_in_line()
+  }
+
+  :missing(if has_followed_name { :nobody_in_line(person) } else { :no_manager_above(person) })
+}
+
+// Whether the line after that person stops at this candidate, and at nobody earlier.
 pub spec fn Roster.is_successor(self, person: Person, candidate: Person) -> Bool {
   opaque
 
-  candidate.standing is :staying and any levels: Int {
-    levels >= 1
-      and @above(person, levels) == candidate
-      and every lower in 1..levels { @above(person, lower)?.standing != Standing.staying }
+  any places: Int {
+    places >= 0
+      and @stop_after(@along(person, places)) == candidate
+      and every earlier in 0..places { @stop_after(@along(person, earlier)) is none }
   }
 }
 
-// The person who is this many levels up the line of managers.
-spec fn Roster.above(self, person: Person, levels: Int) -> Person? {
-  if levels <= 0 { return person }
-  below = try @above(person, levels - 1)
-  @people.get(try below.manager)
+// The person who is this many places along the line.
+spec fn Roster.along(self, person: Person, places: Int) -> Person? {
+  if places <= 0 { return person }
+  @after(try @along(person, places - 1))
+}
+
+spec fn Roster.after(self, person: Person) -> Person? {
+  @people.get(try (person.named_successor else person.manager))
+}
+
+// Whoever is next in line after this person, if the line stops with them.
+spec fn Roster.stop_after(self, person: Person?) -> Person? {
+  next = try @after(try person)
+  if next.standing is :staying { next } else { none }
 }
 
 // Who someone should report to in the directory.
-pub type Manager = nobody | person(Person) | not_on_roster(EmployeeId) | no_successor(Person)
+pub type Manager = nobody | person(Person) | missing(Vacancy)
 
 // Returns the manager whom the roster names if they work here today, and otherwise their successor.
 pub fn Roster.manager_for(self, report: Person) -> Manager {
@@ -115,18 +139,19 @@ pub fn Roster.manager_for(self, report: Person) -> Manager {
 
   claim if result is :person(manager) { @lists(manager) and @should_manage(manager, report) }
   claim if result is :nobody { @should_manage(none, report) }
-  claim if result is :not_on_roster(_) | :no_successor(_) {
+  claim if result is :missing(_) {
     every manager: Person? { not @should_manage(manager, report) }
   }
 
   id = report.manager else return :nobody
-  named = @people.get(id) else return :not_on_roster(id)
+  named = @people.get(id) else return :missing(:not_on_roster(id))
   if named.is_employed() { return :person(named) }
 
-  successor = @successor(named) else return :no_successor(named)
-
-  // Someone who succeeds their own manager is now at the top.
-  if successor.id == report.id { :nobody } else { :person(successor) }
+  match @successor(named) {
+    // Someone who succeeds their own manager is now at the top.
+    :staying(successor) => if successor.id == report.id { :nobody } else { :person(successor) }
+    :missing(vacancy) => :missing(vacancy)
+  }
 }
 
 // A report belongs to the manager whom the roster names, or while they don't work here, to their

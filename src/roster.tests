@@ -159,20 +159,29 @@ table Kind | dates: Str {
   future   | "2027-03-02,"
 }
 
-fn row(id: Str, manager: Str, kind: Kind) -> Text { "{id},{id},,{manager},{kind.dates}" }
+fn row(id: Str, manager: Str, kind: Kind, names: Str = "") -> Text {
+  "{id},{id},,{manager},{kind.dates},{names}"
+}
 
 fn successor_of_a(rows: [Text]) -> Text? {
-  staff = roster_of(rows.map(line => line[..]))
-  staff.successor(staff.people["A"])?.id
+  staff = named_roster_of(rows.map(line => line[..]))
+  if staff.successor(staff.people["A"]) is :staying(successor) { successor.id } else { none }
 }
 
 fn manager_for_a(rows: [Text]) -> Text {
-  staff = roster_of(rows.map(line => line[..]))
+  staff = named_roster_of(rows.map(line => line[..]))
   match staff.manager_for(staff.people["A"]) {
     :nobody => "nobody"
     :person(person) => person.id
+    :missing(vacancy) => describe(vacancy)
+  }
+}
+
+fn describe(vacancy: Vacancy) -> Text {
+  match vacancy {
     :not_on_roster(id) => "unknown {id}"
-    :no_successor(person) => "nobody after {person.id}"
+    :no_manager_above(person) => "nobody after {person.id}"
+    :nobody_in_line(person) => "nobody in line after {person.id}"
   }
 }
 
@@ -212,4 +221,47 @@ test "a report goes to the successor of a manager who isn't here" {
   expect manager_for_a([report, away, row("C", "", :resigned)]) == "nobody after B"
   expect manager_for_a([report, away, row("C", "A", :gone)]) == "nobody"
   expect manager_for_a([report]) == "unknown B"
+}
+
+// ## Named successors
+
+fn line_after_a(rows: [Text]) -> Text {
+  staff = named_roster_of(rows.map(line => line[..]))
+  match staff.successor(staff.people["A"]) {
+    :staying(successor) => successor.id
+    :missing(vacancy) => describe(vacancy)
+  }
+}
+
+test "a named person comes before the manager, and the line goes on from them" {
+  (a, others) = (row("A", "M", :gone, "B"), [row("M", "", :stays), row("N", "", :stays)])
+  away = each(Kind.resigned, :gone)
+  expect line_after_a([a, row("B", "N", :stays, "M")] + others) == "B"
+  expect line_after_a([a, row("B", "N", away)] + others) == "N"
+  expect line_after_a([a, row("B", "M", away, "N")] + others) == "N"
+  expect line_after_a([row("A", "B", :gone), row("B", "M", away, "N")] + others) == "N"
+}
+
+test "a line ends at a named id that isn't on the roster, though a manager is staying" {
+  manager = row("M", "", :stays)
+  expect line_after_a([row("A", "M", :gone, "X"), manager]) == "unknown X"
+  expect line_after_a([row("A", "B", :gone), row("B", "M", :gone, "X"), manager]) == "unknown X"
+}
+
+test "a line that finds nobody says whether it followed a name" {
+  end = each("", "X", "A")
+  expect line_after_a([row("A", "B", :gone), row("B", end, :gone)]) == "nobody after A"
+  expect line_after_a([row("A", "B", :gone, "A"), row("B", end, :gone, "B")]) == "nobody after A"
+  expect line_after_a([row("A", "", :gone, "B"), row("B", end, :gone)]) == "nobody in line after A"
+
+  // The only name is the one that closes the circle.
+  expect line_after_a([row("A", "B", :gone), row("B", "C", :gone), row("C", end, :gone, "B")])
+    == "nobody in line after A"
+}
+
+test "a report goes to the person whom their manager names, once that manager isn't here" {
+  others = [row("A", "B", :stays), row("M", "", :stays), row("N", "", :stays)]
+  expect manager_for_a(others + [row("B", "M", each(:stays, :resigned), "N")]) == "B"
+  expect manager_for_a(others + [row("B", "M", each(:gone, :future), "N")]) == "N"
+  expect manager_for_a(others + [row("B", "M", :gone, "X")]) == "unknown X"
 }

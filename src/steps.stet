@@ -3,7 +3,7 @@ import time { Date }
 import ./accounts { Member }
 import ./directory { Account, Transfer, Username }
 import ./ledger { Ledger }
-import ./roster { Person, Roster }
+import ./roster { Person, Roster, Vacancy }
 import ./rules
 
 pub type Action =
@@ -59,8 +59,12 @@ pub fn due(take action: Action) -> Progress {
   :due(Change { action })
 }
 
-pub fn no_successor(absent: Person) -> Progress {
-  :stuck("no manager above {absent.name()} ({absent.id}) is staying")
+pub fn explain(vacancy: Vacancy) -> Text {
+  match vacancy {
+    :not_on_roster(id) => "{id} isn't on the roster"
+    :no_manager_above(person) => "no manager above {person.name_and_id()} is staying"
+    :nobody_in_line(person) => "nobody in line after {person.name_and_id()} is staying"
+  }
 }
 
 // A successor whose account isn't ready is waited for, and not passed over.
