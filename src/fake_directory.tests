@@ -188,7 +188,10 @@ fn FakeDirectory.patch(self, edit account: Account, request: PeerRequest) {
         @holder_of(account.manager)
       }
 
-      expect is_named or id == @successor_of(absent, request.at)
+      // Someone who is that successor gets the one that there would be with no names.
+      is_promoted = @successor_of(absent, request.at) == account.employee_id
+      expect is_named or id == @successor_of(absent, request.at, follows_names: not is_promoted)
+      expect id != account.employee_id
     }
 
     account.manager = manager
@@ -276,10 +279,11 @@ fn FakeDirectory.named_by(self, id: Text?, now: Moment) -> Text? {
   if named == "" or named == id { none } else { named }
 }
 
-fn FakeDirectory.successor_of(self, id: Text?, now: Moment) -> Text? {
+fn FakeDirectory.successor_of(self, id: Text?, now: Moment, follows_names: Bool = true) -> Text? {
   var next = id
   for _ in 0..@rows.size {
-    next = @named_by(next, now) else @manager_of(next, now)
+    named = if follows_names { @named_by(next, now) } else { none }
+    next = named else @manager_of(next, now)
     if @is_staying(next, now) { return next }
   }
 

@@ -1510,7 +1510,7 @@ test "documents and reports go to the person whom a leaver names" {
   })
 }
 
-test "a leaver who names an id that isn't on the roster is only blocked" {
+test "a leaver who names an id that isn't on the roster is only blocked, until he names a report" {
   with_office(() => {
     set_up_department()
     change_department([bo_names("E77")])
@@ -1518,6 +1518,31 @@ test "a leaver who names an id that isn't on the roster is only blocked" {
     expect run.exit_code == 1 and run.stderr == "bo: block sign-in\n"
     expect lines_for_bo(run).has("  stuck    transfer documents: E77 isn't on the roster")
     expect run.stdout.count("  stuck    set the manager: E77 isn't on the roster\n") == 3
+
+    write_named_roster(department)
+    expect sync().exit_code == 0 and not Peers.accounts.has("bo")
+    expect Peers.accounts["ada"].documents == 17
+    expect managers_of(["ada", "ed", "temp"]) == ["cy", "ada", "ada"]
+  })
+}
+
+test "when a named report resigns, the handover is stuck until she names someone" {
+  with_office(() => {
+    set_up_department()
+    Peers.transfer_time = 1h
+    expect sync("0s").exit_code == 3 and Peers.accounts["bo"].running_transfer()?.to == "ada"
+    expect managers_of(["ada", "ed", "temp"]) == ["cy", "ada", "ada"]
+
+    change_department(["E3,Ada,King,E2,2019-01-01,2028-06-30,"])
+    run = sync("0s")
+    expect run.exit_code == 1 and run.stderr == "bo: cancel the transfer to ada\n"
+    reason = "nobody in line after Bo Lee (E2) is staying"
+    expect lines_for_bo(run).has("  stuck    transfer documents: {reason}")
+    expect run.stdout.count("  stuck    set the manager: {reason}\n") == 2
+
+    change_department(["E3,Ada,King,E2,2019-01-01,2028-06-30,E5"])
+    expect sync("0s").exit_code == 3 and Peers.accounts["bo"].running_transfer()?.to == "ed"
+    expect managers_of(["ed", "ada", "temp"]) == ["cy", "ed", "ada"]
   })
 }
 

@@ -62,29 +62,36 @@ pub spec fn Roster.lists(self, person: Person) -> Bool { @people.get(person.id) 
 // Who takes over from someone.
 pub type Successor = staying(Person) | missing(Vacancy)
 
+fn Successor.is_person(self, person: Person) -> Bool {
+  self is :staying(successor) and successor.id == person.id
+}
+
 // Why there's nobody to take over, or to report to.
 pub type Vacancy =
   | not_on_roster(EmployeeId)
   | no_manager_above(Person)  // their line followed no name
   | nobody_in_line(Person)    // it followed at least one
 
+// The second is the line as it would be if the roster named no successors.
+pub type Line = with_names | managers_only
+
 // Next in line after someone is the person they name, or else their manager.
 data Link { id: EmployeeId, is_named: Bool }
 
-fn Person.next_in_line(self) -> Link? {
-  if @named_successor is some(id) { return Link { id, is_named: true } }
+fn Person.next_in_line(self, line: Line) -> Link? {
+  if line is :with_names and @named_successor is some(id) { return Link { id, is_named: true } }
   Link { id: try @manager, is_named: false }
 }
 
 // Returns the first in line after this person who is staying. There's none if the line ends, goes
 // off the roster or runs in a circle before it reaches one.
-pub fn Roster.successor(self, person: Person) -> Successor {
+pub fn Roster.successor(self, person: Person, line: Line = :with_names) -> Successor {
   claim if result is :staying(successor) { successor.standing is :staying and @lists(successor) }
   claim every candidate: Person {
-    (result == :staying(candidate)) == @is_successor(person, candidate)
+    (result == :staying(candidate)) == @stops_at(person, candidate, line)
   }
 
-  var next = person.next_in_line(), passed = Set<EmployeeId>(), has_followed_name = false
+  var next = person.next_in_line(line), passed = Set<EmployeeId>(), has_followed_name = false
   while next is some(link) {
     if link.is_named { has_followed_name = true }
     reached = @people.get(link.id) else {
@@ -94,36 +101,41 @@ pub fn Roster.successor(self, person: Person) -> Successor {
 
     if reached.standing is :staying { return :staying(reached) }
     if not passed.add(link.id) { break }
-    next = reached.next_in_line()
+    next = reached.next_in_line(line)
   }
 
   :missing(if has_followed_name { :nobody_in_line(person) } else { :no_manager_above(person) })
 }
 
-// Whether the line after that person stops at this candidate, and at nobody earlier.
 pub spec fn Roster.is_successor(self, person: Person, candidate: Person) -> Bool {
+  @stops_at(person, candidate, :with_names)
+}
+
+// Whether the line after that person stops at this candidate, and at nobody earlier.
+pub spec fn Roster.stops_at(self, person: Person, candidate: Person, line: Line) -> Bool {
   opaque
 
   any places: Int {
     places >= 0
-      and @stop_after(@along(person, places)) == candidate
-      and every earlier in 0..places { @stop_after(@along(person, earlier)) is none }
+      and @stop_after(@along(person, places, line), line) == candidate
+      and every earlier in 0..places { @stop_after(@along(person, earlier, line), line) is none }
   }
 }
 
 // The person who is this many places along the line.
-spec fn Roster.along(self, person: Person, places: Int) -> Person? {
+spec fn Roster.along(self, person: Person, places: Int, line: Line) -> Person? {
   if places <= 0 { return person }
-  @after(try @along(person, places - 1))
+  @after(try @along(person, places - 1, line), line)
 }
 
-spec fn Roster.after(self, person: Person) -> Person? {
-  @people.get(try (person.named_successor else person.manager))
+spec fn Roster.after(self, person: Person, line: Line) -> Person? {
+  named = if line is :with_names { person.named_successor } else { none }
+  @people.get(try (named else person.manager))
 }
 
 // Whoever is next in line after this person, if the line stops with them.
-spec fn Roster.stop_after(self, person: Person?) -> Person? {
-  next = try @after(try person)
+spec fn Roster.stop_after(self, person: Person?, line: Line) -> Person? {
+  next = try @after(try person, line)
   if next.standing is :staying { next } else { none }
 }
 
@@ -147,23 +159,33 @@ pub fn Roster.manager_for(self, report: Person) -> Manager {
   named = @people.get(id) else return :missing(:not_on_roster(id))
   if named.is_employed() { return :person(named) }
 
-  match @successor(named) {
-    // Someone who succeeds their own manager is now at the top.
-    :staying(successor) => if successor.id == report.id { :nobody } else { :person(successor) }
+  // Someone who succeeds their own manager reports to whoever was above that manager, if anyone.
+  var successor = @successor(named)
+  if successor.is_person(report) and named.manager is not none {
+    successor = @successor(named, :managers_only)
+  }
+
+  match successor {
+    :staying(manager) => if manager.id == report.id { :nobody } else { :person(manager) }
     :missing(vacancy) => :missing(vacancy)
   }
 }
 
 // A report belongs to the manager whom the roster names, or while they don't work here, to their
-// successor. Nobody manages themselves.
+// successor. Nobody manages themselves: one who is that successor is at the top if that manager
+// was, and otherwise gets the manager that they would if the roster named no successors.
 pub spec fn Roster.should_manage(self, manager: Person?, report: Person) -> Bool {
   id = report.manager else return manager is none
   named = @people.get(id) else return false
   if named.standing is :staying | :leaving(_) { return manager == named }
 
+  is_promoted = @people.get(report.id) is some(own) and @is_successor(named, own)
+  if is_promoted and named.manager is none { return manager is none }
+
+  line: Line = if is_promoted { :managers_only } else { :with_names }
   match manager {
-    some(successor) => successor.id != report.id and @is_successor(named, successor)
-    none => @people.get(report.id) is some(own) and @is_successor(named, own)
+    some(successor) => successor.id != report.id and @stops_at(named, successor, line)
+    none => @people.get(report.id) is some(own) and @stops_at(named, own, line)
   }
 }
 

@@ -265,3 +265,21 @@ test "a report goes to the person whom their manager names, once that manager is
   expect manager_for_a(others + [row("B", "M", each(:gone, :future), "N")]) == "N"
   expect manager_for_a(others + [row("B", "M", :gone, "X")]) == "unknown X"
 }
+
+test "someone who succeeds their own manager gets a manager as if the roster named nobody" {
+  (a, others) = (row("A", "B", :stays), [row("M", "", :stays), row("N", "", :stays)])
+  b = row("B", "C", each(:gone, :future), "A")
+  expect manager_for_a([a, b, row("C", "M", :stays, "N")] + others) == "C"
+  expect manager_for_a([a, b, row("C", "M", each(:resigned, :gone), each("N", "X"))] + others)
+    == "M"
+  expect manager_for_a([a, b, row("C", "", :gone, "N")] + others) == "nobody after B"
+  expect manager_for_a([a, b, row("C", "A", :gone, "N")] + others) == "nobody"
+  expect manager_for_a([a, b]) == "nobody after B"
+
+  // They needn't be named by that manager.
+  expect manager_for_a([a, row("B", "C", :gone), row("C", "M", :gone, "A")] + others) == "M"
+}
+
+test "someone who succeeds a manager who had none reports to nobody" {
+  expect manager_for_a([row("A", "B", :stays), row("B", each("", "B"), :gone, "A")]) == "nobody"
+}
