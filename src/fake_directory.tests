@@ -150,6 +150,7 @@ fn FakeDirectory.change(edit self, username: Str, request: PeerRequest) -> FakeR
         expect not @has_left(account.employee_id, request.at)
           or @accounts.get(transfer.to)?.employee_id is none
           or @accounts[transfer.to].employee_id != @successor_of(account.employee_id, request.at)
+          or not @works_here(@accounts[transfer.to].employee_id, request.at)
 
         account.transfer = Transfer { ..transfer, state: :canceled }
         if not @ignores_changes { _ = @ends_at.swap_remove(username) }
@@ -279,12 +280,18 @@ fn FakeDirectory.named_by(self, id: Text?, now: Moment) -> Text? {
   if named == "" or named == id { none } else { named }
 }
 
+fn FakeDirectory.is_awaited(self, id: Text?, now: Moment) -> Bool {
+  row = @row_of(id, now) else return false
+  start = Date.read(row[4]) else return false
+  start > time.date(now) and @is_staying(id, start.start_of_day())
+}
+
 fn FakeDirectory.successor_of(self, id: Text?, now: Moment, follows_names: Bool = true) -> Text? {
   var next = id
   for _ in 0..@rows.size {
     named = if follows_names { @named_by(next, now) } else { none }
     next = named else @manager_of(next, now)
-    if @is_staying(next, now) { return next }
+    if @is_staying(next, now) or (named is not none and @is_awaited(next, now)) { return next }
   }
 
   none

@@ -23,6 +23,7 @@ fn succession(leaver: Person, staff: Roster, known: Accounts) -> Succession {
 
   person = match staff.successor(leaver) {
     :staying(successor) => successor
+    :awaited(successor, start) => return :held_up(steps.successor_not_started(successor, start))
     :missing(vacancy) => return :held_up(:stuck(steps.explain(vacancy)))
   }
 
@@ -33,10 +34,11 @@ fn succession(leaver: Person, staff: Roster, known: Accounts) -> Succession {
   }
 }
 
-// Whether they have a successor, who has an account, and none that can't sign in.
+// Whether they have a successor, who has started, and has an account, and none that can't sign in.
 spec fn has_ready_successor(leaver: Person, staff: Roster, known: Accounts) -> Bool {
   any successor: Person {
     staff.is_successor(leaver, successor)
+      and successor.standing is :staying
       and not rules.has_no_account(successor, known.by_username)
       and every _, account in known.by_username {
         if account.employee_id == successor.id { account.sign_in is :allowed }
@@ -67,7 +69,7 @@ pub fn new_manager_step(account: Account, staff: Roster, known: Accounts) -> Ste
 }
 
 // Returns the step that cancels one of this command's transfers, if the roster has changed since it
-// began: the leaver may be back, or the successor may have resigned.
+// began: the leaver may be back, or the successor may have resigned, or be yet to start.
 pub fn cancel_step(account: Account, staff: Roster, known: Accounts) -> Step? {
   proved require known.by_username.get(account.username) == account
   claim if result is some(found) { found.fits(staff, known.by_username, known.ledger) }

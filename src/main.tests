@@ -1572,6 +1572,48 @@ test "a named person who can't sign in is waited for, and not passed over" {
   })
 }
 
+const waiting_for_di = "waiting for Di New to start on 2028-03-01"
+
+test "a replacement who hasn't started is waited for, unless her row has an end" {
+  with_office(() => {
+    set_up_department()
+    change_department([bo_names("E4"), "E4,Di,New,E1,2028-03-01,,"])
+    run = sync()
+    expect run.exit_code == 3 and run.stderr == "bo: block sign-in\n"
+    expect lines_for_bo(run) == [
+      "Bo Lee (E2, bo) left on 2026-12-31",
+      "  done     block sign-in",
+      "  pending  hand over reports: waiting for 3 accounts to get a new manager",
+      "  pending  transfer documents: {waiting_for_di}",
+      "  pending  delete the account: waiting for the handover",
+    ]
+    expect run.stdout.count("  pending  set the manager: {waiting_for_di}\n") == 3
+
+    (dates, heir, documents) =
+      each(("2027-01-01,", "di.new", 5), ("2028-03-01,2028-12-31", "cy", 7))
+    change_department([bo_names("E4"), "E4,Di,New,E1,{dates},"])
+    expect sync().exit_code == 0 and not Peers.accounts.has("bo")
+    expect Peers.accounts[heir].documents == documents
+    expect managers_of(["ada", "ed", "temp"]).all(manager => manager == heir)
+    if heir == "di.new" { expect managers_of([heir]) == ["cy"] }
+  })
+}
+
+test "while a replacement is waited for, a running transfer is canceled, even one to her" {
+  with_office(() => {
+    set_up_department()
+    (named, recipient) = each(("", "cy"), ("E4", "di.new"))
+    change_department([bo_names(named), "E4,Di,New,E1,2027-01-01,,"])
+    expect sync("0s").exit_code == 3 and Peers.accounts["bo"].running_transfer()?.to == recipient
+
+    change_department([bo_names("E4"), "E4,Di,New,E1,2028-03-01,,"])
+    run = sync()
+    expect run.exit_code == 3 and run.stderr.starts_with("bo: cancel the transfer to {recipient}\n")
+    expect lines_for_bo(run).has("  pending  transfer documents: {waiting_for_di}")
+    expect Peers.accounts["bo"].documents == 5 and Peers.transfers_started == 1
+  })
+}
+
 // ## Whatever happens
 
 const changes_on_a_busy_day: [Str] = [

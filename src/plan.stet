@@ -243,6 +243,8 @@ fn manager_step(report: Member, staff: Roster, known: Accounts) -> Step {
     :nobody => none
     :person(person) => known.of(person).first()
       else return step("set the manager", :waiting("{person.name()} to have an account"))
+    :awaited(person, start) =>
+      return step("set the manager", steps.successor_not_started(person, start))
     :missing(vacancy) => return step("set the manager", :stuck(steps.explain(vacancy)))
   }
 

@@ -39,7 +39,8 @@ pub type Person {
   pub readonly latest_start: Date,  // of any of their rows
   pub readonly standing: Standing,
   pub readonly has_worked_here_before: Bool,  // with a break between then and this employment
-  pub readonly will_return: Bool,             // after a break that follows this employment
+  pub readonly will_return: Bool,  // after a break that follows this employment
+  pub readonly is_permanent: Bool,  // this employment has no end, even if it's yet to begin
 }
 
 pub fn Person.name(self) -> Text { "{@given_name} {@family_name}".trim() }
@@ -60,10 +61,13 @@ pub fn Roster.find(self, id: EmployeeId?) -> read Person? { @people.get(try id) 
 pub spec fn Roster.lists(self, person: Person) -> Bool { @people.get(person.id) == person }
 
 // Who takes over from someone.
-pub type Successor = staying(Person) | missing(Vacancy)
+pub type Successor =
+  | staying(Person)
+  | awaited(person: Person, start: Date)  // was named, and will be staying from that day
+  | missing(Vacancy)
 
-fn Successor.is_person(self, person: Person) -> Bool {
-  self is :staying(successor) and successor.id == person.id
+pub fn Successor.person(self) -> read Person? {
+  if self is :staying(person) | :awaited(person, _) { person } else { none }
 }
 
 // Why there's nobody to take over, or to report to.
@@ -83,12 +87,13 @@ fn Person.next_in_line(self, line: Line) -> Link? {
   Link { id: try @manager, is_named: false }
 }
 
-// Returns the first in line after this person who is staying. There's none if the line ends, goes
-// off the roster or runs in a circle before it reaches one.
+// Returns the first in line after this person who is staying, or is named and will be. There's none
+// if the line ends, goes off the roster or runs in a circle before it reaches one.
 pub fn Roster.successor(self, person: Person, line: Line = :with_names) -> Successor {
   claim if result is :staying(successor) { successor.standing is :staying and @lists(successor) }
+  claim if result is :awaited(successor, start) { successor.standing == :expected(start) }
   claim every candidate: Person {
-    (result == :staying(candidate)) == @stops_at(person, candidate, line)
+    (result.person() == candidate) == @stops_at(person, candidate, line)
   }
 
   var next = person.next_in_line(line), passed = Set<EmployeeId>(), has_followed_name = false
@@ -100,6 +105,11 @@ pub fn Roster.successor(self, person: Person, line: Line = :with_names) -> Succe
     }
 
     if reached.standing is :staying { return :staying(reached) }
+    if link.is_named and reached.is_permanent and reached.standing is :expected(start) {
+      return :awaited(reached, start)
+    }
+
+    // This comes last, since someone who was passed as a manager may yet be reached by name.
     if not passed.add(link.id) { break }
     next = reached.next_in_line(line)
   }
@@ -135,15 +145,19 @@ spec fn Roster.after(self, person: Person, line: Line) -> Person? {
 
 // Whoever is next in line after this person, if the line stops with them.
 spec fn Roster.stop_after(self, person: Person?, line: Line) -> Person? {
-  next = try @after(try person, line)
-  if next.standing is :staying { next } else { none }
+  last = try person
+  next = try @after(last, line)
+  is_named = line is :with_names and last.named_successor is not none
+  is_awaited = is_named and next.standing is :expected(_) and next.is_permanent
+  if next.standing is :staying or is_awaited { next } else { none }
 }
 
 // Who someone should report to in the directory.
-pub type Manager = nobody | person(Person) | missing(Vacancy)
+pub type Manager = nobody | person(Person) | awaited(person: Person, start: Date) | missing(Vacancy)
 
 // Returns the manager whom the roster names if they work here today, and otherwise their successor.
 pub fn Roster.manager_for(self, report: Person) -> Manager {
+  proved require @lists(report) and report.is_employed()
   claim if result is :person(manager) {
     manager.standing is :staying
       or (manager.standing is :leaving(_) and report.manager == manager.id)
@@ -151,7 +165,7 @@ pub fn Roster.manager_for(self, report: Person) -> Manager {
 
   claim if result is :person(manager) { @lists(manager) and @should_manage(manager, report) }
   claim if result is :nobody { @should_manage(none, report) }
-  claim if result is :missing(_) {
+  claim if result is :awaited(_, _) | :missing(_) {
     every manager: Person? { not @should_manage(manager, report) }
   }
 
@@ -161,12 +175,13 @@ pub fn Roster.manager_for(self, report: Person) -> Manager {
 
   // Someone who succeeds their own manager reports to whoever was above that manager, if anyone.
   var successor = @successor(named)
-  if successor.is_person(report) and named.manager is not none {
+  if successor.person()?.id == report.id and named.manager is not none {
     successor = @successor(named, :managers_only)
   }
 
   match successor {
     :staying(manager) => if manager.id == report.id { :nobody } else { :person(manager) }
+    :awaited(manager, start) => :awaited(manager, start)
     :missing(vacancy) => :missing(vacancy)
   }
 }
@@ -184,7 +199,9 @@ pub spec fn Roster.should_manage(self, manager: Person?, report: Person) -> Bool
 
   line: Line = if is_promoted { :managers_only } else { :with_names }
   match manager {
-    some(successor) => successor.id != report.id and @stops_at(named, successor, line)
+    some(successor) => successor.standing is :staying
+      and successor.id != report.id
+      and @stops_at(named, successor, line)
     none => @people.get(report.id) is some(own) and @stops_at(named, own, line)
   }
 }
@@ -392,7 +409,15 @@ spec fn Person.has_breaks_of(self, history: [Stint]) -> Bool {
     day < @start.day_number() and works_on(history, day) and not works_on(history, day + 1)
   }
 
-  comes_back and left_on and is_rehire
+  // Someone who is yet to start is permanent just if they'll work here on every day from then on.
+  will_stay = if @standing is :expected(start) {
+    start == @start
+      and @is_permanent == every day: Int {
+        if day >= start.day_number() { works_on(history, day) }
+      }
+  }
+
+  comes_back and left_on and is_rehire and will_stay
 }
 
 spec fn is_latest_start(day: Date, history: [Stint]) -> Bool {
@@ -441,6 +466,7 @@ fn person_on(id: EmployeeId, history: [Stint], today: Date) -> Person {
     standing: standing_on(today, stint.start, history[last].end),
     has_worked_here_before: last_renewal(history, 0) < at,
     will_return: last < history.size - 1,
+    is_permanent: history[last].end is none,
   }
 
   // Taking the parts one at a time keeps the proof quick.

@@ -165,7 +165,7 @@ fn row(id: Str, manager: Str, kind: Kind, names: Str = "") -> Text {
 
 fn successor_of_a(rows: [Text]) -> Text? {
   staff = named_roster_of(rows.map(line => line[..]))
-  if staff.successor(staff.people["A"]) is :staying(successor) { successor.id } else { none }
+  staff.successor(staff.people["A"]).person()?.id
 }
 
 fn manager_for_a(rows: [Text]) -> Text {
@@ -173,6 +173,7 @@ fn manager_for_a(rows: [Text]) -> Text {
   match staff.manager_for(staff.people["A"]) {
     :nobody => "nobody"
     :person(person) => person.id
+    :awaited(person, start) => "{person.id} from {start}"
     :missing(vacancy) => describe(vacancy)
   }
 }
@@ -229,6 +230,7 @@ fn line_after_a(rows: [Text]) -> Text {
   staff = named_roster_of(rows.map(line => line[..]))
   match staff.successor(staff.people["A"]) {
     :staying(successor) => successor.id
+    :awaited(successor, start) => "{successor.id} from {start}"
     :missing(vacancy) => describe(vacancy)
   }
 }
@@ -282,4 +284,25 @@ test "someone who succeeds their own manager gets a manager as if the roster nam
 
 test "someone who succeeds a manager who had none reports to nobody" {
   expect manager_for_a([row("A", "B", :stays), row("B", each("", "B"), :gone, "A")]) == "nobody"
+}
+
+test "a named person is waited for just if their next unbroken employment has no end" {
+  (periods, expected) = each(
+    ("2027-03-02,", "B from 2027-03-02"),
+    ("9999-12-31,", "B from 9999-12-31"),
+    ("2020-01-01,2027-02-28 2028-01-01,", "B from 2028-01-01"),
+    ("2028-07-01, 2028-01-01,2028-06-30", "B from 2028-01-01"),
+    ("2028-01-01,9999-12-31", "M"),
+    ("2028-01-01,2028-06-30 2028-07-02,", "M"),
+    ("2020-01-01,2027-03-01 2028-01-01,", "M"),
+  )
+  b = periods.words().map(period => "B,B,,M,{period},")
+  expect line_after_a([row("A", "M", :gone, "B"), row("M", "", :stays)] + b) == expected
+}
+
+test "someone who is yet to start is only waited for where the line reaches them by name" {
+  (a, b) = (row("A", "B", :gone), row("B", "C", :future))
+  expect line_after_a([a, b, row("C", "", :stays, "B")]) == "C"
+  expect line_after_a([a, b, row("C", "", :gone, "B")]) == "B from 2027-03-02"
+  expect manager_for_a([row("A", "B", :stays), b, row("C", "", :gone, "B")]) == "B from 2027-03-02"
 }

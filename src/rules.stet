@@ -20,7 +20,7 @@ pub spec fn may_unblock(member: Member) -> Bool {
   member.person.standing is :staying | :leaving(_) and member.account.sign_in is :blocked
 }
 
-// Nothing is handed to someone who is also leaving, or who can't sign in to see it.
+// Nothing is handed to someone who is leaving, has left or hasn't started, or who can't sign in.
 pub spec fn may_receive(successor: Member) -> Bool {
   successor.person.standing is :staying and successor.account.sign_in is :allowed
 }
@@ -154,7 +154,8 @@ pub spec fn has_no_lookalike(person: Person, listed: Map<Username, Account>) -> 
 
 pub spec fn has_no_id(account: Account) -> Bool { account.employee_id is none | some("") }
 
-// Whether a transfer goes from someone who has left to an account of their successor's.
+// Whether a transfer goes from someone who has left to an account of their successor's, who isn't
+// still waited for.
 pub spec fn is_right(
   from: Account,
   transfer: Transfer,
@@ -165,6 +166,7 @@ pub spec fn is_right(
     and leaver.standing is :left(_)
     and listed.get(transfer.to) is some(to)
     and owner_of(to, staff) is some(recipient)
+    and recipient.standing is :staying
     and staff.is_successor(leaver, recipient)
 }
 

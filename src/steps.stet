@@ -72,6 +72,10 @@ pub fn successor_not_ready(successor: Person) -> Progress {
   :waiting("{successor.name()} to be able to sign in")
 }
 
+pub fn successor_not_started(successor: Person, start: Date) -> Progress {
+  :waiting("{successor.name()} to start on {start}")
+}
+
 pub data Step { title: Text, progress: Progress }
 
 // The steps for one account, or for a person who has none.
