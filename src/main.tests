@@ -1614,6 +1614,59 @@ test "while a replacement is waited for, a running transfer is canceled, even on
   })
 }
 
+// ## Circles
+
+// Cy has left, and Ada succeeds him, over the head of her own manager Bo.
+fn promote_ada_over_bo(has_column: Bool, manager_of_ada: Str = "E2") {
+  (cy, bo) = ("2015-04-01,2026-12-31", "E2,Bo,Lee,E1,2016-01-01,")
+  (ada, ed) = ("E3,Ada,King,{manager_of_ada},2019-01-01,", "E5,Ed,Ray,E2,2020-01-01,")
+  if has_column {
+    write_named_roster(["E1,Cy,Young,,{cy},E3", "{bo},", "{ada},", "{ed},"])
+  } else {
+    write_roster(["E1,Cy,Young,E3,{cy}", bo, ada, ed])
+  }
+}
+
+const stuck_on_circle = "  stuck    set the manager: reporting to Ada King (E3) would make a circle"
+
+test "a promotion over someone's head moves the documents, and is stuck until the roster follows" {
+  with_office(() => {
+    set_up_department()
+    promote_ada_over_bo(has_column: each(true, false))
+    run = sync()
+    expect run.exit_code == 1 and lines_for_bo(run).last() == stuck_on_circle
+    expect Peers.accounts["cy"].sign_in is :blocked and Peers.accounts["ada"].documents == 14
+    expect managers_of(["bo", "ada"]) == ["cy", "bo"] and run.stdout.ends_with(" 1 stuck\n")
+
+    promote_ada_over_bo(has_column: true, manager_of_ada: "")
+    expect sync().exit_code == 0 and not Peers.accounts.has("cy")
+    expect managers_of(["bo", "ada"]) == ["ada", "nobody"]
+  })
+}
+
+test "a circle comes ahead of any waiting, and of a manager who is already set" {
+  with_office(() => {
+    set_up_department()
+    promote_ada_over_bo(has_column: true)
+    match each(0..3) {
+      0 => Peers.set_sign_in("ada", :suspended)
+      1 => _ = Peers.accounts.swap_remove("ada")
+      else => Peers.accounts["bo"].manager = "ada"
+    }
+
+    manager = managers_of(["bo"])
+    for run in [plan(), sync()] { expect lines_for_bo(run).last() == stuck_on_circle }
+    expect managers_of(["bo"]) == manager
+  })
+}
+
+test "a circle that the manager fields make by themselves is copied as before" {
+  with_office(() => {
+    write_roster(["E1,Cy,Young,E2,2015-04-01,", "E2,Bo,Lee,E1,2016-01-01,"])
+    expect sync().exit_code == 0 and managers_of(["cy.young", "bo.lee"]) == ["bo.lee", "cy.young"]
+  })
+}
+
 // ## Whatever happens
 
 const changes_on_a_busy_day: [Str] = [

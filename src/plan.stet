@@ -1,6 +1,7 @@
 // Compares the roster with the directory. Every step's progress is worked out afresh from what the
 // directory shows, so a run that was cut short leaves nothing to recover.
 import ./accounts { Accounts, Member }
+import ./circles { Circles }
 import ./directory { Account, Username }
 import ./leavers
 import ./ledger { Ledger }
@@ -37,6 +38,7 @@ pub fn checklists(
   ledger.reserve_usernames(newcomers)
 
   known = Accounts(listed, ledger)
+  circles = Circles(staff)
   var all = List<Checklist>()
   for _, person in staff.people {
     invariant every _, account in listed {
@@ -45,7 +47,7 @@ pub fn checklists(
       }
     }
 
-    all.append(person_checklists(person, staff, known, unmatched))
+    all.append(person_checklists(person, staff, known, circles, unmatched))
   }
 
   for _, account in listed {
@@ -59,8 +61,10 @@ fn person_checklists(
   person: Person,
   staff: Roster,
   known: Accounts,
+  circles: Circles,
   unmatched: Lookalikes,
 ) -> List<Checklist> {
+  proved require identical(circles.staff, staff)
   proved require staff.lists(person) and identical(unmatched.listed, known.by_username)
   claim every checklist in result {
     all_fit(checklist.steps, staff, known.by_username, known.ledger)
@@ -74,10 +78,11 @@ fn person_checklists(
 
   owned = known.of(person)
   if owned.is_empty() { return [without_account(person, staff, known, unmatched)] }
-  owned.map(member => with_account(member, staff, known))
+  owned.map(member => with_account(member, staff, known, circles))
 }
 
-fn with_account(member: Member, staff: Roster, known: Accounts) -> Checklist {
+fn with_account(member: Member, staff: Roster, known: Accounts, circles: Circles) -> Checklist {
+  proved require identical(circles.staff, staff)
   proved require rules.is_current(member, staff, known.by_username)
   claim all_fit(result.steps, staff, known.by_username, known.ledger)
   claim if should_block(member.account, staff) { blocks(result.steps, member.account) }
@@ -86,7 +91,7 @@ fn with_account(member: Member, staff: Roster, known: Accounts) -> Checklist {
   Checklist {
     person: member.person,
     username: member.account.username,
-    steps: cancellation + member_steps(member, staff, known),
+    steps: cancellation + member_steps(member, staff, known, circles),
     is_rehire: is_rehire(member.person, known.ledger),
   }
 }
@@ -167,17 +172,20 @@ fn is_rehire(person: Person, ledger: Ledger) -> Bool {
     or (ledger.last_handover(person.id) is some(handover) and handover.last_day < person.start)
 }
 
-fn member_steps(member: Member, staff: Roster, known: Accounts) -> List<Step> {
+fn member_steps(member: Member, staff: Roster, known: Accounts, circles: Circles) -> List<Step> {
+  proved require identical(circles.staff, staff)
   proved require rules.is_current(member, staff, known.by_username)
   claim all_fit(result, staff, known.by_username, known.ledger)
   claim if should_block(member.account, staff) { blocks(result, member.account) }
 
   created = step("create the account", :done)
   match member.person.standing {
-    :staying => [created] + upkeep_steps(member, staff, known)
+    :staying => [created] + upkeep_steps(member, staff, known, circles)
     :leaving(last_day) => {
       title = if member.person.will_return { "block sign-in" } else { "close the account" }
-      [created] + upkeep_steps(member, staff, known) + [step(title, :later("after {last_day}"))]
+      [created]
+        + upkeep_steps(member, staff, known, circles)
+        + [step(title, :later("after {last_day}"))]
     }
     :expected(start) => {
       new_manager = optional(leavers.new_manager_step(member.account, staff, known))
@@ -194,10 +202,11 @@ fn optional(take maybe: Step?) -> List<Step> {
   if maybe is some(present) { [present] } else { [] }
 }
 
-fn upkeep_steps(member: Member, staff: Roster, known: Accounts) -> List<Step> {
+fn upkeep_steps(member: Member, staff: Roster, known: Accounts, circles: Circles) -> List<Step> {
+  proved require identical(circles.staff, staff)
   proved require member.person.is_employed() and rules.is_current(member, staff, known.by_username)
 
-  [sign_in_step(member), name_step(member), manager_step(member, staff, known)]
+  [sign_in_step(member), name_step(member), manager_step(member, staff, known, circles)]
 }
 
 fn sign_in_step(member: Member) -> Step {
@@ -226,7 +235,8 @@ fn name_step(member: Member) -> Step {
   step("set the name", if is_right { :done } else { due(:rename(member)) })
 }
 
-fn manager_step(report: Member, staff: Roster, known: Accounts) -> Step {
+fn manager_step(report: Member, staff: Roster, known: Accounts, circles: Circles) -> Step {
+  proved require identical(circles.staff, staff)
   proved require report.person.is_employed() and rules.is_current(report, staff, known.by_username)
   claim result.fits(staff, known.by_username, known.ledger)
 
@@ -241,6 +251,11 @@ fn manager_step(report: Member, staff: Roster, known: Accounts) -> Step {
 
   manager: Member? = match staff.manager_for(report.person) {
     :nobody => none
+    :person(person) if report.person.manager != person.id and circles.has(report.person) =>
+      return step(
+        "set the manager",
+        :stuck("reporting to {person.name_and_id()} would make a circle"),
+      )
     :person(person) => known.of(person).first()
       else return step("set the manager", :waiting("{person.name()} to have an account"))
     :awaited(person, start) =>

@@ -90,6 +90,7 @@ pub spec fn fits(
       and report.person.standing is :staying | :leaving(_)
       and (if manager is some(chosen) { is_current(chosen, staff, listed) })
       and staff.should_manage(manager?.person, report.person)
+      and (manager?.person.id == report.person.manager or not is_on_circle(report.person, staff))
     :hand_over(report, successor) => listed.get(report.username) == report
       and not works_here(report, staff)
       and is_current(successor, staff, listed)
@@ -105,6 +106,24 @@ pub spec fn fits(
     :delete(leaver) => is_current(leaver, staff, listed)
       and is_unneeded(leaver.account, listed)
       and has_no_lost_row(leaver.person, ledger)
+  }
+}
+
+// Whether they'd be their own manager, directly or through others, if everyone who works here today
+// had the manager that they should.
+pub spec fn is_on_circle(person: Person, staff: Roster) -> Bool {
+  opaque
+
+  any levels: Int { levels >= 1 and is_above(person, person, levels, staff) }
+}
+
+pub spec fn is_above(upper: Person, lower: Person, levels: Int, staff: Roster) -> Bool {
+  if levels <= 0 { return upper == lower }
+
+  any _, middle in staff.people {
+    is_above(middle, lower, levels - 1, staff)
+      and middle.standing is :staying | :leaving(_)
+      and staff.should_manage(upper, middle)
   }
 }
 
