@@ -635,7 +635,7 @@ test "a leaver is blocked, handed over and deleted, in that order" {
         done     allow sign-in
         done     set the name
         done     set the manager to cy
-        later    close the account: after 2027-06-30
+        later    close the account: after 2027-06-30, handing over to Cy Young (E3)
       """)
     expect sync() == CommandResult { stdout: run.stdout }
   })
@@ -919,7 +919,8 @@ test "a manager who is renewed to a fixed end leaves then, and is no successor" 
     expect run.exit_code == 0 and Peers.accounts["temp"].manager == "cy"
     expect Peers.accounts["cy"].documents == 12 and Peers.accounts["bo"].documents == 5
     expect lines_for_bo(run)[0] == "Bo Lee (E2, bo) leaves on 2029-06-30"
-    expect lines_for_bo(run).last() == "  later    close the account: after 2029-06-30"
+    expect lines_for_bo(run).last()
+      == "  later    close the account: after 2029-06-30, handing over to Cy Young (E1)"
   })
 }
 
@@ -1021,7 +1022,7 @@ test "whatever is listed for after someone's last day is what then happens" (cal
 
     last_day = day_after(listed.size - 1)
     happened: List<Text> = match Peers.accounts.get("bo")?.sign_in {
-      none => ["  later    close the account: after {last_day}"]
+      none => ["  later    close the account: after {last_day}, handing over to Cy Young (E1)"]
       some(:allowed) => []
       some(_) => ["  later    block sign-in: after {last_day}"]
     }
@@ -1611,6 +1612,39 @@ test "while a replacement is waited for, a running transfer is canceled, even on
     expect run.exit_code == 3 and run.stderr.starts_with("bo: cancel the transfer to {recipient}\n")
     expect lines_for_bo(run).has("  pending  transfer documents: {waiting_for_di}")
     expect Peers.accounts["bo"].documents == 5 and Peers.transfers_started == 1
+  })
+}
+
+test "a closing that's to come names today's successor, or says why there's none" {
+  with_office(() => {
+    set_up_department()
+    untouched = copy Peers.accounts
+    for (named, outlook) in [
+      ("E3", "handing over to Ada King (E3)"),
+      ("E77", "but E77 isn't on the roster"),
+      ("E2", "handing over to Cy Young (E1)"),
+      ("E4", "handing over to Di New (E4)"),
+      ("E6", "but nobody in line after Bo Lee (E2) is staying"),
+    ] {
+      change_department([
+        "E2,Bo,Lee,E1,2016-01-01,2028-06-30,{named}",
+        "E4,Di,New,E1,2028-03-01,,",
+        "E6,Flo,Gone,,2016-01-01,2020-01-01,",
+      ])
+      run = sync()
+      expect run.exit_code == 0 and Peers.accounts == untouched
+      expect lines_for_bo(run).last() == "  later    close the account: after 2028-06-30, {outlook}"
+    }
+  })
+}
+
+test "without the column, a closing that's to come still says that there's no successor" {
+  with_office(() => {
+    write_roster(["E2,Bo,Lee,,2016-01-01,2028-06-30"])
+    run = sync()
+    expect run.exit_code == 0
+    expect lines_for_bo(run).last()
+      == "  later    close the account: after 2028-06-30, but no manager above Bo Lee (E2) is staying"
   })
 }
 

@@ -1,5 +1,6 @@
 // Compares the roster with the directory. Every step's progress is worked out afresh from what the
 // directory shows, so a run that was cut short leaves nothing to recover.
+import time { Date }
 import ./accounts { Accounts, Member }
 import ./circles { Circles }
 import ./directory { Account, Username }
@@ -182,10 +183,8 @@ fn member_steps(member: Member, staff: Roster, known: Accounts, circles: Circles
   match member.person.standing {
     :staying => [created] + upkeep_steps(member, staff, known, circles)
     :leaving(last_day) => {
-      title = if member.person.will_return { "block sign-in" } else { "close the account" }
-      [created]
-        + upkeep_steps(member, staff, known, circles)
-        + [step(title, :later("after {last_day}"))]
+      departure = departure_step(member.person, last_day, staff)
+      [created] + upkeep_steps(member, staff, known, circles) + [departure]
     }
     :expected(start) => {
       new_manager = optional(leavers.new_manager_step(member.account, staff, known))
@@ -196,6 +195,17 @@ fn member_steps(member: Member, staff: Roster, known: Accounts, circles: Circles
       [block_step(member)] + new_manager + leavers.closing_steps(member, last_day, staff, known)
     }
   }
+}
+
+fn departure_step(person: Person, last_day: Date, staff: Roster) -> Step {
+  if person.will_return { return step("block sign-in", :later("after {last_day}")) }
+
+  outlook = match staff.successor(person) {
+    :staying(successor) | :awaited(successor, _) => "handing over to {successor.name_and_id()}"
+    :missing(vacancy) => "but {steps.explain(vacancy)}"
+  }
+
+  step("close the account", :later("after {last_day}, {outlook}"))
 }
 
 fn optional(take maybe: Step?) -> List<Step> {
