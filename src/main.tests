@@ -1797,6 +1797,17 @@ test "whatever fails, a deleted account's username isn't given to a namesake" {
   })
 }
 
+test "whatever fails, a leaver's documents reach the person he names, and never his manager" {
+  with_office(() => {
+    set_up_department()
+    Peers.transfer_time = 1s
+    _ = simulate(() => sync())
+    expect sync().exit_code == 0 and not Peers.accounts.has("bo")
+    expect Peers.accounts["ada"].documents == 17 and Peers.accounts["cy"].documents == 2
+    expect managers_of(["ada", "ed", "temp"]) == ["cy", "ada", "ada"]
+  })
+}
+
 test "two runs at once against a flaky directory lose nothing" {
   with_office(() => {
     set_up_team()
@@ -1954,6 +1965,46 @@ test "a roster that changes during transfers never loses a document" (history: H
     if not history.is_empty() {
       expected_code = if has_stuck_account(history) { 1 } else { 0 }
       expect sync().exit_code == expected_code
+    }
+
+    expect Peers.accounts.values().sum(account => account.documents) == 50
+  })
+}
+
+// Any of five people may be anyone's manager or named successor. Number 5 isn't on the roster.
+type Colleague = Int where 0 <= it <= 5
+data Post { situation: Situation, manager: Colleague?, names: Colleague? }
+type Reshuffles = List<[Post; 5]> where it.size <= 3
+
+fn id_cell(colleague: Colleague?) -> Text { colleague.map(number => "E{number}") else "" }
+
+// The fake directory checks the recipient of each transfer and report as it's handed over.
+test "whoever is named, and however that changes, documents only go to those who are staying" (
+  reshuffles: Reshuffles,
+) {
+  with_office(() => {
+    for number in 0..5 {
+      Peers.add("sam{number}", "E{number}", "Sam Lee", documents: 10)
+      Peers.add("temp{number}", none, "Temp", manager: "sam{number}")
+    }
+
+    for posts in reshuffles {
+      rows = List.filled_by(5, at => {
+        post = posts[at]
+        "E{at},Sam,Lee,{id_cell(post.manager)},{post.situation.dates},{id_cell(post.names)}"
+      })
+
+      write_named_roster(rows.map(row => row[..]))
+      expect sync("0s").exit_code != 2 and sync("0s").stderr == ""
+      for _, account in Peers.accounts {
+        transfer = account.running_transfer() else continue
+        expect rows.any(row => {
+          row.cut(',').0 == Peers.accounts[transfer.to].employee_id
+            and row.contains(",{Situation.stays.dates},")
+        })
+      }
+
+      wait(40s)
     }
 
     expect Peers.accounts.values().sum(account => account.documents) == 50
