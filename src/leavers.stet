@@ -14,6 +14,7 @@ fn succession(leaver: Person, staff: Roster, known: Accounts) -> Succession {
     rules.may_receive(successor)
       and rules.is_current(successor, staff, known.by_username)
       and staff.is_successor(leaver, successor.person)
+      and rules.honors_name(leaver, successor.person, staff)
   }
 
   claim not result is :held_up(:due(_))

@@ -4,6 +4,7 @@ part proofs/roster
 import csv
 import time { Date }
 import unicode
+import ./rules
 
 // An id stays with one person for life, which is how a rehire is recognized.
 pub type EmployeeId = Text
@@ -91,6 +92,10 @@ fn Person.next_in_line(self, line: Line) -> Link? {
 // if the line ends, goes off the roster or runs in a circle before it reaches one.
 pub fn Roster.successor(self, person: Person, line: Line = :with_names) -> Successor {
   claim if result is :staying(successor) { successor.standing is :staying and @lists(successor) }
+  claim if line is :with_names and result is :staying(successor) {
+    rules.honors_name(person, successor, self)
+  }
+
   claim if result is :awaited(successor, start) { successor.standing == :expected(start) }
   claim every candidate: Person {
     (result.person() == candidate) == @stops_at(person, candidate, line)
@@ -98,12 +103,24 @@ pub fn Roster.successor(self, person: Person, line: Line = :with_names) -> Succe
 
   var next = person.next_in_line(line), passed = Set<EmployeeId>(), has_followed_name = false
   while next is some(link) {
+    // The walk has gone one place along for each person passed, and the line stops at none of them.
+    invariant @along(person, passed.size, line) is some(last) and last.next_in_line(line) == next
+    invariant every earlier in 0..passed.size {
+      @stop_after(@along(person, earlier, line), line) is none
+    }
+
+    // From the person, or anyone passed, the line only leads to those passed and to the next.
+    invariant @leads_into(person, passed, next, line)
+
     if link.is_named { has_followed_name = true }
     reached = @people.get(link.id) else {
+      proof never_stops(self, person, passed, next, line)
       if link.is_named { return :missing(:not_on_roster(link.id)) }
       break
     }
 
+    prove @along(person, passed.size + 1, line) == reached
+    prove @stop_after(@along(person, passed.size, line), line) == @stop_at(link)
     if reached.standing is :staying { return :staying(reached) }
     if link.is_named and reached.is_permanent and reached.standing is :expected(start) {
       return :awaited(reached, start)
@@ -114,6 +131,7 @@ pub fn Roster.successor(self, person: Person, line: Line = :with_names) -> Succe
     next = reached.next_in_line(line)
   }
 
+  proof never_stops(self, person, passed, next, line)
   :missing(if has_followed_name { :nobody_in_line(person) } else { :no_manager_above(person) })
 }
 
@@ -164,6 +182,10 @@ pub fn Roster.manager_for(self, report: Person) -> Manager {
   }
 
   claim if result is :person(manager) { @lists(manager) and @should_manage(manager, report) }
+  claim every manager: Person {
+    if @should_manage(manager, report) { result == :person(manager) }
+  }
+
   claim if result is :nobody { @should_manage(none, report) }
   claim if result is :awaited(_, _) | :missing(_) {
     every manager: Person? { not @should_manage(manager, report) }

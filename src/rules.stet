@@ -90,7 +90,9 @@ pub spec fn fits(
       and report.person.standing is :staying | :leaving(_)
       and (if manager is some(chosen) { is_current(chosen, staff, listed) })
       and staff.should_manage(manager?.person, report.person)
-      and (manager?.person.id == report.person.manager or not is_on_circle(report.person, staff))
+      and if manager is some(chosen) and chosen.person.id != report.person.manager {
+        not is_on_circle(report.person, staff)
+      }
     :hand_over(report, successor) => listed.get(report.username) == report
       and not works_here(report, staff)
       and is_current(successor, staff, listed)
@@ -100,6 +102,7 @@ pub spec fn fits(
     :start_transfer(leaver, _, successor) => is_current(leaver, staff, listed)
       and is_current(successor, staff, listed)
       and staff.is_successor(leaver.person, successor.person)
+      and honors_name(leaver.person, successor.person, staff)
       and has_no_lost_row(leaver.person, ledger)
     :cancel_transfer(from, transfer) =>
       listed.get(from.username) == from and not is_right(from, transfer, staff, listed)
@@ -107,6 +110,16 @@ pub spec fn fits(
       and is_unneeded(leaver.account, listed)
       and has_no_lost_row(leaver.person, ledger)
   }
+}
+
+// Nobody gets a leaver's documents in place of the person whom the leaver names, unless the roster
+// has that person, and shows an end to their employment. This doesn't rely on how a line is walked.
+pub spec fn honors_name(leaver: Person, recipient: Person, staff: Roster) -> Bool {
+  id = leaver.named_successor else return true
+  named = staff.people.get(id) else return false
+  recipient == named
+    or named.standing is :leaving(_) | :left(_)
+    or (named.standing is :expected(_) and not named.is_permanent)
 }
 
 // Whether they'd be their own manager, directly or through others, if everyone who works here today
