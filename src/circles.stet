@@ -41,6 +41,7 @@ fn on_circles(managers: Map<EmployeeId, EmployeeId>) -> Set<EmployeeId> {
 
   var seen = Set<EmployeeId>(), members = Set<EmployeeId>()
   for first, _ in managers {
+    // Everyone above someone who has been seen has been seen too, so no circle is half found.
     invariant is_closed(seen, managers)
     invariant every id, _ in managers { _rest.has(id) or seen.has(id) }
     invariant every id: EmployeeId {
@@ -50,6 +51,7 @@ fn on_circles(managers: Map<EmployeeId, EmployeeId>) -> Set<EmployeeId> {
     spec earlier = seen
     var path = List<EmployeeId>(), next: EmployeeId? = first
     while next is some(id) and not seen.has(id) {
+      // The path is a line of managers that no earlier walk has touched.
       invariant is_walk(path, next, earlier, managers)
       invariant every other: EmployeeId {
         seen.has(other) == (earlier.has(other) or path.has(other))
@@ -66,6 +68,5 @@ fn on_circles(managers: Map<EmployeeId, EmployeeId>) -> Set<EmployeeId> {
     if next is some(id) and path.find(id) is some(at) { members.extend(path[at..]) }
   }
 
-  proof only_reports_come_round(managers)
   members
 }

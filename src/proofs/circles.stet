@@ -48,13 +48,7 @@ proof fn climbs_the_roster(lower: Person, levels: Int, managers: Managers, staff
     (climb(lower.id, levels, managers) == id) == rules.is_above(upper, lower, levels, staff)
   }
 
-  if levels > 0 {
-    climbs_the_roster(lower, levels - 1, managers, staff)
-    if climb(lower.id, levels - 1, managers) is some(id) and staff.people.get(id) is some(middle) {
-      prove rules.is_above(middle, lower, levels - 1, staff)
-      prove is_entry_for(middle, managers.get(id), staff)
-    }
-  }
+  if levels > 0 { climbs_the_roster(lower, levels - 1, managers, staff) }
 }
 
 // ## The walks find every circle in the map, and nothing else
@@ -98,9 +92,7 @@ proof fn circle_is_the_tail(
   } by {
     if path[..at + 1].find_where(other => other == next) is some(start) {
       follows_path(id, 0, at, path.size - 1, path, next, earlier, managers)
-      prove climb(id, path.size - at, managers) == path[start]
       follows_path(id, path.size - at, start, at, path, next, earlier, managers)
-      prove climb(id, path.size - start, managers) == id
     } else {
       prove every levels: Int {
         if levels >= 1 { climb(id, levels, managers) != id }
@@ -151,16 +143,4 @@ proof fn only_moves_on(
   }
 
   if levels > 1 { only_moves_on(at, levels - 1, path, next, earlier, managers) }
-}
-
-proof fn only_reports_come_round(managers: Managers) {
-  claim every id: EmployeeId {
-    if comes_round(id, managers) { managers.has(id) }
-  }
-
-  prove every id: EmployeeId {
-    every levels: Int {
-      if levels >= 1 and not managers.has(id) { climb(id, levels, managers) is none }
-    }
-  }
 }
