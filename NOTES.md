@@ -1,7 +1,8 @@
 # Notes
 
 ## Open questions
-1. **Should a handover also be held up by a circle that only the directory has?** It isn't, since circles are judged by today's roster, among those who work here. But an account whose own step is stuck keeps its old manager. Say Cy has left, has no manager and names Ada, and her manager Bo, who was under Cy, has left too. Ada is stuck under Bo's blocked account, as no manager above him is staying, and that account is handed to her. The two report to each other until her row is corrected. Such a move could be stuck instead, which would keep Cy's account too.
+1. **What should happen when a preferred username is someone else's?** The ticket says to use it, but rule 3 outranks that. So creating the account is stuck, with `ada is already taken`, until the field is changed or emptied. A username could be invented instead, but the person would then have to keep one that they didn't ask for.
+2. **Should a changed preference wait if an earlier run never heard back about creating the account?** It doesn't, since the ticket says to use it after a failed creation, and a lost call looks just like one that's still on its way. But if the directory only acts on that call after the next `sync` has listed the accounts, the person has one under each username, against rule 6. Waiting would close that gap only if the directory says how late it can act, or refuses a second account for one employee id.
 
 ## Rules that must always hold
 1. An account is never deleted until its transfer is confirmed and it owns exactly zero documents.
@@ -16,16 +17,18 @@
 10. No `sync` exits 0 while someone who has vanished from the roster, and isn't confirmed, can sign in.
 11. Unless they're confirmed, nobody is given an account while one with no employee id looks like theirs.
 12. By today's roster, no handover makes anyone who works here their own manager, directly or through others.
+13. No account is renamed or replaced because of a preferred username.
+14. An invalid preferred username is never sent to the directory.
 
 ## Other rules
 - Someone who works here today is staying if their unbroken employment has no end. Otherwise they leave on its last day, however far off, and are never a successor. They do get the reports that the roster itself gives them, since that is HR's choice and not a handover.
-- A person's name, their manager and whom they name as successor come from the row that covers today, or else their next row, or else their last. Naming yourself is naming nobody.
+- A person's name, their preferred username, their manager and whom they name as successor come from the row that covers today, or else their next row, or else their last. Naming yourself is naming nobody.
 - Next in line after someone is the person they name, or else their manager. Their successor is the first along that line who is staying, or who is waited for.
 - Someone is waited for if the line reaches them by name, they don't work here today, and their next unbroken employment has no end. That holds even if the line has passed them as a manager, or began with them. The steps that need them are pending, even for a report whose account is already under theirs.
 - Someone who succeeds their own manager reports to nobody if that manager has no manager. Otherwise their manager is worked out as if the roster named no successors.
 - If the managers worked out for those who work here today form a circle, "set the manager" is stuck for each on it who'd get another than their `manager` field gives. That comes ahead of any waiting, and holds even if the account already has that manager. It holds up no transfer.
 - A `later` closing names today's successor, even one who is waited for, or says why there's none. A `later` block names nobody.
-- A rehire is known by the roster's id alone, and never by name. Someone who comes back under a new id is a newcomer. One who had several accounts gets the username that was seen last.
+- A rehire is known by the roster's id alone, and never by name. Someone who comes back under a new id is a newcomer. One who had several accounts, and prefers no username, gets the one that was seen last.
 - Someone is marked "(rehired)" after a break on the roster, or if their last confirmed handover was for a day before their row starts. A renewal alone marks nobody.
 - Nobody's account is closed if their return is on the roster. It's blocked during the break, and kept with its documents. Until then, its `later` step is "block sign-in".
 - Someone has vanished if a `sync` has seen a row of theirs, and today's roster has none. They aren't blocked or closed, and "block sign-in" is stuck for each account with their employee id that can sign in. Someone who loses only some rows is judged by the rest.
@@ -34,10 +37,13 @@
 - `--confirm` forgets the date that earlier rosters gave someone, and today's is remembered in its place. `plan`, or a `sync` that exits with 2, forgets nothing for later runs. That no account looks like theirs holds for one run only. An unknown id changes nothing.
 - An account is created on its owner's first day. One that exists earlier is blocked until then.
 - An account with no employee id, or an empty one, looks like someone's if it has their full name, or the username that their name gives before any number. So `cy.young` looks like Cy Young's, and `cy.young2` only does by its name. Case is ignored, even between Turkish İ and i or I and ı, and so are spaces around a name, but accents count. While there's one, creating their account is stuck, naming the first by username, and no username is invented for them.
-- A username is `given.family` in lower-case ASCII letters, followed by 2, 3 and so on if it has ever been used, in any case. Accents are dropped, and some letters are spelled out, such as ß as `ss`, Ə as `a` and Ħ as `h`. A name with no Latin letters gives `user`. It doesn't change when the name does.
+- A preferred username is only looked at when an account is due to be created, and is then used with A to Z in lower case, even for a rehire or after a failed creation. If it's invalid or taken, creating the account is stuck, unless an account that looks like theirs already holds it up. No username is invented meanwhile, and their heading shows the one that they had before, if any.
+- A preferred username is taken if it has ever been seen or reserved for anyone else, in any case, even if their account was never made. Of newcomers who prefer the same one in a run, the first on the roster gets it. Preferred usernames are reserved before any is invented.
+- If a preferred username's account was never seen, and the field is then emptied, the person gets the username that they would have had without it.
+- An invented username is `given.family` in lower-case ASCII letters, followed by 2, 3 and so on if it has ever been used, in any case. Accents are dropped, and some letters are spelled out, such as ß as `ss`, Ə as `a` and Ħ as `h`. A name with no Latin letters gives `user`. It doesn't change when the name does.
 - A username that was seen with no employee id, or with two, is never given to anyone. Nor is one whose account was gone when it was first seen, as someone's manager or a transfer's recipient.
 - Spaces, tabs and no-break spaces (U+00A0) are dropped around each field of the roster, and each column's name. Those inside a field are kept.
-- One invalid row refuses the whole roster: no id, no name, an end before the start, or one person's rows overlapping. So does a heading that differs from `successor` only in case. A manager or a named successor who isn't on the roster only makes the steps that need them stuck.
+- One invalid row refuses the whole roster: no id, no name, an end before the start, or one person's rows overlapping. So does a heading that differs from `successor` or `preferred_username` only in case. A manager or a named successor who isn't on the roster only makes the steps that need them stuck.
 - A run that can't go on blocks nobody first, whether that's for an invalid row, an account that can't be decoded or a full disk.
 - Someone with no manager on the roster, or who is their own, has none in the directory.
 - Reports stay with a manager through that manager's last day. While a manager is yet to start or return, their reports on the roster go to that manager's successor.
