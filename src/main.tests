@@ -8,7 +8,7 @@ import server/scenarios {
 }
 import ./directory { Account, SignIn, Transfer, TransferState }
 import ./fake_directory { FakeDirectory }
-import ./samples { named_csv, roster_csv }
+import ./samples { named_csv, preferring_csv, roster_csv }
 
 with scenarios
 
@@ -1698,6 +1698,27 @@ test "a circle that the manager fields make by themselves is copied as before" {
   with_office(() => {
     write_roster(["E1,Cy,Young,E2,2015-04-01,", "E2,Bo,Lee,E1,2016-01-01,"])
     expect sync().exit_code == 0 and managers_of(["cy.young", "bo.lee"]) == ["bo.lee", "cy.young"]
+  })
+}
+
+// ## Preferred usernames
+
+test "a preferred_username column in another case is refused, and its fields hide no overlap" {
+  with_office(() => {
+    (header, cy) = ("id,given_name,family_name,manager,start,end", "E1,Cy,Young,,2015-04-01,,")
+    bo: [Str] = ["E2,Bo,Lee,E1,2016-01-01,2026-12-31,bo", "E2,Bo,Lee,E1,2026-12-31,,bo.lee"]
+    (text, complaint) = each(
+      ("{header},Preferred_Username\n{cy}chief\n", "preferred_username"),
+      ("{header},successor, PREFERRED_USERNAME\u{a0}\n{cy},\n", "preferred_username"),
+      (preferring_csv(["{cy}not valid", bo[0], bo[1]]), "overlap"),
+    )
+    write_file("roster.csv", text)
+    ledger_before = read_file("state/ledger.json")
+    for run in [plan(), sync()] {
+      expect run.exit_code == 2 and run.stdout == "" and run.stderr.contains(complaint)
+    }
+
+    expect read_file("state/ledger.json") == ledger_before
   })
 }
 

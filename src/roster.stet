@@ -19,9 +19,12 @@ pub data Stint {
   start: Date,
   end: Date?,
   successor: EmployeeId?,
+  preferred_username: Text?,
 }
 
 Stint is csv.Csv
+
+const optional_columns: [Str] = ["successor", "preferred_username"]
 
 // Rows with no day between them count as one unbroken employment.
 pub type Standing =
@@ -34,6 +37,7 @@ pub type Person {
   pub readonly id: EmployeeId,
   pub readonly given_name: Text,
   pub readonly family_name: Text,
+  pub readonly preferred_username: Text?,  // as it's written, so it may be invalid
   pub readonly manager: EmployeeId?,
   pub readonly named_successor: EmployeeId?,
   pub readonly start: Date,         // of the row that describes them, which may be a renewal
@@ -246,7 +250,7 @@ pub fn parse(text: Str, today: Date, confirmed: [EmployeeId] = []) -> Roster {
 
   check_headings(text)
 
-  options = csv.RecordOptions { trim_cells: true, allow_missing: ["successor"] }
+  options = csv.RecordOptions { trim_cells: true, allow_missing: optional_columns }
   rows = csv.decode<Stint>(with_plain_padding(text), ',', options) catch e {
     fail Invalid { message: "{e}" }
   }
@@ -272,15 +276,16 @@ fn without_padding(cell: Str) -> Str {
   unicode.trim_where(cell, letter => letter is ' ' | '\t' | '\u{a0}')
 }
 
-// The successor column is optional, so under a heading in another case it would quietly name
-// nobody.
+// Under a heading in another case, an optional column would quietly be taken as empty.
 fn check_headings(text: Str) {
   var reader = csv.reader(text, ',')
   _ = reader.next() catch e { fail Invalid { message: "{e}" } }
   for cell in reader.row {
     heading = without_padding(cell)
-    if heading != "successor" and heading.equals_no_case_ascii("successor") {
-      fail Invalid { message: "the heading {heading} has to be successor, in lower case" }
+    for column in optional_columns {
+      if heading != column and heading.equals_no_case_ascii(column) {
+        fail Invalid { message: "the heading {heading} has to be {column}, in lower case" }
+      }
     }
   }
 }
@@ -450,6 +455,7 @@ spec fn is_latest_start(day: Date, history: [Stint]) -> Bool {
 spec fn Stint.describes(self, person: Person) -> Bool {
   person.given_name == @given_name
     and person.family_name == @family_name
+    and person.preferred_username == @preferred_username
     and person.start == @start
     and person.manager == if @manager == @id { none } else { @manager }
     and person.named_successor == if @successor == @id { none } else { @successor }
@@ -481,6 +487,7 @@ fn person_on(id: EmployeeId, history: [Stint], today: Date) -> Person {
     id,
     given_name: stint.given_name,
     family_name: stint.family_name,
+    preferred_username: stint.preferred_username,
     manager: if stint.manager == id { none } else { stint.manager },
     named_successor: if stint.successor == id { none } else { stint.successor },
     start: stint.start,

@@ -1,4 +1,4 @@
-import ./samples { date, named_roster_of, roster_of, today }
+import ./samples { date, named_roster_of, preferring_roster_of, roster_of, today }
 
 fn standing_of(periods: [Str]) -> Standing {
   rows = periods.map(period => "E1,Ada,King,,{period}")
@@ -94,6 +94,29 @@ test "the successor's heading is trimmed, and other headings and cells may look 
   text = "id,given_name,family_name,manager,start,end,Successors, successor\u{a0}\n"
     + "E1,Ada,Successor,,2020-01-01,,E3,E2\n"
   expect parse(text, today()).people["E1"].named_successor == "E2"
+}
+
+test "a preferred username comes from the row that gives the name" {
+  rows: [Str] = [
+    "E1,Ada,Byron,,2020-01-01,2021-01-01,byron",
+    "E1,Ada,King,,2027-03-01,2027-03-01,",
+    "E1,Ada,Lovelace,,2028-01-01,,lovelace",
+  ]
+  (kept, name, preferred) = each<(List<Int>, Text, Text?)>(
+    ([0, 1, 2], "King", none),
+    ([2, 0], "Lovelace", "lovelace"),
+    ([0], "Byron", "byron"),
+  )
+  person = preferring_roster_of(kept.map(at => rows[at])).people["E1"]
+  expect person.family_name == name and person.preferred_username == preferred
+}
+
+test "a preferred username is trimmed and kept as written, and a blank or no column gives none" {
+  (cell, preferred) =
+    each<(Str, Text?)>(("\u{a0} Ada K\t", "Ada K"), ("", none), ("\"\"", none), (" \u{a0}", none))
+  person = preferring_roster_of(["E1,Ada,King,,2020-01-01,,{cell}"]).people["E1"]
+  expect person.preferred_username == preferred
+  expect roster_of(["E1,Ada,King,,2020-01-01,"]).people["E1"].preferred_username is none
 }
 
 test "columns are found by name, and spaces and other columns are ignored" {

@@ -19,3 +19,10 @@ pub fn named_csv(rows: [Str]) -> Text {
 }
 
 pub fn named_roster_of(rows: [Str]) -> Roster { roster.parse(named_csv(rows), today()) }
+
+// These rows end with a preferred username.
+pub fn preferring_csv(rows: [Str]) -> Text {
+  "id,given_name,family_name,manager,start,end,preferred_username\n{rows.join("\n")}\n"
+}
+
+pub fn preferring_roster_of(rows: [Str]) -> Roster { roster.parse(preferring_csv(rows), today()) }
