@@ -188,6 +188,7 @@ pub fn Ledger.reserve_usernames(edit self, people: [Person]) {
   var numbers = Map<Text, Int>()
   for person in people {
     if @username_for(person.id) is not none { continue }
+    if person.preferred_username is some(field) and usernames.preferred(field) is none { continue }
 
     stem = usernames.stem(person.given_name, person.family_name)
     edit number = numbers.get_or_insert(stem, 1)

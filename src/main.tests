@@ -1722,6 +1722,63 @@ test "a preferred_username column in another case is refused, and its fields hid
   })
 }
 
+// These rows end with a preferred username. The fake directory would take that for a successor.
+fn write_preferring_roster(rows: [Str]) {
+  write_roster(rows.map(row => row.cut_last(',').0))
+  write_file("roster.csv", preferring_csv(rows))
+}
+
+const chief = "E1,Cy,Young,,2015-04-01,,chief"
+
+// Cy has an account, and Иван and Ada are newcomers with these fields.
+fn write_preferences(ivan: Str = "Ivan.Petrov", ada: Str = "", others: [Str] = []) {
+  rows: [Str] = [chief, "E2,Иван,Петров,E1,2026-01-05,,{ivan}", "E3,Ada,King,E1,2026-01-05,,{ada}"]
+  write_preferring_roster(rows + others)
+}
+
+fn with_chief(story: fn()) {
+  with_office(() => {
+    Peers.add("cy", "E1", "Cy Young")
+    story()
+  })
+}
+
+fn stuck_ivan(reason: Str) -> Text {
+  "Иван Петров (E2, no account) is staying\n  stuck    create the account: {reason}\n"
+}
+
+test "an invalid preferred username is stuck, and holds up nobody else" {
+  with_chief(() => {
+    field = each("Ivan Petrov", "иван", "2ivan", "ivan/p")
+    write_preferences(ivan: field)
+    for run in [plan(), sync()] {
+      expect run.exit_code == 1
+      expect run.stdout.contains(stuck_ivan("{field} isn't a valid username"))
+    }
+
+    expect Peers.accounts.keys() == ["cy", "ada.king"] and Peers.changes_asked == 2
+
+    write_preferring_roster([
+      chief,
+      "E2,Иван,Петров,E1,2028-03-01,,{field}",
+      "E3,Ada,King,E1,2026-01-05,,",
+    ])
+    later = sync()
+    expect later.exit_code == 0
+    expect later.stdout.contains("  later    create the account: on 2028-03-01\n")
+  })
+}
+
+test "an account that may be theirs is the reason that's given, whatever they prefer" {
+  with_chief(() => {
+    Peers.add("petrov", none, "Иван Петров")
+    write_preferences(ivan: each("not valid", "ivan", "cy"))
+    run = sync()
+    expect run.exit_code == 1 and Peers.username_of("E2") is none
+    expect run.stdout.contains(stuck_ivan("petrov has no employee id, and may be theirs"))
+  })
+}
+
 // ## Whatever happens
 
 const changes_on_a_busy_day: [Str] = [

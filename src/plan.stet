@@ -9,7 +9,8 @@ import ./ledger { Ledger }
 import ./lookalikes { Lookalikes }
 import ./roster { Person, Roster }
 import ./rules
-import ./steps { Checklist, Step, all_fit, due, step }
+import ./steps { Checklist, Progress, Step, all_fit, due, step }
+import ./usernames
 
 // Reserves the newcomers' usernames, and returns a checklist for each person on the roster,
 // followed by one for each account that is nobody's there.
@@ -160,10 +161,15 @@ fn without_account(
 fn create_step(person: Person, staff: Roster, unmatched: Lookalikes) -> Step {
   proved require person.is_employed()
 
-  step("create the account", match unmatched.first_for(person, staff) {
-    some(username) => :stuck("{username} has no employee id, and may be theirs")
-    none => due(:create(person))
-  })
+  progress: Progress = if unmatched.first_for(person, staff) is some(username) {
+    :stuck("{username} has no employee id, and may be theirs")
+  } else if person.preferred_username is some(field) and usernames.preferred(field) is none {
+    :stuck("{field} isn't a valid username")
+  } else {
+    due(:create(person))
+  }
+
+  step("create the account", progress)
 }
 
 // The ledger still knows of an earlier departure when the roster has only the new row, or

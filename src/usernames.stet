@@ -1,4 +1,5 @@
-// Turns a person's name into the username that they'd get if nobody had ever had it.
+// Turns a person's name, or their preference, into the username that they'd get if nobody had ever
+// had it.
 import unicode
 
 // Letters that have no accent to remove, but do have a usual spelling in ASCII.
@@ -63,4 +64,22 @@ test "no letter of these alphabets is dropped, and its capital is spelled the sa
     small = ascii_letters("{letter}")
     expect small != "" and ascii_letters(unicode.upper("{letter}")) == small
   }
+}
+
+// Returns the username that a `preferred_username` field asks for, or none if it's invalid.
+pub fn preferred(field: Str) -> Text? {
+  is_valid = (try field.bytes.first()).is_letter()
+    and field.bytes.all(byte => byte.is_letter() or byte.is_digit() or byte is '.' | '-' | '_')
+  if is_valid { field.lower_ascii() } else { none }
+}
+
+expect preferred("Ivan.Petrov") == "ivan.petrov"
+expect preferred("ivan_p-2.0") == "ivan_p-2.0"
+expect preferred("Z") == "z"
+
+test "a preference with any other character, or that begins with no letter, is invalid" {
+  // The Kelvin sign's lower case is a plain k.
+  field =
+    each("", "2ivan", ".ivan", "-i", "_i", "..", "ivan p", "ivan/p", "иван", "zoë", "\u{212a}im")
+  expect preferred(field) is none
 }
