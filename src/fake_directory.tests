@@ -10,6 +10,7 @@ pub shared type FakeDirectory {
   pub first_holders: Map<Username, Text?> = Map(),
   pub rows: List<List<Text>> = [],  // the roster's cells
   pub refuses_lists: Bool = false,
+  pub longest_username: Int? = none,
   pub ignores_changes: Bool = false,
   pub changes_until_ignoring: Int? = none,
   pub changes_asked: Int = 0,
@@ -116,6 +117,15 @@ fn FakeDirectory.show(self, username: Str) -> FakeResponse {
 
 fn FakeDirectory.create(edit self, request: PeerRequest) -> FakeResponse {
   (username, id) = (request.text_at("username"), request.text_at("employee_id"))
+
+  // No invalid username is sent.
+  expect username.bytes[0] is 'a'..='z'
+  expect username.bytes.all(byte => byte is 'a'..='z' | '0'..='9' | '.' | '-' | '_')
+
+  if @longest_username is some(size) and username.size > size {
+    return FakeResponse { status: 400 }
+  }
+
   if @accounts.has(username) { return FakeResponse { status: 409 } }
 
   // No username goes to a second person, and nobody gets a second account.

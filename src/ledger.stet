@@ -96,6 +96,13 @@ pub fn Ledger.username_for(self, id: EmployeeId) -> Username? {
   if @belongs_to(username, id) { username } else { none }
 }
 
+// The same, but for someone who prefers a username it's that one or none.
+pub fn Ledger.username_to_create(self, person: Person) -> Username? {
+  field = person.preferred_username else return @username_for(person.id)
+  username = try usernames.preferred(field)
+  if @belongs_to(username, person.id) { username } else { none }
+}
+
 pub fn Ledger.last_handover(self, id: EmployeeId) -> read Handover? { @handovers.get(id) }
 
 pub fn Ledger.remember_starts(edit self, staff: Roster) {
@@ -182,13 +189,21 @@ fn Ledger.retire_if_new(edit self, username: Str) {
   _ = @owners.get_or_insert(username.lower_ascii(), :retired)
 }
 
-// Invents a username for each of these people who has none: ada.king, then ada.king2, and so on.
+// Reserves each free username that these people prefer. It then invents one for each who prefers
+// none and has none: ada.king, then ada.king2, and so on.
 pub fn Ledger.reserve_usernames(edit self, people: [Person]) {
+  // A preferred username only becomes their latest once its account is seen, so that one which the
+  // directory refuses can be taken back.
+  for person in people {
+    if person.preferred_username is some(field) and usernames.preferred(field) is some(username) {
+      _ = @owners.get_or_insert(username, :employee(person.id))
+    }
+  }
+
   // Remembering where each search stopped keeps many people with one stem from being slow.
   var numbers = Map<Text, Int>()
   for person in people {
-    if @username_for(person.id) is not none { continue }
-    if person.preferred_username is some(field) and usernames.preferred(field) is none { continue }
+    if person.preferred_username is not none or @username_for(person.id) is not none { continue }
 
     stem = usernames.stem(person.given_name, person.family_name)
     edit number = numbers.get_or_insert(stem, 1)

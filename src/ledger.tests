@@ -1,4 +1,4 @@
-import ./samples { roster_of }
+import ./samples { preferring_roster_of, roster_of }
 
 fn account(username: Str, employee_id: Text?) -> Account {
   Account {
@@ -58,6 +58,33 @@ test "a manager who is listed after their report keeps their username" {
   report = Account { ..account("abe", "E2"), manager: "countess" }
   ledger.observe_all(Map.of([report, account("countess", "E1")], one => (one.username, one)))
   expect ledger.hire("E1") == "countess"
+}
+
+// Returns the usernames that Ada Kings with these ids and fields get in one run.
+fn Ledger.hire_all(edit self, fields: [(Str, Str)]) -> List<Text> {
+  rows = fields.map(((id, field)) => "{id},Ada,King,,2020-01-01,,{field}")
+  people = preferring_roster_of(rows.map(row => row[..])).people.values()
+  @reserve_usernames(people)
+  people.map(person => @username_to_create(person) else "stuck")
+}
+
+test "a preference comes before any invented username, and goes to the first who asks" {
+  var ledger = Ledger.empty()
+  expect ledger.hire_all([("E1", ""), ("E2", "Ada.King"), ("E3", "ada.king"), ("E4", "ada.king2")])
+    == ["ada.king3", "ada.king", "stuck", "ada.king2"]
+}
+
+test "no username is invented for someone whose preference is invalid or taken" {
+  var ledger = Ledger.empty()
+  ledger.observe(account("cy", "E9"))
+  expect ledger.hire_all([("E1", each("cy", "not valid")), ("E2", "")]) == ["stuck", "ada.king"]
+}
+
+test "a rehire may prefer any username that was theirs alone" {
+  var ledger = Ledger.empty()
+  ledger.observe(account("ada.byron", "E1"))
+  ledger.observe(account("countess", "E1"))
+  expect ledger.hire_all([("E1", "ada.byron")]) == ["ada.byron"]
 }
 
 type Someone = a | b | c

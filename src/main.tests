@@ -1747,6 +1747,26 @@ fn stuck_ivan(reason: Str) -> Text {
   "Иван Петров (E2, no account) is staying\n  stuck    create the account: {reason}\n"
 }
 
+test "a newcomer gets the username that they prefer, and keeps it when the field changes" {
+  with_chief(() => {
+    write_preferences()
+    ledger_before = read_file("state/ledger.json")
+    planned = plan()
+    expect planned.exit_code == 3
+    expect planned.stdout.contains("Иван Петров (E2, ivan.petrov) is staying\n")
+    expect Peers.changes_asked == 0 and read_file("state/ledger.json") == ledger_before
+
+    first = sync()
+    expect first.exit_code == 0 and Peers.accounts.keys() == ["cy", "ivan.petrov", "ada.king"]
+    expect managers_of(["ivan.petrov", "ada.king"]) == ["cy", "cy"]
+
+    write_preferences(ivan: "vanya", ada: "not valid")
+    (accounts, ledger) = (copy Peers.accounts, read_file("state/ledger.json"))
+    expect sync() == CommandResult { stdout: first.stdout }
+    expect Peers.accounts == accounts and read_file("state/ledger.json") == ledger
+  })
+}
+
 test "an invalid preferred username is stuck, and holds up nobody else" {
   with_chief(() => {
     field = each("Ivan Petrov", "иван", "2ivan", "ivan/p")
@@ -1766,6 +1786,9 @@ test "an invalid preferred username is stuck, and holds up nobody else" {
     later = sync()
     expect later.exit_code == 0
     expect later.stdout.contains("  later    create the account: on 2028-03-01\n")
+
+    write_preferences(ivan: "ivan_p-2.0")
+    expect sync().exit_code == 0 and Peers.username_of("E2") == "ivan_p-2.0"
   })
 }
 
@@ -1776,6 +1799,71 @@ test "an account that may be theirs is the reason that's given, whatever they pr
     run = sync()
     expect run.exit_code == 1 and Peers.username_of("E2") is none
     expect run.stdout.contains(stuck_ivan("petrov has no employee id, and may be theirs"))
+  })
+}
+
+const maria = "E4,Maria Guadalupe,Fernandez de Cordoba,E1,2026-01-05,,"
+
+test "someone whose invented username is refused gets the one that they then prefer" {
+  with_chief(() => {
+    Peers.longest_username = 20
+    write_preferences(others: [maria])
+    run = sync()
+    expect run.exit_code == 1 and Peers.accounts.keys() == ["cy", "ivan.petrov", "ada.king"]
+    expect run.stdout.contains(
+      "(E4, mariaguadalupe.fernandezdecordoba) is staying\n  stuck    create the account: tried 3"
+    )
+
+    write_preferences(others: ["{maria}lupe"])
+    expect plan().stdout.contains("(E4, lupe) is staying\n  pending  create the account\n")
+    expect sync().exit_code == 0 and Peers.username_of("E4") == "lupe"
+    expect managers_of(["lupe"]) == ["cy"]
+  })
+}
+
+const ended: [Str] = [
+  "E2,Иван,Петров,E1,2026-01-05,2026-06-30,Ivan.Petrov",
+  "E3,Ada,King,E1,2026-01-05,2026-06-30,",
+]
+
+// Leaves ivan.petrov and ada.king in the ledger alone.
+fn hire_and_close_both() {
+  write_preferences()
+  expect sync().exit_code == 0
+  write_preferring_roster([chief] + ended)
+  expect sync().exit_code == 0 and Peers.accounts.keys() == ["cy"]
+}
+
+test "a rehire gets the username that they prefer, or else their last" {
+  with_chief(() => {
+    hire_and_close_both()
+    rehired: [Str] = ["E2,Иван,Петров,E1,2026-09-01,,", "E3,Ada,King,E1,2026-09-01,,ada"]
+    write_preferring_roster([chief] + ended + rehired)
+    for (run, exit_code) in [(plan(), 3), (sync(), 0)] {
+      expect run.exit_code == exit_code
+      expect run.stdout.contains("Иван Петров (E2, ivan.petrov) is staying (rehired)\n")
+      expect run.stdout.contains("Ada King (E3, ada) is staying (rehired)\n")
+    }
+
+    expect Peers.username_of("E2") == "ivan.petrov" and Peers.username_of("E3") == "ada"
+  })
+}
+
+test "a preferred username that's anyone else's, or ever was, is stuck and never sent" {
+  with_chief(() => {
+    hire_and_close_both()
+    Peers.add("Desk", none, "Front Desk", manager: "Gone")
+    field = each("CY", "ivan.petrov", "Ada.King", "desk", "gone")
+    write_preferring_roster([chief] + ended + ["E9,Flo,New,E1,2026-09-01,,{field}"])
+    asked = Peers.changes_asked
+    for run in [plan(), sync(), run_with("sync", "--confirm E9")] {
+      expect run.exit_code == 1 and Peers.changes_asked == asked
+      expect run.stdout.contains("""
+        Flo New (E9, no account) is staying
+          stuck    create the account: {field.lower_ascii()} is already taken
+
+        """)
+    }
   })
 }
 

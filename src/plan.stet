@@ -145,26 +145,30 @@ fn without_account(
   unmatched: Lookalikes,
 ) -> Checklist {
   steps: List<Step> = match person.standing {
-    :staying | :leaving(_) => [create_step(person, staff, unmatched)]
+    :staying | :leaving(_) => [create_step(person, staff, unmatched, known.ledger)]
     :expected(start) => [step("create the account", :later("on {start}"))]
     :left(last_day) => leavers.closed_steps(person, last_day, known)
   }
 
+  to_create = if person.is_employed() { known.ledger.username_to_create(person) } else { none }
   Checklist {
     person,
-    username: known.ledger.username_for(person.id),
+    username: to_create else known.ledger.username_for(person.id),
     steps,
     is_rehire: is_rehire(person, known.ledger),
   }
 }
 
-fn create_step(person: Person, staff: Roster, unmatched: Lookalikes) -> Step {
+fn create_step(person: Person, staff: Roster, unmatched: Lookalikes, ledger: Ledger) -> Step {
   proved require person.is_employed()
 
   progress: Progress = if unmatched.first_for(person, staff) is some(username) {
     :stuck("{username} has no employee id, and may be theirs")
-  } else if person.preferred_username is some(field) and usernames.preferred(field) is none {
-    :stuck("{field} isn't a valid username")
+  } else if person.preferred_username is some(field) and ledger.username_to_create(person) is none {
+    :stuck(match usernames.preferred(field) {
+      some(username) => "{username} is already taken"
+      none => "{field} isn't a valid username"
+    })
   } else {
     due(:create(person))
   }

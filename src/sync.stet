@@ -249,7 +249,7 @@ fn Run.perform(edit self, change: Change, api: Directory, saved: Ledger) {
 
   changed = match change.action {
     :create(person) => {
-      username = saved.username_for(person.id) else panic("the plan reserved a username")
+      username = saved.username_to_create(person) else panic("the plan reserved a username")
       api.create(username, person)
     }
     :rename(member) => api.rename(member)
