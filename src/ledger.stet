@@ -192,25 +192,37 @@ fn Ledger.retire_if_new(edit self, username: Str) {
 // Reserves each free username that these people prefer. It then invents one for each who prefers
 // none and has none: ada.king, then ada.king2, and so on.
 pub fn Ledger.reserve_usernames(edit self, people: [Person]) {
-  // A preferred username only becomes their latest once its account is seen, so that one which the
-  // directory refuses can be taken back.
+  var numbers = Map<Text, Int>()
   for person in people {
-    if person.preferred_username is some(field) and usernames.preferred(field) is some(username) {
-      _ = @owners.get_or_insert(username, :employee(person.id))
+    field = person.preferred_username else continue
+    username = usernames.preferred(field) else continue
+    if @owners.has(username) { continue }
+
+    // Unless they'd have been given it anyway, it only becomes their latest once its account is
+    // seen. So a preference that the directory refuses can be taken back.
+    if @username_for(person.id) is none and username == @first_free(person, edit numbers) {
+      @latest[person.id] = username
     }
+
+    @owners[username] = :employee(person.id)
   }
 
-  // Remembering where each search stopped keeps many people with one stem from being slow.
-  var numbers = Map<Text, Int>()
   for person in people {
     if person.preferred_username is not none or @username_for(person.id) is not none { continue }
 
-    stem = usernames.stem(person.given_name, person.family_name)
-    edit number = numbers.get_or_insert(stem, 1)
-    while @owners.has(numbered(stem, number)) { number += 1 }
-    @owners[numbered(stem, number)] = :employee(person.id)
-    @latest[person.id] = numbered(stem, number)
+    username = @first_free(person, edit numbers)
+    @owners[username] = :employee(person.id)
+    @latest[person.id] = username
   }
+}
+
+// `numbers` remembers where each search stopped, which keeps many people with one stem from being
+// slow.
+fn Ledger.first_free(self, person: Person, edit numbers: Map<Text, Int>) -> Username {
+  stem = usernames.stem(person.given_name, person.family_name)
+  edit number = numbers.get_or_insert(stem, 1)
+  while @owners.has(numbered(stem, number)) { number += 1 }
+  numbered(stem, number)
 }
 
 fn numbered(stem: Str, number: Int) -> Username {

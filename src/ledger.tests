@@ -87,6 +87,21 @@ test "a rehire may prefer any username that was theirs alone" {
   expect ledger.hire_all([("E1", "ada.byron")]) == ["ada.byron"]
 }
 
+test "a preference that came to nothing leaves someone the username that they would have had" {
+  var ledger = Ledger.empty()
+  (username, holder, expected) =
+    each(("cy", "E9", "ada.king"), ("ada.king", "E9", "ada.king2"), ("countess", "E1", "countess"))
+  ledger.observe(account(username, holder))
+  _ = ledger.hire_all([("E1", each("ada", "ada.king", "Ada.King2", "ada.king3"))])
+  expect ledger.hire("E1") == expected
+}
+
+test "a username that was reserved by preference goes to nobody else, since it may have been used" {
+  var ledger = Ledger.empty()
+  _ = ledger.hire_all([("E1", "ada")])
+  expect ledger.hire_all([("E1", "countess"), ("E2", "ada")]) == ["countess", "stuck"]
+}
+
 type Someone = a | b | c
 type Number = Int where 1 <= it <= 4
 type Event = hired(Someone) | made_by_hand(Number, Someone?) | restarted

@@ -1821,6 +1821,18 @@ test "someone whose invented username is refused gets the one that they then pre
   })
 }
 
+test "a preferred username that's refused can be changed, or taken back" {
+  with_chief(() => {
+    Peers.longest_username = 20
+    write_preferences(ada: "augusta.ada.king.of.lovelace")
+    expect sync().exit_code == 1 and Peers.username_of("E3") is none
+
+    (field, username) = each(("ada", "ada"), ("", "ada.king"))
+    write_preferences(ada: field)
+    expect sync().exit_code == 0 and Peers.username_of("E3") == username
+  })
+}
+
 const ended: [Str] = [
   "E2,Иван,Петров,E1,2026-01-05,2026-06-30,Ivan.Petrov",
   "E3,Ada,King,E1,2026-01-05,2026-06-30,",
