@@ -104,7 +104,9 @@ test "a username that was reserved by preference goes to nobody else, since it m
 
 type Someone = a | b | c
 type Number = Int where 1 <= it <= 4
-type Event = hired(Someone) | made_by_hand(Number, Someone?) | restarted
+type Event = hired(Someone) | prefers(Number, Someone) | made_by_hand(Number, Someone?) | restarted
+
+const namesakes: [Str] = ["ada.king", "ada.king2", "ada.king3", "ada.king4"]
 
 test "nobody is given a username that anyone else has had" (events: List<Event>) {
   var ledger = Ledger.empty(), history = List<(Text, Someone?)>()
@@ -115,8 +117,14 @@ test "nobody is given a username that anyone else has had" (events: List<Event>)
         expect history.all(((used, holder)) => used != username or holder == who)
         history.push((username, who))
       }
+      :prefers(number, who) => {
+        username = namesakes[number - 1]
+        is_free = history.all(((used, holder)) => used != username or holder == who)
+        expect ledger.hire_all([(who.name, username)]) == [if is_free { username } else { "stuck" }]
+        if is_free { history.push((username, who)) }
+      }
       :made_by_hand(number, who) => {
-        username = ["ada.king", "ada.king2", "ada.king3", "ada.king4"][number - 1]
+        username = namesakes[number - 1]
         ledger.observe(account(username, who.map(someone => "{someone.name}")))
         history.push((username, who))
       }

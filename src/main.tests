@@ -1879,6 +1879,100 @@ test "a preferred username that's anyone else's, or ever was, is stuck and never
   })
 }
 
+test "a preferred username that an administrator takes during the run is stuck" {
+  with_chief(() => {
+    write_preferences(ivan: "avi")
+    set_peer("directory", :slow(2s))
+    (run, _) = tasks.all(
+      () => sync(),
+      () => {
+        wait(3s)  // The list has now passed this username.
+        Peers.add("avi", "C7", "Avi Cohen")
+      },
+    )
+
+    expect run.stderr.contains("avi: create the account: not confirmed")
+    expect run.exit_code == 1 and run.stdout.contains(stuck_ivan("avi is already taken"))
+    expect Peers.accounts["avi"].employee_id == "C7" and Peers.username_of("E2") is none
+  })
+}
+
+test "whatever fails, a preference that then changes gives nobody a second account" {
+  with_chief(() => {
+    write_preferences(ivan: "ivan", ada: "ada")
+    _ = simulate(() => sync())
+    wait(1m)  // Any call that's late has now arrived. See the open question in NOTES.md.
+
+    (ivan, ada) = (Peers.username_of("E2") else "vanya", Peers.username_of("E3") else "ada.king")
+    write_preferences(ivan: "vanya")
+    expect sync().exit_code == 0 and Peers.accounts.size == 3
+    expect Peers.username_of("E2") == ivan and Peers.username_of("E3") == ada
+  })
+}
+
+test "two runs that start together give a username that two prefer to just the first" {
+  with_chief(() => {
+    write_preferences(ivan: "kim", ada: "Kim")
+    set_peer("directory", :slow(1s))
+    _ = simulate(only: [], () => tasks.map_index(2, _ => sync()))
+    expect Peers.accounts.keys() == ["cy", "kim"] and Peers.username_of("E2") == "kim"
+  })
+}
+
+// A model of three namesakes who come and go, and whose fields keep changing.
+
+table Wish | field: Str | username: Str {
+  nothing  | ""         | ""
+  sam      | "Sam"      | "sam"
+  usual    | "sam.lee"  | "sam.lee"
+  numbered | "SAM.LEE2" | "sam.lee2"
+  chiefs   | "cy"       | "cy"
+  invalid  | "sam lee"  | ""
+}
+
+data Hire { works_here: Bool, wish: Wish }
+type Intakes = List<[Hire; 3]> where it.size <= 4
+
+test "through any preferences, each account has the username that a simple model gives" (
+  intakes: Intakes,
+) {
+  with_chief(() => {
+    Peers.transfer_time = 1s
+    var holders = Map.of_pairs<Text, Int>([("cy", -1)]), last_had = Map<Int, Text>()
+    var current = List<Text?>.filled(3, none)
+    for hires in intakes {
+      rows = List.filled_by(3, at => {
+        end = if hires[at].works_here { "" } else { "2026-12-31" }
+        "S{at},Sam,Lee,E1,2020-01-01,{end},{hires[at].wish.field}"
+      })
+
+      write_preferring_roster([chief] + rows.map(row => row[..]))
+      exit_code = sync().exit_code
+
+      for at in [0, 1, 2].sorted_by(number => hires[number].wish is :nothing) {
+        wish = hires[at].wish
+        if not hires[at].works_here { current[at] = none }
+        if not hires[at].works_here or current[at] is not none or wish is :invalid { continue }
+
+        invented = List.filled_by(12, n => if n == 0 { "sam.lee" } else { "sam.lee{n + 1}" })
+        username: Text = if wish is :nothing {
+          last_had.get(at) else invented.filter(name => not holders.has(name))[0]
+        } else {
+          wish.username
+        }
+
+        if holders.get_or_insert(username, at) != at { continue }
+        current[at] = username
+        last_had[at] = username
+      }
+
+      expect List.filled_by(3, at => Peers.username_of("S{at}")) == current
+      is_stuck = [0, 1, 2].any(at => hires[at].works_here and current[at] is none)
+      expect exit_code == if is_stuck { 1 } else { 0 }
+    }
+  })
+}
+
 // ## Whatever happens
 
 const changes_on_a_busy_day: [Str] = [
