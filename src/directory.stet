@@ -95,7 +95,7 @@ data NewAccount is Json { username: Username, employee_id: EmployeeId, name: Tex
 
 // This is safe to repeat, since the directory refuses a username that's in use.
 pub fn Directory.create(self, username: Username, person: Person) -> Account {
-  proved require rules.may_create(person)
+  proved require rules.may_create(person) and rules.may_name(person, username)
 
   body = json.encode(NewAccount { username, employee_id: person.id, name: person.name() })
   account_in(@api.post("/accounts", :json(body), effect: :repeatable), username)

@@ -4,6 +4,7 @@ import json { Json }
 import time { Date }
 import ./directory { Account, Transfer, Username }
 import ./roster { EmployeeId, Person, Roster }
+import ./rules
 import ./usernames
 
 // A username is `retired` if it was seen with no employee, or with two. Nobody is given it again.
@@ -98,6 +99,10 @@ pub fn Ledger.username_for(self, id: EmployeeId) -> Username? {
 
 // The same, but for someone who prefers a username it's that one or none.
 pub fn Ledger.username_to_create(self, person: Person) -> Username? {
+  claim if result is some(username) {
+    @belongs_to(username, person.id) and rules.may_name(person, username)
+  }
+
   field = person.preferred_username else return @username_for(person.id)
   username = try usernames.preferred(field)
   if @belongs_to(username, person.id) { username } else { none }
@@ -192,8 +197,15 @@ fn Ledger.retire_if_new(edit self, username: Str) {
 // Reserves each free username that these people prefer. It then invents one for each who prefers
 // none and has none: ada.king, then ada.king2, and so on.
 pub fn Ledger.reserve_usernames(edit self, people: [Person]) {
+  // A valid username that's free, and that any of them prefers, goes to one who does.
+  claim every person in people { @has_heeded(person, people, old self) }
+
   var numbers = Map<Text, Int>()
-  for person in people {
+  for at, person in people {
+    invariant @keeps(old self)
+    invariant every done in people[..at] { @has_heeded(done, people, old self) }
+    invariant every taken, _ in @owners { (old @owners).has(taken) or @has_granted(taken, people) }
+
     field = person.preferred_username else continue
     username = usernames.preferred(field) else continue
     if @owners.has(username) { continue }
@@ -208,6 +220,8 @@ pub fn Ledger.reserve_usernames(edit self, people: [Person]) {
   }
 
   for person in people {
+    invariant @keeps(old self) and every done in people { @has_heeded(done, people, old self) }
+
     if person.preferred_username is not none or @username_for(person.id) is not none { continue }
 
     username = @first_free(person, edit numbers)
@@ -216,9 +230,25 @@ pub fn Ledger.reserve_usernames(edit self, people: [Person]) {
   }
 }
 
+spec fn Ledger.has_heeded(self, person: Person, people: [Person], earlier: Ledger) -> Bool {
+  if person.preferred_username is some(field) and rules.is_valid_username(field) {
+    earlier.owners.has(field.lower_ascii()) or @has_granted(field.lower_ascii(), people)
+  }
+}
+
+spec fn Ledger.has_granted(self, username: Username, people: [Person]) -> Bool {
+  any person in people {
+    person.preferred_username is some(field)
+      and field.lower_ascii() == username
+      and @owners.get(username) == Owner.employee(person.id)
+  }
+}
+
 // `numbers` remembers where each search stopped, which keeps many people with one stem from being
 // slow.
 fn Ledger.first_free(self, person: Person, edit numbers: Map<Text, Int>) -> Username {
+  claim not @owners.has(result)
+
   stem = usernames.stem(person.given_name, person.family_name)
   edit number = numbers.get_or_insert(stem, 1)
   while @owners.has(numbered(stem, number)) { number += 1 }

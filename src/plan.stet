@@ -162,6 +162,11 @@ fn without_account(
 fn create_step(person: Person, staff: Roster, unmatched: Lookalikes, ledger: Ledger) -> Step {
   proved require person.is_employed()
 
+  // A creation is only due for a preference that's valid, and has only ever been theirs.
+  claim if result.progress is :due(_) and person.preferred_username is some(field) {
+    rules.is_valid_username(field) and ledger.belongs_to(field.lower_ascii(), person.id)
+  }
+
   progress: Progress = if unmatched.first_for(person, staff) is some(username) {
     :stuck("{username} has no employee id, and may be theirs")
   } else if person.preferred_username is some(field) and ledger.username_to_create(person) is none {

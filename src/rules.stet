@@ -12,6 +12,19 @@ import ./usernames
 // A new account can sign in, so it's only made for someone who works here today.
 pub spec fn may_create(person: Person) -> Bool { person.standing is :staying | :leaving(_) }
 
+// Someone who prefers a username gets no other, and gets no account while it's invalid.
+pub spec fn may_name(person: Person, username: Username) -> Bool {
+  if person.preferred_username is some(field) {
+    is_valid_username(field) and username == field.lower_ascii()
+  }
+}
+
+pub spec fn is_valid_username(field: Str) -> Bool {
+  field.size > 0
+    and field.bytes[0] is 'a'..='z' | 'A'..='Z'
+    and every byte in field.bytes { byte is 'a'..='z' | 'A'..='Z' | '0'..='9' | '.' | '-' | '_' }
+}
+
 // Nobody who works here today is locked out.
 pub spec fn may_block(member: Member) -> Bool { member.person.standing is :expected(_) | :left(_) }
 

@@ -1,6 +1,7 @@
 // Turns a person's name, or their preference, into the username that they'd get if nobody had ever
 // had it.
 import unicode
+import ./rules
 
 // Letters that have no accent to remove, but do have a usual spelling in ASCII.
 table spelling(letter: Char) -> Str {
@@ -68,6 +69,9 @@ test "no letter of these alphabets is dropped, and its capital is spelled the sa
 
 // Returns the username that a `preferred_username` field asks for, or none if it's invalid.
 pub fn preferred(field: Str) -> Text? {
+  claim (result is not none) == rules.is_valid_username(field)
+  claim if result is some(username) { username == field.lower_ascii() }
+
   is_valid = (try field.bytes.first()).is_letter()
     and field.bytes.all(byte => byte.is_letter() or byte.is_digit() or byte is '.' | '-' | '_')
   if is_valid { field.lower_ascii() } else { none }
