@@ -1771,11 +1771,13 @@ test "an invalid preferred username is stuck, and holds up nobody else" {
   with_chief(() => {
     field = each("Ivan Petrov", "иван", "2ivan", "ivan/p")
     write_preferences(ivan: field)
+    since = checkpoint()
     for run in [plan(), sync()] {
       expect run.exit_code == 1
       expect run.stdout.contains(stuck_ivan("{field} isn't a valid username"))
     }
 
+    expect since.outgoing_calls("GET /accounts/").is_empty()
     expect Peers.accounts.keys() == ["cy", "ada.king"] and Peers.changes_asked == 2
 
     write_preferring_roster([
@@ -1789,6 +1791,19 @@ test "an invalid preferred username is stuck, and holds up nobody else" {
 
     write_preferences(ivan: "ivan_p-2.0")
     expect sync().exit_code == 0 and Peers.username_of("E2") == "ivan_p-2.0"
+  })
+}
+
+test "the field of someone who has left, or is yet to start, changes nothing and holds no username" {
+  with_chief(() => {
+    dates = each("2020-01-01,2021-01-01", "2028-03-01,")
+    write_preferences(others: ["E4,Di,New,E1,{dates},"])
+    without = plan()
+
+    write_preferences(others: ["E4,Di,New,E1,{dates},{each("di", "not valid", "cy", "ada.king")}"])
+    expect plan() == without
+    expect sync().exit_code == 0 and Peers.accounts.keys() == ["cy", "ivan.petrov", "ada.king"]
+    expect read_file("state/ledger.json")?.contains(`"di"`) == false
   })
 }
 
