@@ -62,3 +62,52 @@ Others:
 13. A handover can make a circle in the directory through someone whose own step is stuck (exit 1). The ticket has settled this.
 14. If the directory answers reads but gives 503 to every change, each step takes 1.5 seconds to get stuck (exit 1). That was 31 seconds for 20 newcomers, so it would be over 4 hours for 10,000.
 15. A directory that lists 100,000 accounts on one page can't be read (exit 2), and README.md gives no limit. An account named `.` can't be blocked (exit 1), just as it says of `..`.
+
+## 2027-01-07, a second look at the same code (0a043b9)
+I looked where the review above didn't, and found two more bugs. The code hasn't changed, so its four are still open. The roster, `cy` and Bo's account are as it describes, and Bo "has left" if his row ends on 2025-12-31.
+
+**Tried, and found right:**
+- 2,500 random CSV files with known answers, mixing blank lines, line breaks in cells, quotes, line endings and no-break spaces. Dates with a time, Latin-1 and UTF-16 files, and control characters in ids.
+- 2,000 random offices through four rosters each, starting from an untidy directory: several accounts for one person, usernames that differ only in case, suspensions, administrators' transfers, and accounts that manage themselves. No document was lost, and no step waited for something that couldn't happen. Repeating a `sync` changed nothing, and `plan` agreed with it.
+- A `DIRECTORY_URL` with a path, 503 for one call in ten, a limit of ten calls a second, and replies that are late, redirects or HTML.
+- Signals during a round, a full standard output or error, a ledger that can't be saved, and a state folder that's removed during a run.
+
+### Bugs, worst first
+**1. If an account is renamed while `sync` reads the list, its owner gets a second account or isn't blocked, with exit 0.** Unlike bug 2 above, no call fails or gets a 404.
+- Input: the directory lists 100 accounts to a page, and has `cy`, `m0` to `m149` (not on the roster) and `zoe.west` (E2, 12 documents), all of which an earlier `sync` has seen. Between the first page and the second, an administrator renames `zoe.west` to `adams`. Her row is `E2,Zoe,Adams,E1,2016-01-01,`.
+  - Right: nothing is created, since E2 has an account all along (rule 6).
+  - Got: a new, empty `zoe.west` beside `adams`, and exit 0. The next `sync` keeps both, and exits 0.
+- Input: the same, but her row is `E2,Zoe,West,E1,2016-01-01,2025-12-31`.
+  - Right: she's blocked, or else the run doesn't exit 0 (rule 5).
+  - Got: `Zoe West (E2, zoe.west) left on 2025-12-31` with no steps, and exit 0. She can sign in until the next `sync`.
+
+**2. `sync` can poll for minutes longer than `--wait` says.**
+- Input: `sync --wait 2s`, with blocked leavers whose transfers to `cy` are running. In one run there are 5, and `GET /accounts/USERNAME` takes 12 seconds while the list answers at once. In another there are 500, and every call succeeds in 0.1 seconds.
+- Right: exit 3 after about 2 seconds, and the call that's under way. README.md says that it "polls transfers for as long as `--wait` says".
+- Got: exit 3 after 204 seconds for the 5, which is 41 for each, and after 52 seconds for the 500. Another `sync` is turned away meanwhile, so it can't block a new leaver.
+
+### For the owner to decide
+I saw each of these happen, and none is in the list above. They exit 0 unless it says otherwise.
+
+Documents go to the wrong person for good, or the report doesn't say where they went:
+1. **An end of `9999-12-31`,** which some HR systems write for "no end", makes a manager a leaver. They're passed over, and their report's documents go to the manager above.
+2. **The heading is `successor_id`, or `successor` with a zero-width space.** The column is ignored with no warning, and the documents go to the manager. `Preferred Username` is ignored too.
+3. **The successor has a second account that sorts first,** such as `admin.cy`. It gets the documents in place of `cy`.
+4. **A manager's row is known to be lost.** They're passed over just as a named successor is in gap 1 above, and the leaver is deleted (exit 1).
+5. **An administrator's transfer empties Bo's account into `di`,** who is leaving. The report and the log only say `transfer documents to cy`, and `cy` got nothing.
+6. **A wrong end date is taken back after the transfer is confirmed, and before the deletion.** Bo is unblocked with none of his 12 documents, and the report doesn't say that `cy` has them.
+
+Someone gets an account or a username that they shouldn't:
+
+7. **A spreadsheet drops the zeros from ids,** so that `001` becomes `1`. The run says that everyone `has gone from the roster` and exits 1, but it has already given each a second account. Those can still sign in once the roster is mended. Should a creation wait if a vanished person's account has the same name?
+8. **An old export is run again** after Bo's account was deleted. It has no end for him, so he gets a new account that can sign in, although the ledger has his handover.
+9. **An account with no id spells the name another way,** and has another username. `Sean O’Brien` doesn't hold up Sean O'Brien, and nor does a name with two spaces or a no-break space inside, or `Ruiz, José`.
+10. **A list fails after its first page** (exit 2), and the usernames on that page aren't remembered. If `ada.king` is then deleted by hand, the next Ada King gets it.
+11. **A name is corrected after a failed creation.** John Smith still gets `jhon.smiht`, which no account ever had. And a preference of `NULL` gives the username `null`.
+
+Work isn't done, or is reported badly:
+
+12. **The directory allows 60 calls a minute,** with `Retry-After`, and lists 7,000 accounts at 100 to a page. Each `sync` gives up at once on the 61st call (exit 2), so no leaver is ever blocked.
+13. **Every poll gets 403, or a reply that can't be decoded.** Nothing is logged, and after the whole wait the report says `with 12 documents left` (exit 3), even if the transfer finished long before.
+14. **The directory answers 202, and deletes or cancels half a second later.** All three tries are spent by then, so the step is stuck (exit 1) until the next run.
+15. **A leaver's own `manager` is an id with no row.** The report says `no manager above Bo Lee (E2) is staying` (exit 1), where README.md's table leads one to expect `E77 isn't on the roster`.
