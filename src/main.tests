@@ -1127,6 +1127,28 @@ test "a lost row keeps an account whose transfer is already running or done" {
   })
 }
 
+test "a row is remembered even if the sync that read it had no settings" {
+  scenarios.run(main, autostart: false, () => {
+    expect run_command("init --state state") == CommandResult {}
+    add_accounts_for_export()
+    write_roster(whole_export)
+    first = sync()
+    lose_renewal()
+    for run in [first, run_with("sync", "--confirm E2")] {
+      expect run.exit_code == 2 and run.stdout == "" and run.stderr.contains("DIRECTORY_")
+    }
+
+    settings = "DIRECTORY_URL={peer_address("directory")} DIRECTORY_TOKEN=placeholder-token"
+    last = run_command("{settings} sync roster.csv --state state")
+    expect lines_for_bo(last).has("  stuck    transfer documents: {lost_renewal}")
+    expect last.exit_code == 1 and Peers.accounts["bo"].documents == 5
+
+    write_roster([whole_export[0], whole_export[1], "E2,Bo,Lee,E1,2025-12-31,"])
+    invalid = sync()
+    expect invalid.exit_code == 2 and invalid.stdout == "" and invalid.stderr.contains("overlap")
+  })
+}
+
 test "a lost row changes nothing for an account that's already gone" {
   with_office(() => {
     add_accounts_for_export()
