@@ -152,6 +152,10 @@ fn synchronize(roster_file: cli.File, folder: StateFolder, chosen: SyncOptions) 
     last StateFolder.lock(locked) returned _ and identical(locked, loaded_from)
   }
 
+  // However it ends, a run that has read the roster has tried to save its dates, if it has a
+  // ledger.
+  claim not roster.parse returned _ or StateFolder.load failed _ or StateFolder.save called
+
   claim if succeeds { sync.ends_with_all_saved() }
 
   // No run exits with 0 while someone who has vanished, and isn't confirmed, can sign in.

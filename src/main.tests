@@ -1213,7 +1213,18 @@ table Someone | id: Str {
   unknown     | "E99"
 }
 
-type Attempt = whole | no_wait | only_planned | directory_down | killed | changes_ignored
+table Attempt     | settings: Str {
+  whole           | ""
+  no_wait         | ""
+  only_planned    | ""
+  directory_down  | ""
+  killed          | ""
+  changes_ignored | ""
+  no_token        | "DIRECTORY_TOKEN= "
+  invalid_token   | "DIRECTORY_TOKEN='Bearer x' "
+  invalid_url     | "DIRECTORY_URL=nonsense "
+}
+
 data Export { has_row: [Bool; 3], attempt: Attempt, confirms: Someone }
 type Exports = List<Export> where it.size <= 5
 
@@ -1239,7 +1250,8 @@ fn Export.run(self) -> Int? {
   if @attempt is :killed { set_peer("directory", :stall) }
   Peers.ignores_changes = @attempt is :changes_ignored
 
-  process = start_command("{command} roster.csv --state state --confirm {@confirms.id}{max_wait}")
+  options = "--state state --confirm {@confirms.id}{max_wait}"
+  process = start_command("{@attempt.settings}{command} roster.csv {options}")
   if @attempt is :killed {
     wait(1s)
     process.signal(:kill)
