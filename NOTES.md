@@ -33,7 +33,7 @@
 - Nobody's account is closed if their return is on the roster. It's blocked during the break, and kept with its documents. Until then, its `later` step is "block sign-in".
 - Someone has vanished if a `sync` has seen a row of theirs, and today's roster has none. They aren't blocked or closed, and "block sign-in" is stuck for each account with their employee id that can sign in. Someone who loses only some rows is judged by the rest.
 - A row is lost if someone has left by today's roster, and a `sync` has seen a row of theirs that starts after their last day. They're blocked, their reports move and they're no successor. Their transfer is stuck, ahead of any other reason, or their deletion if a transfer is already running or done. A lost row cancels no transfer.
-- A `sync` remembers the roster's dates even if it can't read the directory, and exits with 2.
+- A `sync` remembers the roster's dates even if it can't read the directory, or `DIRECTORY_URL` or `DIRECTORY_TOKEN` is missing or invalid, and exits with 2.
 - `--confirm` forgets the date that earlier rosters gave someone, and today's is remembered in its place. `plan`, or a `sync` that exits with 2, forgets nothing for later runs. That no account looks like theirs holds for one run only. An unknown id changes nothing.
 - An account is created on its owner's first day. One that exists earlier is blocked until then.
 - An account with no employee id, or an empty one, looks like someone's if it has their full name, or the username that their name gives before any number. So `cy.young` looks like Cy Young's, and `cy.young2` only does by its name. Case is ignored, even between Turkish İ and i or I and ı, and so are spaces around a name, but accents count. While there's one, creating their account is stuck, naming the first by username, and no username is invented for them.

@@ -152,8 +152,7 @@ fn synchronize(roster_file: cli.File, folder: StateFolder, chosen: SyncOptions) 
     last StateFolder.lock(locked) returned _ and identical(locked, loaded_from)
   }
 
-  // However it ends, a run that has read the roster has tried to save its dates, if it has a
-  // ledger.
+  // However it ends, a run that has a roster and a ledger has tried to save the roster's dates.
   claim not roster.parse returned _ or StateFolder.load failed _ or StateFolder.save called
 
   claim if succeeds { sync.ends_with_all_saved() }
@@ -171,8 +170,9 @@ fn synchronize(roster_file: cli.File, folder: StateFolder, chosen: SyncOptions) 
   }
 
   staff = read_roster(roster_file, chosen.confirm)
+  remembered = remember_roster(staff, folder)
   api = connect()
-  var run = start_run(staff, api, folder)
+  var run = Run(remembered, list_accounts(api))
   run.work(staff, api, folder, chosen.wait) catch e {
     _ = print_report(run.checklists(staff))
     return io.report(1, "handover: stopped early: {e}")
@@ -181,24 +181,25 @@ fn synchronize(roster_file: cli.File, folder: StateFolder, chosen: SyncOptions) 
   print_report(run.checklists(staff))
 }
 
-fn start_run(staff: Roster, api: Directory, folder: StateFolder) -> Run {
+// Returns the ledger that a sync works with.
+fn remember_roster(staff: Roster, folder: StateFolder) -> Ledger {
   claim if succeeds {
     last StateFolder.load(loaded_from) returned loaded
       and identical(loaded_from, folder)
-      and result.ledger.keeps(loaded)
-      and result.ledger.has_starts(loaded, staff)
-      and sync.is_complete(result.ledger)
+      and result.keeps(loaded)
+      and result.has_starts(loaded, staff)
+      and sync.is_complete(result)
   }
 
   var remembered = load_ledger(folder)
   remembered.remember_starts(staff)
 
   // The next export may lack a row that this one has, so its dates are saved even if the directory
-  // never answers. If the disk refuses, the run saves again before it changes anything.
+  // is never reached. If the disk refuses, the run saves again before it changes anything.
   folder.save(remembered) catch e { Log.line("handover: can't save the roster's dates yet: {e}") }
 
   remembered.forget_confirmed(staff)
-  Run(remembered, list_accounts(api))
+  remembered
 }
 
 fn print_report(checklists: [Checklist]) -> u8 {
