@@ -9,6 +9,7 @@ pub shared type FakeDirectory {
   pub accounts: Map<Username, Account> = Map(),
   pub first_holders: Map<Username, Text?> = Map(),
   pub rows: List<List<Text>> = [],  // the roster's cells
+  pub page_size: Size = 3,
   pub refuses_lists: Bool = false,
   pub longest_username: Int? = none,
   pub ignores_changes: Bool = false,
@@ -106,7 +107,7 @@ fn FakeDirectory.store(edit self, account: Account) {
 
 fn FakeDirectory.page_after(self, after: Str) -> FakeResponse {
   later = @accounts.keys().filter(username => username > after).sorted()
-  page = later.first_items(3).map(username => json.encode(@accounts[username]))
+  page = later.first_items(@page_size).map(username => json.encode(@accounts[username]))
   FakeResponse { body: json.object().raw_list("accounts", page).finish() }
 }
 

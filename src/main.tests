@@ -1682,6 +1682,88 @@ test "without the column, a closing that's to come still says that there's no su
   })
 }
 
+// ## Lost rows in a leaver's line
+
+// Bo reports to Di, whose contract was renewed, and she reports to Cy.
+const chain: [Str] = [
+  "E1,Cy,Young,,2015-04-01,,",
+  "E2,Bo,Lee,E3,2016-01-01,,",
+  "E3,Di,Fox,E1,2016-01-01,2025-12-31,",
+  "E3,Di,Fox,E1,2026-01-01,,",
+]
+
+const bo_has_left = "E2,Bo,Lee,E3,2016-01-01,2026-12-31,"
+
+fn with_chain(story: fn()) {
+  with_office(() => {
+    Peers.page_size = 2
+    Peers.transfer_time = 1s
+    Peers.add("cy", "E1", "Cy Young")
+    Peers.add("di", "E3", "Di Fox", manager: "cy", documents: 3)
+    Peers.add("lee", "E2", "Bo Lee", manager: "di", documents: 12)
+    write_named_roster(chain)
+    story()
+  })
+}
+
+fn write_chain(bo: Str, has_renewal: Bool = true) {
+  write_named_roster([chain[0], bo] + chain[2..if has_renewal { 4 } else { 3 }])
+}
+
+const row_of_di = "the row of Di Fox (E3) from 2026-01-01 has gone from the roster"
+
+test "documents don't go past someone whose row is lost, until it's back or she's confirmed" {
+  with_chain(() => {
+    (settings, exit_code) = each(("DIRECTORY_TOKEN= ", 2), ("", 0))
+    expect run_command("{settings}sync roster.csv --state state").exit_code == exit_code
+
+    bo = each(bo_has_left, "E2,Bo,Lee,E1,2016-01-01,2026-12-31,E3")
+    write_chain(bo, has_renewal: false)
+    run = sync()
+    expect run.stdout.contains("""
+      Bo Lee (E2, lee) left on 2026-12-31
+        done     block sign-in
+        done     hand over reports
+        stuck    transfer documents: {row_of_di}
+        pending  delete the account: waiting for the handover
+      Di Fox (E3, di) left on 2025-12-31
+        done     block sign-in
+        done     hand over reports
+        stuck    transfer documents: {lost_renewal}
+        pending  delete the account: waiting for the handover
+
+      """)
+    expect run.exit_code == 1 and Peers.transfers_started == 0
+    expect ["di", "lee"].all(username => Peers.accounts[username].sign_in is :blocked)
+
+    if each(true, false) {
+      write_chain(bo)
+      expect sync().exit_code == 0 and not Peers.accounts.has("lee")
+      expect Peers.accounts["di"].sign_in is :allowed and Peers.accounts["di"].documents == 15
+    } else {
+      expect run_with("sync", "--confirm E3").exit_code == 0
+      expect Peers.accounts.keys() == ["cy"] and Peers.accounts["cy"].documents == 15
+    }
+  })
+}
+
+test "a lost row in the line leaves a transfer that's running or confirmed to end in a deletion" {
+  with_chain(() => {
+    Peers.transfer_time = 1m
+    write_chain(bo_has_left, has_renewal: false)
+    expect sync("0s").exit_code == 3
+
+    // One run sees the renewal, but can't act on it.
+    write_chain(bo_has_left)
+    expect run_command("DIRECTORY_URL= sync roster.csv --state state").exit_code == 2
+
+    write_chain(bo_has_left, has_renewal: false)
+    wait(each(0s, 1m))
+    expect lines_for_bo(sync())[3..]
+      == ["  done     transfer documents to cy", "  done     delete the account"]
+  })
+}
+
 // ## Circles
 
 // Cy has left, and Ada succeeds him, over the head of her own manager Bo.
