@@ -53,6 +53,22 @@ fn Office.successor(self, of: Int, uses_names: Bool = true) -> Answer {
   :stuck("{start} {of} ({of}) is staying")
 }
 
+fn Office.transfer(self, of: Int, renewed: [Int]) -> Answer {
+  gone = "from 2031-01-01 has gone from the roster"
+  if renewed.has(of) { return :stuck("the row {gone}") }
+
+  var at = of
+  for _ in 0..headcount {
+    is_named = @places[at].names is some(named) and named != at
+    at = (if is_named { @places[at].names } else { @manager_field(at) }) else break
+    kind = @places.get(at)?.kind else break
+    if kind is :stays or (kind is :will_stay and is_named) { break }
+    if kind is :gone and renewed.has(at) { return :stuck("the row of {at} ({at}) {gone}") }
+  }
+
+  @successor(of)
+}
+
 fn Office.manager(self, of: Int) -> Answer {
   field = @manager_field(of) else return :nobody
   if field == headcount { return :stuck("{field} isn't on the roster") }
@@ -86,9 +102,14 @@ fn line_for(title: Str, answer: Answer) -> Text {
   }
 }
 
-// Returns the plan, from a directory in which everyone reports to an account that's gone.
-fn Office.plan(self) -> List<Checklist> {
+// Returns the plan, from a directory in which everyone reports to an account that's gone. An
+// earlier roster had a later row for each of the `renewed`.
+fn Office.plan(self, renewed: [Int] = []) -> List<Checklist> {
   var rows = List<Text>(), listed = Map<Username, Account>(), ledger = Ledger.empty()
+  for at in renewed {
+    ledger.remember_starts(named_roster_of(["{at},{at},,,2031-01-01,,"]))
+  }
+
   for at, place in @places {
     (manager, names) = (place.manager.map(id => "{id}"), place.names.map(id => "{id}"))
     rows.push("{at},{at},,{manager else ""},{place.kind.dates},{names else ""}")
@@ -130,6 +151,23 @@ test "in any office, each manager, transfer and closing to come is as a simple m
 
         expect text.lines().has("  later    close the account: after 2030-01-01, {outlook}")
       }
+    }
+  }
+}
+
+test "in any office, lost rows hold up just the transfers from those people or past them" {
+  for seed in 0..3000 {
+    office = random_office(seed)
+    renewed = [0, 1, 2, 3, 4].filter(at => (seed >> at) % 2 == 1)
+    usual = office.plan()
+    for at, checklist in office.plan(renewed) {
+      var expected = report.text([usual[at]]).lines().map(line => "{line}")
+      if office.places[at].kind is :gone {
+        expected[3] = line_for("transfer documents", office.transfer(at, renewed))
+      }
+
+      totals = expected.size - 1
+      expect report.text([checklist]).lines()[..totals].join("\n") == expected[..totals].join("\n")
     }
   }
 }

@@ -154,6 +154,17 @@ pub spec fn Roster.stops_at(self, person: Person, candidate: Person, line: Line)
   }
 }
 
+// Whether the line after that person reaches this other one, and doesn't stop with them.
+pub spec fn Roster.passes_over(self, person: Person, other: Person, line: Line) -> Bool {
+  opaque
+
+  any places: Int {
+    places >= 1
+      and @along(person, places, line) == other
+      and every earlier in 0..places { @stop_after(@along(person, earlier, line), line) is none }
+  }
+}
+
 // The person who is this many places along the line.
 spec fn Roster.along(self, person: Person, places: Int, line: Line) -> Person? {
   if places <= 0 { return person }

@@ -117,6 +117,7 @@ pub spec fn fits(
       and staff.is_successor(leaver.person, successor.person)
       and honors_name(leaver.person, successor.person, staff)
       and has_no_lost_row(leaver.person, ledger)
+      and passes_no_lost_row(leaver.person, staff, ledger)
     :cancel_transfer(from, transfer) =>
       listed.get(from.username) == from and not is_right(from, transfer, staff, listed)
     :delete(leaver) => is_current(leaver, staff, listed)
@@ -157,6 +158,13 @@ pub spec fn is_above(upper: Person, lower: Person, levels: Int, staff: Roster) -
 pub spec fn has_no_lost_row(person: Person, ledger: Ledger) -> Bool {
   if person.standing is :left(last_day) and ledger.latest_starts.get(person.id) is some(start) {
     start <= last_day
+  }
+}
+
+// Nobody whom the leaver's documents would go past has lost a row, and so may be staying after all.
+pub spec fn passes_no_lost_row(leaver: Person, staff: Roster, ledger: Ledger) -> Bool {
+  every other: Person {
+    if staff.passes_over(leaver, other, :with_names) { has_no_lost_row(other, ledger) }
   }
 }
 
