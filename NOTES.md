@@ -13,7 +13,7 @@
 6. A run that fails or is killed can be run again, and gives nobody a second account.
 7. A step is listed as done only if the directory showed it done.
 8. No closing is listed for an account that the roster says will be kept.
-9. While someone's row is lost, no transfer is started from their account and it isn't deleted, however many runs there are, and whichever of them fail.
+9. While someone's row is lost, no transfer is started from their accounts or past them, and their accounts aren't deleted, however many runs there are, and whichever of them fail.
 10. No `sync` exits 0 while someone who has vanished from the roster, and isn't confirmed, can sign in.
 11. Unless they're confirmed, nobody is given an account while one with no employee id looks like theirs.
 12. By today's roster, no handover makes anyone who works here their own manager, directly or through others.
@@ -33,6 +33,7 @@
 - Nobody's account is closed if their return is on the roster. It's blocked during the break, and kept with its documents. Until then, its `later` step is "block sign-in".
 - Someone has vanished if a `sync` has seen a row of theirs, and today's roster has none. They aren't blocked or closed, and "block sign-in" is stuck for each account with their employee id that can sign in. Someone who loses only some rows is judged by the rest.
 - A row is lost if someone has left by today's roster, and a `sync` has seen a row of theirs that starts after their last day. They're blocked, their reports move and they're no successor. Their transfer is stuck, ahead of any other reason, or their deletion if a transfer is already running or done. A lost row cancels no transfer.
+- While a leaver's line passes over someone whose row is lost, by name or as a manager, the leaver's transfer is stuck, naming the first such person, even one who has no account. Only the leaver's own lost row comes ahead of that reason. Reports still move, and a transfer that's already running or confirmed still leads to the deletion.
 - A `sync` remembers the roster's dates even if it can't read the directory, or `DIRECTORY_URL` or `DIRECTORY_TOKEN` is missing or invalid, and exits with 2.
 - `--confirm` forgets the date that earlier rosters gave someone, and today's is remembered in its place. `plan`, or a `sync` that exits with 2, forgets nothing for later runs. That no account looks like theirs holds for one run only. An unknown id changes nothing.
 - An account is created on its owner's first day. One that exists earlier is blocked until then.

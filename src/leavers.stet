@@ -2,6 +2,7 @@
 import time { Date }
 import ./accounts { Accounts, Member }
 import ./directory { Account, Transfer, TransferState, Username }
+import ./ledger { Ledger }
 import ./roster { Person, Roster }
 import ./rules
 import ./steps { Progress, Step, due, step }
@@ -147,9 +148,10 @@ fn transfer_step(leaver: Member, last_day: Date, staff: Roster, known: Accounts)
   claim (result.progress is :done) == rules.may_delete(leaver)
 
   // Otherwise, once the leaver is blocked and a successor is ready, it's running or due, unless a
-  // row of theirs is lost.
+  // row is lost: theirs, or that of someone whom their line passes over.
   claim if leaver.account.sign_in is not :allowed
       and rules.has_no_lost_row(leaver.person, known.ledger)
+      and rules.passes_no_lost_row(leaver.person, staff, known.ledger)
       and has_ready_successor(leaver.person, staff, known) {
     rules.may_delete(leaver)
       or leaver.account.transfer?.state == TransferState.running
@@ -170,6 +172,10 @@ fn transfer_step(leaver: Member, last_day: Date, staff: Roster, known: Accounts)
     return step("transfer documents", row_is_lost(start))
   }
 
+  if lost_row_in_line(leaver.person, staff, known.ledger) is some(reason) {
+    return step("transfer documents", :stuck(reason))
+  }
+
   match succession(leaver.person, staff, known) {
     :to(successor) if account.sign_in is :allowed =>
       step(transfer_title(successor.account.username), :waiting("sign-in to be blocked"))
@@ -184,6 +190,24 @@ fn transfer_step(leaver: Member, last_day: Date, staff: Roster, known: Accounts)
 fn transfer_title(to: Str) -> Text { "transfer documents to {to}" }
 
 fn row_is_lost(start: Date) -> Progress { :stuck("the row from {start} has gone from the roster") }
+
+// Names the first person whom the leaver's line passes over, and whose row is lost. With that row,
+// they might be the successor.
+fn lost_row_in_line(leaver: Person, staff: Roster, ledger: Ledger) -> Text? {
+  claim if result is not none { not rules.passes_no_lost_row(leaver, staff, ledger) }
+  claim if result is none and staff.successor(leaver) is :staying(_) {
+    rules.passes_no_lost_row(leaver, staff, ledger)
+  }
+
+  for id in staff.walk(leaver).passed {
+    person = staff.people[id]
+    if person.standing is :left(last_day) and ledger.lost_row(id, last_day) is some(start) {
+      return "the row of {person.name_and_id()} from {start} has gone from the roster"
+    }
+  }
+
+  none
+}
 
 // Returns the transfer that has emptied this account, if there's one for this departure.
 fn final_transfer(account: Account, last_day: Date) -> read Transfer? {

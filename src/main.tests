@@ -2302,9 +2302,21 @@ fn has_lost_row(offices: [Office], number: Int) -> Bool {
   })
 }
 
+// Whether anyone between them and the first who is staying above them has lost a row.
+fn passes_lost_row(offices: [Office], number: Int) -> Bool {
+  office = offices[offices.size - 1]
+  manager = office.manager(number)
+  office.situation(manager) is not :stays
+    and (has_lost_row(offices, manager) or passes_lost_row(offices, manager))
+}
+
 fn has_stuck_account(offices: [Office]) -> Bool {
   [1, 2, 3, 4].any(number => {
-    has_lost_row(offices, number) and Peers.username_of("E{number}") is not none
+    account = Peers.accounts[Peers.username_of("E{number}") else return false]
+    is_under_way = account.running_transfer() is not none
+      or (account.transfer?.state == TransferState.confirmed and account.documents == 0)
+    needs_transfer = offices[offices.size - 1].situation(number) is :has_left and not is_under_way
+    has_lost_row(offices, number) or (needs_transfer and passes_lost_row(offices, number))
   })
 }
 
@@ -2322,6 +2334,7 @@ test "through any changes to the roster, the directory matches a simple model" (
         if office.situation(number).works_here { documents[number] = documents[number] else 0 }
         if office.situation(number) is :has_left
             and not has_lost_row(so_far, number)
+            and not passes_lost_row(so_far, number)
             and documents[number].take() is some(count) {
           heir = office.first_staying_above(number)
           documents[heir] = (documents[heir] else panic("managers come first")) + count

@@ -95,14 +95,31 @@ fn Person.next_in_line(self, line: Line) -> Link? {
 // Returns the first in line after this person who is staying, or is named and will be. There's none
 // if the line ends, goes off the roster or runs in a circle before it reaches one.
 pub fn Roster.successor(self, person: Person, line: Line = :with_names) -> Successor {
-  claim if result is :staying(successor) { successor.standing is :staying and @lists(successor) }
-  claim if line is :with_names and result is :staying(successor) {
-    rules.honors_name(person, successor, self)
+  @walk(person, line).successor
+}
+
+// Where someone's line ends, and whom it passes over on the way, in order.
+pub data Walk { successor: Successor, passed: Set<EmployeeId> }
+
+pub fn Roster.walk(self, person: Person, line: Line = :with_names) -> Walk {
+  claim if result.successor is :staying(heir) { heir.standing is :staying and @lists(heir) }
+  claim if line is :with_names and result.successor is :staying(heir) {
+    rules.honors_name(person, heir, self)
   }
 
-  claim if result is :awaited(successor, start) { successor.standing == :expected(start) }
+  claim if result.successor is :awaited(heir, start) { heir.standing == :expected(start) }
   claim every candidate: Person {
-    (result.person() == candidate) == @stops_at(person, candidate, line)
+    (result.successor.person() == candidate) == @stops_at(person, candidate, line)
+  }
+
+  claim every id in result.passed {
+    @people.get(id) is some(other) and @passes_over(person, other, line)
+  }
+
+  claim every other: Person {
+    if result.successor is :staying(_) and @passes_over(person, other, line) {
+      @lists(other) and result.passed.has(other.id)
+    }
   }
 
   var next = person.next_in_line(line), passed = Set<EmployeeId>(), has_followed_name = false
@@ -113,21 +130,32 @@ pub fn Roster.successor(self, person: Person, line: Line = :with_names) -> Succe
       @stop_after(@along(person, earlier, line), line) is none
     }
 
+    invariant every id in passed {
+      @people.get(id) is some(other) and @passes_over(person, other, line)
+    }
+
+    invariant every places in 1..passed.size + 1 {
+      @along(person, places, line) is some(other) and @lists(other) and passed.has(other.id)
+    }
+
     // From the person, or anyone passed, the line only leads to those passed and to the next.
     invariant @leads_into(person, passed, next, line)
 
     if link.is_named { has_followed_name = true }
     reached = @people.get(link.id) else {
       proof never_stops(self, person, passed, next, line)
-      if link.is_named { return :missing(:not_on_roster(link.id)) }
+      if link.is_named {
+        return Walk { successor: :missing(:not_on_roster(link.id)), passed }
+      }
+
       break
     }
 
     prove @along(person, passed.size + 1, line) == reached
     prove @stop_after(@along(person, passed.size, line), line) == @stop_at(link)
-    if reached.standing is :staying { return :staying(reached) }
+    if reached.standing is :staying { return Walk { successor: :staying(reached), passed } }
     if link.is_named and reached.is_permanent and reached.standing is :expected(start) {
-      return :awaited(reached, start)
+      return Walk { successor: :awaited(reached, start), passed }
     }
 
     // This comes last, since someone who was passed as a manager may yet be reached by name.
@@ -136,7 +164,13 @@ pub fn Roster.successor(self, person: Person, line: Line = :with_names) -> Succe
   }
 
   proof never_stops(self, person, passed, next, line)
-  :missing(if has_followed_name { :nobody_in_line(person) } else { :no_manager_above(person) })
+  vacancy: Vacancy = if has_followed_name {
+    :nobody_in_line(person)
+  } else {
+    :no_manager_above(person)
+  }
+
+  Walk { successor: :missing(vacancy), passed }
 }
 
 pub spec fn Roster.is_successor(self, person: Person, candidate: Person) -> Bool {
