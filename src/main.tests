@@ -1764,6 +1764,33 @@ test "a lost row in the line leaves a transfer that's running or confirmed to en
   })
 }
 
+// ## Leavers' accounts with no employee id
+
+const may_be_bos = "  stuck    block sign-in: it has no employee id, and may belong to Bo Lee (E2)"
+
+test "an account with no id that looks like a leaver's is stuck for as long as it can sign in" {
+  with_chain(() => {
+    Peers.accounts["lee"].employee_id = none
+    write_chain(bo_has_left)
+    for run in [plan(), sync()] {
+      expect run.exit_code == 1 and run.stdout.contains("lee isn't on the roster\n{may_be_bos}\n")
+    }
+
+    expect run_with("sync", "--confirm E2").exit_code == 0 and sync().exit_code == 1
+
+    Peers.set_sign_in("lee", :suspended)
+    expect sync().exit_code == 0
+
+    Peers.set_sign_in("lee", :allowed)
+    Peers.accounts["lee"].employee_id = "C7"
+    expect sync().exit_code == 0 and Peers.changes_asked == 0
+
+    Peers.accounts["lee"].employee_id = "E2"
+    expect sync().exit_code == 0 and not Peers.accounts.has("lee")
+    expect Peers.accounts["di"].documents == 15
+  })
+}
+
 // ## Circles
 
 // Cy has left, and Ada succeeds him, over the head of her own manager Bo.
