@@ -157,7 +157,8 @@ fn synchronize(roster_file: cli.File, folder: StateFolder, chosen: SyncOptions) 
 
   claim if succeeds { sync.ends_with_all_saved() }
 
-  // No run exits with 0 while someone who has vanished, and isn't confirmed, can sign in.
+  // No run exits with 0 while someone who has vanished can sign in, or an account with no id that
+  // looks like a leaver's can, unless that person is confirmed.
   claim if succeeds and result == 0 {
     last roster.parse(_, _, _) returned staff
       and last plan.checklists(_, listed, _) returned _

@@ -195,3 +195,51 @@ test "in any office, the managers that are planned only make a circle that the r
     }
   }
 }
+
+// An account with no id has the name Bo Lee, and the username that Al Day gives.
+
+table Namesake | cells: Str | looks_like_it: Bool {
+  by_name      | "bo,LEE"   | true
+  by_username  | "Ál,Day"   | true
+  neither      | "Bo,Day"   | false
+}
+
+data Suspect { namesake: Namesake, kind: Kind, is_confirmed: Bool, has_account: Bool }
+
+test "an account with no id is stuck just if it can sign in, naming the first leaver it looks like" (
+  suspects: List<Suspect>,
+  sign_in: directory.SignIn,
+) {
+  unmatched = Account {
+    username: "Al.Day",
+    employee_id: each<Text?>(none, ""),
+    name: "Bo Lee",
+    manager: none,
+    sign_in,
+    documents: 0,
+    transfer: none,
+    version: 1,
+  }
+
+  var listed = Map.of([unmatched], account => (account.username, account))
+  var rows = List<Text>(), confirmed = List<Text>(), expected = List<Text>()
+  for at, suspect in suspects {
+    id = "E{suspects.size - at}"  // The roster's order isn't that of the ids.
+    rows.push("{id},{suspect.namesake.cells},,{suspect.kind.dates},")
+    if suspect.is_confirmed { confirmed.push(id) }
+    if suspect.has_account {
+      listed[id] = Account { ..unmatched, username: id, employee_id: id }
+    }
+
+    is_named = suspect.kind is :gone and suspect.namesake.looks_like_it and not suspect.is_confirmed
+    if is_named and sign_in is :allowed and expected.is_empty() {
+      owner = "{suspect.namesake.cells.replace(",", " ")} ({id})"
+      expected.push("  stuck    block sign-in: it has no employee id, and may belong to {owner}")
+    }
+  }
+
+  staff = roster.parse(samples.named_csv(rows.map(row => row[..])), samples.today(), confirmed)
+  var ledger = Ledger.empty()
+  text = report.text(checklists(staff, listed, edit ledger).last_items(1))
+  expect text.lines().filter(line => line.starts_with(" ")).join("\n") == expected.join("\n")
+}

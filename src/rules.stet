@@ -168,12 +168,18 @@ pub spec fn passes_no_lost_row(leaver: Person, staff: Roster, ledger: Ledger) ->
   }
 }
 
-// Whether this account can sign in, although its owner was on an earlier roster and isn't on this.
+// Whether this account can sign in, although its owner was on an earlier roster and isn't on this,
+// or it may be a leaver's.
 pub spec fn is_at_large(account: Account, staff: Roster, ledger: Ledger) -> Bool {
-  account.sign_in is :allowed
-    and account.employee_id is some(id)
-    and ledger.latest_starts.has(id)
-    and not staff.people.has(id)
+  has_vanished =
+    account.employee_id is some(id) and ledger.latest_starts.has(id) and not staff.people.has(id)
+  account.sign_in is :allowed and (has_vanished or may_be_a_leavers(account, staff))
+}
+
+pub spec fn may_be_a_leavers(account: Account, staff: Roster) -> Bool {
+  any id, person in staff.people {
+    person.standing is :left(_) and not staff.confirmed.has(id) and looks_like(account, person)
+  }
 }
 
 pub spec fn has_any_at_large(
@@ -195,14 +201,15 @@ pub spec fn has_no_account(person: Person, listed: Map<Username, Account>) -> Bo
   every _, account in listed { account.employee_id != person.id }
 }
 
-// No account without an id has their name, or the username that it gives before any number.
 pub spec fn has_no_lookalike(person: Person, listed: Map<Username, Account>) -> Bool {
-  every _, account in listed {
-    if has_no_id(account) {
-      name_key(account.name) != name_key(person.name())
-        and account.username.lower_ascii() != usernames.stem(person.given_name, person.family_name)
-    }
-  }
+  every _, account in listed { not looks_like(account, person) }
+}
+
+// Whether it has no id, and has their name, or the username that it gives before any number.
+pub spec fn looks_like(account: Account, person: Person) -> Bool {
+  has_no_id(account)
+    and (name_key(account.name) == name_key(person.name())
+      or account.username.lower_ascii() == usernames.stem(person.given_name, person.family_name))
 }
 
 pub spec fn has_no_id(account: Account) -> Bool { account.employee_id is none | some("") }
