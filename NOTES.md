@@ -14,7 +14,7 @@
 7. A step is listed as done only if the directory showed it done.
 8. No closing is listed for an account that the roster says will be kept.
 9. While someone's row is lost, no transfer is started from their accounts or past them, and their accounts aren't deleted, however many runs there are, and whichever of them fail.
-10. No `sync` exits 0 while someone who has vanished from the roster, and isn't confirmed, can sign in.
+10. No `sync` exits 0 while someone who has vanished from the roster can sign in, or an account with no employee id that looks like a leaver's can, unless that person is confirmed.
 11. Unless they're confirmed, nobody is given an account while one with no employee id looks like theirs.
 12. By today's roster, no handover makes anyone who works here their own manager, directly or through others.
 13. No account is renamed or replaced because of a preferred username.
@@ -38,6 +38,7 @@
 - `--confirm` forgets the date that earlier rosters gave someone, and today's is remembered in its place. `plan`, or a `sync` that exits with 2, forgets nothing for later runs. That no account looks like theirs holds for one run only. An unknown id changes nothing.
 - An account is created on its owner's first day. One that exists earlier is blocked until then.
 - An account with no employee id, or an empty one, looks like someone's if it has their full name, or the username that their name gives before any number. So `cy.young` looks like Cy Young's, and `cy.young2` only does by its name. Case is ignored, even between Turkish İ and i or I and ı, and so are spaces around a name, but accents count. While there's one, creating their account is stuck, naming the first by username, and no username is invented for them.
+- While such an account can sign in, and looks like that of someone whose rows have all ended, its "block sign-in" is stuck. That names the first such person on the roster who isn't confirmed, even one who has another account. It isn't blocked, since it may be a namesake's.
 - A preferred username is only looked at when an account is due to be created, and is then used with A to Z in lower case, even for a rehire or after a failed creation. If it's invalid or taken, creating the account is stuck, unless an account that looks like theirs already holds it up. No username is invented meanwhile, and their heading shows the one that they had before, if any.
 - A preferred username is taken if it has ever been seen or reserved for anyone else, in any case, even if their account was never made. Of newcomers who prefer the same one in a run, the first on the roster gets it. Preferred usernames are reserved before any is invented.
 - If a preferred username's account was never seen, and the field is then emptied, the person gets the username that they would have had without it.

@@ -6,7 +6,7 @@ import ./circles { Circles }
 import ./directory { Account, Username }
 import ./leavers
 import ./ledger { Ledger }
-import ./lookalikes { Lookalikes }
+import ./lookalikes { Departed, Lookalikes }
 import ./roster { Person, Roster }
 import ./rules
 import ./steps { Checklist, Progress, Step, all_fit, due, step }
@@ -52,8 +52,11 @@ pub fn checklists(
     all.append(person_checklists(person, staff, known, circles, unmatched))
   }
 
+  departed = Departed(staff)
   for _, account in listed {
-    if staff.find(account.employee_id) is none { all.push(off_roster(account, staff, known)) }
+    if staff.find(account.employee_id) is none {
+      all.push(off_roster(account, staff, known, departed))
+    }
   }
 
   all
@@ -98,14 +101,15 @@ fn with_account(member: Member, staff: Roster, known: Accounts, circles: Circles
   }
 }
 
-fn off_roster(account: Account, staff: Roster, known: Accounts) -> Checklist {
+fn off_roster(account: Account, staff: Roster, known: Accounts, departed: Departed) -> Checklist {
+  proved require identical(departed.staff, staff)
   proved require known.by_username.get(account.username) == account
   proved require rules.owner_of(account, staff) is none
   claim all_fit(result.steps, staff, known.by_username, known.ledger)
   claim if rules.is_at_large(account, staff, known.ledger) { result.has_stuck() }
 
   cancellation = optional(leavers.cancel_step(account, staff, known))
-  block = optional(vanished_step(account, known.ledger))
+  block = optional(vanished_step(account, known.ledger) else unmatched_step(account, departed))
   new_manager = optional(leavers.new_manager_step(account, staff, known))
   Checklist { person: none, username: account.username, steps: cancellation + block + new_manager }
 }
@@ -116,6 +120,13 @@ fn vanished_step(account: Account, ledger: Ledger) -> Step? {
   id = try account.employee_id
   if account.sign_in is not :allowed or not ledger.latest_starts.has(id) { return none }
   step("block sign-in", :stuck("{id} has gone from the roster"))
+}
+
+// An account that only looks like a leaver's isn't blocked, since it may be a namesake's.
+fn unmatched_step(account: Account, departed: Departed) -> Step? {
+  if account.sign_in is not :allowed { return none }
+  leaver = try departed.first_for(account)
+  step("block sign-in", :stuck("it has no employee id, and may belong to {leaver.name_and_id()}"))
 }
 
 spec fn has_block(all: [Checklist], account: Account) -> Bool {

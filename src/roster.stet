@@ -59,7 +59,7 @@ pub type Roster {
   // Whoever runs the command says that this roster is right about these, even if they aren't on it.
   pub readonly confirmed: Set<EmployeeId> = Set(),
 }
-  claim every id, person in @people { person.id == id }
+  claim every id, person in @people { person.id == id and id != "" }
 
 pub fn Roster.find(self, id: EmployeeId?) -> read Person? { @people.get(try id) }
 
@@ -349,7 +349,7 @@ fn from_rows(take rows: List<Stint>, today: Date) -> Roster {
   var histories = Map<EmployeeId, List<Stint>>()
   for at, stint in take rows {
     invariant every id, history in histories {
-      history.size > 0 and every row in history { row.id == id and row.runs_forward() }
+      id != "" and history.size > 0 and every row in history { row.id == id and row.runs_forward() }
     }
 
     invariant every id: EmployeeId {
@@ -381,7 +381,7 @@ fn from_rows(take rows: List<Stint>, today: Date) -> Roster {
 }
 
 fn check_row(stint: Stint) {
-  claim if succeeds { stint.runs_forward() }
+  claim if succeeds { stint.id != "" and stint.runs_forward() }
 
   if stint.id.is_empty() {
     fail Invalid { message: "the row for {stint.given_name} {stint.family_name} has no id" }
