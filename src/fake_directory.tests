@@ -5,6 +5,9 @@ import time { Date }
 import server/scenarios { FakeResponse, PeerRequest, Peers }
 import ./directory { Account, SignIn, Transfer, TransferState, Username }
 
+// Something that happens to the directory between two calls.
+pub type Upset = renames(from: Username, to: Username) | deletes(Username) | only_gives_404
+
 pub shared type FakeDirectory {
   pub accounts: Map<Username, Account> = Map(),
   pub first_holders: Map<Username, Text?> = Map(),
@@ -22,6 +25,8 @@ pub shared type FakeDirectory {
   pub transfers_started: Int = 0,
   pub ends_at: Map<Username, Moment> = Map(),       // when each running transfer will end
   pub calls_until_upload: (Username, Int)? = none,  // this account then gains a document
+  pub calls_until_upset: (Int, Upset)? = none,
+  pub only_gives_404: Bool = false,
   pub last_version: Int = 0,
 }
 
@@ -40,7 +45,12 @@ pub FakeDirectory is Peers {
       }
     }
 
+    if @calls_until_upset.take() is some((calls, upset)) {
+      if calls == 0 { @suffer(upset) } else { @calls_until_upset = (calls - 1, upset) }
+    }
+
     match request.route {
+      _ if @only_gives_404 => FakeResponse { status: 404 }
       ["GET", "accounts"] if @refuses_lists => FakeResponse { status: 503 }
       ["GET", "accounts"] => @page_after(request.query.get("after") else "")
       ["GET", "accounts", username] => @show(username)
@@ -87,6 +97,25 @@ pub fn FakeDirectory.add(
 // Changes an account as an administrator or its owner would.
 pub fn FakeDirectory.set_sign_in(edit self, username: Str, sign_in: SignIn) {
   @store(Account { ..@accounts[username], sign_in })
+}
+
+fn FakeDirectory.suffer(edit self, upset: Upset) {
+  match upset {
+    :renames(from, to) => @rename(from, to)
+    :deletes(username) => _ = @accounts.swap_remove(username)
+    :only_gives_404 => @only_gives_404 = true
+  }
+}
+
+// Its reports and transfers follow it. This does nothing if the account isn't there.
+pub fn FakeDirectory.rename(edit self, from: Username, to: Username) {
+  renamed = @accounts.swap_remove(from) else return
+  @store(Account { ..renamed, username: to })
+  if @ends_at.swap_remove(from) is some(end) { @ends_at[to] = end }
+  for _, edit account in @accounts {
+    if account.manager == from { account.manager = to }
+    if edit account.transfer is some(transfer) and transfer.to == from { transfer.to = to }
+  }
 }
 
 pub fn FakeDirectory.add_documents(edit self, username: Str, count: Int) {
@@ -148,6 +177,14 @@ fn FakeDirectory.change(edit self, username: Str, request: PeerRequest) -> FakeR
     expect request.route.last() == "cancel" or request.text_at("sign_in") == "blocked"
   }
 
+  // The manager or the recipient may have been renamed.
+  if json.try_decode<Mentions>(request.body) is some(mentions)
+      and (mentions.manager else mentions.to) is some(other)
+      and not @accounts.has(other) {
+    expect @first_holders.has(other)
+    return FakeResponse { status: 422 }
+  }
+
   match request.route {
     ["PATCH", _, _] => @patch(edit account, request)
     ["POST", _, _, "transfers"] if account.running_transfer() is not none => return FakeResponse {
@@ -175,6 +212,7 @@ fn FakeDirectory.change(edit self, username: Str, request: PeerRequest) -> FakeR
   @show(username)
 }
 
+data Mentions is Json { manager: Username?, to: Username? }
 data Patch is Json { name: Text?, sign_in: SignIn?, manager: Username?? }
 
 fn FakeDirectory.patch(self, edit account: Account, request: PeerRequest) {

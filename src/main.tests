@@ -7,7 +7,7 @@ import server/scenarios {
   set_disk_fault, wait, set_peer, set_peer_behavior, start_command, write_file,
 }
 import ./directory { Account, SignIn, Transfer, TransferState }
-import ./fake_directory { FakeDirectory }
+import ./fake_directory { FakeDirectory, Upset }
 import ./samples { named_csv, preferring_csv, roster_csv }
 
 with scenarios
@@ -1788,6 +1788,69 @@ test "an account with no id that looks like a leaver's is stuck for as long as i
     Peers.accounts["lee"].employee_id = "E2"
     expect sync().exit_code == 0 and not Peers.accounts.has("lee")
     expect Peers.accounts["di"].documents == 15
+  })
+}
+
+// ## Accounts that drop out of sight
+
+// The chain's accounts take two pages, and then an empty one ends the list.
+const calls_to_list = 3
+
+const bo_li = "E2,Bo,Li,E3,2016-01-01,,"
+
+fn usernames_of(id: Str) -> List<Text> {
+  Peers.accounts.keys().filter(username => Peers.accounts[username].employee_id == id)
+}
+
+test "a leaver whose account is renamed during the list, or just after it, is closed" {
+  with_chain(() => {
+    expect sync().exit_code == 0
+    write_chain(bo_has_left)
+    Peers.calls_until_upset = (each(1..=calls_to_list), :renames("lee", "bo"))
+    expect sync().exit_code == 0
+    expect usernames_of("E2").is_empty() and Peers.accounts["di"].documents == 15
+  })
+}
+
+test "someone whose account is renamed during the list, or just after it, gets no other" {
+  with_chain(() => {
+    expect sync().exit_code == 0
+    write_chain(bo_li)
+    Peers.calls_until_upset = (each(1..=calls_to_list), :renames("lee", "bo"))
+    expect sync().exit_code == 0 and usernames_of("E2") == ["bo"]
+    expect Peers.accounts["bo"].name == "Bo Li" and Peers.accounts["bo"].documents == 12
+  })
+}
+
+test "a run whose calls all get 404 after the list stops early, and lists the account as it was" {
+  with_chain(() => {
+    expect sync().exit_code == 0
+    write_chain(bo_has_left)
+    is_handed_over = each(false, true)
+    if is_handed_over {
+      expect sync("0s").exit_code == 3
+      wait(Peers.transfer_time)
+    }
+
+    Peers.calls_until_upset = (calls_to_list, :only_gives_404)
+    run = sync()
+    expect run.exit_code == 1 and run.stderr.contains("stopped early")
+    expect lines_for_bo(run).last()
+      == if is_handed_over {
+        "  pending  delete the account"
+      } else {
+        "  pending  delete the account: waiting for the handover"
+      }
+  })
+}
+
+test "an account that an administrator deletes just after the list is taken to be gone" {
+  with_chain(() => {
+    expect sync().exit_code == 0
+    has_left = each(true, false)
+    write_chain(if has_left { bo_has_left } else { bo_li })
+    Peers.calls_until_upset = (calls_to_list, :deletes("lee"))
+    expect sync().exit_code == 0 and Peers.accounts.has("lee") == not has_left
   })
 }
 
