@@ -1854,6 +1854,87 @@ test "an account that an administrator deletes just after the list is taken to b
   })
 }
 
+// Each of these is a day on which losing sight of `lee` would do harm.
+table Stake     | row: Str                              | has_id: Bool | exit_code: Int {
+  leaver        | "E2,Bo,Lee,E3,2016-01-01,2026-12-31," | true         | 0
+  new_name      | "E2,Bo,Li,E3,2016-01-01,,"            | true         | 0
+  maybe_leavers | "E2,Bo,Lee,E3,2016-01-01,2026-12-31," | false        | 1
+  maybe_theirs  | "E2,Bo,Lee,E3,2016-01-01,,"           | false        | 1
+}
+
+// What else is so of the accounts that an earlier sync saw.
+type Background = nothing_else | older_version | failed_run | twin | deleted_account
+
+const most_calls = 20  // No run below makes more, so the last moment is after it has ended.
+
+fn set_up_stake(stake: Stake, background: Background) {
+  if not stake.has_id { Peers.accounts["lee"].employee_id = none }
+  if background is :twin {
+    Peers.add("LEE", Peers.accounts["lee"].employee_id, "Twin", manager: "di")
+  }
+
+  if background is :deleted_account { Peers.add("temp", none, "Temp") }
+  expect sync().exit_code == stake.exit_code
+
+  _ = Peers.accounts.swap_remove("temp")
+  if background is :older_version {
+    lee = if stake.has_id { `{"employee":"E2"}` } else { `"retired"` }
+    owners = `"cy":{"employee":"E1"},"di":{"employee":"E3"},"lee":` + lee
+    write_file("state/ledger.json", `{"owners":{` + owners + `},"latest":{},"handovers":{}}`)
+  }
+
+  write_chain(stake.row)
+  if background is :failed_run {
+    Peers.calls_until_upset = (calls_to_list, :only_gives_404)
+    expect sync().exit_code == 1
+    (Peers.calls_until_upset, Peers.only_gives_404) = (none, false)
+  }
+}
+
+// Runs sync with this upset after that many calls, and checks what must hold whatever happens.
+fn sync_despite(upset: Upset, calls: Int, stake: Stake) -> CommandResult {
+  Peers.calls_until_upset = (calls, upset)
+  since = checkpoint()
+  run = sync()
+  if calls == most_calls { expect Peers.calls_until_upset is not none }
+  Peers.calls_until_upset = none
+
+  expect since.outgoing_calls("POST /accounts").size == since.outgoing_calls("POST /accounts/").size
+  if stake is :leaver and run.exit_code == 0 { expect usernames_of("E2").is_empty() }
+  if run.stdout.contains("done     delete the account") { expect usernames_of("E2").is_empty() }
+  if not stake.has_id { expect run.exit_code != 0 }
+  run
+}
+
+test "whenever a known account is renamed, nothing is created and no leaver is overlooked" {
+  set_time_limit(120s)
+  with_chain(() => {
+    stake = each(Stake.all)
+    set_up_stake(stake, each(Background.all))
+    (from, to) = each(("lee", "bo"), ("lee", "zed"), ("di", "ann"))
+    run = sync_despite(:renames(from, to), each(0..=most_calls), stake)
+
+    // A run may be stuck on a successor's old username, which the next one mends.
+    if from == "lee" { expect run.exit_code == stake.exit_code }
+    expect sync().exit_code == stake.exit_code
+    expect usernames_of("E3").map(username => Peers.accounts[username].documents)
+      == [if stake is :leaver { 15 } else { 3 }]
+  })
+}
+
+test "whenever all calls begin to get 404, the run fails, and lists no false deletion" {
+  with_chain(() => {
+    stake = each(Stake.all)
+    set_up_stake(stake, each(Background.all))
+    calls = each(0..=most_calls)
+    run = sync_despite(:only_gives_404, calls, stake)
+
+    // Until it has a whole list, the run hasn't started.
+    failure = if calls < calls_to_list { 2 } else { 1 }
+    expect run.exit_code == if Peers.only_gives_404 { failure } else { stake.exit_code }
+  })
+}
+
 // ## Circles
 
 // Cy has left, and Ada succeeds him, over the head of her own manager Bo.
