@@ -10,7 +10,7 @@
 3. A username is never given to a second person, even after its account is gone.
 4. A leaver's documents and reports go to their successor, however that person's employment is split into rows. Documents go to nobody else, and never to a manager in place of a named person who is staying, is waited for or isn't on the roster.
 5. By today's roster, nobody who still works here is locked out or loses their account, and nobody who has left can sign in after a run.
-6. A run that fails or is killed can be run again, and gives nobody a second account.
+6. A run that fails or is killed can be run again. Neither that, nor a single rename of an account that a `sync` has seen, gives anyone a second account.
 7. A step is listed as done only if the directory showed it done.
 8. No closing is listed for an account that the roster says will be kept.
 9. While someone's row is lost, no transfer is started from their accounts or past them, and their accounts aren't deleted, however many runs there are, and whichever of them fail.
@@ -55,6 +55,7 @@
 - Reports are moved from a leaver even after the leaver's account is gone, if the ledger has its username as theirs alone.
 - A running transfer is canceled if its owner is no longer a leaver, its recipient is no longer their successor, or their successor is yet to start. Documents that have already moved stay moved, and a confirmed transfer stands. An administrator's transfer is never canceled.
 - An account is kept while another reports to it, or a transfer into it is running. The accounts are listed again after each wait for a transfer, and a run that can't list them stops early.
+- An account goes missing if it gets a 404, or if a `sync` has seen it and a list lacks it or shows it with another id. It's only taken to be gone once a later list lacks it too, even after this command's own deletion. So the accounts are listed again before anything more is planned, by `plan` as well. A `sync` stops early if that fails, or if three lists in a row each lack yet another account.
 - A wait ends as soon as a poll shows any change to a leaver's account but its count of documents, and the run then acts on it.
 - An account with no documents still needs a confirmed transfer. A transfer that fails or leaves documents behind is started again.
 - Each step is tried up to three times in a run, and is then stuck until the next run. Blocking and canceling come first, with all their tries.

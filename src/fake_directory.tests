@@ -25,7 +25,7 @@ pub shared type FakeDirectory {
   pub transfers_started: Int = 0,
   pub ends_at: Map<Username, Moment> = Map(),       // when each running transfer will end
   pub calls_until_upload: (Username, Int)? = none,  // this account then gains a document
-  pub calls_until_upset: (Int, Upset)? = none,
+  pub upsets: List<(Int, Upset)> = [],              // each comes after that many more calls
   pub only_gives_404: Bool = false,
   pub last_version: Int = 0,
 }
@@ -45,8 +45,8 @@ pub FakeDirectory is Peers {
       }
     }
 
-    if @calls_until_upset.take() is some((calls, upset)) {
-      if calls == 0 { @suffer(upset) } else { @calls_until_upset = (calls - 1, upset) }
+    for (calls, upset) in replace(edit @upsets, []) {
+      if calls == 0 { @suffer(upset) } else { @upsets.push((calls - 1, upset)) }
     }
 
     match request.route {

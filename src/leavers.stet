@@ -111,6 +111,8 @@ pub fn closing_steps(leaver: Member, last_day: Date, staff: Roster, known: Accou
 // Returns the steps of a leaver whose account is gone. There are none if no run saw it handed over,
 // or if its username is retired, since it may then only have lost its employee id.
 pub fn closed_steps(leaver: Person, last_day: Date, known: Accounts) -> List<Step> {
+  if known.may_lack(leaver) { return [] }
+
   handover = known.ledger.last_handover(leaver.id) else return []
   if handover.last_day != last_day or known.ledger.username_for(leaver.id) is none { return [] }
 

@@ -1,5 +1,6 @@
 // What has to be remembered after the directory or the roster has forgotten it: whose each username
-// is, who got each leaver's documents, and when each person's latest row starts.
+// is, which accounts there were, who got each leaver's documents, and when each person's latest row
+// starts.
 import json { Json }
 import time { Date }
 import ./directory { Account, Transfer, Username }
@@ -12,6 +13,9 @@ pub type Owner = employee(EmployeeId) | retired
 
 pub data Handover { last_day: Date, to: Username }
 
+// An account as the directory has shown it, with the username in its own case.
+pub data Sighting { username: Username, employee_id: EmployeeId? }
+
 pub type Ledger {
   // Every username that was ever seen or reserved, in lower case.
   owners: Map<Username, Owner>,
@@ -21,6 +25,8 @@ pub type Ledger {
   handovers: Map<EmployeeId, Handover>,
   // The latest start date that any sync has seen on each person's rows.
   pub readonly latest_starts: Map<EmployeeId, Date> = Map(),
+  // The accounts that have been seen, and aren't known to be gone.
+  expected: Set<Sighting> = Set(),
 }
   claim every method { @keeps(old self) }
 
@@ -150,9 +156,40 @@ pub fn Ledger.lost_row(self, id: EmployeeId, last_day: Date) -> Date? {
   if start > last_day { start } else { none }
 }
 
+// Returns the accounts that are expected, and aren't among these, or have since been looked for and
+// not found.
+pub fn Ledger.missing_from(
+  self,
+  listed: Map<Username, Account>,
+  not_found: Set<Username> = Set(),
+) -> Set<Sighting> {
+  @expected.filter(seen => {
+    account = listed.get(seen.username) else return true
+    account.employee_id != seen.employee_id or not_found.has(seen.username)
+  })
+}
+
+pub fn Ledger.stop_expecting(edit self, accounts: Set<Sighting>) {
+  for seen in accounts { _ = @expected.swap_remove(seen) }
+}
+
+// An older ledger doesn't say which of its usernames still have accounts, so any of them may.
+pub fn Ledger.expect_unrecorded(edit self) {
+  if @expected.is_empty() {
+    for username, owner in @owners {
+      @expected.add(Sighting {
+        username,
+        employee_id: if owner is :employee(id) { id } else { none },
+      })
+    }
+  }
+}
+
 // Records an account that the directory has, whoever made it.
 pub fn Ledger.observe(edit self, account: Account) {
   claim @has_seen(account)
+
+  @expected.add(Sighting { username: account.username, employee_id: account.employee_id })
 
   username = account.username.lower_ascii()
   if account.employee_id is some(id) and (not @owners.has(username) or @belongs_to(username, id)) {

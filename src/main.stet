@@ -5,6 +5,7 @@
 // Creates, updates and closes workplace accounts from a staff roster. DIRECTORY_URL says where the
 // account directory is, and DIRECTORY_TOKEN is its token.
 import cli
+import error
 import io
 import system
 import zone
@@ -130,9 +131,11 @@ fn initialize(folder: StateFolder) -> u8 {
 }
 
 fn list_accounts(api: Directory) -> Map<Username, Account> {
-  api.list_accounts() catch e {
-    fail CannotStart { message: "can't read the directory: {e}" }
-  }
+  api.list_accounts() catch e { fail unreadable(e) }
+}
+
+fn unreadable(failure: error.Error) -> CannotStart {
+  CannotStart { message: "can't read the directory: {failure}" }
 }
 
 fn show_plan(roster_file: cli.File, folder: StateFolder, chosen: PlanOptions) -> u8 {
@@ -142,7 +145,9 @@ fn show_plan(roster_file: cli.File, folder: StateFolder, chosen: PlanOptions) ->
   staff = read_roster(roster_file, chosen.confirm)
   var remembered = load_ledger(folder)
   remembered.forget_confirmed(staff)
-  var run = Run(remembered, list_accounts(connect()))
+  api = connect()
+  var run = Run(remembered, list_accounts(api))
+  run.look_for_missing(api) catch e { fail unreadable(e) }
   print_report(run.checklists(staff))
 }
 

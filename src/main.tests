@@ -608,7 +608,7 @@ test "if the directory goes down during a transfer, what was done is still liste
 // ## Deletion
 
 // The calls that a run makes to close Ada's account, of which the last deletes it. One more then
-// finds it gone.
+// finds it gone, and a list of two pages bears that out.
 const calls_to_close = 17
 
 test "a leaver is blocked, handed over and deleted, in that order" {
@@ -617,7 +617,7 @@ test "a leaver is blocked, handed over and deleted, in that order" {
     since = checkpoint()
     run = sync()
     expect run.exit_code == 0 and not Peers.accounts.has("ada")
-    expect since.outgoing_calls("").size == calls_to_close + 1
+    expect since.outgoing_calls("").size == calls_to_close + 3
     expect run.stderr.lines() == [
       "ada: block sign-in",
       "ada: transfer documents to cy",
@@ -1806,7 +1806,7 @@ test "a leaver whose account is renamed during the list, or just after it, is cl
   with_chain(() => {
     expect sync().exit_code == 0
     write_chain(bo_has_left)
-    Peers.calls_until_upset = (each(1..=calls_to_list), :renames("lee", "bo"))
+    Peers.upsets = [(each(1..=calls_to_list), :renames("lee", "bo"))]
     expect sync().exit_code == 0
     expect usernames_of("E2").is_empty() and Peers.accounts["di"].documents == 15
   })
@@ -1816,7 +1816,7 @@ test "someone whose account is renamed during the list, or just after it, gets n
   with_chain(() => {
     expect sync().exit_code == 0
     write_chain(bo_li)
-    Peers.calls_until_upset = (each(1..=calls_to_list), :renames("lee", "bo"))
+    Peers.upsets = [(each(1..=calls_to_list), :renames("lee", "bo"))]
     expect sync().exit_code == 0 and usernames_of("E2") == ["bo"]
     expect Peers.accounts["bo"].name == "Bo Li" and Peers.accounts["bo"].documents == 12
   })
@@ -1832,7 +1832,7 @@ test "a run whose calls all get 404 after the list stops early, and lists the ac
       wait(Peers.transfer_time)
     }
 
-    Peers.calls_until_upset = (calls_to_list, :only_gives_404)
+    Peers.upsets = [(calls_to_list, :only_gives_404)]
     run = sync()
     expect run.exit_code == 1 and run.stderr.contains("stopped early")
     expect lines_for_bo(run).last()
@@ -1849,8 +1849,63 @@ test "an account that an administrator deletes just after the list is taken to b
     expect sync().exit_code == 0
     has_left = each(true, false)
     write_chain(if has_left { bo_has_left } else { bo_li })
-    Peers.calls_until_upset = (calls_to_list, :deletes("lee"))
+    Peers.upsets = [(calls_to_list, :deletes("lee"))]
     expect sync().exit_code == 0 and Peers.accounts.has("lee") == not has_left
+  })
+}
+
+test "the accounts are only listed again when one has gone missing" {
+  with_chain(() => {
+    Peers.add("temp", none, "Temp")
+    expect sync().exit_code == 0
+
+    _ = Peers.accounts.swap_remove("temp")
+    for (command, lists) in [("plan", 2), ("sync", 2), ("plan", 1), ("sync", 1)] {
+      since = checkpoint()
+      expect run_with(command, "").exit_code == 0
+      expect since.outgoing_calls("").size == lists * calls_to_list
+    }
+  })
+}
+
+test "a deletion isn't listed as done if the list missed the account, and the next one fails" {
+  with_chain(() => {
+    write_chain(bo_has_left)
+    expect sync("0s").exit_code == 3
+
+    // This run sees the transfer confirmed, but can't delete the account.
+    wait(Peers.transfer_time)
+    Peers.ignores_changes = true
+    expect sync().exit_code == 1
+
+    Peers.upsets = [(1, :renames("lee", "bo")), (2, :only_gives_404)]
+    run = sync()
+    expect run.exit_code == 1 and lines_for_bo(run) == ["Bo Lee (E2, lee) left on 2026-12-31"]
+  })
+}
+
+test "a rename doesn't hide an account, even if its old username goes to someone else at once" {
+  with_chain(() => {
+    Peers.add("zed", "C7", "Zed")
+    expect sync().exit_code == 0
+    write_chain(bo_li)
+    Peers.upsets = [(1, :renames("lee", "bo")), (1, :renames("zed", "lee"))]
+    expect sync().exit_code == 0 and usernames_of("E2") == ["bo"]
+  })
+}
+
+test "a run stops early if list after list lacks another account" {
+  with_chain(() => {
+    for number in 0..4 { Peers.add("temp{number}", none, "Temp") }
+    expect sync().exit_code == 0
+
+    // Each list is now one page, and then an empty one.
+    Peers.page_size = 9
+    Peers.upsets = List.filled_by(4, number => (2 * number, Upset.deletes("temp{number}")))
+    write_chain(bo_has_left)
+    run = sync()
+    expect run.exit_code == 1 and run.stderr.contains("stopped early: accounts keep going missing")
+    expect sync().exit_code == 0 and usernames_of("E2").is_empty()
   })
 }
 
@@ -1885,19 +1940,19 @@ fn set_up_stake(stake: Stake, background: Background) {
 
   write_chain(stake.row)
   if background is :failed_run {
-    Peers.calls_until_upset = (calls_to_list, :only_gives_404)
+    Peers.upsets = [(calls_to_list, :only_gives_404)]
     expect sync().exit_code == 1
-    (Peers.calls_until_upset, Peers.only_gives_404) = (none, false)
+    (Peers.upsets, Peers.only_gives_404) = ([], false)
   }
 }
 
 // Runs sync with this upset after that many calls, and checks what must hold whatever happens.
 fn sync_despite(upset: Upset, calls: Int, stake: Stake) -> CommandResult {
-  Peers.calls_until_upset = (calls, upset)
+  Peers.upsets = [(calls, upset)]
   since = checkpoint()
   run = sync()
-  if calls == most_calls { expect Peers.calls_until_upset is not none }
-  Peers.calls_until_upset = none
+  if calls == most_calls { expect not Peers.upsets.is_empty() }
+  Peers.upsets.clear()
 
   expect since.outgoing_calls("POST /accounts").size == since.outgoing_calls("POST /accounts/").size
   if stake is :leaver and run.exit_code == 0 { expect usernames_of("E2").is_empty() }

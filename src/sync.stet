@@ -15,6 +15,9 @@ import ./steps { Change, Checklist }
 // succeed count too, or a directory that ignores a change would keep a run going forever.
 const max_tries = 3
 
+// A run gives up if this many lists in a row each lack another account.
+const max_lists = 3
+
 // The pause between polls starts short, and doubles.
 const first_pause = 1s
 const longest_pause = 30s
@@ -25,6 +28,7 @@ data Tries { count: Int = 0, last_failure: Text? = none }
 pub type Run {
   pub readonly ledger: Ledger,
   accounts: Map<Username, Account>,
+  not_found: Set<Username> = Set(),  // these have had a 404 since they were last seen
   tries: Map<(Text, Text), Tries> = Map(),
 }
   claim is_by_username(@accounts)
@@ -62,23 +66,47 @@ pub fn Run.new(take ledger: Ledger, take accounts: Map<Username, Account>) -> Ru
   proved require is_by_username(accounts)
   claim result.ledger.keeps(old ledger) and has_listing(result.ledger, old accounts)
 
-  var run = Run { ledger, accounts: Map() }
-  run.record_listing(accounts)
-  run
+  ledger.expect_unrecorded()
+  ledger.observe_all(accounts)
+  Run { ledger, accounts }
 }
 
 // An account goes in the ledger as soon as it's seen, since the next reply may replace it.
 fn Run.record(edit self, take account: Account) {
   @ledger.observe(account)
+  _ = @not_found.swap_remove(account.username)
   @accounts[account.username] = account
 }
 
-fn Run.record_listing(edit self, take listed: Map<Username, Account>) {
-  proved require is_by_username(listed)
-  claim has_listing(@ledger, old listed)
+// Lists the accounts again if any is missing.
+pub fn Run.look_for_missing(edit self, api: Directory) {
+  claim has_all_seen(@ledger)
 
-  @ledger.observe_all(listed)
-  @accounts = listed
+  if not @ledger.missing_from(@accounts, @not_found).is_empty() { @list_again(api) }
+}
+
+// A renamed account gets a 404, and can slip between two pages of a list. So one that goes missing
+// is only taken to be gone if a later list lacks it too. Until a list has all the others, the
+// accounts are left as they were last seen.
+fn Run.list_again(edit self, api: Directory) {
+  claim has_all_seen(@ledger)
+
+  var missing = @ledger.missing_from(@accounts, @not_found)
+  for _ in 0..max_lists {
+    invariant @ledger.keeps(old @ledger) and has_all_seen(@ledger)
+
+    listed = api.list_accounts()
+    @ledger.stop_expecting(missing)
+    @ledger.observe_all(listed)
+    missing = @ledger.missing_from(listed)
+    if missing.is_empty() {
+      @accounts = listed
+      @not_found.clear()
+      return
+    }
+  }
+
+  fail error.other("accounts keep going missing from the directory's list")
 }
 
 // Returns the plan, with the steps that this run has given up on marked as stuck.
@@ -144,7 +172,7 @@ fn Run.work_and_wait(
 
     // Meanwhile a leaver may have been given a report or a transfer, which only shows on the other
     // account, so the leaver's version wouldn't stop their deletion.
-    @record_listing(api.list_accounts())
+    @list_again(api)
     prove is_complete(@ledger)  // This keeps the proof quick.
     @do_due_steps(staff, api, folder)
   }
@@ -178,8 +206,9 @@ fn Run.wait_for_a_transfer(
 
 // Whether more has happened to this account than that its documents are moving.
 fn Run.has_news_of(self, earlier: Account) -> Bool {
-  now = @accounts.get(earlier.username) else return true
-  now != Account { ..earlier, documents: now.documents, version: now.version }
+  now = @accounts[earlier.username]
+  @not_found.has(earlier.username)
+    or now != Account { ..earlier, documents: now.documents, version: now.version }
 }
 
 fn Run.do_due_steps(edit self, staff: Roster, api: Directory, folder: StateFolder) {
@@ -198,6 +227,7 @@ fn Run.do_due_steps(edit self, staff: Roster, api: Directory, folder: StateFolde
   loop {
     invariant @ledger.keeps(old @ledger) and is_complete(@ledger)
 
+    @look_for_missing(api)
     due = steps.next_round(@checklists(staff))
 
     // A username is on disk before the directory hears of it, so the round takes its usernames
@@ -280,5 +310,5 @@ fn Run.refresh(edit self, username: Username, api: Directory) {
   claim has_all_seen(@ledger)
 
   found = api.account(username) catch _ { return api.check_is_up() }
-  if found is some(account) { @record(account) } else { _ = @accounts.swap_remove(username) }
+  if found is some(account) { @record(account) } else { @not_found.add(username) }
 }
