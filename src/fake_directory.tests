@@ -14,6 +14,8 @@ pub shared type FakeDirectory {
   pub rows: List<List<Text>> = [],  // the roster's cells
   pub page_size: Size = 3,
   pub refuses_lists: Bool = false,
+  // sent in turn, the last for good, with nothing made
+  pub creation_replies: List<FakeResponse> = [],
   pub longest_username: Int? = none,
   pub ignores_changes: Bool = false,
   pub changes_until_ignoring: Int? = none,
@@ -151,6 +153,9 @@ fn FakeDirectory.create(edit self, request: PeerRequest) -> FakeResponse {
   // No invalid username is sent.
   expect username.bytes[0] is 'a'..='z'
   expect username.bytes.all(byte => byte is 'a'..='z' | '0'..='9' | '.' | '-' | '_')
+
+  if @creation_replies.size > 1 { return @creation_replies.remove(0) }
+  if @creation_replies.first() is some(reply) { return reply }
 
   if @longest_username is some(size) and username.size > size {
     return FakeResponse { status: 400 }

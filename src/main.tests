@@ -2276,6 +2276,73 @@ test "two runs that start together give a username that two prefer to just the f
   })
 }
 
+// Иван prefers vanya, and his creation gets these statuses in turn.
+fn fail_to_create_vanya(statuses: [Int]) {
+  write_preferences(ivan: "vanya")
+  Peers.creation_replies = statuses.map(status => FakeResponse { status })
+  expect sync().exit_code == 1
+  Peers.creation_replies = []
+}
+
+const may_have_vanya = "  stuck    create the account: an earlier try may have created vanya"
+
+fn with_chief_and_ada(story: fn()) {
+  with_chief(() => {
+    Peers.add("ada", "E3", "Ada King", manager: "cy")
+    story()
+  })
+}
+
+test "while an earlier try may have created an account, none is created under another username" {
+  with_chief_and_ada(() => {
+    fail_to_create_vanya([500])
+    write_preferences(ivan: each("ivan", ""))
+    asked = Peers.changes_asked
+    for run in [plan(), sync(), sync()] {
+      expect run.exit_code == 1 and run.stdout.lines().has(may_have_vanya)
+    }
+
+    expect Peers.changes_asked == asked
+    match each(0..3) {
+      0 => {
+        Peers.add("vanya", "E2", "Иван Петров")
+        expect sync().exit_code == 0 and usernames_of("E2") == ["vanya"]
+      }
+      1 => {
+        write_preferences(ivan: "vanya")
+        expect sync().exit_code == 0 and usernames_of("E2") == ["vanya"]
+      }
+      else => {
+        write_preferences(ivan: "ivan")
+        expect run_with("sync", "--confirm E2").exit_code == 0 and usernames_of("E2") == ["ivan"]
+      }
+    }
+  })
+}
+
+test "a try only holds nothing up if each of its calls was clearly refused" {
+  with_chief_and_ada(() => {
+    (statuses, may_have_worked) = each<(List<Int>, Bool)>(
+      ([400], false),
+      ([429, 403, 409, 404], false),
+      ([500, 400], true),
+      ([400, 500, 400], true),
+      ([500, 500, 500, 500, 400], true),
+      ([0, 409], true),
+      ([503], true),
+      ([201], true),
+    )
+    fail_to_create_vanya(statuses)
+
+    // A later run's refusals say nothing of the earlier one's calls.
+    if each(false, true) { fail_to_create_vanya([400]) }
+
+    write_preferences(ivan: "ivan")
+    expect sync().stdout.lines().has(may_have_vanya) == may_have_worked
+    expect Peers.accounts.has("ivan") == not may_have_worked
+  })
+}
+
 // A model of three namesakes who come and go, and whose fields keep changing.
 
 table Wish | field: Str | username: Str {
