@@ -2343,6 +2343,106 @@ test "a try only holds nothing up if each of its calls was clearly refused" {
   })
 }
 
+test "whatever fails, and however late its calls arrive, a changed preference makes no second account" {
+  with_chief(() => {
+    write_preferences(ivan: "ivan", ada: "ada")
+    _ = simulate(() => sync())
+
+    write_preferences(ivan: "vanya")
+    run = sync()
+    expect run.exit_code == if run.stdout.contains("an earlier try may have") { 1 } else { 0 }
+
+    // The fake directory checks each call that's late.
+    wait(1m)
+    write_preferences(ivan: "ivan", ada: "ada")
+    expect sync().exit_code == 0 and Peers.accounts.size == 3
+  })
+}
+
+// A model of runs that try to create Иван's account, while his field keeps changing.
+
+table Field | text: Str | username: Str | complaint: Str {
+  empty     | ""        | "user"        | ""
+  ivan      | "Ivan"    | "ivan"        | ""
+  vanya     | "vanya"   | "vanya"       | ""
+  taken     | "cy"      | ""            | "cy is already taken"
+  invalid   | "i p"     | ""            | "i p isn't a valid username"
+}
+
+type Fate = made | refused | failed | killed | only_planned | no_token
+
+// `is_made_late` is whether the directory then acts on a call that it never answered.
+data Go { field: Field, fate: Fate, is_confirmed: Bool, is_made_late: Bool }
+type Goes = List<Go> where it.size <= 6
+
+// Returns the report, and whether a creation was sent.
+fn Go.run(self) -> (Text, Bool) {
+  write_preferences(ivan: @field.text)
+  Peers.creation_replies = match @fate {
+    :refused => [FakeResponse { status: 400 }]
+    :failed => [FakeResponse { status: 500 }]
+    :killed => [FakeResponse { status: 500, delay_ms: 5000 }]
+    else => []
+  }
+
+  settings = if @fate is :no_token { "DIRECTORY_TOKEN= " } else { "" }
+  command = if @fate is :only_planned { "plan" } else { "sync" }
+  options = if @is_confirmed { "--confirm E2" } else { "--confirm E1" }
+  asked = Peers.changes_asked
+  process = start_command("{settings}{command} roster.csv --state state {options}")
+  if @fate is :killed {
+    wait(1s)
+    process.signal(:kill)
+  }
+
+  _ = process.wait_for_exit(1h)
+  (process.stdout(), Peers.changes_asked > asked)
+}
+
+test "through any failures and preferences, a creation is sent just if it can't be a second" (
+  goes: Goes,
+) {
+  with_chief_and_ada(() => {
+    var unanswered: Text? = none
+    for go in goes {
+      (report, was_sent) = go.run()
+      if go.fate is :no_token { continue }
+
+      earlier = if go.is_confirmed { none } else { unanswered }
+      reason: Text? = if go.field.complaint != "" {
+        go.field.complaint
+      } else if earlier is some(username) and username != go.field.username {
+        "an earlier try may have created {username}"
+      } else {
+        none
+      }
+
+      expect was_sent == (reason is none and go.fate is not :only_planned)
+      if reason is some(text) {
+        expect report.contains("  stuck    create the account: {text}\n")
+      }
+
+      if go.fate is not :only_planned { unanswered = earlier }
+      if was_sent and go.fate is :failed | :killed { unanswered = go.field.username }
+      if go.is_made_late and unanswered is some(username) and usernames_of("E2").is_empty() {
+        Peers.add(username, "E2", "Иван Петров")
+      }
+
+      if not usernames_of("E2").is_empty() { break }
+    }
+
+    // Once his account has been seen, no try holds up the one that replaces it.
+    if usernames_of("E2") is [username] {
+      Peers.creation_replies = []
+      write_preferences(ivan: "petrov")
+      expect sync().exit_code == 0 and usernames_of("E2") == [username]
+
+      _ = Peers.accounts.swap_remove(username)
+      expect sync().exit_code == 0 and usernames_of("E2") == ["petrov"]
+    }
+  })
+}
+
 // A model of three namesakes who come and go, and whose fields keep changing.
 
 table Wish | field: Str | username: Str {
