@@ -1,8 +1,7 @@
 # Notes
 
 ## Open questions
-1. **What should happen when a preferred username is someone else's?** The ticket says to use it, but rule 3 outranks that. So creating the account is stuck, with `ada is already taken`, until the field is changed or emptied. A username could be invented instead, but the person would then have to keep one that they didn't ask for.
-2. **Should a changed preference wait if an earlier run never heard back about creating the account?** It doesn't, since the ticket says to use it after a failed creation, and a lost call looks just like one that's still on its way. But if the directory only acts on that call after the next `sync` has listed the accounts, the person has one under each username, against rule 6. Waiting would close that gap only if the directory says how late it can act, or refuses a second account for one employee id.
+1. **Should documents go past someone whose renewal is lost before their last day?** They do, since a row only counts as lost once its person seems to have left. Until then they look like anyone who has resigned, and are passed over. Counting it earlier would prevent that, but each renewal that HR withdraws would then hold up transfers until it's confirmed.
 
 ## Rules that must always hold
 1. An account is never deleted until its transfer is confirmed and it owns exactly zero documents.
@@ -10,7 +9,7 @@
 3. A username is never given to a second person, even after its account is gone.
 4. A leaver's documents and reports go to their successor, however that person's employment is split into rows. Documents go to nobody else, and never to a manager in place of a named person who is staying, is waited for or isn't on the roster.
 5. By today's roster, nobody who still works here is locked out or loses their account, and nobody who has left can sign in after a run.
-6. A run that fails or is killed can be run again. Neither that, nor a single rename of an account that a `sync` has seen, gives anyone a second account.
+6. A run that fails or is killed can be run again. No such run, changed preference or single rename of an account that a `sync` has seen gives a second account to someone who isn't confirmed.
 7. A step is listed as done only if the directory showed it done.
 8. No closing is listed for an account that the roster says will be kept.
 9. While someone's row is lost, no transfer is started from their accounts or past them, and their accounts aren't deleted, however many runs there are, and whichever of them fail.
@@ -35,13 +34,15 @@
 - A row is lost if someone has left by today's roster, and a `sync` has seen a row of theirs that starts after their last day. They're blocked, their reports move and they're no successor. Their transfer is stuck, ahead of any other reason, or their deletion if a transfer is already running or done. A lost row cancels no transfer.
 - While a leaver's line passes over someone whose row is lost, by name or as a manager, the leaver's transfer is stuck, naming the first such person, even one who has no account. Only the leaver's own lost row comes ahead of that reason. Reports still move, and a transfer that's already running or confirmed still leads to the deletion.
 - A `sync` remembers the roster's dates even if it can't read the directory, or `DIRECTORY_URL` or `DIRECTORY_TOKEN` is missing or invalid, and exits with 2.
-- `--confirm` forgets the date that earlier rosters gave someone, and today's is remembered in its place. `plan`, or a `sync` that exits with 2, forgets nothing for later runs. That no account looks like theirs holds for one run only. An unknown id changes nothing.
+- `--confirm` forgets the date that earlier rosters gave someone, and today's is remembered in its place. It also forgets any try at creating their account. `plan`, or a `sync` that exits with 2, forgets nothing for later runs. That no account looks like theirs holds for one run only. An unknown id changes nothing.
 - An account is created on its owner's first day. One that exists earlier is blocked until then.
 - An account with no employee id, or an empty one, looks like someone's if it has their full name, or the username that their name gives before any number. So `cy.young` looks like Cy Young's, and `cy.young2` only does by its name. Case is ignored, even between Turkish İ and i or I and ı, and so are spaces around a name, but accents count. While there's one, creating their account is stuck, naming the first by username, and no username is invented for them.
 - While such an account can sign in, and looks like that of someone whose rows have all ended, its "block sign-in" is stuck. That names the first such person on the roster who isn't confirmed, even one who has another account. It isn't blocked, since it may be a namesake's.
-- A preferred username is only looked at when an account is due to be created, and is then used with A to Z in lower case, even for a rehire or after a failed creation. If it's invalid or taken, creating the account is stuck, unless an account that looks like theirs already holds it up. No username is invented meanwhile, and their heading shows the one that they had before, if any.
+- A preferred username is only looked at when an account is due to be created, and is then used with A to Z in lower case, even for a rehire or after a refused creation. If it's invalid or taken, creating the account is stuck, unless an account that looks like theirs already holds it up. No username is invented meanwhile, and their heading shows the one that they had before, if any.
 - A preferred username is taken if it has ever been seen or reserved for anyone else, in any case, even if their account was never made. Of newcomers who prefer the same one in a run, the first on the roster gets it. Preferred usernames are reserved before any is invented.
-- If a preferred username's account was never seen, and the field is then emptied, the person gets the username that they would have had without it.
+- While a try at creating someone's account may have worked, creating one under another username is stuck, after any other reason. The new username is still reserved, and shown in their heading. The try is settled once a `sync` sees an account with their id, or with just that username.
+- A try may have worked unless each of its calls was never sent or was clearly refused, which is a 4xx other than 408 or 499, or a 503 or 507 with `Retry-After`. After a kill, any creation in the round that was under way may have worked.
+- If a preferred username's account was never seen, and the field is then emptied, the person's username is the one that they would have had without it.
 - An invented username is `given.family` in lower-case ASCII letters, followed by 2, 3 and so on if it has ever been used, in any case. Accents are dropped, and some letters are spelled out, such as ß as `ss`, Ə as `a` and Ħ as `h`. A name with no Latin letters gives `user`. It doesn't change when the name does.
 - A username that was seen with no employee id, or with two, is never given to anyone. Nor is one whose account was gone when it was first seen, as someone's manager or a transfer's recipient.
 - Spaces, tabs and no-break spaces (U+00A0) are dropped around each field of the roster, and each column's name. Those inside a field are kept.

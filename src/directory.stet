@@ -187,7 +187,7 @@ fn Directory.write(self, seen: Account, method: Str, path: Url, body: web.Body) 
 fn account_in(response: web.Response, username: Username) -> Account {
   account = response.parse_json<Account>()
   if account.username != username {
-    fail error.other("the directory replied with another account")
+    fail error.outcome_unknown("the directory replied with another account", :other, :peer)
   }
 
   account

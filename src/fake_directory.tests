@@ -6,7 +6,7 @@ import server/scenarios { FakeResponse, PeerRequest, Peers }
 import ./directory { Account, SignIn, Transfer, TransferState, Username }
 
 // Something that happens to the directory between two calls.
-pub type Upset = renames(from: Username, to: Username) | deletes(Username) | only_gives_404
+pub type Upset = renames(from: Username, to: Username) | deletes(Username) | only_gives(status: Int)
 
 pub shared type FakeDirectory {
   pub accounts: Map<Username, Account> = Map(),
@@ -28,7 +28,7 @@ pub shared type FakeDirectory {
   pub ends_at: Map<Username, Moment> = Map(),       // when each running transfer will end
   pub calls_until_upload: (Username, Int)? = none,  // this account then gains a document
   pub upsets: List<(Int, Upset)> = [],              // each comes after that many more calls
-  pub only_gives_404: Bool = false,
+  pub only_status: Int? = none,
   pub last_version: Int = 0,
 }
 
@@ -51,8 +51,8 @@ pub FakeDirectory is Peers {
       if calls == 0 { @suffer(upset) } else { @upsets.push((calls - 1, upset)) }
     }
 
+    if @only_status is some(status) { return FakeResponse { status } }
     match request.route {
-      _ if @only_gives_404 => FakeResponse { status: 404 }
       ["GET", "accounts"] if @refuses_lists => FakeResponse { status: 503 }
       ["GET", "accounts"] => @page_after(request.query.get("after") else "")
       ["GET", "accounts", username] => @show(username)
@@ -105,7 +105,7 @@ fn FakeDirectory.suffer(edit self, upset: Upset) {
   match upset {
     :renames(from, to) => @rename(from, to)
     :deletes(username) => _ = @accounts.swap_remove(username)
-    :only_gives_404 => @only_gives_404 = true
+    :only_gives(status) => @only_status = status
   }
 }
 

@@ -1,6 +1,6 @@
 // What has to be remembered after the directory or the roster has forgotten it: whose each username
-// is, which accounts there were, who got each leaver's documents, and when each person's latest row
-// starts.
+// is, which accounts there were or may be, who got each leaver's documents, and when each person's
+// latest row starts.
 import json { Json }
 import time { Date }
 import ./directory { Account, Transfer, Username }
@@ -27,6 +27,8 @@ pub type Ledger {
   pub readonly latest_starts: Map<EmployeeId, Date> = Map(),
   // The accounts that have been seen, and aren't known to be gone.
   expected: Set<Sighting> = Set(),
+  // The username of each creation that may have worked, until its account is seen.
+  pub readonly creations: Map<EmployeeId, Username> = Map(),
 }
   claim every method { @keeps(old self) }
 
@@ -37,6 +39,10 @@ pub spec fn Ledger.keeps(self, earlier: Ledger) -> Bool {
   every username, owner in earlier.owners {
     @owners.get(username) == owner or @owners.get(username) == Owner.retired
   }
+}
+
+pub spec fn Ledger.is_same_but_for_creations(self, other: Ledger) -> Bool {
+  identical(self, Ledger { ..other, creations: @creations })
 }
 
 // Each person's date is the later of the earlier ledger's and this roster's, unless it's confirmed.
@@ -114,6 +120,13 @@ pub fn Ledger.username_to_create(self, person: Person) -> Username? {
   if @belongs_to(username, person.id) { username } else { none }
 }
 
+// Records that this person's account may have been created. An earlier try is never replaced.
+pub fn Ledger.note_creation(edit self, person: Person) {
+  if @username_to_create(person) is some(username) {
+    _ = @creations.get_or_insert(person.id, username)
+  }
+}
+
 pub fn Ledger.last_handover(self, id: EmployeeId) -> read Handover? { @handovers.get(id) }
 
 pub fn Ledger.remember_starts(edit self, staff: Roster) {
@@ -130,7 +143,8 @@ pub fn Ledger.remember_starts(edit self, staff: Roster) {
   }
 }
 
-// Forgets the dates that earlier rosters gave the people who are confirmed.
+// Forgets the dates that earlier rosters gave the people who are confirmed, and any try at creating
+// their accounts.
 pub fn Ledger.forget_confirmed(edit self, staff: Roster) {
   claim every id: EmployeeId {
     @latest_starts.get(id)
@@ -142,6 +156,7 @@ pub fn Ledger.forget_confirmed(edit self, staff: Roster) {
   }
 
   for id in staff.confirmed {
+    _ = @creations.swap_remove(id)
     if staff.people.get(id) is some(person) {
       @latest_starts[id] = person.latest_start
     } else {
@@ -173,7 +188,9 @@ pub fn Ledger.stop_expecting(edit self, accounts: Set<Sighting>) {
   for seen in accounts { _ = @expected.swap_remove(seen) }
 }
 
-// An older ledger doesn't say which of its usernames still have accounts, so any of them may.
+// Expects the accounts that an earlier run may have seen without saying so. An older version's
+// ledger doesn't say which of its usernames have accounts, and a run may be killed after making
+// one.
 pub fn Ledger.expect_unrecorded(edit self) {
   if @expected.is_empty() {
     for username, owner in @owners {
@@ -183,6 +200,8 @@ pub fn Ledger.expect_unrecorded(edit self) {
       })
     }
   }
+
+  for id, username in @creations { @expected.add(Sighting { username, employee_id: id }) }
 }
 
 // Records an account that the directory has, whoever made it.
@@ -190,6 +209,12 @@ pub fn Ledger.observe(edit self, account: Account) {
   claim @has_seen(account)
 
   @expected.add(Sighting { username: account.username, employee_id: account.employee_id })
+
+  // A creation is settled by its account, even one that has since been renamed or given another id.
+  if account.employee_id is some(id) { _ = @creations.swap_remove(id) }
+  if @only_holder(account.username) is some(id) and @creations.get(id) == account.username {
+    _ = @creations.swap_remove(id)
+  }
 
   username = account.username.lower_ascii()
   if account.employee_id is some(id) and (not @owners.has(username) or @belongs_to(username, id)) {

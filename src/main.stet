@@ -29,6 +29,11 @@ claim before Directory.create(_, username, person) {
   last StateFolder.save(_, saved) returned _ and saved.belongs_to(username, person.id)
 }
 
+// So is the try, in case the run is killed, and the ledger then has no other try for that person.
+claim before Directory.create(_, username, person) {
+  last StateFolder.save(_, saved) returned _ and saved.creations.get(person.id) == username
+}
+
 // Each save keeps all that the ledger held before, and has every account that this run has seen.
 claim before StateFolder.save(folder, saved) {
   last StateFolder.load(loaded_from) returned loaded

@@ -1832,7 +1832,7 @@ test "a run whose calls all get 404 after the list stops early, and lists the ac
       wait(Peers.transfer_time)
     }
 
-    Peers.upsets = [(calls_to_list, :only_gives_404)]
+    Peers.upsets = [(calls_to_list, :only_gives(404))]
     run = sync()
     expect run.exit_code == 1 and run.stderr.contains("stopped early")
     expect lines_for_bo(run).last()
@@ -1878,7 +1878,7 @@ test "a deletion isn't listed as done if the list missed the account, and the ne
     Peers.ignores_changes = true
     expect sync().exit_code == 1
 
-    Peers.upsets = [(1, :renames("lee", "bo")), (2, :only_gives_404)]
+    Peers.upsets = [(1, :renames("lee", "bo")), (2, :only_gives(404))]
     run = sync()
     expect run.exit_code == 1 and lines_for_bo(run) == ["Bo Lee (E2, lee) left on 2026-12-31"]
   })
@@ -1940,9 +1940,9 @@ fn set_up_stake(stake: Stake, background: Background) {
 
   write_chain(stake.row)
   if background is :failed_run {
-    Peers.upsets = [(calls_to_list, :only_gives_404)]
+    Peers.upsets = [(calls_to_list, :only_gives(404))]
     expect sync().exit_code == 1
-    (Peers.upsets, Peers.only_gives_404) = ([], false)
+    (Peers.upsets, Peers.only_status) = ([], none)
   }
 }
 
@@ -1982,11 +1982,11 @@ test "whenever all calls begin to get 404, the run fails, and lists no false del
     stake = each(Stake.all)
     set_up_stake(stake, each(Background.all))
     calls = each(0..=most_calls)
-    run = sync_despite(:only_gives_404, calls, stake)
+    run = sync_despite(:only_gives(404), calls, stake)
 
     // Until it has a whole list, the run hasn't started.
     failure = if calls < calls_to_list { 2 } else { 1 }
-    expect run.exit_code == if Peers.only_gives_404 { failure } else { stake.exit_code }
+    expect run.exit_code == if Peers.only_status == 404 { failure } else { stake.exit_code }
   })
 }
 
@@ -2258,11 +2258,11 @@ test "whatever fails, a preference that then changes gives nobody a second accou
   with_chief(() => {
     write_preferences(ivan: "ivan", ada: "ada")
     _ = simulate(() => sync())
-    wait(1m)  // Any call that's late has now arrived. See the open question in NOTES.md.
+    wait(1m)  // Any call that's late has now arrived, so it's safe to confirm them.
 
     (ivan, ada) = (Peers.username_of("E2") else "vanya", Peers.username_of("E3") else "ada.king")
     write_preferences(ivan: "vanya")
-    expect sync().exit_code == 0 and Peers.accounts.size == 3
+    expect run_with("sync", "--confirm E2 --confirm E3").exit_code == 0 and Peers.accounts.size == 3
     expect Peers.username_of("E2") == ivan and Peers.username_of("E3") == ada
   })
 }
@@ -2340,6 +2340,61 @@ test "a try only holds nothing up if each of its calls was clearly refused" {
     write_preferences(ivan: "ivan")
     expect sync().stdout.lines().has(may_have_vanya) == may_have_worked
     expect Peers.accounts.has("ivan") == not may_have_worked
+  })
+}
+
+test "a creation that's answered with another account may have worked" {
+  with_chief_and_ada(() => {
+    write_preferences(ivan: "vanya")
+    Peers.creation_replies = [FakeResponse { body: json.encode(Peers.accounts["cy"]) }]
+    expect sync().stdout.contains("tried 3 times, and the directory replied with another account\n")
+
+    write_preferences(ivan: "ivan")
+    expect sync().stdout.lines().has(may_have_vanya)
+  })
+}
+
+test "a try is settled by an account with its username, even someone else's" {
+  with_chief_and_ada(() => {
+    fail_to_create_vanya([500])
+    (username, is_settled) = each(("vanya", true), ("Vanya", false))
+    Peers.add(username, "C7", "Vanya Smith")
+    expect sync().stdout.contains("  stuck    create the account: vanya is already taken\n")
+
+    write_preferences(ivan: "ivan")
+    expect sync().stdout.lines().has(may_have_vanya) == not is_settled
+    expect Peers.accounts.has("ivan") == is_settled
+  })
+}
+
+test "an account that may be theirs comes ahead of an earlier try" {
+  with_chief_and_ada(() => {
+    fail_to_create_vanya([500])
+    Peers.add("petrov", none, "Иван Петров")
+    write_preferences(ivan: "ivan")
+    expect sync().stdout.contains("create the account: petrov has no employee id")
+  })
+}
+
+test "an account that a failed run made isn't lost to a rename during the next one's list" {
+  with_chief_and_ada(() => {
+    fail_to_create_vanya([500])
+    Peers.add("vanya", "E2", "Иван Петров")
+    Peers.page_size = 2
+    Peers.upsets = [(1, :renames("vanya", "bob"))]
+    expect sync().exit_code == 0 and usernames_of("E2") == ["bob"]
+  })
+}
+
+test "a run that stops early leaves no try for a creation that it never sent" {
+  with_chief(() => {
+    write_preferences(ivan: "vanya", ada: "ada")
+    Peers.upsets = [(2, :only_gives(500))]
+    expect sync().stderr.contains("stopped early")
+
+    Peers.only_status = none
+    write_preferences(ivan: "ivan", ada: "countess")
+    expect sync().stdout.lines().has(may_have_vanya) and usernames_of("E3") == ["countess"]
   })
 }
 

@@ -185,6 +185,9 @@ fn create_step(person: Person, staff: Roster, unmatched: Lookalikes, ledger: Led
       some(username) => "{username} is already taken"
       none => "{field} isn't a valid username"
     })
+  } else if ledger.creations.get(person.id) is some(tried)
+      and ledger.username_to_create(person) != tried {
+    :stuck("an earlier try may have created {tried}")
   } else {
     due(:create(person))
   }

@@ -98,6 +98,7 @@ pub spec fn fits(
     :create(person) => staff.lists(person)
       and has_no_account(person, listed)
       and (staff.confirmed.has(person.id) or has_no_lookalike(person, listed))
+      and has_no_other_try(person, ledger)
     :rename(member) | :block(member) | :unblock(member) => is_current(member, staff, listed)
     :set_manager(report, manager) => is_current(report, staff, listed)
       and report.person.standing is :staying | :leaving(_)
@@ -199,6 +200,11 @@ pub spec fn is_unneeded(account: Account, listed: Map<Username, Account>) -> Boo
 // Nobody is given a second account.
 pub spec fn has_no_account(person: Person, listed: Map<Username, Account>) -> Bool {
   every _, account in listed { account.employee_id != person.id }
+}
+
+// No account may have been created for them under another username than the one they'd get now.
+pub spec fn has_no_other_try(person: Person, ledger: Ledger) -> Bool {
+  if ledger.creations.get(person.id) is some(tried) { ledger.username_to_create(person) == tried }
 }
 
 pub spec fn has_no_lookalike(person: Person, listed: Map<Username, Account>) -> Bool {

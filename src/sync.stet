@@ -9,7 +9,7 @@ import ./plan
 import ./roster { Roster }
 import ./rules
 import ./state { StateFolder }
-import ./steps { Change, Checklist }
+import ./steps { Change, Checklist, Task }
 
 // A step that's still due after this many tries is left for the next run. Tries that seemed to
 // succeed count too, or a directory that ignores a change would keep a run going forever.
@@ -80,7 +80,7 @@ fn Run.record(edit self, take account: Account) {
 
 // Lists the accounts again if any is missing.
 pub fn Run.look_for_missing(edit self, api: Directory) {
-  claim has_all_seen(@ledger)
+  claim has_all_seen(@ledger) and identical(@ledger.latest_starts, old @ledger.latest_starts)
 
   if not @ledger.missing_from(@accounts, @not_found).is_empty() { @list_again(api) }
 }
@@ -228,11 +228,13 @@ fn Run.do_due_steps(edit self, staff: Roster, api: Directory, folder: StateFolde
     invariant @ledger.keeps(old @ledger) and is_complete(@ledger)
 
     @look_for_missing(api)
+    prove carries_on(@ledger, old @ledger)  // This keeps the proof quick.
     due = steps.next_round(@checklists(staff))
 
     // A username is on disk before the directory hears of it, so the round takes its usernames
     // from the ledger as saved.
-    saved = copy @ledger
+    saved = @ledger_before(due, staff)
+    prove carries_on(saved, old @ledger) and @ledger.keeps(saved)  // This keeps the proof quick.
     folder.save(saved)
     if due.is_empty() { return }
 
@@ -257,7 +259,38 @@ fn Run.do_due_steps(edit self, staff: Roster, api: Directory, folder: StateFolde
   }
 }
 
+// Returns the ledger to save before this round. If the run is then killed, any of the round's
+// creations may have worked.
+fn Run.ledger_before(self, due: [Task], staff: Roster) -> Ledger {
+  proved require every task in due { rules.fits(task.change.action, staff, @accounts, @ledger) }
+  claim result.is_same_but_for_creations(@ledger)
+  claim every task in due {
+    rules.fits(task.change.action, staff, @accounts, result) and is_noted(task.change, result)
+  }
+
+  var noted = copy @ledger
+  for at, task in due {
+    invariant noted.is_same_but_for_creations(@ledger)
+    invariant every _, person in staff.people {
+      if rules.has_no_other_try(person, @ledger) { rules.has_no_other_try(person, noted) }
+    }
+
+    invariant every done in due[..at] { is_noted(done.change, noted) }
+
+    if task.change.action is :create(person) { noted.note_creation(person) }
+  }
+
+  noted
+}
+
+spec fn is_noted(change: Change, ledger: Ledger) -> Bool {
+  if change.action is :create(person) {
+    ledger.creations.get(person.id) == ledger.username_to_create(person)
+  }
+}
+
 fn Run.perform(edit self, change: Change, api: Directory, saved: Ledger) {
+  proved require is_noted(change, saved)
   claim has_all_seen(@ledger)
 
   // Nothing is sent but the change that was planned.
@@ -280,7 +313,10 @@ fn Run.perform(edit self, change: Change, api: Directory, saved: Ledger) {
   changed = match change.action {
     :create(person) => {
       username = saved.username_to_create(person) else panic("the plan reserved a username")
-      api.create(username, person)
+      api.create(username, person) catch e {
+        if not e.had_no_effect() { @ledger.note_creation(person) }
+        fail e
+      }
     }
     :rename(member) => api.rename(member)
     :block(member) => api.block(member)
