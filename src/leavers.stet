@@ -3,14 +3,15 @@ import time { Date }
 import ./accounts { Accounts, Member }
 import ./directory { Account, Transfer, TransferState, Username }
 import ./ledger { Ledger }
-import ./roster { Person, Roster }
+import ./roster { Person, Roster, Walk }
 import ./rules
 import ./steps { Progress, Step, due, step }
 
 // The account that takes over from a leaver, or why there isn't one to hand anything to yet.
 type Succession = to(Member) | held_up(Progress)
 
-fn succession(leaver: Person, staff: Roster, known: Accounts) -> Succession {
+fn succession(leaver: Person, walk: Walk, staff: Roster, known: Accounts) -> Succession {
+  proved require identical(walk, staff.walk(leaver))
   claim if result is :to(successor) {
     rules.may_receive(successor)
       and rules.is_current(successor, staff, known.by_username)
@@ -23,7 +24,7 @@ fn succession(leaver: Person, staff: Roster, known: Accounts) -> Succession {
   claim (result is :held_up(:stuck(_)))
     == every person: Person { not staff.is_successor(leaver, person) }
 
-  person = match staff.successor(leaver) {
+  person = match walk.successor {
     :staying(successor) => successor
     :awaited(successor, start) => return :held_up(steps.successor_not_started(successor, start))
     :missing(vacancy) => return :held_up(:stuck(steps.explain(vacancy)))
@@ -63,7 +64,7 @@ pub fn new_manager_step(account: Account, staff: Roster, known: Accounts) -> Ste
   manager = try staff.find(known.holder(try account.manager))
   if manager.standing is not :left(_) { return none }
 
-  match succession(manager, staff, known) {
+  match succession(manager, staff.walk(manager), staff, known) {
     :to(successor) =>
       step("set the manager to {successor.account.username}", due(:hand_over(account, successor)))
     :held_up(progress) => step("set the manager", progress)
@@ -174,11 +175,12 @@ fn transfer_step(leaver: Member, last_day: Date, staff: Roster, known: Accounts)
     return step("transfer documents", row_is_lost(start))
   }
 
-  if lost_row_in_line(leaver.person, staff, known.ledger) is some(reason) {
+  walk = staff.walk(leaver.person)
+  if lost_row_in_line(leaver.person, walk, staff, known.ledger) is some(reason) {
     return step("transfer documents", :stuck(reason))
   }
 
-  match succession(leaver.person, staff, known) {
+  match succession(leaver.person, walk, staff, known) {
     :to(successor) if account.sign_in is :allowed =>
       step(transfer_title(successor.account.username), :waiting("sign-in to be blocked"))
     :to(successor) => step(
@@ -195,13 +197,14 @@ fn row_is_lost(start: Date) -> Progress { :stuck("the row from {start} has gone 
 
 // Names the first person whom the leaver's line passes over, and whose row is lost. With that row,
 // they might be the successor.
-fn lost_row_in_line(leaver: Person, staff: Roster, ledger: Ledger) -> Text? {
+fn lost_row_in_line(leaver: Person, walk: Walk, staff: Roster, ledger: Ledger) -> Text? {
+  proved require identical(walk, staff.walk(leaver))
   claim if result is not none { not rules.passes_no_lost_row(leaver, staff, ledger) }
-  claim if result is none and staff.successor(leaver) is :staying(_) {
+  claim if result is none and walk.successor is :staying(_) {
     rules.passes_no_lost_row(leaver, staff, ledger)
   }
 
-  for id in staff.walk(leaver).passed {
+  for id in walk.passed {
     person = staff.people[id]
     if person.standing is :left(last_day) and ledger.lost_row(id, last_day) is some(start) {
       return "the row of {person.name_and_id()} from {start} has gone from the roster"
