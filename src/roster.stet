@@ -101,26 +101,35 @@ pub fn Roster.successor(self, person: Person, line: Line = :with_names) -> Succe
 // Where someone's line ends, and whom it passes over on the way, in order.
 pub data Walk { successor: Successor, passed: Set<EmployeeId> }
 
-pub fn Roster.walk(self, person: Person, line: Line = :with_names) -> Walk {
-  claim if result.successor is :staying(heir) { heir.standing is :staying and @lists(heir) }
-  claim if line is :with_names and result.successor is :staying(heir) {
-    rules.honors_name(person, heir, self)
+// Whether this is the walk along the line after that person.
+pub spec fn Roster.gives(self, walk: Walk, person: Person, line: Line) -> Bool {
+  ends_at_stop = every candidate: Person {
+    (walk.successor.person() == candidate) == @stops_at(person, candidate, line)
   }
 
-  claim if result.successor is :awaited(heir, start) { heir.standing == :expected(start) }
-  claim every candidate: Person {
-    (result.successor.person() == candidate) == @stops_at(person, candidate, line)
+  has_fit_heir = match walk.successor {
+    :staying(heir) => heir.standing is :staying
+      and @lists(heir)
+      and if line is :with_names { rules.honors_name(person, heir, self) }
+    :awaited(heir, start) => heir.standing == :expected(start)
+    :missing(_) => true
   }
 
-  claim every id in result.passed {
+  has_only_passed = every id in walk.passed {
     @people.get(id) is some(other) and @passes_over(person, other, line)
   }
 
-  claim every other: Person {
-    if result.successor is :staying(_) and @passes_over(person, other, line) {
-      @lists(other) and result.passed.has(other.id)
+  has_all_passed = every other: Person {
+    if walk.successor is :staying(_) and @passes_over(person, other, line) {
+      @lists(other) and walk.passed.has(other.id)
     }
   }
+
+  ends_at_stop and has_fit_heir and has_only_passed and has_all_passed
+}
+
+pub fn Roster.walk(self, person: Person, line: Line = :with_names) -> Walk {
+  claim @gives(result, person, line)
 
   var next = person.next_in_line(line), passed = Set<EmployeeId>(), has_followed_name = false
   while next is some(link) {
