@@ -188,9 +188,8 @@ pub fn Ledger.stop_expecting(edit self, accounts: Set<Sighting>) {
   for seen in accounts { _ = @expected.swap_remove(seen) }
 }
 
-// Expects the accounts that an earlier run may have seen without saying so. An older version's
-// ledger doesn't say which of its usernames have accounts, and a run may be killed after making
-// one.
+// Expects the accounts that an earlier run may have seen and not recorded. An older version didn't
+// record which usernames have accounts, and a run may be killed just after it creates one.
 pub fn Ledger.expect_unrecorded(edit self) {
   if @expected.is_empty() {
     for username, owner in @owners {

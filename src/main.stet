@@ -184,11 +184,14 @@ fn synchronize(roster_file: cli.File, folder: StateFolder, chosen: SyncOptions) 
   remembered = remember_roster(staff, folder)
   api = connect()
   var run = Run(remembered, list_accounts(api))
+  spec started = run.ledger
   run.work(staff, api, folder, chosen.wait) catch e {
+    proof sync.listings_are_kept(run.ledger, started)
     _ = print_report(run.checklists(staff))
     return io.report(1, "handover: stopped early: {e}")
   }
 
+  proof sync.listings_are_kept(run.ledger, started)
   print_report(run.checklists(staff))
 }
 

@@ -44,6 +44,13 @@ pub spec fn has_listing(ledger: Ledger, listed: Map<Username, Account>) -> Bool 
   every _, account in listed { ledger.has_seen(account) and ledger.has_names_in(account) }
 }
 
+pub proof fn listings_are_kept(later: Ledger, earlier: Ledger) {
+  require later.keeps(earlier)
+  claim every listed: Map<Username, Account> {
+    if has_listing(earlier, listed) { has_listing(later, listed) }
+  }
+}
+
 // Whether it also keeps all that was in each ledger that has been saved so far.
 pub spec fn is_complete(ledger: Ledger) -> Bool {
   has_all_seen(ledger) and every StateFolder.save(_, earlier) returned _ { ledger.keeps(earlier) }
