@@ -1,6 +1,6 @@
 #!/usr/bin/env python3
 # Hires a large company in which everyone has the same name, and then closes a third of its accounts.
-# Last comes an export with other ids, for which nothing may change.
+# Last come two exports with other ids, for which nothing may change.
 import os
 import time
 
@@ -59,3 +59,14 @@ print(f"held up {PEOPLE} people in {time.monotonic() - started:.1f}s")
 assert directory.version == version
 assert report.count("has gone from the roster") == vanished
 assert report.count("old0 has no employee id") == PEOPLE
+
+# Now all of those have left, and each account with no id may be any of theirs.
+with open("roster.csv", "w") as roster:
+    roster.write("id,given_name,family_name,manager,start,end\n")
+    for number in range(PEOPLE):
+        roster.write(f"N{number},Sam,Lee,,2020-01-01,2021-01-01\n")
+started = time.monotonic()
+report = run("sync roster.csv --state state", exit_code=1)
+print(f"flagged {PEOPLE} accounts in {time.monotonic() - started:.1f}s")
+assert directory.version == version
+assert report.count("may belong to Sam Lee (N0)") == PEOPLE
