@@ -96,6 +96,12 @@ test "a preference that came to nothing leaves someone the username that they wo
   expect ledger.hire("E1") == expected
 }
 
+test "a preference that's taken back counts as used, unless it would have been invented then" {
+  var ledger = Ledger.empty()
+  expect ledger.hire_all([("E2", ""), ("E3", "ada.king2")]) == ["ada.king", "ada.king2"]
+  expect ledger.hire_all([("E2", ""), ("E3", "")]) == ["ada.king", "ada.king3"]
+}
+
 test "a username that was reserved by preference goes to nobody else, since it may have been used" {
   var ledger = Ledger.empty()
   _ = ledger.hire_all([("E1", "ada")])

@@ -80,6 +80,20 @@ test "a missing or invalid roster is refused" {
   })
 }
 
+test "a row with no id, or with a date that doesn't exist, is refused and changes nothing" {
+  with_office(() => {
+    (row, complaint) =
+      each((",Bo,Lee,E1,2016-01-01,", "no id"), ("E2,Bo,Lee,E1,2016-01-01,2027-02-30", "line 3"))
+    write_roster(["E1,Cy,Young,,2015-04-01,", row])
+    ledger_before = read_file("state/ledger.json")
+    for run in [plan(), sync()] {
+      expect run.exit_code == 2 and run.stdout == "" and run.stderr.contains(complaint)
+    }
+
+    expect read_file("state/ledger.json") == ledger_before
+  })
+}
+
 test "a no-break space after an id makes no new person" {
   with_office(() => {
     Peers.add("cy", "E1", "Cy Young")
@@ -132,7 +146,9 @@ test "a ledger is never started by accident, or over another one" {
     damaged = each("", "\{\}", `{"owners":{"ada.king":`)
     write_file("state/ledger.json", damaged)
     expect plan().exit_code == 2 and plan().stderr.contains("its ledger is damaged")
-    expect run_command("init --state state").exit_code == 2
+
+    again = run_command("init --state state")
+    expect again.exit_code == 2 and again.stdout == "" and again.stderr.contains("exists")
     expect read_file("state/ledger.json") == damaged
   })
 }
@@ -1788,6 +1804,96 @@ test "an account with no id that looks like a leaver's is stuck for as long as i
     Peers.accounts["lee"].employee_id = "E2"
     expect sync().exit_code == 0 and not Peers.accounts.has("lee")
     expect Peers.accounts["di"].documents == 15
+  })
+}
+
+// ## Leavers whose closing is unusual
+
+const cy_young = "E1,Cy,Young,,2015-04-01,"
+const bo_lee_has_left = "E2,Bo,Lee,E1,2016-01-01,2026-12-31"
+
+fn add_cy_and_bo_lee(id_of_bo: Text?) {
+  Peers.add("cy", "E1", "Cy Young")
+  Peers.add("bo.lee", id_of_bo, "Bo Lee", manager: "cy", documents: 12)
+}
+
+test "an account that's given its id late is closed with no steps, and its username is retired" {
+  with_office(() => {
+    add_cy_and_bo_lee(none)
+    write_roster([cy_young, "E2,Bo,Lee,E1,2016-01-01,"])
+    expect sync().exit_code == 1
+
+    Peers.accounts["bo.lee"].employee_id = "E2"
+    write_roster([cy_young, bo_lee_has_left])
+    closed = sync()
+    expect closed.exit_code == 0 and Peers.accounts.keys() == ["cy"]
+    expect Peers.accounts["cy"].documents == 12
+    expect lines_for_bo(closed) == ["Bo Lee (E2, no account) left on 2026-12-31"]
+
+    write_roster([cy_young, bo_lee_has_left, "E2,Bo,Lee,E1,2027-01-04,"])
+    rehired = sync()
+    expect rehired.exit_code == 0
+    expect lines_for_bo(rehired)[0] == "Bo Lee (E2, bo.lee2) is staying (rehired)"
+  })
+}
+
+test "an account that looks like a leaver's and a newcomer's is stuck until both are confirmed" {
+  with_office(() => {
+    add_cy_and_bo_lee(none)
+    write_roster([cy_young, bo_lee_has_left, "E3,Bo,Lee,E1,2027-01-04,"])
+    untouched = copy Peers.accounts
+    creation = "  stuck    create the account: bo.lee has no employee id, and may be theirs"
+    run = sync()
+    expect run.exit_code == 1 and Peers.accounts == untouched
+    expect run.stdout.ends_with("""
+      Bo Lee (E2, no account) left on 2026-12-31
+      Bo Lee (E3, no account) is staying
+      {creation}
+      bo.lee isn't on the roster
+        stuck    block sign-in: it has no employee id, and may belong to Bo Lee (E2)
+      Steps: 4 done, 0 pending, 0 later, 2 stuck
+
+      """)
+
+    one_confirmed = run_with("sync", "--confirm E2")
+    expect one_confirmed.exit_code == 1 and one_confirmed.stdout.ends_with(" 1 stuck\n")
+    expect one_confirmed.stdout.lines().has(creation)
+
+    expect run_with("sync", "--confirm E2 --confirm E3").exit_code == 0
+    expect usernames_of("E3") == ["bo.lee2"] and Peers.accounts["bo.lee"] == untouched["bo.lee"]
+  })
+}
+
+test "a leaver whose manager has no row is blocked, and has no manager above him" {
+  with_office(() => {
+    add_cy_and_bo_lee("E2")
+    write_roster([cy_young, "E2,Bo,Lee,E77,2016-01-01,2026-12-31"])
+    run = sync()
+    expect run.exit_code == 1 and Peers.transfers_started == 0
+    expect Peers.accounts["bo.lee"].sign_in is :blocked
+    expect run.stdout.ends_with("""
+      Bo Lee (E2, bo.lee) left on 2026-12-31
+        done     block sign-in
+        done     hand over reports
+        stuck    transfer documents: no manager above Bo Lee (E2) is staying
+        pending  delete the account: waiting for the handover
+      Steps: 6 done, 1 pending, 0 later, 1 stuck
+
+      """)
+  })
+}
+
+test "a blocked leaver who is dropped from the roster stays blocked, and keeps his documents" {
+  with_office(() => {
+    add_cy_and_bo_lee("E2")
+    write_roster([cy_young, bo_lee_has_left])
+    expect sync("0s").exit_code == 3
+
+    write_roster([cy_young])
+    run = sync()
+    expect run.exit_code == 0 and run.stderr == "bo.lee: cancel the transfer to cy\n"
+    expect run.stdout.contains("bo.lee isn't on the roster\nSteps: ")
+    expect Peers.accounts["bo.lee"].sign_in is :blocked and Peers.accounts["bo.lee"].documents == 12
   })
 }
 
