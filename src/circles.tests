@@ -1,4 +1,4 @@
-import ./samples { named_roster_of }
+import ./samples { roster_of }
 
 test "just those who lead back to themselves are found, however five people are linked" {
   ids = ["A", "B", "C", "D", "E"]
@@ -25,7 +25,7 @@ test "a circle is made of worked-out managers, and only of those who work here t
     ("2020-01-01,2027-02-28", []),
     ("2027-03-02,", []),
   )
-  staff = named_roster_of([
+  staff = roster_of([
     "under,U,,A,2020-01-01,,",
     "A,A,,B,{dates},",
     "B,B,,gone,2020-01-01,2030-01-01,",

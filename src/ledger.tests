@@ -1,4 +1,4 @@
-import ./samples { preferring_roster_of, roster_of }
+import ./samples { roster_of }
 
 fn account(username: Str, employee_id: Text?) -> Account {
   Account {
@@ -62,8 +62,8 @@ test "a manager who is listed after their report keeps their username" {
 
 // Returns the usernames that Ada Kings with these ids and fields get in one run.
 fn Ledger.hire_all(edit self, fields: [(Str, Str)]) -> List<Text> {
-  rows = fields.map(((id, field)) => "{id},Ada,King,,2020-01-01,,{field}")
-  people = preferring_roster_of(rows.map(row => row[..])).people.values()
+  rows = fields.map(((id, field)) => "{id},Ada,King,,2020-01-01,,,{field}")
+  people = roster_of(rows).people.values()
   @reserve_usernames(people)
   people.map(person => @username_to_create(person) else "stuck")
 }

@@ -8,7 +8,7 @@ import server/scenarios {
 }
 import ./directory { Account, SignIn, Transfer, TransferState }
 import ./fake_directory { FakeDirectory, Upset }
-import ./samples { named_csv, preferring_csv, roster_csv }
+import ./samples { roster_csv }
 
 with scenarios
 
@@ -45,15 +45,9 @@ fn sync_while(meanwhile: fn()) -> CommandResult {
   run
 }
 
-fn write_roster(rows: [Str]) {
+fn write_roster(rows: [Text]) {
   write_file("roster.csv", roster_csv(rows))
   Peers.rows = rows.map(row => row.split(',').map(cell => "{cell}"))
-}
-
-// These rows end with a successor.
-fn write_named_roster(rows: [Str]) {
-  write_roster(rows)
-  write_file("roster.csv", named_csv(rows))
 }
 
 // ## Reading and planning
@@ -104,11 +98,11 @@ test "a no-break space after an id makes no new person" {
 
 test "a no-break space is no name, and hides no overlap" {
   with_office(() => {
-    (rows, complaint) = each(
-      ("E2,\u{a0},,E1,2016-01-01,", "no name"),
-      ("E2,Bo,Lee,E1,2016-01-01,\u{a0}\nE2\u{a0},Bo,Lee,E1,\u{a0}2026-01-01,", "overlap"),
+    (rows, complaint) = each<(List<Text>, Str)>(
+      (["E2,\u{a0},,E1,2016-01-01,"], "no name"),
+      (["E2,Bo,Lee,E1,2016-01-01,\u{a0}", "E2\u{a0},Bo,Lee,E1,\u{a0}2026-01-01,"], "overlap"),
     )
-    write_roster(["E1,Cy,Young,,2015-04-01,", rows])
+    write_roster(["E1,Cy,Young,,2015-04-01,"] + rows)
     ledger_before = read_file("state/ledger.json")
     run = sync()
     expect run.exit_code == 2 and run.stdout == "" and run.stderr.contains(complaint)
@@ -412,7 +406,7 @@ test "a manager is removed when the roster names none" {
 }
 
 // Ada has left. Her manager Bo has resigned, and Bo's manager Cy is staying. Di reports to Ada.
-const team: [Str] = [
+const team: [Text] = [
   "E1,Ada,King,E2,2020-01-01,2027-02-28",
   "E2,Bo,Li,E3,2020-01-01,2027-06-30",
   "E3,Cy,Young,,2020-01-01,",
@@ -882,11 +876,11 @@ test "no handover is listed for an account deleted by hand, even after an earlie
 // ## Renewed contracts
 
 // Ada has left. Her manager is Bo, who has these rows, and his is Cy, who is staying.
-fn write_roster_with_bo(rows: [Str]) {
+fn write_roster_with_bo(rows: [Text]) {
   write_roster(["E1,Cy,Young,,2015-04-01,"] + rows + ["E3,Ada,King,E2,2019-01-01,2026-12-31"])
 }
 
-fn set_up_with_bo(rows: [Str]) {
+fn set_up_with_bo(rows: [Text]) {
   Peers.add("cy", "E1", "Cy Young")
   Peers.add("bo", "E2", "Bo Lee", manager: "cy", documents: 5)
   Peers.add("ada", "E3", "Ada King", manager: "bo", documents: 12)
@@ -902,7 +896,7 @@ fn lines_for_bo(run: CommandResult) -> List<Text> {
   copy lines[first..first + 1 + count]
 }
 
-const bo_made_permanent: [Str] = ["E2,Bo,Lee,E1,2016-01-01,2028-06-30", "E2,Bo,Lee,E1,2028-07-01,"]
+const bo_made_permanent: [Text] = ["E2,Bo,Lee,E1,2016-01-01,2028-06-30", "E2,Bo,Lee,E1,2028-07-01,"]
 
 test "a manager who is made permanent is staying, and is still described by today's row" {
   with_office(() => {
@@ -922,7 +916,7 @@ test "a manager who is made permanent is staying, and is still described by toda
   })
 }
 
-const bo_renewed_twice: [Str] = [
+const bo_renewed_twice: [Text] = [
   "E2,Bo,Lee,E1,2028-07-01,2029-06-30",
   "E2,Bo,Lee,E1,2016-01-01,2024-02-29",
   "E2,Bo,Lee,E1,2024-03-01,2028-06-30",
@@ -987,7 +981,7 @@ test "a renewal that overlaps another row, or ends before it starts, is refused"
       ("2016-01-01,2028-06-30 2028-07-01,2028-06-30", "before"),
     )
     rows = periods.words().map(period => "E2,Bo,Lee,E1,{period}")
-    write_roster_with_bo(rows.map(row => row[..]))
+    write_roster_with_bo(rows)
     for run in [plan(), sync()] {
       expect run.exit_code == 2 and run.stdout == "" and run.stderr.contains(complaint)
     }
@@ -1018,7 +1012,7 @@ fn Calendar.set_up(self) {
   }
 
   Peers.transfer_time = 1s
-  set_up_with_bo(rows.reversed().map(row => row[..]))
+  set_up_with_bo(rows.reversed())
 }
 
 test "whatever is listed for after someone's last day is what then happens" (calendar: Calendar) {
@@ -1050,7 +1044,7 @@ test "whatever is listed for after someone's last day is what then happens" (cal
 
 // ## Exports that lack rows
 
-const whole_export: [Str] = [
+const whole_export: [Text] = [
   "E1,Cy,Young,,2015-04-01,",
   "E2,Bo,Lee,E1,2016-01-01,2025-12-31",
   "E2,Bo,Lee,E1,2026-01-01,",
@@ -1221,7 +1215,7 @@ test "someone who vanishes from the roster is stuck for as long as they can sign
 // A model of a series of exports, each of which has only some of Bo's rows, and is given to a run
 // that may fail.
 
-const periods_of_bo: [Str] = ["2016-01-01,2020-12-31", "2021-01-01,2025-12-31", "2026-01-01,"]
+const periods_of_bo: [Text] = ["2016-01-01,2020-12-31", "2021-01-01,2025-12-31", "2026-01-01,"]
 
 table Someone | id: Str {
   cy          | "E1"
@@ -1258,7 +1252,7 @@ fn Export.run(self) -> Int? {
     .filled_by(3, at => at)
     .filter(at => @has_row[at])
     .map(at => "E2,Bo,Lee,E1,{periods_of_bo[at]}")
-  write_roster([whole_export[0]] + rows.map(row => row[..]))
+  write_roster([whole_export[0]] + rows)
 
   command = if @attempt is :only_planned { "plan" } else { "sync" }
   max_wait = if @attempt is :no_wait { " --wait 0s" } else { "" }
@@ -1345,14 +1339,14 @@ test "whatever fails, someone whose row is lost keeps their account and document
 
 // ## Accounts with no employee id
 
-const newcomers: [Str] = ["E4,Di,New,E1,2026-02-01,", "E5,Ed,Ray,E1,2026-02-01,"]
+const newcomers: [Text] = ["E4,Di,New,E1,2026-02-01,", "E5,Ed,Ray,E1,2026-02-01,"]
 
 test "a newcomer is stuck while an account with no employee id looks like theirs" {
   with_office(() => {
     sync_whole_export()
     Peers.add("Di.New", none, "D. New")
     Peers.add("eray", none, "ED RAY")
-    others: [Str] = ["E6,Əli,Məmmədov,E1,2026-02-01,", "E7,Ħanna,Ħili,E1,2026-02-01,"]
+    others: [Text] = ["E6,Əli,Məmmədov,E1,2026-02-01,", "E7,Ħanna,Ħili,E1,2026-02-01,"]
     write_roster(whole_export + newcomers + others)
     run = sync()
     expect run.exit_code == 1
@@ -1510,7 +1504,7 @@ test "a successor column in another case is refused, and naming someone hides no
     (text, complaint) = each(
       ("{header},Successor\n{cy}\n{bo},E1\n", "successor"),
       ("{header}, SUCCESSOR\u{a0}\n{cy}\n", "successor"),
-      (named_csv(["{cy}E77", "{bo},E1", "{bo},E3", "E3,Ada,King,E2,2019-01-01,,E3"]), "overlap"),
+      (roster_csv(["{cy}E77", "{bo},E1", "{bo},E3", "E3,Ada,King,E2,2019-01-01,,E3"]), "overlap"),
     )
     write_file("roster.csv", text)
     ledger_before = read_file("state/ledger.json")
@@ -1523,7 +1517,7 @@ test "a successor column in another case is refused, and naming someone hides no
 }
 
 // Bo has left, and names Ada, who is one of his reports.
-const department: [Str] = [
+const department: [Text] = [
   "E1,Cy,Young,,2015-04-01,,",
   "E2,Bo,Lee,E1,2016-01-01,2026-12-31,E3",
   "E3,Ada,King,E2,2019-01-01,,",
@@ -1536,13 +1530,13 @@ fn set_up_department() {
   Peers.add("ada", "E3", "Ada King", manager: "bo", documents: 12)
   Peers.add("ed", "E5", "Ed Ray", manager: "bo")
   Peers.add("temp", "C7", "Temp", manager: "bo")
-  write_named_roster(department)
+  write_roster(department)
 }
 
 // Writes the department's roster with these rows in place of those people's, or added.
-fn change_department(changed: [Str]) {
+fn change_department(changed: [Text]) {
   kept = department.filter(row => changed.all(other => other.cut(',').0 != row.cut(',').0))
-  write_named_roster((kept + changed).sorted())
+  write_roster((kept + changed).sorted())
 }
 
 fn bo_names(id: Str) -> Text { "E2,Bo,Lee,E1,2016-01-01,2026-12-31,{id}" }
@@ -1570,7 +1564,7 @@ test "a leaver who names an id that isn't on the roster is only blocked, until h
     expect lines_for_bo(run).has("  stuck    transfer documents: E77 isn't on the roster")
     expect run.stdout.count("  stuck    set the manager: E77 isn't on the roster\n") == 3
 
-    write_named_roster(department)
+    write_roster(department)
     expect sync().exit_code == 0 and not Peers.accounts.has("bo")
     expect Peers.accounts["ada"].documents == 17
     expect managers_of(["ada", "ed", "temp"]) == ["cy", "ada", "ada"]
@@ -1701,7 +1695,7 @@ test "without the column, a closing that's to come still says that there's no su
 // ## Lost rows in a leaver's line
 
 // Bo reports to Di, whose contract was renewed, and she reports to Cy.
-const chain: [Str] = [
+const chain: [Text] = [
   "E1,Cy,Young,,2015-04-01,,",
   "E2,Bo,Lee,E3,2016-01-01,,",
   "E3,Di,Fox,E1,2016-01-01,2025-12-31,",
@@ -1717,13 +1711,13 @@ fn with_chain(story: fn()) {
     Peers.add("cy", "E1", "Cy Young")
     Peers.add("di", "E3", "Di Fox", manager: "cy", documents: 3)
     Peers.add("lee", "E2", "Bo Lee", manager: "di", documents: 12)
-    write_named_roster(chain)
+    write_roster(chain)
     story()
   })
 }
 
 fn write_chain(bo: Str, has_renewal: Bool = true) {
-  write_named_roster([chain[0], bo] + chain[2..if has_renewal { 4 } else { 3 }])
+  write_roster([chain[0], bo] + chain[2..if has_renewal { 4 } else { 3 }])
 }
 
 const row_of_di = "the row of Di Fox (E3) from 2026-01-01 has gone from the roster"
@@ -2103,7 +2097,7 @@ fn promote_ada_over_bo(has_column: Bool, manager_of_ada: Str = "E2") {
   (cy, bo) = ("2015-04-01,2026-12-31", "E2,Bo,Lee,E1,2016-01-01,")
   (ada, ed) = ("E3,Ada,King,{manager_of_ada},2019-01-01,", "E5,Ed,Ray,E2,2020-01-01,")
   if has_column {
-    write_named_roster(["E1,Cy,Young,,{cy},E3", "{bo},", "{ada},", "{ed},"])
+    write_roster(["E1,Cy,Young,,{cy},E3", "{bo},", "{ada},", "{ed},"])
   } else {
     write_roster(["E1,Cy,Young,E3,{cy}", bo, ada, ed])
   }
@@ -2154,11 +2148,11 @@ test "a circle that the manager fields make by themselves is copied as before" {
 test "a preferred_username column in another case is refused, and its fields hide no overlap" {
   with_office(() => {
     (header, cy) = ("id,given_name,family_name,manager,start,end", "E1,Cy,Young,,2015-04-01,,")
-    bo: [Str] = ["E2,Bo,Lee,E1,2016-01-01,2026-12-31,bo", "E2,Bo,Lee,E1,2026-12-31,,bo.lee"]
+    bo: [Text] = ["E2,Bo,Lee,E1,2016-01-01,2026-12-31,,bo", "E2,Bo,Lee,E1,2026-12-31,,,bo.lee"]
     (text, complaint) = each(
       ("{header},Preferred_Username\n{cy}chief\n", "preferred_username"),
       ("{header},successor, PREFERRED_USERNAME\u{a0}\n{cy},\n", "preferred_username"),
-      (preferring_csv(["{cy}not valid", bo[0], bo[1]]), "overlap"),
+      (roster_csv(["{cy},not valid", bo[0], bo[1]]), "overlap"),
     )
     write_file("roster.csv", text)
     ledger_before = read_file("state/ledger.json")
@@ -2170,18 +2164,16 @@ test "a preferred_username column in another case is refused, and its fields hid
   })
 }
 
-// These rows end with a preferred username. The fake directory would take that for a successor.
-fn write_preferring_roster(rows: [Str]) {
-  write_roster(rows.map(row => row.cut_last(',').0))
-  write_file("roster.csv", preferring_csv(rows))
-}
-
-const chief = "E1,Cy,Young,,2015-04-01,,chief"
+const chief = "E1,Cy,Young,,2015-04-01,,,chief"
 
 // Cy has an account, and Иван and Ada are newcomers with these fields.
-fn write_preferences(ivan: Str = "Ivan.Petrov", ada: Str = "", others: [Str] = []) {
-  rows: [Str] = [chief, "E2,Иван,Петров,E1,2026-01-05,,{ivan}", "E3,Ada,King,E1,2026-01-05,,{ada}"]
-  write_preferring_roster(rows + others)
+fn write_preferences(ivan: Str = "Ivan.Petrov", ada: Str = "", others: [Text] = []) {
+  rows: [Text] = [
+    chief,
+    "E2,Иван,Петров,E1,2026-01-05,,,{ivan}",
+    "E3,Ada,King,E1,2026-01-05,,,{ada}",
+  ]
+  write_roster(rows + others)
 }
 
 fn with_chief(story: fn()) {
@@ -2228,11 +2220,7 @@ test "an invalid preferred username is stuck, and holds up nobody else" {
     expect since.outgoing_calls("GET /accounts/").is_empty()
     expect Peers.accounts.keys() == ["cy", "ada.king"] and Peers.changes_asked == 2
 
-    write_preferring_roster([
-      chief,
-      "E2,Иван,Петров,E1,2028-03-01,,{field}",
-      "E3,Ada,King,E1,2026-01-05,,",
-    ])
+    write_roster([chief, "E2,Иван,Петров,E1,2028-03-01,,,{field}", "E3,Ada,King,E1,2026-01-05,"])
     later = sync()
     expect later.exit_code == 0
     expect later.stdout.contains("  later    create the account: on 2028-03-01\n")
@@ -2248,7 +2236,7 @@ test "the field of someone who has left, or is yet to start, changes nothing and
     write_preferences(others: ["E4,Di,New,E1,{dates},"])
     without = plan()
 
-    write_preferences(others: ["E4,Di,New,E1,{dates},{each("di", "not valid", "cy", "ada.king")}"])
+    write_preferences(others: ["E4,Di,New,E1,{dates},,{each("di", "not valid", "cy", "ada.king")}"])
     expect plan() == without
     expect sync().exit_code == 0 and Peers.accounts.keys() == ["cy", "ivan.petrov", "ada.king"]
     expect read_file("state/ledger.json")?.contains(`"di"`) == false
@@ -2265,7 +2253,7 @@ test "an account that may be theirs is the reason that's given, whatever they pr
   })
 }
 
-const maria = "E4,Maria Guadalupe,Fernandez de Cordoba,E1,2026-01-05,,"
+const maria = "E4,Maria Guadalupe,Fernandez de Cordoba,E1,2026-01-05,,,"
 
 test "someone whose invented username is refused gets the one that they then prefer" {
   with_chief(() => {
@@ -2296,8 +2284,8 @@ test "a preferred username that's refused can be changed, or taken back" {
   })
 }
 
-const ended: [Str] = [
-  "E2,Иван,Петров,E1,2026-01-05,2026-06-30,Ivan.Petrov",
+const ended: [Text] = [
+  "E2,Иван,Петров,E1,2026-01-05,2026-06-30,,Ivan.Petrov",
   "E3,Ada,King,E1,2026-01-05,2026-06-30,",
 ]
 
@@ -2305,15 +2293,15 @@ const ended: [Str] = [
 fn hire_and_close_both() {
   write_preferences()
   expect sync().exit_code == 0
-  write_preferring_roster([chief] + ended)
+  write_roster([chief] + ended)
   expect sync().exit_code == 0 and Peers.accounts.keys() == ["cy"]
 }
 
 test "a rehire gets the username that they prefer, or else their last" {
   with_chief(() => {
     hire_and_close_both()
-    rehired: [Str] = ["E2,Иван,Петров,E1,2026-09-01,,", "E3,Ada,King,E1,2026-09-01,,ada"]
-    write_preferring_roster([chief] + ended + rehired)
+    rehired: [Text] = ["E2,Иван,Петров,E1,2026-09-01,,", "E3,Ada,King,E1,2026-09-01,,,ada"]
+    write_roster([chief] + ended + rehired)
     for (run, exit_code) in [(plan(), 3), (sync(), 0)] {
       expect run.exit_code == exit_code
       expect run.stdout.contains("Иван Петров (E2, ivan.petrov) is staying (rehired)\n")
@@ -2329,7 +2317,7 @@ test "a preferred username that's anyone else's, or ever was, is stuck and never
     hire_and_close_both()
     Peers.add("Desk", none, "Front Desk", manager: "Gone")
     field = each("CY", "ivan.petrov", "Ada.King", "desk", "gone")
-    write_preferring_roster([chief] + ended + ["E9,Flo,New,E1,2026-09-01,,{field}"])
+    write_roster([chief] + ended + ["E9,Flo,New,E1,2026-09-01,,,{field}"])
     asked = Peers.changes_asked
     for run in [plan(), sync(), run_with("sync", "--confirm E9")] {
       expect run.exit_code == 1 and Peers.changes_asked == asked
@@ -2628,10 +2616,10 @@ test "through any preferences, each account has the username that a simple model
     for hires in intakes {
       rows = List.filled_by(3, at => {
         end = if hires[at].works_here { "" } else { "2026-12-31" }
-        "S{at},Sam,Lee,E1,2020-01-01,{end},{hires[at].wish.field}"
+        "S{at},Sam,Lee,E1,2020-01-01,{end},,{hires[at].wish.field}"
       })
 
-      write_preferring_roster([chief] + rows.map(row => row[..]))
+      write_roster([chief] + rows)
       exit_code = sync().exit_code
 
       for at in [0, 1, 2].sorted_by(number => hires[number].wish is :nothing) {
@@ -2846,7 +2834,7 @@ fn Office.write(self) {
     }
   }
 
-  write_roster(rows.map(row => row[..]))
+  write_roster(rows)
 }
 
 // Whether they've left by the last of these rosters, and any had a row that starts after that.
@@ -2964,7 +2952,7 @@ test "whoever is named, and however that changes, documents only go to those who
         "E{at},Sam,Lee,{id_cell(post.manager)},{post.situation.dates},{id_cell(post.names)}"
       })
 
-      write_named_roster(rows.map(row => row[..]))
+      write_roster(rows)
       expect sync("0s").exit_code != 2 and sync("0s").stderr == ""
       for _, account in Peers.accounts {
         transfer = account.running_transfer() else continue

@@ -2,7 +2,7 @@
 // their name and their username. All have an account that can sign in just if they work here.
 import random
 import ./report
-import ./samples { named_roster_of }
+import ./samples { roster_of }
 
 table Kind     | dates: Str              | works_here: Bool {
   stays        | "2020-01-01,"           | true
@@ -107,7 +107,7 @@ fn line_for(title: Str, answer: Answer) -> Text {
 fn Office.plan(self, renewed: [Int] = []) -> List<Checklist> {
   var rows = List<Text>(), listed = Map<Username, Account>(), ledger = Ledger.empty()
   for at in renewed {
-    ledger.remember_starts(named_roster_of(["{at},{at},,,2031-01-01,,"]))
+    ledger.remember_starts(roster_of(["{at},{at},,,2031-01-01,,"]))
   }
 
   for at, place in @places {
@@ -125,7 +125,7 @@ fn Office.plan(self, renewed: [Int] = []) -> List<Checklist> {
     }
   }
 
-  checklists(named_roster_of(rows.map(row => row[..])), listed, edit ledger)
+  checklists(roster_of(rows), listed, edit ledger)
 }
 
 test "in any office, each manager, transfer and closing to come is as a simple model says" {
@@ -238,7 +238,7 @@ test "an account with no id is stuck just if it can sign in, naming the first le
     }
   }
 
-  staff = roster.parse(samples.named_csv(rows.map(row => row[..])), samples.today(), confirmed)
+  staff = roster.parse(samples.roster_csv(rows), samples.today(), confirmed)
   var ledger = Ledger.empty()
   text = report.text(checklists(staff, listed, edit ledger).last_items(1))
   expect text.lines().filter(line => line.starts_with(" ")).join("\n") == expected.join("\n")

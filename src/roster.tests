@@ -1,11 +1,11 @@
-import ./samples { date, named_roster_of, preferring_roster_of, roster_of, today }
+import ./samples { date, roster_of, today }
 
 fn standing_of(periods: [Str]) -> Standing {
   rows = periods.map(period => "E1,Ada,King,,{period}")
-  roster_of(rows.map(row => row[..])).people["E1"].standing
+  roster_of(rows).people["E1"].standing
 }
 
-fn refusal(rows: [Str]) -> Text {
+fn refusal(rows: [Text]) -> Text {
   _ = roster_of(rows) catch e { return e.message }
   "accepted"
 }
@@ -65,21 +65,21 @@ test "someone who is named as their own manager has none" {
 }
 
 test "a successor is named by the row that gives the manager" {
-  rows: [Str] = [
+  rows: [Text] = [
     "E1,Ada,King,M1,2020-01-01,2021-01-01,S1",
     "E1,Ada,King,M2,2027-03-01,2027-03-01,",
     "E1,Ada,King,M3,2028-01-01,,S3",
   ]
   (kept, manager, named) =
     each<(List<Int>, Text, Text?)>(([0, 1, 2], "M2", none), ([2, 0], "M3", "S3"), ([0], "M1", "S1"))
-  person = named_roster_of(kept.map(at => rows[at])).people["E1"]
+  person = roster_of(kept.map(at => rows[at])).people["E1"]
   expect person.manager == manager and person.named_successor == named
 }
 
 test "a named successor is trimmed, and a blank, their own id or no column names nobody" {
   (cell, named) =
     each<(Str, Text?)>(("\u{a0} E2\t", "E2"), ("", none), (" \u{a0}", none), ("E1\u{a0}", none))
-  expect named_roster_of(["E1,Ada,King,,2020-01-01,,{cell}"]).people["E1"].named_successor == named
+  expect roster_of(["E1,Ada,King,,2020-01-01,,{cell}"]).people["E1"].named_successor == named
   expect roster_of(["E1,Ada,King,E2,2020-01-01,"]).people["E1"].named_successor is none
 }
 
@@ -97,26 +97,33 @@ test "the successor's heading is trimmed, and other headings and cells may look 
 }
 
 test "a preferred username comes from the row that gives the name" {
-  rows: [Str] = [
-    "E1,Ada,Byron,,2020-01-01,2021-01-01,byron",
-    "E1,Ada,King,,2027-03-01,2027-03-01,",
-    "E1,Ada,Lovelace,,2028-01-01,,lovelace",
+  rows: [Text] = [
+    "E1,Ada,Byron,,2020-01-01,2021-01-01,,byron",
+    "E1,Ada,King,,2027-03-01,2027-03-01,,",
+    "E1,Ada,Lovelace,,2028-01-01,,,lovelace",
   ]
   (kept, name, preferred) = each<(List<Int>, Text, Text?)>(
     ([0, 1, 2], "King", none),
     ([2, 0], "Lovelace", "lovelace"),
     ([0], "Byron", "byron"),
   )
-  person = preferring_roster_of(kept.map(at => rows[at])).people["E1"]
+  person = roster_of(kept.map(at => rows[at])).people["E1"]
   expect person.family_name == name and person.preferred_username == preferred
 }
 
 test "a preferred username is trimmed and kept as written, and a blank or no column gives none" {
   (cell, preferred) =
     each<(Str, Text?)>(("\u{a0} Ada K\t", "Ada K"), ("", none), ("\"\"", none), (" \u{a0}", none))
-  person = preferring_roster_of(["E1,Ada,King,,2020-01-01,,{cell}"]).people["E1"]
+  person = roster_of(["E1,Ada,King,,2020-01-01,,,{cell}"]).people["E1"]
   expect person.preferred_username == preferred
   expect roster_of(["E1,Ada,King,,2020-01-01,"]).people["E1"].preferred_username is none
+}
+
+test "a preferred username needs no successor column, and isn't taken for a successor" {
+  text = "id,given_name,family_name,manager,start,end,preferred_username\n"
+    + "E1,Ada,King,,2020-01-01,,countess\n"
+  person = parse(text, today()).people["E1"]
+  expect person.preferred_username == "countess" and person.named_successor is none
 }
 
 test "columns are found by name, and spaces and other columns are ignored" {
@@ -151,8 +158,9 @@ test "around any field, a no-break space does just what a space does" {
 }
 
 test "a no-break space inside a field is kept" {
-  person = roster_of(["E1,Ada\u{a0}Anne\u{a0},\"King,\u{a0}Jr\",,2020-01-01,"]).people["E1"]
-  expect person.name() == "Ada\u{a0}Anne King,\u{a0}Jr"
+  text = "id,given_name,family_name,manager,start,end\n"
+    + "E1,Ada\u{a0}Anne\u{a0},\"King,\u{a0}Jr\",,2020-01-01,\n"
+  expect parse(text, today()).people["E1"].name() == "Ada\u{a0}Anne King,\u{a0}Jr"
 }
 
 test "a roster that makes no sense is refused" {
@@ -187,12 +195,12 @@ fn row(id: Str, manager: Str, kind: Kind, names: Str = "") -> Text {
 }
 
 fn successor_of_a(rows: [Text]) -> Text? {
-  staff = named_roster_of(rows.map(line => line[..]))
+  staff = roster_of(rows)
   staff.successor(staff.people["A"]).person()?.id
 }
 
 fn manager_for_a(rows: [Text]) -> Text {
-  staff = named_roster_of(rows.map(line => line[..]))
+  staff = roster_of(rows)
   match staff.manager_for(staff.people["A"]) {
     :nobody => "nobody"
     :person(person) => person.id
@@ -250,7 +258,7 @@ test "a report goes to the successor of a manager who isn't here" {
 // ## Named successors
 
 fn line_after_a(rows: [Text]) -> Text {
-  staff = named_roster_of(rows.map(line => line[..]))
+  staff = roster_of(rows)
   match staff.successor(staff.people["A"]) {
     :staying(successor) => successor.id
     :awaited(successor, start) => "{successor.id} from {start}"
