@@ -351,6 +351,14 @@ fn FakeDirectory.successor_of(self, id: Text?, now: Moment, follows_names: Bool 
   none
 }
 
-pub fn FakeDirectory.username_of(self, id: Str) -> Username? {
-  @accounts.values().first_where(account => account.employee_id == id)?.username
+// ## What the tests look up
+
+pub fn FakeDirectory.usernames_of(self, id: Str) -> List<Username> {
+  @accounts.keys().filter(username => @accounts[username].employee_id == id)
+}
+
+pub fn FakeDirectory.username_of(self, id: Str) -> Username? { @usernames_of(id).first() }
+
+pub fn FakeDirectory.managers_of(self, usernames: [Str]) -> List<Text> {
+  usernames.map(username => @accounts[username].manager else "nobody")
 }

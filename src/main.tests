@@ -3,8 +3,8 @@ import json
 import tasks
 import time { Date }
 import server/scenarios {
-  Behavior, CommandResult, FakeResponse, Peers, checkpoint, peer_address, read_file, run_command,
-  set_disk_fault, wait, set_peer, set_peer_behavior, start_command, write_file,
+  Behavior, CommandResult, FakeResponse, HostProcess, Peers, checkpoint, peer_address, read_file,
+  run_command, set_disk_fault, wait, set_peer, set_peer_behavior, start_command, write_file,
 }
 import ./directory { Account, SignIn, Transfer, TransferState }
 import ./fake_directory { FakeDirectory, Upset }
@@ -26,10 +26,13 @@ fn with_office(time_zone: Str = "UTC0", story: fn()) {
   })
 }
 
-fn plan() -> CommandResult { run_command("plan roster.csv --state state") }
+// `settings` are NAME=value words, which take the place of the office's.
+fn plan(options: Str = "", settings: Str = "") -> CommandResult {
+  run_command("{settings} plan roster.csv --state state {options}")
+}
 
-fn sync(max_wait: Str = "10m") -> CommandResult {
-  run_command("sync roster.csv --state state --wait {max_wait}")
+fn sync(options: Str = "", settings: Str = "") -> CommandResult {
+  run_command("{settings} sync roster.csv --state state {options}")
 }
 
 // Runs sync, and does this while it's waiting for a transfer.
@@ -48,6 +51,54 @@ fn sync_while(meanwhile: fn()) -> CommandResult {
 fn write_roster(rows: [Text]) {
   write_file("roster.csv", roster_csv(rows))
   Peers.rows = rows.map(row => row.split(',').map(cell => "{cell}"))
+}
+
+// Returns the heading of the first person with this given name, followed by their steps.
+fn lines_for(name: Str, run: CommandResult) -> List<Text> {
+  lines = run.stdout.lines().map(line => "{line}")
+  first = lines.find_where(line => line.starts_with("{name} ")) else panic("{name} isn't listed")
+  count = lines[first + 1..].find_where(line => not line.starts_with(" ")) else panic("no totals")
+  copy lines[first..first + 1 + count]
+}
+
+// What may become of a run, in the tests that generate a series of them.
+table Fate          | command: Str {
+  whole             | "sync"
+  no_wait           | "sync --wait 0s"
+  only_planned      | "plan"
+  no_token          | "DIRECTORY_TOKEN= sync"
+  invalid_token     | "DIRECTORY_TOKEN='Bearer x' sync"
+  invalid_url       | "DIRECTORY_URL=nonsense sync"
+  directory_down    | "sync"
+  changes_ignored   | "sync"
+  creations_refused | "sync"
+  creations_fail    | "sync"
+  killed_listing    | "sync"
+  killed_creating   | "sync"
+}
+
+// Returns the process once it has ended. The directory then works as usual again.
+fn Fate.run(self, confirmed: Str) -> HostProcess {
+  match self {
+    :directory_down => set_peer("directory", :down)
+    :changes_ignored => Peers.ignores_changes = true
+    :creations_refused => Peers.creation_replies = [FakeResponse { status: 400 }]
+    :creations_fail => Peers.creation_replies = [FakeResponse { status: 500 }]
+    :killed_listing => set_peer("directory", :stall)
+    :killed_creating => Peers.creation_replies = [FakeResponse { status: 500, delay_ms: 5000 }]
+    else => {}
+  }
+
+  process = start_command("{@command} roster.csv --state state --confirm {confirmed}")
+  if self is :killed_listing | :killed_creating {
+    wait(1s)
+    process.signal(:kill)
+  }
+
+  _ = process.wait_for_exit(1h)
+  set_peer("directory", :ok)
+  (Peers.ignores_changes, Peers.creation_replies) = (false, [])
+  process
 }
 
 // ## Reading and planning
@@ -472,7 +523,7 @@ test "a slow transfer is left running, and a later run picks it up" {
     )
     expect since.outgoing_calls("GET /accounts/ada").size == 24
 
-    expect sync("2h").stdout.contains("done     transfer documents to cy")
+    expect sync("--wait 2h").stdout.contains("done     transfer documents to cy")
     expect Peers.accounts["cy"].documents == 12 and Peers.transfers_started == 1
   })
 }
@@ -488,7 +539,7 @@ test "a transfer that fails is started again" {
 test "a transfer is canceled when its recipient resigns" {
   with_office(() => {
     set_up_team()
-    expect sync("0s").exit_code == 3
+    expect sync("--wait 0s").exit_code == 3
 
     write_roster([
       team[0],
@@ -505,7 +556,7 @@ test "a transfer is canceled when its recipient resigns" {
 test "a transfer is canceled when the leaver is rehired" {
   with_office(() => {
     set_up_team()
-    expect sync("0s").exit_code == 3
+    expect sync("--wait 0s").exit_code == 3
 
     write_roster(team + ["E1,Ada,King,E2,2027-03-01,"])
     expect sync().exit_code == 0
@@ -519,7 +570,7 @@ test "a transfer is canceled when the leaver is rehired" {
 test "a transfer is canceled when its owner vanishes from the roster, or a nearer manager stays" {
   with_office(() => {
     set_up_team()
-    expect sync("0s").exit_code == 3
+    expect sync("--wait 0s").exit_code == 3
 
     (rows, documents) = each(
       (copy team[1..], [12, 0, 0]),
@@ -601,7 +652,7 @@ test "whatever a poll shows, a run leaves no step that it could have done" {
     })
 
     // The next run finds nothing to change.
-    expect sync("0s").stderr == ""
+    expect sync("--wait 0s").stderr == ""
   })
 }
 
@@ -655,7 +706,7 @@ test "an account with no documents still waits for its transfer" {
   with_office(() => {
     set_up_team()
     Peers.add_documents("ada", -12)
-    expect sync("30s").exit_code == 3 and Peers.accounts.has("ada")
+    expect sync("--wait 30s").exit_code == 3 and Peers.accounts.has("ada")
     expect sync().exit_code == 0 and not Peers.accounts.has("ada")
   })
 }
@@ -748,7 +799,7 @@ test "an account that still reports to a leaver whose account is gone is handed 
       expect sync().exit_code == 0 and not Peers.accounts.has(username)
     } else {
       // An administrator deletes it before any handover.
-      expect sync("0s").exit_code == 3
+      expect sync("--wait 0s").exit_code == 3
       Peers.ends_at.clear()
       _ = Peers.accounts.swap_remove(username)
     }
@@ -764,13 +815,13 @@ test "a report isn't moved from a deleted account that wasn't a leaver's alone" 
     set_up_team()
     Peers.add("desk", each("E1", "E2"), "Front Desk")
     Peers.transfer_time = 1h
-    expect sync("0s").exit_code == 3
+    expect sync("--wait 0s").exit_code == 3
 
     Peers.accounts["desk"].employee_id = "E2"  // Bo still works here.
-    _ = sync("0s")
+    _ = sync("--wait 0s")
     _ = Peers.accounts.swap_remove("desk")
     Peers.add("temp", none, "Temp", manager: "desk")
-    expect sync("0s").exit_code == 3 and Peers.accounts["temp"].manager == "desk"
+    expect sync("--wait 0s").exit_code == 3 and Peers.accounts["temp"].manager == "desk"
   })
 }
 
@@ -844,7 +895,7 @@ test "a username that a poll showed with someone else is remembered, however the
 test "the transfer from when someone left before doesn't count when they leave again" {
   with_office(() => {
     set_up_team()
-    expect sync("0s").exit_code == 3
+    expect sync("--wait 0s").exit_code == 3
     wait(1h)
 
     write_roster(team + ["E1,Ada,King,E2,2027-03-01,2027-03-01"])
@@ -852,7 +903,9 @@ test "the transfer from when someone left before doesn't count when they leave a
     expect Peers.accounts["ada"].transfer?.state == TransferState.confirmed
 
     wait(24h)
-    expect sync("0s").exit_code == 3 and Peers.accounts.has("ada") and Peers.transfers_started == 2
+    expect sync("--wait 0s").exit_code == 3
+      and Peers.accounts.has("ada")
+      and Peers.transfers_started == 2
   })
 }
 
@@ -888,14 +941,6 @@ fn set_up_with_bo(rows: [Text]) {
   write_roster_with_bo(rows)
 }
 
-// Returns Bo's heading, followed by his steps.
-fn lines_for_bo(run: CommandResult) -> List<Text> {
-  lines = run.stdout.lines().map(line => "{line}")
-  first = lines.find_where(line => line.starts_with("Bo ")) else panic("Bo isn't listed")
-  count = lines[first + 1..].find_where(line => not line.starts_with(" ")) else panic("no totals")
-  copy lines[first..first + 1 + count]
-}
-
 const bo_made_permanent: [Text] = ["E2,Bo,Lee,E1,2016-01-01,2028-06-30", "E2,Bo,Lee,E1,2028-07-01,"]
 
 test "a manager who is made permanent is staying, and is still described by today's row" {
@@ -906,7 +951,7 @@ test "a manager who is made permanent is staying, and is still described by toda
     expect Peers.accounts["bo"].documents == 17 and Peers.accounts["cy"].documents == 0
     expect Peers.accounts["temp"].manager == "bo"
     expect Peers.accounts["bo"].name == "Bo Lee" and Peers.accounts["bo"].manager == "cy"
-    expect lines_for_bo(run) == [
+    expect lines_for("Bo", run) == [
       "Bo Lee (E2, bo) is staying",
       "  done     create the account",
       "  done     allow sign-in",
@@ -928,8 +973,8 @@ test "a manager who is renewed to a fixed end leaves then, and is no successor" 
     run = sync()
     expect run.exit_code == 0 and Peers.accounts["temp"].manager == "cy"
     expect Peers.accounts["cy"].documents == 12 and Peers.accounts["bo"].documents == 5
-    expect lines_for_bo(run)[0] == "Bo Lee (E2, bo) leaves on 2029-06-30"
-    expect lines_for_bo(run).last()
+    expect lines_for("Bo", run)[0] == "Bo Lee (E2, bo) leaves on 2029-06-30"
+    expect lines_for("Bo", run).last()
       == "  later    close the account: after 2029-06-30, handing over to Cy Young (E1)"
   })
 }
@@ -940,8 +985,8 @@ test "a break of one day makes a manager no successor, but won't close their acc
     run = sync()
     expect run.exit_code == 0
     expect Peers.accounts["cy"].documents == 12 and Peers.accounts["bo"].documents == 5
-    expect lines_for_bo(run)[0] == "Bo Lee (E2, bo) leaves on 2028-02-28"
-    expect lines_for_bo(run).last() == "  later    block sign-in: after 2028-02-28"
+    expect lines_for("Bo", run)[0] == "Bo Lee (E2, bo) leaves on 2028-02-28"
+    expect lines_for("Bo", run).last() == "  later    block sign-in: after 2028-02-28"
     expect not run.stdout.contains("close the account")
   })
 }
@@ -954,18 +999,18 @@ test "a renewal that has begun marks nobody as rehired, but an earlier break doe
       "E2,Bo,Lee,E1,2020-01-01,2027-02-28",
       "E2,Bo,Lee,E1,2027-03-01,",
     ])
-    expect lines_for_bo(sync())[0] == "Bo Lee (E2, bo) is staying{mark}"
+    expect lines_for("Bo", sync())[0] == "Bo Lee (E2, bo) is staying{mark}"
   })
 }
 
 test "a transfer carries on when its recipient's row is split" {
   with_office(() => {
     set_up_with_bo(["E2,Bo,Lee,E1,2016-01-01,"])
-    expect sync("0s").exit_code == 3 and Peers.accounts["ada"].running_transfer()?.to == "bo"
+    expect sync("--wait 0s").exit_code == 3 and Peers.accounts["ada"].running_transfer()?.to == "bo"
 
     write_roster_with_bo(bo_made_permanent)
     untouched = copy Peers.accounts
-    expect sync("0s").exit_code == 3 and Peers.accounts == untouched
+    expect sync("--wait 0s").exit_code == 3 and Peers.accounts == untouched
 
     wait(Peers.transfer_time)
     expect sync().exit_code == 0 and not Peers.accounts.has("ada")
@@ -1026,7 +1071,7 @@ test "whatever is listed for after someone's last day is what then happens" (cal
       expect run.exit_code == 0
       if Peers.accounts.get("bo")?.sign_in != SignIn.allowed { break }
 
-      listed.push(lines_for_bo(run).filter(line => line.starts_with("  later")))
+      listed.push(lines_for("Bo", run).filter(line => line.starts_with("  later")))
       wait(24h)
     }
 
@@ -1075,7 +1120,7 @@ test "someone whose row is lost is blocked, and keeps their account until it com
     lose_renewal()
     for run in [sync(), sync()] {
       expect run.exit_code == 1
-      expect lines_for_bo(run) == [
+      expect lines_for("Bo", run) == [
         "Bo Lee (E2, bo) left on 2025-12-31",
         "  done     block sign-in",
         "  done     hand over reports",
@@ -1107,7 +1152,7 @@ test "a lost row is the reason that's given, whatever else holds up the transfer
     Peers.set_sign_in("cy", each(SignIn.all))
     for run in [plan(), sync()] {
       expect run.exit_code == 1
-      expect lines_for_bo(run).has("  stuck    transfer documents: {lost_renewal}")
+      expect lines_for("Bo", run).has("  stuck    transfer documents: {lost_renewal}")
     }
   })
 }
@@ -1116,7 +1161,7 @@ test "a lost row keeps an account whose transfer is already running or done" {
   with_office(() => {
     add_accounts_for_export()
     lose_renewal()
-    expect sync("0s").exit_code == 3
+    expect sync("--wait 0s").exit_code == 3
 
     // One run sees the renewal, but can't act on it.
     write_roster(whole_export)
@@ -1129,9 +1174,9 @@ test "a lost row keeps an account whose transfer is already running or done" {
       ("0s", "pending  transfer documents to cy: waiting for the directory, with 5 documents left"),
       ("10m", "done     transfer documents to cy"),
     ] {
-      run = sync(max_wait)
+      run = sync("--wait {max_wait}")
       expect run.exit_code == 1 and Peers.accounts.has("bo")
-      expect lines_for_bo(run)[3..]
+      expect lines_for("Bo", run)[3..]
         == ["  {transfer}", "  stuck    delete the account: {lost_renewal}"]
     }
   })
@@ -1144,13 +1189,13 @@ test "a row is remembered even if the sync that read it had no settings" {
     write_roster(whole_export)
     first = sync()
     lose_renewal()
-    for run in [first, run_with("sync", "--confirm E2")] {
+    for run in [first, sync("--confirm E2")] {
       expect run.exit_code == 2 and run.stdout == "" and run.stderr.contains("DIRECTORY_")
     }
 
     settings = "DIRECTORY_URL={peer_address("directory")} DIRECTORY_TOKEN=placeholder-token"
-    last = run_command("{settings} sync roster.csv --state state")
-    expect lines_for_bo(last).has("  stuck    transfer documents: {lost_renewal}")
+    last = sync(settings: settings)
+    expect lines_for("Bo", last).has("  stuck    transfer documents: {lost_renewal}")
     expect last.exit_code == 1 and Peers.accounts["bo"].documents == 5
 
     write_roster([whole_export[0], whole_export[1], "E2,Bo,Lee,E1,2025-12-31,"])
@@ -1223,19 +1268,9 @@ table Someone | id: Str {
   unknown     | "E99"
 }
 
-table Attempt     | settings: Str {
-  whole           | ""
-  no_wait         | ""
-  only_planned    | ""
-  directory_down  | ""
-  killed          | ""
-  changes_ignored | ""
-  no_token        | "DIRECTORY_TOKEN= "
-  invalid_token   | "DIRECTORY_TOKEN='Bearer x' "
-  invalid_url     | "DIRECTORY_URL=nonsense "
-}
+type ExportFate = Fate where it is not :creations_refused | :creations_fail | :killed_creating
 
-data Export { has_row: [Bool; 3], attempt: Attempt, confirms: Someone }
+data Export { has_row: [Bool; 3], fate: ExportFate, confirms: Someone }
 type Exports = List<Export> where it.size <= 5
 
 // Returns the position of the latest of Bo's rows that it has.
@@ -1243,33 +1278,12 @@ fn Export.last_row(self) -> Int? { @has_row.find_last_where(is_there => is_there
 
 // Whether its run makes the ledger forget Bo's earlier rows.
 fn Export.forgets(self) -> Bool {
-  @confirms is :bo and @attempt is :whole | :no_wait | :changes_ignored
+  @confirms is :bo and @fate is :whole | :no_wait | :changes_ignored
 }
 
-// Returns the run's exit code, unless it was killed.
-fn Export.run(self) -> Int? {
-  rows = List
-    .filled_by(3, at => at)
-    .filter(at => @has_row[at])
-    .map(at => "E2,Bo,Lee,E1,{periods_of_bo[at]}")
-  write_roster([whole_export[0]] + rows)
-
-  command = if @attempt is :only_planned { "plan" } else { "sync" }
-  max_wait = if @attempt is :no_wait { " --wait 0s" } else { "" }
-  if @attempt is :directory_down { set_peer("directory", :down) }
-  if @attempt is :killed { set_peer("directory", :stall) }
-  Peers.ignores_changes = @attempt is :changes_ignored
-
-  options = "--state state --confirm {@confirms.id}{max_wait}"
-  process = start_command("{@attempt.settings}{command} roster.csv {options}")
-  if @attempt is :killed {
-    wait(1s)
-    process.signal(:kill)
-  }
-
-  exit_code = process.wait_for_exit(1h)
-  set_peer("directory", :ok)
-  if @attempt is :killed { none } else { exit_code }
+fn Export.write(self) {
+  periods = [0, 1, 2].filter(at => @has_row[at]).map(at => periods_of_bo[at])
+  write_roster([whole_export[0]] + periods.map(period => "E2,Bo,Lee,E1,{period}"))
 }
 
 test "through any exports and failures, an account is closed just if no row is lost" (
@@ -1282,18 +1296,19 @@ test "through any exports and failures, an account is closed just if no row is l
     var latest_seen: Int? = none
     for export in exports {
       (had_account, transfers) = (Peers.accounts.has("bo"), Peers.transfers_started)
-      _ = export.run()
+      export.write()
+      _ = export.fate.run(confirmed: export.confirms.id)
       if export.forgets() { latest_seen = none }
       last_row = export.last_row() else continue
       is_lost = latest_seen is some(seen) and seen > last_row
       if is_lost {
         expect Peers.accounts.has("bo") == had_account and Peers.transfers_started == transfers
       } else {
-        if export.attempt is :whole {
+        if export.fate is :whole {
           expect Peers.accounts.has("bo") == periods_of_bo[last_row].ends_with(",")
         }
 
-        if export.attempt is not :only_planned { latest_seen = last_row }
+        if export.fate is not :only_planned { latest_seen = last_row }
       }
     }
   })
@@ -1309,17 +1324,18 @@ test "through any exports and failures, no run succeeds while someone who vanish
     var was_seen = false
     for export in exports {
       sign_in = Peers.accounts.get("bo")?.sign_in
-      exit_code = export.run()
+      export.write()
+      exit_code = export.fate.run(confirmed: export.confirms.id).exit_code()
       if export.forgets() { was_seen = false }
       if export.last_row() is none {
         is_at_large = was_seen and export.confirms is not :bo and sign_in == SignIn.allowed
         if is_at_large { expect exit_code != 0 }
-        if export.attempt is :whole {
+        if export.fate is :whole {
           expect exit_code == if is_at_large { 1 } else { 0 }
         }
 
         expect Peers.accounts.get("bo")?.sign_in == sign_in
-      } else if export.attempt is not :only_planned {
+      } else if export.fate is not :only_planned {
         was_seen = true
       }
     }
@@ -1413,18 +1429,14 @@ test "no username is invented for someone who is stuck, and a later start isn't 
 
 // ## Going ahead anyway
 
-fn run_with(command: Str, options: Str) -> CommandResult {
-  run_command("{command} roster.csv --state state {options}")
-}
-
 test "a lost row that's confirmed is forgotten for good by sync, and not by plan" {
   with_office(() => {
     sync_whole_export()
     lose_renewal()
-    expect run_with("plan", "--confirm E2").exit_code == 3
+    expect plan("--confirm E2").exit_code == 3
     expect sync().exit_code == 1
 
-    expect run_with("sync", "--confirm E2 --confirm E99 --wait 0s").exit_code == 3
+    expect sync("--confirm E2 --confirm E99 --wait 0s").exit_code == 3
     expect Peers.accounts["bo"].running_transfer()?.to == "cy"
 
     wait(Peers.transfer_time)
@@ -1437,8 +1449,8 @@ test "someone whose vanishing is confirmed is left alone from then on" {
   with_office(() => {
     sync_whole_export()
     write_roster(whole_export[..3])
-    expect run_with("sync", "--confirm E2").exit_code == 1
-    expect run_with("sync", "--confirm E3").exit_code == 0 and sync().exit_code == 0
+    expect sync("--confirm E2").exit_code == 1
+    expect sync("--confirm E3").exit_code == 0 and sync().exit_code == 0
     expect Peers.accounts["ada"].sign_in is :allowed
   })
 }
@@ -1446,7 +1458,7 @@ test "someone whose vanishing is confirmed is left alone from then on" {
 test "the rows of someone who is confirmed are still remembered" {
   with_office(() => {
     sync_whole_export()
-    expect run_with("sync", "--confirm E2").exit_code == 0
+    expect sync("--confirm E2").exit_code == 0
     lose_renewal()
     expect sync().exit_code == 1 and Peers.transfers_started == 0
   })
@@ -1457,7 +1469,7 @@ test "a sync that can't start confirms nobody" {
     sync_whole_export()
     lose_renewal()
     Peers.refuses_lists = true
-    expect run_with("sync", "--confirm E2").exit_code == 2
+    expect sync("--confirm E2").exit_code == 2
 
     Peers.refuses_lists = false
     expect sync().exit_code == 1 and Peers.transfers_started == 0
@@ -1470,12 +1482,12 @@ test "a newcomer who is confirmed gets an account, and one whose id is filled in
     Peers.add("Di.New", none, "D. New")
     Peers.add("eray", none, "ED RAY")
     write_roster(whole_export + newcomers)
-    planned = run_with("plan", "--confirm E4").stdout
+    planned = plan("--confirm E4").stdout
     expect planned.contains("Di New (E4, di.new2)") and planned.contains("Ed Ray (E5, no account)")
     expect sync().exit_code == 1
 
     Peers.accounts["eray"].employee_id = "E5"
-    expect run_with("sync", "--confirm E4").exit_code == 0
+    expect sync("--confirm E4").exit_code == 0
     expect Peers.accounts.keys() == ["cy", "bo", "ada", "Di.New", "eray", "di.new2"]
     expect Peers.accounts["eray"].name == "Ed Ray" and Peers.accounts["eray"].manager == "cy"
 
@@ -1489,7 +1501,7 @@ test "confirming people doesn't get an invalid roster accepted" {
   with_office(() => {
     write_roster([whole_export[0], "E2,Bo,Lee,E1,2016-01-01,2026-01-01", whole_export[2]])
     ledger_before = read_file("state/ledger.json")
-    run = run_with("sync", "--confirm E2 --confirm E1")
+    run = sync("--confirm E2 --confirm E1")
     expect run.exit_code == 2 and run.stdout == "" and run.stderr.contains("overlap")
     expect read_file("state/ledger.json") == ledger_before
   })
@@ -1541,17 +1553,14 @@ fn change_department(changed: [Text]) {
 
 fn bo_names(id: Str) -> Text { "E2,Bo,Lee,E1,2016-01-01,2026-12-31,{id}" }
 
-fn managers_of(usernames: [Str]) -> List<Text> {
-  usernames.map(username => Peers.accounts[username].manager else "nobody")
-}
-
 test "documents and reports go to the person whom a leaver names" {
   with_office(() => {
     set_up_department()
     change_department([bo_names("E4"), "E4,Di,New,E1,2027-01-01,,"])
     expect sync().exit_code == 0 and not Peers.accounts.has("bo")
     expect Peers.accounts["di.new"].documents == 5
-    expect managers_of(["di.new", "ada", "ed", "temp"]) == ["cy", "di.new", "di.new", "di.new"]
+    expect Peers.managers_of(["di.new", "ada", "ed", "temp"])
+      == ["cy", "di.new", "di.new", "di.new"]
   })
 }
 
@@ -1561,13 +1570,13 @@ test "a leaver who names an id that isn't on the roster is only blocked, until h
     change_department([bo_names("E77")])
     run = sync()
     expect run.exit_code == 1 and run.stderr == "bo: block sign-in\n"
-    expect lines_for_bo(run).has("  stuck    transfer documents: E77 isn't on the roster")
+    expect lines_for("Bo", run).has("  stuck    transfer documents: E77 isn't on the roster")
     expect run.stdout.count("  stuck    set the manager: E77 isn't on the roster\n") == 3
 
     write_roster(department)
     expect sync().exit_code == 0 and not Peers.accounts.has("bo")
     expect Peers.accounts["ada"].documents == 17
-    expect managers_of(["ada", "ed", "temp"]) == ["cy", "ada", "ada"]
+    expect Peers.managers_of(["ada", "ed", "temp"]) == ["cy", "ada", "ada"]
   })
 }
 
@@ -1575,19 +1584,19 @@ test "when a named report resigns, the handover is stuck until she names someone
   with_office(() => {
     set_up_department()
     Peers.transfer_time = 1h
-    expect sync("0s").exit_code == 3 and Peers.accounts["bo"].running_transfer()?.to == "ada"
-    expect managers_of(["ada", "ed", "temp"]) == ["cy", "ada", "ada"]
+    expect sync("--wait 0s").exit_code == 3 and Peers.accounts["bo"].running_transfer()?.to == "ada"
+    expect Peers.managers_of(["ada", "ed", "temp"]) == ["cy", "ada", "ada"]
 
     change_department(["E3,Ada,King,E2,2019-01-01,2028-06-30,"])
-    run = sync("0s")
+    run = sync("--wait 0s")
     expect run.exit_code == 1 and run.stderr == "bo: cancel the transfer to ada\n"
     reason = "nobody in line after Bo Lee (E2) is staying"
-    expect lines_for_bo(run).has("  stuck    transfer documents: {reason}")
+    expect lines_for("Bo", run).has("  stuck    transfer documents: {reason}")
     expect run.stdout.count("  stuck    set the manager: {reason}\n") == 2
 
     change_department(["E3,Ada,King,E2,2019-01-01,2028-06-30,E5"])
-    expect sync("0s").exit_code == 3 and Peers.accounts["bo"].running_transfer()?.to == "ed"
-    expect managers_of(["ed", "ada", "temp"]) == ["cy", "ed", "ada"]
+    expect sync("--wait 0s").exit_code == 3 and Peers.accounts["bo"].running_transfer()?.to == "ed"
+    expect Peers.managers_of(["ed", "ada", "temp"]) == ["cy", "ed", "ada"]
   })
 }
 
@@ -1595,7 +1604,7 @@ test "a running transfer follows a change of name, and a confirmed one stands" {
   with_office(() => {
     set_up_department()
     change_department([bo_names("")])
-    expect sync("0s").exit_code == 3 and Peers.accounts["bo"].running_transfer()?.to == "cy"
+    expect sync("--wait 0s").exit_code == 3 and Peers.accounts["bo"].running_transfer()?.to == "cy"
 
     (delay, documents) = each((0s, [2, 5]), (Peers.transfer_time, [7, 0]))
     wait(delay)
@@ -1613,7 +1622,7 @@ test "a named person who can't sign in is waited for, and not passed over" {
     run = sync()
     expect run.exit_code == 3 and Peers.transfers_started == 0
     expect run.stdout.contains("transfer documents: waiting for Ed Ray to be able to sign in")
-    expect managers_of(["ada", "temp"]) == ["bo", "bo"]
+    expect Peers.managers_of(["ada", "temp"]) == ["bo", "bo"]
   })
 }
 
@@ -1625,7 +1634,7 @@ test "a replacement who hasn't started is waited for, unless her row has an end"
     change_department([bo_names("E4"), "E4,Di,New,E1,2028-03-01,,"])
     run = sync()
     expect run.exit_code == 3 and run.stderr == "bo: block sign-in\n"
-    expect lines_for_bo(run) == [
+    expect lines_for("Bo", run) == [
       "Bo Lee (E2, bo) left on 2026-12-31",
       "  done     block sign-in",
       "  pending  hand over reports: waiting for 3 accounts to get a new manager",
@@ -1639,8 +1648,8 @@ test "a replacement who hasn't started is waited for, unless her row has an end"
     change_department([bo_names("E4"), "E4,Di,New,E1,{dates},"])
     expect sync().exit_code == 0 and not Peers.accounts.has("bo")
     expect Peers.accounts[heir].documents == documents
-    expect managers_of(["ada", "ed", "temp"]).all(manager => manager == heir)
-    if heir == "di.new" { expect managers_of([heir]) == ["cy"] }
+    expect Peers.managers_of(["ada", "ed", "temp"]).all(manager => manager == heir)
+    if heir == "di.new" { expect Peers.managers_of([heir]) == ["cy"] }
   })
 }
 
@@ -1649,12 +1658,13 @@ test "while a replacement is waited for, a running transfer is canceled, even on
     set_up_department()
     (named, recipient) = each(("", "cy"), ("E4", "di.new"))
     change_department([bo_names(named), "E4,Di,New,E1,2027-01-01,,"])
-    expect sync("0s").exit_code == 3 and Peers.accounts["bo"].running_transfer()?.to == recipient
+    expect sync("--wait 0s").exit_code == 3
+      and Peers.accounts["bo"].running_transfer()?.to == recipient
 
     change_department([bo_names("E4"), "E4,Di,New,E1,2028-03-01,,"])
     run = sync()
     expect run.exit_code == 3 and run.stderr.starts_with("bo: cancel the transfer to {recipient}\n")
-    expect lines_for_bo(run).has("  pending  transfer documents: {waiting_for_di}")
+    expect lines_for("Bo", run).has("  pending  transfer documents: {waiting_for_di}")
     expect Peers.accounts["bo"].documents == 5 and Peers.transfers_started == 1
   })
 }
@@ -1677,7 +1687,8 @@ test "a closing that's to come names today's successor, or says why there's none
       ])
       run = sync()
       expect run.exit_code == 0 and Peers.accounts == untouched
-      expect lines_for_bo(run).last() == "  later    close the account: after 2028-06-30, {outlook}"
+      expect lines_for("Bo", run).last()
+        == "  later    close the account: after 2028-06-30, {outlook}"
     }
   })
 }
@@ -1687,7 +1698,7 @@ test "without the column, a closing that's to come still says that there's no su
     write_roster(["E2,Bo,Lee,,2016-01-01,2028-06-30"])
     run = sync()
     expect run.exit_code == 0
-    expect lines_for_bo(run).last()
+    expect lines_for("Bo", run).last()
       == "  later    close the account: after 2028-06-30, but no manager above Bo Lee (E2) is staying"
   })
 }
@@ -1724,8 +1735,8 @@ const row_of_di = "the row of Di Fox (E3) from 2026-01-01 has gone from the rost
 
 test "documents don't go past someone whose row is lost, until it's back or she's confirmed" {
   with_chain(() => {
-    (settings, exit_code) = each(("DIRECTORY_TOKEN= ", 2), ("", 0))
-    expect run_command("{settings}sync roster.csv --state state").exit_code == exit_code
+    (settings, exit_code) = each(("DIRECTORY_TOKEN=", 2), ("", 0))
+    expect sync(settings: settings).exit_code == exit_code
 
     bo = each(bo_has_left, "E2,Bo,Lee,E1,2016-01-01,2026-12-31,E3")
     write_chain(bo, has_renewal: false)
@@ -1751,7 +1762,7 @@ test "documents don't go past someone whose row is lost, until it's back or she'
       expect sync().exit_code == 0 and not Peers.accounts.has("lee")
       expect Peers.accounts["di"].sign_in is :allowed and Peers.accounts["di"].documents == 15
     } else {
-      expect run_with("sync", "--confirm E3").exit_code == 0
+      expect sync("--confirm E3").exit_code == 0
       expect Peers.accounts.keys() == ["cy"] and Peers.accounts["cy"].documents == 15
     }
   })
@@ -1761,15 +1772,15 @@ test "a lost row in the line leaves a transfer that's running or confirmed to en
   with_chain(() => {
     Peers.transfer_time = 1m
     write_chain(bo_has_left, has_renewal: false)
-    expect sync("0s").exit_code == 3
+    expect sync("--wait 0s").exit_code == 3
 
     // One run sees the renewal, but can't act on it.
     write_chain(bo_has_left)
-    expect run_command("DIRECTORY_URL= sync roster.csv --state state").exit_code == 2
+    expect sync(settings: "DIRECTORY_URL=").exit_code == 2
 
     write_chain(bo_has_left, has_renewal: false)
     wait(each(0s, 1m))
-    expect lines_for_bo(sync())[3..]
+    expect lines_for("Bo", sync())[3..]
       == ["  done     transfer documents to cy", "  done     delete the account"]
   })
 }
@@ -1786,7 +1797,7 @@ test "an account with no id that looks like a leaver's is stuck for as long as i
       expect run.exit_code == 1 and run.stdout.contains("lee isn't on the roster\n{may_be_bos}\n")
     }
 
-    expect run_with("sync", "--confirm E2").exit_code == 0 and sync().exit_code == 1
+    expect sync("--confirm E2").exit_code == 0 and sync().exit_code == 1
 
     Peers.set_sign_in("lee", :suspended)
     expect sync().exit_code == 0
@@ -1822,12 +1833,12 @@ test "an account that's given its id late is closed with no steps, and its usern
     closed = sync()
     expect closed.exit_code == 0 and Peers.accounts.keys() == ["cy"]
     expect Peers.accounts["cy"].documents == 12
-    expect lines_for_bo(closed) == ["Bo Lee (E2, no account) left on 2026-12-31"]
+    expect lines_for("Bo", closed) == ["Bo Lee (E2, no account) left on 2026-12-31"]
 
     write_roster([cy_young, bo_lee_has_left, "E2,Bo,Lee,E1,2027-01-04,"])
     rehired = sync()
     expect rehired.exit_code == 0
-    expect lines_for_bo(rehired)[0] == "Bo Lee (E2, bo.lee2) is staying (rehired)"
+    expect lines_for("Bo", rehired)[0] == "Bo Lee (E2, bo.lee2) is staying (rehired)"
   })
 }
 
@@ -1849,12 +1860,13 @@ test "an account that looks like a leaver's and a newcomer's is stuck until both
 
       """)
 
-    one_confirmed = run_with("sync", "--confirm E2")
+    one_confirmed = sync("--confirm E2")
     expect one_confirmed.exit_code == 1 and one_confirmed.stdout.ends_with(" 1 stuck\n")
     expect one_confirmed.stdout.lines().has(creation)
 
-    expect run_with("sync", "--confirm E2 --confirm E3").exit_code == 0
-    expect usernames_of("E3") == ["bo.lee2"] and Peers.accounts["bo.lee"] == untouched["bo.lee"]
+    expect sync("--confirm E2 --confirm E3").exit_code == 0
+    expect Peers.usernames_of("E3") == ["bo.lee2"]
+      and Peers.accounts["bo.lee"] == untouched["bo.lee"]
   })
 }
 
@@ -1881,7 +1893,7 @@ test "a blocked leaver who is dropped from the roster stays blocked, and keeps h
   with_office(() => {
     add_cy_and_bo_lee("E2")
     write_roster([cy_young, bo_lee_has_left])
-    expect sync("0s").exit_code == 3
+    expect sync("--wait 0s").exit_code == 3
 
     write_roster([cy_young])
     run = sync()
@@ -1898,17 +1910,13 @@ const calls_to_list = 3
 
 const bo_li = "E2,Bo,Li,E3,2016-01-01,,"
 
-fn usernames_of(id: Str) -> List<Text> {
-  Peers.accounts.keys().filter(username => Peers.accounts[username].employee_id == id)
-}
-
 test "a leaver whose account is renamed during the list, or just after it, is closed" {
   with_chain(() => {
     expect sync().exit_code == 0
     write_chain(bo_has_left)
     Peers.upsets = [(each(1..=calls_to_list), :renames("lee", "bo"))]
     expect sync().exit_code == 0
-    expect usernames_of("E2").is_empty() and Peers.accounts["di"].documents == 15
+    expect Peers.usernames_of("E2").is_empty() and Peers.accounts["di"].documents == 15
   })
 }
 
@@ -1917,7 +1925,7 @@ test "someone whose account is renamed during the list, or just after it, gets n
     expect sync().exit_code == 0
     write_chain(bo_li)
     Peers.upsets = [(each(1..=calls_to_list), :renames("lee", "bo"))]
-    expect sync().exit_code == 0 and usernames_of("E2") == ["bo"]
+    expect sync().exit_code == 0 and Peers.usernames_of("E2") == ["bo"]
     expect Peers.accounts["bo"].name == "Bo Li" and Peers.accounts["bo"].documents == 12
   })
 }
@@ -1928,14 +1936,14 @@ test "a run whose calls all get 404 after the list stops early, and lists the ac
     write_chain(bo_has_left)
     is_handed_over = each(false, true)
     if is_handed_over {
-      expect sync("0s").exit_code == 3
+      expect sync("--wait 0s").exit_code == 3
       wait(Peers.transfer_time)
     }
 
     Peers.upsets = [(calls_to_list, :only_gives(404))]
     run = sync()
     expect run.exit_code == 1 and run.stderr.contains("stopped early")
-    expect lines_for_bo(run).last()
+    expect lines_for("Bo", run).last()
       == if is_handed_over {
         "  pending  delete the account"
       } else {
@@ -1962,7 +1970,7 @@ test "the accounts are only listed again when one has gone missing" {
     _ = Peers.accounts.swap_remove("temp")
     for (command, lists) in [("plan", 2), ("sync", 2), ("plan", 1), ("sync", 1)] {
       since = checkpoint()
-      expect run_with(command, "").exit_code == 0
+      expect run_command("{command} roster.csv --state state").exit_code == 0
       expect since.outgoing_calls("").size == lists * calls_to_list
     }
   })
@@ -1971,7 +1979,7 @@ test "the accounts are only listed again when one has gone missing" {
 test "a deletion isn't listed as done if the list missed the account, and the next one fails" {
   with_chain(() => {
     write_chain(bo_has_left)
-    expect sync("0s").exit_code == 3
+    expect sync("--wait 0s").exit_code == 3
 
     // This run sees the transfer confirmed, but can't delete the account.
     wait(Peers.transfer_time)
@@ -1980,7 +1988,7 @@ test "a deletion isn't listed as done if the list missed the account, and the ne
 
     Peers.upsets = [(1, :renames("lee", "bo")), (2, :only_gives(404))]
     run = sync()
-    expect run.exit_code == 1 and lines_for_bo(run) == ["Bo Lee (E2, lee) left on 2026-12-31"]
+    expect run.exit_code == 1 and lines_for("Bo", run) == ["Bo Lee (E2, lee) left on 2026-12-31"]
   })
 }
 
@@ -1990,7 +1998,7 @@ test "a rename doesn't hide an account, even if its old username goes to someone
     expect sync().exit_code == 0
     write_chain(bo_li)
     Peers.upsets = [(1, :renames("lee", "bo")), (1, :renames("zed", "lee"))]
-    expect sync().exit_code == 0 and usernames_of("E2") == ["bo"]
+    expect sync().exit_code == 0 and Peers.usernames_of("E2") == ["bo"]
   })
 }
 
@@ -2005,7 +2013,7 @@ test "a run stops early if list after list lacks another account" {
     write_chain(bo_has_left)
     run = sync()
     expect run.exit_code == 1 and run.stderr.contains("stopped early: accounts keep going missing")
-    expect sync().exit_code == 0 and usernames_of("E2").is_empty()
+    expect sync().exit_code == 0 and Peers.usernames_of("E2").is_empty()
   })
 }
 
@@ -2055,8 +2063,11 @@ fn sync_despite(upset: Upset, calls: Int, stake: Stake) -> CommandResult {
   Peers.upsets.clear()
 
   expect since.outgoing_calls("POST /accounts").size == since.outgoing_calls("POST /accounts/").size
-  if stake is :leaver and run.exit_code == 0 { expect usernames_of("E2").is_empty() }
-  if run.stdout.contains("done     delete the account") { expect usernames_of("E2").is_empty() }
+  if stake is :leaver and run.exit_code == 0 { expect Peers.usernames_of("E2").is_empty() }
+  if run.stdout.contains("done     delete the account") {
+    expect Peers.usernames_of("E2").is_empty()
+  }
+
   if not stake.has_id { expect run.exit_code != 0 }
   run
 }
@@ -2072,7 +2083,7 @@ test "whenever a known account is renamed, nothing is created and no leaver is o
     // A run may be stuck on a successor's old username, which the next one mends.
     if from == "lee" { expect run.exit_code == stake.exit_code }
     expect sync().exit_code == stake.exit_code
-    expect usernames_of("E3").map(username => Peers.accounts[username].documents)
+    expect Peers.usernames_of("E3").map(username => Peers.accounts[username].documents)
       == [if stake is :leaver { 15 } else { 3 }]
   })
 }
@@ -2110,13 +2121,13 @@ test "a promotion over someone's head moves the documents, and is stuck until th
     set_up_department()
     promote_ada_over_bo(has_column: each(true, false))
     run = sync()
-    expect run.exit_code == 1 and lines_for_bo(run).last() == stuck_on_circle
+    expect run.exit_code == 1 and lines_for("Bo", run).last() == stuck_on_circle
     expect Peers.accounts["cy"].sign_in is :blocked and Peers.accounts["ada"].documents == 14
-    expect managers_of(["bo", "ada"]) == ["cy", "bo"] and run.stdout.ends_with(" 1 stuck\n")
+    expect Peers.managers_of(["bo", "ada"]) == ["cy", "bo"] and run.stdout.ends_with(" 1 stuck\n")
 
     promote_ada_over_bo(has_column: true, manager_of_ada: "")
     expect sync().exit_code == 0 and not Peers.accounts.has("cy")
-    expect managers_of(["bo", "ada"]) == ["ada", "nobody"]
+    expect Peers.managers_of(["bo", "ada"]) == ["ada", "nobody"]
   })
 }
 
@@ -2130,16 +2141,17 @@ test "a circle comes ahead of any waiting, and of a manager who is already set" 
       else => Peers.accounts["bo"].manager = "ada"
     }
 
-    manager = managers_of(["bo"])
-    for run in [plan(), sync()] { expect lines_for_bo(run).last() == stuck_on_circle }
-    expect managers_of(["bo"]) == manager
+    manager = Peers.managers_of(["bo"])
+    for run in [plan(), sync()] { expect lines_for("Bo", run).last() == stuck_on_circle }
+    expect Peers.managers_of(["bo"]) == manager
   })
 }
 
 test "a circle that the manager fields make by themselves is copied as before" {
   with_office(() => {
     write_roster(["E1,Cy,Young,E2,2015-04-01,", "E2,Bo,Lee,E1,2016-01-01,"])
-    expect sync().exit_code == 0 and managers_of(["cy.young", "bo.lee"]) == ["bo.lee", "cy.young"]
+    expect sync().exit_code == 0
+      and Peers.managers_of(["cy.young", "bo.lee"]) == ["bo.lee", "cy.young"]
   })
 }
 
@@ -2198,7 +2210,7 @@ test "a newcomer gets the username that they prefer, and keeps it when the field
 
     first = sync()
     expect first.exit_code == 0 and Peers.accounts.keys() == ["cy", "ivan.petrov", "ada.king"]
-    expect managers_of(["ivan.petrov", "ada.king"]) == ["cy", "cy"]
+    expect Peers.managers_of(["ivan.petrov", "ada.king"]) == ["cy", "cy"]
 
     write_preferences(ivan: "vanya", ada: "not valid")
     (accounts, ledger) = (copy Peers.accounts, read_file("state/ledger.json"))
@@ -2268,7 +2280,7 @@ test "someone whose invented username is refused gets the one that they then pre
     write_preferences(others: ["{maria}lupe"])
     expect plan().stdout.contains("(E4, lupe) is staying\n  pending  create the account\n")
     expect sync().exit_code == 0 and Peers.username_of("E4") == "lupe"
-    expect managers_of(["lupe"]) == ["cy"]
+    expect Peers.managers_of(["lupe"]) == ["cy"]
   })
 }
 
@@ -2319,7 +2331,7 @@ test "a preferred username that's anyone else's, or ever was, is stuck and never
     field = each("CY", "ivan.petrov", "Ada.King", "desk", "gone")
     write_roster([chief] + ended + ["E9,Flo,New,E1,2026-09-01,,,{field}"])
     asked = Peers.changes_asked
-    for run in [plan(), sync(), run_with("sync", "--confirm E9")] {
+    for run in [plan(), sync(), sync("--confirm E9")] {
       expect run.exit_code == 1 and Peers.changes_asked == asked
       expect run.stdout.contains("""
         Flo New (E9, no account) is staying
@@ -2356,7 +2368,7 @@ test "whatever fails, a preference that then changes gives nobody a second accou
 
     (ivan, ada) = (Peers.username_of("E2") else "vanya", Peers.username_of("E3") else "ada.king")
     write_preferences(ivan: "vanya")
-    expect run_with("sync", "--confirm E2 --confirm E3").exit_code == 0 and Peers.accounts.size == 3
+    expect sync("--confirm E2 --confirm E3").exit_code == 0 and Peers.accounts.size == 3
     expect Peers.username_of("E2") == ivan and Peers.username_of("E3") == ada
   })
 }
@@ -2400,15 +2412,15 @@ test "while an earlier try may have created an account, none is created under an
     match each(0..3) {
       0 => {
         Peers.add("vanya", "E2", "Иван Петров")
-        expect sync().exit_code == 0 and usernames_of("E2") == ["vanya"]
+        expect sync().exit_code == 0 and Peers.usernames_of("E2") == ["vanya"]
       }
       1 => {
         write_preferences(ivan: "vanya")
-        expect sync().exit_code == 0 and usernames_of("E2") == ["vanya"]
+        expect sync().exit_code == 0 and Peers.usernames_of("E2") == ["vanya"]
       }
       else => {
         write_preferences(ivan: "ivan")
-        expect run_with("sync", "--confirm E2").exit_code == 0 and usernames_of("E2") == ["ivan"]
+        expect sync("--confirm E2").exit_code == 0 and Peers.usernames_of("E2") == ["ivan"]
       }
     }
   })
@@ -2476,7 +2488,7 @@ test "an account that a failed run made isn't lost to a rename during the next o
     Peers.add("vanya", "E2", "Иван Петров")
     Peers.page_size = 2
     Peers.upsets = [(1, :renames("vanya", "bob"))]
-    expect sync().exit_code == 0 and usernames_of("E2") == ["bob"]
+    expect sync().exit_code == 0 and Peers.usernames_of("E2") == ["bob"]
   })
 }
 
@@ -2488,7 +2500,7 @@ test "a run that stops early leaves no try for a creation that it never sent" {
 
     Peers.only_status = none
     write_preferences(ivan: "ivan", ada: "countess")
-    expect sync().stdout.lines().has(may_have_vanya) and usernames_of("E3") == ["countess"]
+    expect sync().stdout.lines().has(may_have_vanya) and Peers.usernames_of("E3") == ["countess"]
   })
 }
 
@@ -2518,35 +2530,13 @@ table Field | text: Str | username: Str | complaint: Str {
   invalid   | "i p"     | ""            | "i p isn't a valid username"
 }
 
-type Fate = made | refused | failed | killed | only_planned | no_token
+type CreationFate = Fate
+  where it is :whole | :creations_refused | :creations_fail | :killed_creating | :only_planned
+    | :no_token
 
 // `is_made_late` is whether the directory then acts on a call that it never answered.
-data Go { field: Field, fate: Fate, is_confirmed: Bool, is_made_late: Bool }
+data Go { field: Field, fate: CreationFate, is_confirmed: Bool, is_made_late: Bool }
 type Goes = List<Go> where it.size <= 6
-
-// Returns the report, and whether a creation was sent.
-fn Go.run(self) -> (Text, Bool) {
-  write_preferences(ivan: @field.text)
-  Peers.creation_replies = match @fate {
-    :refused => [FakeResponse { status: 400 }]
-    :failed => [FakeResponse { status: 500 }]
-    :killed => [FakeResponse { status: 500, delay_ms: 5000 }]
-    else => []
-  }
-
-  settings = if @fate is :no_token { "DIRECTORY_TOKEN= " } else { "" }
-  command = if @fate is :only_planned { "plan" } else { "sync" }
-  options = if @is_confirmed { "--confirm E2" } else { "--confirm E1" }
-  asked = Peers.changes_asked
-  process = start_command("{settings}{command} roster.csv --state state {options}")
-  if @fate is :killed {
-    wait(1s)
-    process.signal(:kill)
-  }
-
-  _ = process.wait_for_exit(1h)
-  (process.stdout(), Peers.changes_asked > asked)
-}
 
 test "through any failures and preferences, a creation is sent just if it can't be a second" (
   goes: Goes,
@@ -2554,7 +2544,10 @@ test "through any failures and preferences, a creation is sent just if it can't 
   with_chief_and_ada(() => {
     var unanswered: Text? = none
     for go in goes {
-      (report, was_sent) = go.run()
+      write_preferences(ivan: go.field.text)
+      asked = Peers.changes_asked
+      report = go.fate.run(confirmed: if go.is_confirmed { "E2" } else { "E1" }).stdout()
+      was_sent = Peers.changes_asked > asked
       if go.fate is :no_token { continue }
 
       earlier = if go.is_confirmed { none } else { unanswered }
@@ -2572,22 +2565,24 @@ test "through any failures and preferences, a creation is sent just if it can't 
       }
 
       if go.fate is not :only_planned { unanswered = earlier }
-      if was_sent and go.fate is :failed | :killed { unanswered = go.field.username }
-      if go.is_made_late and unanswered is some(username) and usernames_of("E2").is_empty() {
+      if was_sent and go.fate is :creations_fail | :killed_creating {
+        unanswered = go.field.username
+      }
+
+      if go.is_made_late and unanswered is some(username) and Peers.usernames_of("E2").is_empty() {
         Peers.add(username, "E2", "Иван Петров")
       }
 
-      if not usernames_of("E2").is_empty() { break }
+      if not Peers.usernames_of("E2").is_empty() { break }
     }
 
     // Once his account has been seen, no try holds up the one that replaces it.
-    if usernames_of("E2") is [username] {
-      Peers.creation_replies = []
+    if Peers.usernames_of("E2") is [username] {
       write_preferences(ivan: "petrov")
-      expect sync().exit_code == 0 and usernames_of("E2") == [username]
+      expect sync().exit_code == 0 and Peers.usernames_of("E2") == [username]
 
       _ = Peers.accounts.swap_remove(username)
-      expect sync().exit_code == 0 and usernames_of("E2") == ["petrov"]
+      expect sync().exit_code == 0 and Peers.usernames_of("E2") == ["petrov"]
     }
   })
 }
@@ -2749,7 +2744,7 @@ test "whatever fails, a leaver's documents reach the person he names, and never 
     _ = simulate(() => sync())
     expect sync().exit_code == 0 and not Peers.accounts.has("bo")
     expect Peers.accounts["ada"].documents == 17 and Peers.accounts["cy"].documents == 2
-    expect managers_of(["ada", "ed", "temp"]) == ["cy", "ada", "ada"]
+    expect Peers.managers_of(["ada", "ed", "temp"]) == ["cy", "ada", "ada"]
   })
 }
 
@@ -2915,7 +2910,7 @@ test "a roster that changes during transfers never loses a document" (history: H
 
     for at, office in history {
       office.write()
-      exit_code = sync("0s").exit_code
+      exit_code = sync("--wait 0s").exit_code
       expect if has_stuck_account(history[..at + 1]) { exit_code == 1 } else { exit_code is 0 | 3 }
       wait(40s)
     }
@@ -2953,7 +2948,7 @@ test "whoever is named, and however that changes, documents only go to those who
       })
 
       write_roster(rows)
-      expect sync("0s").exit_code != 2 and sync("0s").stderr == ""
+      expect sync("--wait 0s").exit_code != 2 and sync("--wait 0s").stderr == ""
       for _, account in Peers.accounts {
         transfer = account.running_transfer() else continue
         expect rows.any(row => {
