@@ -53,6 +53,41 @@ fn write_roster(rows: [Text]) {
   Peers.rows = rows.map(row => row.split(',').map(cell => "{cell}"))
 }
 
+// Writes the roster again, with these rows in place of all of those people's, or added.
+fn change_rows(changed: [Text]) {
+  ids = changed.map(row => row.cut(',').0)
+  kept = Peers.rows.filter(cells => not ids.has(cells[0])).map(cells => cells.join(","))
+  write_roster((kept + changed).sorted_by(row => row.cut(',').0))
+}
+
+// Cy manages Bo, who manages Ada, who manages Di. They have the same ids in every scene.
+const cy_stays: Text = "E1,Cy,Young,,2015-04-01,"
+const bo_stays: Text = "E2,Bo,Lee,E1,2016-01-01,"
+const bo_has_resigned: Text = "E2,Bo,Lee,E1,2016-01-01,2027-06-30"
+const ada_stays: Text = "E3,Ada,King,E2,2019-01-01,"
+const ada_has_left: Text = "E3,Ada,King,E2,2019-01-01,2027-02-28"
+const di_stays: Text = "E4,Di,New,E3,2020-01-01,"
+
+// The usual roster for a closing. Ada's documents and her report have to go past Bo, to Cy.
+const team: [Text] = [cy_stays, bo_has_resigned, ada_has_left, di_stays]
+
+// Writes this roster, and gives each person on it an account such as `cy`, under their manager's.
+// Bo has 5 documents, Ada has 12 and nobody else has any.
+fn set_up_staff(rows: [Text]) {
+  write_roster(rows)
+  usernames = Map.of(Peers.rows, cells => (cells[0], cells[1].lower_ascii()))
+  for cells in Peers.rows {
+    username = usernames[cells[0]]
+    documents = match username {
+      "bo" => 5
+      "ada" => 12
+      else => 0
+    }
+
+    Peers.add(username, cells[0], "{cells[1]} {cells[2]}", usernames.get(cells[3]), documents)
+  }
+}
+
 // Returns the heading of the first person with this given name, followed by their steps.
 fn lines_for(name: Str, run: CommandResult) -> List<Text> {
   lines = run.stdout.lines().map(line => "{line}")
@@ -105,10 +140,10 @@ fn Fate.run(self, confirmed: Str) -> HostProcess {
 
 test "plan finds each person's account, on whichever page it is" {
   with_office(() => {
-    write_roster(["E1,Ada,King,,2020-01-01,"])
+    write_roster(["E3,Ada,King,,2020-01-01,"])
     for number in 0..7 { Peers.add("printer{number}", none, "Printer") }
-    Peers.add("queen.ada", "E1", "Ada King")
-    expect plan().stdout.contains("Ada King (E1, queen.ada) is staying")
+    Peers.add("queen.ada", "E3", "Ada King")
+    expect plan().stdout.contains("Ada King (E3, queen.ada) is staying")
   })
 }
 
@@ -119,9 +154,9 @@ test "a missing or invalid roster is refused" {
       stderr: "handover: \"roster.csv\": no such file or folder\n",
     }
 
-    write_roster(["E1,,,,2020-01-01,"])
+    write_roster(["E3,,,,2020-01-01,"])
     expect plan()
-      == CommandResult { exit_code: 2, stderr: "handover: the roster is invalid: E1 has no name\n" }
+      == CommandResult { exit_code: 2, stderr: "handover: the roster is invalid: E3 has no name\n" }
   })
 }
 
@@ -163,7 +198,7 @@ test "a no-break space is no name, and hides no overlap" {
 
 test "a directory that can't be read is reported" {
   with_office(() => {
-    write_roster(["E1,Ada,King,,2020-01-01,"])
+    write_roster(["E3,Ada,King,,2020-01-01,"])
     set_peer("directory", each(:down, :stall, :status(401), :status(404), :status(500)))
     run = plan()
     expect run.exit_code == 2 and run.stdout == ""
@@ -173,7 +208,7 @@ test "a directory that can't be read is reported" {
 
 test "a list that never ends, or lacks a count of documents, is refused" {
   with_office(() => {
-    write_roster(["E1,Ada,King,,2020-01-01,"])
+    write_roster(["E3,Ada,King,,2020-01-01,"])
     (documents, complaint) = each((`"documents":0,`, "listed ada twice"), ("", "documents"))
     fields = `"username":"ada","name":"Ada","sign_in":"allowed","version":1`
     set_peer_behavior("directory", Behavior { body: "\{\"accounts\":[\{{documents}{fields}\}]\}" })
@@ -184,7 +219,7 @@ test "a list that never ends, or lacks a count of documents, is refused" {
 
 test "a ledger is never started by accident, or over another one" {
   with_office(() => {
-    write_roster(["E1,Ada,King,,2020-01-01,"])
+    write_roster(["E3,Ada,King,,2020-01-01,"])
     mistyped = run_command("plan roster.csv --state stale")
     expect mistyped.exit_code == 2 and mistyped.stderr.contains("it has no ledger")
 
@@ -201,18 +236,18 @@ test "a ledger is never started by accident, or over another one" {
 test "plan lists each person's steps, and changes nothing" {
   with_office(() => {
     write_roster([
-      "E1,Ada,King,,2020-01-01,",
-      "E2,Bo,Li,,2027-04-01,",
-      "E3,Cy,Young,,2020-01-01,2021-01-01",
+      "E3,Ada,King,,2020-01-01,",
+      "E2,Bo,Lee,,2027-04-01,",
+      "E1,Cy,Young,,2020-01-01,2021-01-01",
     ])
     Peers.add("ada.king", "C7", "Someone Else")
     (ledger_before, since) = (read_file("state/ledger.json"), checkpoint())
     expected = """
-      Ada King (E1, ada.king2) is staying
+      Ada King (E3, ada.king2) is staying
         pending  create the account
-      Bo Li (E2, no account) starts on 2027-04-01
+      Bo Lee (E2, no account) starts on 2027-04-01
         later    create the account: on 2027-04-01
-      Cy Young (E3, no account) left on 2021-01-01
+      Cy Young (E1, no account) left on 2021-01-01
       ada.king isn't on the roster
       Steps: 0 done, 1 pending, 1 later, 0 stuck
 
@@ -225,7 +260,7 @@ test "plan lists each person's steps, and changes nothing" {
 
 test "a name can't forge a line of the report" {
   with_office(() => {
-    write_roster(["E1,\"Ada\n  done\u{1b}\",King,,2028-01-01,"])
+    write_roster(["E3,\"Ada\n  done\u{1b}\",King,,2028-01-01,"])
     expect plan().stdout.starts_with("Ada\u{fffd}  done\u{fffd} King")
   })
 }
@@ -233,12 +268,12 @@ test "a name can't forge a line of the report" {
 // ## Newcomers
 
 fn write_namesakes() {
-  write_roster(["E1,Ada,King,,2020-01-01,", "E2,Ada,King,,2027-03-01,"])
+  write_roster(["E3,Ada,King,,2020-01-01,", "E9,Ada,King,,2027-03-01,"])
 }
 
 test "a newcomer gets an account on their first day, and a second run changes nothing" {
   with_office(() => {
-    write_roster(["E1,Ada,King,,2027-03-02,"])
+    write_roster(["E3,Ada,King,,2027-03-02,"])
     expect sync().exit_code == 0 and Peers.accounts.is_empty()
 
     wait(24h)
@@ -264,7 +299,7 @@ test "a username stays taken after an administrator deletes its account" {
 test "a username stays taken if its account was gone before the first run, but is still named" {
   with_office(() => {
     gone = each("ada.king", "Ada.King")
-    Peers.add("bo", "E3", "Bo Li")
+    Peers.add("bo", "E2", "Bo Lee")
     if each(true, false) {
       Peers.accounts["bo"].manager = gone
     } else {
@@ -277,11 +312,11 @@ test "a username stays taken if its account was gone before the first run, but i
     }
 
     // This run removes Bo's manager, so the next one can only know of the name from the ledger.
-    write_roster(["E3,Bo,Li,,2020-01-01,", "E1,Ada,King,,2027-03-02,"])
+    write_roster(["E2,Bo,Lee,,2020-01-01,", "E3,Ada,King,,2027-03-02,"])
     expect sync().exit_code == 0
 
     wait(24h)
-    expect sync().exit_code == 0 and Peers.username_of("E1") == "ada.king2"
+    expect sync().exit_code == 0 and Peers.username_of("E3") == "ada.king2"
   })
 }
 
@@ -320,8 +355,8 @@ test "of two runs at once, one is turned away" {
 
 test "a new name is copied to the account, which keeps its username" {
   with_office(() => {
-    Peers.add("ada.byron", "E1", "Ada Byron")
-    write_roster(["E1,Ada,King,,2020-01-01,"])
+    Peers.add("ada.byron", "E3", "Ada Byron")
+    write_roster(["E3,Ada,King,,2020-01-01,"])
     expect sync().exit_code == 0
     expect Peers.accounts.size == 1 and Peers.accounts["ada.byron"].name == "Ada King"
   })
@@ -329,8 +364,8 @@ test "a new name is copied to the account, which keeps its username" {
 
 test "between two contracts an account is blocked and kept" {
   with_office(() => {
-    Peers.add("ada", "E1", "Ada King", documents: 5)
-    write_roster(["E1,Ada,King,,2020-01-01,2027-03-01", "E1,Ada,King,,2027-03-03,"])
+    Peers.add("ada", "E3", "Ada King", documents: 5)
+    write_roster(["E3,Ada,King,,2020-01-01,2027-03-01", "E3,Ada,King,,2027-03-03,"])
     for expected in [SignIn.allowed, :blocked, :allowed] {
       expect sync().exit_code == 0
       expect Peers.accounts["ada"].sign_in == expected and Peers.accounts["ada"].documents == 5
@@ -341,8 +376,8 @@ test "between two contracts an account is blocked and kept" {
 
 test "the day ends at midnight where the command runs" {
   with_office(time_zone: "HST10", () => {
-    Peers.add("ada", "E1", "Ada King")
-    write_roster(["E1,Ada,King,,2020-01-01,2027-02-28"])
+    Peers.add("ada", "E3", "Ada King")
+    write_roster(["E3,Ada,King,,2020-01-01,2027-02-28"])
     _ = sync()
     expect Peers.accounts["ada"].sign_in is :allowed
 
@@ -354,9 +389,9 @@ test "the day ends at midnight where the command runs" {
 
 test "an administrator's suspension is never lifted" {
   with_office(() => {
-    Peers.add("ada", "E1", "Ada King")
+    Peers.add("ada", "E3", "Ada King")
     Peers.set_sign_in("ada", :suspended)
-    write_roster(["E1,Ada,King,,2020-01-01,2027-02-01", "E1,Ada,King,,2027-03-02,"])
+    write_roster(["E3,Ada,King,,2020-01-01,2027-02-01", "E3,Ada,King,,2027-03-02,"])
     expect sync().exit_code == 0
 
     wait(24h)
@@ -367,16 +402,16 @@ test "an administrator's suspension is never lifted" {
 
 test "leavers are blocked before anything else is done" {
   with_office(() => {
-    Peers.add("bo", "E2", "Bo Li")
-    write_roster(["E1,Ada,King,,2020-01-01,", "E2,Bo,Li,,2020-01-01,2027-02-28"])
+    Peers.add("bo", "E2", "Bo Lee")
+    write_roster(["E3,Ada,King,,2020-01-01,", "E2,Bo,Lee,,2020-01-01,2027-02-28"])
     expect sync().stderr.starts_with("bo: block sign-in\n")
   })
 }
 
 test "a block still comes first if it has to be tried again, or follows a cancellation" {
   with_office(() => {
-    Peers.add("bo", "E2", "Bo Li")
-    write_roster(["E1,Ada,King,,2020-01-01,", "E2,Bo,Li,,2020-01-01,2027-02-28"])
+    Peers.add("bo", "E2", "Bo Lee")
+    write_roster(["E3,Ada,King,,2020-01-01,", "E2,Bo,Lee,,2020-01-01,2027-02-28"])
     if each(true, false) {
       set_peer_behavior("directory", Behavior { path: "/accounts/bo", response: :status(403) })
     } else {
@@ -395,9 +430,9 @@ test "a block still comes first if it has to be tried again, or follows a cancel
 
 test "an account that can't be changed holds up nobody else" {
   with_office(() => {
-    Peers.add("ada", "E1", "Ada Byron")
+    Peers.add("ada", "E3", "Ada Byron")
     Peers.add("bo", "E2", "Bo")
-    write_roster(["E1,Ada,King,,2020-01-01,", "E2,Bo,Li,,2020-01-01,"])
+    write_roster(["E3,Ada,King,,2020-01-01,", "E2,Bo,Lee,,2020-01-01,"])
     set_peer_behavior("directory", Behavior {
       path: "/accounts/ada",
       response: :status(each(403, 500)),
@@ -405,14 +440,14 @@ test "an account that can't be changed holds up nobody else" {
 
     run = sync()
     expect run.exit_code == 1 and run.stdout.contains("stuck    set the name: tried 3 times, and ")
-    expect Peers.accounts["bo"].name == "Bo Li"
+    expect Peers.accounts["bo"].name == "Bo Lee"
   })
 }
 
 test "a change that's accepted and ignored isn't listed as done" {
   with_office(() => {
-    Peers.add("ada", "E1", "Ada Byron")
-    write_roster(["E1,Ada,King,,2020-01-01,"])
+    Peers.add("ada", "E3", "Ada Byron")
+    write_roster(["E3,Ada,King,,2020-01-01,"])
     Peers.ignores_changes = true
     run = sync()
     expect run.exit_code == 1 and run.stdout.contains("accepted it, but it didn't take effect")
@@ -421,10 +456,10 @@ test "a change that's accepted and ignored isn't listed as done" {
 
 test "a reply about another account isn't taken for this one's" {
   with_office(() => {
-    Peers.add("ada", "E1", "Ada Byron")
-    write_roster(["E1,Ada,King,,2020-01-01,"])
+    Peers.add("ada", "E3", "Ada Byron")
+    write_roster(["E3,Ada,King,,2020-01-01,"])
     Peers.ignores_changes = true  // This keeps the version, so that each try gets the same reply.
-    fields = `"employee_id":"E1","name":"Ada King","sign_in":"allowed","documents":0,"version":9`
+    fields = `"employee_id":"E3","name":"Ada King","sign_in":"allowed","documents":0,"version":9`
     set_peer_behavior("directory", Behavior {
       path: "/accounts/ada",
       body: "\{\"username\":\"bo\",{fields}\}",
@@ -441,45 +476,25 @@ test "a reply about another account isn't taken for this one's" {
 test "newcomers get their managers, in whatever order they're listed" {
   with_office(() => {
     write_roster([
-      "E1,Ada,King,E2,2020-01-01,", "E2,Bo,Li,E3,2020-01-01,2028-01-01", "E3,Cy,Young,,2020-01-01,",
+      "E3,Ada,King,E2,2020-01-01,", "E2,Bo,Lee,E1,2020-01-01,2028-01-01",
+      "E1,Cy,Young,,2020-01-01,",
     ])
     expect sync().exit_code == 0
-    expect Peers.accounts.map((_, account) => account.manager) == ["bo.li", "cy.young", none]
+    expect Peers.accounts.map((_, account) => account.manager) == ["bo.lee", "cy.young", none]
   })
 }
 
 test "a manager is removed when the roster names none" {
   with_office(() => {
-    Peers.add("ada", "E1", "Ada King", manager: "bo")
-    write_roster(["E1,Ada,King,,2020-01-01,"])
+    Peers.add("ada", "E3", "Ada King", manager: "bo")
+    write_roster(["E3,Ada,King,,2020-01-01,"])
     expect sync().exit_code == 0 and Peers.accounts["ada"].manager is none
   })
 }
 
-// Ada has left. Her manager Bo has resigned, and Bo's manager Cy is staying. Di reports to Ada.
-const team: [Text] = [
-  "E1,Ada,King,E2,2020-01-01,2027-02-28",
-  "E2,Bo,Li,E3,2020-01-01,2027-06-30",
-  "E3,Cy,Young,,2020-01-01,",
-  "E4,Di,Ross,E1,2020-01-01,",
-]
-
-fn set_up_team() {
-  Peers.add("ada", "E1", "Ada King", manager: "bo", documents: 12)
-  Peers.add("bo", "E2", "Bo Li", manager: "cy")
-  Peers.add("cy", "E3", "Cy Young")
-  Peers.add("di", "E4", "Di Ross", manager: "ada")
-  write_roster(team)
-}
-
-// Writes the team's roster with one person's row replaced.
-fn change_row(changed: Str) {
-  write_roster(team.map(row => if row.cut(',').0 == changed.cut(',').0 { changed } else { row }))
-}
-
 test "a leaver's reports go past a manager who has resigned, even those not on the roster" {
   with_office(() => {
-    set_up_team()
+    set_up_staff(team)
     Peers.add("contractor", none, "Ed Contractor", manager: "ada")
     expect plan().stdout.contains("hand over reports: waiting for 2 accounts to get a new manager")
     expect sync().stdout.contains("done     hand over reports")
@@ -489,12 +504,12 @@ test "a leaver's reports go past a manager who has resigned, even those not on t
 
 test "with no successor, a leaver is blocked and keeps everything" {
   with_office(() => {
-    set_up_team()
-    change_row("E3,Cy,Young,,2020-01-01,2030-01-01")
+    set_up_staff(team)
+    change_rows(["E1,Cy,Young,,2015-04-01,2030-01-01"])
     run = sync()
     expect run.exit_code == 1
     expect run.stdout.contains(
-      "stuck    set the manager: no manager above Ada King (E1) is staying"
+      "stuck    set the manager: no manager above Ada King (E3) is staying"
     )
     expect Peers.accounts["ada"].sign_in is :blocked and Peers.accounts["ada"].documents == 12
     expect Peers.accounts["di"].manager == "ada"
@@ -503,7 +518,7 @@ test "with no successor, a leaver is blocked and keeps everything" {
 
 test "a manager who isn't on the roster is reported" {
   with_office(() => {
-    write_roster(["E1,Ada,King,E9,2020-01-01,"])
+    write_roster(["E3,Ada,King,E9,2020-01-01,"])
     run = sync()
     expect run.exit_code == 1 and run.stdout.contains("set the manager: E9 isn't on the roster")
   })
@@ -513,7 +528,7 @@ test "a manager who isn't on the roster is reported" {
 
 test "a slow transfer is left running, and a later run picks it up" {
   with_office(() => {
-    set_up_team()
+    set_up_staff(team)
     Peers.transfer_time = 1h
     since = checkpoint()
     first = sync()
@@ -530,7 +545,7 @@ test "a slow transfer is left running, and a later run picks it up" {
 
 test "a transfer that fails is started again" {
   with_office(() => {
-    set_up_team()
+    set_up_staff(team)
     Peers.failures_to_come = 2
     expect sync().exit_code == 0 and Peers.accounts["cy"].documents == 12
   })
@@ -538,16 +553,10 @@ test "a transfer that fails is started again" {
 
 test "a transfer is canceled when its recipient resigns" {
   with_office(() => {
-    set_up_team()
+    set_up_staff(team)
     expect sync("--wait 0s").exit_code == 3
 
-    write_roster([
-      team[0],
-      team[1],
-      "E3,Cy,Young,E5,2020-01-01,2028-01-01",
-      team[3],
-      "E5,Eve,Top,,2020-01-01,",
-    ])
+    change_rows(["E1,Cy,Young,E6,2015-04-01,2028-01-01", "E6,Eve,Top,,2020-01-01,"])
     expect sync().exit_code == 0
     expect Peers.accounts["cy"].documents == 0 and Peers.accounts["eve.top"].documents == 12
   })
@@ -555,10 +564,10 @@ test "a transfer is canceled when its recipient resigns" {
 
 test "a transfer is canceled when the leaver is rehired" {
   with_office(() => {
-    set_up_team()
+    set_up_staff(team)
     expect sync("--wait 0s").exit_code == 3
 
-    write_roster(team + ["E1,Ada,King,E2,2027-03-01,"])
+    write_roster(team + ["E3,Ada,King,E2,2027-03-01,"])
     expect sync().exit_code == 0
     wait(1h)
     expect sync().exit_code == 0
@@ -569,12 +578,12 @@ test "a transfer is canceled when the leaver is rehired" {
 
 test "a transfer is canceled when its owner vanishes from the roster, or a nearer manager stays" {
   with_office(() => {
-    set_up_team()
+    set_up_staff(team)
     expect sync("--wait 0s").exit_code == 3
 
-    (rows, documents) = each(
-      (copy team[1..], [12, 0, 0]),
-      ([team[0], "E2,Bo,Li,E3,2020-01-01,"] + team[2..], [0, 12, 0]),
+    (rows, documents) = each<(List<Text>, List<Int>)>(
+      ([cy_stays, bo_has_resigned, di_stays], [12, 5, 0]),
+      ([cy_stays, bo_stays, ada_has_left, di_stays], [0, 17, 0]),
     )
     write_roster(rows)
     expect sync().stderr.starts_with("ada: cancel the transfer to cy\n")
@@ -587,7 +596,7 @@ test "a transfer is canceled when its owner vanishes from the roster, or a neare
 
 test "an administrator's transfer is left to run, whoever it's from and to" {
   with_office(() => {
-    set_up_team()
+    set_up_staff(team)
     (from, to) = (each("ada", "bo", "di"), each("bo", "cy"))
     Peers.start_by_hand(from, to, samples.today().start_of_day() + 12h)
     expect not sync().stdout.contains("cancel")
@@ -597,7 +606,7 @@ test "an administrator's transfer is left to run, whoever it's from and to" {
 
 test "a successor who can't sign in is waited for" {
   with_office(() => {
-    set_up_team()
+    set_up_staff(team)
     Peers.set_sign_in("cy", :suspended)
     expect sync().stdout.contains("transfer documents: waiting for Cy Young to be able to sign in")
     expect Peers.transfers_started == 0
@@ -606,7 +615,7 @@ test "a successor who can't sign in is waited for" {
 
 test "a leaver's reports wait for a successor who can't sign in, on the roster or not" {
   with_office(() => {
-    set_up_team()
+    set_up_staff(team)
     Peers.add("contractor", none, "Ed Contractor", manager: "ada")
     Peers.set_sign_in("cy", :suspended)
     run = sync()
@@ -621,16 +630,16 @@ test "a leaver's reports wait for a successor who can't sign in, on the roster o
 
 test "a suspended manager still gets the reports that the roster gives them" {
   with_office(() => {
-    set_up_team()
+    set_up_staff(team)
     Peers.set_sign_in("cy", :suspended)
-    change_row("E4,Di,Ross,E3,2020-01-01,")
+    change_rows(["E4,Di,New,E1,2020-01-01,"])
     expect sync().exit_code == 3 and Peers.accounts["di"].manager == "cy"
   })
 }
 
 test "a leaver whose suspension is lifted during their transfer is blocked" {
   with_office(() => {
-    set_up_team()
+    set_up_staff(team)
     Peers.transfer_time = 1h
     Peers.set_sign_in("ada", :suspended)
     run = sync_while(() => Peers.set_sign_in("ada", :allowed))
@@ -640,10 +649,10 @@ test "a leaver whose suspension is lifted during their transfer is blocked" {
 
 test "whatever a poll shows, a run leaves no step that it could have done" {
   with_office(() => {
-    set_up_team()
+    set_up_staff(team)
     Peers.transfer_time = 1h
     (sign_in, manager) = (each(SignIn.all), each("bo", "ada"))
-    (employee_id, recipient) = (each("E1", "E9"), each("cy", "bo"))
+    (employee_id, recipient) = (each("E3", "E9"), each("cy", "bo"))
     _ = sync_while(() => {
       ada = Peers.accounts["ada"]
       transfer = ada.transfer.map(running => Transfer { ..running, to: recipient })
@@ -658,7 +667,7 @@ test "whatever a poll shows, a run leaves no step that it could have done" {
 
 test "if the directory goes down during a transfer, what was done is still listed" {
   with_office(() => {
-    set_up_team()
+    set_up_staff(team)
     run = sync_while(() => set_peer("directory", :down))
     expect run.exit_code == 1 and run.stderr.contains("stopped early")
     expect run.stdout.contains("done     block sign-in")
@@ -674,7 +683,7 @@ const calls_to_close = 17
 
 test "a leaver is blocked, handed over and deleted, in that order" {
   with_office(() => {
-    set_up_team()
+    set_up_staff(team)
     since = checkpoint()
     run = sync()
     expect run.exit_code == 0 and not Peers.accounts.has("ada")
@@ -685,18 +694,18 @@ test "a leaver is blocked, handed over and deleted, in that order" {
       "di: set the manager to cy",
       "ada: delete the account",
     ]
-    expect run.stdout.starts_with("""
-      Ada King (E1, ada) left on 2027-02-28
-        done     block sign-in
-        done     hand over reports
-        done     transfer documents to cy
-        done     delete the account
-      Bo Li (E2, bo) leaves on 2027-06-30
+    expect run.stdout.contains("""
+      Bo Lee (E2, bo) leaves on 2027-06-30
         done     create the account
         done     allow sign-in
         done     set the name
         done     set the manager to cy
-        later    close the account: after 2027-06-30, handing over to Cy Young (E3)
+        later    close the account: after 2027-06-30, handing over to Cy Young (E1)
+      Ada King (E3, ada) left on 2027-02-28
+        done     block sign-in
+        done     hand over reports
+        done     transfer documents to cy
+        done     delete the account
       """)
     expect sync() == CommandResult { stdout: run.stdout }
   })
@@ -704,7 +713,7 @@ test "a leaver is blocked, handed over and deleted, in that order" {
 
 test "an account with no documents still waits for its transfer" {
   with_office(() => {
-    set_up_team()
+    set_up_staff(team)
     Peers.add_documents("ada", -12)
     expect sync("--wait 30s").exit_code == 3 and Peers.accounts.has("ada")
     expect sync().exit_code == 0 and not Peers.accounts.has("ada")
@@ -713,7 +722,7 @@ test "an account with no documents still waits for its transfer" {
 
 test "a confirmed transfer that leaves one document behind keeps the account" {
   with_office(() => {
-    set_up_team()
+    set_up_staff(team)
     Peers.immovable = 1
     run = sync()
     expect run.exit_code == 1 and Peers.accounts["ada"].documents == 1
@@ -723,7 +732,7 @@ test "a confirmed transfer that leaves one document behind keeps the account" {
 
 test "a deletion that's accepted and ignored isn't listed as done" {
   with_office(() => {
-    set_up_team()
+    set_up_staff(team)
     run = sync_while(() => { Peers.ignores_changes = true })
     expect run.exit_code == 1 and Peers.accounts.has("ada")
     expect run.stdout.contains(
@@ -734,7 +743,7 @@ test "a deletion that's accepted and ignored isn't listed as done" {
 
 test "a deletion is logged even if its reply is lost" {
   with_office(() => {
-    set_up_team()
+    set_up_staff(team)
     Peers.spoiled_reply = (3, FakeResponse { status: 0 })
     run = sync()
     expect run.exit_code == 0 and not Peers.accounts.has("ada")
@@ -744,7 +753,7 @@ test "a deletion is logged even if its reply is lost" {
 
 test "a document that arrives at any moment before the deletion is handed over too" {
   with_office(() => {
-    set_up_team()
+    set_up_staff(team)
     Peers.calls_until_upload = ("ada", each(0..calls_to_close))
     expect sync().exit_code == 0
     expect Peers.accounts["cy"].documents == 13 and not Peers.accounts.has("ada")
@@ -753,7 +762,7 @@ test "a document that arrives at any moment before the deletion is handed over t
 
 test "an administrator's transfer into a leaver's account is waited for, and passed on" {
   with_office(() => {
-    set_up_team()
+    set_up_staff(team)
     Peers.add("archive", none, "Archive", documents: 5)
     Peers.start_by_hand("archive", "ada", samples.today().start_of_day() + 10h)
     expect sync().stdout.contains("delete the account: waiting for a transfer into the account")
@@ -766,7 +775,7 @@ test "an administrator's transfer into a leaver's account is waited for, and pas
 
 test "a transfer into a leaver's account that starts while the run waits keeps the account" {
   with_office(() => {
-    set_up_team()
+    set_up_staff(team)
     Peers.add("archive", none, "Archive", documents: 5)
     run = sync_while(() => {
       Peers.start_by_hand("archive", "ada", samples.today().start_of_day() + 10h)
@@ -782,7 +791,7 @@ test "a transfer into a leaver's account that starts while the run waits keeps t
 
 test "a report that a leaver is given while the run waits is handed over too" {
   with_office(() => {
-    set_up_team()
+    set_up_staff(team)
     run = sync_while(() => Peers.add("temp", none, "Temp", manager: "ada"))
     expect run.exit_code == 0 and not Peers.accounts.has("ada")
     expect Peers.accounts["temp"].manager == "cy"
@@ -792,9 +801,9 @@ test "a report that a leaver is given while the run waits is handed over too" {
 test "an account that still reports to a leaver whose account is gone is handed over" {
   with_office(() => {
     username = each("ada", "Ada.King")
-    Peers.add(username, "E1", "Ada King")
-    Peers.add("cy", "E3", "Cy Young")
-    write_roster([team[0], team[1], team[2]])
+    Peers.add(username, "E3", "Ada King")
+    Peers.add("cy", "E1", "Cy Young")
+    write_roster([cy_stays, bo_has_resigned, ada_has_left])
     if each(true, false) {
       expect sync().exit_code == 0 and not Peers.accounts.has(username)
     } else {
@@ -812,8 +821,8 @@ test "an account that still reports to a leaver whose account is gone is handed 
 
 test "a report isn't moved from a deleted account that wasn't a leaver's alone" {
   with_office(() => {
-    set_up_team()
-    Peers.add("desk", each("E1", "E2"), "Front Desk")
+    set_up_staff(team)
+    Peers.add("desk", each("E3", "E2"), "Front Desk")
     Peers.transfer_time = 1h
     expect sync("--wait 0s").exit_code == 3
 
@@ -827,7 +836,7 @@ test "a report isn't moved from a deleted account that wasn't a leaver's alone" 
 
 test "someone who vanishes from the roster keeps their account" {
   with_office(() => {
-    set_up_team()
+    set_up_staff(team)
     write_roster([])
     untouched = copy Peers.accounts
     expect sync().stdout.contains("ada isn't on the roster") and Peers.accounts == untouched
@@ -836,11 +845,11 @@ test "someone who vanishes from the roster keeps their account" {
 
 test "all of a leaver's accounts are closed, into the first of their successor's" {
   with_office(() => {
-    set_up_team()
-    Peers.add("ada.admin", "E1", "Ada King", documents: 3)
+    set_up_staff(team)
+    Peers.add("ada.admin", "E3", "Ada King", documents: 3)
     (other, first) = each(("cy.admin", "cy"), ("admin.cy", "admin.cy"))
-    Peers.add(other, "E3", "Cy")
-    expect sync().exit_code == 0 and Peers.username_of("E1") is none
+    Peers.add(other, "E1", "Cy")
+    expect sync().exit_code == 0 and Peers.username_of("E3") is none
     expect Peers.accounts[first].documents == 15 and Peers.accounts["di"].manager == first
     expect Peers.accounts[other].name == "Cy Young"
   })
@@ -850,23 +859,23 @@ test "all of a leaver's accounts are closed, into the first of their successor's
 
 test "a rehire gets their username back under a new name, and a namesake never does" {
   with_office(() => {
-    write_roster(["E1,Ada,King,E3,2020-01-01,2027-03-01", team[2]])
+    write_roster(["E3,Ada,King,E1,2020-01-01,2027-03-01", cy_stays])
     expect sync().exit_code == 0
     wait(24h)
     expect sync().exit_code == 0 and not Peers.accounts.has("ada.king")
 
-    write_roster([team[2], "E9,Ada,King,E3,2027-03-02,"])
+    write_roster([cy_stays, "E9,Ada,King,E1,2027-03-02,"])
     expect sync().stdout.contains("Ada King (E9, ada.king2) is staying\n")
 
-    write_roster([team[2], "E1,Ada,Lovelace,E3,2027-03-02,"])
-    expect sync().stdout.contains("Ada Lovelace (E1, ada.king) is staying (rehired)\n")
-    expect Peers.accounts["ada.king"].employee_id == "E1"
+    write_roster([cy_stays, "E3,Ada,Lovelace,E1,2027-03-02,"])
+    expect sync().stdout.contains("Ada Lovelace (E3, ada.king) is staying (rehired)\n")
+    expect Peers.accounts["ada.king"].employee_id == "E3"
   })
 }
 
 test "a username that a poll showed with someone else is remembered, however the run ends" {
   with_office(() => {
-    set_up_team()
+    set_up_staff(team)
     Peers.transfer_time = 1h
     (is_given_back, goes_down) = (each(false, true), each(false, true))
     run = sync_while(() => {
@@ -887,19 +896,19 @@ test "a username that a poll showed with someone else is remembered, however the
 
     Peers.refuses_lists = false
     _ = Peers.accounts.swap_remove("ada")
-    write_roster(team + ["E1,Ada,King,E2,2027-03-01,"])
-    expect sync().exit_code == 0 and Peers.username_of("E1") == "ada.king"
+    write_roster(team + ["E3,Ada,King,E2,2027-03-01,"])
+    expect sync().exit_code == 0 and Peers.username_of("E3") == "ada.king"
   })
 }
 
 test "the transfer from when someone left before doesn't count when they leave again" {
   with_office(() => {
-    set_up_team()
+    set_up_staff(team)
     expect sync("--wait 0s").exit_code == 3
     wait(1h)
 
-    write_roster(team + ["E1,Ada,King,E2,2027-03-01,2027-03-01"])
-    expect sync().stdout.contains("Ada King (E1, ada) leaves on 2027-03-01 (rehired)\n")
+    write_roster(team + ["E3,Ada,King,E2,2027-03-01,2027-03-01"])
+    expect sync().stdout.contains("Ada King (E3, ada) leaves on 2027-03-01 (rehired)\n")
     expect Peers.accounts["ada"].transfer?.state == TransferState.confirmed
 
     wait(24h)
@@ -911,18 +920,18 @@ test "the transfer from when someone left before doesn't count when they leave a
 
 test "no handover is listed for an account deleted by hand, even after an earlier one" {
   with_office(() => {
-    set_up_team()
+    set_up_staff(team)
     (was_closed, mark) = each((false, ""), (true, " (rehired)"))
     if was_closed {
       expect sync().exit_code == 0 and not Peers.accounts.has("ada")
     }
 
-    write_roster(team + ["E1,Ada,King,E2,2027-03-01,2027-03-01"])
+    write_roster(team + ["E3,Ada,King,E2,2027-03-01,2027-03-01"])
     expect sync().exit_code == 0 and Peers.accounts.has("ada")
 
     _ = Peers.accounts.swap_remove("ada")
     wait(24h)
-    expect sync().stdout.starts_with("Ada King (E1, ada) left on 2027-03-01{mark}\nBo Li")
+    expect lines_for("Ada", sync()) == ["Ada King (E3, ada) left on 2027-03-01{mark}"]
   })
 }
 
@@ -1814,8 +1823,7 @@ test "an account with no id that looks like a leaver's is stuck for as long as i
 
 // ## Leavers whose closing is unusual
 
-const cy_young = "E1,Cy,Young,,2015-04-01,"
-const bo_lee_has_left = "E2,Bo,Lee,E1,2016-01-01,2026-12-31"
+const bo_gone = "E2,Bo,Lee,E1,2016-01-01,2026-12-31"
 
 fn add_cy_and_bo_lee(id_of_bo: Text?) {
   Peers.add("cy", "E1", "Cy Young")
@@ -1825,17 +1833,17 @@ fn add_cy_and_bo_lee(id_of_bo: Text?) {
 test "an account that's given its id late is closed with no steps, and its username is retired" {
   with_office(() => {
     add_cy_and_bo_lee(none)
-    write_roster([cy_young, "E2,Bo,Lee,E1,2016-01-01,"])
+    write_roster([cy_stays, "E2,Bo,Lee,E1,2016-01-01,"])
     expect sync().exit_code == 1
 
     Peers.accounts["bo.lee"].employee_id = "E2"
-    write_roster([cy_young, bo_lee_has_left])
+    write_roster([cy_stays, bo_gone])
     closed = sync()
     expect closed.exit_code == 0 and Peers.accounts.keys() == ["cy"]
     expect Peers.accounts["cy"].documents == 12
     expect lines_for("Bo", closed) == ["Bo Lee (E2, no account) left on 2026-12-31"]
 
-    write_roster([cy_young, bo_lee_has_left, "E2,Bo,Lee,E1,2027-01-04,"])
+    write_roster([cy_stays, bo_gone, "E2,Bo,Lee,E1,2027-01-04,"])
     rehired = sync()
     expect rehired.exit_code == 0
     expect lines_for("Bo", rehired)[0] == "Bo Lee (E2, bo.lee2) is staying (rehired)"
@@ -1845,7 +1853,7 @@ test "an account that's given its id late is closed with no steps, and its usern
 test "an account that looks like a leaver's and a newcomer's is stuck until both are confirmed" {
   with_office(() => {
     add_cy_and_bo_lee(none)
-    write_roster([cy_young, bo_lee_has_left, "E3,Bo,Lee,E1,2027-01-04,"])
+    write_roster([cy_stays, bo_gone, "E3,Bo,Lee,E1,2027-01-04,"])
     untouched = copy Peers.accounts
     creation = "  stuck    create the account: bo.lee has no employee id, and may be theirs"
     run = sync()
@@ -1873,7 +1881,7 @@ test "an account that looks like a leaver's and a newcomer's is stuck until both
 test "a leaver whose manager has no row is blocked, and has no manager above him" {
   with_office(() => {
     add_cy_and_bo_lee("E2")
-    write_roster([cy_young, "E2,Bo,Lee,E77,2016-01-01,2026-12-31"])
+    write_roster([cy_stays, "E2,Bo,Lee,E77,2016-01-01,2026-12-31"])
     run = sync()
     expect run.exit_code == 1 and Peers.transfers_started == 0
     expect Peers.accounts["bo.lee"].sign_in is :blocked
@@ -1892,10 +1900,10 @@ test "a leaver whose manager has no row is blocked, and has no manager above him
 test "a blocked leaver who is dropped from the roster stays blocked, and keeps his documents" {
   with_office(() => {
     add_cy_and_bo_lee("E2")
-    write_roster([cy_young, bo_lee_has_left])
+    write_roster([cy_stays, bo_gone])
     expect sync("--wait 0s").exit_code == 3
 
-    write_roster([cy_young])
+    write_roster([cy_stays])
     run = sync()
     expect run.exit_code == 0 and run.stderr == "bo.lee: cancel the transfer to cy\n"
     expect run.stdout.contains("bo.lee isn't on the roster\nSteps: ")
@@ -2658,7 +2666,7 @@ const changes_on_a_busy_day: [Str] = [
 
 // The next sync then makes those changes, which are of every kind.
 fn set_up_busy_day() {
-  set_up_team()
+  set_up_staff(team)
   Peers.add("temp", none, "Temp", manager: "ada")
   Peers.accounts["temp"].transfer = Transfer {
     id: "t0",
@@ -2670,7 +2678,7 @@ fn set_up_busy_day() {
   Peers.accounts["bo"].name = "Bo"
   Peers.set_sign_in("di", :blocked)
   Peers.transfer_time = 1s
-  write_roster(team + ["E5,Eve,Top,E3,2027-03-01,"])
+  write_roster(team + ["E6,Eve,Top,E1,2027-03-01,"])
 }
 
 // Returns the report without its totals, or the steps that aren't done.
@@ -2710,7 +2718,7 @@ test "every change is logged, whatever becomes of its reply" {
 
 test "whatever fails, a leaver is closed with no document lost" {
   with_office(() => {
-    set_up_team()
+    set_up_staff(team)
     Peers.transfer_time = 2s
     _ = simulate(() => sync())
     expect sync().exit_code == 0 and not Peers.accounts.has("ada")
@@ -2721,17 +2729,17 @@ test "whatever fails, a leaver is closed with no document lost" {
 test "whatever fails, a deleted account's username isn't given to a namesake" {
   with_office(() => {
     Peers.transfer_time = 1s
-    Peers.add("ada.king", "E1", "Ada King")
-    Peers.add("cy", "E3", "Cy Young")
-    write_roster(["E1,Ada,King,E3,2020-01-01,2027-02-28", team[2]])
+    Peers.add("ada.king", "E3", "Ada King")
+    Peers.add("cy", "E1", "Cy Young")
+    write_roster(["E3,Ada,King,E1,2020-01-01,2027-02-28", cy_stays])
     _ = simulate(() => sync())
     wait(1m)
 
-    // This roster lacks E1, which is stuck if that run saved her date and then didn't block her.
+    // This roster lacks E3, which is stuck if that run saved her date and then didn't block her.
     saved = json.decode_saved<Ledger>(read_file("state/ledger.json") else panic("init made it"))
     is_stuck =
-      saved.latest_starts.has("E1") and Peers.accounts.get("ada.king")?.sign_in == SignIn.allowed
-    write_roster([team[2], "E9,Ada,King,E3,2027-03-01,"])
+      saved.latest_starts.has("E3") and Peers.accounts.get("ada.king")?.sign_in == SignIn.allowed
+    write_roster([cy_stays, "E9,Ada,King,E1,2027-03-01,"])
     expect sync().exit_code == if is_stuck { 1 } else { 0 }
     expect Peers.username_of("E9") == "ada.king2"
   })
@@ -2750,9 +2758,9 @@ test "whatever fails, a leaver's documents reach the person he names, and never 
 
 test "two runs at once against a flaky directory lose nothing" {
   with_office(() => {
-    set_up_team()
+    set_up_staff(team)
     Peers.transfer_time = 2s
-    write_roster(team + ["E5,Eve,Top,E1,2027-03-01,"])
+    write_roster(team + ["E6,Eve,Top,E3,2027-03-01,"])
     set_peer("directory", :flaky(30))
     _ = simulate(only: [], () => tasks.map_index(2, _ => sync()))
 
