@@ -64,6 +64,7 @@ fn change_rows(changed: [Text]) {
 const cy_stays: Text = "E1,Cy,Young,,2015-04-01,"
 const bo_stays: Text = "E2,Bo,Lee,E1,2016-01-01,"
 const bo_has_resigned: Text = "E2,Bo,Lee,E1,2016-01-01,2027-06-30"
+const bo_has_left: Text = "E2,Bo,Lee,E1,2016-01-01,2026-12-31"
 const ada_stays: Text = "E3,Ada,King,E2,2019-01-01,"
 const ada_has_left: Text = "E3,Ada,King,E2,2019-01-01,2027-02-28"
 const di_stays: Text = "E4,Di,New,E3,2020-01-01,"
@@ -937,28 +938,20 @@ test "no handover is listed for an account deleted by hand, even after an earlie
 
 // ## Renewed contracts
 
-// Ada has left. Her manager is Bo, who has these rows, and his is Cy, who is staying.
-fn write_roster_with_bo(rows: [Text]) {
-  write_roster(["E1,Cy,Young,,2015-04-01,"] + rows + ["E3,Ada,King,E2,2019-01-01,2026-12-31"])
-}
-
-fn set_up_with_bo(rows: [Text]) {
-  Peers.add("cy", "E1", "Cy Young")
-  Peers.add("bo", "E2", "Bo Lee", manager: "cy", documents: 5)
-  Peers.add("ada", "E3", "Ada King", manager: "bo", documents: 12)
-  Peers.add("temp", none, "Temp", manager: "ada")
-  write_roster_with_bo(rows)
-}
+// In these tests Ada has left, and whether Bo succeeds her depends on his rows.
 
 const bo_made_permanent: [Text] = ["E2,Bo,Lee,E1,2016-01-01,2028-06-30", "E2,Bo,Lee,E1,2028-07-01,"]
 
 test "a manager who is made permanent is staying, and is still described by today's row" {
   with_office(() => {
-    set_up_with_bo([bo_made_permanent[0], each(bo_made_permanent[1], "E2,Bo,Grant,,2028-07-01,")])
+    renewal = each(bo_made_permanent[1], "E2,Bo,Grant,,2028-07-01,")
+    set_up_staff(team)
+    change_rows([bo_made_permanent[0], renewal])
+    Peers.add("temp", none, "Temp", manager: "ada")
     run = sync()
     expect run.exit_code == 0 and not Peers.accounts.has("ada")
     expect Peers.accounts["bo"].documents == 17 and Peers.accounts["cy"].documents == 0
-    expect Peers.accounts["temp"].manager == "bo"
+    expect Peers.managers_of(["di", "temp"]) == ["bo", "bo"]
     expect Peers.accounts["bo"].name == "Bo Lee" and Peers.accounts["bo"].manager == "cy"
     expect lines_for("Bo", run) == [
       "Bo Lee (E2, bo) is staying",
@@ -978,9 +971,11 @@ const bo_renewed_twice: [Text] = [
 
 test "a manager who is renewed to a fixed end leaves then, and is no successor" {
   with_office(() => {
-    set_up_with_bo(bo_renewed_twice)
+    set_up_staff(team)
+    change_rows(bo_renewed_twice)
+    Peers.add("temp", none, "Temp", manager: "ada")
     run = sync()
-    expect run.exit_code == 0 and Peers.accounts["temp"].manager == "cy"
+    expect run.exit_code == 0 and Peers.managers_of(["di", "temp"]) == ["cy", "cy"]
     expect Peers.accounts["cy"].documents == 12 and Peers.accounts["bo"].documents == 5
     expect lines_for("Bo", run)[0] == "Bo Lee (E2, bo) leaves on 2029-06-30"
     expect lines_for("Bo", run).last()
@@ -990,7 +985,8 @@ test "a manager who is renewed to a fixed end leaves then, and is no successor" 
 
 test "a break of one day makes a manager no successor, but won't close their account" {
   with_office(() => {
-    set_up_with_bo(["E2,Bo,Lee,E1,2016-01-01,2028-02-28", "E2,Bo,Lee,E1,2028-03-01,"])
+    set_up_staff(team)
+    change_rows(["E2,Bo,Lee,E1,2016-01-01,2028-02-28", "E2,Bo,Lee,E1,2028-03-01,"])
     run = sync()
     expect run.exit_code == 0
     expect Peers.accounts["cy"].documents == 12 and Peers.accounts["bo"].documents == 5
@@ -1003,7 +999,8 @@ test "a break of one day makes a manager no successor, but won't close their acc
 test "a renewal that has begun marks nobody as rehired, but an earlier break does" {
   with_office(() => {
     (first_end, mark) = each(("2019-12-31", ""), ("2019-12-30", " (rehired)"))
-    set_up_with_bo([
+    set_up_staff(team)
+    change_rows([
       "E2,Bo,Lee,E1,2016-01-01,{first_end}",
       "E2,Bo,Lee,E1,2020-01-01,2027-02-28",
       "E2,Bo,Lee,E1,2027-03-01,",
@@ -1014,10 +1011,11 @@ test "a renewal that has begun marks nobody as rehired, but an earlier break doe
 
 test "a transfer carries on when its recipient's row is split" {
   with_office(() => {
-    set_up_with_bo(["E2,Bo,Lee,E1,2016-01-01,"])
+    set_up_staff(team)
+    change_rows([bo_stays])
     expect sync("--wait 0s").exit_code == 3 and Peers.accounts["ada"].running_transfer()?.to == "bo"
 
-    write_roster_with_bo(bo_made_permanent)
+    change_rows(bo_made_permanent)
     untouched = copy Peers.accounts
     expect sync("--wait 0s").exit_code == 3 and Peers.accounts == untouched
 
@@ -1035,7 +1033,7 @@ test "a renewal that overlaps another row, or ends before it starts, is refused"
       ("2016-01-01,2028-06-30 2028-07-01,2028-06-30", "before"),
     )
     rows = periods.words().map(period => "E2,Bo,Lee,E1,{period}")
-    write_roster_with_bo(rows)
+    write_roster([cy_stays] + rows + [ada_has_left])
     for run in [plan(), sync()] {
       expect run.exit_code == 2 and run.stdout == "" and run.stderr.contains(complaint)
     }
@@ -1051,7 +1049,8 @@ fn day_after(days: Int) -> Date {
   samples.today().plus_days(days) else panic("it's a near date")
 }
 
-fn Calendar.set_up(self) {
+// Returns Bo's rows, with the latest first.
+fn Calendar.rows(self) -> List<Text> {
   var rows = List<Text>(), start: Date? = samples.date("2016-01-01")
   for at, day in @days {
     if day is not :same_row and start.take() is some(first) {
@@ -1065,13 +1064,15 @@ fn Calendar.set_up(self) {
     rows.push("E2,Bo,Lee,E1,{first},{if @has_end { "{day_after(@days.size)}" } else { "" }}")
   }
 
-  Peers.transfer_time = 1s
-  set_up_with_bo(rows.reversed())
+  rows.reversed()
 }
 
 test "whatever is listed for after someone's last day is what then happens" (calendar: Calendar) {
   with_office(() => {
-    calendar.set_up()
+    Peers.transfer_time = 1s
+    set_up_staff(team)
+    change_rows(calendar.rows())
+    Peers.add("temp", none, "Temp", manager: "ada")
 
     // These are the later steps that were listed on each day until Bo was locked out.
     var listed = List<List<Text>>()
@@ -1098,35 +1099,19 @@ test "whatever is listed for after someone's last day is what then happens" (cal
 
 // ## Exports that lack rows
 
-const whole_export: [Text] = [
-  "E1,Cy,Young,,2015-04-01,",
-  "E2,Bo,Lee,E1,2016-01-01,2025-12-31",
-  "E2,Bo,Lee,E1,2026-01-01,",
-  "E3,Ada,King,E2,2019-01-01,",
-]
-
-fn add_accounts_for_export() {
-  Peers.add("cy", "E1", "Cy Young")
-  Peers.add("bo", "E2", "Bo Lee", manager: "cy", documents: 5)
-  Peers.add("ada", "E3", "Ada King", manager: "bo", documents: 12)
-}
-
-fn sync_whole_export() {
-  add_accounts_for_export()
-  write_roster(whole_export)
-  expect sync().exit_code == 0
-}
-
-fn lose_renewal() {
-  write_roster([whole_export[0], whole_export[1], whole_export[3]])
-}
+// Bo's contract was renewed. An export with just his first row makes it seem that he has left.
+const bo_first_row: Text = "E2,Bo,Lee,E1,2016-01-01,2025-12-31"
+const bo_renewal: Text = "E2,Bo,Lee,E1,2026-01-01,"
+const whole_export: [Text] = [cy_stays, bo_first_row, bo_renewal, ada_stays]
 
 const lost_renewal = "the row from 2026-01-01 has gone from the roster"
 
 test "someone whose row is lost is blocked, and keeps their account until it comes back" {
   with_office(() => {
-    sync_whole_export()
-    lose_renewal()
+    set_up_staff(whole_export)
+    expect sync().exit_code == 0
+
+    change_rows([bo_first_row])
     for run in [sync(), sync()] {
       expect run.exit_code == 1
       expect lines_for("Bo", run) == [
@@ -1148,16 +1133,17 @@ test "someone whose row is lost is blocked, and keeps their account until it com
     expect Peers.accounts["ada"].manager == "bo"
 
     // Joining two rows loses none, if the day on which the second began is still covered.
-    write_roster([whole_export[0], "E2,Bo,Lee,E1,2016-01-01,2026-01-01", whole_export[3]])
+    change_rows(["E2,Bo,Lee,E1,2016-01-01,2026-01-01"])
     expect sync().exit_code == 0 and not Peers.accounts.has("bo")
   })
 }
 
 test "a lost row is the reason that's given, whatever else holds up the transfer" {
   with_office(() => {
-    sync_whole_export()
-    top = each(whole_export[0], "E1,Cy,Young,,2015-04-01,2030-01-01")
-    write_roster([top, whole_export[1], whole_export[3]])
+    set_up_staff(whole_export)
+    expect sync().exit_code == 0
+    top = each(cy_stays, "E1,Cy,Young,,2015-04-01,2030-01-01")
+    change_rows([top, bo_first_row])
     Peers.set_sign_in("cy", each(SignIn.all))
     for run in [plan(), sync()] {
       expect run.exit_code == 1
@@ -1168,8 +1154,7 @@ test "a lost row is the reason that's given, whatever else holds up the transfer
 
 test "a lost row keeps an account whose transfer is already running or done" {
   with_office(() => {
-    add_accounts_for_export()
-    lose_renewal()
+    set_up_staff([cy_stays, bo_first_row, ada_stays])
     expect sync("--wait 0s").exit_code == 3
 
     // One run sees the renewal, but can't act on it.
@@ -1178,7 +1163,7 @@ test "a lost row keeps an account whose transfer is already running or done" {
     expect sync().exit_code == 2
 
     Peers.refuses_lists = false
-    lose_renewal()
+    change_rows([bo_first_row])
     for (max_wait, transfer) in [
       ("0s", "pending  transfer documents to cy: waiting for the directory, with 5 documents left"),
       ("10m", "done     transfer documents to cy"),
@@ -1194,10 +1179,9 @@ test "a lost row keeps an account whose transfer is already running or done" {
 test "a row is remembered even if the sync that read it had no settings" {
   scenarios.run(main, autostart: false, () => {
     expect run_command("init --state state") == CommandResult {}
-    add_accounts_for_export()
-    write_roster(whole_export)
+    set_up_staff(whole_export)
     first = sync()
-    lose_renewal()
+    change_rows([bo_first_row])
     for run in [first, sync("--confirm E2")] {
       expect run.exit_code == 2 and run.stdout == "" and run.stderr.contains("DIRECTORY_")
     }
@@ -1207,7 +1191,7 @@ test "a row is remembered even if the sync that read it had no settings" {
     expect lines_for("Bo", last).has("  stuck    transfer documents: {lost_renewal}")
     expect last.exit_code == 1 and Peers.accounts["bo"].documents == 5
 
-    write_roster([whole_export[0], whole_export[1], "E2,Bo,Lee,E1,2025-12-31,"])
+    write_roster([cy_stays, bo_first_row, "E2,Bo,Lee,E1,2025-12-31,"])
     invalid = sync()
     expect invalid.exit_code == 2 and invalid.stdout == "" and invalid.stderr.contains("overlap")
   })
@@ -1215,13 +1199,12 @@ test "a row is remembered even if the sync that read it had no settings" {
 
 test "a lost row changes nothing for an account that's already gone" {
   with_office(() => {
-    add_accounts_for_export()
-    lose_renewal()
+    set_up_staff([cy_stays, bo_first_row, ada_stays])
     closed = sync()
-    write_roster([whole_export[0], whole_export[1], "E2,Bo,Lee,E1,2028-01-01,", whole_export[3]])
+    change_rows([bo_first_row, "E2,Bo,Lee,E1,2028-01-01,"])
     expect closed.exit_code == 0 and sync().exit_code == 0
 
-    lose_renewal()
+    change_rows([bo_first_row])
     expect sync() == CommandResult { stdout: closed.stdout }
   })
 }
@@ -1232,8 +1215,8 @@ test "a ledger from before dates were kept opens with its usernames, and no date
       "state/ledger.json",
       `{"owners":{"di.old":{"employee":"E4"}},"latest":{"E4":"di.old"},"handovers":{}}`,
     )
-    add_accounts_for_export()
-    write_roster([whole_export[0], whole_export[1], "E4,Di,New,E1,2026-02-01,"])
+    set_up_staff(whole_export)
+    write_roster([cy_stays, bo_first_row, "E4,Di,New,E1,2026-02-01,"])
     expect sync().exit_code == 0 and not Peers.accounts.has("bo")
     expect Peers.username_of("E4") == "di.old"
   })
@@ -1241,9 +1224,10 @@ test "a ledger from before dates were kept opens with its usernames, and no date
 
 test "someone who vanishes from the roster is stuck for as long as they can sign in" {
   with_office(() => {
-    sync_whole_export()
+    set_up_staff(whole_export)
+    expect sync().exit_code == 0
     Peers.add("temp", "C7", "Temp")
-    write_roster(whole_export[..3])
+    write_roster([cy_stays, bo_first_row, bo_renewal])
     untouched = copy Peers.accounts
     for run in [plan(), sync()] {
       expect run.exit_code == 1 and Peers.accounts == untouched
@@ -1292,7 +1276,7 @@ fn Export.forgets(self) -> Bool {
 
 fn Export.write(self) {
   periods = [0, 1, 2].filter(at => @has_row[at]).map(at => periods_of_bo[at])
-  write_roster([whole_export[0]] + periods.map(period => "E2,Bo,Lee,E1,{period}"))
+  write_roster([cy_stays] + periods.map(period => "E2,Bo,Lee,E1,{period}"))
 }
 
 test "through any exports and failures, an account is closed just if no row is lost" (
@@ -1300,8 +1284,7 @@ test "through any exports and failures, an account is closed just if no row is l
 ) {
   with_office(() => {
     Peers.transfer_time = 1s
-    Peers.add("cy", "E1", "Cy Young")
-    Peers.add("bo", "E2", "Bo Lee", manager: "cy", documents: 5)
+    set_up_staff([cy_stays, bo_stays])
     var latest_seen: Int? = none
     for export in exports {
       (had_account, transfers) = (Peers.accounts.has("bo"), Peers.transfers_started)
@@ -1328,8 +1311,7 @@ test "through any exports and failures, no run succeeds while someone who vanish
 ) {
   with_office(() => {
     Peers.transfer_time = 1s
-    Peers.add("cy", "E1", "Cy Young")
-    Peers.add("bo", "E2", "Bo Lee", manager: "cy")
+    set_up_staff([cy_stays, bo_stays])
     var was_seen = false
     for export in exports {
       sign_in = Peers.accounts.get("bo")?.sign_in
@@ -1354,8 +1336,10 @@ test "through any exports and failures, no run succeeds while someone who vanish
 test "whatever fails, someone whose row is lost keeps their account and documents" {
   with_office(() => {
     Peers.transfer_time = 1s
-    sync_whole_export()
-    lose_renewal()
+    set_up_staff(whole_export)
+    expect sync().exit_code == 0
+
+    change_rows([bo_first_row])
     _ = simulate(() => sync())
     expect sync().exit_code == 1
     expect Peers.accounts["bo"].documents == 5 and Peers.transfers_started == 0
@@ -1368,11 +1352,11 @@ const newcomers: [Text] = ["E4,Di,New,E1,2026-02-01,", "E5,Ed,Ray,E1,2026-02-01,
 
 test "a newcomer is stuck while an account with no employee id looks like theirs" {
   with_office(() => {
-    sync_whole_export()
+    set_up_staff([cy_stays, bo_stays, ada_stays])
     Peers.add("Di.New", none, "D. New")
     Peers.add("eray", none, "ED RAY")
     others: [Text] = ["E6,Əli,Məmmədov,E1,2026-02-01,", "E7,Ħanna,Ħili,E1,2026-02-01,"]
-    write_roster(whole_export + newcomers + others)
+    change_rows(newcomers + others)
     run = sync()
     expect run.exit_code == 1
     expect Peers.accounts.keys()
@@ -1401,12 +1385,12 @@ test "an account is created just if none with no employee id has that name or us
     )
     (employee_id, has_no_id) = each<(Text?, Bool)>((none, true), ("", true), ("C7", false))
     Peers.add(username, employee_id, name)
-    write_roster(["E1,Zoë,Işık,,2020-01-01,"])
+    write_roster(["E6,Zoë,Işık,,2020-01-01,"])
 
     is_stuck = has_no_id and (is_theirs or is_their_name)
     expect plan().exit_code == if is_stuck { 1 } else { 3 }
     expect sync().exit_code == if is_stuck { 1 } else { 0 }
-    expect (Peers.username_of("E1") is none) == is_stuck
+    expect (Peers.username_of("E6") is none) == is_stuck
   })
 }
 
@@ -1431,8 +1415,8 @@ test "no username is invented for someone who is stuck, and a later start isn't 
     expect sync().exit_code == 1
 
     Peers.accounts["dnew"].employee_id = "E4"
-    write_roster(["E4,Di,New,,2027-03-02,", "E5,Di,New,,2027-03-02,"])
-    expect sync().exit_code == 0 and Peers.username_of("E5") == "di.new"
+    write_roster(["E4,Di,New,,2027-03-02,", "E9,Di,New,,2027-03-02,"])
+    expect sync().exit_code == 0 and Peers.username_of("E9") == "di.new"
   })
 }
 
@@ -1440,8 +1424,10 @@ test "no username is invented for someone who is stuck, and a later start isn't 
 
 test "a lost row that's confirmed is forgotten for good by sync, and not by plan" {
   with_office(() => {
-    sync_whole_export()
-    lose_renewal()
+    set_up_staff(whole_export)
+    expect sync().exit_code == 0
+
+    change_rows([bo_first_row])
     expect plan("--confirm E2").exit_code == 3
     expect sync().exit_code == 1
 
@@ -1456,8 +1442,9 @@ test "a lost row that's confirmed is forgotten for good by sync, and not by plan
 
 test "someone whose vanishing is confirmed is left alone from then on" {
   with_office(() => {
-    sync_whole_export()
-    write_roster(whole_export[..3])
+    set_up_staff(whole_export)
+    expect sync().exit_code == 0
+    write_roster([cy_stays, bo_first_row, bo_renewal])
     expect sync("--confirm E2").exit_code == 1
     expect sync("--confirm E3").exit_code == 0 and sync().exit_code == 0
     expect Peers.accounts["ada"].sign_in is :allowed
@@ -1466,17 +1453,20 @@ test "someone whose vanishing is confirmed is left alone from then on" {
 
 test "the rows of someone who is confirmed are still remembered" {
   with_office(() => {
-    sync_whole_export()
+    set_up_staff(whole_export)
+    expect sync().exit_code == 0
     expect sync("--confirm E2").exit_code == 0
-    lose_renewal()
+    change_rows([bo_first_row])
     expect sync().exit_code == 1 and Peers.transfers_started == 0
   })
 }
 
 test "a sync that can't start confirms nobody" {
   with_office(() => {
-    sync_whole_export()
-    lose_renewal()
+    set_up_staff(whole_export)
+    expect sync().exit_code == 0
+
+    change_rows([bo_first_row])
     Peers.refuses_lists = true
     expect sync("--confirm E2").exit_code == 2
 
@@ -1487,10 +1477,10 @@ test "a sync that can't start confirms nobody" {
 
 test "a newcomer who is confirmed gets an account, and one whose id is filled in keeps theirs" {
   with_office(() => {
-    sync_whole_export()
+    set_up_staff([cy_stays, bo_stays, ada_stays])
     Peers.add("Di.New", none, "D. New")
     Peers.add("eray", none, "ED RAY")
-    write_roster(whole_export + newcomers)
+    change_rows(newcomers)
     planned = plan("--confirm E4").stdout
     expect planned.contains("Di New (E4, di.new2)") and planned.contains("Ed Ray (E5, no account)")
     expect sync().exit_code == 1
@@ -1508,7 +1498,7 @@ test "a newcomer who is confirmed gets an account, and one whose id is filled in
 
 test "confirming people doesn't get an invalid roster accepted" {
   with_office(() => {
-    write_roster([whole_export[0], "E2,Bo,Lee,E1,2016-01-01,2026-01-01", whole_export[2]])
+    write_roster([cy_stays, "E2,Bo,Lee,E1,2016-01-01,2026-01-01", bo_renewal])
     ledger_before = read_file("state/ledger.json")
     run = sync("--confirm E2 --confirm E1")
     expect run.exit_code == 2 and run.stdout == "" and run.stderr.contains("overlap")
@@ -1537,35 +1527,17 @@ test "a successor column in another case is refused, and naming someone hides no
   })
 }
 
-// Bo has left, and names Ada, who is one of his reports.
-const department: [Text] = [
-  "E1,Cy,Young,,2015-04-01,,",
-  "E2,Bo,Lee,E1,2016-01-01,2026-12-31,E3",
-  "E3,Ada,King,E2,2019-01-01,,",
-  "E5,Ed,Ray,E2,2020-01-01,,",
-]
+// Returns Bo's row, in which he has left and names this successor.
+fn bo_names(id: Str) -> Text { "{bo_has_left},{id}" }
 
-fn set_up_department() {
-  Peers.add("cy", "E1", "Cy Young", documents: 2)
-  Peers.add("bo", "E2", "Bo Lee", manager: "cy", documents: 5)
-  Peers.add("ada", "E3", "Ada King", manager: "bo", documents: 12)
-  Peers.add("ed", "E5", "Ed Ray", manager: "bo")
-  Peers.add("temp", "C7", "Temp", manager: "bo")
-  write_roster(department)
-}
-
-// Writes the department's roster with these rows in place of those people's, or added.
-fn change_department(changed: [Text]) {
-  kept = department.filter(row => changed.all(other => other.cut(',').0 != row.cut(',').0))
-  write_roster((kept + changed).sorted())
-}
-
-fn bo_names(id: Str) -> Text { "E2,Bo,Lee,E1,2016-01-01,2026-12-31,{id}" }
+// Ada and Ed both report to Bo, who names Ada.
+const department: [Text] = [cy_stays, bo_names("E3"), ada_stays, "E5,Ed,Ray,E2,2020-01-01,"]
 
 test "documents and reports go to the person whom a leaver names" {
   with_office(() => {
-    set_up_department()
-    change_department([bo_names("E4"), "E4,Di,New,E1,2027-01-01,,"])
+    set_up_staff(department)
+    Peers.add("temp", "C7", "Temp", manager: "bo")
+    change_rows([bo_names("E4"), "E4,Di,New,E1,2027-01-01,,"])
     expect sync().exit_code == 0 and not Peers.accounts.has("bo")
     expect Peers.accounts["di.new"].documents == 5
     expect Peers.managers_of(["di.new", "ada", "ed", "temp"])
@@ -1575,8 +1547,9 @@ test "documents and reports go to the person whom a leaver names" {
 
 test "a leaver who names an id that isn't on the roster is only blocked, until he names a report" {
   with_office(() => {
-    set_up_department()
-    change_department([bo_names("E77")])
+    set_up_staff(department)
+    Peers.add("temp", "C7", "Temp", manager: "bo")
+    change_rows([bo_names("E77")])
     run = sync()
     expect run.exit_code == 1 and run.stderr == "bo: block sign-in\n"
     expect lines_for("Bo", run).has("  stuck    transfer documents: E77 isn't on the roster")
@@ -1591,19 +1564,20 @@ test "a leaver who names an id that isn't on the roster is only blocked, until h
 
 test "when a named report resigns, the handover is stuck until she names someone" {
   with_office(() => {
-    set_up_department()
+    set_up_staff(department)
+    Peers.add("temp", "C7", "Temp", manager: "bo")
     Peers.transfer_time = 1h
     expect sync("--wait 0s").exit_code == 3 and Peers.accounts["bo"].running_transfer()?.to == "ada"
     expect Peers.managers_of(["ada", "ed", "temp"]) == ["cy", "ada", "ada"]
 
-    change_department(["E3,Ada,King,E2,2019-01-01,2028-06-30,"])
+    change_rows(["E3,Ada,King,E2,2019-01-01,2028-06-30,"])
     run = sync("--wait 0s")
     expect run.exit_code == 1 and run.stderr == "bo: cancel the transfer to ada\n"
     reason = "nobody in line after Bo Lee (E2) is staying"
     expect lines_for("Bo", run).has("  stuck    transfer documents: {reason}")
     expect run.stdout.count("  stuck    set the manager: {reason}\n") == 2
 
-    change_department(["E3,Ada,King,E2,2019-01-01,2028-06-30,E5"])
+    change_rows(["E3,Ada,King,E2,2019-01-01,2028-06-30,E5"])
     expect sync("--wait 0s").exit_code == 3 and Peers.accounts["bo"].running_transfer()?.to == "ed"
     expect Peers.managers_of(["ed", "ada", "temp"]) == ["cy", "ed", "ada"]
   })
@@ -1611,13 +1585,13 @@ test "when a named report resigns, the handover is stuck until she names someone
 
 test "a running transfer follows a change of name, and a confirmed one stands" {
   with_office(() => {
-    set_up_department()
-    change_department([bo_names("")])
+    set_up_staff(department)
+    change_rows([bo_names("")])
     expect sync("--wait 0s").exit_code == 3 and Peers.accounts["bo"].running_transfer()?.to == "cy"
 
-    (delay, documents) = each((0s, [2, 5]), (Peers.transfer_time, [7, 0]))
+    (delay, documents) = each((0s, [0, 5]), (Peers.transfer_time, [5, 0]))
     wait(delay)
-    change_department([bo_names("E5"), "E5,Ed,Ray,E1,2020-01-01,,"])
+    change_rows([bo_names("E5"), "E5,Ed,Ray,E1,2020-01-01,,"])
     expect sync().exit_code == 0 and not Peers.accounts.has("bo")
     expect ["cy", "ed"].map(owner => Peers.accounts[owner].documents) == documents
   })
@@ -1625,8 +1599,9 @@ test "a running transfer follows a change of name, and a confirmed one stands" {
 
 test "a named person who can't sign in is waited for, and not passed over" {
   with_office(() => {
-    set_up_department()
-    change_department([bo_names("E5"), "E5,Ed,Ray,E1,2020-01-01,,"])
+    set_up_staff(department)
+    Peers.add("temp", "C7", "Temp", manager: "bo")
+    change_rows([bo_names("E5"), "E5,Ed,Ray,E1,2020-01-01,,"])
     Peers.set_sign_in("ed", :suspended)
     run = sync()
     expect run.exit_code == 3 and Peers.transfers_started == 0
@@ -1639,8 +1614,9 @@ const waiting_for_di = "waiting for Di New to start on 2028-03-01"
 
 test "a replacement who hasn't started is waited for, unless her row has an end" {
   with_office(() => {
-    set_up_department()
-    change_department([bo_names("E4"), "E4,Di,New,E1,2028-03-01,,"])
+    set_up_staff(department)
+    Peers.add("temp", "C7", "Temp", manager: "bo")
+    change_rows([bo_names("E4"), "E4,Di,New,E1,2028-03-01,,"])
     run = sync()
     expect run.exit_code == 3 and run.stderr == "bo: block sign-in\n"
     expect lines_for("Bo", run) == [
@@ -1653,8 +1629,8 @@ test "a replacement who hasn't started is waited for, unless her row has an end"
     expect run.stdout.count("  pending  set the manager: {waiting_for_di}\n") == 3
 
     (dates, heir, documents) =
-      each(("2027-01-01,", "di.new", 5), ("2028-03-01,2028-12-31", "cy", 7))
-    change_department([bo_names("E4"), "E4,Di,New,E1,{dates},"])
+      each(("2027-01-01,", "di.new", 5), ("2028-03-01,2028-12-31", "cy", 5))
+    change_rows([bo_names("E4"), "E4,Di,New,E1,{dates},"])
     expect sync().exit_code == 0 and not Peers.accounts.has("bo")
     expect Peers.accounts[heir].documents == documents
     expect Peers.managers_of(["ada", "ed", "temp"]).all(manager => manager == heir)
@@ -1664,13 +1640,13 @@ test "a replacement who hasn't started is waited for, unless her row has an end"
 
 test "while a replacement is waited for, a running transfer is canceled, even one to her" {
   with_office(() => {
-    set_up_department()
+    set_up_staff(department)
     (named, recipient) = each(("", "cy"), ("E4", "di.new"))
-    change_department([bo_names(named), "E4,Di,New,E1,2027-01-01,,"])
+    change_rows([bo_names(named), "E4,Di,New,E1,2027-01-01,,"])
     expect sync("--wait 0s").exit_code == 3
       and Peers.accounts["bo"].running_transfer()?.to == recipient
 
-    change_department([bo_names("E4"), "E4,Di,New,E1,2028-03-01,,"])
+    change_rows([bo_names("E4"), "E4,Di,New,E1,2028-03-01,,"])
     run = sync()
     expect run.exit_code == 3 and run.stderr.starts_with("bo: cancel the transfer to {recipient}\n")
     expect lines_for("Bo", run).has("  pending  transfer documents: {waiting_for_di}")
@@ -1680,7 +1656,7 @@ test "while a replacement is waited for, a running transfer is canceled, even on
 
 test "a closing that's to come names today's successor, or says why there's none" {
   with_office(() => {
-    set_up_department()
+    set_up_staff(department)
     untouched = copy Peers.accounts
     for (named, outlook) in [
       ("E3", "handing over to Ada King (E3)"),
@@ -1689,7 +1665,7 @@ test "a closing that's to come names today's successor, or says why there's none
       ("E4", "handing over to Di New (E4)"),
       ("E6", "but nobody in line after Bo Lee (E2) is staying"),
     ] {
-      change_department([
+      change_rows([
         "E2,Bo,Lee,E1,2016-01-01,2028-06-30,{named}",
         "E4,Di,New,E1,2028-03-01,,",
         "E6,Flo,Gone,,2016-01-01,2020-01-01,",
@@ -1722,7 +1698,7 @@ const chain: [Text] = [
   "E3,Di,Fox,E1,2026-01-01,,",
 ]
 
-const bo_has_left = "E2,Bo,Lee,E3,2016-01-01,2026-12-31,"
+const bo_left_di = "E2,Bo,Lee,E3,2016-01-01,2026-12-31,"
 
 fn with_chain(story: fn()) {
   with_office(() => {
@@ -1747,7 +1723,7 @@ test "documents don't go past someone whose row is lost, until it's back or she'
     (settings, exit_code) = each(("DIRECTORY_TOKEN=", 2), ("", 0))
     expect sync(settings: settings).exit_code == exit_code
 
-    bo = each(bo_has_left, "E2,Bo,Lee,E1,2016-01-01,2026-12-31,E3")
+    bo = each(bo_left_di, "E2,Bo,Lee,E1,2016-01-01,2026-12-31,E3")
     write_chain(bo, has_renewal: false)
     run = sync()
     expect run.stdout.contains("""
@@ -1780,14 +1756,14 @@ test "documents don't go past someone whose row is lost, until it's back or she'
 test "a lost row in the line leaves a transfer that's running or confirmed to end in a deletion" {
   with_chain(() => {
     Peers.transfer_time = 1m
-    write_chain(bo_has_left, has_renewal: false)
+    write_chain(bo_left_di, has_renewal: false)
     expect sync("--wait 0s").exit_code == 3
 
     // One run sees the renewal, but can't act on it.
-    write_chain(bo_has_left)
+    write_chain(bo_left_di)
     expect sync(settings: "DIRECTORY_URL=").exit_code == 2
 
-    write_chain(bo_has_left, has_renewal: false)
+    write_chain(bo_left_di, has_renewal: false)
     wait(each(0s, 1m))
     expect lines_for("Bo", sync())[3..]
       == ["  done     transfer documents to cy", "  done     delete the account"]
@@ -1801,7 +1777,7 @@ const may_be_bos = "  stuck    block sign-in: it has no employee id, and may bel
 test "an account with no id that looks like a leaver's is stuck for as long as it can sign in" {
   with_chain(() => {
     Peers.accounts["lee"].employee_id = none
-    write_chain(bo_has_left)
+    write_chain(bo_left_di)
     for run in [plan(), sync()] {
       expect run.exit_code == 1 and run.stdout.contains("lee isn't on the roster\n{may_be_bos}\n")
     }
@@ -1823,8 +1799,6 @@ test "an account with no id that looks like a leaver's is stuck for as long as i
 
 // ## Leavers whose closing is unusual
 
-const bo_gone = "E2,Bo,Lee,E1,2016-01-01,2026-12-31"
-
 fn add_cy_and_bo_lee(id_of_bo: Text?) {
   Peers.add("cy", "E1", "Cy Young")
   Peers.add("bo.lee", id_of_bo, "Bo Lee", manager: "cy", documents: 12)
@@ -1837,13 +1811,13 @@ test "an account that's given its id late is closed with no steps, and its usern
     expect sync().exit_code == 1
 
     Peers.accounts["bo.lee"].employee_id = "E2"
-    write_roster([cy_stays, bo_gone])
+    write_roster([cy_stays, bo_has_left])
     closed = sync()
     expect closed.exit_code == 0 and Peers.accounts.keys() == ["cy"]
     expect Peers.accounts["cy"].documents == 12
     expect lines_for("Bo", closed) == ["Bo Lee (E2, no account) left on 2026-12-31"]
 
-    write_roster([cy_stays, bo_gone, "E2,Bo,Lee,E1,2027-01-04,"])
+    write_roster([cy_stays, bo_has_left, "E2,Bo,Lee,E1,2027-01-04,"])
     rehired = sync()
     expect rehired.exit_code == 0
     expect lines_for("Bo", rehired)[0] == "Bo Lee (E2, bo.lee2) is staying (rehired)"
@@ -1853,7 +1827,7 @@ test "an account that's given its id late is closed with no steps, and its usern
 test "an account that looks like a leaver's and a newcomer's is stuck until both are confirmed" {
   with_office(() => {
     add_cy_and_bo_lee(none)
-    write_roster([cy_stays, bo_gone, "E3,Bo,Lee,E1,2027-01-04,"])
+    write_roster([cy_stays, bo_has_left, "E3,Bo,Lee,E1,2027-01-04,"])
     untouched = copy Peers.accounts
     creation = "  stuck    create the account: bo.lee has no employee id, and may be theirs"
     run = sync()
@@ -1900,7 +1874,7 @@ test "a leaver whose manager has no row is blocked, and has no manager above him
 test "a blocked leaver who is dropped from the roster stays blocked, and keeps his documents" {
   with_office(() => {
     add_cy_and_bo_lee("E2")
-    write_roster([cy_stays, bo_gone])
+    write_roster([cy_stays, bo_has_left])
     expect sync("--wait 0s").exit_code == 3
 
     write_roster([cy_stays])
@@ -1921,7 +1895,7 @@ const bo_li = "E2,Bo,Li,E3,2016-01-01,,"
 test "a leaver whose account is renamed during the list, or just after it, is closed" {
   with_chain(() => {
     expect sync().exit_code == 0
-    write_chain(bo_has_left)
+    write_chain(bo_left_di)
     Peers.upsets = [(each(1..=calls_to_list), :renames("lee", "bo"))]
     expect sync().exit_code == 0
     expect Peers.usernames_of("E2").is_empty() and Peers.accounts["di"].documents == 15
@@ -1941,7 +1915,7 @@ test "someone whose account is renamed during the list, or just after it, gets n
 test "a run whose calls all get 404 after the list stops early, and lists the account as it was" {
   with_chain(() => {
     expect sync().exit_code == 0
-    write_chain(bo_has_left)
+    write_chain(bo_left_di)
     is_handed_over = each(false, true)
     if is_handed_over {
       expect sync("--wait 0s").exit_code == 3
@@ -1964,7 +1938,7 @@ test "an account that an administrator deletes just after the list is taken to b
   with_chain(() => {
     expect sync().exit_code == 0
     has_left = each(true, false)
-    write_chain(if has_left { bo_has_left } else { bo_li })
+    write_chain(if has_left { bo_left_di } else { bo_li })
     Peers.upsets = [(calls_to_list, :deletes("lee"))]
     expect sync().exit_code == 0 and Peers.accounts.has("lee") == not has_left
   })
@@ -1986,7 +1960,7 @@ test "the accounts are only listed again when one has gone missing" {
 
 test "a deletion isn't listed as done if the list missed the account, and the next one fails" {
   with_chain(() => {
-    write_chain(bo_has_left)
+    write_chain(bo_left_di)
     expect sync("--wait 0s").exit_code == 3
 
     // This run sees the transfer confirmed, but can't delete the account.
@@ -2018,7 +1992,7 @@ test "a run stops early if list after list lacks another account" {
     // Each list is now one page, and then an empty one.
     Peers.page_size = 9
     Peers.upsets = List.filled_by(4, number => (2 * number, Upset.deletes("temp{number}")))
-    write_chain(bo_has_left)
+    write_chain(bo_left_di)
     run = sync()
     expect run.exit_code == 1 and run.stderr.contains("stopped early: accounts keep going missing")
     expect sync().exit_code == 0 and Peers.usernames_of("E2").is_empty()
@@ -2112,28 +2086,21 @@ test "whenever all calls begin to get 404, the run fails, and lists no false del
 // ## Circles
 
 // Cy has left, and Ada succeeds him, over the head of her own manager Bo.
-fn promote_ada_over_bo(has_column: Bool, manager_of_ada: Str = "E2") {
-  (cy, bo) = ("2015-04-01,2026-12-31", "E2,Bo,Lee,E1,2016-01-01,")
-  (ada, ed) = ("E3,Ada,King,{manager_of_ada},2019-01-01,", "E5,Ed,Ray,E2,2020-01-01,")
-  if has_column {
-    write_roster(["E1,Cy,Young,,{cy},E3", "{bo},", "{ada},", "{ed},"])
-  } else {
-    write_roster(["E1,Cy,Young,E3,{cy}", bo, ada, ed])
-  }
-}
+const cy_names_ada: Text = "E1,Cy,Young,,2015-04-01,2026-12-31,E3"
 
 const stuck_on_circle = "  stuck    set the manager: reporting to Ada King (E3) would make a circle"
 
 test "a promotion over someone's head moves the documents, and is stuck until the roster follows" {
   with_office(() => {
-    set_up_department()
-    promote_ada_over_bo(has_column: each(true, false))
+    set_up_staff([cy_stays, bo_stays, ada_stays, "E5,Ed,Ray,E2,2020-01-01,"])
+    Peers.add_documents("cy", 2)
+    change_rows([each(cy_names_ada, "E1,Cy,Young,E3,2015-04-01,2026-12-31")])
     run = sync()
     expect run.exit_code == 1 and lines_for("Bo", run).last() == stuck_on_circle
     expect Peers.accounts["cy"].sign_in is :blocked and Peers.accounts["ada"].documents == 14
     expect Peers.managers_of(["bo", "ada"]) == ["cy", "bo"] and run.stdout.ends_with(" 1 stuck\n")
 
-    promote_ada_over_bo(has_column: true, manager_of_ada: "")
+    change_rows([cy_names_ada, "E3,Ada,King,,2019-01-01,"])
     expect sync().exit_code == 0 and not Peers.accounts.has("cy")
     expect Peers.managers_of(["bo", "ada"]) == ["ada", "nobody"]
   })
@@ -2141,8 +2108,7 @@ test "a promotion over someone's head moves the documents, and is stuck until th
 
 test "a circle comes ahead of any waiting, and of a manager who is already set" {
   with_office(() => {
-    set_up_department()
-    promote_ada_over_bo(has_column: true)
+    set_up_staff([cy_names_ada, bo_stays, ada_stays, "E5,Ed,Ray,E2,2020-01-01,"])
     match each(0..3) {
       0 => Peers.set_sign_in("ada", :suspended)
       1 => _ = Peers.accounts.swap_remove("ada")
@@ -2155,7 +2121,7 @@ test "a circle comes ahead of any waiting, and of a manager who is already set" 
   })
 }
 
-test "a circle that the manager fields make by themselves is copied as before" {
+test "a circle that the manager fields make by themselves is copied" {
   with_office(() => {
     write_roster(["E1,Cy,Young,E2,2015-04-01,", "E2,Bo,Lee,E1,2016-01-01,"])
     expect sync().exit_code == 0
@@ -2747,11 +2713,12 @@ test "whatever fails, a deleted account's username isn't given to a namesake" {
 
 test "whatever fails, a leaver's documents reach the person he names, and never his manager" {
   with_office(() => {
-    set_up_department()
+    set_up_staff(department)
+    Peers.add("temp", "C7", "Temp", manager: "bo")
     Peers.transfer_time = 1s
     _ = simulate(() => sync())
     expect sync().exit_code == 0 and not Peers.accounts.has("bo")
-    expect Peers.accounts["ada"].documents == 17 and Peers.accounts["cy"].documents == 2
+    expect Peers.accounts["ada"].documents == 17 and Peers.accounts["cy"].documents == 0
     expect Peers.managers_of(["ada", "ed", "temp"]) == ["cy", "ada", "ada"]
   })
 }
