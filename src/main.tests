@@ -1690,110 +1690,86 @@ test "without the column, a closing that's to come still says that there's no su
 
 // ## Lost rows in a leaver's line
 
-// Bo reports to Di, whose contract was renewed, and she reports to Cy.
-const chain: [Text] = [
-  "E1,Cy,Young,,2015-04-01,,",
-  "E2,Bo,Lee,E3,2016-01-01,,",
-  "E3,Di,Fox,E1,2016-01-01,2025-12-31,",
-  "E3,Di,Fox,E1,2026-01-01,,",
-]
+const row_of_bo = "the row of Bo Lee (E2) from 2026-01-01 has gone from the roster"
 
-const bo_left_di = "E2,Bo,Lee,E3,2016-01-01,2026-12-31,"
-
-fn with_chain(story: fn()) {
+test "documents don't go past someone whose row is lost, until it's back or he's confirmed" {
   with_office(() => {
-    Peers.page_size = 2
-    Peers.transfer_time = 1s
-    Peers.add("cy", "E1", "Cy Young")
-    Peers.add("di", "E3", "Di Fox", manager: "cy", documents: 3)
-    Peers.add("lee", "E2", "Bo Lee", manager: "di", documents: 12)
-    write_roster(chain)
-    story()
-  })
-}
-
-fn write_chain(bo: Str, has_renewal: Bool = true) {
-  write_roster([chain[0], bo] + chain[2..if has_renewal { 4 } else { 3 }])
-}
-
-const row_of_di = "the row of Di Fox (E3) from 2026-01-01 has gone from the roster"
-
-test "documents don't go past someone whose row is lost, until it's back or she's confirmed" {
-  with_chain(() => {
+    set_up_staff(whole_export)
     (settings, exit_code) = each(("DIRECTORY_TOKEN=", 2), ("", 0))
     expect sync(settings: settings).exit_code == exit_code
 
-    bo = each(bo_left_di, "E2,Bo,Lee,E1,2016-01-01,2026-12-31,E3")
-    write_chain(bo, has_renewal: false)
+    change_rows([bo_first_row, each(ada_has_left, "E3,Ada,King,E1,2019-01-01,2027-02-28,E2")])
     run = sync()
     expect run.stdout.contains("""
-      Bo Lee (E2, lee) left on 2026-12-31
-        done     block sign-in
-        done     hand over reports
-        stuck    transfer documents: {row_of_di}
-        pending  delete the account: waiting for the handover
-      Di Fox (E3, di) left on 2025-12-31
+      Bo Lee (E2, bo) left on 2025-12-31
         done     block sign-in
         done     hand over reports
         stuck    transfer documents: {lost_renewal}
         pending  delete the account: waiting for the handover
+      Ada King (E3, ada) left on 2027-02-28
+        done     block sign-in
+        done     hand over reports
+        stuck    transfer documents: {row_of_bo}
+        pending  delete the account: waiting for the handover
 
       """)
     expect run.exit_code == 1 and Peers.transfers_started == 0
-    expect ["di", "lee"].all(username => Peers.accounts[username].sign_in is :blocked)
+    expect ["bo", "ada"].all(username => Peers.accounts[username].sign_in is :blocked)
 
     if each(true, false) {
-      write_chain(bo)
-      expect sync().exit_code == 0 and not Peers.accounts.has("lee")
-      expect Peers.accounts["di"].sign_in is :allowed and Peers.accounts["di"].documents == 15
+      change_rows([bo_first_row, bo_renewal])
+      expect sync().exit_code == 0 and not Peers.accounts.has("ada")
+      expect Peers.accounts["bo"].sign_in is :allowed and Peers.accounts["bo"].documents == 17
     } else {
-      expect sync("--confirm E3").exit_code == 0
-      expect Peers.accounts.keys() == ["cy"] and Peers.accounts["cy"].documents == 15
+      expect sync("--confirm E2").exit_code == 0
+      expect Peers.accounts.keys() == ["cy"] and Peers.accounts["cy"].documents == 17
     }
   })
 }
 
 test "a lost row in the line leaves a transfer that's running or confirmed to end in a deletion" {
-  with_chain(() => {
-    Peers.transfer_time = 1m
-    write_chain(bo_left_di, has_renewal: false)
+  with_office(() => {
+    set_up_staff([cy_stays, bo_first_row, ada_has_left])
     expect sync("--wait 0s").exit_code == 3
 
     // One run sees the renewal, but can't act on it.
-    write_chain(bo_left_di)
+    change_rows([bo_first_row, bo_renewal])
     expect sync(settings: "DIRECTORY_URL=").exit_code == 2
 
-    write_chain(bo_left_di, has_renewal: false)
-    wait(each(0s, 1m))
-    expect lines_for("Bo", sync())[3..]
+    change_rows([bo_first_row])
+    wait(each(0s, Peers.transfer_time))
+    expect lines_for("Ada", sync())[3..]
       == ["  done     transfer documents to cy", "  done     delete the account"]
   })
 }
 
 // ## Leavers' accounts with no employee id
 
-const may_be_bos = "  stuck    block sign-in: it has no employee id, and may belong to Bo Lee (E2)"
-
 test "an account with no id that looks like a leaver's is stuck for as long as it can sign in" {
-  with_chain(() => {
-    Peers.accounts["lee"].employee_id = none
-    write_chain(bo_left_di)
+  with_office(() => {
+    set_up_staff([cy_stays, bo_stays, ada_has_left])
+    Peers.accounts["ada"].employee_id = none
     for run in [plan(), sync()] {
-      expect run.exit_code == 1 and run.stdout.contains("lee isn't on the roster\n{may_be_bos}\n")
+      expect run.exit_code == 1
+      expect run.stdout.contains("""
+        ada isn't on the roster
+          stuck    block sign-in: it has no employee id, and may belong to Ada King (E3)
+
+        """)
     }
 
-    expect sync("--confirm E2").exit_code == 0 and sync().exit_code == 1
+    expect sync("--confirm E3").exit_code == 0 and sync().exit_code == 1
 
-    Peers.set_sign_in("lee", :suspended)
+    Peers.set_sign_in("ada", :suspended)
     expect sync().exit_code == 0
 
-    Peers.set_sign_in("lee", :allowed)
-    Peers.accounts["lee"].employee_id = "C7"
+    Peers.set_sign_in("ada", :allowed)
+    Peers.accounts["ada"].employee_id = "C7"
     expect sync().exit_code == 0 and Peers.changes_asked == 0
 
-    Peers.accounts["lee"].employee_id = "E2"
-    expect sync().exit_code == 0 and not Peers.accounts.has("lee")
-    expect Peers.accounts["di"].documents == 15
+    Peers.accounts["ada"].employee_id = "E3"
+    expect sync().exit_code == 0 and not Peers.accounts.has("ada")
+    expect Peers.accounts["bo"].documents == 17
   })
 }
 
@@ -1887,35 +1863,46 @@ test "a blocked leaver who is dropped from the roster stays blocked, and keeps h
 
 // ## Accounts that drop out of sight
 
-// The chain's accounts take two pages, and then an empty one ends the list.
-const calls_to_list = 3
+// Bo's account is `lee`, and ends the list's first page. Ada's is `lovelace`, on the second, so
+// renaming it to `ada` while the list is read hides it.
+fn with_two_pages(story: fn()) {
+  with_office(() => {
+    set_up_staff([cy_stays, bo_stays, ada_stays])
+    Peers.rename("bo", "lee")
+    Peers.rename("ada", "lovelace")
+    (Peers.page_size, Peers.transfer_time) = (2, 1s)
+    story()
+  })
+}
 
-const bo_li = "E2,Bo,Li,E3,2016-01-01,,"
+const calls_to_list = 3  // An empty page ends the list.
+
+const ada_has_new_name: Text = "E3,Ada,Byron,E2,2019-01-01,"
 
 test "a leaver whose account is renamed during the list, or just after it, is closed" {
-  with_chain(() => {
+  with_two_pages(() => {
     expect sync().exit_code == 0
-    write_chain(bo_left_di)
-    Peers.upsets = [(each(1..=calls_to_list), :renames("lee", "bo"))]
+    change_rows([ada_has_left])
+    Peers.upsets = [(each(1..=calls_to_list), :renames("lovelace", "ada"))]
     expect sync().exit_code == 0
-    expect Peers.usernames_of("E2").is_empty() and Peers.accounts["di"].documents == 15
+    expect Peers.usernames_of("E3").is_empty() and Peers.accounts["lee"].documents == 17
   })
 }
 
 test "someone whose account is renamed during the list, or just after it, gets no other" {
-  with_chain(() => {
+  with_two_pages(() => {
     expect sync().exit_code == 0
-    write_chain(bo_li)
-    Peers.upsets = [(each(1..=calls_to_list), :renames("lee", "bo"))]
-    expect sync().exit_code == 0 and Peers.usernames_of("E2") == ["bo"]
-    expect Peers.accounts["bo"].name == "Bo Li" and Peers.accounts["bo"].documents == 12
+    change_rows([ada_has_new_name])
+    Peers.upsets = [(each(1..=calls_to_list), :renames("lovelace", "ada"))]
+    expect sync().exit_code == 0 and Peers.usernames_of("E3") == ["ada"]
+    expect Peers.accounts["ada"].name == "Ada Byron" and Peers.accounts["ada"].documents == 12
   })
 }
 
 test "a run whose calls all get 404 after the list stops early, and lists the account as it was" {
-  with_chain(() => {
+  with_two_pages(() => {
     expect sync().exit_code == 0
-    write_chain(bo_left_di)
+    change_rows([ada_has_left])
     is_handed_over = each(false, true)
     if is_handed_over {
       expect sync("--wait 0s").exit_code == 3
@@ -1925,7 +1912,7 @@ test "a run whose calls all get 404 after the list stops early, and lists the ac
     Peers.upsets = [(calls_to_list, :only_gives(404))]
     run = sync()
     expect run.exit_code == 1 and run.stderr.contains("stopped early")
-    expect lines_for("Bo", run).last()
+    expect lines_for("Ada", run).last()
       == if is_handed_over {
         "  pending  delete the account"
       } else {
@@ -1935,17 +1922,17 @@ test "a run whose calls all get 404 after the list stops early, and lists the ac
 }
 
 test "an account that an administrator deletes just after the list is taken to be gone" {
-  with_chain(() => {
+  with_two_pages(() => {
     expect sync().exit_code == 0
     has_left = each(true, false)
-    write_chain(if has_left { bo_left_di } else { bo_li })
-    Peers.upsets = [(calls_to_list, :deletes("lee"))]
-    expect sync().exit_code == 0 and Peers.accounts.has("lee") == not has_left
+    change_rows([if has_left { ada_has_left } else { ada_has_new_name }])
+    Peers.upsets = [(calls_to_list, :deletes("lovelace"))]
+    expect sync().exit_code == 0 and Peers.accounts.has("lovelace") == not has_left
   })
 }
 
 test "the accounts are only listed again when one has gone missing" {
-  with_chain(() => {
+  with_two_pages(() => {
     Peers.add("temp", none, "Temp")
     expect sync().exit_code == 0
 
@@ -1959,8 +1946,8 @@ test "the accounts are only listed again when one has gone missing" {
 }
 
 test "a deletion isn't listed as done if the list missed the account, and the next one fails" {
-  with_chain(() => {
-    write_chain(bo_left_di)
+  with_two_pages(() => {
+    change_rows([ada_has_left])
     expect sync("--wait 0s").exit_code == 3
 
     // This run sees the transfer confirmed, but can't delete the account.
@@ -1968,43 +1955,44 @@ test "a deletion isn't listed as done if the list missed the account, and the ne
     Peers.ignores_changes = true
     expect sync().exit_code == 1
 
-    Peers.upsets = [(1, :renames("lee", "bo")), (2, :only_gives(404))]
+    Peers.upsets = [(1, :renames("lovelace", "ada")), (2, :only_gives(404))]
     run = sync()
-    expect run.exit_code == 1 and lines_for("Bo", run) == ["Bo Lee (E2, lee) left on 2026-12-31"]
+    expect run.exit_code == 1
+      and lines_for("Ada", run) == ["Ada King (E3, lovelace) left on 2027-02-28"]
   })
 }
 
 test "a rename doesn't hide an account, even if its old username goes to someone else at once" {
-  with_chain(() => {
+  with_two_pages(() => {
     Peers.add("zed", "C7", "Zed")
     expect sync().exit_code == 0
-    write_chain(bo_li)
-    Peers.upsets = [(1, :renames("lee", "bo")), (1, :renames("zed", "lee"))]
-    expect sync().exit_code == 0 and Peers.usernames_of("E2") == ["bo"]
+    change_rows([ada_has_new_name])
+    Peers.upsets = [(1, :renames("lovelace", "ada")), (1, :renames("zed", "lovelace"))]
+    expect sync().exit_code == 0 and Peers.usernames_of("E3") == ["ada"]
   })
 }
 
 test "a run stops early if list after list lacks another account" {
-  with_chain(() => {
+  with_two_pages(() => {
     for number in 0..4 { Peers.add("temp{number}", none, "Temp") }
     expect sync().exit_code == 0
 
     // Each list is now one page, and then an empty one.
     Peers.page_size = 9
     Peers.upsets = List.filled_by(4, number => (2 * number, Upset.deletes("temp{number}")))
-    write_chain(bo_left_di)
+    change_rows([ada_has_left])
     run = sync()
     expect run.exit_code == 1 and run.stderr.contains("stopped early: accounts keep going missing")
-    expect sync().exit_code == 0 and Peers.usernames_of("E2").is_empty()
+    expect sync().exit_code == 0 and Peers.usernames_of("E3").is_empty()
   })
 }
 
-// Each of these is a day on which losing sight of `lee` would do harm.
-table Stake     | row: Str                              | has_id: Bool | exit_code: Int {
-  leaver        | "E2,Bo,Lee,E3,2016-01-01,2026-12-31," | true         | 0
-  new_name      | "E2,Bo,Li,E3,2016-01-01,,"            | true         | 0
-  maybe_leavers | "E2,Bo,Lee,E3,2016-01-01,2026-12-31," | false        | 1
-  maybe_theirs  | "E2,Bo,Lee,E3,2016-01-01,,"           | false        | 1
+// Each of these is a day on which losing sight of Ada's account would do harm.
+table Stake     | row: Str         | has_id: Bool | exit_code: Int {
+  leaver        | ada_has_left     | true         | 0
+  new_name      | ada_has_new_name | true         | 0
+  maybe_leavers | ada_has_left     | false        | 1
+  maybe_theirs  | ada_stays        | false        | 1
 }
 
 // What else is so of the accounts that an earlier sync saw.
@@ -2013,9 +2001,9 @@ type Background = nothing_else | older_version | failed_run | twin | deleted_acc
 const most_calls = 20  // No run below makes more, so the last moment is after it has ended.
 
 fn set_up_stake(stake: Stake, background: Background) {
-  if not stake.has_id { Peers.accounts["lee"].employee_id = none }
+  if not stake.has_id { Peers.accounts["lovelace"].employee_id = none }
   if background is :twin {
-    Peers.add("LEE", Peers.accounts["lee"].employee_id, "Twin", manager: "di")
+    Peers.add("LOVELACE", Peers.accounts["lovelace"].employee_id, "Twin", manager: "lee")
   }
 
   if background is :deleted_account { Peers.add("temp", none, "Temp") }
@@ -2023,12 +2011,12 @@ fn set_up_stake(stake: Stake, background: Background) {
 
   _ = Peers.accounts.swap_remove("temp")
   if background is :older_version {
-    lee = if stake.has_id { `{"employee":"E2"}` } else { `"retired"` }
-    owners = `"cy":{"employee":"E1"},"di":{"employee":"E3"},"lee":` + lee
+    lovelace = if stake.has_id { `{"employee":"E3"}` } else { `"retired"` }
+    owners = `"cy":{"employee":"E1"},"lee":{"employee":"E2"},"lovelace":` + lovelace
     write_file("state/ledger.json", `{"owners":{` + owners + `},"latest":{},"handovers":{}}`)
   }
 
-  write_chain(stake.row)
+  change_rows([stake.row])
   if background is :failed_run {
     Peers.upsets = [(calls_to_list, :only_gives(404))]
     expect sync().exit_code == 1
@@ -2045,9 +2033,9 @@ fn sync_despite(upset: Upset, calls: Int, stake: Stake) -> CommandResult {
   Peers.upsets.clear()
 
   expect since.outgoing_calls("POST /accounts").size == since.outgoing_calls("POST /accounts/").size
-  if stake is :leaver and run.exit_code == 0 { expect Peers.usernames_of("E2").is_empty() }
+  if stake is :leaver and run.exit_code == 0 { expect Peers.usernames_of("E3").is_empty() }
   if run.stdout.contains("done     delete the account") {
-    expect Peers.usernames_of("E2").is_empty()
+    expect Peers.usernames_of("E3").is_empty()
   }
 
   if not stake.has_id { expect run.exit_code != 0 }
@@ -2056,22 +2044,22 @@ fn sync_despite(upset: Upset, calls: Int, stake: Stake) -> CommandResult {
 
 test "whenever a known account is renamed, nothing is created and no leaver is overlooked" {
   set_time_limit(120s)
-  with_chain(() => {
+  with_two_pages(() => {
     stake = each(Stake.all)
     set_up_stake(stake, each(Background.all))
-    (from, to) = each(("lee", "bo"), ("lee", "zed"), ("di", "ann"))
+    (from, to) = each(("lovelace", "ada"), ("lovelace", "zed"), ("lee", "ann"))
     run = sync_despite(:renames(from, to), each(0..=most_calls), stake)
 
     // A run may be stuck on a successor's old username, which the next one mends.
-    if from == "lee" { expect run.exit_code == stake.exit_code }
+    if from == "lovelace" { expect run.exit_code == stake.exit_code }
     expect sync().exit_code == stake.exit_code
-    expect Peers.usernames_of("E3").map(username => Peers.accounts[username].documents)
-      == [if stake is :leaver { 15 } else { 3 }]
+    expect Peers.usernames_of("E2").map(username => Peers.accounts[username].documents)
+      == [if stake is :leaver { 17 } else { 5 }]
   })
 }
 
 test "whenever all calls begin to get 404, the run fails, and lists no false deletion" {
-  with_chain(() => {
+  with_two_pages(() => {
     stake = each(Stake.all)
     set_up_stake(stake, each(Background.all))
     calls = each(0..=most_calls)
