@@ -165,7 +165,7 @@ test "a row with no id, or with a date that doesn't exist, is refused and change
   with_office(() => {
     (row, complaint) =
       each((",Bo,Lee,E1,2016-01-01,", "no id"), ("E2,Bo,Lee,E1,2016-01-01,2027-02-30", "line 3"))
-    write_roster(["E1,Cy,Young,,2015-04-01,", row])
+    write_roster([cy_stays, row])
     ledger_before = read_file("state/ledger.json")
     for run in [plan(), sync()] {
       expect run.exit_code == 2 and run.stdout == "" and run.stderr.contains(complaint)
@@ -189,7 +189,7 @@ test "a no-break space is no name, and hides no overlap" {
       (["E2,\u{a0},,E1,2016-01-01,"], "no name"),
       (["E2,Bo,Lee,E1,2016-01-01,\u{a0}", "E2\u{a0},Bo,Lee,E1,\u{a0}2026-01-01,"], "overlap"),
     )
-    write_roster(["E1,Cy,Young,,2015-04-01,"] + rows)
+    write_roster([cy_stays] + rows)
     ledger_before = read_file("state/ledger.json")
     run = sync()
     expect run.exit_code == 2 and run.stdout == "" and run.stderr.contains(complaint)
@@ -1775,15 +1775,11 @@ test "an account with no id that looks like a leaver's is stuck for as long as i
 
 // ## Leavers whose closing is unusual
 
-fn add_cy_and_bo_lee(id_of_bo: Text?) {
-  Peers.add("cy", "E1", "Cy Young")
-  Peers.add("bo.lee", id_of_bo, "Bo Lee", manager: "cy", documents: 12)
-}
-
 test "an account that's given its id late is closed with no steps, and its username is retired" {
   with_office(() => {
-    add_cy_and_bo_lee(none)
-    write_roster([cy_stays, "E2,Bo,Lee,E1,2016-01-01,"])
+    set_up_staff([cy_stays])
+    Peers.add("bo.lee", none, "Bo Lee", manager: "cy", documents: 12)
+    write_roster([cy_stays, bo_stays])
     expect sync().exit_code == 1
 
     Peers.accounts["bo.lee"].employee_id = "E2"
@@ -1802,7 +1798,8 @@ test "an account that's given its id late is closed with no steps, and its usern
 
 test "an account that looks like a leaver's and a newcomer's is stuck until both are confirmed" {
   with_office(() => {
-    add_cy_and_bo_lee(none)
+    set_up_staff([cy_stays])
+    Peers.add("bo.lee", none, "Bo Lee", manager: "cy", documents: 12)
     write_roster([cy_stays, bo_has_left, "E3,Bo,Lee,E1,2027-01-04,"])
     untouched = copy Peers.accounts
     creation = "  stuck    create the account: bo.lee has no employee id, and may be theirs"
@@ -1830,7 +1827,8 @@ test "an account that looks like a leaver's and a newcomer's is stuck until both
 
 test "a leaver whose manager has no row is blocked, and has no manager above him" {
   with_office(() => {
-    add_cy_and_bo_lee("E2")
+    set_up_staff([cy_stays])
+    Peers.add("bo.lee", "E2", "Bo Lee", manager: "cy", documents: 12)
     write_roster([cy_stays, "E2,Bo,Lee,E77,2016-01-01,2026-12-31"])
     run = sync()
     expect run.exit_code == 1 and Peers.transfers_started == 0
@@ -1849,7 +1847,8 @@ test "a leaver whose manager has no row is blocked, and has no manager above him
 
 test "a blocked leaver who is dropped from the roster stays blocked, and keeps his documents" {
   with_office(() => {
-    add_cy_and_bo_lee("E2")
+    set_up_staff([cy_stays])
+    Peers.add("bo.lee", "E2", "Bo Lee", manager: "cy", documents: 12)
     write_roster([cy_stays, bo_has_left])
     expect sync("--wait 0s").exit_code == 3
 
@@ -2138,36 +2137,30 @@ test "a preferred_username column in another case is refused, and its fields hid
   })
 }
 
-const chief = "E1,Cy,Young,,2015-04-01,,,chief"
+const cy_prefers_chief: Text = "E1,Cy,Young,,2015-04-01,,,chief"
 
 // Cy has an account, and Иван and Ada are newcomers with these fields.
 fn write_preferences(ivan: Str = "Ivan.Petrov", ada: Str = "", others: [Text] = []) {
   rows: [Text] = [
-    chief,
-    "E2,Иван,Петров,E1,2026-01-05,,,{ivan}",
+    cy_prefers_chief,
+    "E6,Иван,Петров,E1,2026-01-05,,,{ivan}",
     "E3,Ada,King,E1,2026-01-05,,,{ada}",
   ]
   write_roster(rows + others)
 }
 
-fn with_chief(story: fn()) {
-  with_office(() => {
-    Peers.add("cy", "E1", "Cy Young")
-    story()
-  })
-}
-
 fn stuck_ivan(reason: Str) -> Text {
-  "Иван Петров (E2, no account) is staying\n  stuck    create the account: {reason}\n"
+  "Иван Петров (E6, no account) is staying\n  stuck    create the account: {reason}\n"
 }
 
 test "a newcomer gets the username that they prefer, and keeps it when the field changes" {
-  with_chief(() => {
+  with_office(() => {
+    set_up_staff([cy_stays])
     write_preferences()
     ledger_before = read_file("state/ledger.json")
     planned = plan()
     expect planned.exit_code == 3
-    expect planned.stdout.contains("Иван Петров (E2, ivan.petrov) is staying\n")
+    expect planned.stdout.contains("Иван Петров (E6, ivan.petrov) is staying\n")
     expect Peers.changes_asked == 0 and read_file("state/ledger.json") == ledger_before
 
     first = sync()
@@ -2182,7 +2175,8 @@ test "a newcomer gets the username that they prefer, and keeps it when the field
 }
 
 test "an invalid preferred username is stuck, and holds up nobody else" {
-  with_chief(() => {
+  with_office(() => {
+    set_up_staff([cy_stays])
     field = each("Ivan Petrov", "иван", "2ivan", "ivan/p")
     write_preferences(ivan: field)
     since = checkpoint()
@@ -2194,18 +2188,23 @@ test "an invalid preferred username is stuck, and holds up nobody else" {
     expect since.outgoing_calls("GET /accounts/").is_empty()
     expect Peers.accounts.keys() == ["cy", "ada.king"] and Peers.changes_asked == 2
 
-    write_roster([chief, "E2,Иван,Петров,E1,2028-03-01,,,{field}", "E3,Ada,King,E1,2026-01-05,"])
+    write_roster([
+      cy_prefers_chief,
+      "E6,Иван,Петров,E1,2028-03-01,,,{field}",
+      "E3,Ada,King,E1,2026-01-05,",
+    ])
     later = sync()
     expect later.exit_code == 0
     expect later.stdout.contains("  later    create the account: on 2028-03-01\n")
 
     write_preferences(ivan: "ivan_p-2.0")
-    expect sync().exit_code == 0 and Peers.username_of("E2") == "ivan_p-2.0"
+    expect sync().exit_code == 0 and Peers.username_of("E6") == "ivan_p-2.0"
   })
 }
 
 test "the field of someone who has left, or is yet to start, changes nothing and holds no username" {
-  with_chief(() => {
+  with_office(() => {
+    set_up_staff([cy_stays])
     dates = each("2020-01-01,2021-01-01", "2028-03-01,")
     write_preferences(others: ["E4,Di,New,E1,{dates},"])
     without = plan()
@@ -2218,36 +2217,39 @@ test "the field of someone who has left, or is yet to start, changes nothing and
 }
 
 test "an account that may be theirs is the reason that's given, whatever they prefer" {
-  with_chief(() => {
+  with_office(() => {
+    set_up_staff([cy_stays])
     Peers.add("petrov", none, "Иван Петров")
     write_preferences(ivan: each("not valid", "ivan", "cy"))
     run = sync()
-    expect run.exit_code == 1 and Peers.username_of("E2") is none
+    expect run.exit_code == 1 and Peers.username_of("E6") is none
     expect run.stdout.contains(stuck_ivan("petrov has no employee id, and may be theirs"))
   })
 }
 
-const maria = "E4,Maria Guadalupe,Fernandez de Cordoba,E1,2026-01-05,,,"
+const maria = "E7,Maria Guadalupe,Fernandez de Cordoba,E1,2026-01-05,,,"
 
 test "someone whose invented username is refused gets the one that they then prefer" {
-  with_chief(() => {
+  with_office(() => {
+    set_up_staff([cy_stays])
     Peers.longest_username = 20
     write_preferences(others: [maria])
     run = sync()
     expect run.exit_code == 1 and Peers.accounts.keys() == ["cy", "ivan.petrov", "ada.king"]
     expect run.stdout.contains(
-      "(E4, mariaguadalupe.fernandezdecordoba) is staying\n  stuck    create the account: tried 3"
+      "(E7, mariaguadalupe.fernandezdecordoba) is staying\n  stuck    create the account: tried 3"
     )
 
     write_preferences(others: ["{maria}lupe"])
-    expect plan().stdout.contains("(E4, lupe) is staying\n  pending  create the account\n")
-    expect sync().exit_code == 0 and Peers.username_of("E4") == "lupe"
+    expect plan().stdout.contains("(E7, lupe) is staying\n  pending  create the account\n")
+    expect sync().exit_code == 0 and Peers.username_of("E7") == "lupe"
     expect Peers.managers_of(["lupe"]) == ["cy"]
   })
 }
 
 test "a preferred username that's refused can be changed, or taken back" {
-  with_chief(() => {
+  with_office(() => {
+    set_up_staff([cy_stays])
     Peers.longest_username = 20
     write_preferences(ada: "augusta.ada.king.of.lovelace")
     expect sync().exit_code == 1 and Peers.username_of("E3") is none
@@ -2259,7 +2261,7 @@ test "a preferred username that's refused can be changed, or taken back" {
 }
 
 const ended: [Text] = [
-  "E2,Иван,Петров,E1,2026-01-05,2026-06-30,,Ivan.Petrov",
+  "E6,Иван,Петров,E1,2026-01-05,2026-06-30,,Ivan.Petrov",
   "E3,Ada,King,E1,2026-01-05,2026-06-30,",
 ]
 
@@ -2267,31 +2269,33 @@ const ended: [Text] = [
 fn hire_and_close_both() {
   write_preferences()
   expect sync().exit_code == 0
-  write_roster([chief] + ended)
+  write_roster([cy_prefers_chief] + ended)
   expect sync().exit_code == 0 and Peers.accounts.keys() == ["cy"]
 }
 
 test "a rehire gets the username that they prefer, or else their last" {
-  with_chief(() => {
+  with_office(() => {
+    set_up_staff([cy_stays])
     hire_and_close_both()
-    rehired: [Text] = ["E2,Иван,Петров,E1,2026-09-01,,", "E3,Ada,King,E1,2026-09-01,,,ada"]
-    write_roster([chief] + ended + rehired)
+    rehired: [Text] = ["E6,Иван,Петров,E1,2026-09-01,,", "E3,Ada,King,E1,2026-09-01,,,ada"]
+    write_roster([cy_prefers_chief] + ended + rehired)
     for (run, exit_code) in [(plan(), 3), (sync(), 0)] {
       expect run.exit_code == exit_code
-      expect run.stdout.contains("Иван Петров (E2, ivan.petrov) is staying (rehired)\n")
+      expect run.stdout.contains("Иван Петров (E6, ivan.petrov) is staying (rehired)\n")
       expect run.stdout.contains("Ada King (E3, ada) is staying (rehired)\n")
     }
 
-    expect Peers.username_of("E2") == "ivan.petrov" and Peers.username_of("E3") == "ada"
+    expect Peers.username_of("E6") == "ivan.petrov" and Peers.username_of("E3") == "ada"
   })
 }
 
 test "a preferred username that's anyone else's, or ever was, is stuck and never sent" {
-  with_chief(() => {
+  with_office(() => {
+    set_up_staff([cy_stays])
     hire_and_close_both()
     Peers.add("Desk", none, "Front Desk", manager: "Gone")
     field = each("CY", "ivan.petrov", "Ada.King", "desk", "gone")
-    write_roster([chief] + ended + ["E9,Flo,New,E1,2026-09-01,,,{field}"])
+    write_roster([cy_prefers_chief] + ended + ["E9,Flo,New,E1,2026-09-01,,,{field}"])
     asked = Peers.changes_asked
     for run in [plan(), sync(), sync("--confirm E9")] {
       expect run.exit_code == 1 and Peers.changes_asked == asked
@@ -2305,7 +2309,8 @@ test "a preferred username that's anyone else's, or ever was, is stuck and never
 }
 
 test "a preferred username that an administrator takes during the run is stuck" {
-  with_chief(() => {
+  with_office(() => {
+    set_up_staff([cy_stays])
     write_preferences(ivan: "avi")
     set_peer("directory", :slow(2s))
     (run, _) = tasks.all(
@@ -2318,31 +2323,36 @@ test "a preferred username that an administrator takes during the run is stuck" 
 
     expect run.stderr.contains("avi: create the account: not confirmed")
     expect run.exit_code == 1 and run.stdout.contains(stuck_ivan("avi is already taken"))
-    expect Peers.accounts["avi"].employee_id == "C7" and Peers.username_of("E2") is none
+    expect Peers.accounts["avi"].employee_id == "C7" and Peers.username_of("E6") is none
   })
 }
 
 test "whatever fails, a preference that then changes gives nobody a second account" {
-  with_chief(() => {
+  with_office(() => {
+    set_up_staff([cy_stays])
     write_preferences(ivan: "ivan", ada: "ada")
     _ = simulate(() => sync())
     wait(1m)  // Any call that's late has now arrived, so it's safe to confirm them.
 
-    (ivan, ada) = (Peers.username_of("E2") else "vanya", Peers.username_of("E3") else "ada.king")
+    (ivan, ada) = (Peers.username_of("E6") else "vanya", Peers.username_of("E3") else "ada.king")
     write_preferences(ivan: "vanya")
-    expect sync("--confirm E2 --confirm E3").exit_code == 0 and Peers.accounts.size == 3
-    expect Peers.username_of("E2") == ivan and Peers.username_of("E3") == ada
+    expect sync("--confirm E6 --confirm E3").exit_code == 0 and Peers.accounts.size == 3
+    expect Peers.username_of("E6") == ivan and Peers.username_of("E3") == ada
   })
 }
 
 test "two runs that start together give a username that two prefer to just the first" {
-  with_chief(() => {
+  with_office(() => {
+    set_up_staff([cy_stays])
     write_preferences(ivan: "kim", ada: "Kim")
     set_peer("directory", :slow(1s))
     _ = simulate(only: [], () => tasks.map_index(2, _ => sync()))
-    expect Peers.accounts.keys() == ["cy", "kim"] and Peers.username_of("E2") == "kim"
+    expect Peers.accounts.keys() == ["cy", "kim"] and Peers.username_of("E6") == "kim"
   })
 }
+
+// Ada has her account already, so that Иван's is the only creation.
+const cy_and_ada: [Text] = [cy_stays, "E3,Ada,King,E1,2026-01-05,"]
 
 // Иван prefers vanya, and his creation gets these statuses in turn.
 fn fail_to_create_vanya(statuses: [Int]) {
@@ -2354,15 +2364,9 @@ fn fail_to_create_vanya(statuses: [Int]) {
 
 const may_have_vanya = "  stuck    create the account: an earlier try may have created vanya"
 
-fn with_chief_and_ada(story: fn()) {
-  with_chief(() => {
-    Peers.add("ada", "E3", "Ada King", manager: "cy")
-    story()
-  })
-}
-
 test "while an earlier try may have created an account, none is created under another username" {
-  with_chief_and_ada(() => {
+  with_office(() => {
+    set_up_staff(cy_and_ada)
     fail_to_create_vanya([500])
     write_preferences(ivan: each("ivan", ""))
     asked = Peers.changes_asked
@@ -2373,23 +2377,24 @@ test "while an earlier try may have created an account, none is created under an
     expect Peers.changes_asked == asked
     match each(0..3) {
       0 => {
-        Peers.add("vanya", "E2", "Иван Петров")
-        expect sync().exit_code == 0 and Peers.usernames_of("E2") == ["vanya"]
+        Peers.add("vanya", "E6", "Иван Петров")
+        expect sync().exit_code == 0 and Peers.usernames_of("E6") == ["vanya"]
       }
       1 => {
         write_preferences(ivan: "vanya")
-        expect sync().exit_code == 0 and Peers.usernames_of("E2") == ["vanya"]
+        expect sync().exit_code == 0 and Peers.usernames_of("E6") == ["vanya"]
       }
       else => {
         write_preferences(ivan: "ivan")
-        expect sync("--confirm E2").exit_code == 0 and Peers.usernames_of("E2") == ["ivan"]
+        expect sync("--confirm E6").exit_code == 0 and Peers.usernames_of("E6") == ["ivan"]
       }
     }
   })
 }
 
 test "a try only holds nothing up if each of its calls was clearly refused" {
-  with_chief_and_ada(() => {
+  with_office(() => {
+    set_up_staff(cy_and_ada)
     (statuses, may_have_worked) = each<(List<Int>, Bool)>(
       ([400], false),
       ([429, 403, 409, 404], false),
@@ -2412,7 +2417,8 @@ test "a try only holds nothing up if each of its calls was clearly refused" {
 }
 
 test "a creation that's answered with another account may have worked" {
-  with_chief_and_ada(() => {
+  with_office(() => {
+    set_up_staff(cy_and_ada)
     write_preferences(ivan: "vanya")
     Peers.creation_replies = [FakeResponse { body: json.encode(Peers.accounts["cy"]) }]
     expect sync().stdout.contains("tried 3 times, and the directory replied with another account\n")
@@ -2423,7 +2429,8 @@ test "a creation that's answered with another account may have worked" {
 }
 
 test "a try is settled by an account with its username, even someone else's" {
-  with_chief_and_ada(() => {
+  with_office(() => {
+    set_up_staff(cy_and_ada)
     fail_to_create_vanya([500])
     (username, is_settled) = each(("vanya", true), ("Vanya", false))
     Peers.add(username, "C7", "Vanya Smith")
@@ -2436,7 +2443,8 @@ test "a try is settled by an account with its username, even someone else's" {
 }
 
 test "an account that may be theirs comes ahead of an earlier try" {
-  with_chief_and_ada(() => {
+  with_office(() => {
+    set_up_staff(cy_and_ada)
     fail_to_create_vanya([500])
     Peers.add("petrov", none, "Иван Петров")
     write_preferences(ivan: "ivan")
@@ -2445,17 +2453,19 @@ test "an account that may be theirs comes ahead of an earlier try" {
 }
 
 test "an account that a failed run made isn't lost to a rename during the next one's list" {
-  with_chief_and_ada(() => {
+  with_office(() => {
+    set_up_staff(cy_and_ada)
     fail_to_create_vanya([500])
-    Peers.add("vanya", "E2", "Иван Петров")
+    Peers.add("vanya", "E6", "Иван Петров")
     Peers.page_size = 2
     Peers.upsets = [(1, :renames("vanya", "bob"))]
-    expect sync().exit_code == 0 and Peers.usernames_of("E2") == ["bob"]
+    expect sync().exit_code == 0 and Peers.usernames_of("E6") == ["bob"]
   })
 }
 
 test "a run that stops early leaves no try for a creation that it never sent" {
-  with_chief(() => {
+  with_office(() => {
+    set_up_staff([cy_stays])
     write_preferences(ivan: "vanya", ada: "ada")
     Peers.upsets = [(2, :only_gives(500))]
     expect sync().stderr.contains("stopped early")
@@ -2467,7 +2477,8 @@ test "a run that stops early leaves no try for a creation that it never sent" {
 }
 
 test "whatever fails, and however late its calls arrive, a changed preference makes no second account" {
-  with_chief(() => {
+  with_office(() => {
+    set_up_staff([cy_stays])
     write_preferences(ivan: "ivan", ada: "ada")
     _ = simulate(() => sync())
 
@@ -2503,12 +2514,13 @@ type Goes = List<Go> where it.size <= 6
 test "through any failures and preferences, a creation is sent just if it can't be a second" (
   goes: Goes,
 ) {
-  with_chief_and_ada(() => {
+  with_office(() => {
+    set_up_staff(cy_and_ada)
     var unanswered: Text? = none
     for go in goes {
       write_preferences(ivan: go.field.text)
       asked = Peers.changes_asked
-      report = go.fate.run(confirmed: if go.is_confirmed { "E2" } else { "E1" }).stdout()
+      report = go.fate.run(confirmed: if go.is_confirmed { "E6" } else { "E1" }).stdout()
       was_sent = Peers.changes_asked > asked
       if go.fate is :no_token { continue }
 
@@ -2531,20 +2543,20 @@ test "through any failures and preferences, a creation is sent just if it can't 
         unanswered = go.field.username
       }
 
-      if go.is_made_late and unanswered is some(username) and Peers.usernames_of("E2").is_empty() {
-        Peers.add(username, "E2", "Иван Петров")
+      if go.is_made_late and unanswered is some(username) and Peers.usernames_of("E6").is_empty() {
+        Peers.add(username, "E6", "Иван Петров")
       }
 
-      if not Peers.usernames_of("E2").is_empty() { break }
+      if not Peers.usernames_of("E6").is_empty() { break }
     }
 
     // Once his account has been seen, no try holds up the one that replaces it.
-    if Peers.usernames_of("E2") is [username] {
+    if Peers.usernames_of("E6") is [username] {
       write_preferences(ivan: "petrov")
-      expect sync().exit_code == 0 and Peers.usernames_of("E2") == [username]
+      expect sync().exit_code == 0 and Peers.usernames_of("E6") == [username]
 
       _ = Peers.accounts.swap_remove(username)
-      expect sync().exit_code == 0 and Peers.usernames_of("E2") == ["petrov"]
+      expect sync().exit_code == 0 and Peers.usernames_of("E6") == ["petrov"]
     }
   })
 }
@@ -2566,7 +2578,8 @@ type Intakes = List<[Hire; 3]> where it.size <= 4
 test "through any preferences, each account has the username that a simple model gives" (
   intakes: Intakes,
 ) {
-  with_chief(() => {
+  with_office(() => {
+    set_up_staff([cy_stays])
     Peers.transfer_time = 1s
     var holders = Map.of_pairs<Text, Int>([("cy", -1)]), last_had = Map<Int, Text>()
     var current = List<Text?>.filled(3, none)
@@ -2576,7 +2589,7 @@ test "through any preferences, each account has the username that a simple model
         "S{at},Sam,Lee,E1,2020-01-01,{end},,{hires[at].wish.field}"
       })
 
-      write_roster([chief] + rows)
+      write_roster([cy_prefers_chief] + rows)
       exit_code = sync().exit_code
 
       for at in [0, 1, 2].sorted_by(number => hires[number].wish is :nothing) {
