@@ -1,25 +1,26 @@
-// These tests run the real main on a simulated machine, starting on 2027-03-01 at 09:00 UTC.
+// What the tests in scenes/ share. They run the real main against a fake directory, `Peers`, on a
+// simulated machine that starts on 2027-03-01 at 09:00 UTC.
 import json
 import tasks
 import time { Date }
 import server/scenarios {
   Behavior, CommandResult, FakeResponse, HostProcess, Peers, checkpoint, peer_address, read_file,
-  run_command, set_disk_fault, wait, set_peer, set_peer_behavior, start_command, write_file,
+  run_command, set_disk_fault, set_peer, set_peer_behavior, start_command, wait, write_file,
 }
 import ./directory { Account, SignIn, Transfer, TransferState }
 import ./fake_directory { FakeDirectory, Upset }
 import ./samples { roster_csv }
 
-with scenarios
+with scenarios, Peers = FakeDirectory {}
 
-with Peers = FakeDirectory {}
-
-fn with_office(time_zone: Str = "UTC0", story: fn()) {
-  settings: [Str] = [
+// Tells a story that begins with a new state folder, an empty directory and no roster.
+pub fn with_office(time_zone: Str = "UTC0", has_settings: Bool = true, story: fn()) {
+  all: [Str] = [
     "DIRECTORY_URL={peer_address("directory")}",
     "DIRECTORY_TOKEN=placeholder-token",
     "TZ={time_zone}",
   ]
+  settings = if has_settings { all } else { all[..0] }
   scenarios.run(main, autostart: false, settings: settings, () => {
     expect run_command("init --state state") == CommandResult {}
     story()
@@ -27,16 +28,16 @@ fn with_office(time_zone: Str = "UTC0", story: fn()) {
 }
 
 // `settings` are NAME=value words, which take the place of the office's.
-fn plan(options: Str = "", settings: Str = "") -> CommandResult {
+pub fn plan(options: Str = "", settings: Str = "") -> CommandResult {
   run_command("{settings} plan roster.csv --state state {options}")
 }
 
-fn sync(options: Str = "", settings: Str = "") -> CommandResult {
+pub fn sync(options: Str = "", settings: Str = "") -> CommandResult {
   run_command("{settings} sync roster.csv --state state {options}")
 }
 
 // Runs sync, and does this while it's waiting for a transfer.
-fn sync_while(meanwhile: fn()) -> CommandResult {
+pub fn sync_while(meanwhile: fn()) -> CommandResult {
   (run, _) = tasks.all(
     () => sync(),
     () => {
@@ -48,33 +49,33 @@ fn sync_while(meanwhile: fn()) -> CommandResult {
   run
 }
 
-fn write_roster(rows: [Text]) {
+pub fn write_roster(rows: [Text]) {
   write_file("roster.csv", roster_csv(rows))
   Peers.rows = rows.map(row => row.split(',').map(cell => "{cell}"))
 }
 
 // Writes the roster again, with these rows in place of all of those people's, or added.
-fn change_rows(changed: [Text]) {
+pub fn change_rows(changed: [Text]) {
   ids = changed.map(row => row.cut(',').0)
   kept = Peers.rows.filter(cells => not ids.has(cells[0])).map(cells => cells.join(","))
   write_roster((kept + changed).sorted_by(row => row.cut(',').0))
 }
 
 // Cy manages Bo, who manages Ada, who manages Di. They have the same ids in every scene.
-const cy_stays: Text = "E1,Cy,Young,,2015-04-01,"
-const bo_stays: Text = "E2,Bo,Lee,E1,2016-01-01,"
-const bo_has_resigned: Text = "E2,Bo,Lee,E1,2016-01-01,2027-06-30"
-const bo_has_left: Text = "E2,Bo,Lee,E1,2016-01-01,2026-12-31"
-const ada_stays: Text = "E3,Ada,King,E2,2019-01-01,"
-const ada_has_left: Text = "E3,Ada,King,E2,2019-01-01,2027-02-28"
-const di_stays: Text = "E4,Di,New,E3,2020-01-01,"
+pub const cy_stays: Text = "E1,Cy,Young,,2015-04-01,"
+pub const bo_stays: Text = "E2,Bo,Lee,E1,2016-01-01,"
+pub const bo_has_resigned: Text = "E2,Bo,Lee,E1,2016-01-01,2027-06-30"
+pub const bo_has_left: Text = "E2,Bo,Lee,E1,2016-01-01,2026-12-31"
+pub const ada_stays: Text = "E3,Ada,King,E2,2019-01-01,"
+pub const ada_has_left: Text = "E3,Ada,King,E2,2019-01-01,2027-02-28"
+pub const di_stays: Text = "E4,Di,New,E3,2020-01-01,"
 
 // The usual roster for a closing. Ada's documents and her report have to go past Bo, to Cy.
-const team: [Text] = [cy_stays, bo_has_resigned, ada_has_left, di_stays]
+pub const team: [Text] = [cy_stays, bo_has_resigned, ada_has_left, di_stays]
 
 // Writes this roster, and gives each person on it an account such as `cy`, under their manager's.
 // Bo has 5 documents, Ada has 12 and nobody else has any.
-fn set_up_staff(rows: [Text]) {
+pub fn set_up_staff(rows: [Text]) {
   write_roster(rows)
   usernames = Map.of(Peers.rows, cells => (cells[0], cells[1].lower_ascii()))
   for cells in Peers.rows {
@@ -90,7 +91,7 @@ fn set_up_staff(rows: [Text]) {
 }
 
 // Returns the heading of the first person with this given name, followed by their steps.
-fn lines_for(name: Str, run: CommandResult) -> List<Text> {
+pub fn lines_for(name: Str, run: CommandResult) -> List<Text> {
   lines = run.stdout.lines().map(line => "{line}")
   first = lines.find_where(line => line.starts_with("{name} ")) else panic("{name} isn't listed")
   count = lines[first + 1..].find_where(line => not line.starts_with(" ")) else panic("no totals")
@@ -98,7 +99,7 @@ fn lines_for(name: Str, run: CommandResult) -> List<Text> {
 }
 
 // What may become of a run, in the tests that generate a series of them.
-table Fate          | command: Str {
+pub table Fate      | command: Str {
   whole             | "sync"
   no_wait           | "sync --wait 0s"
   only_planned      | "plan"
@@ -114,7 +115,7 @@ table Fate          | command: Str {
 }
 
 // Returns the process once it has ended. The directory then works as usual again.
-fn Fate.run(self, confirmed: Str) -> HostProcess {
+pub fn Fate.run(self, confirmed: Str) -> HostProcess {
   match self {
     :directory_down => set_peer("directory", :down)
     :changes_ignored => Peers.ignores_changes = true
@@ -135,135 +136,6 @@ fn Fate.run(self, confirmed: Str) -> HostProcess {
   set_peer("directory", :ok)
   (Peers.ignores_changes, Peers.creation_replies) = (false, [])
   process
-}
-
-// ## Reading and planning
-
-test "plan finds each person's account, on whichever page it is" {
-  with_office(() => {
-    write_roster(["E3,Ada,King,,2020-01-01,"])
-    for number in 0..7 { Peers.add("printer{number}", none, "Printer") }
-    Peers.add("queen.ada", "E3", "Ada King")
-    expect plan().stdout.contains("Ada King (E3, queen.ada) is staying")
-  })
-}
-
-test "a missing or invalid roster is refused" {
-  with_office(() => {
-    expect plan() == CommandResult {
-      exit_code: 2,
-      stderr: "handover: \"roster.csv\": no such file or folder\n",
-    }
-
-    write_roster(["E3,,,,2020-01-01,"])
-    expect plan()
-      == CommandResult { exit_code: 2, stderr: "handover: the roster is invalid: E3 has no name\n" }
-  })
-}
-
-test "a row with no id, or with a date that doesn't exist, is refused and changes nothing" {
-  with_office(() => {
-    (row, complaint) =
-      each((",Bo,Lee,E1,2016-01-01,", "no id"), ("E2,Bo,Lee,E1,2016-01-01,2027-02-30", "line 3"))
-    write_roster([cy_stays, row])
-    ledger_before = read_file("state/ledger.json")
-    for run in [plan(), sync()] {
-      expect run.exit_code == 2 and run.stdout == "" and run.stderr.contains(complaint)
-    }
-
-    expect read_file("state/ledger.json") == ledger_before
-  })
-}
-
-test "a no-break space after an id makes no new person" {
-  with_office(() => {
-    Peers.add("cy", "E1", "Cy Young")
-    write_roster(["E1\u{a0},Cy,Young,,2015-04-01,"])
-    expect sync().exit_code == 0 and Peers.accounts.keys() == ["cy"]
-  })
-}
-
-test "a no-break space is no name, and hides no overlap" {
-  with_office(() => {
-    (rows, complaint) = each<(List<Text>, Str)>(
-      (["E2,\u{a0},,E1,2016-01-01,"], "no name"),
-      (["E2,Bo,Lee,E1,2016-01-01,\u{a0}", "E2\u{a0},Bo,Lee,E1,\u{a0}2026-01-01,"], "overlap"),
-    )
-    write_roster([cy_stays] + rows)
-    ledger_before = read_file("state/ledger.json")
-    run = sync()
-    expect run.exit_code == 2 and run.stdout == "" and run.stderr.contains(complaint)
-    expect read_file("state/ledger.json") == ledger_before
-  })
-}
-
-test "a directory that can't be read is reported" {
-  with_office(() => {
-    write_roster(["E3,Ada,King,,2020-01-01,"])
-    set_peer("directory", each(:down, :stall, :status(401), :status(404), :status(500)))
-    run = plan()
-    expect run.exit_code == 2 and run.stdout == ""
-    expect run.stderr.contains("can't read the directory")
-  })
-}
-
-test "a list that never ends, or lacks a count of documents, is refused" {
-  with_office(() => {
-    write_roster(["E3,Ada,King,,2020-01-01,"])
-    (documents, complaint) = each((`"documents":0,`, "listed ada twice"), ("", "documents"))
-    fields = `"username":"ada","name":"Ada","sign_in":"allowed","version":1`
-    set_peer_behavior("directory", Behavior { body: "\{\"accounts\":[\{{documents}{fields}\}]\}" })
-    run = plan()
-    expect run.exit_code == 2 and run.stderr.contains(complaint)
-  })
-}
-
-test "a ledger is never started by accident, or over another one" {
-  with_office(() => {
-    write_roster(["E3,Ada,King,,2020-01-01,"])
-    mistyped = run_command("plan roster.csv --state stale")
-    expect mistyped.exit_code == 2 and mistyped.stderr.contains("it has no ledger")
-
-    damaged = each("", "\{\}", `{"owners":{"ada.king":`)
-    write_file("state/ledger.json", damaged)
-    expect plan().exit_code == 2 and plan().stderr.contains("its ledger is damaged")
-
-    again = run_command("init --state state")
-    expect again.exit_code == 2 and again.stdout == "" and again.stderr.contains("exists")
-    expect read_file("state/ledger.json") == damaged
-  })
-}
-
-test "plan lists each person's steps, and changes nothing" {
-  with_office(() => {
-    write_roster([
-      "E3,Ada,King,,2020-01-01,",
-      "E2,Bo,Lee,,2027-04-01,",
-      "E1,Cy,Young,,2020-01-01,2021-01-01",
-    ])
-    Peers.add("ada.king", "C7", "Someone Else")
-    (ledger_before, since) = (read_file("state/ledger.json"), checkpoint())
-    expected = """
-      Ada King (E3, ada.king2) is staying
-        pending  create the account
-      Bo Lee (E2, no account) starts on 2027-04-01
-        later    create the account: on 2027-04-01
-      Cy Young (E1, no account) left on 2021-01-01
-      ada.king isn't on the roster
-      Steps: 0 done, 1 pending, 1 later, 0 stuck
-
-      """
-    expect plan() == CommandResult { exit_code: 3, stdout: expected }
-    expect read_file("state/ledger.json") == ledger_before
-    expect since.outgoing_calls("").size == since.outgoing_calls("GET").size
-  })
-}
-
-test "a name can't forge a line of the report" {
-  with_office(() => {
-    write_roster(["E3,\"Ada\n  done\u{1b}\",King,,2028-01-01,"])
-    expect plan().stdout.starts_with("Ada\u{fffd}  done\u{fffd} King")
-  })
 }
 
 // ## Newcomers
@@ -1025,21 +897,6 @@ test "a transfer carries on when its recipient's row is split" {
   })
 }
 
-test "a renewal that overlaps another row, or ends before it starts, is refused" {
-  with_office(() => {
-    (periods, complaint) = each(
-      ("2016-01-01,2028-06-30 2028-06-30,", "overlap"),
-      ("2029-07-01,2030-06-30 2016-01-01,2028-06-30 2028-07-01,", "overlap"),
-      ("2016-01-01,2028-06-30 2028-07-01,2028-06-30", "before"),
-    )
-    rows = periods.words().map(period => "E2,Bo,Lee,E1,{period}")
-    write_roster([cy_stays] + rows + [ada_has_left])
-    for run in [plan(), sync()] {
-      expect run.exit_code == 2 and run.stdout == "" and run.stderr.contains(complaint)
-    }
-  })
-}
-
 // Bo works here today. This says what his rows make of each day after that, and whether one that
 // covers the last of those days ends there.
 type Day = same_row | new_row | away
@@ -1177,8 +1034,7 @@ test "a lost row keeps an account whose transfer is already running or done" {
 }
 
 test "a row is remembered even if the sync that read it had no settings" {
-  scenarios.run(main, autostart: false, () => {
-    expect run_command("init --state state") == CommandResult {}
+  with_office(has_settings: false, () => {
     set_up_staff(whole_export)
     first = sync()
     change_rows([bo_first_row])
@@ -1496,36 +1352,7 @@ test "a newcomer who is confirmed gets an account, and one whose id is filled in
   })
 }
 
-test "confirming people doesn't get an invalid roster accepted" {
-  with_office(() => {
-    write_roster([cy_stays, "E2,Bo,Lee,E1,2016-01-01,2026-01-01", bo_renewal])
-    ledger_before = read_file("state/ledger.json")
-    run = sync("--confirm E2 --confirm E1")
-    expect run.exit_code == 2 and run.stdout == "" and run.stderr.contains("overlap")
-    expect read_file("state/ledger.json") == ledger_before
-  })
-}
-
 // ## Named successors
-
-test "a successor column in another case is refused, and naming someone hides no overlap" {
-  with_office(() => {
-    (header, cy) = ("id,given_name,family_name,manager,start,end", "E1,Cy,Young,,2015-04-01,,")
-    bo = "E2,Bo,Lee,E1,2016-01-01,2026-12-31"
-    (text, complaint) = each(
-      ("{header},Successor\n{cy}\n{bo},E1\n", "successor"),
-      ("{header}, SUCCESSOR\u{a0}\n{cy}\n", "successor"),
-      (roster_csv(["{cy}E77", "{bo},E1", "{bo},E3", "E3,Ada,King,E2,2019-01-01,,E3"]), "overlap"),
-    )
-    write_file("roster.csv", text)
-    ledger_before = read_file("state/ledger.json")
-    for run in [plan(), sync()] {
-      expect run.exit_code == 2 and run.stdout == "" and run.stderr.contains(complaint)
-    }
-
-    expect read_file("state/ledger.json") == ledger_before
-  })
-}
 
 // Returns Bo's row, in which he has left and names this successor.
 fn bo_names(id: Str) -> Text { "{bo_has_left},{id}" }
@@ -2117,25 +1944,6 @@ test "a circle that the manager fields make by themselves is copied" {
 }
 
 // ## Preferred usernames
-
-test "a preferred_username column in another case is refused, and its fields hide no overlap" {
-  with_office(() => {
-    (header, cy) = ("id,given_name,family_name,manager,start,end", "E1,Cy,Young,,2015-04-01,,")
-    bo: [Text] = ["E2,Bo,Lee,E1,2016-01-01,2026-12-31,,bo", "E2,Bo,Lee,E1,2026-12-31,,,bo.lee"]
-    (text, complaint) = each(
-      ("{header},Preferred_Username\n{cy}chief\n", "preferred_username"),
-      ("{header},successor, PREFERRED_USERNAME\u{a0}\n{cy},\n", "preferred_username"),
-      (roster_csv(["{cy},not valid", bo[0], bo[1]]), "overlap"),
-    )
-    write_file("roster.csv", text)
-    ledger_before = read_file("state/ledger.json")
-    for run in [plan(), sync()] {
-      expect run.exit_code == 2 and run.stdout == "" and run.stderr.contains(complaint)
-    }
-
-    expect read_file("state/ledger.json") == ledger_before
-  })
-}
 
 const cy_prefers_chief: Text = "E1,Cy,Young,,2015-04-01,,,chief"
 
