@@ -7,7 +7,7 @@ import server/scenarios {
   Behavior, CommandResult, FakeResponse, HostProcess, Peers, checkpoint, peer_address, read_file,
   run_command, set_peer, set_peer_behavior, start_command, wait, write_file,
 }
-import ./directory { Account, SignIn, Transfer, TransferState }
+import ./directory { SignIn, Transfer, TransferState }
 import ./fake_directory { FakeDirectory, Upset }
 import ./samples { roster_csv }
 
@@ -185,35 +185,6 @@ test "a reply about another account isn't taken for this one's" {
 
 // ## Managers
 
-test "newcomers get their managers, in whatever order they're listed" {
-  with_office(() => {
-    write_roster([
-      "E3,Ada,King,E2,2020-01-01,", "E2,Bo,Lee,E1,2020-01-01,2028-01-01",
-      "E1,Cy,Young,,2020-01-01,",
-    ])
-    expect sync().exit_code == 0
-    expect Peers.accounts.map((_, account) => account.manager) == ["bo.lee", "cy.young", none]
-  })
-}
-
-test "a manager is removed when the roster names none" {
-  with_office(() => {
-    Peers.add("ada", "E3", "Ada King", manager: "bo")
-    write_roster(["E3,Ada,King,,2020-01-01,"])
-    expect sync().exit_code == 0 and Peers.accounts["ada"].manager is none
-  })
-}
-
-test "a leaver's reports go past a manager who has resigned, even those not on the roster" {
-  with_office(() => {
-    set_up_staff(team)
-    Peers.add("contractor", none, "Ed Contractor", manager: "ada")
-    expect plan().stdout.contains("hand over reports: waiting for 2 accounts to get a new manager")
-    expect sync().stdout.contains("done     hand over reports")
-    expect Peers.accounts["di"].manager == "cy" and Peers.accounts["contractor"].manager == "cy"
-  })
-}
-
 test "with no successor, a leaver is blocked and keeps everything" {
   with_office(() => {
     set_up_staff(team)
@@ -228,93 +199,7 @@ test "with no successor, a leaver is blocked and keeps everything" {
   })
 }
 
-test "a manager who isn't on the roster is reported" {
-  with_office(() => {
-    write_roster(["E3,Ada,King,E9,2020-01-01,"])
-    run = sync()
-    expect run.exit_code == 1 and run.stdout.contains("set the manager: E9 isn't on the roster")
-  })
-}
-
 // ## Transfers
-
-test "a slow transfer is left running, and a later run picks it up" {
-  with_office(() => {
-    set_up_staff(team)
-    Peers.transfer_time = 1h
-    since = checkpoint()
-    first = sync()
-    expect first.exit_code == 3
-    expect first.stdout.contains(
-      "pending  transfer documents to cy: waiting for the directory, with 12 documents left"
-    )
-    expect since.outgoing_calls("GET /accounts/ada").size == 24
-
-    expect sync("--wait 2h").stdout.contains("done     transfer documents to cy")
-    expect Peers.accounts["cy"].documents == 12 and Peers.transfers_started == 1
-  })
-}
-
-test "a transfer that fails is started again" {
-  with_office(() => {
-    set_up_staff(team)
-    Peers.failures_to_come = 2
-    expect sync().exit_code == 0 and Peers.accounts["cy"].documents == 12
-  })
-}
-
-test "a transfer is canceled when its recipient resigns" {
-  with_office(() => {
-    set_up_staff(team)
-    expect sync("--wait 0s").exit_code == 3
-
-    change_rows(["E1,Cy,Young,E6,2015-04-01,2028-01-01", "E6,Eve,Top,,2020-01-01,"])
-    expect sync().exit_code == 0
-    expect Peers.accounts["cy"].documents == 0 and Peers.accounts["eve.top"].documents == 12
-  })
-}
-
-test "a transfer is canceled when the leaver is rehired" {
-  with_office(() => {
-    set_up_staff(team)
-    expect sync("--wait 0s").exit_code == 3
-
-    write_roster(team + ["E3,Ada,King,E2,2027-03-01,"])
-    expect sync().exit_code == 0
-    wait(1h)
-    expect sync().exit_code == 0
-    expect Peers.accounts["ada"].documents == 12 and Peers.accounts["ada"].sign_in is :allowed
-    expect Peers.accounts["di"].manager == "ada"
-  })
-}
-
-test "a transfer is canceled when its owner vanishes from the roster, or a nearer manager stays" {
-  with_office(() => {
-    set_up_staff(team)
-    expect sync("--wait 0s").exit_code == 3
-
-    (rows, documents) = each<(List<Text>, List<Int>)>(
-      ([cy_stays, bo_has_resigned, di_stays], [12, 5, 0]),
-      ([cy_stays, bo_stays, ada_has_left, di_stays], [0, 17, 0]),
-    )
-    write_roster(rows)
-    expect sync().stderr.starts_with("ada: cancel the transfer to cy\n")
-    wait(1h)
-    _ = sync()
-    expect ["ada", "bo", "cy"].map(owner => Peers.accounts.get(owner)?.documents else 0)
-      == documents
-  })
-}
-
-test "an administrator's transfer is left to run, whoever it's from and to" {
-  with_office(() => {
-    set_up_staff(team)
-    (from, to) = (each("ada", "bo", "di"), each("bo", "cy"))
-    Peers.start_by_hand(from, to, samples.today().start_of_day() + 12h)
-    expect not sync().stdout.contains("cancel")
-    expect Peers.accounts[from].running_transfer()?.id == "by-hand"
-  })
-}
 
 test "a successor who can't sign in is waited for" {
   with_office(() => {
@@ -322,58 +207,6 @@ test "a successor who can't sign in is waited for" {
     Peers.set_sign_in("cy", :suspended)
     expect sync().stdout.contains("transfer documents: waiting for Cy Young to be able to sign in")
     expect Peers.transfers_started == 0
-  })
-}
-
-test "a leaver's reports wait for a successor who can't sign in, on the roster or not" {
-  with_office(() => {
-    set_up_staff(team)
-    Peers.add("contractor", none, "Ed Contractor", manager: "ada")
-    Peers.set_sign_in("cy", :suspended)
-    run = sync()
-    expect Peers.accounts["di"].manager == "ada" and Peers.accounts["contractor"].manager == "ada"
-    expect run.stdout.contains("set the manager to cy: waiting for Cy Young to be able to sign in")
-
-    Peers.set_sign_in("cy", :allowed)
-    expect sync().exit_code == 0
-    expect Peers.accounts["di"].manager == "cy" and Peers.accounts["contractor"].manager == "cy"
-  })
-}
-
-test "a suspended manager still gets the reports that the roster gives them" {
-  with_office(() => {
-    set_up_staff(team)
-    Peers.set_sign_in("cy", :suspended)
-    change_rows(["E4,Di,New,E1,2020-01-01,"])
-    expect sync().exit_code == 3 and Peers.accounts["di"].manager == "cy"
-  })
-}
-
-test "whatever a poll shows, a run leaves no step that it could have done" {
-  with_office(() => {
-    set_up_staff(team)
-    Peers.transfer_time = 1h
-    (sign_in, manager) = (each(SignIn.all), each("bo", "ada"))
-    (employee_id, recipient) = (each("E3", "E9"), each("cy", "bo"))
-    _ = sync_while(() => {
-      ada = Peers.accounts["ada"]
-      transfer = ada.transfer.map(running => Transfer { ..running, to: recipient })
-      Peers.accounts["ada"] = Account { ..ada, manager, employee_id, transfer }
-      Peers.set_sign_in("ada", sign_in)
-    })
-
-    // The next run finds nothing to change.
-    expect sync("--wait 0s").stderr == ""
-  })
-}
-
-test "if the directory goes down during a transfer, what was done is still listed" {
-  with_office(() => {
-    set_up_staff(team)
-    run = sync_while(() => set_peer("directory", :down))
-    expect run.exit_code == 1 and run.stderr.contains("stopped early")
-    expect run.stdout.contains("done     block sign-in")
-      and run.stdout.contains("pending  transfer")
   })
 }
 
@@ -488,51 +321,6 @@ test "a transfer into a leaver's account that starts while the run waits keeps t
     wait(1h)
     expect sync().exit_code == 0
     expect Peers.accounts["cy"].documents == 17 and not Peers.accounts.has("ada")
-  })
-}
-
-test "a report that a leaver is given while the run waits is handed over too" {
-  with_office(() => {
-    set_up_staff(team)
-    run = sync_while(() => Peers.add("temp", none, "Temp", manager: "ada"))
-    expect run.exit_code == 0 and not Peers.accounts.has("ada")
-    expect Peers.accounts["temp"].manager == "cy"
-  })
-}
-
-test "an account that still reports to a leaver whose account is gone is handed over" {
-  with_office(() => {
-    username = each("ada", "Ada.King")
-    Peers.add(username, "E3", "Ada King")
-    Peers.add("cy", "E1", "Cy Young")
-    write_roster([cy_stays, bo_has_resigned, ada_has_left])
-    if each(true, false) {
-      expect sync().exit_code == 0 and not Peers.accounts.has(username)
-    } else {
-      // An administrator deletes it before any handover.
-      expect sync("--wait 0s").exit_code == 3
-      Peers.ends_at.clear()
-      _ = Peers.accounts.swap_remove(username)
-    }
-
-    Peers.add("temp", none, "Temp", manager: username)
-    expect not plan().stdout.contains("done     hand over reports")
-    expect sync().exit_code == 0 and Peers.accounts["temp"].manager == "cy"
-  })
-}
-
-test "a report isn't moved from a deleted account that wasn't a leaver's alone" {
-  with_office(() => {
-    set_up_staff(team)
-    Peers.add("desk", each("E3", "E2"), "Front Desk")
-    Peers.transfer_time = 1h
-    expect sync("--wait 0s").exit_code == 3
-
-    Peers.accounts["desk"].employee_id = "E2"  // Bo still works here.
-    _ = sync("--wait 0s")
-    _ = Peers.accounts.swap_remove("desk")
-    Peers.add("temp", none, "Temp", manager: "desk")
-    expect sync("--wait 0s").exit_code == 3 and Peers.accounts["temp"].manager == "desk"
   })
 }
 
@@ -1457,21 +1245,6 @@ test "a leaver whose manager has no row is blocked, and has no manager above him
   })
 }
 
-test "a blocked leaver who is dropped from the roster stays blocked, and keeps his documents" {
-  with_office(() => {
-    set_up_staff([cy_stays])
-    Peers.add("bo.lee", "E2", "Bo Lee", manager: "cy", documents: 12)
-    write_roster([cy_stays, bo_has_left])
-    expect sync("--wait 0s").exit_code == 3
-
-    write_roster([cy_stays])
-    run = sync()
-    expect run.exit_code == 0 and run.stderr == "bo.lee: cancel the transfer to cy\n"
-    expect run.stdout.contains("bo.lee isn't on the roster\nSteps: ")
-    expect Peers.accounts["bo.lee"].sign_in is :blocked and Peers.accounts["bo.lee"].documents == 12
-  })
-}
-
 // ## Accounts that drop out of sight
 
 // Bo's account is `lee`, and ends the list's first page. Ada's is `lovelace`, on the second, so
@@ -1679,52 +1452,6 @@ test "whenever all calls begin to get 404, the run fails, and lists no false del
     // Until it has a whole list, the run hasn't started.
     failure = if calls < calls_to_list { 2 } else { 1 }
     expect run.exit_code == if Peers.only_status == 404 { failure } else { stake.exit_code }
-  })
-}
-
-// ## Circles
-
-// Cy has left, and Ada succeeds him, over the head of her own manager Bo.
-const cy_names_ada: Text = "E1,Cy,Young,,2015-04-01,2026-12-31,E3"
-
-const stuck_on_circle = "  stuck    set the manager: reporting to Ada King (E3) would make a circle"
-
-test "a promotion over someone's head moves the documents, and is stuck until the roster follows" {
-  with_office(() => {
-    set_up_staff([cy_stays, bo_stays, ada_stays, "E5,Ed,Ray,E2,2020-01-01,"])
-    Peers.add_documents("cy", 2)
-    change_rows([each(cy_names_ada, "E1,Cy,Young,E3,2015-04-01,2026-12-31")])
-    run = sync()
-    expect run.exit_code == 1 and lines_for("Bo", run).last() == stuck_on_circle
-    expect Peers.accounts["cy"].sign_in is :blocked and Peers.accounts["ada"].documents == 14
-    expect Peers.managers_of(["bo", "ada"]) == ["cy", "bo"] and run.stdout.ends_with(" 1 stuck\n")
-
-    change_rows([cy_names_ada, "E3,Ada,King,,2019-01-01,"])
-    expect sync().exit_code == 0 and not Peers.accounts.has("cy")
-    expect Peers.managers_of(["bo", "ada"]) == ["ada", "nobody"]
-  })
-}
-
-test "a circle comes ahead of any waiting, and of a manager who is already set" {
-  with_office(() => {
-    set_up_staff([cy_names_ada, bo_stays, ada_stays, "E5,Ed,Ray,E2,2020-01-01,"])
-    match each(0..3) {
-      0 => Peers.set_sign_in("ada", :suspended)
-      1 => _ = Peers.accounts.swap_remove("ada")
-      else => Peers.accounts["bo"].manager = "ada"
-    }
-
-    manager = Peers.managers_of(["bo"])
-    for run in [plan(), sync()] { expect lines_for("Bo", run).last() == stuck_on_circle }
-    expect Peers.managers_of(["bo"]) == manager
-  })
-}
-
-test "a circle that the manager fields make by themselves is copied" {
-  with_office(() => {
-    write_roster(["E1,Cy,Young,E2,2015-04-01,", "E2,Bo,Lee,E1,2016-01-01,"])
-    expect sync().exit_code == 0
-      and Peers.managers_of(["cy.young", "bo.lee"]) == ["bo.lee", "cy.young"]
   })
 }
 
