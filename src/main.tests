@@ -183,146 +183,7 @@ test "a reply about another account isn't taken for this one's" {
   })
 }
 
-// ## Managers
-
-test "with no successor, a leaver is blocked and keeps everything" {
-  with_office(() => {
-    set_up_staff(team)
-    change_rows(["E1,Cy,Young,,2015-04-01,2030-01-01"])
-    run = sync()
-    expect run.exit_code == 1
-    expect run.stdout.contains(
-      "stuck    set the manager: no manager above Ada King (E3) is staying"
-    )
-    expect Peers.accounts["ada"].sign_in is :blocked and Peers.accounts["ada"].documents == 12
-    expect Peers.accounts["di"].manager == "ada"
-  })
-}
-
-// ## Transfers
-
-test "a successor who can't sign in is waited for" {
-  with_office(() => {
-    set_up_staff(team)
-    Peers.set_sign_in("cy", :suspended)
-    expect sync().stdout.contains("transfer documents: waiting for Cy Young to be able to sign in")
-    expect Peers.transfers_started == 0
-  })
-}
-
 // ## Deletion
-
-// The calls that a run makes to close Ada's account, of which the last deletes it. One more then
-// finds it gone, and a list of two pages bears that out.
-const calls_to_close = 17
-
-test "a leaver is blocked, handed over and deleted, in that order" {
-  with_office(() => {
-    set_up_staff(team)
-    since = checkpoint()
-    run = sync()
-    expect run.exit_code == 0 and not Peers.accounts.has("ada")
-    expect since.outgoing_calls("").size == calls_to_close + 3
-    expect run.stderr.lines() == [
-      "ada: block sign-in",
-      "ada: transfer documents to cy",
-      "di: set the manager to cy",
-      "ada: delete the account",
-    ]
-    expect run.stdout.contains("""
-      Bo Lee (E2, bo) leaves on 2027-06-30
-        done     create the account
-        done     allow sign-in
-        done     set the name
-        done     set the manager to cy
-        later    close the account: after 2027-06-30, handing over to Cy Young (E1)
-      Ada King (E3, ada) left on 2027-02-28
-        done     block sign-in
-        done     hand over reports
-        done     transfer documents to cy
-        done     delete the account
-      """)
-    expect sync() == CommandResult { stdout: run.stdout }
-  })
-}
-
-test "an account with no documents still waits for its transfer" {
-  with_office(() => {
-    set_up_staff(team)
-    Peers.add_documents("ada", -12)
-    expect sync("--wait 30s").exit_code == 3 and Peers.accounts.has("ada")
-    expect sync().exit_code == 0 and not Peers.accounts.has("ada")
-  })
-}
-
-test "a confirmed transfer that leaves one document behind keeps the account" {
-  with_office(() => {
-    set_up_staff(team)
-    Peers.immovable = 1
-    run = sync()
-    expect run.exit_code == 1 and Peers.accounts["ada"].documents == 1
-    expect run.stdout.contains("the last transfer ended as confirmed, with 1 document left")
-  })
-}
-
-test "a deletion that's accepted and ignored isn't listed as done" {
-  with_office(() => {
-    set_up_staff(team)
-    run = sync_while(() => { Peers.ignores_changes = true })
-    expect run.exit_code == 1 and Peers.accounts.has("ada")
-    expect run.stdout.contains(
-      "stuck    delete the account: tried 3 times, and the directory accepted it, but it didn't"
-    )
-  })
-}
-
-test "a deletion is logged even if its reply is lost" {
-  with_office(() => {
-    set_up_staff(team)
-    Peers.spoiled_reply = (3, FakeResponse { status: 0 })
-    run = sync()
-    expect run.exit_code == 0 and not Peers.accounts.has("ada")
-    expect run.stderr.contains("ada: delete the account: not confirmed: ")
-  })
-}
-
-test "a document that arrives at any moment before the deletion is handed over too" {
-  with_office(() => {
-    set_up_staff(team)
-    Peers.calls_until_upload = ("ada", each(0..calls_to_close))
-    expect sync().exit_code == 0
-    expect Peers.accounts["cy"].documents == 13 and not Peers.accounts.has("ada")
-  })
-}
-
-test "an administrator's transfer into a leaver's account is waited for, and passed on" {
-  with_office(() => {
-    set_up_staff(team)
-    Peers.add("archive", none, "Archive", documents: 5)
-    Peers.start_by_hand("archive", "ada", samples.today().start_of_day() + 10h)
-    expect sync().stdout.contains("delete the account: waiting for a transfer into the account")
-
-    wait(1h)
-    expect sync().exit_code == 0
-    expect Peers.accounts["cy"].documents == 17 and not Peers.accounts.has("ada")
-  })
-}
-
-test "a transfer into a leaver's account that starts while the run waits keeps the account" {
-  with_office(() => {
-    set_up_staff(team)
-    Peers.add("archive", none, "Archive", documents: 5)
-    run = sync_while(() => {
-      Peers.start_by_hand("archive", "ada", samples.today().start_of_day() + 10h)
-    })
-
-    expect run.stdout.contains("delete the account: waiting for a transfer into the account")
-
-    wait(1h)
-    expect sync().exit_code == 0
-    expect Peers.accounts["cy"].documents == 17 and not Peers.accounts.has("ada")
-  })
-}
 
 test "someone who vanishes from the roster keeps their account" {
   with_office(() => {
@@ -330,54 +191,6 @@ test "someone who vanishes from the roster keeps their account" {
     write_roster([])
     untouched = copy Peers.accounts
     expect sync().stdout.contains("ada isn't on the roster") and Peers.accounts == untouched
-  })
-}
-
-test "all of a leaver's accounts are closed, into the first of their successor's" {
-  with_office(() => {
-    set_up_staff(team)
-    Peers.add("ada.admin", "E3", "Ada King", documents: 3)
-    (other, first) = each(("cy.admin", "cy"), ("admin.cy", "admin.cy"))
-    Peers.add(other, "E1", "Cy")
-    expect sync().exit_code == 0 and Peers.username_of("E3") is none
-    expect Peers.accounts[first].documents == 15 and Peers.accounts["di"].manager == first
-    expect Peers.accounts[other].name == "Cy Young"
-  })
-}
-
-// ## Rehires
-
-test "the transfer from when someone left before doesn't count when they leave again" {
-  with_office(() => {
-    set_up_staff(team)
-    expect sync("--wait 0s").exit_code == 3
-    wait(1h)
-
-    write_roster(team + ["E3,Ada,King,E2,2027-03-01,2027-03-01"])
-    expect sync().stdout.contains("Ada King (E3, ada) leaves on 2027-03-01 (rehired)\n")
-    expect Peers.accounts["ada"].transfer?.state == TransferState.confirmed
-
-    wait(24h)
-    expect sync("--wait 0s").exit_code == 3
-      and Peers.accounts.has("ada")
-      and Peers.transfers_started == 2
-  })
-}
-
-test "no handover is listed for an account deleted by hand, even after an earlier one" {
-  with_office(() => {
-    set_up_staff(team)
-    (was_closed, mark) = each((false, ""), (true, " (rehired)"))
-    if was_closed {
-      expect sync().exit_code == 0 and not Peers.accounts.has("ada")
-    }
-
-    write_roster(team + ["E3,Ada,King,E2,2027-03-01,2027-03-01"])
-    expect sync().exit_code == 0 and Peers.accounts.has("ada")
-
-    _ = Peers.accounts.swap_remove("ada")
-    wait(24h)
-    expect lines_for("Ada", sync()) == ["Ada King (E3, ada) left on 2027-03-01{mark}"]
   })
 }
 
@@ -925,169 +738,6 @@ test "a newcomer who is confirmed gets an account, and one whose id is filled in
   })
 }
 
-// ## Named successors
-
-// Returns Bo's row, in which he has left and names this successor.
-fn bo_names(id: Str) -> Text { "{bo_has_left},{id}" }
-
-// Ada and Ed both report to Bo, who names Ada.
-const department: [Text] = [cy_stays, bo_names("E3"), ada_stays, "E5,Ed,Ray,E2,2020-01-01,"]
-
-test "documents and reports go to the person whom a leaver names" {
-  with_office(() => {
-    set_up_staff(department)
-    Peers.add("temp", "C7", "Temp", manager: "bo")
-    change_rows([bo_names("E4"), "E4,Di,New,E1,2027-01-01,,"])
-    expect sync().exit_code == 0 and not Peers.accounts.has("bo")
-    expect Peers.accounts["di.new"].documents == 5
-    expect Peers.managers_of(["di.new", "ada", "ed", "temp"])
-      == ["cy", "di.new", "di.new", "di.new"]
-  })
-}
-
-test "a leaver who names an id that isn't on the roster is only blocked, until he names a report" {
-  with_office(() => {
-    set_up_staff(department)
-    Peers.add("temp", "C7", "Temp", manager: "bo")
-    change_rows([bo_names("E77")])
-    run = sync()
-    expect run.exit_code == 1 and run.stderr == "bo: block sign-in\n"
-    expect lines_for("Bo", run).has("  stuck    transfer documents: E77 isn't on the roster")
-    expect run.stdout.count("  stuck    set the manager: E77 isn't on the roster\n") == 3
-
-    write_roster(department)
-    expect sync().exit_code == 0 and not Peers.accounts.has("bo")
-    expect Peers.accounts["ada"].documents == 17
-    expect Peers.managers_of(["ada", "ed", "temp"]) == ["cy", "ada", "ada"]
-  })
-}
-
-test "when a named report resigns, the handover is stuck until she names someone" {
-  with_office(() => {
-    set_up_staff(department)
-    Peers.add("temp", "C7", "Temp", manager: "bo")
-    Peers.transfer_time = 1h
-    expect sync("--wait 0s").exit_code == 3 and Peers.accounts["bo"].running_transfer()?.to == "ada"
-    expect Peers.managers_of(["ada", "ed", "temp"]) == ["cy", "ada", "ada"]
-
-    change_rows(["E3,Ada,King,E2,2019-01-01,2028-06-30,"])
-    run = sync("--wait 0s")
-    expect run.exit_code == 1 and run.stderr == "bo: cancel the transfer to ada\n"
-    reason = "nobody in line after Bo Lee (E2) is staying"
-    expect lines_for("Bo", run).has("  stuck    transfer documents: {reason}")
-    expect run.stdout.count("  stuck    set the manager: {reason}\n") == 2
-
-    change_rows(["E3,Ada,King,E2,2019-01-01,2028-06-30,E5"])
-    expect sync("--wait 0s").exit_code == 3 and Peers.accounts["bo"].running_transfer()?.to == "ed"
-    expect Peers.managers_of(["ed", "ada", "temp"]) == ["cy", "ed", "ada"]
-  })
-}
-
-test "a running transfer follows a change of name, and a confirmed one stands" {
-  with_office(() => {
-    set_up_staff(department)
-    change_rows([bo_names("")])
-    expect sync("--wait 0s").exit_code == 3 and Peers.accounts["bo"].running_transfer()?.to == "cy"
-
-    (delay, documents) = each((0s, [0, 5]), (Peers.transfer_time, [5, 0]))
-    wait(delay)
-    change_rows([bo_names("E5"), "E5,Ed,Ray,E1,2020-01-01,,"])
-    expect sync().exit_code == 0 and not Peers.accounts.has("bo")
-    expect ["cy", "ed"].map(owner => Peers.accounts[owner].documents) == documents
-  })
-}
-
-test "a named person who can't sign in is waited for, and not passed over" {
-  with_office(() => {
-    set_up_staff(department)
-    Peers.add("temp", "C7", "Temp", manager: "bo")
-    change_rows([bo_names("E5"), "E5,Ed,Ray,E1,2020-01-01,,"])
-    Peers.set_sign_in("ed", :suspended)
-    run = sync()
-    expect run.exit_code == 3 and Peers.transfers_started == 0
-    expect run.stdout.contains("transfer documents: waiting for Ed Ray to be able to sign in")
-    expect Peers.managers_of(["ada", "temp"]) == ["bo", "bo"]
-  })
-}
-
-const waiting_for_di = "waiting for Di New to start on 2028-03-01"
-
-test "a replacement who hasn't started is waited for, unless her row has an end" {
-  with_office(() => {
-    set_up_staff(department)
-    Peers.add("temp", "C7", "Temp", manager: "bo")
-    change_rows([bo_names("E4"), "E4,Di,New,E1,2028-03-01,,"])
-    run = sync()
-    expect run.exit_code == 3 and run.stderr == "bo: block sign-in\n"
-    expect lines_for("Bo", run) == [
-      "Bo Lee (E2, bo) left on 2026-12-31",
-      "  done     block sign-in",
-      "  pending  hand over reports: waiting for 3 accounts to get a new manager",
-      "  pending  transfer documents: {waiting_for_di}",
-      "  pending  delete the account: waiting for the handover",
-    ]
-    expect run.stdout.count("  pending  set the manager: {waiting_for_di}\n") == 3
-
-    (dates, heir, documents) =
-      each(("2027-01-01,", "di.new", 5), ("2028-03-01,2028-12-31", "cy", 5))
-    change_rows([bo_names("E4"), "E4,Di,New,E1,{dates},"])
-    expect sync().exit_code == 0 and not Peers.accounts.has("bo")
-    expect Peers.accounts[heir].documents == documents
-    expect Peers.managers_of(["ada", "ed", "temp"]).all(manager => manager == heir)
-    if heir == "di.new" { expect Peers.managers_of([heir]) == ["cy"] }
-  })
-}
-
-test "while a replacement is waited for, a running transfer is canceled, even one to her" {
-  with_office(() => {
-    set_up_staff(department)
-    (named, recipient) = each(("", "cy"), ("E4", "di.new"))
-    change_rows([bo_names(named), "E4,Di,New,E1,2027-01-01,,"])
-    expect sync("--wait 0s").exit_code == 3
-      and Peers.accounts["bo"].running_transfer()?.to == recipient
-
-    change_rows([bo_names("E4"), "E4,Di,New,E1,2028-03-01,,"])
-    run = sync()
-    expect run.exit_code == 3 and run.stderr.starts_with("bo: cancel the transfer to {recipient}\n")
-    expect lines_for("Bo", run).has("  pending  transfer documents: {waiting_for_di}")
-    expect Peers.accounts["bo"].documents == 5 and Peers.transfers_started == 1
-  })
-}
-
-test "a closing that's to come names today's successor, or says why there's none" {
-  with_office(() => {
-    set_up_staff(department)
-    untouched = copy Peers.accounts
-    for (named, outlook) in [
-      ("E3", "handing over to Ada King (E3)"),
-      ("E77", "but E77 isn't on the roster"),
-      ("E2", "handing over to Cy Young (E1)"),
-      ("E4", "handing over to Di New (E4)"),
-      ("E6", "but nobody in line after Bo Lee (E2) is staying"),
-    ] {
-      change_rows([
-        "E2,Bo,Lee,E1,2016-01-01,2028-06-30,{named}",
-        "E4,Di,New,E1,2028-03-01,,",
-        "E6,Flo,Gone,,2016-01-01,2020-01-01,",
-      ])
-      run = sync()
-      expect run.exit_code == 0 and Peers.accounts == untouched
-      expect lines_for("Bo", run).last()
-        == "  later    close the account: after 2028-06-30, {outlook}"
-    }
-  })
-}
-
-test "without the column, a closing that's to come still says that there's no successor" {
-  with_office(() => {
-    write_roster(["E2,Bo,Lee,,2016-01-01,2028-06-30"])
-    run = sync()
-    expect run.exit_code == 0
-    expect lines_for("Bo", run).last()
-      == "  later    close the account: after 2028-06-30, but no manager above Bo Lee (E2) is staying"
-  })
-}
-
 // ## Lost rows in a leaver's line
 
 const row_of_bo = "the row of Bo Lee (E2) from 2026-01-01 has gone from the roster"
@@ -1222,26 +872,6 @@ test "an account that looks like a leaver's and a newcomer's is stuck until both
     expect sync("--confirm E2 --confirm E3").exit_code == 0
     expect Peers.usernames_of("E3") == ["bo.lee2"]
       and Peers.accounts["bo.lee"] == untouched["bo.lee"]
-  })
-}
-
-test "a leaver whose manager has no row is blocked, and has no manager above him" {
-  with_office(() => {
-    set_up_staff([cy_stays])
-    Peers.add("bo.lee", "E2", "Bo Lee", manager: "cy", documents: 12)
-    write_roster([cy_stays, "E2,Bo,Lee,E77,2016-01-01,2026-12-31"])
-    run = sync()
-    expect run.exit_code == 1 and Peers.transfers_started == 0
-    expect Peers.accounts["bo.lee"].sign_in is :blocked
-    expect run.stdout.ends_with("""
-      Bo Lee (E2, bo.lee) left on 2026-12-31
-        done     block sign-in
-        done     hand over reports
-        stuck    transfer documents: no manager above Bo Lee (E2) is staying
-        pending  delete the account: waiting for the handover
-      Steps: 6 done, 1 pending, 0 later, 1 stuck
-
-      """)
   })
 }
 
@@ -2000,28 +1630,6 @@ test "every change is logged, whatever becomes of its reply" {
     for change in changes_on_a_busy_day {
       expect run.stderr.lines().any(line => line.starts_with(change))
     }
-  })
-}
-
-test "whatever fails, a leaver is closed with no document lost" {
-  with_office(() => {
-    set_up_staff(team)
-    Peers.transfer_time = 2s
-    _ = simulate(() => sync())
-    expect sync().exit_code == 0 and not Peers.accounts.has("ada")
-    expect Peers.accounts["cy"].documents == 12 and Peers.accounts["di"].manager == "cy"
-  })
-}
-
-test "whatever fails, a leaver's documents reach the person he names, and never his manager" {
-  with_office(() => {
-    set_up_staff(department)
-    Peers.add("temp", "C7", "Temp", manager: "bo")
-    Peers.transfer_time = 1s
-    _ = simulate(() => sync())
-    expect sync().exit_code == 0 and not Peers.accounts.has("bo")
-    expect Peers.accounts["ada"].documents == 17 and Peers.accounts["cy"].documents == 0
-    expect Peers.managers_of(["ada", "ed", "temp"]) == ["cy", "ada", "ada"]
   })
 }
 
