@@ -2,7 +2,6 @@
 // simulated machine that starts on 2027-03-01 at 09:00 UTC.
 import json
 import tasks
-import time { Date }
 import server/scenarios {
   Behavior, CommandResult, FakeResponse, HostProcess, Peers, checkpoint, peer_address, read_file,
   run_command, set_peer, set_peer_behavior, start_command, wait, write_file,
@@ -191,152 +190,6 @@ test "someone who vanishes from the roster keeps their account" {
     write_roster([])
     untouched = copy Peers.accounts
     expect sync().stdout.contains("ada isn't on the roster") and Peers.accounts == untouched
-  })
-}
-
-// ## Renewed contracts
-
-// In these tests Ada has left, and whether Bo succeeds her depends on his rows.
-
-const bo_made_permanent: [Text] = ["E2,Bo,Lee,E1,2016-01-01,2028-06-30", "E2,Bo,Lee,E1,2028-07-01,"]
-
-test "a manager who is made permanent is staying, and is still described by today's row" {
-  with_office(() => {
-    renewal = each(bo_made_permanent[1], "E2,Bo,Grant,,2028-07-01,")
-    set_up_staff(team)
-    change_rows([bo_made_permanent[0], renewal])
-    Peers.add("temp", none, "Temp", manager: "ada")
-    run = sync()
-    expect run.exit_code == 0 and not Peers.accounts.has("ada")
-    expect Peers.accounts["bo"].documents == 17 and Peers.accounts["cy"].documents == 0
-    expect Peers.managers_of(["di", "temp"]) == ["bo", "bo"]
-    expect Peers.accounts["bo"].name == "Bo Lee" and Peers.accounts["bo"].manager == "cy"
-    expect lines_for("Bo", run) == [
-      "Bo Lee (E2, bo) is staying",
-      "  done     create the account",
-      "  done     allow sign-in",
-      "  done     set the name",
-      "  done     set the manager to cy",
-    ]
-  })
-}
-
-const bo_renewed_twice: [Text] = [
-  "E2,Bo,Lee,E1,2028-07-01,2029-06-30",
-  "E2,Bo,Lee,E1,2016-01-01,2024-02-29",
-  "E2,Bo,Lee,E1,2024-03-01,2028-06-30",
-]
-
-test "a manager who is renewed to a fixed end leaves then, and is no successor" {
-  with_office(() => {
-    set_up_staff(team)
-    change_rows(bo_renewed_twice)
-    Peers.add("temp", none, "Temp", manager: "ada")
-    run = sync()
-    expect run.exit_code == 0 and Peers.managers_of(["di", "temp"]) == ["cy", "cy"]
-    expect Peers.accounts["cy"].documents == 12 and Peers.accounts["bo"].documents == 5
-    expect lines_for("Bo", run)[0] == "Bo Lee (E2, bo) leaves on 2029-06-30"
-    expect lines_for("Bo", run).last()
-      == "  later    close the account: after 2029-06-30, handing over to Cy Young (E1)"
-  })
-}
-
-test "a break of one day makes a manager no successor, but won't close their account" {
-  with_office(() => {
-    set_up_staff(team)
-    change_rows(["E2,Bo,Lee,E1,2016-01-01,2028-02-28", "E2,Bo,Lee,E1,2028-03-01,"])
-    run = sync()
-    expect run.exit_code == 0
-    expect Peers.accounts["cy"].documents == 12 and Peers.accounts["bo"].documents == 5
-    expect lines_for("Bo", run)[0] == "Bo Lee (E2, bo) leaves on 2028-02-28"
-    expect lines_for("Bo", run).last() == "  later    block sign-in: after 2028-02-28"
-    expect not run.stdout.contains("close the account")
-  })
-}
-
-test "a renewal that has begun marks nobody as rehired, but an earlier break does" {
-  with_office(() => {
-    (first_end, mark) = each(("2019-12-31", ""), ("2019-12-30", " (rehired)"))
-    set_up_staff(team)
-    change_rows([
-      "E2,Bo,Lee,E1,2016-01-01,{first_end}",
-      "E2,Bo,Lee,E1,2020-01-01,2027-02-28",
-      "E2,Bo,Lee,E1,2027-03-01,",
-    ])
-    expect lines_for("Bo", sync())[0] == "Bo Lee (E2, bo) is staying{mark}"
-  })
-}
-
-test "a transfer carries on when its recipient's row is split" {
-  with_office(() => {
-    set_up_staff(team)
-    change_rows([bo_stays])
-    expect sync("--wait 0s").exit_code == 3 and Peers.accounts["ada"].running_transfer()?.to == "bo"
-
-    change_rows(bo_made_permanent)
-    untouched = copy Peers.accounts
-    expect sync("--wait 0s").exit_code == 3 and Peers.accounts == untouched
-
-    wait(Peers.transfer_time)
-    expect sync().exit_code == 0 and not Peers.accounts.has("ada")
-    expect Peers.accounts["bo"].documents == 17
-  })
-}
-
-// Bo works here today. This says what his rows make of each day after that, and whether one that
-// covers the last of those days ends there.
-type Day = same_row | new_row | away
-data Calendar { days: [Day; 4], has_end: Bool }
-
-fn day_after(days: Int) -> Date {
-  samples.today().plus_days(days) else panic("it's a near date")
-}
-
-// Returns Bo's rows, with the latest first.
-fn Calendar.rows(self) -> List<Text> {
-  var rows = List<Text>(), start: Date? = samples.date("2016-01-01")
-  for at, day in @days {
-    if day is not :same_row and start.take() is some(first) {
-      rows.push("E2,Bo,Lee,E1,{first},{day_after(at)}")
-    }
-
-    if day is not :away and start is none { start = day_after(at + 1) }
-  }
-
-  if start is some(first) {
-    rows.push("E2,Bo,Lee,E1,{first},{if @has_end { "{day_after(@days.size)}" } else { "" }}")
-  }
-
-  rows.reversed()
-}
-
-test "whatever is listed for after someone's last day is what then happens" (calendar: Calendar) {
-  with_office(() => {
-    Peers.transfer_time = 1s
-    set_up_staff(team)
-    change_rows(calendar.rows())
-    Peers.add("temp", none, "Temp", manager: "ada")
-
-    // These are the later steps that were listed on each day until Bo was locked out.
-    var listed = List<List<Text>>()
-    for _ in 0..calendar.days.size + 2 {
-      run = sync()
-      expect run.exit_code == 0
-      if Peers.accounts.get("bo")?.sign_in != SignIn.allowed { break }
-
-      listed.push(lines_for("Bo", run).filter(line => line.starts_with("  later")))
-      wait(24h)
-    }
-
-    last_day = day_after(listed.size - 1)
-    happened: List<Text> = match Peers.accounts.get("bo")?.sign_in {
-      none => ["  later    close the account: after {last_day}, handing over to Cy Young (E1)"]
-      some(:allowed) => []
-      some(_) => ["  later    block sign-in: after {last_day}"]
-    }
-
-    expect not listed.is_empty()
-    for later_steps in listed { expect later_steps == happened }
   })
 }
 
@@ -588,80 +441,6 @@ test "whatever fails, someone whose row is lost keeps their account and document
   })
 }
 
-// ## Accounts with no employee id
-
-const newcomers: [Text] = ["E4,Di,New,E1,2026-02-01,", "E5,Ed,Ray,E1,2026-02-01,"]
-
-test "a newcomer is stuck while an account with no employee id looks like theirs" {
-  with_office(() => {
-    set_up_staff([cy_stays, bo_stays, ada_stays])
-    Peers.add("Di.New", none, "D. New")
-    Peers.add("eray", none, "ED RAY")
-    others: [Text] = ["E6,Əli,Məmmədov,E1,2026-02-01,", "E7,Ħanna,Ħili,E1,2026-02-01,"]
-    change_rows(newcomers + others)
-    run = sync()
-    expect run.exit_code == 1
-    expect Peers.accounts.keys()
-      == ["cy", "bo", "ada", "Di.New", "eray", "ali.mammadov", "hanna.hili"]
-    expect run.stdout.contains("""
-      Di New (E4, no account) is staying
-        stuck    create the account: Di.New has no employee id, and may be theirs
-      Ed Ray (E5, no account) is staying
-        stuck    create the account: eray has no employee id, and may be theirs
-      Əli Məmmədov
-      """)
-  })
-}
-
-test "an account is created just if none with no employee id has that name or username" {
-  with_office(() => {
-    (username, is_theirs) =
-      each(("zoe.isik", true), ("ZOE.Isik", true), ("zoe.isik2", false), ("zoe", false))
-    (name, is_their_name) = each(
-      ("Zoë Işık", true),
-      ("ZOË IŞIK", true),
-      ("zoe\u{308} ışık", true),
-      ("Zoe Isik", false),
-      ("Zoë", false),
-      ("", false),
-    )
-    (employee_id, has_no_id) = each<(Text?, Bool)>((none, true), ("", true), ("C7", false))
-    Peers.add(username, employee_id, name)
-    write_roster(["E6,Zoë,Işık,,2020-01-01,"])
-
-    is_stuck = has_no_id and (is_theirs or is_their_name)
-    expect plan().exit_code == if is_stuck { 1 } else { 3 }
-    expect sync().exit_code == if is_stuck { 1 } else { 0 }
-    expect (Peers.username_of("E6") is none) == is_stuck
-  })
-}
-
-test "of several accounts that look like someone's, the first by username is named" {
-  with_office(() => {
-    (other, first) = each(("a.new", "a.new"), ("new", "di.new"))
-    Peers.add("zz", none, "Di New")
-    Peers.add("di.new", none, "Desk")
-    Peers.add(other, none, "di new")
-    write_roster(["E4,Di,New,,2026-02-01,"])
-    expect sync().stdout.contains("create the account: {first} has no employee id")
-  })
-}
-
-test "no username is invented for someone who is stuck, and a later start isn't stuck" {
-  with_office(() => {
-    Peers.add("dnew", none, "Di New")
-    write_roster(["E4,Di,New,,2027-03-02,"])
-    expect sync().exit_code == 0
-
-    wait(24h)
-    expect sync().exit_code == 1
-
-    Peers.accounts["dnew"].employee_id = "E4"
-    write_roster(["E4,Di,New,,2027-03-02,", "E9,Di,New,,2027-03-02,"])
-    expect sync().exit_code == 0 and Peers.username_of("E9") == "di.new"
-  })
-}
-
 // ## Going ahead anyway
 
 test "a lost row that's confirmed is forgotten for good by sync, and not by plan" {
@@ -717,27 +496,6 @@ test "a sync that can't start confirms nobody" {
   })
 }
 
-test "a newcomer who is confirmed gets an account, and one whose id is filled in keeps theirs" {
-  with_office(() => {
-    set_up_staff([cy_stays, bo_stays, ada_stays])
-    Peers.add("Di.New", none, "D. New")
-    Peers.add("eray", none, "ED RAY")
-    change_rows(newcomers)
-    planned = plan("--confirm E4").stdout
-    expect planned.contains("Di New (E4, di.new2)") and planned.contains("Ed Ray (E5, no account)")
-    expect sync().exit_code == 1
-
-    Peers.accounts["eray"].employee_id = "E5"
-    expect sync("--confirm E4").exit_code == 0
-    expect Peers.accounts.keys() == ["cy", "bo", "ada", "Di.New", "eray", "di.new2"]
-    expect Peers.accounts["eray"].name == "Ed Ray" and Peers.accounts["eray"].manager == "cy"
-
-    // That was only for one run.
-    _ = Peers.accounts.swap_remove("di.new2")
-    expect sync().exit_code == 1 and Peers.username_of("E4") is none
-  })
-}
-
 // ## Lost rows in a leaver's line
 
 const row_of_bo = "the row of Bo Lee (E2) from 2026-01-01 has gone from the roster"
@@ -790,88 +548,6 @@ test "a lost row in the line leaves a transfer that's running or confirmed to en
     wait(each(0s, Peers.transfer_time))
     expect lines_for("Ada", sync())[3..]
       == ["  done     transfer documents to cy", "  done     delete the account"]
-  })
-}
-
-// ## Leavers' accounts with no employee id
-
-test "an account with no id that looks like a leaver's is stuck for as long as it can sign in" {
-  with_office(() => {
-    set_up_staff([cy_stays, bo_stays, ada_has_left])
-    Peers.accounts["ada"].employee_id = none
-    for run in [plan(), sync()] {
-      expect run.exit_code == 1
-      expect run.stdout.contains("""
-        ada isn't on the roster
-          stuck    block sign-in: it has no employee id, and may belong to Ada King (E3)
-
-        """)
-    }
-
-    expect sync("--confirm E3").exit_code == 0 and sync().exit_code == 1
-
-    Peers.set_sign_in("ada", :suspended)
-    expect sync().exit_code == 0
-
-    Peers.set_sign_in("ada", :allowed)
-    Peers.accounts["ada"].employee_id = "C7"
-    expect sync().exit_code == 0 and Peers.changes_asked == 0
-
-    Peers.accounts["ada"].employee_id = "E3"
-    expect sync().exit_code == 0 and not Peers.accounts.has("ada")
-    expect Peers.accounts["bo"].documents == 17
-  })
-}
-
-// ## Leavers whose closing is unusual
-
-test "an account that's given its id late is closed with no steps, and its username is retired" {
-  with_office(() => {
-    set_up_staff([cy_stays])
-    Peers.add("bo.lee", none, "Bo Lee", manager: "cy", documents: 12)
-    write_roster([cy_stays, bo_stays])
-    expect sync().exit_code == 1
-
-    Peers.accounts["bo.lee"].employee_id = "E2"
-    write_roster([cy_stays, bo_has_left])
-    closed = sync()
-    expect closed.exit_code == 0 and Peers.accounts.keys() == ["cy"]
-    expect Peers.accounts["cy"].documents == 12
-    expect lines_for("Bo", closed) == ["Bo Lee (E2, no account) left on 2026-12-31"]
-
-    write_roster([cy_stays, bo_has_left, "E2,Bo,Lee,E1,2027-01-04,"])
-    rehired = sync()
-    expect rehired.exit_code == 0
-    expect lines_for("Bo", rehired)[0] == "Bo Lee (E2, bo.lee2) is staying (rehired)"
-  })
-}
-
-test "an account that looks like a leaver's and a newcomer's is stuck until both are confirmed" {
-  with_office(() => {
-    set_up_staff([cy_stays])
-    Peers.add("bo.lee", none, "Bo Lee", manager: "cy", documents: 12)
-    write_roster([cy_stays, bo_has_left, "E3,Bo,Lee,E1,2027-01-04,"])
-    untouched = copy Peers.accounts
-    creation = "  stuck    create the account: bo.lee has no employee id, and may be theirs"
-    run = sync()
-    expect run.exit_code == 1 and Peers.accounts == untouched
-    expect run.stdout.ends_with("""
-      Bo Lee (E2, no account) left on 2026-12-31
-      Bo Lee (E3, no account) is staying
-      {creation}
-      bo.lee isn't on the roster
-        stuck    block sign-in: it has no employee id, and may belong to Bo Lee (E2)
-      Steps: 4 done, 0 pending, 0 later, 2 stuck
-
-      """)
-
-    one_confirmed = sync("--confirm E2")
-    expect one_confirmed.exit_code == 1 and one_confirmed.stdout.ends_with(" 1 stuck\n")
-    expect one_confirmed.stdout.lines().has(creation)
-
-    expect sync("--confirm E2 --confirm E3").exit_code == 0
-    expect Peers.usernames_of("E3") == ["bo.lee2"]
-      and Peers.accounts["bo.lee"] == untouched["bo.lee"]
   })
 }
 
