@@ -11,7 +11,7 @@ import ./steps { Progress, Step, due, step }
 type Succession = to(Member) | held_up(Progress)
 
 fn succession(leaver: Person, walk: Walk, staff: Roster, known: Accounts) -> Succession {
-  proved require staff.gives(walk, leaver, :with_names)
+  proved require staff.is_walk_after(walk, leaver, :with_names)
   claim if result is :to(successor) {
     rules.may_receive(successor)
       and rules.is_current(successor, staff, known.by_username)
@@ -198,7 +198,7 @@ fn row_is_lost(start: Date) -> Progress { :stuck("the row from {start} has gone 
 // Names the first person whom the leaver's line passes over, and whose row is lost. With that row,
 // they might be the successor.
 fn lost_row_in_line(leaver: Person, walk: Walk, staff: Roster, ledger: Ledger) -> Text? {
-  proved require staff.gives(walk, leaver, :with_names)
+  proved require staff.is_walk_after(walk, leaver, :with_names)
   claim if result is not none { not rules.passes_no_lost_row(leaver, staff, ledger) }
   claim if result is none and walk.successor is :staying(_) {
     rules.passes_no_lost_row(leaver, staff, ledger)

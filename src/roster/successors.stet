@@ -42,7 +42,7 @@ pub fn Roster.successor(self, person: Person, line: Line = :with_names) -> Succe
 pub data Walk { successor: Successor, passed: Set<EmployeeId> }
 
 // Whether this is the walk along the line after that person.
-pub spec fn Roster.gives(self, walk: Walk, person: Person, line: Line) -> Bool {
+pub spec fn Roster.is_walk_after(self, walk: Walk, person: Person, line: Line) -> Bool {
   ends_at_stop = every candidate: Person {
     (walk.successor.person() == candidate) == @stops_at(person, candidate, line)
   }
@@ -69,7 +69,7 @@ pub spec fn Roster.gives(self, walk: Walk, person: Person, line: Line) -> Bool {
 }
 
 pub fn Roster.walk(self, person: Person, line: Line = :with_names) -> Walk {
-  claim @gives(result, person, line)
+  claim @is_walk_after(result, person, line)
 
   var next = person.next_in_line(line), passed = Set<EmployeeId>(), has_followed_name = false
   while next is some(link) {
