@@ -101,7 +101,7 @@ pub fn Directory.create(self, username: Username, person: Person) -> Account {
   account_in(@api.post("/accounts", :json(body), effect: :repeatable), username)
 }
 
-pub fn Directory.rename(self, member: Member) -> Account {
+pub fn Directory.set_name(self, member: Member) -> Account {
   @patch(member.account, json.object().put("name", member.person.name()).finish())
 }
 

@@ -75,7 +75,7 @@ claim never uses network except [
   Directory.account,
   Directory.check_is_up,
   Directory.create,
-  Directory.rename,
+  Directory.set_name,
   Directory.block,
   Directory.unblock,
   Directory.set_manager,

@@ -271,7 +271,7 @@ fn block_step(member: Member) -> Step {
 
 fn name_step(member: Member) -> Step {
   is_right = member.account.name == member.person.name()
-  step("set the name", if is_right { :done } else { due(:rename(member)) })
+  step("set the name", if is_right { :done } else { due(:set_name(member)) })
 }
 
 fn manager_step(report: Member, staff: Roster, known: Accounts, circles: Circles) -> Step {

@@ -70,7 +70,7 @@ pub spec fn may_delete(leaver: Member) -> Bool {
 pub spec fn allow(action: Action) -> Bool {
   match action {
     :create(person) => may_create(person)
-    :rename(_) => true
+    :set_name(_) => true
     :block(member) => may_block(member)
     :unblock(member) => may_unblock(member)
     :set_manager(_, none) => true
@@ -99,7 +99,7 @@ pub spec fn fits(
       and has_no_account(person, listed)
       and (staff.confirmed.has(person.id) or has_no_lookalike(person, listed))
       and has_no_other_try(person, ledger)
-    :rename(member) | :block(member) | :unblock(member) => is_current(member, staff, listed)
+    :set_name(member) | :block(member) | :unblock(member) => is_current(member, staff, listed)
     :set_manager(report, manager) => is_current(report, staff, listed)
       and report.person.standing is :staying | :leaving(_)
       and (if manager is some(chosen) { is_current(chosen, staff, listed) })

@@ -8,7 +8,7 @@ import ./rules
 
 pub type Action =
   | create(Person)
-  | rename(Member)
+  | set_name(Member)
   | block(Member)
   | unblock(Member)
   | set_manager(report: Member, manager: Member?)
@@ -21,7 +21,7 @@ pub type Action =
 pub fn Action.key(self) -> (Text, Text) {
   match self {
     :create(person) => ("create", person.id)
-    :rename(member) => ("rename", member.account.username)
+    :set_name(member) => ("set_name", member.account.username)
     :block(member) => ("block", member.account.username)
     :unblock(member) => ("unblock", member.account.username)
     :set_manager(report, _) => ("set_manager", report.account.username)

@@ -302,7 +302,7 @@ fn Run.perform(edit self, change: Change, api: Directory, saved: Ledger) {
 
   // Nothing is sent but the change that was planned.
   claim before Directory.create(_, _, person) { change.action == :create(person) }
-  claim before Directory.rename(_, member) { change.action == :rename(member) }
+  claim before Directory.set_name(_, member) { change.action == :set_name(member) }
   claim before Directory.block(_, member) { change.action == :block(member) }
   claim before Directory.unblock(_, member) { change.action == :unblock(member) }
   claim before Directory.set_manager(_, report, to) { change.action == :set_manager(report, to) }
@@ -325,7 +325,7 @@ fn Run.perform(edit self, change: Change, api: Directory, saved: Ledger) {
         fail e
       }
     }
-    :rename(member) => api.rename(member)
+    :set_name(member) => api.set_name(member)
     :block(member) => api.block(member)
     :unblock(member) => api.unblock(member)
     :set_manager(report, manager) => api.set_manager(report, manager)
