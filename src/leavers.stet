@@ -97,13 +97,24 @@ pub fn cancel_step(account: Account, staff: Roster, known: Accounts) -> Step? {
   step("cancel the transfer to {transfer.to}", due(:cancel_transfer(account, transfer)))
 }
 
-pub fn closing_steps(leaver: Member, last_day: Date, staff: Roster, known: Accounts) -> List<Step> {
+// Returns the steps that follow the block, for a leaver who still has this account.
+pub fn steps_to_close(
+  leaver: Member,
+  last_day: Date,
+  staff: Roster,
+  known: Accounts,
+) -> List<Step> {
   proved require leaver.person.standing == :left(last_day)
   proved require rules.is_current(leaver, staff, known.by_username)
   claim steps.all_fit(result, staff, known.by_username, known.ledger)
 
+  // The reports are listed as handed over just if no account reports to this one.
+  claim result.first() is some(reports)
+    and (reports.progress is :done)
+      == (accounts.reports_of(leaver.account.username, known.by_username) == 0)
+
   [
-    reports_step(leaver.account.username, known),
+    reports_step(known.report_count(leaver.account.username)),
     transfer_step(leaver, last_day, staff, known),
     delete_step(leaver, last_day, known),
   ]
@@ -111,7 +122,7 @@ pub fn closing_steps(leaver: Member, last_day: Date, staff: Roster, known: Accou
 
 // Returns the steps of a leaver whose account is gone. There are none if no run saw it handed over,
 // or if its username is retired, since it may then only have lost its employee id.
-pub fn closed_steps(leaver: Person, last_day: Date, known: Accounts) -> List<Step> {
+pub fn steps_after_deletion(leaver: Person, last_day: Date, known: Accounts) -> List<Step> {
   if known.may_lack(leaver) { return [] }
 
   handover = known.ledger.last_handover(leaver.id) else return []
@@ -119,20 +130,14 @@ pub fn closed_steps(leaver: Person, last_day: Date, known: Accounts) -> List<Ste
 
   [
     step("block sign-in", :done),
-    step_for_reports(known.stranded_count(leaver)),
+    reports_step(known.stranded_count(leaver)),
     step(transfer_title(handover.to), :done),
     step("delete the account", :done),
   ]
 }
 
-fn reports_step(username: Username, known: Accounts) -> Step {
-  claim (result.progress is :done) == (accounts.reports_of(username, known.by_username) == 0)
-
-  step_for_reports(known.report_count(username))
-}
-
 // The changes themselves are among each report's own steps.
-fn step_for_reports(count: Int) -> Step {
+fn reports_step(count: Int) -> Step {
   step(
     "hand over reports",
     if count == 0 {
@@ -171,16 +176,7 @@ fn transfer_step(leaver: Member, last_day: Date, staff: Roster, known: Accounts)
     return step(transfer_title(transfer.to), :done)
   }
 
-  if known.ledger.lost_row(leaver.person.id, last_day) is some(start) {
-    return step("transfer documents", row_is_lost(start))
-  }
-
-  walk = staff.walk(leaver.person)
-  if lost_row_in_line(leaver.person, walk, staff, known.ledger) is some(reason) {
-    return step("transfer documents", :stuck(reason))
-  }
-
-  match succession(leaver.person, walk, staff, known) {
+  match succession_of_documents(leaver.person, staff, known) {
     :to(successor) if account.sign_in is :allowed =>
       step(transfer_title(successor.account.username), :waiting("sign-in to be blocked"))
     :to(successor) => step(
@@ -193,10 +189,26 @@ fn transfer_step(leaver: Member, last_day: Date, staff: Roster, known: Accounts)
 
 fn transfer_title(to: Str) -> Text { "transfer documents to {to}" }
 
-fn row_is_lost(start: Date) -> Progress { :stuck("the row from {start} has gone from the roster") }
+// Reports can be moved again, but documents can't be called back. So unlike reports, they're held
+// up by a lost row: the leaver's own, or else that of someone whom their line passes over.
+fn succession_of_documents(leaver: Person, staff: Roster, known: Accounts) -> Succession {
+  if own_lost_row(leaver, known.ledger) is some(reason) { return :held_up(:stuck(reason)) }
 
-// Names the first person whom the leaver's line passes over, and whose row is lost. With that row,
-// they might be the successor.
+  walk = staff.walk(leaver)
+  if lost_row_in_line(leaver, walk, staff, known.ledger) is some(reason) {
+    return :held_up(:stuck(reason))
+  }
+
+  succession(leaver, walk, staff, known)
+}
+
+// Returns the reason to be stuck if the leaver's row is lost. With it, they might not have left.
+fn own_lost_row(leaver: Person, ledger: Ledger) -> Text? {
+  "the row from {try ledger.lost_row(leaver)} has gone from the roster"
+}
+
+// The same for the first person whom the leaver's line passes over, and whose row is lost. With
+// that row, they might be the successor.
 fn lost_row_in_line(leaver: Person, walk: Walk, staff: Roster, ledger: Ledger) -> Text? {
   proved require staff.is_walk_after(walk, leaver, :with_names)
   claim if result is not none { not rules.passes_no_lost_row(leaver, staff, ledger) }
@@ -206,7 +218,7 @@ fn lost_row_in_line(leaver: Person, walk: Walk, staff: Roster, ledger: Ledger) -
 
   for id in walk.passed {
     person = staff.people[id]
-    if person.standing is :left(last_day) and ledger.lost_row(id, last_day) is some(start) {
+    if ledger.lost_row(person) is some(start) {
       return "the row of {person.name_and_id()} from {start} has gone from the roster"
     }
   }
@@ -237,9 +249,10 @@ fn delete_step(leaver: Member, last_day: Date, known: Accounts) -> Step {
   is_emptied = final_transfer(leaver.account, last_day) is not none
 
   // Until there's a transfer, it's that step which a lost row holds up.
-  progress: Progress = if (is_emptied or leaver.account.running_transfer() is not none)
-      and known.ledger.lost_row(leaver.person.id, last_day) is some(start) {
-    row_is_lost(start)
+  has_transfer = is_emptied or leaver.account.running_transfer() is not none
+  progress: Progress = if has_transfer
+      and own_lost_row(leaver.person, known.ledger) is some(reason) {
+    :stuck(reason)
   } else if not is_emptied or known.report_count(username) > 0 {
     :waiting("the handover")
   } else if known.is_receiving(username) {

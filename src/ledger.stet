@@ -165,9 +165,10 @@ pub fn Ledger.forget_confirmed(edit self, staff: Roster) {
   }
 }
 
-// Returns when a row began that a sync has seen, and that a leaver's rows no longer reach.
-pub fn Ledger.lost_row(self, id: EmployeeId, last_day: Date) -> Date? {
-  start = try @latest_starts.get(id)
+// If this person seems to have left, returns when a later row of theirs began that a sync has seen.
+pub fn Ledger.lost_row(self, person: Person) -> Date? {
+  :left(last_day) = person.standing else return none
+  start = try @latest_starts.get(person.id)
   if start > last_day { start } else { none }
 }
 

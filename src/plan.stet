@@ -158,7 +158,7 @@ fn without_account(
   steps: List<Step> = match person.standing {
     :staying | :leaving(_) => [create_step(person, staff, unmatched, known.ledger)]
     :expected(start) => [step("create the account", :later("on {start}"))]
-    :left(last_day) => leavers.closed_steps(person, last_day, known)
+    :left(last_day) => leavers.steps_after_deletion(person, last_day, known)
   }
 
   to_create = if person.is_employed() { known.ledger.username_to_create(person) } else { none }
@@ -221,7 +221,7 @@ fn member_steps(member: Member, staff: Roster, known: Accounts, circles: Circles
     }
     :left(last_day) => {
       new_manager = optional(leavers.new_manager_step(member.account, staff, known))
-      [block_step(member)] + new_manager + leavers.closing_steps(member, last_day, staff, known)
+      [block_step(member)] + new_manager + leavers.steps_to_close(member, last_day, staff, known)
     }
   }
 }
