@@ -5,105 +5,109 @@ import ./roster { EmployeeId, Person, Roster }
 import ./rules
 import ./usernames
 
-// Each map gives the first account by username that has that key.
-pub type Lookalikes {
-  pub readonly listed: read Map<Username, Account>,
-  by_name: Map<Text, Username>,
-  by_username: Map<Text, Username>,
-}
-  claim every _, account in @listed {
-    if rules.has_no_id(account) {
-      @by_name.has(name_key(account.name)) and @by_username.has(account.username.lower_ascii())
-    }
+// An account looks like a person's if they have either of these in common.
+data Keys { name: Text, username: Text }
+
+fn keys_of_person(person: Person) -> Keys {
+  Keys {
+    name: name_key(person.name()),
+    username: usernames.stem(person.given_name, person.family_name),
   }
-
-pub fn Lookalikes.new(listed: Map<Username, Account>) -> Lookalikes {
-  claim identical(result.listed, listed)
-
-  var by_name = Map<Text, Username>(), by_username = Map<Text, Username>()
-  for _, account in listed {
-    invariant every username, done in listed {
-      if rules.has_no_id(done) and not _rest.has(username) {
-        by_name.has(name_key(done.name)) and by_username.has(done.username.lower_ascii())
-      }
-    }
-
-    if account.employee_id is some(id) and not id.is_empty() { continue }
-    keep_first(edit by_name, name_key(account.name), account.username)
-    keep_first(edit by_username, account.username.lower_ascii(), account.username)
-  }
-
-  Lookalikes { listed, by_name, by_username }
 }
 
-fn keep_first(edit firsts: Map<Text, Username>, key: Str, username: Username) {
-  edit first = firsts.get_or_insert(key, username)
-  if username < first { first = username }
+// An account that has an employee id is that person's, and looks like nobody else's.
+fn keys_of_account(account: Account) -> Keys? {
+  if account.employee_id is some(id) and not id.is_empty() { return none }
+  Keys { name: name_key(account.name), username: account.username.lower_ascii() }
 }
 
-// Returns the first account by username that looks like this person's, unless they're confirmed.
-pub fn Lookalikes.first_for(self, person: Person, staff: Roster) -> Username? {
-  claim if result is none {
-    staff.confirmed.has(person.id) or rules.has_no_lookalike(person, @listed)
-  }
+// Keeps the first item, in the items' own order, that has each key.
+type Index<T> { by_name: Map<Text, T> = Map(), by_username: Map<Text, T> = Map() }
 
-  if staff.confirmed.has(person.id) { return none }
+spec fn Index.has(self, keys: Keys) -> Bool {
+  @by_name.has(keys.name) and @by_username.has(keys.username)
+}
 
-  with_name = @by_name.get(name_key(person.name()))
-  with_username = @by_username.get(usernames.stem(person.given_name, person.family_name))
-  if with_name is some(a) and with_username is some(b) and b < a { return b }
+fn Index.add<T: Ordered + Copy>(edit self, keys: Keys, take item: T) {
+  keep_first(edit @by_name, keys.name, item)
+  keep_first(edit @by_username, keys.username, item)
+}
+
+fn keep_first<T: Ordered + Copy>(edit firsts: Map<Text, T>, key: Str, take item: T) {
+  edit first = firsts.get_or_insert(key, item)
+  if item < first { first = item }
+}
+
+// Returns the first item that has either key.
+fn Index.first_like<T: Ordered + Copy>(self, keys: Keys) -> T? {
+  (with_name, with_username) = (@by_name.get(keys.name), @by_username.get(keys.username))
+  if with_name is some(a) and with_username is some(b) { return min(a, b) }
   with_name else with_username
 }
 
-// The leavers who aren't confirmed. Each map gives the first on the roster who has that key, and
-// their place among them.
-pub type Departed {
+// These are in the roster's order.
+data Leaver { place: Int, id: EmployeeId }
+Leaver is Ordered
+
+pub type Lookalikes {
   pub readonly staff: read Roster,
-  by_name: Map<Text, (Int, EmployeeId)>,
-  by_username: Map<Text, (Int, EmployeeId)>,
+  pub readonly listed: read Map<Username, Account>,
+  accounts: Index<Username>,  // those with no employee id
+  leavers: Index<Leaver>,     // those who aren't confirmed
 }
+  claim every _, account in @listed {
+    if keys_of_account(account) is some(keys) { @accounts.has(keys) }
+  }
   claim every id, person in @staff.people {
     if person.standing is :left(_) and not @staff.confirmed.has(id) {
-      @by_name.has(name_key(person.name()))
-        and @by_username.has(usernames.stem(person.given_name, person.family_name))
+      @leavers.has(keys_of_person(person))
     }
   }
 
-pub fn Departed.new(staff: Roster) -> Departed {
-  claim identical(result.staff, staff)
+pub fn Lookalikes.new(staff: Roster, listed: Map<Username, Account>) -> Lookalikes {
+  claim identical(result.staff, staff) and identical(result.listed, listed)
 
-  var by_name = Map<Text, (Int, EmployeeId)>(), by_username = Map<Text, (Int, EmployeeId)>()
-  var place = 0
+  var accounts = Index<Username> {}
+  for _, account in listed {
+    invariant every username, done in listed {
+      if keys_of_account(done) is some(keys) and not _rest.has(username) { accounts.has(keys) }
+    }
+
+    if keys_of_account(account) is some(keys) { accounts.add(keys, account.username) }
+  }
+
+  var leavers = Index<Leaver> {}, place = 0
   for id, person in staff.people {
     invariant every done, leaver in staff.people {
       if leaver.standing is :left(_) and not staff.confirmed.has(done) and not _rest.has(done) {
-        by_name.has(name_key(leaver.name()))
-          and by_username.has(usernames.stem(leaver.given_name, leaver.family_name))
+        leavers.has(keys_of_person(leaver))
       }
     }
 
     if person.standing is not :left(_) or staff.confirmed.has(id) { continue }
-    _ = by_name.get_or_insert(name_key(person.name()), (place, id))
-    _ = by_username.get_or_insert(
-      usernames.stem(person.given_name, person.family_name),
-      (place, id),
-    )
+    leavers.add(keys_of_person(person), Leaver { place, id })
     place += 1
   }
 
-  Departed { staff, by_name, by_username }
+  Lookalikes { staff, listed, accounts, leavers }
 }
 
-// Returns the first of them whose account this looks like.
-pub fn Departed.first_for(self, account: Account) -> read Person? {
+// Returns the first account by username that looks like this person's, unless they're confirmed.
+pub fn Lookalikes.account_like(self, person: Person) -> Username? {
+  claim if result is none {
+    @staff.confirmed.has(person.id) or rules.has_no_lookalike(person, @listed)
+  }
+
+  if @staff.confirmed.has(person.id) { return none }
+  @accounts.first_like(keys_of_person(person))
+}
+
+// Returns the first leaver on the roster whose account this looks like, and who isn't confirmed.
+pub fn Lookalikes.leaver_like(self, account: Account) -> read Person? {
   claim if result is none { not rules.may_be_a_leavers(account, @staff) }
 
-  if account.employee_id is some(id) and not id.is_empty() { return none }
-
-  with_name = @by_name.get(name_key(account.name))
-  with_username = @by_username.get(account.username.lower_ascii())
-  if with_name is some(a) and with_username is some(b) and b < a { return @staff.people[b.1] }
-  @staff.people[(try (with_name else with_username)).1]
+  leaver = try @leavers.first_like(try keys_of_account(account))
+  @staff.people[leaver.id]
 }
 
 // Names that differ only in case have the same key. Unicode's own key leaves out Turkish and

@@ -6,7 +6,7 @@ import ./circles { Circles }
 import ./directory { Account, Username }
 import ./leavers
 import ./ledger { Ledger }
-import ./lookalikes { Departed, Lookalikes }
+import ./lookalikes { Lookalikes }
 import ./roster { Person, Roster }
 import ./rules
 import ./steps { Checklist, Progress, Step, all_fit, due, step }
@@ -31,10 +31,10 @@ pub fn checklists(
   claim if rules.has_any_at_large(staff, listed, ledger) { steps.has_stuck(result) }
 
   with_accounts = Set.of(listed.filter_map((_, account) => account.employee_id))
-  unmatched = Lookalikes(listed)
+  lookalikes = Lookalikes(staff, listed)
   newcomers = staff.people.filter_map((id, person) => {
     is_new = person.is_employed() and not with_accounts.has(id)
-    if is_new and unmatched.first_for(person, staff) is none { person } else { none }
+    if is_new and lookalikes.account_like(person) is none { person } else { none }
   })
 
   ledger.reserve_usernames(newcomers)
@@ -49,13 +49,12 @@ pub fn checklists(
       }
     }
 
-    all.append(person_checklists(person, staff, known, circles, unmatched))
+    all.append(person_checklists(person, staff, known, circles, lookalikes))
   }
 
-  departed = Departed(staff)
   for _, account in listed {
     if staff.find(account.employee_id) is none {
-      all.push(off_roster(account, staff, known, departed))
+      all.push(off_roster(account, staff, known, lookalikes))
     }
   }
 
@@ -67,10 +66,11 @@ fn person_checklists(
   staff: Roster,
   known: Accounts,
   circles: Circles,
-  unmatched: Lookalikes,
+  lookalikes: Lookalikes,
 ) -> List<Checklist> {
   proved require identical(circles.staff, staff)
-  proved require staff.lists(person) and identical(unmatched.listed, known.by_username)
+  proved require staff.lists(person) and identical(lookalikes.staff, staff)
+  proved require identical(lookalikes.listed, known.by_username)
   claim every checklist in result {
     all_fit(checklist.steps, staff, known.by_username, known.ledger)
   }
@@ -82,7 +82,7 @@ fn person_checklists(
   }
 
   owned = known.of(person)
-  if owned.is_empty() { return [without_account(person, staff, known, unmatched)] }
+  if owned.is_empty() { return [without_account(person, known, lookalikes)] }
   owned.map(member => with_account(member, staff, known, circles))
 }
 
@@ -101,15 +101,20 @@ fn with_account(member: Member, staff: Roster, known: Accounts, circles: Circles
   }
 }
 
-fn off_roster(account: Account, staff: Roster, known: Accounts, departed: Departed) -> Checklist {
-  proved require identical(departed.staff, staff)
+fn off_roster(
+  account: Account,
+  staff: Roster,
+  known: Accounts,
+  lookalikes: Lookalikes,
+) -> Checklist {
+  proved require identical(lookalikes.staff, staff)
   proved require known.by_username.get(account.username) == account
   proved require rules.owner_of(account, staff) is none
   claim all_fit(result.steps, staff, known.by_username, known.ledger)
   claim if rules.is_at_large(account, staff, known.ledger) { result.has_stuck() }
 
   cancellation = optional(leavers.cancel_step(account, staff, known))
-  block = optional(vanished_step(account, known.ledger) else unmatched_step(account, departed))
+  block = optional(vanished_step(account, known.ledger) else lookalike_step(account, lookalikes))
   new_manager = optional(leavers.new_manager_step(account, staff, known))
   Checklist { person: none, username: account.username, steps: cancellation + block + new_manager }
 }
@@ -123,9 +128,9 @@ fn vanished_step(account: Account, ledger: Ledger) -> Step? {
 }
 
 // An account that only looks like a leaver's isn't blocked, since it may be a namesake's.
-fn unmatched_step(account: Account, departed: Departed) -> Step? {
+fn lookalike_step(account: Account, lookalikes: Lookalikes) -> Step? {
   if account.sign_in is not :allowed { return none }
-  leaver = try departed.first_for(account)
+  leaver = try lookalikes.leaver_like(account)
   step("block sign-in", :stuck("it has no employee id, and may belong to {leaver.name_and_id()}"))
 }
 
@@ -149,14 +154,9 @@ spec fn blocks(own_steps: [Step], account: Account) -> Bool {
   }
 }
 
-fn without_account(
-  person: Person,
-  staff: Roster,
-  known: Accounts,
-  unmatched: Lookalikes,
-) -> Checklist {
+fn without_account(person: Person, known: Accounts, lookalikes: Lookalikes) -> Checklist {
   steps: List<Step> = match person.standing {
-    :staying | :leaving(_) => [create_step(person, staff, unmatched, known.ledger)]
+    :staying | :leaving(_) => [create_step(person, lookalikes, known.ledger)]
     :expected(start) => [step("create the account", :later("on {start}"))]
     :left(last_day) => leavers.steps_after_deletion(person, last_day, known)
   }
@@ -170,7 +170,7 @@ fn without_account(
   }
 }
 
-fn create_step(person: Person, staff: Roster, unmatched: Lookalikes, ledger: Ledger) -> Step {
+fn create_step(person: Person, lookalikes: Lookalikes, ledger: Ledger) -> Step {
   proved require person.is_employed()
 
   // A creation is only due for a preference that's valid, and has only ever been theirs.
@@ -178,7 +178,7 @@ fn create_step(person: Person, staff: Roster, unmatched: Lookalikes, ledger: Led
     rules.is_valid_username(field) and ledger.belongs_to(field.lower_ascii(), person.id)
   }
 
-  progress: Progress = if unmatched.first_for(person, staff) is some(username) {
+  progress: Progress = if lookalikes.account_like(person) is some(username) {
     :stuck("{username} has no employee id, and may be theirs")
   } else if person.preferred_username is some(field) and ledger.username_to_create(person) is none {
     :stuck(match usernames.preferred(field) {
