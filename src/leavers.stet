@@ -126,7 +126,7 @@ pub fn steps_after_deletion(leaver: Person, last_day: Date, known: Accounts) -> 
   if known.may_lack(leaver) { return [] }
 
   handover = known.ledger.last_handover(leaver.id) else return []
-  if handover.last_day != last_day or known.ledger.username_for(leaver.id) is none { return [] }
+  if handover.last_day != last_day or known.ledger.latest_username(leaver.id) is none { return [] }
 
   [
     step("block sign-in", :done),

@@ -19,7 +19,8 @@ pub data Sighting { username: Username, employee_id: EmployeeId? }
 pub type Ledger {
   // Every username that was ever seen or reserved, in lower case.
   owners: Map<Username, Owner>,
-  // The username that each person had most recently.
+  // The username that was last seen on each person's account, or reserved for them as their usual
+  // one. A reserved one may never have had an account.
   latest: Map<EmployeeId, Username>,
   // Each person's last confirmed transfer. This is only for the report, and decides nothing.
   handovers: Map<EmployeeId, Handover>,
@@ -103,26 +104,28 @@ pub fn Ledger.only_holder(self, username: Str) -> EmployeeId? {
   if @owners.get(username.lower_ascii()) is some(:employee(id)) { id } else { none }
 }
 
-// Returns the username to give this person, if there's one that has only ever been theirs.
-pub fn Ledger.username_for(self, id: EmployeeId) -> Username? {
+// Returns the username that was last seen or reserved for this person, if it has only ever been
+// theirs. It takes no notice of any preference.
+pub fn Ledger.latest_username(self, id: EmployeeId) -> Username? {
   username = try @latest.get(id)
   if @belongs_to(username, id) { username } else { none }
 }
 
-// The same, but for someone who prefers a username it's that one or none.
-pub fn Ledger.username_to_create(self, person: Person) -> Username? {
+// Returns the username to create this person's account with. For someone who prefers one, it's that
+// or none, and never their latest in its place.
+pub fn Ledger.preferred_or_latest_username(self, person: Person) -> Username? {
   claim if result is some(username) {
     @belongs_to(username, person.id) and rules.may_name(person, username)
   }
 
-  field = person.preferred_username else return @username_for(person.id)
+  field = person.preferred_username else return @latest_username(person.id)
   username = try usernames.preferred(field)
   if @belongs_to(username, person.id) { username } else { none }
 }
 
 // Records that this person's account may have been created. An earlier try is never replaced.
 pub fn Ledger.note_creation(edit self, person: Person) {
-  if @username_to_create(person) is some(username) {
+  if @preferred_or_latest_username(person) is some(username) {
     _ = @creations.get_or_insert(person.id, username)
   }
 }
@@ -189,8 +192,12 @@ pub fn Ledger.stop_expecting(edit self, accounts: Set<Sighting>) {
   for seen in accounts { _ = @expected.swap_remove(seen) }
 }
 
-// Expects the accounts that an earlier run may have seen and not recorded. An older version didn't
-// record which usernames have accounts, and a run may be killed just after it creates one.
+// Expects the accounts that an earlier run may have seen and not recorded. A run may be killed just
+// after it creates one, and an older version didn't record which usernames have accounts.
+//
+// That version's ledger loads with nothing expected, but so does one that has seen no account yet,
+// or whose accounts are all gone. It's safe to treat them alike: to expect an account that isn't
+// there only makes the run list the accounts once more, after which it's no longer expected.
 pub fn Ledger.expect_unrecorded(edit self) {
   if @expected.is_empty() {
     for username, owner in @owners {
@@ -209,13 +216,20 @@ pub fn Ledger.observe(edit self, account: Account) {
   claim @has_seen(account)
 
   @expected.add(Sighting { username: account.username, employee_id: account.employee_id })
+  @settle_creations(account)  // This asks whose the username was, which the next line may change.
+  @record_owner(account)
+  @record_handover(account)
+}
 
-  // A creation is settled by its account, even one that has since been renamed or given another id.
+// A creation is settled by its account, even one that has since been renamed or given another id.
+fn Ledger.settle_creations(edit self, account: Account) {
   if account.employee_id is some(id) { _ = @creations.swap_remove(id) }
   if @only_holder(account.username) is some(id) and @creations.get(id) == account.username {
     _ = @creations.swap_remove(id)
   }
+}
 
+fn Ledger.record_owner(edit self, account: Account) {
   username = account.username.lower_ascii()
   if account.employee_id is some(id) and (not @owners.has(username) or @belongs_to(username, id)) {
     @owners[username] = :employee(id)
@@ -223,7 +237,9 @@ pub fn Ledger.observe(edit self, account: Account) {
   } else {
     @owners[username] = :retired
   }
+}
 
+fn Ledger.record_handover(edit self, account: Account) {
   if account.employee_id is some(id)
       and account.transfer is some(Transfer { state: :confirmed, last_day: some(last_day), to, .. })
       and account.documents == 0 {
@@ -274,7 +290,7 @@ pub fn Ledger.reserve_usernames(edit self, people: [Person]) {
 
     // Unless they'd have been given it anyway, it only becomes their latest once its account is
     // seen. So a preference that the directory refuses can be taken back.
-    if @username_for(person.id) is none and username == @first_free(person, edit numbers) {
+    if @latest_username(person.id) is none and username == @first_free(person, edit numbers) {
       @latest[person.id] = username
     }
 
@@ -284,7 +300,7 @@ pub fn Ledger.reserve_usernames(edit self, people: [Person]) {
   for person in people {
     invariant @keeps(old self) and every done in people { @has_heeded(done, people, old self) }
 
-    if person.preferred_username is not none or @username_for(person.id) is not none { continue }
+    if person.preferred_username is not none or @latest_username(person.id) is not none { continue }
 
     username = @first_free(person, edit numbers)
     @owners[username] = :employee(person.id)

@@ -16,7 +16,7 @@ fn account(username: Str, employee_id: Text?) -> Account {
 // Returns the username that an Ada King with this id gets.
 fn Ledger.hire(edit self, id: Str) -> Username {
   @reserve_usernames(roster_of(["{id},Ada,King,,2020-01-01,"]).people.values())
-  @username_for(id) else panic("a username was just reserved")
+  @latest_username(id) else panic("a username was just reserved")
 }
 
 test "namesakes are numbered, and each gets their own username back" {
@@ -43,7 +43,7 @@ test "a username that was given under an older spelling stays" {
   var ledger = Ledger.empty()
   ledger.observe(account("li.mmmdov", "E6"))
   ledger.reserve_usernames(roster_of(["E6,Əli,Məmmədov,,2020-01-01,"]).people.values())
-  expect ledger.username_for("E6") == "li.mmmdov"
+  expect ledger.latest_username("E6") == "li.mmmdov"
 }
 
 test "a username that was given to a second person by hand goes to neither again" {
@@ -65,7 +65,7 @@ fn Ledger.hire_all(edit self, fields: [(Str, Str)]) -> List<Text> {
   rows = fields.map(((id, field)) => "{id},Ada,King,,2020-01-01,,,{field}")
   people = roster_of(rows).people.values()
   @reserve_usernames(people)
-  people.map(person => @username_to_create(person) else "stuck")
+  people.map(person => @preferred_or_latest_username(person) else "stuck")
 }
 
 test "a preference comes before any invented username, and goes to the first who asks" {

@@ -161,10 +161,15 @@ fn without_account(person: Person, known: Accounts, lookalikes: Lookalikes) -> C
     :left(last_day) => leavers.steps_after_deletion(person, last_day, known)
   }
 
-  to_create = if person.is_employed() { known.ledger.username_to_create(person) } else { none }
+  to_create = if person.is_employed() {
+    known.ledger.preferred_or_latest_username(person)
+  } else {
+    none
+  }
+
   Checklist {
     person,
-    username: to_create else known.ledger.username_for(person.id),
+    username: to_create else known.ledger.latest_username(person.id),
     steps,
     is_rehire: is_rehire(person, known.ledger),
   }
@@ -180,13 +185,14 @@ fn create_step(person: Person, lookalikes: Lookalikes, ledger: Ledger) -> Step {
 
   progress: Progress = if lookalikes.account_like(person) is some(username) {
     :stuck("{username} has no employee id, and may be theirs")
-  } else if person.preferred_username is some(field) and ledger.username_to_create(person) is none {
+  } else if person.preferred_username is some(field)
+      and ledger.preferred_or_latest_username(person) is none {
     :stuck(match usernames.preferred(field) {
       some(username) => "{username} is already taken"
       none => "{field} isn't a valid username"
     })
   } else if ledger.creations.get(person.id) is some(tried)
-      and ledger.username_to_create(person) != tried {
+      and ledger.preferred_or_latest_username(person) != tried {
     :stuck("an earlier try may have created {tried}")
   } else {
     due(:create(person))

@@ -204,7 +204,9 @@ pub spec fn has_no_account(person: Person, listed: Map<Username, Account>) -> Bo
 
 // No account may have been created for them under another username than the one they'd get now.
 pub spec fn has_no_other_try(person: Person, ledger: Ledger) -> Bool {
-  if ledger.creations.get(person.id) is some(tried) { ledger.username_to_create(person) == tried }
+  if ledger.creations.get(person.id) is some(tried) {
+    ledger.preferred_or_latest_username(person) == tried
+  }
 }
 
 pub spec fn has_no_lookalike(person: Person, listed: Map<Username, Account>) -> Bool {

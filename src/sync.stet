@@ -292,7 +292,7 @@ fn Run.ledger_before(self, due: [Task], staff: Roster) -> Ledger {
 
 spec fn is_noted(change: Change, ledger: Ledger) -> Bool {
   if change.action is :create(person) {
-    ledger.creations.get(person.id) == ledger.username_to_create(person)
+    ledger.creations.get(person.id) == ledger.preferred_or_latest_username(person)
   }
 }
 
@@ -319,7 +319,8 @@ fn Run.perform(edit self, change: Change, api: Directory, saved: Ledger) {
 
   changed = match change.action {
     :create(person) => {
-      username = saved.username_to_create(person) else panic("the plan reserved a username")
+      username =
+        saved.preferred_or_latest_username(person) else panic("the plan reserved a username")
       api.create(username, person) catch e {
         if not e.had_no_effect() { @ledger.note_creation(person) }
         fail e
