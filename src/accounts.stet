@@ -1,4 +1,4 @@
-// The directory's accounts as they were last seen, arranged for looking things up.
+// The accounts that a plan is made from, arranged for looking things up.
 import ./directory { Account, Username }
 import ./ledger { Ledger }
 import ./roster { EmployeeId, Person }
@@ -14,7 +14,6 @@ pub type Accounts {
   report_counts: Map<Username, Int>,
   stranded_counts: Map<EmployeeId, Int>,  // of reports whose manager's account is gone
   recipients: Set<Username>,              // of running transfers
-  missing: Set<EmployeeId>,               // whose accounts aren't here, nor known to be gone
 }
   claim is_by_username(@by_username)
   claim every id, usernames in @by_employee {
@@ -66,8 +65,7 @@ pub fn Accounts.new(by_username: Map<Username, Account>, ledger: Ledger) -> Acco
     if account.running_transfer() is some(transfer) { recipients.add(transfer.to) }
   }
 
-  missing = Set.of(ledger.missing_from(by_username).filter_map(seen => seen.employee_id))
-  Accounts { by_username, ledger, by_employee, report_counts, stranded_counts, recipients, missing }
+  Accounts { by_username, ledger, by_employee, report_counts, stranded_counts, recipients }
 }
 
 pub fn Accounts.get(self, username: Username) -> read Account? { @by_username.get(username) }
@@ -87,9 +85,6 @@ pub fn Accounts.report_count(self, username: Username) -> Int {
 pub fn Accounts.stranded_count(self, person: Person) -> Int {
   @stranded_counts.get(person.id) else 0
 }
-
-// Whether the run stopped before it could tell if an account of this person's is gone.
-pub fn Accounts.may_lack(self, person: Person) -> Bool { @missing.has(person.id) }
 
 pub fn Accounts.is_receiving(self, username: Username) -> Bool {
   claim result == is_recipient(username, @by_username)

@@ -123,8 +123,6 @@ pub fn steps_to_close(
 // Returns the steps of a leaver whose account is gone. There are none if no run saw it handed over,
 // or if its username is retired, since it may then only have lost its employee id.
 pub fn steps_after_deletion(leaver: Person, last_day: Date, known: Accounts) -> List<Step> {
-  if known.may_lack(leaver) { return [] }
-
   handover = known.ledger.last_handover(leaver.id) else return []
   if handover.last_day != last_day or known.ledger.latest_username(leaver.id) is none { return [] }
 

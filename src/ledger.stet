@@ -26,8 +26,8 @@ pub type Ledger {
   handovers: Map<EmployeeId, Handover>,
   // The latest start date that any sync has seen on each person's rows.
   pub readonly latest_starts: Map<EmployeeId, Date> = Map(),
-  // The accounts that have been seen, and aren't known to be gone.
-  expected: Set<Sighting> = Set(),
+  // The accounts that have been seen, and aren't known to be gone. See view.stet.
+  pub readonly expected: Set<Sighting> = Set(),
   // The username of each creation that may have worked, until its account is seen.
   pub readonly creations: Map<EmployeeId, Username> = Map(),
 }
@@ -173,19 +173,6 @@ pub fn Ledger.lost_row(self, person: Person) -> Date? {
   :left(last_day) = person.standing else return none
   start = try @latest_starts.get(person.id)
   if start > last_day { start } else { none }
-}
-
-// Returns the accounts that are expected, and aren't among these, or have since been looked for and
-// not found.
-pub fn Ledger.missing_from(
-  self,
-  listed: Map<Username, Account>,
-  not_found: Set<Username> = Set(),
-) -> Set<Sighting> {
-  @expected.filter(seen => {
-    account = listed.get(seen.username) else return true
-    account.employee_id != seen.employee_id or not_found.has(seen.username)
-  })
 }
 
 pub fn Ledger.stop_expecting(edit self, accounts: Set<Sighting>) {

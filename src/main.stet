@@ -56,9 +56,9 @@ claim never uses files except [files.read, StateFolder.create, StateFolder.lock,
 // the ledger as it's saved.
 claim before Run.perform(_, change) {
   last roster.parse(_, _, _) returned staff
-    and last plan.checklists(_, listed, _) returned _
+    and last plan.checklists(_, seen, _) returned _
     and last StateFolder.save(_, saved) returned _
-    and rules.fits(change.action, staff, listed, saved)
+    and rules.fits(change.action, staff, seen.accounts, saved)
 }
 
 // No change is sent in any other way.
@@ -171,9 +171,9 @@ fn synchronize(roster_file: cli.File, folder: StateFolder, chosen: SyncOptions) 
   // looks like a leaver's can, unless that person is confirmed.
   claim if succeeds and result == 0 {
     last roster.parse(_, _, _) returned staff
-      and last plan.checklists(_, listed, _) returned _
+      and last plan.checklists(_, seen, _) returned _
       and last StateFolder.save(_, saved) returned _
-      and not rules.has_any_at_large(staff, listed, saved)
+      and not rules.has_any_at_large(staff, seen.accounts, saved)
   }
 
   _lock = folder.lock() catch e {

@@ -3,35 +3,31 @@
 import time { Date }
 import ./accounts { Accounts, Member }
 import ./circles { Circles }
-import ./directory { Account, Username }
+import ./directory { Account }
 import ./leavers
 import ./ledger { Ledger }
 import ./lookalikes { Lookalikes }
-import ./roster { Person, Roster }
+import ./roster { EmployeeId, Person, Roster }
 import ./rules
 import ./steps { Checklist, Progress, Step, all_fit, due, step }
 import ./usernames
+import ./view { View }
 
 // Reserves the newcomers' usernames, and returns a checklist for each person on the roster,
 // followed by one for each account that is nobody's there.
-pub fn checklists(
-  staff: Roster,
-  listed: Map<Username, Account>,
-  edit ledger: Ledger,
-) -> List<Checklist> {
-  proved require accounts.is_by_username(listed)
+pub fn checklists(staff: Roster, view: View, edit ledger: Ledger) -> List<Checklist> {
   claim ledger.keeps(old ledger)
-  claim every checklist in result { all_fit(checklist.steps, staff, listed, ledger) }
+  claim every checklist in result { all_fit(checklist.steps, staff, view.accounts, ledger) }
 
   // Every account of everyone on the roster who doesn't work here today is shut, or due to be.
-  claim every _, account in listed {
+  claim every _, account in view.accounts {
     if should_block(account, staff) { has_block(result, account) }
   }
 
-  claim if rules.has_any_at_large(staff, listed, ledger) { steps.has_stuck(result) }
+  claim if rules.has_any_at_large(staff, view.accounts, ledger) { steps.has_stuck(result) }
 
-  with_accounts = Set.of(listed.filter_map((_, account) => account.employee_id))
-  lookalikes = Lookalikes(staff, listed)
+  with_accounts = Set.of(view.accounts.filter_map((_, account) => account.employee_id))
+  lookalikes = Lookalikes(staff, view.accounts)
   newcomers = staff.people.filter_map((id, person) => {
     is_new = person.is_employed() and not with_accounts.has(id)
     if is_new and lookalikes.account_like(person) is none { person } else { none }
@@ -39,20 +35,21 @@ pub fn checklists(
 
   ledger.reserve_usernames(newcomers)
 
-  known = Accounts(listed, ledger)
+  known = Accounts(view.accounts, ledger)
   circles = Circles(staff)
+  missing = view.owners_of_missing(ledger)
   var all = List<Checklist>()
   for _, person in staff.people {
-    invariant every _, account in listed {
+    invariant every _, account in view.accounts {
       if should_block(account, staff) and account.employee_id is some(id) and not _rest.has(id) {
         has_block(all, account)
       }
     }
 
-    all.append(person_checklists(person, staff, known, circles, lookalikes))
+    all.append(person_checklists(person, staff, known, circles, lookalikes, missing))
   }
 
-  for _, account in listed {
+  for _, account in view.accounts {
     if staff.find(account.employee_id) is none {
       all.push(off_roster(account, staff, known, lookalikes))
     }
@@ -67,6 +64,7 @@ fn person_checklists(
   known: Accounts,
   circles: Circles,
   lookalikes: Lookalikes,
+  missing: Set<EmployeeId>,
 ) -> List<Checklist> {
   proved require identical(circles.staff, staff)
   proved require staff.lists(person) and identical(lookalikes.staff, staff)
@@ -82,7 +80,7 @@ fn person_checklists(
   }
 
   owned = known.of(person)
-  if owned.is_empty() { return [without_account(person, known, lookalikes)] }
+  if owned.is_empty() { return [without_account(person, known, lookalikes, missing)] }
   owned.map(member => with_account(member, staff, known, circles))
 }
 
@@ -154,10 +152,17 @@ spec fn blocks(own_steps: [Step], account: Account) -> Bool {
   }
 }
 
-fn without_account(person: Person, known: Accounts, lookalikes: Lookalikes) -> Checklist {
+fn without_account(
+  person: Person,
+  known: Accounts,
+  lookalikes: Lookalikes,
+  missing: Set<EmployeeId>,
+) -> Checklist {
   steps: List<Step> = match person.standing {
     :staying | :leaving(_) => [create_step(person, lookalikes, known.ledger)]
     :expected(start) => [step("create the account", :later("on {start}"))]
+    // The run stopped before it could tell whether their account is gone.
+    :left(_) if missing.has(person.id) => []
     :left(last_day) => leavers.steps_after_deletion(person, last_day, known)
   }
 

@@ -1,6 +1,7 @@
 // A model of who takes over from whom, in an office of five. Each person's number is their id,
 // their name and their username. All have an account that can sign in just if they work here.
 import random
+import ./directory { Username }
 import ./report
 import ./samples { roster_of }
 
@@ -125,7 +126,7 @@ fn Office.plan(self, renewed: [Int] = []) -> List<Checklist> {
     }
   }
 
-  checklists(roster_of(rows), listed, edit ledger)
+  checklists(roster_of(rows), View(listed), edit ledger)
 }
 
 test "in any office, each manager, transfer and closing to come is as a simple model says" {
@@ -240,6 +241,6 @@ test "an account with no id is stuck just if it can sign in, naming the first le
 
   staff = roster.parse(samples.roster_csv(rows), samples.today(), confirmed)
   var ledger = Ledger.empty()
-  text = report.text(checklists(staff, listed, edit ledger).last_items(1))
+  text = report.text(checklists(staff, View(listed), edit ledger).last_items(1))
   expect text.lines().filter(line => line.starts_with(" ")).join("\n") == expected.join("\n")
 }

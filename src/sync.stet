@@ -10,6 +10,7 @@ import ./roster { Roster }
 import ./rules
 import ./state { StateFolder }
 import ./steps { Change, Checklist, Task }
+import ./view { View }
 
 // A step that's still due after this many tries is left for the next run. Tries that seemed to
 // succeed count too, or a directory that ignores a change would keep a run going forever.
@@ -25,13 +26,7 @@ const longest_pause = 30s
 data Tries { count: Int = 0, last_failure: Text? = none }
 
 // What a run knows. It outlives a failure, so that what was done can still be reported.
-pub type Run {
-  pub readonly ledger: Ledger,
-  accounts: Map<Username, Account>,
-  not_found: Set<Username> = Set(),  // these have had a 404 since they were last seen
-  tries: Map<(Text, Text), Tries> = Map(),
-}
-  claim is_by_username(@accounts)
+pub type Run { pub readonly ledger: Ledger, view: View, tries: Map<(Text, Text), Tries> = Map() }
   claim every method { @ledger.keeps(old @ledger) }
 
 // Whether each account that the directory has shown so far, in a list or a reply, is in the ledger.
@@ -75,40 +70,37 @@ pub fn Run.new(take ledger: Ledger, take accounts: Map<Username, Account>) -> Ru
 
   ledger.expect_unrecorded()
   ledger.observe_all(accounts)
-  Run { ledger, accounts }
+  Run { ledger, view: View(accounts) }
 }
 
 // An account goes in the ledger as soon as it's seen, since the next reply may replace it.
 fn Run.record(edit self, take account: Account) {
   @ledger.observe(account)
-  _ = @not_found.swap_remove(account.username)
-  @accounts[account.username] = account
+  @view.update(account)
 }
 
 // Lists the accounts again if any is missing.
 pub fn Run.look_for_missing(edit self, api: Directory) {
   claim has_all_seen(@ledger) and identical(@ledger.latest_starts, old @ledger.latest_starts)
 
-  if not @ledger.missing_from(@accounts, @not_found).is_empty() { @list_again(api) }
+  if not @view.missing(@ledger).is_empty() { @list_again(api) }
 }
 
-// A renamed account gets a 404, and can slip between two pages of a list. So one that goes missing
-// is only taken to be gone if a later list lacks it too. Until a list has all the others, the
-// accounts are left as they were last seen.
+// Takes the accounts that were missing to be gone if a new list lacks them too. Until a list has
+// all the others, the view is left as it was.
 fn Run.list_again(edit self, api: Directory) {
   claim has_all_seen(@ledger)
 
-  var missing = @ledger.missing_from(@accounts, @not_found)
+  var missing = @view.missing(@ledger)
   for _ in 0..max_lists {
     invariant @ledger.keeps(old @ledger) and has_all_seen(@ledger)
 
-    listed = api.list_accounts()
+    fresh = View(api.list_accounts())
     @ledger.stop_expecting(missing)
-    @ledger.observe_all(listed)
-    missing = @ledger.missing_from(listed)
+    @ledger.observe_all(fresh.accounts)
+    missing = fresh.missing(@ledger)
     if missing.is_empty() {
-      @accounts = listed
-      @not_found.clear()
+      @view = fresh
       return
     }
   }
@@ -118,13 +110,16 @@ fn Run.list_again(edit self, api: Directory) {
 
 // Returns the plan, with the steps that this run has given up on marked as stuck.
 pub fn Run.checklists(edit self, staff: Roster) -> List<Checklist> {
-  claim identical(@accounts, old @accounts)
+  claim identical(@view, old @view)
   claim identical(@ledger.latest_starts, old @ledger.latest_starts)
-  claim last plan.checklists(_, listed, _) returned _ and identical(listed, @accounts)
-  claim every checklist in result { steps.all_fit(checklist.steps, staff, @accounts, @ledger) }
-  claim if rules.has_any_at_large(staff, @accounts, @ledger) { steps.has_stuck(result) }
+  claim last plan.checklists(_, seen, _) returned _ and identical(seen, @view)
+  claim every checklist in result {
+    steps.all_fit(checklist.steps, staff, @view.accounts, @ledger)
+  }
 
-  var checklists = plan.checklists(staff, @accounts, edit @ledger)
+  claim if rules.has_any_at_large(staff, @view.accounts, @ledger) { steps.has_stuck(result) }
+
+  var checklists = plan.checklists(staff, @view, edit @ledger)
   for edit checklist in checklists {
     for edit step in checklist.steps {
       :due(change) = step.progress else continue
@@ -195,7 +190,7 @@ fn Run.wait_for_a_transfer(
 ) -> Bool {
   claim has_all_seen(@ledger)
 
-  running: List<Account> = @accounts.filter_map((_, account) => {
+  running: List<Account> = @view.accounts.filter_map((_, account) => {
     has_left = staff.find(account.employee_id)?.standing is some(:left(_))
     if has_left and account.running_transfer() is not none { account } else { none }
   })
@@ -204,31 +199,23 @@ fn Run.wait_for_a_transfer(
   while not running.is_empty() and Clock.monotonic() < deadline {
     if tasks.sleep(min(pause, deadline - Clock.monotonic())) is not :woke { break }
     for account in running { @refresh(account.username, api) }
-    if running.any(account => @has_news_of(account)) { return true }
+    if running.any(account => @view.has_news_of(account)) { return true }
     pause = min(pause * 2, longest_pause)
   }
 
   false
 }
 
-// Whether more has happened to this account than that its documents are moving.
-fn Run.has_news_of(self, earlier: Account) -> Bool {
-  now = @accounts[earlier.username]
-  @not_found.has(earlier.username)
-    or now != Account { ..earlier, documents: now.documents, version: now.version }
-}
-
 fn Run.do_due_steps(edit self, staff: Roster, api: Directory, folder: StateFolder) {
-  claim is_by_username(@accounts)
   claim is_complete(@ledger)
   claim before StateFolder.save(to, saved) {
     identical(to, folder) and carries_on(saved, old @ledger)
   }
 
   claim before Run.perform(_, change) {
-    last plan.checklists(_, listed, _) returned _
+    last plan.checklists(_, seen, _) returned _
       and last StateFolder.save(_, saved) returned _
-      and rules.fits(change.action, staff, listed, saved)
+      and rules.fits(change.action, staff, seen.accounts, saved)
   }
 
   loop {
@@ -269,10 +256,13 @@ fn Run.do_due_steps(edit self, staff: Roster, api: Directory, folder: StateFolde
 // Returns the ledger to save before this round. If the run is then killed, any of the round's
 // creations may have worked.
 fn Run.ledger_before(self, due: [Task], staff: Roster) -> Ledger {
-  proved require every task in due { rules.fits(task.change.action, staff, @accounts, @ledger) }
+  proved require every task in due {
+    rules.fits(task.change.action, staff, @view.accounts, @ledger)
+  }
+
   claim result.is_same_but_for_creations(@ledger)
   claim every task in due {
-    rules.fits(task.change.action, staff, @accounts, result) and is_noted(task.change, result)
+    rules.fits(task.change.action, staff, @view.accounts, result) and is_noted(task.change, result)
   }
 
   var noted = copy @ledger
@@ -354,5 +344,5 @@ fn Run.refresh(edit self, username: Username, api: Directory) {
   claim has_all_seen(@ledger)
 
   found = api.account(username) catch _ { return api.check_is_up() }
-  if found is some(account) { @record(account) } else { @not_found.add(username) }
+  if found is some(account) { @record(account) } else { @view.mark_not_found(username) }
 }
