@@ -10,11 +10,8 @@ import ./roster { Roster }
 import ./rules
 import ./state { StateFolder }
 import ./steps { Change, Checklist, Task }
+import ./tries { Tries }
 import ./view { View }
-
-// A step that's still due after this many tries is left for the next run. Tries that seemed to
-// succeed count too, or a directory that ignores a change would keep a run going forever.
-const max_tries = 3
 
 // A run gives up if this many lists in a row each lack another account.
 const max_lists = 3
@@ -23,10 +20,8 @@ const max_lists = 3
 const first_pause = 1s
 const longest_pause = 30s
 
-data Tries { count: Int = 0, last_failure: Text? = none }
-
 // What a run knows. It outlives a failure, so that what was done can still be reported.
-pub type Run { pub readonly ledger: Ledger, view: View, tries: Map<(Text, Text), Tries> = Map() }
+pub type Run { pub readonly ledger: Ledger, view: View, tries: Tries }
   claim every method { @ledger.keeps(old @ledger) }
 
 // Whether each account that the directory has shown so far, in a list or a reply, is in the ledger.
@@ -70,7 +65,7 @@ pub fn Run.new(take ledger: Ledger, take accounts: Map<Username, Account>) -> Ru
 
   ledger.expect_unrecorded()
   ledger.observe_all(accounts)
-  Run { ledger, view: View(accounts) }
+  Run { ledger, view: View(accounts), tries: Tries() }
 }
 
 // An account goes in the ledger as soon as it's seen, since the next reply may replace it.
@@ -123,11 +118,7 @@ pub fn Run.checklists(edit self, staff: Roster) -> List<Checklist> {
   for edit checklist in checklists {
     for edit step in checklist.steps {
       :due(change) = step.progress else continue
-      tries = @tries.get(change.action.key()) else continue
-      if tries.count < max_tries { continue }
-
-      reason = tries.last_failure else change.action.reason_to_repeat()
-      step.progress = :stuck("tried {max_tries} times, and {reason}")
+      if @tries.reason_to_give_up(change.action) is some(reason) { step.progress = :stuck(reason) }
     }
   }
 
@@ -206,6 +197,7 @@ fn Run.wait_for_a_transfer(
   false
 }
 
+// Plans, saves and sends a round of changes, and does so again until nothing is due.
 fn Run.do_due_steps(edit self, staff: Roster, api: Directory, folder: StateFolder) {
   claim is_complete(@ledger)
   claim before StateFolder.save(to, saved) {
@@ -227,7 +219,7 @@ fn Run.do_due_steps(edit self, staff: Roster, api: Directory, folder: StateFolde
 
     // A username is on disk before the directory hears of it, so the round takes its usernames
     // from the ledger as saved.
-    saved = @ledger_before(due, staff)
+    saved = @ledger_if_killed(due, staff)
     prove carries_on(saved, old @ledger) and @ledger.keeps(saved)  // This keeps the proof quick.
     folder.save(saved)
     if due.is_empty() { return }
@@ -235,27 +227,37 @@ fn Run.do_due_steps(edit self, staff: Roster, api: Directory, folder: StateFolde
     for task in due {
       invariant @ledger.keeps(old @ledger) and is_complete(@ledger)
 
-      key = task.change.action.key()
-      count = (@tries.get(key)?.count else 0) + 1
-      @tries[key] = Tries { count }
-      @perform(task.change, api, saved) catch e {
-        reason = directory.explain(e)
-        @tries[key] = Tries { count, last_failure: reason }
-
-        // The change may have been made even so, or the account may not be as it was last seen.
-        Log.line(system.unquoted_line("{task.username}: {task.title}: not confirmed: {reason}"))
-        @refresh(task.username, api)
-        continue
-      }
-
-      Log.line(system.unquoted_line("{task.username}: {task.title}"))
+      @try_task(task, api, saved)
     }
   }
 }
 
-// Returns the ledger to save before this round. If the run is then killed, any of the round's
-// creations may have worked.
-fn Run.ledger_before(self, due: [Task], staff: Roster) -> Ledger {
+// Sends one change, and counts and logs the try. A change that fails doesn't fail the run, unless
+// the directory is then found to be down.
+fn Run.try_task(edit self, task: Task, api: Directory, saved: Ledger) {
+  proved require is_noted(task.change, saved)
+  claim has_all_seen(@ledger)
+
+  @perform(task.change, api, saved) catch e {
+    reason = directory.explain(e)
+    @tries.record(task.change.action, failure: reason)
+
+    // The change may have been made even so, or the account may not be as it was last seen.
+    Log.line(system.unquoted_line("{task.username}: {task.title}: not confirmed: {reason}"))
+    return @refresh(task.username, api)
+  }
+
+  @tries.record(task.change.action)
+  Log.line(system.unquoted_line("{task.username}: {task.title}"))
+}
+
+// Returns the ledger that the next run should find if this one is killed during this round, when
+// any of the round's creations may have worked.
+//
+// They're noted on a copy, since a run that lives knows better. `Run.perform` notes just those that
+// were sent and are still in doubt, in the run's own ledger, and the next save replaces the copy.
+// So a creation that was refused, or never sent, doesn't hold up another username for good.
+fn Run.ledger_if_killed(self, due: [Task], staff: Roster) -> Ledger {
   proved require every task in due {
     rules.fits(task.change.action, staff, @view.accounts, @ledger)
   }
@@ -312,6 +314,7 @@ fn Run.perform(edit self, change: Change, api: Directory, saved: Ledger) {
       username =
         saved.preferred_or_latest_username(person) else panic("the plan reserved a username")
       api.create(username, person) catch e {
+        // The note on disk only lasts until the next save. See `Run.ledger_if_killed`.
         if not e.had_no_effect() { @ledger.note_creation(person) }
         fail e
       }
