@@ -28,7 +28,8 @@ pub type Ledger {
   pub readonly latest_starts: Map<EmployeeId, Date> = Map(),
   // The accounts that have been seen, and aren't known to be gone. See view.stet.
   pub readonly expected: Set<Sighting> = Set(),
-  // The username of each creation that may have worked, until its account is seen.
+  // The username of each unsettled creation: one that may have worked, and whose account hasn't
+  // been seen.
   pub readonly creations: Map<EmployeeId, Username> = Map(),
 }
   claim every method { @keeps(old self) }
@@ -123,7 +124,7 @@ pub fn Ledger.preferred_or_latest_username(self, person: Person) -> Username? {
   if @belongs_to(username, person.id) { username } else { none }
 }
 
-// Records that this person's account may have been created. An earlier try is never replaced.
+// Records that this person's account may have been created. An earlier note is never replaced.
 pub fn Ledger.note_creation(edit self, person: Person) {
   if @preferred_or_latest_username(person) is some(username) {
     _ = @creations.get_or_insert(person.id, username)
@@ -146,8 +147,8 @@ pub fn Ledger.remember_starts(edit self, staff: Roster) {
   }
 }
 
-// Forgets the dates that earlier rosters gave the people who are confirmed, and any try at creating
-// their accounts.
+// Forgets the dates that earlier rosters gave the people who are confirmed, and any unsettled
+// creations of theirs.
 pub fn Ledger.forget_confirmed(edit self, staff: Roster) {
   claim every id: EmployeeId {
     @latest_starts.get(id)

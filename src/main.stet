@@ -29,7 +29,7 @@ claim before Directory.create(_, username, person) {
   last StateFolder.save(_, saved) returned _ and saved.belongs_to(username, person.id)
 }
 
-// So is the try, in case the run is killed, and the ledger then has no other try for that person.
+// The creation is saved too, in case the run is killed, as that person's only unsettled one.
 claim before Directory.create(_, username, person) {
   last StateFolder.save(_, saved) returned _ and saved.creations.get(person.id) == username
 }

@@ -196,9 +196,9 @@ fn create_step(person: Person, lookalikes: Lookalikes, ledger: Ledger) -> Step {
       some(username) => "{username} is already taken"
       none => "{field} isn't a valid username"
     })
-  } else if ledger.creations.get(person.id) is some(tried)
-      and ledger.preferred_or_latest_username(person) != tried {
-    :stuck("an earlier try may have created {tried}")
+  } else if ledger.creations.get(person.id) is some(unsettled)
+      and ledger.preferred_or_latest_username(person) != unsettled {
+    :stuck("an earlier try may have created {unsettled}")
   } else {
     due(:create(person))
   }

@@ -98,7 +98,7 @@ pub spec fn fits(
     :create(person) => staff.lists(person)
       and has_no_account(person, listed)
       and (staff.confirmed.has(person.id) or has_no_lookalike(person, listed))
-      and has_no_other_try(person, ledger)
+      and has_no_other_creation(person, ledger)
     :set_name(member) | :block(member) | :unblock(member) => is_current(member, staff, listed)
     :set_manager(report, manager) => is_current(report, staff, listed)
       and report.person.standing is :staying | :leaving(_)
@@ -203,9 +203,9 @@ pub spec fn has_no_account(person: Person, listed: Map<Username, Account>) -> Bo
 }
 
 // No account may have been created for them under another username than the one they'd get now.
-pub spec fn has_no_other_try(person: Person, ledger: Ledger) -> Bool {
-  if ledger.creations.get(person.id) is some(tried) {
-    ledger.preferred_or_latest_username(person) == tried
+pub spec fn has_no_other_creation(person: Person, ledger: Ledger) -> Bool {
+  if ledger.creations.get(person.id) is some(unsettled) {
+    ledger.preferred_or_latest_username(person) == unsettled
   }
 }
 

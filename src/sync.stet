@@ -271,7 +271,7 @@ fn Run.ledger_if_killed(self, due: [Task], staff: Roster) -> Ledger {
   for at, task in due {
     invariant noted.is_same_but_for_creations(@ledger)
     invariant every _, person in staff.people {
-      if rules.has_no_other_try(person, @ledger) { rules.has_no_other_try(person, noted) }
+      if rules.has_no_other_creation(person, @ledger) { rules.has_no_other_creation(person, noted) }
     }
 
     invariant every done in due[..at] { is_noted(done.change, noted) }

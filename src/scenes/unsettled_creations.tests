@@ -20,7 +20,7 @@ fn fail_to_create_vanya(statuses: [Int]) {
 
 const may_have_vanya = "  stuck    create the account: an earlier try may have created vanya"
 
-test "while an earlier try may have created an account, none is created under another username" {
+test "while a creation is unsettled, no account is created under another username" {
   with_office(() => {
     set_up_staff(cy_and_ada)
     fail_to_create_vanya([500])
@@ -48,7 +48,7 @@ test "while an earlier try may have created an account, none is created under an
   })
 }
 
-test "a try only holds nothing up if each of its calls was clearly refused" {
+test "a creation only holds nothing up if each of its calls was clearly refused" {
   with_office(() => {
     set_up_staff(cy_and_ada)
     (statuses, may_have_worked) = each<(List<Int>, Bool)>(
@@ -84,7 +84,7 @@ test "a creation that's answered with another account may have worked" {
   })
 }
 
-test "a try is settled by an account with its username, even someone else's" {
+test "a creation is settled by an account with its username, even someone else's" {
   with_office(() => {
     set_up_staff(cy_and_ada)
     fail_to_create_vanya([500])
@@ -98,7 +98,7 @@ test "a try is settled by an account with its username, even someone else's" {
   })
 }
 
-test "an account that may be theirs comes ahead of an earlier try" {
+test "an account that may be theirs comes ahead of an unsettled creation" {
   with_office(() => {
     set_up_staff(cy_and_ada)
     fail_to_create_vanya([500])
@@ -119,7 +119,7 @@ test "an account that a failed run made isn't lost to a rename during the next o
   })
 }
 
-test "a run that stops early leaves no try for a creation that it never sent" {
+test "a run that stops early leaves no creation unsettled that it never sent" {
   with_office(() => {
     set_up_staff([cy_stays])
     write_preferences(ivan: "vanya", ada: "ada")
@@ -220,7 +220,7 @@ test "through any failures and preferences, a creation is sent just if it can't 
       if not Peers.usernames_of("E6").is_empty() { break }
     }
 
-    // Once his account has been seen, no try holds up the one that replaces it.
+    // Once his account has been seen, no creation holds up the one that replaces it.
     if Peers.usernames_of("E6") is [username] {
       write_preferences(ivan: "petrov")
       expect sync().exit_code == 0 and Peers.usernames_of("E6") == [username]
