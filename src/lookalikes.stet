@@ -24,8 +24,14 @@ fn keys_of_account(account: Account) -> Keys? {
 // Keeps the first item, in the items' own order, that has each key.
 type Index<T> { by_name: Map<Text, T> = Map(), by_username: Map<Text, T> = Map() }
 
-spec fn Index.has(self, keys: Keys) -> Bool {
-  @by_name.has(keys.name) and @by_username.has(keys.username)
+// The claims have their own spelling of the keys, so that a slip in the one above would show.
+spec fn Index.has_account(self, account: Account) -> Bool {
+  @by_name.has(name_key(account.name)) and @by_username.has(account.username.lower_ascii())
+}
+
+spec fn Index.has_person(self, person: Person) -> Bool {
+  @by_name.has(name_key(person.name()))
+    and @by_username.has(usernames.stem(person.given_name, person.family_name))
 }
 
 fn Index.add<T: Ordered + Copy>(edit self, keys: Keys, take item: T) {
@@ -56,12 +62,10 @@ pub type Lookalikes {
   leavers: Index<Leaver>,     // those who aren't confirmed
 }
   claim every _, account in @listed {
-    if keys_of_account(account) is some(keys) { @accounts.has(keys) }
+    if rules.has_no_id(account) { @accounts.has_account(account) }
   }
   claim every id, person in @staff.people {
-    if person.standing is :left(_) and not @staff.confirmed.has(id) {
-      @leavers.has(keys_of_person(person))
-    }
+    if person.standing is :left(_) and not @staff.confirmed.has(id) { @leavers.has_person(person) }
   }
 
 pub fn Lookalikes.new(staff: Roster, listed: Map<Username, Account>) -> Lookalikes {
@@ -70,7 +74,7 @@ pub fn Lookalikes.new(staff: Roster, listed: Map<Username, Account>) -> Lookalik
   var accounts = Index<Username> {}
   for _, account in listed {
     invariant every username, done in listed {
-      if keys_of_account(done) is some(keys) and not _rest.has(username) { accounts.has(keys) }
+      if rules.has_no_id(done) and not _rest.has(username) { accounts.has_account(done) }
     }
 
     if keys_of_account(account) is some(keys) { accounts.add(keys, account.username) }
@@ -80,7 +84,7 @@ pub fn Lookalikes.new(staff: Roster, listed: Map<Username, Account>) -> Lookalik
   for id, person in staff.people {
     invariant every done, leaver in staff.people {
       if leaver.standing is :left(_) and not staff.confirmed.has(done) and not _rest.has(done) {
-        leavers.has(keys_of_person(leaver))
+        leavers.has_person(leaver)
       }
     }
 
