@@ -1,7 +1,7 @@
 // Finds the accounts that have no employee id, and may be those of newcomers or of leavers.
 import unicode
 import ./directory { Account, Username }
-import ./roster { EmployeeId, Person, Roster }
+import ./roster { Person, Roster }
 import ./rules
 import ./usernames
 
@@ -34,32 +34,33 @@ spec fn Index.has_person(self, person: Person) -> Bool {
     and @by_username.has(usernames.stem(person.given_name, person.family_name))
 }
 
-fn Index.add<T: Ordered + Copy>(edit self, keys: Keys, take item: T) {
+fn Index.add<T: Ordered + Copy>(edit self, keys: Keys, item: T) {
+  from item
+
   keep_first(edit @by_name, keys.name, item)
   keep_first(edit @by_username, keys.username, item)
 }
 
-fn keep_first<T: Ordered + Copy>(edit firsts: Map<Text, T>, key: Str, take item: T) {
+fn keep_first<T: Ordered + Copy>(edit firsts: Map<Text, T>, key: Str, item: T) {
+  from item
+
   edit first = firsts.get_or_insert(key, item)
   if item < first { first = item }
 }
 
 // Returns the first item that has either key.
 fn Index.first_like<T: Ordered + Copy>(self, keys: Keys) -> T? {
-  (with_name, with_username) = (@by_name.get(keys.name), @by_username.get(keys.username))
-  if with_name is some(a) and with_username is some(b) { return min(a, b) }
+  with_name = @by_name.get(keys.name)
+  with_username = @by_username.get(keys.username)
+  if with_name is some(a) and with_username is some(b) and b < a { return b }
   with_name else with_username
 }
-
-// These are in the roster's order.
-data Leaver { place: Int, id: EmployeeId }
-Leaver is Ordered
 
 pub type Lookalikes {
   pub readonly staff: read Roster,
   pub readonly listed: read Map<Username, Account>,
   accounts: Index<Username>,  // those with no employee id
-  leavers: Index<Leaver>,     // those who aren't confirmed
+  leavers: Index<Int>,        // those who aren't confirmed, by their position on the roster
 }
   claim every _, account in @listed {
     if rules.has_no_id(account) { @accounts.has_account(account) }
@@ -80,7 +81,7 @@ pub fn Lookalikes.new(staff: Roster, listed: Map<Username, Account>) -> Lookalik
     if keys_of_account(account) is some(keys) { accounts.add(keys, account.username) }
   }
 
-  var leavers = Index<Leaver> {}, place = 0
+  var leavers = Index<Int> {}, position = 0
   for id, person in staff.people {
     invariant every done, leaver in staff.people {
       if leaver.standing is :left(_) and not staff.confirmed.has(done) and not _rest.has(done) {
@@ -88,9 +89,11 @@ pub fn Lookalikes.new(staff: Roster, listed: Map<Username, Account>) -> Lookalik
       }
     }
 
-    if person.standing is not :left(_) or staff.confirmed.has(id) { continue }
-    leavers.add(keys_of_person(person), Leaver { place, id })
-    place += 1
+    if person.standing is :left(_) and not staff.confirmed.has(id) {
+      leavers.add(keys_of_person(person), position)
+    }
+
+    position += 1
   }
 
   Lookalikes { staff, listed, accounts, leavers }
@@ -110,8 +113,8 @@ pub fn Lookalikes.account_like(self, person: Person) -> Username? {
 pub fn Lookalikes.leaver_like(self, account: Account) -> read Person? {
   claim if result is none { not rules.may_be_a_leavers(account, @staff) }
 
-  leaver = try @leavers.first_like(try keys_of_account(account))
-  @staff.people[leaver.id]
+  position = try @leavers.first_like(try keys_of_account(account))
+  @staff.people.value_at(position)
 }
 
 // Names that differ only in case have the same key. Unicode's own key leaves out Turkish and
