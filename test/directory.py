@@ -1,9 +1,11 @@
 # An account directory in memory, with the API that README.md describes. The other scripts import it.
+# `python3 test/directory.py COMMAND...` serves the example's accounts for as long as that command runs.
 import bisect
 import http.server
 import json
 import os
 import subprocess
+import sys
 import threading
 import urllib.parse
 
@@ -69,8 +71,16 @@ class Directory:
         return 405, {}
 
 
-def serve(directory):
-    """Serves the directory until the script ends, and returns a function that runs the program."""
+def example():
+    """Returns the directory that goes with roster.csv."""
+    directory = Directory()
+    directory.add("cy.young", "E1", "Cy Young")
+    directory.add("ada.king", "E2", "Ada King", manager="cy.young", documents=12)
+    return directory
+
+
+def listen(directory, port):
+    """Serves the directory until the script ends, and returns the settings that reach it."""
 
     class Handler(http.server.BaseHTTPRequestHandler):
         protocol_version = "HTTP/1.1"
@@ -95,9 +105,14 @@ def serve(directory):
         def log_message(self, *_):
             pass
 
-    server = http.server.ThreadingHTTPServer(("127.0.0.1", int(os.environ["PORT"])), Handler)
+    server = http.server.ThreadingHTTPServer(("127.0.0.1", port), Handler)
     threading.Thread(target=server.serve_forever, daemon=True).start()
-    settings = {"DIRECTORY_URL": f"http://127.0.0.1:{server.server_port}", "DIRECTORY_TOKEN": TOKEN}
+    return {"DIRECTORY_URL": f"http://127.0.0.1:{server.server_port}", "DIRECTORY_TOKEN": TOKEN}
+
+
+def serve(directory):
+    """Serves the directory on the test's port, and returns a function that runs the program."""
+    settings = listen(directory, int(os.environ["PORT"]))
 
     def run(arguments, exit_code=0):
         result = subprocess.run([os.environ["PROGRAM"], *arguments.split()], env={**os.environ, **settings},
@@ -106,3 +121,7 @@ def serve(directory):
         return result.stdout
 
     return run
+
+
+if __name__ == "__main__":
+    sys.exit(subprocess.call(sys.argv[1:], env={**os.environ, **listen(example(), 0)}))

@@ -1,20 +1,13 @@
 #!/usr/bin/env python3
-# Runs the example in README.md with the built program, over a real socket.
+# Takes the example through plan, a sync that doesn't wait and one that does, over a real socket.
 import pathlib
+import shutil
 
-from directory import Directory, serve
+from directory import example, serve
 
-directory = Directory()
-directory.add("cy.young", "E1", "Cy Young")
-directory.add("ada.king", "E2", "Ada King", manager="cy.young", documents=12)
+directory = example()
 run = serve(directory)
-
-pathlib.Path("roster.csv").write_text("""\
-id,given_name,family_name,manager,start,end
-E1,Cy,Young,,2015-04-01,
-E2,Ada,King,E1,2019-09-02,2024-12-31
-E3,Ada,King,E2,2025-01-06,
-""")
+shutil.copy(pathlib.Path(__file__).with_name("roster.csv"), ".")
 
 run("init --state handover-state")
 run("plan roster.csv --state handover-state", exit_code=3)
