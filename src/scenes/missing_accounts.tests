@@ -90,6 +90,17 @@ test "the accounts are only listed again when one has gone missing" {
   })
 }
 
+test "an account that's listed with another id has gone missing too" {
+  with_two_pages(() => {
+    Peers.add("temp", "C7", "Temp")
+    expect sync().exit_code == 0
+
+    Peers.accounts["temp"].employee_id = "C8"
+    since = checkpoint()
+    expect sync().exit_code == 0 and since.outgoing_calls("").size == 2 * calls_to_list
+  })
+}
+
 test "a deletion isn't listed as done if the list missed the account, and the next one fails" {
   with_two_pages(() => {
     change_rows([ada_has_left])

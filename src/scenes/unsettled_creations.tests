@@ -98,6 +98,19 @@ test "a creation is settled by an account with its username, even someone else's
   })
 }
 
+test "a creation is settled by an account with that person's id, under any username" {
+  with_office(() => {
+    set_up_staff(cy_and_ada)
+    fail_to_create_vanya([500])
+    Peers.add("petrov", "E6", "Иван Петров")
+    expect sync().exit_code == 0
+
+    _ = Peers.accounts.swap_remove("petrov")
+    write_preferences(ivan: "ivan")
+    expect sync().exit_code == 0 and Peers.usernames_of("E6") == ["ivan"]
+  })
+}
+
 test "an account that may be theirs comes ahead of an unsettled creation" {
   with_office(() => {
     set_up_staff(cy_and_ada)
